@@ -1,0 +1,50 @@
+# Notes
+
+## Open questions
+The brief doesn't settle these. Each says what the app does today.
+
+- **What does a skipped landmark cost?** Someone who hasn't answered every landmark at the close isn't ranked, since skipping the hard ones would otherwise lower their total. They still see their spokes.
+- **Who is "everyone" after the close?** Anyone who is signed in, whether or not they played. So a later round with the same room and landmarks can be looked up.
+- **Are answers hidden from the host too?** Yes. Until the close, the host sees only how many landmarks each person has answered.
+- **Where is the dial's zero?** The app takes it that 0 is north and that angles grow clockwise, as on a compass.
+
+## Rules that must always hold
+Who may do what:
+
+| | May see | May do |
+|-|-|-|
+| A visitor | The sign-in form | Join, or sign in |
+| A contestant | Open rounds, with their landmarks' names and how far each person has got. Their own answers. All of a closed round | Give, change or take back their own answers while a round is open |
+| A host | The same, and their own rounds' drafts and true bearings | Make a round, and edit, open, close or delete their own. Play in other hosts' rounds. Invite or disable contestants |
+| An admin | The same as a host | The same as a host. Give out roles, and delete anyone's open or closed round |
+
+Secrets:
+1. Nobody but a round's host sees its true bearings until it's closed.
+2. Nobody sees another person's answers until the round is closed, not even its host or an admin.
+3. Nobody but its host sees a draft.
+
+Fair play:
+
+4. Only a host makes a round, and only its own host edits, opens or closes it. Only that host or an admin deletes it.
+5. A round goes from draft to open to closed, and never back.
+6. Once a round is open, its landmarks stay the same. Once it's closed, nothing in it changes, though it can be deleted whole.
+7. Only you can give, change or take back your answers, and only while the round is open. Otherwise they go only when the round is deleted.
+8. A host doesn't compete in their own round.
+
+Scoring:
+
+9. An error is measured the short way around, so 359 and 1 are two degrees apart.
+10. All of a person's answers are turned together, by the whole angle that leaves the least total error.
+11. The error after turning never exceeds the original.
+12. In each ranking, less error is a better place, and equal errors share a place.
+
+## Other rules that a user would notice
+- A bearing is a whole number from 0 to 359.
+- A round has 3 to 20 landmarks, with different names. With fewer, turning would explain away nearly any mistake, and more can't be told apart in a drawing.
+- Landmarks are numbered in alphabetical order, so the order in which the host listed them gives nothing away.
+- While a round is open, its host can still correct a true bearing, the title or the instructions.
+- A close is refused if it would leave someone unranked whom the host wasn't warned about.
+- If several turns fit equally well, the smallest is used, and clockwise before counterclockwise.
+- After a tie, places are skipped, as in 1, 1, 3.
+- Someone is called "turned around" if turning removes more than 20° of error per landmark. Their layout is called "mixed up" if more than 20° per landmark is left.
+- A host who loses that role can still run the rounds that they've already made.
