@@ -1,0 +1,83 @@
+// Scoring one person's answers. The server ranks people with this, and the page uses it to let them
+// try other turns.
+import ./angles { Bearing, Turn, error_between, turned }
+import ./round_size { most_landmarks }
+
+// Where someone pointed for a landmark, and where it really is.
+pub data Pointing { guess: Bearing, truth: Bearing }
+
+// `error` is the total as they pointed, and `turned_error` is what's left after `turn`.
+pub data Score { error: Int, turn: Turn, turned_error: Int } where 0 <= turned_error <= error
+
+// These two say what the brief means by error. They share nothing with the code that they judge.
+spec fn short_way(a: Int, b: Int) -> Int { min((a - b).floor_mod(360), (b - a).floor_mod(360)) }
+
+spec fn error_after(pointings: [Pointing], turn: Int) -> Int {
+  pointings.sum(it => short_way(it.guess + turn, it.truth))
+}
+
+// The total error once every guess has been turned by the same angle.
+pub fn total_error(pointings: [Pointing], turn: Turn) -> Int {
+  claim result == error_after(pointings, turn)
+
+  pointings.sum(it => Int(error_between(turned(it.guess, turn), it.truth)))
+}
+
+pub fn score(pointings: [Pointing]) -> Score {
+  require pointings.size <= most_landmarks
+  claim result.error == pointings.sum(it => short_way(it.guess, it.truth))
+  claim result.turned_error == error_after(pointings, result.turn)
+  claim every turn: Turn { result.turned_error <= error_after(pointings, turn) }
+
+  // Building a Score panics if the error after turning exceeds the original, so it never does.
+  claim never panics
+
+  turn = best_turn(pointings)
+  Score { error: total_error(pointings, 0), turn, turned_error: total_error(pointings, turn) }
+}
+
+// With an even number of landmarks, a whole range of turns often fits equally well. This takes the
+// smallest, so that nobody is said to be more turned around than their answers show.
+fn best_turn(pointings: [Pointing]) -> Turn {
+  claim every turn: Turn { fits_as_well(pointings, result, turn) }
+
+  var best: Turn = 0, least_error = total_error(pointings, 0)
+  for turn in -179..=180 {
+    invariant least_error == error_after(pointings, best)
+    invariant every tried in -179..turn { fits_as_well(pointings, best, tried) }
+
+    error = total_error(pointings, turn)
+    if error < least_error or (error == least_error and is_gentler(turn, best)) {
+      (best, least_error) = (turn, error)
+    }
+  }
+
+  best
+}
+
+// Of two turns of the same size, the clockwise one counts as gentler.
+fn is_gentler(turn: Turn, other: Turn) -> Bool { (turn.abs(), -turn) < (other.abs(), -other) }
+
+spec fn fits_as_well(pointings: [Pointing], turn: Int, other: Int) -> Bool {
+  (error, other_error) = (error_after(pointings, turn), error_after(pointings, other))
+  error < other_error or (error == other_error and turn.abs() <= other.abs())
+}
+
+pub type Verdict = well_oriented | turned_around | layout_mixed_up | turned_and_mixed_up
+
+// People who know a place well still point about this many degrees off.
+pub const ordinary_miss = 20
+
+// Being turned around is judged by the error that turning removes, and not by the size of the turn,
+// since scattered answers can have a large best turn that hardly helps.
+pub fn Score.verdict(self, landmark_count: Size) -> Verdict {
+  allowance = ordinary_miss * landmark_count
+  verdict_for(is_turned: @error - @turned_error > allowance, is_mixed_up: @turned_error > allowance)
+}
+
+table verdict_for(is_turned: Bool, is_mixed_up: Bool) -> Verdict {
+  false | false => :well_oriented
+  true  | false => :turned_around
+  false | true  => :layout_mixed_up
+  true  | true  => :turned_and_mixed_up
+}
