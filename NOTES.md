@@ -15,8 +15,8 @@ Who may do what:
 |-|-|-|
 | A visitor | The sign-in form | Join, or sign in |
 | A contestant | Open rounds, with their landmarks' names and how far each person has got. Their own answers. All of a closed round | Give, change or take back their own answers while a round is open |
-| A host | The same, and their own rounds' drafts and true bearings | Make a round, and edit, open, close or delete their own. Play in other hosts' rounds. Invite or disable contestants |
-| An admin | The same as a host | The same as a host. Give out roles, and delete anyone's open or closed round |
+| A host | The same, and their own rounds' drafts and true bearings | Make a round, and edit, open, close or delete their own. Play in other hosts' rounds |
+| An admin | The same as a host, and everyone's email address | The same as a host. Invite or disable people, give out roles, and delete anyone's open or closed round |
 
 Secrets:
 1. Nobody but a round's host sees its true bearings until it's closed.

@@ -9,9 +9,9 @@ import ./roles { Role }
 // Returns someone whom the admin has invited, and their account's id.
 pub fn invited(name: Str, role: Role = :contestant) -> (TestClient, Text) {
   (admin, since) = (signed_in("admin"), checkpoint())
-  admin.send(Server.people.invite(name, "{name}@example.com", role))
+  admin.send(Server.people.invite(name, "{name.lower_ascii()}@example.com", role))
   anonymous().send(Server.reset.set_password(mailed_code(name, since), "a-password"))
-  (signed_in(name), id_of(admin, name))
+  (signed_in(name), id_of(admin, name.lower_ascii()))
 }
 
 fn id_of(staff: TestClient, name: Str) -> Text {
@@ -19,14 +19,13 @@ fn id_of(staff: TestClient, name: Str) -> Text {
   copy (everyone.first_where(it => it.email == "{name}@example.com") else panic("not listed")).id
 }
 
-test "an admin invites someone as a host, demotes them, and disables them"
-    with scenarios, test_tabs {
+test "an admin invites another, demotes them, and disables them" with scenarios, test_tabs {
   play(() => {
     (office, since) = (signed_in("admin").open_tab("/account"), checkpoint())
     office.click("People")
     office.type("Their name", "ann")
     office.type("Their email", "ann@example.com")
-    office.type("Their role", "host")
+    office.type("Their role", "admin")
     office.click("Invite")
     anonymous().send(Server.reset.set_password(mailed_code("ann", since), "a-password"))
 
@@ -39,14 +38,14 @@ test "an admin invites someone as a host, demotes them, and disables them"
   })
 }
 
-test "a host can't give a role, or change another host or an admin" with scenarios {
+test "a host can't list, invite, promote or disable anyone" with scenarios {
   play(() => {
-    ((ann, _), _) = (invited("ann", :host), invited("bo", :host))
-    inviting = Server.people.invite("cy", "cy@example.com", :host)
+    ((ann, ann_id), (_, bo_id)) = (invited("ann", :host), invited("bo"))
+    inviting = Server.people.invite("cy", "cy@example.com", :contestant)
     expect ann.send(inviting) fails e and e.kind is :forbidden
-    for person in ann.send(Server.people.list()) {
-      expect ann.send(Server.people.set_disabled(person.id, true)) fails e and e.kind is :forbidden
-    }
+    expect ann.send(Server.people.list()) fails e and e.kind is :forbidden
+    expect ann.send(Server.people.set_role(ann_id, :admin)) fails e and e.kind is :forbidden
+    expect ann.send(Server.people.set_disabled(bo_id, true)) fails e and e.kind is :forbidden
   })
 }
 

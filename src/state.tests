@@ -10,8 +10,8 @@ fn is_allowed(user_id: Str, role: Role, make_edit: fn(edit State)) -> Bool {
   tx.broken_rule is none
 }
 
-test "only a host or an admin can set someone else's name" {
+test "only an admin can set someone else's name" {
   expect is_allowed("ann", :contestant, db => db.names.put("ann", "Ann"))
-  expect not is_allowed("bo", :contestant, db => db.names.put("ann", "Ann"))
-  expect is_allowed("bo", :host, db => db.names.put("ann", "Ann"))
+  expect not is_allowed("bo", each(Role.contestant, :host), db => db.names.put("ann", "Ann"))
+  expect is_allowed("bo", :admin, db => db.names.put("ann", "Ann"))
 }

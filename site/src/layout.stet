@@ -23,7 +23,7 @@ pub view Porch(children: view()) in Layout { <main class="flow narrow">children(
 // Goes around the screens that need an account.
 pub view Shell(children: view()) in Layout {
   live name = await Server.account.my_name()
-  live is_host = await Server.account.is_host()
+  live is_admin = await Server.account.is_admin()
   live section = router.segments().first() else "rounds"
 
   // Everyone's screen moves on by itself when a round opens or closes.
@@ -37,7 +37,7 @@ pub view Shell(children: view()) in Layout {
           <Icon name={icons.locate_fixed}/>
           "Rounds"
         </a>
-        if @is_host {
+        if @is_admin {
           <a href="/people" aria-current={if @section == "people" { "page" }}>
             <Icon name={icons.users}/>
             "People"
