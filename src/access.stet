@@ -1,7 +1,13 @@
 // Who may see and do what. Queries and mutations get their rows from these functions, and don't
 // test the user themselves.
-import server/backend { User }
+import calls
+import server/backend { Tx, User }
+import server/private_rows
+import ../share/angles { Bearing }
+import ./roles { Role }
 import ./state { Round, State }
+
+// ## Rounds
 
 pub fn is_host_of(user: User, round: Round) -> Bool { round.host_id == user.id }
 
@@ -14,4 +20,39 @@ fn may_see(user: User, round: Round) -> Bool {
 // Every round that the user may see, with its id.
 pub fn rounds(db: State, user: User) -> List<(Text, Round)> {
   db.rounds.all().to_list().filter(((_, round)) => may_see(user, round))
+}
+
+// Someone else's draft gets the same answer as a round that doesn't exist.
+pub fn round(db: State, user: User, id: Str) -> Round {
+  if db.rounds.get(id) is some(found) and may_see(user, found) { return found }
+  fail calls.not_found("There's no such round. It may have been deleted.")
+}
+
+pub fn own_round(db: State, user: User, id: Str) -> Round {
+  found = round(db, user, id)
+  if not is_host_of(user, found) { fail calls.forbidden("Only this round's host can do that.") }
+  found
+}
+
+pub fn permit_hosting(tx: Tx) {
+  if tx.role < Role.host.rank() { fail calls.forbidden("Only a host can make a round.") }
+}
+
+// ## Secrets
+// main.stet claims that no other code can look inside a private row.
+
+// In the order of the round's landmarks.
+pub fn true_bearings(db: State, user: User, id: Str) -> List<Bearing> {
+  claim succeeds
+    == (db.rounds.row(id) is some(saved) and (saved.stage == :closed or saved.host_id == user.id))
+
+  found = round(db, user, id)
+  if found.stage is not :closed and not is_host_of(user, found) {
+    fail calls.forbidden("The true bearings are hidden until the round is closed.")
+  }
+
+  found.landmarks.map(landmark => {
+    reader = private_rows.read_as(landmark.bearing.owner)
+    landmark.bearing.read(reader) else panic("its owner can read it")
+  })
 }

@@ -2,8 +2,10 @@ import server/access_test { Customer }
 import server/scenarios { anonymous }
 import server/two_worlds
 import ./account { joined, signed_in }
+import ./campus { campus_plan }
 import ./main { play }
 import ./people { invited }
+import ./plans
 
 // This fails if a user can see or change what's another's, or use what's only for admins. It finds
 // each export by itself. What the app is meant to share is listed here.
@@ -37,6 +39,7 @@ fn set_up_users(name: Str) -> Customer {
   expect signed_out.post("/_calls/sign_out", "").status() == 204
   (host, _) = invited("host-{name}", :host)
   (leaver, leaver_id) = invited("left-{name}", :host)
+  _ = host.send(Server.plans.create(campus_plan("Round of {name}")))
   Customer {
     people: [host, user],
     staff: [copy admin],

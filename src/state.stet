@@ -66,12 +66,27 @@ pub State is saved_state.Stored {
   // nothing is saved.
   fn rules(before: State, after: State, edit tx: saved_state.Tx) {
     // A new table won't compile until it's listed here.
-    State { names, rounds: _ } = after
+    State { names, rounds } = after
 
     only_own_name = names.all_changes(before.names, (member_id, _, _) => member_id == tx.user_id)
     tx.guard_rule(
       "only an admin can set someone else's name",
       only_own_name or tx.role >= Role.admin.rank(),
     )
+
+    hosts_are_in_charge = rounds.all_changes(before.rounds, (_, old_round, new_round) => {
+      match (old_round, new_round) {
+        (none, some(made)) => made.host_id == tx.user_id and tx.role >= Role.host.rank()
+        (some(was), some(now)) => was.host_id == tx.user_id and now.host_id == was.host_id
+        (some(was), none) => was.host_id == tx.user_id or tx.role >= Role.admin.rank()
+        (none, none) => true
+      }
+    })
+
+    kept_hosts = tx.keeps_rule(
+      "a host makes a round, only they change it, and only they or an admin delete it",
+      hosts_are_in_charge,
+    )
+    proved require kept_hosts
   }
 }

@@ -1,0 +1,26 @@
+// The round that the scenes play, and helpers that take it through its stages.
+import server/scenarios { TestClient }
+import ../share/angles { Bearing }
+import ./people { invited }
+import ./plans { Plan, PlannedLandmark, Title }
+
+// Alphabetically, the true bearings are Bridge 350, Library 100, Station 200 and Tower 20.
+pub fn campus_plan(title: Title = "Campus", tower: Bearing = 20) -> Plan {
+  Plan {
+    title,
+    instructions: "Stand on the dial in room B12.",
+    landmarks: [
+      PlannedLandmark { form_key: 71, name: "Tower", bearing: tower },
+      PlannedLandmark { form_key: 15, name: "Library", bearing: 100 },
+      PlannedLandmark { form_key: 92, name: "Station", bearing: 200 },
+      PlannedLandmark { form_key: 48, name: "Bridge", bearing: 350 },
+    ],
+  }
+}
+
+// Returns Hal, who is a host, and the id of his draft.
+pub fn drafted_round() -> (TestClient, Text) {
+  (hal, _) = invited("Hal", :host)
+  id = hal.send(Server.plans.create(campus_plan()))
+  (hal, id)
+}
