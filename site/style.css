@@ -4,11 +4,21 @@
 @palette { color: #1c5a8c; gray: warm }
 
 :root {
-  --font-size: 16px;
+  --font-size: 15px;
   --font-heading: "Iowan Old Style", "Palatino Linotype", Palatino, Charter, Georgia, serif;
 }
 
 .narrow-form { max-width: 30rem }
+
+/* Two columns, of which one is a compass that stays in view. */
+.beside-compass { display: grid; gap: 2rem 3.5rem; align-items: start }
+.beside-compass > * { min-width: 0 }
+figcaption { color: var(--muted-foreground); font-size: 0.875rem; text-align: center }
+
+@media (width >= 56rem) {
+  .beside-compass { grid-template-columns: 1fr 1fr }
+  .beside-compass > figure { position: sticky; top: 4.5rem }
+}
 
 .sign-in { width: 100%; max-width: 24rem; margin-inline: auto }
 .signed-out { visibility: hidden }

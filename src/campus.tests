@@ -1,4 +1,5 @@
 // The round that the scenes play, and helpers that take it through its stages.
+import test_tabs { BrowserTab, css }
 import server/scenarios { TestClient }
 import ../share/angles { Bearing }
 import ./people { invited }
@@ -23,4 +24,13 @@ pub fn drafted_round() -> (TestClient, Text) {
   (hal, _) = invited("Hal", :host)
   id = hal.send(Server.plans.create(campus_plan()))
   (hal, id)
+}
+
+// Reads a compass's spokes of one kind, "truth" or "guess", each as in "2 at 100".
+pub fn spokes_drawn(tab: BrowserTab, kind: Str) -> List<Text> {
+  tab.texts(css("g.{kind} text")).map(number => {
+    spoke = css("g.{kind}[data-number='{number}'] .spoke")
+    rotation = tab.attribute(spoke, "transform") else ""
+    "{number} at {rotation.replace("rotate(", "").replace(")", "")}"
+  })
 }

@@ -1,6 +1,7 @@
+import test_tabs { BrowserTab, css }
 import server/scenarios
 import ./account { joined, signed_in }
-import ./campus { campus_plan, drafted_round }
+import ./campus { campus_plan, drafted_round, spokes_drawn }
 import ./main { play }
 import ./people { invited }
 import ./rounds
@@ -70,5 +71,46 @@ test "an edit from a form that's out of date doesn't undo a newer one" {
     expect hal.send(Server.plans.update(id, Edit.of(shown, campus_plan("Town")))) fails e
       and e.code == "changed_elsewhere"
     expect hal.send(Server.plans.get(id)).landmarks[3].bearing == 25
+  })
+}
+
+// ## Through the page
+
+fn type_landmark(tab: BrowserTab, number: Int, name: Str, bearing: Str) {
+  tab.type("Landmark {number}", name)
+  tab.type("Bearing {number}", bearing)
+}
+
+test "a host fills in a round, and sees its spokes as they type" with test_tabs {
+  play(() => {
+    (hal, _) = invited("Hal", :host)
+    tab = hal.open_tab("/")
+    tab.click("New round")
+    tab.type("Title", "Harbor")
+    type_landmark(tab, 1, "Pier", "275")
+    type_landmark(tab, 2, "Mistake", "5")
+    type_landmark(tab, 3, "Crane", "40")
+    expect tab.is_disabled("Remove landmark 2")
+    tab.click("Add a landmark")
+    type_landmark(tab, 4, "Fort", "0")
+    tab.click("Remove landmark 2")
+    expect spokes_drawn(tab, "truth") == ["1 at 275", "2 at 40", "3 at 0"]
+
+    tab.click("Save as a draft")
+    saved = hal.send(Server.plans.get(hal.send(Server.rounds.list())[0].id))
+    expect saved.landmarks.map(it => "{it.name} {it.bearing}") == ["Crane 40", "Fort 0", "Pier 275"]
+  })
+}
+
+test "a host's mistake is explained, and what they typed stays" with test_tabs {
+  play(() => {
+    (hal, id) = drafted_round()
+    tab = hal.open_tab("/rounds/{id}/edit")
+    type_landmark(tab, 1, "Tower", "360")
+    tab.click("Save")
+    expect tab.is_visible("Enter a whole number from 0 to 359. North is 0.")
+    tab.type("Bearing 1", "0")
+    tab.click("Save")
+    expect tab.has_text(css("form"), "“Tower” is listed twice.") and tab.value("Bearing 1") == "0"
   })
 }

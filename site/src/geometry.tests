@@ -1,0 +1,17 @@
+test "north is up, and east is to the right" {
+  expect point_at(0.0, 100.0) == Point { x: 0.0, y: -100.0 }
+  expect point_at(90.0, 100.0) == Point { x: 100.0, y: 0.0 }
+  expect point_at(210.0, 100.0) == Point { x: -50.0, y: 86.6 }
+}
+
+test "an arc goes the short way around" {
+  expect arc_path(270, 0, 50.0) == "M -50 0 A 50 50 0 0 1 0 -50"
+  expect arc_path(0, 270, 50.0) == "M 0 -50 A 50 50 0 0 0 -50 0"
+}
+
+test "labels move only if they would overlap, even across north" {
+  expect spread_apart([], 8.0).is_empty()
+  expect spread_apart([200, 10, 90], 8.0) == [200.0, 10.0, 90.0]
+  expect spread_apart([1, 180, 359], 8.0) == [4.0, 180.0, 356.0]
+  expect spread_apart([90, 90, 90], 8.0) == [82.0, 90.0, 98.0]
+}

@@ -1,0 +1,150 @@
+// The form in which a host makes a round, or edits one.
+import editing { Draft }
+import icons { Icon }
+import router
+import ../../share/round_size { fewest_landmarks, most_landmarks }
+import ../../src/plans { Plan, PlannedLandmark }
+import ./compass { Compass, Marker, Spokes }
+import ./layout { Field, Shell }
+
+view NewRoundScreen() at "/new-round" in Shell {
+  var draft = Draft<Plan>.blank().preset((edit plan) => {
+    for row in 0..fewest_landmarks { plan.landmarks.add().form_key.set(row) }
+  })
+
+  <title>"New round"</title>
+  <h1>"New round"</h1>
+  <form
+    edits={edit @draft}
+    key={1}
+    on.submit={
+      id = await Server.plans.create(form)
+      form.reset()
+      router.push("/rounds/{id}/edit")
+    }
+  >
+    <PlanFields plan={edit @draft}/>
+    <footer>
+      <button class="primary">"Save as a draft"</button>
+      <button
+        type="button"
+        on.click={
+          form.reset()
+          router.push("/")
+        }
+      >
+        "Cancel"
+      </button>
+    </footer>
+  </form>
+}
+
+view EditRoundScreen(id: Text) at "/rounds/{id}/edit" in Shell {
+  live plan = await Server.plans.get(id)
+  var draft = Draft.of(@plan)
+
+  <title>"Edit {@plan.title}"</title>
+  <h1>"Edit the round"</h1>
+  <form
+    edits={edit @draft}
+    key={id}
+    on.submit={
+      await Server.plans.update(id, form)
+      router.push("/")
+    }
+  >
+    <PlanFields plan={edit @draft}/>
+    <footer>
+      <button class="primary">"Save"</button>
+      <button type="button" on.click={router.push("/")}>"Cancel"</button>
+    </footer>
+  </form>
+}
+
+view PlanFields(edit plan: Draft<Plan>) {
+  live spokes = List.filled_by(@plan.landmarks.size, i => Spokes {
+    number: i + 1,
+    truth: @plan.landmarks[i].bearing.value(),
+  })
+
+  <div class="beside-compass">
+    <div class="stack">
+      <Field label="Title" value={edit @plan.title} placeholder="Campus, from room B12" required/>
+      <div>
+        <label>
+          "Instructions for contestants"
+          <textarea
+            value={edit @plan.instructions}
+            placeholder="Optional, such as where to stand"
+          ></textarea>
+        </label>
+      </div>
+      <LandmarkRows plan={edit @plan}/>
+    </div>
+    <figure>
+      <Compass landmarks={@spokes} label="The true bearings"/>
+      <figcaption>"Only you can see these bearings until you close the round."</figcaption>
+    </figure>
+  </div>
+}
+
+view LandmarkRows(edit plan: Draft<Plan>) {
+  live count = @plan.landmarks.size
+
+  <h2>"Landmarks"</h2>
+  <p class="muted">
+    "Give each one's true bearing, clockwise from north. They're put in alphabetical order when you save, so their order is no hint."
+  </p>
+  for i, _ in @plan.landmarks {
+    <LandmarkRow
+      landmark={edit @plan.landmarks[i]}
+      number={i + 1}
+      may_remove={@count > fewest_landmarks}
+      on.remove={_ = @plan.landmarks.remove(i)}
+    />
+  }
+  if @count < most_landmarks {
+    <div>
+      <button type="button" on.click={@plan.landmarks.add().form_key.set(Random.below(1 << 50))}>
+        <Icon name={icons.plus}/>
+        "Add a landmark"
+      </button>
+    </div>
+  }
+}
+
+view LandmarkRow(edit landmark: Draft<PlannedLandmark>, number: Int, may_remove: Bool, on.remove) {
+  <div class="landmark-row">
+    <Marker number={number}/>
+    <div>
+      <input
+        aria-label="Landmark {number}"
+        placeholder="Name"
+        value={edit @landmark.name}
+        required
+        autofocus={may_remove and @landmark.name.text().is_empty()}
+      />
+    </div>
+    <div>
+      <div class="input">
+        <input
+          aria-label="Bearing {number}"
+          placeholder="0–359"
+          inputmode="numeric"
+          value={edit @landmark.bearing}
+          required
+        />
+        <span>"°"</span>
+      </div>
+    </div>
+    <button
+      type="button"
+      class="ghost icon"
+      aria-label="Remove landmark {number}"
+      disabled={not may_remove}
+      on.click={on.remove()}
+    >
+      <Icon name={icons.x}/>
+    </button>
+  </div>
+}
