@@ -34,6 +34,20 @@ pub fn own_round(db: State, user: User, id: Str) -> Round {
   found
 }
 
+// An admin may too, since a round whose host has left could otherwise stay open for good.
+pub fn may_delete(user: User, round: Round) -> Bool {
+  is_host_of(user, round) or user.role >= Role.admin.rank()
+}
+
+pub fn round_to_delete(db: State, user: User, id: Str) -> Round {
+  found = round(db, user, id)
+  if not may_delete(user, found) {
+    fail calls.forbidden("Only this round's host or an admin can delete it.")
+  }
+
+  found
+}
+
 pub fn permit_hosting(tx: Tx) {
   if tx.role < Role.host.rank() { fail calls.forbidden("Only a host can make a round.") }
 }

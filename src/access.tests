@@ -2,10 +2,11 @@ import server/access_test { Customer }
 import server/scenarios { anonymous }
 import server/two_worlds
 import ./account { joined, signed_in }
-import ./campus { campus_plan }
+import ./campus { campus_plan, seen_by }
 import ./main { play }
 import ./people { invited }
 import ./plans
+import ./hosting
 
 // This fails if a user can see or change what's another's, or use what's only for admins. It finds
 // each export by itself. What the app is meant to share is listed here.
@@ -14,6 +15,7 @@ test "each route keeps users apart" with scenarios {
   access_test.run(play, set_up_users, [
     :shared("/_calls/account/join"),
     :shared("/_calls/reset/*"),
+    :shared("/_calls/rounds/*"),  // Everyone sees a round once it's open.
   ])
 }
 
@@ -32,6 +34,18 @@ test "only an admin can tell what a contestant's email address is" with scenario
   })
 }
 
+test "nobody else can tell that a draft exists" with scenarios {
+  set_time_limit(5m)
+  two_worlds.run(play, worlds => {
+    ((hal, _), (ida, _)) = (invited("hal", :host), invited("ida", :host))
+    _ = worlds.secretly(
+      owner: hal,
+      outsiders: [ida, joined("ann"), signed_in("admin"), anonymous()],
+      () => hal.post_call(Server.plans.create(campus_plan())),
+    )
+  })
+}
+
 // This is called for each of two users, on one server. If the test can't make an export work, it
 // prints a line to add here, and a release waits for that.
 fn set_up_users(name: Str) -> Customer {
@@ -39,7 +53,12 @@ fn set_up_users(name: Str) -> Customer {
   expect signed_out.post("/_calls/sign_out", "").status() == 204
   (host, _) = invited("host-{name}", :host)
   (leaver, leaver_id) = invited("left-{name}", :host)
-  _ = host.send(Server.plans.create(campus_plan("Round of {name}")))
+  ids = ["Draft", "Open", "Closed"].map(stage => {
+    host.send(Server.plans.create(campus_plan("{stage} round of {name}")))
+  })
+
+  for id in ids[1..] { host.send(Server.hosting.open(seen_by(host, id))) }
+  host.send(Server.hosting.close(ids[2]))
   Customer {
     people: [host, user],
     staff: [copy admin],

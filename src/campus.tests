@@ -1,9 +1,12 @@
 // The round that the scenes play, and helpers that take it through its stages.
+import calls { Seen }
 import test_tabs { BrowserTab, css }
 import server/scenarios { TestClient }
 import ../share/angles { Bearing }
+import ./hosting
 import ./people { invited }
 import ./plans { Plan, PlannedLandmark, Title }
+import ./rounds { Heading }
 
 // Alphabetically, the true bearings are Bridge 350, Library 100, Station 200 and Tower 20.
 pub fn campus_plan(title: Title = "Campus", tower: Bearing = 20) -> Plan {
@@ -24,6 +27,16 @@ pub fn drafted_round() -> (TestClient, Text) {
   (hal, _) = invited("Hal", :host)
   id = hal.send(Server.plans.create(campus_plan()))
   (hal, id)
+}
+
+pub fn open_round() -> (TestClient, Text) {
+  (hal, id) = drafted_round()
+  hal.send(Server.hosting.open(seen_by(hal, id)))
+  (hal, id)
+}
+
+pub fn seen_by(person: TestClient, id: Str) -> Seen<Heading> {
+  Seen.of(person.send(Server.rounds.get(id)).heading)
 }
 
 // Reads a compass's spokes of one kind, "truth" or "guess", each as in "2 at 100".

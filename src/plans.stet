@@ -37,15 +37,18 @@ export mutation create(user: User, edit db: State, edit tx: Tx, plan: Plan) -> T
 
 export mutation update(user: User, edit db: State, id: Text, change: Edit<Plan>) -> Plan {
   round = access.own_round(db, user, id)
+  if round.stage is :closed {
+    fail calls.invalid("This round is closed, so it can't be edited.")
+  }
+
   plan = change.over(saved_plan(db, user, id))
   landmarks = landmarks_to_save(user, plan)
-  db.rounds.put(id, Round {
-    ..round,
-    title: plan.title,
-    instructions: plan.instructions,
-    landmarks,
-  })
+  edited = Round { ..round, title: plan.title, instructions: plan.instructions, landmarks }
+  if round.stage is :open and edited.landmark_names() != round.landmark_names() {
+    fail calls.invalid("This round is open, so landmarks can't be added, removed or renamed.")
+  }
 
+  db.rounds.put(id, edited)
   saved_plan(db, user, id)
 }
 

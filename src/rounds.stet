@@ -14,10 +14,10 @@ pub data Heading {
   is_mine: Bool,
   stage: Stage,
   since: Moment,
-  landmark_count: Int,
+  landmarks: List<Text>,
 }
 
-fn heading(db: State, user: User, id: Str, round: Round) -> Heading {
+pub fn Heading.new(db: State, user: User, id: Str, round: Round) -> Heading {
   Heading {
     id,
     title: round.title,
@@ -26,12 +26,20 @@ fn heading(db: State, user: User, id: Str, round: Round) -> Heading {
     is_mine: access.is_host_of(user, round),
     stage: round.stage,
     since: round.since,
-    landmark_count: round.landmarks.size,
+    landmarks: round.landmark_names(),
   }
 }
 
 // The round that changed its stage most recently comes first.
 export query list(user: User, db: State) -> List<Heading> {
-  headings = access.rounds(db, user).map(((id, round)) => heading(db, user, id, round))
+  headings = access.rounds(db, user).map(((id, round)) => Heading(db, user, id, round))
   headings.sorted_by(it => it.since).reversed()
+}
+
+// All that a round's screen shows.
+pub data RoundView { heading: Heading, may_delete: Bool }
+
+export query get(user: User, db: State, id: Text) -> RoundView {
+  round = access.round(db, user, id)
+  RoundView { heading: Heading(db, user, id, round), may_delete: access.may_delete(user, round) }
 }

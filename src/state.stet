@@ -37,6 +37,8 @@ pub data Round {
   since: Moment,
 } where fewest_landmarks <= landmarks.size <= most_landmarks
 
+pub fn Round.landmark_names(self) -> List<Text> { @landmarks.map(it => Text(it.name)) }
+
 pub type State {
   // By user id. Show these to others, and not email addresses.
   pub names: store.Table<Text, UserName> = store.Table(),
@@ -88,5 +90,21 @@ pub State is saved_state.Stored {
       hosts_are_in_charge,
     )
     proved require kept_hosts
+
+    moves_forward = rounds.all_changes(before.rounds, (_, old_round, new_round) => {
+      now = new_round else return true
+      was = old_round else return now.stage is :draft
+      match was.stage {
+        :draft => now.stage is not :closed
+        :open => now.stage is not :draft and now.landmark_names() == was.landmark_names()
+        :closed => now == was
+      }
+    })
+
+    kept_stages = tx.keeps_rule(
+      "a round only moves forward, opening fixes its landmarks, and closing fixes the rest",
+      moves_forward,
+    )
+    proved require kept_stages
   }
 }

@@ -52,3 +52,20 @@ test "only its host or an admin deletes a round" {
   expect is_allowed("ida", :admin, db => db.rounds.remove("draft"))
   expect not is_allowed("ida", :host, db => db.rounds.remove("draft"))
 }
+
+test "a round starts as a draft, and moves forward one stage at a time" {
+  (from, to) = (each(Stage.all), each(Stage.all))
+  is_next = (from, to) is (:draft, :open) | (:open, :closed)
+  expect is_allowed("hal", :host, db => db.rounds.put(from.name, round_by("hal", to)))
+    == (from == to or is_next)
+  expect is_allowed("hal", :host, db => db.rounds.put("new", round_by("hal", to))) == (to == :draft)
+}
+
+test "opening a round fixes its landmarks, and closing it fixes their bearings" {
+  stage = each(Stage.all)
+  var renamed = round_by("hal", stage), corrected = round_by("hal", stage)
+  renamed.landmarks[1].name = "Lake"
+  corrected.landmarks[1].bearing = Private<Bearing>("hal", 91)
+  expect is_allowed("hal", :host, db => db.rounds.put(stage.name, renamed)) == (stage == :draft)
+  expect is_allowed("hal", :host, db => db.rounds.put(stage.name, corrected)) == (stage != :closed)
+}
