@@ -34,6 +34,23 @@ pub fn own_round(db: State, user: User, id: Str) -> Round {
   found
 }
 
+pub fn round_to_answer(db: State, user: User, id: Str) -> Round {
+  // The rules would all hold if every answer were refused, so this says exactly when one is let in.
+  claim succeeds
+    == (db.rounds.row(id) is some(saved) and saved.stage == :open and saved.host_id != user.id)
+
+  found = round(db, user, id)
+  if is_host_of(user, found) {
+    fail calls.forbidden("You know the true bearings, so you can't compete in your own round.")
+  }
+
+  if found.stage is not :open {
+    fail calls.forbidden("The host has closed this round, so answers can't be changed any more.")
+  }
+
+  found
+}
+
 // An admin may too, since a round whose host has left could otherwise stay open for good.
 pub fn may_delete(user: User, round: Round) -> Bool {
   is_host_of(user, round) or user.role >= Role.admin.rank()
@@ -52,6 +69,17 @@ pub fn permit_hosting(tx: Tx) {
   if tx.role < Role.host.rank() { fail calls.forbidden("Only a host can make a round.") }
 }
 
+// How many landmarks each person has answered, by their id. That's no secret.
+pub fn progress(db: State, user: User, id: Str) -> Map<Text, Int> {
+  _ = round(db, user, id)
+  var answered = Map<Text, Int>()
+  for (_, person_id, _) in db.guesses.all().under(id).keys() {
+    answered.get_or_insert(person_id, 0) += 1
+  }
+
+  answered
+}
+
 // ## Secrets
 // main.stet claims that no other code can look inside a private row.
 
@@ -68,5 +96,21 @@ pub fn true_bearings(db: State, user: User, id: Str) -> List<Bearing> {
   found.landmarks.map(landmark => {
     reader = private_rows.read_as(landmark.bearing.owner)
     landmark.bearing.read(reader) else panic("its owner can read it")
+  })
+}
+
+// One person's answers, in the order of the round's landmarks.
+pub fn guesses(db: State, user: User, id: Str, person_id: Str) -> List<Bearing?> {
+  claim if succeeds { person_id == user.id or db.rounds.row(id)?.stage == :closed }
+  claim if db.rounds.row(id)?.stage == :closed { succeeds }
+
+  found = round(db, user, id)
+  if found.stage is not :closed and person_id != user.id {
+    fail calls.forbidden("Other people's answers are hidden until the round is closed.")
+  }
+
+  List.filled_by(found.landmarks.size, position => {
+    saved = try db.guesses.get((id, person_id, position))
+    saved.read(private_rows.read_as(person_id))
   })
 }

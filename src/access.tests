@@ -1,8 +1,11 @@
+import calls { Edit, Seen }
 import server/access_test { Customer }
 import server/scenarios { anonymous }
 import server/two_worlds
 import ./account { joined, signed_in }
-import ./campus { campus_plan, seen_by }
+import ./campus {
+  answer, campus_plan, close_round, first_answer, open_round, player, seen_by, withdraw,
+}
 import ./main { play }
 import ./people { invited }
 import ./plans
@@ -15,7 +18,8 @@ test "each route keeps users apart" with scenarios {
   access_test.run(play, set_up_users, [
     :shared("/_calls/account/join"),
     :shared("/_calls/reset/*"),
-    :shared("/_calls/rounds/*"),  // Everyone sees a round once it's open.
+    :shared("/_calls/rounds/*"),               // Everyone sees a round once it's open.
+    :shared_input("/_calls/answers/*", "id"),  // Anyone may play in it.
   ])
 }
 
@@ -24,13 +28,15 @@ test "each route keeps users apart" with scenarios {
 test "only an admin can tell what a contestant's email address is" with scenarios {
   set_time_limit(5m)
   two_worlds.run(play, worlds => {
-    (admin, (bo, _)) = (signed_in("admin"), invited("bo"))
+    (admin, (bo, _)) = (signed_in("admin"), invited("bo", :host))
     _ = worlds.secretly_either(
       owner: admin,
       outsiders: [bo, anonymous()],
       () => admin.post_call(Server.people.invite("Ann", "ann@example.com", :contestant)),
       () => admin.post_call(Server.people.invite("Ann", "amy@example.com", :contestant)),
     )
+
+    _ = bo.send(Server.plans.create(campus_plan()))
   })
 }
 
@@ -42,6 +48,39 @@ test "nobody else can tell that a draft exists" with scenarios {
       owner: hal,
       outsiders: [ida, joined("ann"), signed_in("admin"), anonymous()],
       () => hal.post_call(Server.plans.create(campus_plan())),
+    )
+  })
+}
+
+test "nothing that anyone else reads or does depends on an open round's true bearings"
+    with scenarios {
+  set_time_limit(5m)
+  two_worlds.run(play, worlds => {
+    (hal, id) = open_round()
+    (ann, (ida, _)) = (player("ann", id, [10, 20, 30]), invited("ida", :host))
+    plan = hal.send(Server.plans.get(id))
+    _ = worlds.secretly_either(
+      owner: hal,
+      outsiders: [copy ann, ida, signed_in("admin"), anonymous()],
+      () => hal.post_call(Server.plans.update(id, Edit.of(plan, campus_plan(tower: 40)))),
+      () => hal.post_call(Server.plans.update(id, Edit.of(plan, campus_plan(tower: 220)))),
+    )
+
+    _ = ann.send(first_answer(id, 3, 40))
+    withdraw(ann, id)
+  })
+}
+
+test "until the close, nobody else can tell what an answer is, not even the host" with scenarios {
+  set_time_limit(5m)
+  two_worlds.run(play, except: ["POST /_calls/hosting/close"], scene: worlds => {
+    (hal, id) = open_round()
+    (ann, bo) = (player("ann", id, [10, 20, 30]), player("bo", id, [10, 20, 30, 40]))
+    _ = worlds.secretly_either(
+      owner: ann,
+      outsiders: [hal, bo, signed_in("admin"), anonymous()],
+      () => ann.post_call(first_answer(id, 3, 40)),
+      () => ann.post_call(first_answer(id, 3, 220)),
     )
   })
 }
@@ -58,7 +97,10 @@ fn set_up_users(name: Str) -> Customer {
   })
 
   for id in ids[1..] { host.send(Server.hosting.open(seen_by(host, id))) }
-  host.send(Server.hosting.close(ids[2]))
+  for id in ids[1..] { answer(user, id, [10, 20, 30, 40]) }
+  withdraw(user, ids[1])
+  answer(user, ids[1], [50])
+  close_round(host, ids[2])
   Customer {
     people: [host, user],
     staff: [copy admin],

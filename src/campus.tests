@@ -1,8 +1,10 @@
 // The round that the scenes play, and helpers that take it through its stages.
-import calls { Seen }
+import calls { Edit, ExportCall, Seen }
 import test_tabs { BrowserTab, css }
 import server/scenarios { TestClient }
 import ../share/angles { Bearing }
+import ./account { joined }
+import ./answers
 import ./hosting
 import ./people { invited }
 import ./plans { Plan, PlannedLandmark, Title }
@@ -33,6 +35,33 @@ pub fn open_round() -> (TestClient, Text) {
   (hal, id) = drafted_round()
   hal.send(Server.hosting.open(seen_by(hal, id)))
   (hal, id)
+}
+
+// Closes it, whoever hasn't finished.
+pub fn close_round(host: TestClient, id: Str) {
+  everyone = host.send(Server.rounds.get(id)).players.map(it => it.id)
+  host.send(Server.hosting.close(id, everyone))
+}
+
+pub fn first_answer(id: Str, position: Int, guess: Bearing) -> ExportCall<Bearing?> {
+  Server.answers.save(id, position, Edit<Bearing?>.of(none, guess))
+}
+
+// Answers as many landmarks as there are guesses, starting with the first.
+pub fn answer(person: TestClient, id: Str, guesses: [Bearing]) {
+  for position, guess in guesses { _ = person.send(first_answer(id, position, guess)) }
+}
+
+pub fn withdraw(person: TestClient, id: Str) {
+  seen = Seen.of(person.send(Server.rounds.get(id)).my_guesses)
+  person.send(Server.answers.withdraw(id, seen))
+}
+
+// Has someone join and answer.
+pub fn player(name: Str, id: Str, guesses: [Bearing]) -> TestClient {
+  person = joined(name)
+  answer(person, id, guesses)
+  person
 }
 
 pub fn seen_by(person: TestClient, id: Str) -> Seen<Heading> {

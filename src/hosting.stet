@@ -14,10 +14,20 @@ export mutation open(user: User, edit db: State, edit tx: Tx, seen: Seen<Heading
   db.rounds.put(id, Round { ..round, stage: :open, since: tx.now })
 }
 
-export mutation close(user: User, edit db: State, edit tx: Tx, id: Text) {
+// Whoever hasn't finished won't be ranked. `leaving_out` has the ids of those whom the host has
+// been warned about.
+export mutation close(user: User, edit db: State, edit tx: Tx, id: Text, leaving_out: List<Text>) {
   round = access.own_round(db, user, id)
   if round.stage is :draft { fail calls.invalid("This round hasn't been opened yet.") }
   if round.stage is :closed { fail calls.invalid("This round has already been closed.") }
+  unwarned = rounds.players(db, user, id)
+    .first_where(it => not it.has_finished and not leaving_out.has(it.id))
+  if unwarned is some(player) {
+    fail calls.invalid(
+      "{player.name} has started since you looked, and hasn't finished. The round is still open."
+    )
+  }
+
   db.rounds.put(id, Round { ..round, stage: :closed, since: tx.now })
 }
 
@@ -26,4 +36,5 @@ export mutation delete(user: User, edit db: State, seen: Seen<Heading>) {
   round = access.round_to_delete(db, user, id)
   seen.check_unchanged(Heading(db, user, id, round))
   db.rounds.remove(id)
+  _ = db.guesses.remove_range(:under(id))
 }

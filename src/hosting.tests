@@ -11,14 +11,14 @@ with scenarios
 test "a round is opened once, and then closed once" {
   play(() => {
     (hal, id) = drafted_round()
-    expect hal.send(Server.hosting.close(id)) fails e
+    expect hal.send(Server.hosting.close(id, [])) fails e
       and e.message == "This round hasn't been opened yet."
     hal.send(Server.hosting.open(seen_by(hal, id)))
     expect joined("Ann").send(Server.rounds.get(id)).heading.landmarks
       == ["Bridge", "Library", "Station", "Tower"]
 
-    hal.send(Server.hosting.close(id))
-    expect hal.send(Server.hosting.close(id)) fails e
+    hal.send(Server.hosting.close(id, []))
+    expect hal.send(Server.hosting.close(id, [])) fails e
       and e.message == "This round has already been closed."
     expect hal.send(Server.hosting.open(seen_by(hal, id))) fails e
       and e.message == "This round has already been opened."
@@ -51,7 +51,7 @@ test "a bearing can be corrected until the close, but the landmarks are fixed by
 
     corrected = hal.send(Server.plans.update(id, Edit.of(plan, campus_plan(tower: 25))))
     expect corrected.landmarks[3].bearing == 25
-    hal.send(Server.hosting.close(id))
+    hal.send(Server.hosting.close(id, []))
     expect hal.send(Server.plans.update(id, Edit.of(corrected, plan))) fails e
       and e.message == "This round is closed, so it can't be edited."
   })
@@ -64,7 +64,7 @@ test "nobody else can read an open round's plan, edit it or close it" {
     for other in [joined("Ann"), invited("Ida", :host).0, signed_in("admin")] {
       expect other.send(Server.plans.get(id)) fails e and e.kind is :forbidden
       expect other.send(Server.plans.update(id, change)) fails e and e.kind is :forbidden
-      expect other.send(Server.hosting.close(id)) fails e
+      expect other.send(Server.hosting.close(id, [])) fails e
         and e.message == "Only this round's host can do that."
     }
 
@@ -93,7 +93,7 @@ test "a host who loses that role can finish their round, but can't make another"
     id = hal.send(Server.plans.create(campus_plan()))
     hal.send(Server.hosting.open(seen_by(hal, id)))
     signed_in("admin").send(Server.people.set_role(hal_id, :contestant))
-    hal.send(Server.hosting.close(id))
+    hal.send(Server.hosting.close(id, []))
     expect hal.send(Server.plans.create(campus_plan())) fails e and e.kind is :forbidden
   })
 }

@@ -17,8 +17,8 @@ import ./people
 import ./routes
 import ./state { database }
 
-// Only this function can look at a saved bearing, and it claims whom it does that for.
-claim never uses private_rows.read_as except [access.true_bearings]
+// Only these can look at a saved bearing or answer, and each claims whom it does that for.
+claim never uses private_rows.read_as except [access.true_bearings, access.guesses]
 
 fn main() {
   system.private_file_modes()  // so that this machine's other users can't read what it saves

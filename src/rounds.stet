@@ -1,5 +1,7 @@
 // What anyone who is signed in can read about the rounds.
+import text_search
 import server/backend { User }
+import ../share/angles { Bearing }
 import ./access
 import ./account
 import ./state { Round, State }
@@ -36,10 +38,36 @@ export query list(user: User, db: State) -> List<Heading> {
   headings.sorted_by(it => it.since).reversed()
 }
 
+// Someone who has answered at least one landmark.
+pub data Player { key id: Text, name: Text, answered: Int, has_finished: Bool }
+
+// In alphabetical order.
+pub fn players(db: State, user: User, id: Str) -> List<Player> {
+  landmark_count = access.round(db, user, id).landmarks.size
+  everyone = access.progress(db, user, id).map((person_id, answered) => Player {
+    id: person_id,
+    name: account.name_of(db, person_id),
+    answered,
+    has_finished: answered == landmark_count,
+  })
+
+  everyone.sorted_by(player => text_search.fold(player.name))
+}
+
 // All that a round's screen shows.
-pub data RoundView { heading: Heading, may_delete: Bool }
+pub data RoundView {
+  heading: Heading,
+  may_delete: Bool,
+  players: List<Player>,
+  my_guesses: List<Bearing?>,
+}
 
 export query get(user: User, db: State, id: Text) -> RoundView {
   round = access.round(db, user, id)
-  RoundView { heading: Heading(db, user, id, round), may_delete: access.may_delete(user, round) }
+  RoundView {
+    heading: Heading(db, user, id, round),
+    may_delete: access.may_delete(user, round),
+    players: players(db, user, id),
+    my_guesses: access.guesses(db, user, id, user.id),
+  }
 }

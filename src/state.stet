@@ -43,6 +43,10 @@ pub type State {
   // By user id. Show these to others, and not email addresses.
   pub names: store.Table<Text, UserName> = store.Table(),
   pub rounds: store.Table<Text, Round> = store.Table(),  // by id
+
+  // By round, person and the landmark's position. Each is private to that person, but its key
+  // isn't, so anyone can tell how far they've got.
+  pub guesses: store.Table<(Text, Text, Int), Private<Bearing>> = store.Table(),
 }
 
 pub State is store.Tables
@@ -68,7 +72,7 @@ pub State is saved_state.Stored {
   // nothing is saved.
   fn rules(before: State, after: State, edit tx: saved_state.Tx) {
     // A new table won't compile until it's listed here.
-    State { names, rounds } = after
+    State { names, rounds, guesses } = after
 
     only_own_name = names.all_changes(before.names, (member_id, _, _) => member_id == tx.user_id)
     tx.guard_rule(
@@ -106,5 +110,38 @@ pub State is saved_state.Stored {
       moves_forward,
     )
     proved require kept_stages
+
+    answers_are_fair = guesses.all_changes(before.guesses, ((round_id, person_id, _), _, guess) => {
+      round = rounds.get(round_id) else return guess is none
+      person_id == tx.user_id and round.stage is :open and round.host_id != person_id
+    })
+
+    kept_answers = tx.keeps_rule(
+      "only you change your answers, only while the round is open, and not if you're its host",
+      answers_are_fair,
+    )
+    proved require kept_answers
+  }
+
+  // These are also tested on the rows that a release starts with.
+  fn invariants(before: State, after: State, edit checks: saved_state.Checks) {
+    State { rounds, guesses, .. } = after
+
+    // Whether someone has finished is worked out by counting their answers, which relies on this.
+    are_for_landmarks = guesses.all_changes(before.guesses, ((round_id, _, position), _, guess) => {
+      guess is none
+        or (rounds.get(round_id) is some(round) and 0 <= position < round.landmarks.size)
+    })
+
+    kept_landmarks =
+      checks.keeps_rule("an answer is for one of its round's landmarks", are_for_landmarks)
+    proved require kept_landmarks
+
+    none_left_behind = rounds.all_changes(before.rounds, (id, _, round) => {
+      round is not none or guesses.count_under(id) == 0
+    })
+
+    kept_tidy = checks.keeps_rule("a deleted round leaves no answers behind", none_left_behind)
+    proved require kept_tidy
   }
 }

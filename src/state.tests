@@ -8,11 +8,17 @@ fn round_by(host_id: Str, stage: Stage) -> Round {
   Round { host_id, title: "Campus", instructions: "", landmarks, stage, since: Moment.epoch() }
 }
 
-// Hal hosts one round at each stage, whose id is that stage's name.
+// Hal hosts one round at each stage, whose id is that stage's name. Ann has answered the first
+// landmark of the open one and of the closed one.
 fn sample_state() -> State {
   var db = State {}
   for stage in Stage.all { db.rounds.insert(stage.name, round_by("hal", stage)) }
+  for round_id in ["open", "closed"] { put_guess(edit db, round_id, "ann", 0, 10) }
   db
+}
+
+fn put_guess(edit db: State, round_id: Str, person_id: Str, position: Int, guess: Bearing) {
+  db.guesses.put((round_id, person_id, position), Private(person_id, guess))
 }
 
 // Returns whether the rules let `user_id` make this edit.
@@ -68,4 +74,37 @@ test "opening a round fixes its landmarks, and closing it fixes their bearings" 
   corrected.landmarks[1].bearing = Private<Bearing>("hal", 91)
   expect is_allowed("hal", :host, db => db.rounds.put(stage.name, renamed)) == (stage == :draft)
   expect is_allowed("hal", :host, db => db.rounds.put(stage.name, corrected)) == (stage != :closed)
+}
+
+test "only you change your answers, and only while the round is open" {
+  (round_id, user_id) = (each("draft", "open", "closed", "missing"), each("ann", "bo", "hal"))
+  expect is_allowed(user_id, :admin, db => put_guess(edit db, round_id, "ann", each(0, 1), 20))
+    == (round_id == "open" and user_id == "ann")
+}
+
+test "only you take back your answers, and only while the round is open" {
+  (round_id, user_id) = (each("open", "closed"), each("ann", "hal"))
+  expect is_allowed(user_id, :admin, db => db.guesses.remove((round_id, "ann", 0)))
+    == (round_id == "open" and user_id == "ann")
+}
+
+test "a host doesn't answer in their own round" {
+  expect not is_allowed("hal", :host, db => put_guess(edit db, "open", "hal", 0, 90))
+}
+
+test "an answer is for one of its round's landmarks" {
+  expect is_allowed("ann", :contestant, db => put_guess(edit db, "open", "ann", 2, 20))
+  expect not is_allowed(
+    "ann",
+    :contestant,
+    db => put_guess(edit db, "open", "ann", each(-1, 3), 20),
+  )
+}
+
+test "a deleted round leaves no answers behind" {
+  expect not is_allowed("hal", :host, db => db.rounds.remove("closed"))
+  expect is_allowed("hal", :host, db => {
+    db.rounds.remove("closed")
+    db.guesses.remove(("closed", "ann", 0))
+  })
 }
