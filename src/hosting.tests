@@ -1,7 +1,8 @@
 import calls { Edit }
-import server/scenarios { anonymous }
+import test_tabs { css }
+import server/scenarios { anonymous, becomes_true }
 import ./account { joined, signed_in }
-import ./campus { campus_plan, drafted_round, open_round, seen_by }
+import ./campus { campus_plan, drafted_round, open_round, player, seen_by, spokes_drawn }
 import ./main { play }
 import ./people { invited }
 import ./plans
@@ -95,5 +96,82 @@ test "a host who loses that role can finish their round, but can't make another"
     signed_in("admin").send(Server.people.set_role(hal_id, :contestant))
     hal.send(Server.hosting.close(id, []))
     expect hal.send(Server.plans.create(campus_plan())) fails e and e.kind is :forbidden
+  })
+}
+
+// ## Through the page
+
+const campus_spokes: List<Text> = ["1 at 350", "2 at 100", "3 at 200", "4 at 20"]
+
+test "opening a round takes its bearings off the host's screen until they ask" with test_tabs {
+  play(() => {
+    (hal, id) = drafted_round()
+    tab = hal.open_tab("/rounds/{id}")
+    landmarks = css("[aria-label=Landmarks] li")
+    expect tab.texts(landmarks)
+      == ["1 Bridge 350°", "2 Library 100°", "3 Station 200°", "4 Tower 20°"]
+    expect spokes_drawn(tab, "truth") == campus_spokes
+
+    tab.click("Open the round")
+    tab.click("Open it")
+    expect tab.texts(landmarks) == ["1 Bridge", "2 Library", "3 Station", "4 Tower"]
+    expect spokes_drawn(tab, "truth").is_empty()
+    tab.click("Show the true bearings")
+    expect spokes_drawn(tab, "truth") == campus_spokes
+    tab.click("Hide the true bearings")
+    expect spokes_drawn(tab, "truth").is_empty()
+  })
+}
+
+test "a host corrects a bearing while the round is open" with test_tabs {
+  play(() => {
+    (hal, id) = open_round()
+    tab = hal.open_tab("/rounds/{id}")
+    tab.click("Correct a bearing")
+    expect not tab.is_visible("Add a landmark") and tab.is_disabled("Remove landmark 1")
+    tab.type("Bearing 4", "25")
+    tab.click("Save")
+    tab.click("Show the true bearings")
+    expect spokes_drawn(tab, "truth")[3] == "4 at 25"
+  })
+}
+
+test "a host watches people's progress, and is warned about who hasn't finished" with test_tabs {
+  play(() => {
+    (hal, id) = open_round()
+    tab = hal.open_tab("/rounds/{id}")
+    expect tab.has_text(css(".empty"), "Nobody has answered yet.")
+    _ = (player("Cy", id, [1]), player("Bo", id, [1, 2, 3, 4]), player("Ann", id, [1, 2, 3]))
+    expect becomes_true(15s, () => tab.is_visible("1 of 3 finished"))
+    expect tab.texts(css("[aria-label=Contestants] li > :not(.avatar, progress)"))
+      == ["Ann", "3 of 4", "Bo", "Finished", "Cy", "1 of 4"]
+
+    tab.click("Close and show results")
+    expect tab.has_text(css("dialog"), "Ann and Cy haven't finished, and won't be ranked.")
+
+    // Di begins while the question is up.
+    _ = player("Di", id, [1])
+    expect becomes_true(15s, () => tab.has_text(css("main"), "1 of 4 finished"))
+    tab.click("Close it")
+    expect tab.has_text(css("body"), "Di has started since you looked")
+    tab.click("Close and show results")
+    tab.click("Close it")
+    expect tab.is_visible("Closed")
+  })
+}
+
+test "a host copies a round's link, and deletes it" with test_tabs {
+  play(() => {
+    (hal, id) = open_round()
+    tab = hal.open_tab("/rounds/{id}")
+    tab.click("More")
+    tab.click("Copy the link")
+    expect tab.copied() is some(link)
+      and link.starts_with("http")
+      and link.ends_with("/rounds/{id}")
+    tab.click("More")
+    tab.click("Delete the round")
+    tab.click("Delete")
+    expect tab.address() == "/" and hal.send(Server.rounds.list()).is_empty()
   })
 }

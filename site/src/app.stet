@@ -7,6 +7,7 @@ import ./home_screen
 import ./people_screen
 import ./plan_screens
 import ./reset_screens
+import ./round_screen
 import ./sign_in { SignInForm }
 
 const config = site.Config {}

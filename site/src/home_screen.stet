@@ -18,6 +18,6 @@ view HomeScreen() at "/" in Shell {
     <p class="empty">"No round is open. When a host opens one, it will appear here."</p>
   }
   <ul class="list">
-    for round in @rounds { <li>{round.title}</li> }
+    for round in @rounds { <li><a href="/rounds/{round.id}">{round.title}</a></li> }
   </ul>
 }

@@ -4,6 +4,7 @@ import icons { Icon }
 import router
 import ../../share/round_size { fewest_landmarks, most_landmarks }
 import ../../src/plans { Plan, PlannedLandmark }
+import ../../src/rounds
 import ./compass { Compass, Marker, Spokes }
 import ./layout { Field, Shell }
 
@@ -20,7 +21,7 @@ view NewRoundScreen() at "/new-round" in Shell {
     on.submit={
       id = await Server.plans.create(form)
       form.reset()
-      router.push("/rounds/{id}/edit")
+      router.push("/rounds/{id}")
     }
   >
     <PlanFields plan={edit @draft}/>
@@ -41,27 +42,31 @@ view NewRoundScreen() at "/new-round" in Shell {
 
 view EditRoundScreen(id: Text) at "/rounds/{id}/edit" in Shell {
   live plan = await Server.plans.get(id)
+  live round = await Server.rounds.get(id)
   var draft = Draft.of(@plan)
 
   <title>"Edit {@plan.title}"</title>
   <h1>"Edit the round"</h1>
+  if @round.heading.stage is :closed {
+    <p class="alert warning">"This round is closed, so it can't be edited."</p>
+  }
   <form
     edits={edit @draft}
     key={id}
     on.submit={
       await Server.plans.update(id, form)
-      router.push("/")
+      router.push("/rounds/{id}")
     }
   >
-    <PlanFields plan={edit @draft}/>
+    <PlanFields plan={edit @draft} is_list_fixed={@round.heading.stage is not :draft}/>
     <footer>
       <button class="primary">"Save"</button>
-      <button type="button" on.click={router.push("/")}>"Cancel"</button>
+      <button type="button" on.click={router.push("/rounds/{id}")}>"Cancel"</button>
     </footer>
   </form>
 }
 
-view PlanFields(edit plan: Draft<Plan>) {
+view PlanFields(edit plan: Draft<Plan>, is_list_fixed: Bool = false) {
   live spokes = List.filled_by(@plan.landmarks.size, i => Spokes {
     number: i + 1,
     truth: @plan.landmarks[i].bearing.value(),
@@ -79,7 +84,7 @@ view PlanFields(edit plan: Draft<Plan>) {
           ></textarea>
         </label>
       </div>
-      <LandmarkRows plan={edit @plan}/>
+      <LandmarkRows plan={edit @plan} is_list_fixed={is_list_fixed}/>
     </div>
     <figure>
       <Compass landmarks={@spokes} label="The true bearings"/>
@@ -88,22 +93,27 @@ view PlanFields(edit plan: Draft<Plan>) {
   </div>
 }
 
-view LandmarkRows(edit plan: Draft<Plan>) {
+view LandmarkRows(edit plan: Draft<Plan>, is_list_fixed: Bool) {
   live count = @plan.landmarks.size
 
   <h2>"Landmarks"</h2>
   <p class="muted">
-    "Give each one's true bearing, clockwise from north. They're put in alphabetical order when you save, so their order is no hint."
+    if is_list_fixed {
+      "The landmarks were fixed when the round was opened. A bearing can be corrected until it's closed."
+    } else {
+      "Give each one's true bearing, clockwise from north. They're put in alphabetical order when you save, so their order is no hint."
+    }
   </p>
   for i, _ in @plan.landmarks {
     <LandmarkRow
       landmark={edit @plan.landmarks[i]}
       number={i + 1}
-      may_remove={@count > fewest_landmarks}
+      is_fixed={is_list_fixed}
+      may_remove={not is_list_fixed and @count > fewest_landmarks}
       on.remove={_ = @plan.landmarks.remove(i)}
     />
   }
-  if @count < most_landmarks {
+  if not is_list_fixed and @count < most_landmarks {
     <div>
       <button type="button" on.click={@plan.landmarks.add().form_key.set(Random.below(1 << 50))}>
         <Icon name={icons.plus}/>
@@ -113,7 +123,13 @@ view LandmarkRows(edit plan: Draft<Plan>) {
   }
 }
 
-view LandmarkRow(edit landmark: Draft<PlannedLandmark>, number: Int, may_remove: Bool, on.remove) {
+view LandmarkRow(
+  edit landmark: Draft<PlannedLandmark>,
+  number: Int,
+  is_fixed: Bool,
+  may_remove: Bool,
+  on.remove,
+) {
   <div class="landmark-row">
     <Marker number={number}/>
     <div>
@@ -121,6 +137,7 @@ view LandmarkRow(edit landmark: Draft<PlannedLandmark>, number: Int, may_remove:
         aria-label="Landmark {number}"
         placeholder="Name"
         value={edit @landmark.name}
+        readonly={is_fixed}
         required
         autofocus={may_remove and @landmark.name.text().is_empty()}
       />

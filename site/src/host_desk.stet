@@ -1,0 +1,132 @@
+// What a host sees of their own round until they close it.
+import calls
+import icons { Icon }
+import locale
+import widgets/dialog
+import ../../src/hosting
+import ../../src/plans
+import ../../src/rounds { Heading, Player, RoundView }
+import ./compass { Compass, Marker, Spokes }
+import ./players { PlayerList }
+
+pub view HostDesk(round: RoundView) {
+  live heading = round.heading
+  live is_draft = @heading.stage is :draft
+
+  // Contestants are in the same room as this screen, so once the round is open, the bearings aren't
+  // even fetched until the host asks.
+  var is_peeking = false
+  live shows_bearings = @is_draft or @is_peeking
+
+  <div class="beside-compass">
+    <div class="stack">
+      if @is_draft {
+        <p class="alert">
+          "Only you can see this draft. Check the bearings, and open it when everyone is ready."
+        </p>
+      } else {
+        <PlayerList players={round.players} landmark_count={@heading.landmarks.size}/>
+      }
+      <h2>"Landmarks"</h2>
+      <ul class="list" aria-label="Landmarks">
+        for position, name in @heading.landmarks key position {
+          <li>
+            <Marker number={position + 1}/>
+            <div>{name}</div>
+            if @shows_bearings { <TrueBearing id={@heading.id} position={position}/> }
+          </li>
+        }
+      </ul>
+      <div>
+        <a class="button" href="/rounds/{@heading.id}/edit">
+          <Icon name={icons.pencil}/>
+          if @is_draft { "Edit the draft" } else { "Correct a bearing" }
+        </a>
+      </div>
+    </div>
+    <figure>
+      if @shows_bearings {
+        <TrueCompass id={@heading.id}/>
+      } else {
+        <Compass landmarks={[]} label="A compass, with the true bearings hidden"/>
+      }
+      if not @is_draft {
+        <figcaption class="stack">
+          <div>
+            <button on.click={@is_peeking = not @is_peeking}>
+              <Icon name={if @is_peeking { icons.eye_off } else { icons.eye }}/>
+              if @is_peeking { "Hide the true bearings" } else { "Show the true bearings" }
+            </button>
+          </div>
+          "Make sure that no contestant can see your screen."
+        </figcaption>
+      }
+    </figure>
+  </div>
+}
+
+view TrueBearing(id: Text, position: Int) {
+  live plan = Server.plans.get(id)
+
+  if @plan?.landmarks.get(position) is some(landmark) {
+    <span class="number">"{landmark.bearing}°"</span>
+  }
+}
+
+view TrueCompass(id: Text) {
+  live plan = Server.plans.get(id)
+  live planned = @plan?.landmarks else []
+  live spokes =
+    List.filled_by(@planned.size, i => Spokes { number: i + 1, truth: @planned[i].bearing })
+
+  <Compass landmarks={@spokes} label="The true bearings"/>
+}
+
+pub view NextStageButton(round: RoundView) {
+  match round.heading.stage {
+    :draft => <OpenButton heading={round.heading}/>
+    :open => <CloseButton id={round.heading.id} players={round.players}/>
+    :closed => {}
+  }
+}
+
+view OpenButton(heading: Heading) {
+  live decision = calls.deciding_on(heading)
+
+  <button
+    class="primary"
+    on.click={
+      detail = "Everyone who signs in can then play. You can still correct a bearing, but not add, remove or rename a landmark."
+      if await dialog.confirm("Open this round?", detail: detail, accept: "Open it") {
+        await Server.hosting.open(@decision.seen)
+      }
+    }
+  >
+    "Open the round"
+  </button>
+}
+
+view CloseButton(id: Str, players: List<Player>) {
+  <button
+    class="primary"
+    on.click={
+      unfinished = players.filter(player => not player.has_finished)
+      if await dialog.confirm(
+        "Close this round?",
+        detail: close_warning(unfinished),
+        accept: "Close it",
+      ) {
+        await Server.hosting.close(id, unfinished.map(player => player.id))
+      }
+    }
+  >
+    "Close and show results"
+  </button>
+}
+
+fn close_warning(unfinished: [Player]) -> Text {
+  warning = "Everyone will see the true bearings and each other's answers, and nothing can be changed afterward."
+  if unfinished.is_empty() { return warning }
+  verb = if unfinished.size == 1 { "hasn't" } else { "haven't" }
+  "{locale.list(unfinished.map(player => player.name))} {verb} finished, and won't be ranked. {warning}"
+}

@@ -1,0 +1,1 @@
+progress { width: 5rem }

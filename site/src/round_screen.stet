@@ -1,0 +1,90 @@
+// A round's screen. What it shows depends on the round's stage, and on whether you're its host.
+import browser { window }
+import calls
+import icons { Icon }
+import router
+import widgets/dialog
+import widgets/menus
+import widgets/toasts
+import ../../src/hosting
+import ../../src/rounds { Heading, RoundView, Stage }
+import ./host_desk { HostDesk, NextStageButton }
+import ./layout { Shell }
+
+view RoundScreen(id: Text) at "/rounds/{id}" in Shell {
+  live round = await Server.rounds.get(id)
+  live heading = @round.heading
+
+  <title>{@heading.title}</title>
+  <header>
+    <hgroup>
+      <h1>{@heading.title}</h1>
+      <p><StageBadge stage={@heading.stage}/>" {byline(@heading)}"</p>
+    </hgroup>
+    if @round.may_delete { <RoundMenu heading={@heading}/> }
+    if @heading.is_mine { <NextStageButton round={@round}/> }
+  </header>
+  if @heading.stage is not :closed and not @heading.instructions.is_blank() {
+    <p class="instructions">{@heading.instructions}</p>
+  }
+  if @heading.is_mine and @heading.stage is not :closed { <HostDesk round={@round}/> }
+}
+
+pub fn byline(heading: Heading) -> Text {
+  host = if heading.is_mine { "you" } else { heading.host_name }
+  "{heading.landmarks.size} landmarks · Hosted by {host}"
+}
+
+pub view StageBadge(stage: Stage) {
+  match stage {
+    :draft => <span class="badge warning">"Draft"</span>
+    :open => <span class="badge success">"Open"</span>
+    :closed => <span class="badge">"Closed"</span>
+  }
+}
+
+view RoundMenu(heading: Heading) {
+  live decision = calls.deciding_on(heading)
+
+  action copy_link() {
+    skip if running
+
+    if await Clipboard.write("{window.origin}{Window.address()}") {
+      toasts.show("The link has been copied.", kind: :success)
+    } else {
+      toasts.show("The link couldn't be copied. Use the one in the address bar.", kind: :error)
+    }
+  }
+
+  action delete() {
+    skip if running
+
+    is_sure = await dialog.confirm(
+      "Delete “{heading.title}”?",
+      detail: "Its landmarks and everyone's answers will be gone for good.",
+      accept: "Delete",
+      is_destructive: true,
+    )
+
+    if not is_sure { return }
+    await Server.hosting.delete(@decision.seen)
+    router.replace("/")
+  }
+
+  <menus.Menu aria-label="More" class="icon">
+    view label() { <Icon name={icons.ellipsis}/> }
+    if heading.is_mine and heading.stage is not :closed {
+      <menus.MenuLink href="/rounds/{heading.id}/edit">
+        <Icon name={icons.pencil}/>"Edit"
+      </menus.MenuLink>
+    }
+    if heading.stage is not :draft {
+      <menus.MenuItem on.click={copy_link()}>
+        <Icon name={icons.link}/>"Copy the link"
+      </menus.MenuItem>
+    }
+    <menus.MenuItem on.click={delete()}>
+      <Icon name={icons.trash}/>"Delete the round"
+    </menus.MenuItem>
+  </menus.Menu>
+}
