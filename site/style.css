@@ -13,6 +13,8 @@
 /* Two columns, of which one is a compass that stays in view. */
 .beside-compass { display: grid; gap: 2rem 3.5rem; align-items: start }
 .beside-compass > * { min-width: 0 }
+.beside-compass .stack > :is(h2, hgroup):not(:first-child) { margin-top: 1rem }
+.list > li { align-items: center }
 figcaption { color: var(--muted-foreground); font-size: 0.875rem; text-align: center }
 
 @media (width >= 56rem) {

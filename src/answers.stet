@@ -7,7 +7,8 @@ import ../share/angles { Bearing }
 import ./access
 import ./state { State }
 
-// Gives or changes the answer for the landmark at `position`. None takes it back.
+// Gives or changes the answer for the landmark at `position`. The Edit begins from none if it
+// had no answer.
 export mutation save(
   user: User,
   edit db: State,
@@ -21,11 +22,9 @@ export mutation save(
   }
 
   guess = change.over(access.guesses(db, user, id, user.id)[position])
-  match guess {
-    some(bearing) => db.guesses.put((id, user.id, position), Private(user.id, bearing))
-    none => db.guesses.remove((id, user.id, position))
-  }
+    else fail calls.invalid("Enter the angle that you read from the dial.")
 
+  db.guesses.put((id, user.id, position), Private(user.id, guess))
   guess
 }
 

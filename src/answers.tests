@@ -1,7 +1,10 @@
 import tasks
-import server/scenarios { TestClient, anonymous, kill, start }
+import test_tabs { BrowserTab, css }
+import server/scenarios { TestClient, anonymous, becomes_true, kill, start, wait }
 import ./account { joined, signed_in }
-import ./campus { answer, close_round, drafted_round, first_answer, open_round, player, seen_by }
+import ./campus {
+  answer, close_round, drafted_round, first_answer, open_round, player, seen_by, spokes_drawn,
+}
 import ./main { play }
 import ./people { invited }
 import ./rounds
@@ -19,11 +22,12 @@ test "a contestant gives, changes and takes back their own answers, and nobody e
     (hal, id) = open_round()
     (ann, bo) = (player("Ann", id, [10, 20]), player("Bo", id, [5, 6, 7, 8]))
     _ = ann.send(Server.answers.save(id, 1, Edit<Bearing?>.of(20, 25)))
-    _ = ann.send(Server.answers.save(id, 0, Edit<Bearing?>.of(10, none)))
+    expect ann.send(Server.answers.save(id, 0, Edit<Bearing?>.of(10, none))) fails e
+      and e.message == "Enter the angle that you read from the dial."
     _ = ann.send(first_answer(id, 3, 0))
-    expect guesses_of(ann, id) == [none, some(25), none, some(0)]
+    expect guesses_of(ann, id) == [some(10), some(25), none, some(0)]
     expect hal.send(Server.rounds.get(id)).players.map(it => "{it.name} {it.answered}")
-      == ["Ann 2", "Bo 4"]
+      == ["Ann 3", "Bo 4"]
 
     campus.withdraw(ann, id)
     expect hal.send(Server.rounds.get(id)).players.map(it => it.name) == ["Bo"]
@@ -130,5 +134,106 @@ test "deleting a round takes its answers with it, and leaves another round's" {
     signed_in("admin").send(Server.hosting.delete(seen_by(ann, id)))
     expect ann.send(first_answer(id, 2, 30)) fails e and e.message.contains("may have been deleted")
     expect guesses_of(ann, other_id) == [some(30), none, none, none]
+  })
+}
+
+// ## Through the page
+
+fn type_answer(tab: BrowserTab, angle: Str) {
+  tab.type("Angle on the dial", angle)
+  tab.press("enter")
+}
+
+fn landmark_asked(tab: BrowserTab) -> List<Text> { tab.texts(css("form h2")) }
+
+test "a contestant goes through the landmarks, skips one, and comes back to it" with test_tabs {
+  play(() => {
+    (_, id) = open_round()
+    tab = joined("Ann").open_tab("/rounds/{id}")
+    expect tab.is_visible("Stand on the dial in room B12.") and landmark_asked(tab) == ["Bridge"]
+    type_answer(tab, "0")
+    expect landmark_asked(tab) == ["Library"] and tab.is_focused("Angle on the dial")
+
+    tab.click("3 Station Not yet")
+    tab.type("Angle on the dial", "185")
+    expect spokes_drawn(tab, "guess") == ["1 at 0", "3 at 185"]
+    tab.press("enter")
+    type_answer(tab, "359")
+    expect landmark_asked(tab) == ["Library"]
+    expect tab.is_visible("3 of 4 saved. You need them all to be ranked.")
+
+    type_answer(tab, "95")
+    expect tab.is_visible("That's every landmark")
+    expect tab.texts(css(".answers li"))
+      == ["1 Bridge 0°", "2 Library 95°", "3 Station 185°", "4 Tower 359°"]
+    expect spokes_drawn(tab, "guess") == ["1 at 0", "2 at 95", "3 at 185", "4 at 359"]
+    expect spokes_drawn(tab, "truth").is_empty() and not tab.is_visible("More")
+  })
+}
+
+test "an angle that isn't on the dial is explained, and isn't saved" with test_tabs {
+  play(() => {
+    ((_, id), ann) = (open_round(), joined("Ann"))
+    tab = ann.open_tab("/rounds/{id}")
+    type_answer(tab, each("360", "-1"))
+    expect tab.is_visible("Enter a whole number from 0 to 359. North is 0.")
+    type_answer(tab, each("12.5", "north", "", " "))
+    expect landmark_asked(tab) == ["Bridge"] and guesses_of(ann, id)[0] is none
+  })
+}
+
+test "a contestant changes one answer, and then takes them all back" with test_tabs {
+  play(() => {
+    (_, id) = open_round()
+    ann = player("Ann", id, [10, 20, 30, 40])
+    tab = ann.open_tab("/rounds/{id}")
+    tab.click("2 Library 20°")
+    expect tab.value("Angle on the dial") == "20"
+    type_answer(tab, "120")
+    expect guesses_of(ann, id) == [some(10), some(120), some(30), some(40)]
+
+    tab.click("Take back all my answers")
+    tab.click("Take them back")
+    expect landmark_asked(tab) == ["Bridge"] and spokes_drawn(tab, "guess").is_empty()
+  })
+}
+
+test "an answer is saved for the right landmark, whatever the network does" with test_tabs {
+  play(() => {
+    ((_, id), ann) = (open_round(), joined("Ann"))
+    tab = ann.open_tab("/rounds/{id}")
+    tab.set_network(each(:lost_request(1), :lost_reply(1), :repeat(5s), :late_request(5s)))
+    type_answer(tab, "15")
+    wait(45s)
+    expect guesses_of(ann, id) == [some(15), none, none, none]
+    expect landmark_asked(tab) == ["Library"] and tab.value("Angle on the dial") == ""
+  })
+}
+
+test "an answer from another device doesn't move the form on under someone who is typing"
+    with test_tabs {
+  play(() => {
+    ((_, id), ann) = (open_round(), joined("Ann"))
+    tab = ann.open_tab("/rounds/{id}")
+    tab.type("Angle on the dial", "15")
+    answer(ann, id, [300])
+    expect becomes_true(15s, () => tab.is_visible("1 Bridge 300°"))
+    expect landmark_asked(tab) == ["Bridge"] and tab.value("Angle on the dial") == "15"
+    tab.press("enter")
+    expect guesses_of(ann, id) == [some(300), none, none, none]
+  })
+}
+
+test "someone whose answer arrives just after the close is told why it didn't count"
+    with test_tabs {
+  play(() => {
+    (hal, id) = open_round()
+    ann = player("Ann", id, [10, 20, 30])
+    tab = ann.open_tab("/rounds/{id}")
+    tab.set_network(:late_request(2s))
+    type_answer(tab, "40")
+    close_round(hal, id)
+    expect becomes_true(10s, () => tab.has_text(css("body"), "The host has closed this round"))
+    expect guesses_of(ann, id)[3] is none
   })
 }

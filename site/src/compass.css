@@ -14,7 +14,7 @@ text { text-anchor: middle; dominant-baseline: central; font-variant-numeric: ta
 }
 
 .truth, .guess { transition: opacity 150ms }
-.faded { opacity: 0.2 }
+.faded { opacity: 0.35 }
 .spoke, .leader, .miss { stroke: var(--color); stroke-linecap: round; fill: none }
 .leader { stroke-width: 1.5 }
 .miss { stroke-width: 6; stroke-linecap: butt; opacity: 0.28 }

@@ -1,5 +1,4 @@
 form { max-width: none }
-h2 { margin-top: 0.75rem }
 
 .landmark-row {
   display: grid;

@@ -1,3 +1,11 @@
 h1, .instructions { overflow-wrap: anywhere }
-.instructions { max-width: 44rem; white-space: pre-line }
+
+.instructions {
+  max-width: 44rem;
+  margin-bottom: 1.75rem;
+  padding-inline-start: 0.9rem;
+  border-inline-start: 3px solid var(--border);
+  white-space: pre-line;
+}
+
 .badge { margin-inline-end: 0.35rem }

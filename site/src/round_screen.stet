@@ -8,6 +8,7 @@ import widgets/menus
 import widgets/toasts
 import ../../src/hosting
 import ../../src/rounds { Heading, RoundView, Stage }
+import ./answer_sheet { AnswerSheet }
 import ./host_desk { HostDesk, NextStageButton }
 import ./layout { Shell }
 
@@ -27,7 +28,9 @@ view RoundScreen(id: Text) at "/rounds/{id}" in Shell {
   if @heading.stage is not :closed and not @heading.instructions.is_blank() {
     <p class="instructions">{@heading.instructions}</p>
   }
-  if @heading.is_mine and @heading.stage is not :closed { <HostDesk round={@round}/> }
+  if @heading.stage is not :closed {
+    if @heading.is_mine { <HostDesk round={@round}/> } else { <AnswerSheet round={@round}/> }
+  }
 }
 
 pub fn byline(heading: Heading) -> Text {

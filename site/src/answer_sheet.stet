@@ -1,0 +1,151 @@
+// Where a contestant answers an open round, one landmark at a time.
+import calls
+import editing { Draft }
+import icons { Icon }
+import widgets/dialog
+import ../../share/angles { Bearing }
+import ../../src/answers
+import ../../src/rounds { RoundView }
+import ./compass { Compass, Marker, Spokes }
+import ./players { PlayerList }
+
+pub view AnswerSheet(round: RoundView) {
+  // This is a var and not a formula, so that an answer from another device can't swap the landmark
+  // under someone who is typing. It's none once there's nothing left to ask.
+  var asking: Int? = round.my_guesses.find_where(guess => guess is none)
+  var typed: Bearing? = none
+  live spokes = List.filled_by(round.my_guesses.size, i => Spokes {
+    number: i + 1,
+    guess: if @asking == i { @typed } else { round.my_guesses[i] },
+  })
+
+  <div class="beside-compass">
+    <div class="stack">
+      if @asking is some(position) {
+        <Question
+          key={position}
+          round={round}
+          position={position}
+          typed={edit @typed}
+          on.saved={if @asking == value { @asking = next_unanswered(round.my_guesses, value) }}
+        />
+      } else {
+        <div class="card stack" role="status" tabindex="-1" autofocus>
+          <h2>"That's every landmark"</h2>
+          <p>
+            "The results will appear here when {round.heading.host_name} closes the round. Until then you can change any answer."
+          </p>
+        </div>
+      }
+      <AnswerList round={round} asking={edit @asking}/>
+    </div>
+    <figure>
+      <Compass landmarks={@spokes} label="Your answers" highlighted={@asking.map(it => it + 1)}/>
+      <figcaption>"Only you can see your answers until the round is closed."</figcaption>
+    </figure>
+  </div>
+  <section class="stack others">
+    <PlayerList players={round.players} landmark_count={round.my_guesses.size}/>
+  </section>
+}
+
+// Goes on from `answered`, and then back to any that were skipped.
+fn next_unanswered(guesses: [Bearing?], answered: Int) -> Int? {
+  for step in 1..guesses.size {
+    position = (answered + step) % guesses.size
+    if guesses[position] is none { return position }
+  }
+
+  none
+}
+
+// `typed` follows the field, so that the compass can draw an answer before it's saved.
+view Question(round: RoundView, position: Int, edit typed: Bearing?, on.saved: Int) {
+  live saved = round.my_guesses[position]
+  var draft = Draft.of(@saved)
+
+  task show_typing {
+    restart on @draft
+
+    @typed = @draft.value() else none
+  }
+
+  <form
+    class="card question"
+    edits={edit @draft}
+    key={(round.heading.id, position)}
+    on.submit={
+      await Server.answers.save(round.heading.id, position, form)
+      await on.saved(position)
+    }
+  >
+    <hgroup>
+      <p>"Landmark {position + 1} of {round.my_guesses.size}. Point toward"</p>
+      <h2 id="landmark-asked">{round.heading.landmarks[position]}</h2>
+    </hgroup>
+    <div>
+      <label>
+        "Angle on the dial"
+        <input
+          value={edit @draft}
+          inputmode="numeric"
+          placeholder="0–359"
+          autocomplete="off"
+          aria-describedby="landmark-asked"
+          required
+          autofocus
+        />
+      </label>
+    </div>
+    <button class="primary">"Save and go on"<Icon name={icons.arrow_right}/></button>
+  </form>
+}
+
+view AnswerList(round: RoundView, edit asking: Int?) {
+  live answered = round.my_guesses.count(guess => guess is not none)
+  live decision = calls.deciding_on(round.my_guesses)
+
+  action withdraw() {
+    skip if running
+
+    detail = "You won't be in the results, unless you answer again before the close."
+    if await dialog.confirm(
+      "Take back all your answers?",
+      detail: detail,
+      accept: "Take them back",
+      is_destructive: true,
+    ) {
+      await Server.answers.withdraw(round.heading.id, @decision.seen)
+      @asking = 0
+    }
+  }
+
+  <hgroup>
+    <h2>"Your answers"</h2>
+    if @answered < round.my_guesses.size {
+      <p>"{@answered} of {round.my_guesses.size} saved. You need them all to be ranked."</p>
+    }
+  </hgroup>
+  <ul class="answers" aria-label="Your answers">
+    for position, name in round.heading.landmarks key position {
+      <li>
+        <button
+          class="plain"
+          aria-current={if @asking == position { "step" }}
+          on.click={@asking = position}
+        >
+          <Marker number={position + 1}/>
+          <span class="name">{name}</span>
+          if round.my_guesses[position] is some(guess) {
+            <strong class="number">"{guess}°"</strong>
+          } else {
+            <span class="muted">"Not yet"</span>
+          }
+        </button>
+      </li>
+    }
+  </ul>
+  if @answered > 0 {
+    <div><button class="link" on.click={withdraw()}>"Take back all my answers"</button></div>
+  }
+}
