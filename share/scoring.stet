@@ -23,6 +23,19 @@ pub fn total_error(pointings: [Pointing], turn: Turn) -> Int {
   pointings.sum(it => Int(error_between(turned(it.guess, turn), it.truth)))
 }
 
+// Skipping a hard landmark would lower a total, so there's no score without a guess for each one.
+pub fn score_if_finished(guesses: [Bearing?], truths: [Bearing]) -> Score? {
+  require guesses.size == truths.size and truths.size <= most_landmarks
+  claim (result is none) == (any guess in guesses { guess is none })
+
+  var pointings = List<Pointing>()
+  for position, guess in guesses {
+    pointings.push(Pointing { guess: try guess, truth: truths[position] })
+  }
+
+  score(pointings)
+}
+
 pub fn score(pointings: [Pointing]) -> Score {
   require pointings.size <= most_landmarks
   claim result.error == pointings.sum(it => short_way(it.guess, it.truth))

@@ -64,6 +64,25 @@ pub fn player(name: Str, id: Str, guesses: [Bearing]) -> TestClient {
   person
 }
 
+// Returns Hal and the id of a closed round. These are the misses, clockwise if they're positive:
+//
+//            Bridge  Library  Station  Tower  Total  Best turn  Left
+//     Ann       +12      -10      +15     -5     42          0    42
+//     Bo        +90      +90      +94    +90    364        -90     4
+//     Cy          0     +100     -100      0    200          0   200
+//     Di        -70     -170     -170    -70    480        +70   200
+//     Abe        +1        0
+pub fn played_round() -> (TestClient, Text) {
+  (hal, id) = open_round()
+  _ = player("Di", id, [280, 290, 30, 310])
+  _ = player("Bo", id, [80, 190, 294, 110])
+  _ = player("Ann", id, [2, 90, 215, 15])
+  _ = player("Abe", id, [351, 100])
+  _ = player("Cy", id, [350, 200, 100, 20])
+  close_round(hal, id)
+  (hal, id)
+}
+
 pub fn seen_by(person: TestClient, id: Str) -> Seen<Heading> {
   Seen.of(person.send(Server.rounds.get(id)).heading)
 }

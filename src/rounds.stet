@@ -4,6 +4,7 @@ import server/backend { User }
 import ../share/angles { Bearing }
 import ./access
 import ./account
+import ./results { Results }
 import ./state { Round, State }
 
 pub type Stage = state.Stage
@@ -54,12 +55,13 @@ pub fn players(db: State, user: User, id: Str) -> List<Player> {
   everyone.sorted_by(player => text_search.fold(player.name))
 }
 
-// All that a round's screen shows.
+// All that a round's screen shows. It only has `results` once it's closed.
 pub data RoundView {
   heading: Heading,
   may_delete: Bool,
   players: List<Player>,
   my_guesses: List<Bearing?>,
+  results: Results?,
 }
 
 export query get(user: User, db: State, id: Text) -> RoundView {
@@ -69,5 +71,6 @@ export query get(user: User, db: State, id: Text) -> RoundView {
     may_delete: access.may_delete(user, round),
     players: players(db, user, id),
     my_guesses: access.guesses(db, user, id, user.id),
+    results: if round.stage is :closed { results.of(db, user, id) } else { none },
   }
 }
