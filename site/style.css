@@ -14,6 +14,7 @@
 .beside-compass { display: grid; gap: 2rem 3.5rem; align-items: start }
 .beside-compass > * { min-width: 0 }
 .beside-compass .stack > :is(h2, hgroup):not(:first-child) { margin-top: 1rem }
+tr:has(.me) { --row-background: var(--selected) }
 .list > li { align-items: center }
 figcaption { color: var(--muted-foreground); font-size: 0.875rem; text-align: center }
 

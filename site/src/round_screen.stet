@@ -11,6 +11,7 @@ import ../../src/rounds { Heading, RoundView, Stage }
 import ./answer_sheet { AnswerSheet }
 import ./host_desk { HostDesk, NextStageButton }
 import ./layout { Shell }
+import ./results_view { ResultsView }
 
 view RoundScreen(id: Text) at "/rounds/{id}" in Shell {
   live round = await Server.rounds.get(id)
@@ -28,8 +29,12 @@ view RoundScreen(id: Text) at "/rounds/{id}" in Shell {
   if @heading.stage is not :closed and not @heading.instructions.is_blank() {
     <p class="instructions">{@heading.instructions}</p>
   }
-  if @heading.stage is not :closed {
-    if @heading.is_mine { <HostDesk round={@round}/> } else { <AnswerSheet round={@round}/> }
+  if @round.results is some(results) {
+    <ResultsView results={results}/>
+  } else if @heading.is_mine {
+    <HostDesk round={@round}/>
+  } else {
+    <AnswerSheet round={@round}/>
   }
 }
 

@@ -1,0 +1,140 @@
+// The two rankings of a closed round, side by side.
+import fields
+import locale
+import extra/data_table
+import ../../share/scoring { Score }
+import ../../src/ranking { Standing }
+import ../../src/results { Entry, Results }
+import ./wording { VerdictBadge, sideways }
+
+// `place` and `error` are those of the ranking that the row is in.
+pub data RankRow { id: Text, name: Text, is_me: Bool, place: Int, error: Int, score: Score }
+pub RankRow is fields.Fields
+
+pub type Ranking = as_pointed | after_turning
+
+pub fn rows_of(results: Results, ranking: Ranking) -> List<RankRow> {
+  rows = results.entries.filter_map(entry => {
+    Standing { score, place, turned_place } = try entry.standing
+    row = RankRow {
+      id: entry.id,
+      name: entry.name,
+      is_me: entry.is_me,
+      place,
+      error: score.error,
+      score,
+    }
+
+    match ranking {
+      :as_pointed => some(row)
+      :after_turning => some(RankRow { ..row, place: turned_place, error: score.turned_error })
+    }
+  })
+
+  rows.sorted_by(row => row.place)
+}
+
+pub view Rankings(results: Results) {
+  live unranked = results.entries.filter(entry => entry.standing is none).map(entry => entry.name)
+
+  <div class="rankings">
+    <AsPointed rows={rows_of(results, :as_pointed)}/>
+    <AfterTurning rows={rows_of(results, :after_turning)} landmark_count={results.truths.size}/>
+  </div>
+  if not @unranked.is_empty() {
+    <p class="muted">
+      "Not ranked, for want of an answer to every landmark: {locale.list(@unranked)}."
+    </p>
+  }
+}
+
+// A ranking that fits on the table's smallest page needs no buttons for paging.
+const smallest_page = 10
+
+const nobody_finished = "Nobody answered every landmark."
+
+view AsPointed(rows: List<RankRow>) {
+  live columns = [
+    data_table.column("place", "Place", sortable: false),
+    data_table.column("name", "Name", sortable: false, cell_class: "wrap"),
+    data_table.column("error", "Error", sortable: false),
+    data_table.column("cause", "Where it comes from", has_data: false),
+  ]
+
+  live table = data_table.table(rows, row => row.id, @columns)
+  live worst = max(rows.map(row => row.error).max() else 0, 1)
+
+  <div class="stack">
+    <hgroup><h2>"As pointed"</h2><p>"Everyone's errors, added up."</p></hgroup>
+    <data_table.Table table={@table} label="As pointed" empty={nobody_finished} cards={false}>
+      view cell(row, field) {
+        if field == "cause" {
+          <CauseBar score={row.score} scale={@worst}/>
+        } else {
+          <SharedCell row={row} field={field}/>
+        }
+      }
+    </data_table.Table>
+    if rows.size > smallest_page {
+      <data_table.Footer table={@table} label="Pages of the first ranking"/>
+    }
+    <p class="legend muted">
+      <span><i class="layout"></i>"Having the layout wrong"</span>
+      <span><i class="turn"></i>"Being turned around"</span>
+    </p>
+  </div>
+}
+
+view AfterTurning(rows: List<RankRow>, landmark_count: Size) {
+  live columns = [
+    data_table.column("place", "Place", sortable: false),
+    data_table.column("name", "Name", sortable: false, cell_class: "wrap"),
+    data_table.column("error", "Error", sortable: false),
+    data_table.column("turn", "Best turn", has_data: false),
+    data_table.column("verdict", "Verdict", has_data: false),
+  ]
+
+  live table = data_table.table(rows, row => row.id, @columns)
+
+  <div class="stack">
+    <hgroup>
+      <h2>"After turning"</h2>
+      <p>"What's left once each person's answers are turned to fit best."</p>
+    </hgroup>
+    <data_table.Table table={@table} label="After turning" empty={nobody_finished} cards={false}>
+      view cell(row, field) {
+        match field {
+          "turn" => "{sideways(row.score.turn)}"
+          "verdict" => <VerdictBadge verdict={row.score.verdict(landmark_count)}/>
+          else => <SharedCell row={row} field={field}/>
+        }
+      }
+    </data_table.Table>
+    if rows.size > smallest_page {
+      <data_table.Footer table={@table} label="Pages of the second ranking"/>
+    }
+  </div>
+}
+
+view SharedCell(row: RankRow, field: Str) {
+  match field {
+    "place" => <span class="place" class.first={row.place == 1}>"{row.place}"</span>
+    "error" => <strong>"{row.error}°"</strong>
+    else => <span class.me={row.is_me}>{name_of(row.name, row.is_me)}</span>
+  }
+}
+
+pub fn name_of(name: Str, is_me: Bool) -> Text {
+  if is_me { "{name} (you)" } else { name }
+}
+
+// The bar for an error of `scale` fills its cell.
+view CauseBar(score: Score, scale: Int) {
+  live from_turn = score.error - score.turned_error
+  live description = "{score.turned_error}° from the layout, {@from_turn}° from being turned around"
+
+  <div class="bar" role="img" aria-label={@description} title={@description}>
+    <i class="layout" style.width="{100 * score.turned_error / scale}%"></i>
+    <i class="turn" style.width="{100 * @from_turn / scale}%"></i>
+  </div>
+}
