@@ -23,17 +23,22 @@ pub fn total_error(pointings: [Pointing], turn: Turn) -> Int {
   pointings.sum(it => Int(error_between(turned(it.guess, turn), it.truth)))
 }
 
-// Skipping a hard landmark would lower a total, so there's no score without a guess for each one.
-pub fn score_if_finished(guesses: [Bearing?], truths: [Bearing]) -> Score? {
-  require guesses.size == truths.size and truths.size <= most_landmarks
+// Puts each guess with its landmark's true bearing. Skipping a hard landmark would lower a total,
+// so there's nothing to score unless each one has a guess.
+pub fn paired(guesses: [Bearing?], truths: [Bearing]) -> List<Pointing>? {
+  require guesses.size == truths.size
   claim (result is none) == (any guess in guesses { guess is none })
+  claim if result is some(all) {
+    all.size == truths.size
+      and every i, it in all { guesses[i] == it.guess and truths[i] == it.truth }
+  }
 
   var pointings = List<Pointing>()
   for position, guess in guesses {
     pointings.push(Pointing { guess: try guess, truth: truths[position] })
   }
 
-  score(pointings)
+  pointings
 }
 
 pub fn score(pointings: [Pointing]) -> Score {

@@ -19,8 +19,16 @@ tr:has(.me) { --row-background: var(--selected) }
 figcaption { color: var(--muted-foreground); font-size: 0.875rem; text-align: center }
 
 @media (width >= 56rem) {
-  .beside-compass { grid-template-columns: 1fr 1fr }
-  .beside-compass > figure { position: sticky; top: 4.5rem }
+  .beside-compass { grid-template: auto 1fr / 1fr 1fr; row-gap: 0 }
+  .beside-compass > figure { position: sticky; top: 4.5rem; grid-area: 1 / 2 / 3 }
+  .beside-compass > figure + * { margin-top: 1.5rem }
+}
+
+/* These tables stay tables on a phone, since their rows are there to be compared. */
+@media (width < 40rem) {
+  .compact :is(th, td) { padding-inline: 0.3rem; font-size: 0.85rem }
+  .compact th { white-space: normal }
+  .compact td.wrap { min-width: 4rem }
 }
 
 .sign-in { width: 100%; max-width: 24rem; margin-inline: auto }

@@ -30,7 +30,8 @@ pub fn of(db: State, user: User, id: Str) -> Results {
 
   var finishers = List<Size>(), scores = List<Score>()
   for index, entry in entries {
-    scores.push(scoring.score_if_finished(entry.guesses, truths) else continue)
+    pointings = scoring.paired(entry.guesses, truths) else continue
+    scores.push(scoring.score(pointings))
     finishers.push(index)
   }
 

@@ -1,7 +1,7 @@
 import test_tabs { BrowserTab, css }
-import server/scenarios { becomes_true, kill, start }
+import server/scenarios { becomes_true, kill, start, wait }
 import ./account { joined, signed_in }
-import ./campus { close_round, open_round, played_round, player }
+import ./campus { close_round, open_round, played_round, player, spokes_drawn }
 import ./main { play }
 import ./rounds
 
@@ -51,7 +51,8 @@ test "both rankings show each person's place and error, and what caused it" with
   play(() => {
     (_, id) = played_round()
     tab = signed_in("Bo").open_tab("/rounds/{id}")
-    expect tab.texts(css(".stats > div"))
+    tab.click("Rankings")
+    expect tab.texts(css(".winners > div"))
       == ["Best as pointed Ann 42° of error in all", "Best after turning Bo 4° of error in all"]
 
     expect table_rows(tab, "As pointed")
@@ -66,7 +67,10 @@ test "both rankings show each person's place and error, and what caused it" with
     dis_bar = "[aria-label='200° from the layout, 280° from being turned around']"
     expect tab.attribute(css("{dis_bar} .layout"), "style") == "width: 41%;"
     expect tab.attribute(css("{dis_bar} .turn"), "style") == "width: 58%;"
-    expect tab.is_visible("Not ranked, for want of an answer to every landmark: Abe.")
+    expect tab.is_visible("Not ranked, because they didn't finish: Abe.")
+
+    tab.click(css("table[aria-label='As pointed'] a", text: "Cy"))
+    expect tab.texts(css(".diagnosis h2")) == ["Layout mixed up"]
   })
 }
 
@@ -77,6 +81,74 @@ test "results appear by themselves at the close, and a shared win names both" wi
     tab = player("Ann", id, [350, 100, 200, 20]).open_tab("/rounds/{id}")
     close_round(hal, id)
     expect becomes_true(15s, () => tab.is_visible("Closed"))
-    expect tab.texts(css(".stats > div"))[0] == "Best as pointed Ann and Bo 0° of error in all"
+    tab.click("Rankings")
+    expect tab.texts(css(".winners > div"))[0] == "Best as pointed Ann and Bo 0° of error in all"
+  })
+}
+
+test "a contestant sees their spokes beside the true ones, and turns them" with test_tabs {
+  play(() => {
+    (_, id) = played_round()
+    tab = signed_in("Bo").open_tab("/rounds/{id}")
+    true_spokes: List<Text> = ["1 at 350", "2 at 100", "3 at 200", "4 at 20"]
+    expect spokes_drawn(tab, "truth") == true_spokes
+    expect spokes_drawn(tab, "guess") == ["1 at 80", "2 at 190", "3 at 294", "4 at 110"]
+    expect tab.texts(css("output")) == ["Not turned: 364° of error"]
+
+    // The arc runs counterclockwise, from 80° to 350°.
+    expect tab.attribute(css(".guess[data-number='1'] .miss"), "d")
+      == "M 120.1 -21.2 A 122 122 0 0 0 -21.2 -120.1"
+
+    tab.click("Best turn")
+    wait(1s)
+    expect spokes_drawn(tab, "guess") == ["1 at 350", "2 at 100", "3 at 204", "4 at 20"]
+    expect spokes_drawn(tab, "truth") == true_spokes
+    expect tab.texts(css("output")) == ["Turned 90° left: 4° of error"]
+    tab.type("Try another turn", "10")
+    expect tab.texts(css("output")) == ["Turned 10° right: 404° of error"]
+  })
+}
+
+test "each person's verdict and misses are spelled out" with test_tabs {
+  play(() => {
+    (hal, id) = played_round()
+    tab = hal.open_tab("/rounds/{id}")
+    tab.click("Spokes")
+    expect tab.has_text(css(".diagnosis"), "missed by 11° on average. No turn improves on that.")
+    expect table_rows(tab, "Each landmark")[0] == "1 Bridge 350° 2° 12° right 12° right"
+
+    tab.type("Whose answers", "Di")
+    expect tab.texts(css(".diagnosis h2")) == ["Turned and mixed up"]
+    expect tab.has_text(css(".diagnosis"), "120° on average. Turned 70° right, they miss by 50°.")
+    expect tab.texts(css(".diagnosis .stats > div"))
+      == ["As pointed 4th 480° in all", "After turning 3rd 200° in all"]
+    expect table_rows(tab, "Each landmark") == [
+      "1 Bridge 350° 280° 70° left 0°",
+      "2 Library 100° 290° 170° left 100° left",
+      "3 Station 200° 30° 170° left 100° left",
+      "4 Tower 20° 310° 70° left 0°",
+    ]
+  })
+}
+
+test "someone who didn't finish still sees the spokes that they gave" with test_tabs {
+  play(() => {
+    (_, id) = played_round()
+    tab = signed_in("Abe").open_tab("/rounds/{id}")
+    expect tab.is_visible("Not ranked") and not tab.is_visible("Best turn")
+    expect spokes_drawn(tab, "guess") == ["1 at 351", "2 at 100"]
+    expect table_rows(tab, "Each landmark")[1..3]
+      == ["2 Library 100° 100° 0° –", "3 Station 200° – – –"]
+  })
+}
+
+test "a round that nobody played says so" with test_tabs {
+  play(() => {
+    (hal, id) = open_round()
+    close_round(hal, id)
+    tab = hal.open_tab("/rounds/{id}")
+    expect tab.has_text(css("main"), "Nobody answered every landmark.")
+    tab.click("Spokes")
+    expect tab.is_visible("Nobody played this round.")
   })
 }

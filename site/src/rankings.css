@@ -1,6 +1,6 @@
 .rankings { display: grid; gap: 2rem 2.5rem; align-items: start }
 .rankings > * { min-width: 0 }
-@media (width >= 66rem) { .rankings { grid-template-columns: 5fr 6fr } }
+@media (width >= 66rem) { .rankings { grid-template-columns: 1fr 1fr } }
 
 .place {
   display: inline-grid;
@@ -19,3 +19,7 @@
 
 .legend { display: flex; flex-wrap: wrap; gap: 0.25rem 1.25rem; font-size: 0.875rem }
 .legend i { display: inline-block; width: 0.7rem; height: 0.7rem; margin-inline-end: 0.4rem }
+
+.winners { margin-bottom: 1rem }
+.winners > div { border-top: 0; padding-top: 0 }
+.winners dd { overflow-wrap: anywhere }

@@ -11,9 +11,9 @@ import ./wording { VerdictBadge, sideways }
 pub data RankRow { id: Text, name: Text, is_me: Bool, place: Int, error: Int, score: Score }
 pub RankRow is fields.Fields
 
-pub type Ranking = as_pointed | after_turning
+type Ranking = as_pointed | after_turning
 
-pub fn rows_of(results: Results, ranking: Ranking) -> List<RankRow> {
+fn rows_of(results: Results, ranking: Ranking) -> List<RankRow> {
   rows = results.entries.filter_map(entry => {
     Standing { score, place, turned_place } = try entry.standing
     row = RankRow {
@@ -35,16 +35,32 @@ pub fn rows_of(results: Results, ranking: Ranking) -> List<RankRow> {
 }
 
 pub view Rankings(results: Results) {
+  live as_pointed = rows_of(results, :as_pointed)
+  live after_turning = rows_of(results, :after_turning)
   live unranked = results.entries.filter(entry => entry.standing is none).map(entry => entry.name)
 
+  <dl class="stats winners">
+    <Winners rows={@as_pointed} label="Best as pointed"/>
+    <Winners rows={@after_turning} label="Best after turning"/>
+  </dl>
   <div class="rankings">
-    <AsPointed rows={rows_of(results, :as_pointed)}/>
-    <AfterTurning rows={rows_of(results, :after_turning)} landmark_count={results.truths.size}/>
+    <AsPointed rows={@as_pointed}/>
+    <AfterTurning rows={@after_turning} landmark_count={results.truths.size}/>
   </div>
   if not @unranked.is_empty() {
-    <p class="muted">
-      "Not ranked, for want of an answer to every landmark: {locale.list(@unranked)}."
-    </p>
+    <p class="muted">"Not ranked, because they didn't finish: {locale.list(@unranked)}."</p>
+  }
+}
+
+view Winners(rows: List<RankRow>, label: Str) {
+  live winners = rows.filter(row => row.place == 1)
+
+  if @winners.first() is some(winner) {
+    <div>
+      <dt>{label}</dt>
+      <dd>{locale.list(@winners.map(row => row.name))}</dd>
+      <dd>"{winner.error}° of error in all"</dd>
+    </div>
   }
 }
 
@@ -65,8 +81,14 @@ view AsPointed(rows: List<RankRow>) {
   live worst = max(rows.map(row => row.error).max() else 0, 1)
 
   <div class="stack">
-    <hgroup><h2>"As pointed"</h2><p>"Everyone's errors, added up."</p></hgroup>
-    <data_table.Table table={@table} label="As pointed" empty={nobody_finished} cards={false}>
+    <hgroup><h2>"As pointed"</h2><p>"Each person's errors, added up."</p></hgroup>
+    <data_table.Table
+      table={@table}
+      label="As pointed"
+      empty={nobody_finished}
+      cards={false}
+      class="compact"
+    >
       view cell(row, field) {
         if field == "cause" {
           <CauseBar score={row.score} scale={@worst}/>
@@ -101,7 +123,13 @@ view AfterTurning(rows: List<RankRow>, landmark_count: Size) {
       <h2>"After turning"</h2>
       <p>"What's left once each person's answers are turned to fit best."</p>
     </hgroup>
-    <data_table.Table table={@table} label="After turning" empty={nobody_finished} cards={false}>
+    <data_table.Table
+      table={@table}
+      label="After turning"
+      empty={nobody_finished}
+      cards={false}
+      class="compact"
+    >
       view cell(row, field) {
         match field {
           "turn" => "{sideways(row.score.turn)}"
@@ -120,7 +148,9 @@ view SharedCell(row: RankRow, field: Str) {
   match field {
     "place" => <span class="place" class.first={row.place == 1}>"{row.place}"</span>
     "error" => <strong>"{row.error}°"</strong>
-    else => <span class.me={row.is_me}>{name_of(row.name, row.is_me)}</span>
+    else => <a href="?tab=spokes&person={row.id}" class.me={row.is_me}>
+      {name_of(row.name, row.is_me)}
+    </a>
   }
 }
 

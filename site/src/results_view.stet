@@ -1,24 +1,37 @@
 // What everyone sees of a closed round.
-import locale
+import widgets/tabs
 import ../../src/results { Results }
-import ./rankings { Ranking, Rankings }
+import ./rankings { Rankings }
+import ./spokes_view { SpokesView }
 
-pub view ResultsView(results: Results) {
-  <dl class="stats">
-    <Winners results={results} ranking={:as_pointed} label="Best as pointed"/>
-    <Winners results={results} ranking={:after_turning} label="Best after turning"/>
-  </dl>
-  <Rankings results={results}/>
+pub table ResultsTab | label: Str {
+  spokes             | "Spokes"
+  rankings           | "Rankings"
 }
 
-view Winners(results: Results, ranking: Ranking, label: Str) {
-  live winners = rankings.rows_of(results, ranking).filter(row => row.place == 1)
+pub view ResultsView(
+  results: Results,
+  landmarks: List<Text>,
+  edit tab: ResultsTab?,
+  edit person: Text,
+) {
+  // Those who played start at their own spokes.
+  live first_tab: ResultsTab = if results.entries.any(it => it.is_me) { :spokes } else { :rankings }
+  live shown = @tab else @first_tab
 
-  if @winners.first() is some(winner) {
-    <div>
-      <dt>{label}</dt>
-      <dd>{locale.list(@winners.map(row => row.name))}</dd>
-      <dd>"{winner.error}° of error in all"</dd>
-    </div>
-  }
+  <tabs.Tabs
+    id="results"
+    aria-label="Results"
+    items={ResultsTab.all}
+    selected={@shown}
+    on.select={@tab = value}
+  >
+    view label(choice) { {choice.label} }
+  </tabs.Tabs>
+  <tabs.Panel id="results" class="stack">
+    match @shown {
+      :spokes => <SpokesView results={results} landmarks={landmarks} person={edit @person}/>
+      :rankings => <Rankings results={results}/>
+    }
+  </tabs.Panel>
 }

@@ -11,9 +11,14 @@ import ../../src/rounds { Heading, RoundView, Stage }
 import ./answer_sheet { AnswerSheet }
 import ./host_desk { HostDesk, NextStageButton }
 import ./layout { Shell }
-import ./results_view { ResultsView }
+import ./results_view { ResultsTab, ResultsView }
 
-view RoundScreen(id: Text) at "/rounds/{id}" in Shell {
+// The address keeps which part of the results is showing, and whose spokes.
+view RoundScreen(
+  id: Text,
+  edit tab: ResultsTab? = none,
+  edit person: Text = "",
+) at "/rounds/{id}" in Shell {
   live round = await Server.rounds.get(id)
   live heading = @round.heading
 
@@ -30,7 +35,12 @@ view RoundScreen(id: Text) at "/rounds/{id}" in Shell {
     <p class="instructions">{@heading.instructions}</p>
   }
   if @round.results is some(results) {
-    <ResultsView results={results}/>
+    <ResultsView
+      results={results}
+      landmarks={@heading.landmarks}
+      tab={edit @tab}
+      person={edit @person}
+    />
   } else if @heading.is_mine {
     <HostDesk round={@round}/>
   } else {
