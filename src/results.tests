@@ -1,3 +1,4 @@
+import csv
 import test_tabs { BrowserTab, css }
 import server/scenarios { becomes_true, kill, start, wait }
 import ./account { joined, signed_in }
@@ -150,5 +151,44 @@ test "a round that nobody played says so" with test_tabs {
     expect tab.has_text(css("main"), "Nobody answered every landmark.")
     tab.click("Spokes")
     expect tab.is_visible("Nobody played this round.")
+    tab.click("Landmarks")
+    expect tab.texts(css(".crowds p")) == ["At 350°", "At 100°", "At 200°", "At 20°"]
+  })
+}
+
+test "each landmark shows how far off the ranked contestants were" with test_tabs {
+  play(() => {
+    (hal, id) = played_round()
+    tab = hal.open_tab("/rounds/{id}?tab=landmarks")
+    expect tab.texts(css(".crowds :is(p, .badge)")) == [
+      "At 350°, missed by 43° on average",
+      "At 100°, missed by 93° on average",
+      "At 200°, missed by 95° on average",
+      "Hardest",
+      "At 20°, missed by 41° on average",
+      "Easiest",
+    ]
+
+    bridge = "[aria-label='Guesses for Bridge']"
+    expect tab.attribute(css("{bridge} .spoke"), "transform") == "rotate(350)"
+    expect tab.count(css("{bridge} .vote")) == 4
+    expect tab.count(css("{bridge} .vote[transform='rotate(280)']")) == 1
+
+    tab.click("After turning")
+    expect tab.texts(css(".crowds p"))[0] == "At 350°, missed by 3° on average"
+    expect tab.count(css("{bridge} .vote[transform='rotate(350)']")) == 3
+  })
+}
+
+test "the spreadsheet has a row for each answer" with test_tabs {
+  play(() => {
+    (hal, id) = played_round()
+    tab = hal.open_tab("/rounds/{id}")
+    tab.click("Download as CSV")
+    file = copy tab.downloads()[0]
+    rows = csv.rows(file.text(), ',').map(row => row.join("|"))
+    expect file.name == "Campus.csv" and rows.size == 1 + 2 + 4 * 4
+    expect rows[1] == "1|Abe|Bridge|350|351|1||||"
+    expect rows[9] == "3|Bo|Station|200|294|94|-90|4|3|1"
   })
 }

@@ -9,7 +9,7 @@ text { text-anchor: middle; dominant-baseline: central; font-variant-numeric: ta
 .degrees { fill: var(--muted-foreground); font-size: 9.5px }
 .cardinal { fill: var(--foreground); font: 700 15px var(--font-heading) }
 
-.truth, .guess, .marker {
+.truth, .guess, .crowd, .marker {
   --color: light-dark(oklch(0.52 0.14 var(--hue)), oklch(0.78 0.12 var(--hue)));
 }
 
@@ -26,6 +26,11 @@ text { text-anchor: middle; dominant-baseline: central; font-variant-numeric: ta
 .guess .spoke { stroke-width: 1.8; stroke-dasharray: 4 4 }
 .guess circle { fill: var(--card); stroke: var(--color); stroke-width: 1.8 }
 .guess text { fill: var(--color); font-size: 10.5px; font-weight: 700 }
+
+.crowd { width: 100%; max-width: 11rem; margin-top: auto }
+.crowd .spoke { stroke-width: 3.5 }
+.vote { fill: var(--foreground); opacity: 0.45 }
+.vote line { stroke: var(--foreground); stroke-width: 0.8 }
 
 .marker {
   display: inline-grid;

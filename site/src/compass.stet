@@ -103,6 +103,29 @@ view GuessSpoke(number: Int, bearing: Bearing, truth: Bearing?, length: F64) {
   <text x={tip.x} y={tip.y}>"{number}"</text>
 }
 
+// A small dial for one landmark, with everyone's guesses.
+pub view CrowdDial(number: Int, truth: Bearing, guesses: List<Bearing>, label: Str) {
+  <svg
+    class="crowd"
+    viewBox="-80 -80 160 160"
+    role="img"
+    aria-label={label}
+    style.--hue={hue_of(number)}
+  >
+    <circle class="bezel" r="78"/>
+    <circle class="face" r="62"/>
+    for degrees in 0..360 by 90 {
+      at = point_at(F64(degrees), 70.0)
+      <text class="degrees" x={at.x} y={at.y}>{dial_label(degrees)}</text>
+    }
+    for i, guess in guesses key i {
+      <g class="vote" transform="rotate({guess})"><line y2="-50"/><circle cy="-50" r="3"/></g>
+    }
+    <line class="spoke" y2="-61" transform="rotate({truth})"/>
+    <circle class="hub" r="3.5"/>
+  </svg>
+}
+
 // A landmark's number, in the color of its spokes.
 pub view Marker(number: Int) {
   <span class="marker" style.--hue={hue_of(number)}>"{number}"</span>

@@ -1,12 +1,14 @@
 // What everyone sees of a closed round.
 import widgets/tabs
 import ../../src/results { Results }
+import ./landmark_results { LandmarkResults }
 import ./rankings { Rankings }
 import ./spokes_view { SpokesView }
 
 pub table ResultsTab | label: Str {
   spokes             | "Spokes"
   rankings           | "Rankings"
+  landmarks          | "Landmarks"
 }
 
 pub view ResultsView(
@@ -32,6 +34,7 @@ pub view ResultsView(
     match @shown {
       :spokes => <SpokesView results={results} landmarks={landmarks} person={edit @person}/>
       :rankings => <Rankings results={results}/>
+      :landmarks => <LandmarkResults results={results} landmarks={landmarks}/>
     }
   </tabs.Panel>
 }

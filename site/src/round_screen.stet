@@ -1,5 +1,5 @@
 // A round's screen. What it shows depends on the round's stage, and on whether you're its host.
-import browser { window }
+import browser { File, window }
 import calls
 import icons { Icon }
 import router
@@ -7,11 +7,13 @@ import widgets/dialog
 import widgets/menus
 import widgets/toasts
 import ../../src/hosting
+import ../../src/results { Results }
 import ../../src/rounds { Heading, RoundView, Stage }
 import ./answer_sheet { AnswerSheet }
 import ./host_desk { HostDesk, NextStageButton }
 import ./layout { Shell }
 import ./results_view { ResultsTab, ResultsView }
+import ./spreadsheet
 
 // The address keeps which part of the results is showing, and whose spokes.
 view RoundScreen(
@@ -28,6 +30,7 @@ view RoundScreen(
       <h1>{@heading.title}</h1>
       <p><StageBadge stage={@heading.stage}/>" {byline(@heading)}"</p>
     </hgroup>
+    if @round.results is some(results) { <DownloadButton heading={@heading} results={results}/> }
     if @round.may_delete { <RoundMenu heading={@heading}/> }
     if @heading.is_mine { <NextStageButton round={@round}/> }
   </header>
@@ -59,6 +62,18 @@ pub view StageBadge(stage: Stage) {
     :open => <span class="badge success">"Open"</span>
     :closed => <span class="badge">"Closed"</span>
   }
+}
+
+view DownloadButton(heading: Heading, results: Results) {
+  <button
+    on.click={
+      text = spreadsheet.answers_csv(results, heading.landmarks)
+      Files.download(File([text], "{heading.title}.csv"))
+    }
+  >
+    <Icon name={icons.download}/>
+    "Download as CSV"
+  </button>
 }
 
 view RoundMenu(heading: Heading) {

@@ -1,0 +1,54 @@
+// Where everyone pointed for each landmark, which shows which ones were hard to place.
+import ../../share/angles { Bearing, error_between, turned }
+import ../../src/results { Results }
+import ./compass { CrowdDial, Marker }
+import ./wording { mean }
+
+pub view LandmarkResults(results: Results, landmarks: List<Text>) {
+  var is_turned = false
+  live crowds =
+    List.filled_by(landmarks.size, position => guesses_for(results, position, @is_turned))
+  live errors = List.filled_by(landmarks.size, position => {
+    @crowds[position].sum(guess => Int(error_between(guess, results.truths[position])))
+  })
+
+  <div class="row">
+    <div class="segmented" role="group" aria-label="Which guesses">
+      <button aria-pressed={not @is_turned} on.click={@is_turned = false}>"As pointed"</button>
+      <button aria-pressed={@is_turned} on.click={@is_turned = true}>"After turning"</button>
+    </div>
+    <p class="muted">
+      "The solid spoke is the true bearing. Each thin one is a ranked contestant's guess."
+    </p>
+  </div>
+  <ul class="crowds">
+    for position, name in landmarks key position {
+      (truth, guesses, error) = (results.truths[position], @crowds[position], @errors[position])
+      <li class="card">
+        <h2><Marker number={position + 1}/>{name}</h2>
+        <CrowdDial
+          number={position + 1}
+          truth={truth}
+          guesses={guesses}
+          label="Guesses for {name}"
+        />
+        <p>
+          "At {truth}°"
+          if not guesses.is_empty() { ", missed by {mean(error, guesses.size)}° on average" }
+        </p>
+        if @errors.min() != @errors.max() {
+          if @errors.max() == error { <span class="badge warning">"Hardest"</span> }
+          if @errors.min() == error { <span class="badge success">"Easiest"</span> }
+        }
+      </li>
+    }
+  </ul>
+}
+
+// Only those who are ranked count, so that every landmark is judged by the same people.
+fn guesses_for(results: Results, position: Int, is_turned: Bool) -> List<Bearing> {
+  results.entries.filter_map(entry => {
+    (standing, guess) = (try entry.standing, try entry.guesses[position])
+    some(if is_turned { turned(guess, standing.score.turn) } else { guess })
+  })
+}
