@@ -97,7 +97,7 @@ test "a host fills in a round, and sees its spokes as they type" with test_tabs 
     expect spokes_drawn(tab, "truth") == ["1 at 275", "2 at 40", "3 at 0"]
 
     tab.click("Save as a draft")
-    saved = hal.send(Server.plans.get(hal.send(Server.rounds.list())[0].id))
+    saved = hal.send(Server.plans.get(hal.send(Server.rounds.list())[0].heading.id))
     expect saved.landmarks.map(it => "{it.name} {it.bearing}") == ["Crane 40", "Fort 0", "Pier 275"]
   })
 }

@@ -38,3 +38,9 @@ pub fn of(db: State, user: User, id: Str) -> Results {
   for i, standing in ranking.rank(scores) { entries[finishers[i]].standing = standing }
   Results { truths, entries }
 }
+
+// Returns none unless the user answered every landmark.
+pub fn own_score(db: State, user: User, id: Str) -> Score? {
+  truths = access.true_bearings(db, user, id)
+  scoring.score(try scoring.paired(access.guesses(db, user, id, user.id), truths))
+}

@@ -2,6 +2,7 @@
 import text_search
 import server/backend { User }
 import ../share/angles { Bearing }
+import ../share/scoring { Score }
 import ./access
 import ./account
 import ./results { Results }
@@ -33,10 +34,22 @@ pub fn Heading.new(db: State, user: User, id: Str, round: Round) -> Heading {
   }
 }
 
+// There's only a `my_score` once the round is closed.
+pub data ListedRound { heading: Heading, player_count: Int, my_answer_count: Int, my_score: Score? }
+
 // The round that changed its stage most recently comes first.
-export query list(user: User, db: State) -> List<Heading> {
-  headings = access.rounds(db, user).map(((id, round)) => Heading(db, user, id, round))
-  headings.sorted_by(it => it.since).reversed()
+export query list(user: User, db: State) -> List<ListedRound> {
+  listed = access.rounds(db, user).map(((id, round)) => {
+    progress = access.progress(db, user, id)
+    ListedRound {
+      heading: Heading(db, user, id, round),
+      player_count: progress.size,
+      my_answer_count: progress.get(user.id) else 0,
+      my_score: if round.stage is :closed { results.own_score(db, user, id) } else { none },
+    }
+  })
+
+  listed.sorted_by(it => it.heading.since).reversed()
 }
 
 // Someone who has answered at least one landmark.

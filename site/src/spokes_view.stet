@@ -8,7 +8,7 @@ import ../../src/results { Entry, Results }
 import ./compass { Marker }
 import ./rankings { name_of }
 import ./turntable { Turntable }
-import ./wording { mean, ordinal, sideways, verdict_title }
+import ./wording { degrees_or_dash, mean, ordinal, sideways, verdict_title }
 
 // `person` is the id of whoever is shown, or "" to leave that to this view.
 pub view SpokesView(results: Results, landmarks: List<Text>, edit person: Text) {
@@ -155,7 +155,7 @@ view MissCell(row: MissRow, field: Text) {
   match field {
     "name" => <span class="landmark"><Marker number={row.number}/>{row.name}</span>
     "truth" => "{row.truth}°"
-    "guess" => "{row.guess.map(it => "{it}°") else "–"}"
+    "guess" => "{degrees_or_dash(row.guess)}"
     "miss" => "{row.miss.map(it => sideways(it)) else "–"}"
     else => "{row.turned_miss.map(it => sideways(it)) else "–"}"
   }

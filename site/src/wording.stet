@@ -14,6 +14,8 @@ pub fn ordinal(place: Int) -> Text {
   "{place}{suffix}"
 }
 
+pub fn degrees_or_dash(angle: Int?) -> Text { angle.map(it => "{it}°") else "–" }
+
 // Left and right are as someone standing on the dial would turn, so right is clockwise.
 pub fn sideways(turn: Turn) -> Text {
   match turn {
