@@ -19,6 +19,16 @@ test "a newcomer is told that no round is open, and a sign-out clears every tab"
   })
 }
 
+test "a visitor can try an example of turning" with test_tabs {
+  play(() => {
+    tab = open_tab("/")
+    expect tab.texts(css("output")) == ["Not turned: 202° of error"]
+    tab.click("Best turn")
+    wait(1s)
+    expect tab.texts(css("output")) == ["Turned 50° left: 14° of error"]
+  })
+}
+
 test "a visitor can't list the rounds" {
   play(() => {
     expect anonymous().send(Server.rounds.list()) fails e and e.kind is :signed_out

@@ -1,25 +1,27 @@
 // The page. Each screen is a view with an address, in one of the files that's imported here.
 import calls { CallError }
 import site
-import ./layout { Porch }
+import ./layout { Layout }
 import ./account_screen
 import ./home_screen
 import ./people_screen
 import ./plan_screens
 import ./reset_screens
 import ./round_screen
-import ./sign_in { SignInForm }
+import ./welcome { Welcome }
 
 const config = site.Config {}
 
 // This takes a screen's place if there's no such address, or if a query that the screen awaits is
 // refused.
-view ErrorPage(error: CallError) at else in Porch {
+view ErrorPage(error: CallError) at else in Layout {
   // If a session has just ended, the layout is already offering a sign-in.
   if error.kind is :signed_out and not Server.session_ended {
-    <SignInForm/>
+    <main class="flow"><Welcome/></main>
   } else {
-    <h1>{error.message}</h1>
-    <a href="/">"Back to the rounds"</a>
+    <main class="flow narrow">
+      <h1>{error.message}</h1>
+      <a href="/">"Back to the rounds"</a>
+    </main>
   }
 }
