@@ -102,6 +102,14 @@ test "a host fills in a round, and sees its spokes as they type" with test_tabs 
   })
 }
 
+test "a contestant who finds the form's address is told that it's for hosts" with test_tabs {
+  play(() => {
+    tab = joined("Ann").open_tab("/new-round")
+    expect tab.has_text(css("main"), "Only a host can make a round.")
+      and not tab.is_visible("Title")
+  })
+}
+
 test "a host's mistake is explained, and what they typed stays" with test_tabs {
   play(() => {
     (hal, id) = drafted_round()

@@ -19,9 +19,10 @@
 }
 
 .card:hover { border-color: var(--primary) }
+.card p { margin-block: 0 }
 .card h2 { margin-top: 0.4rem; font: 700 1.4rem/1.2 var(--font-heading) }
 
-.next {
+.card .next {
   display: flex;
   align-items: center;
   gap: 0.4rem;

@@ -8,9 +8,12 @@ pub view LandmarkResults(results: Results, landmarks: List<Text>) {
   var is_turned = false
   live crowds =
     List.filled_by(landmarks.size, position => guesses_for(results, position, @is_turned))
-  live errors = List.filled_by(landmarks.size, position => {
-    @crowds[position].sum(guess => Int(error_between(guess, results.truths[position])))
+  live misses = List.filled_by(landmarks.size, position => {
+    average_miss(@crowds[position], results.truths[position])
   })
+
+  live least = @misses.filter_map(it => it).min()
+  live most = @misses.filter_map(it => it).max()
 
   <div class="row">
     <div class="segmented" role="group" aria-label="Which guesses">
@@ -23,7 +26,7 @@ pub view LandmarkResults(results: Results, landmarks: List<Text>) {
   </div>
   <ul class="crowds">
     for position, name in landmarks key position {
-      (truth, guesses, error) = (results.truths[position], @crowds[position], @errors[position])
+      (truth, guesses, miss) = (results.truths[position], @crowds[position], @misses[position])
       <li class="card">
         <h2><Marker number={position + 1}/>{name}</h2>
         <CrowdDial
@@ -34,11 +37,11 @@ pub view LandmarkResults(results: Results, landmarks: List<Text>) {
         />
         <p>
           "At {truth}°"
-          if not guesses.is_empty() { ", missed by {mean(error, guesses.size)}° on average" }
+          if miss is some(degrees) { ", missed by {degrees}° on average" }
         </p>
-        if @errors.min() != @errors.max() {
-          if @errors.max() == error { <span class="badge warning">"Hardest"</span> }
-          if @errors.min() == error { <span class="badge success">"Easiest"</span> }
+        if @least != @most {
+          if @most == miss { <span class="badge warning">"Hardest"</span> }
+          if @least == miss { <span class="badge success">"Easiest"</span> }
         }
       </li>
     }
@@ -51,4 +54,9 @@ fn guesses_for(results: Results, position: Int, is_turned: Bool) -> List<Bearing
     (standing, guess) = (try entry.standing, try entry.guesses[position])
     some(if is_turned { turned(guess, standing.score.turn) } else { guess })
   })
+}
+
+fn average_miss(guesses: [Bearing], truth: Bearing) -> Int? {
+  if guesses.is_empty() { return none }
+  mean(guesses.sum(guess => Int(error_between(guess, truth))), guesses.size)
 }

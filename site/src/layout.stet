@@ -26,7 +26,7 @@ pub view Porch(children: view()) in Layout { <main class="flow narrow">children(
 pub view Shell(children: view()) in Layout {
   live name = await Server.account.my_name()
   live is_admin = await Server.account.is_admin()
-  live section = router.segments().first() else "rounds"
+  live section = router.segments().first() else ""
 
   // Everyone's screen moves on by itself when a round opens or closes.
   task live { await Server.follow_changes() }
@@ -35,7 +35,7 @@ pub view Shell(children: view()) in Layout {
     <header>
       <a class="brand" href="/"><Icon name={icons.compass}/>"Point to the Landmark"</a>
       <nav>
-        <a href="/" aria-current={if @section == "rounds" { "page" }}>
+        <a href="/" aria-current={if @section is "" | "rounds" | "new-round" { "page" }}>
           <Icon name={icons.locate_fixed}/>
           "Rounds"
         </a>

@@ -2,10 +2,12 @@ form { max-width: none }
 
 .landmark-row {
   display: grid;
-  grid-template-columns: auto 1fr 6.5rem auto;
-  gap: 0.5rem;
-  align-items: start;
+  grid-template-columns: auto 1fr 6rem auto;
+  gap: 0.25rem 0.5rem;
+  align-items: center;
 }
 
-.landmark-row > :global(.marker) { margin-top: 0.2rem }
-.landmark-row input { width: 100%; min-width: 0 }
+.landmark-row > input { width: 100%; min-width: 0 }
+
+/* A field's message goes under the whole row, since the bearing's column is too narrow for one. */
+.landmark-row > :global(:not(input, button, .marker)) { grid-column: 2 / -1; order: 1; margin: 0 }

@@ -3,18 +3,29 @@ import editing { Draft }
 import icons { Icon }
 import router
 import ../../share/round_size { fewest_landmarks, most_landmarks }
+import ../../src/account
 import ../../src/plans { Plan, PlannedLandmark }
 import ../../src/rounds
 import ./compass { Compass, Marker, Spokes }
 import ./layout { Field, Shell }
 
 view NewRoundScreen() at "/new-round" in Shell {
+  live is_host = await Server.account.is_host()
+
+  <title>"New round"</title>
+  <h1>"New round"</h1>
+  if @is_host {
+    <NewRoundForm/>
+  } else {
+    <p class="empty">"Only a host can make a round. An admin can make you one."</p>
+  }
+}
+
+view NewRoundForm() {
   var draft = Draft<Plan>.blank().preset((edit plan) => {
     for row in 0..fewest_landmarks { plan.landmarks.add().form_key.set(row) }
   })
 
-  <title>"New round"</title>
-  <h1>"New round"</h1>
   <form
     edits={edit @draft}
     key={1}
@@ -132,28 +143,21 @@ view LandmarkRow(
 ) {
   <div class="landmark-row">
     <Marker number={number}/>
-    <div>
-      <input
-        aria-label="Landmark {number}"
-        placeholder="Name"
-        value={edit @landmark.name}
-        readonly={is_fixed}
-        required
-        autofocus={may_remove and @landmark.name.text().is_empty()}
-      />
-    </div>
-    <div>
-      <div class="input">
-        <input
-          aria-label="Bearing {number}"
-          placeholder="0–359"
-          inputmode="numeric"
-          value={edit @landmark.bearing}
-          required
-        />
-        <span>"°"</span>
-      </div>
-    </div>
+    <input
+      aria-label="Landmark {number}"
+      placeholder="Name"
+      value={edit @landmark.name}
+      readonly={is_fixed}
+      required
+      autofocus={may_remove and @landmark.name.text().is_empty()}
+    />
+    <input
+      aria-label="Bearing {number}"
+      placeholder="0–359°"
+      inputmode="numeric"
+      value={edit @landmark.bearing}
+      required
+    />
     <button
       type="button"
       class="ghost icon"

@@ -19,6 +19,7 @@ pub view Welcome() {
         </p>
       </hgroup>
       <SignInForm/>
+      <p class="muted">"The compass shows someone who was turned around. Try “Best turn”."</p>
     </div>
     <Turntable truths={example_truths} guesses={example_guesses} best_turn={example_turn}/>
   </div>
