@@ -1,4 +1,4 @@
-import test_tabs { open_tab }
+import test_tabs { css }
 import server/scenarios { TestClient, anonymous, checkpoint }
 import ./account { mailed_code, signed_in }
 import ./main { play }
@@ -31,9 +31,13 @@ test "an admin invites another, demotes them, and disables them" with scenarios,
 
     ann = signed_in("ann")
     expect ann.send(Server.people.list()).size == 2
-    office.click("Make ann@example.com contestant")
+    office.click("Change ann@example.com")
+    office.click("Make contestant")
     expect ann.send(Server.people.list()) fails e and e.kind is :forbidden
-    office.click("Disable ann@example.com")
+    office.click("Change ann@example.com")
+    office.click("Disable")
+    expect office.texts(css("tbody tr"))
+      == ["Admin admin@example.com admin", "ann ann@example.com contestant disabled"]
     expect ann.send(Server.people.list()) fails e and e.kind is :signed_out
   })
 }
