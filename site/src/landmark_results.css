@@ -18,4 +18,4 @@
 
 .card > .badge { position: absolute; inset-block-start: -0.65rem; inset-inline-end: 0.75rem; margin: 0 }
 .card h2 { display: flex; align-items: center; gap: 0.5rem; font-size: 1rem; overflow-wrap: anywhere }
-.card p { color: var(--muted-foreground); font-size: 0.875rem; text-align: center }
+.card p { margin: 0; color: var(--muted-foreground); font-size: 0.875rem; text-align: center }

@@ -23,3 +23,4 @@
 .winners { margin-bottom: 1rem }
 .winners > div { border-top: 0; padding-top: 0 }
 .winners dd { overflow-wrap: anywhere }
+.winners dt + dd { font-size: clamp(1.25rem, 5vw, 2.1rem) }
