@@ -1,6 +1,7 @@
 import calls { Edit, Seen }
 import server/access_test { Customer }
-import server/scenarios { anonymous }
+import server/request_search
+import server/scenarios { TestClient, anonymous }
 import server/two_worlds
 import ./account { joined, signed_in }
 import ./campus {
@@ -85,6 +86,11 @@ test "until the close, nobody else can tell what an answer is, not even the host
   })
 }
 
+test "no request breaks a rule or panics" (seed: request_search.Seed) with scenarios {
+  set_time_limit(20m)
+  request_search.run(play, seed, set_up_users)
+}
+
 // This is called for each of two users, on one server. If the test can't make an export work, it
 // prints a line to add here, and a release waits for that.
 fn set_up_users(name: Str) -> Customer {
@@ -92,15 +98,7 @@ fn set_up_users(name: Str) -> Customer {
   expect signed_out.post("/_calls/sign_out", "").status() == 204
   (host, _) = invited("host-{name}", :host)
   (leaver, leaver_id) = invited("left-{name}", :host)
-  ids = ["Draft", "Open", "Closed"].map(stage => {
-    host.send(Server.plans.create(campus_plan("{stage} round of {name}")))
-  })
-
-  for id in ids[1..] { host.send(Server.hosting.open(seen_by(host, id))) }
-  for id in ids[1..] { answer(user, id, [10, 20, 30, 40]) }
-  withdraw(user, ids[1])
-  answer(user, ids[1], [50])
-  close_round(host, ids[2])
+  set_up_rounds(name, host, user)
   Customer {
     people: [host, user],
     staff: [copy admin],
@@ -108,4 +106,23 @@ fn set_up_users(name: Str) -> Customer {
     refused: [(signed_out, "/_calls/account/my_name")],
     leavers: [(leaver, admin.new_call(Server.people.set_disabled(leaver_id, true)))],
   }
+}
+
+// Leaves a round at each stage, and sends each call that a host or a contestant can.
+fn set_up_rounds(name: Str, host: TestClient, contestant: TestClient) {
+  [draft_id, open_id, closed_id, deleted_id] = ["Draft", "Open", "Closed", "Deleted"].map(stage => {
+    host.send(Server.plans.create(campus_plan("{stage} round of {name}")))
+  }) else never
+
+  plan = host.send(Server.plans.get(draft_id))
+  _ = host.send(Server.plans.update(draft_id, Edit.of(plan, campus_plan(plan.title, tower: 25))))
+  host.send(Server.hosting.delete(seen_by(host, deleted_id)))
+  for id in [copy open_id, copy closed_id] {
+    host.send(Server.hosting.open(seen_by(host, id)))
+    answer(contestant, id, [10, 20, 30, 40])
+  }
+
+  withdraw(contestant, open_id)
+  answer(contestant, open_id, [50])
+  close_round(host, closed_id)
 }
