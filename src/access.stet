@@ -24,6 +24,9 @@ pub fn rounds(db: State, user: User) -> List<(Text, Round)> {
 
 // Someone else's draft gets the same answer as a round that doesn't exist.
 pub fn round(db: State, user: User, id: Str) -> Round {
+  claim succeeds
+    == (db.rounds.row(id) is some(saved) and (saved.stage != :draft or saved.host_id == user.id))
+
   if db.rounds.get(id) is some(found) and may_see(user, found) { return found }
   fail calls.not_found("There's no such round. It may have been deleted.")
 }

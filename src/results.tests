@@ -110,6 +110,35 @@ test "a contestant sees their spokes beside the true ones, and turns them" with 
   })
 }
 
+fn center_of(tab: BrowserTab, selector: Str) -> Text {
+  "{tab.attribute(css(selector), "cx") else "?"}, {tab.attribute(css(selector), "cy") else "?"}"
+}
+
+test "each number sits at the end of its spoke, and pointing at its row picks it out"
+    with test_tabs {
+  play(() => {
+    (_, id) = played_round()
+    tab = signed_in("Ann").open_tab("/rounds/{id}")
+
+    // The Library is at 100°, where labels are 182 from the center. Ann pointed due east.
+    expect center_of(tab, ".truth[data-number='2'] circle") == "179.2, 31.6"
+    expect center_of(tab, ".guess[data-number='2'] circle") == "99, 0"
+    tab.hover(css("tbody tr", showing: "Library"))
+    expect tab.texts(css(".truth:not(.faded) text, .guess:not(.faded) text")) == ["2", "2"]
+  })
+}
+
+test "one person's turn isn't carried over to the next" with test_tabs {
+  play(() => {
+    (_, id) = played_round()
+    tab = signed_in("Bo").open_tab("/rounds/{id}")
+    tab.click("Best turn")
+    wait(1s)
+    tab.type("Whose answers", "Cy")
+    expect spokes_drawn(tab, "guess") == ["1 at 350", "2 at 200", "3 at 100", "4 at 20"]
+  })
+}
+
 test "each person's verdict and misses are spelled out" with test_tabs {
   play(() => {
     (hal, id) = played_round()

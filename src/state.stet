@@ -37,7 +37,12 @@ pub data Round {
   since: Moment,
 } where fewest_landmarks <= landmarks.size <= most_landmarks
 
-pub fn Round.landmark_names(self) -> List<Text> { @landmarks.map(it => Text(it.name)) }
+pub fn Round.landmark_names(self) -> List<Text> {
+  // A rule and the code both call this, so only this claim would notice a mistake in it.
+  claim result.size == @landmarks.size and every i, name in result { name == @landmarks[i].name }
+
+  @landmarks.map(it => Text(it.name))
+}
 
 pub type State {
   // By user id. Show these to others, and not email addresses.
