@@ -68,6 +68,10 @@ test "both rankings show each person's place and error, and what caused it" with
     dis_bar = "[aria-label='200° from the layout, 280° from being turned around']"
     expect tab.attribute(css("{dis_bar} .layout"), "style") == "width: 41%;"
     expect tab.attribute(css("{dis_bar} .turn"), "style") == "width: 58%;"
+    tab.hover(css(dis_bar))
+    wait(1s)
+    expect tab.texts(css("[role=tooltip]"))
+      == ["200° from the layout, 280° from being turned around"]
     expect tab.is_visible("Not ranked, because they didn't finish: Abe.")
 
     tab.click(css("table[aria-label='As pointed'] a", text: "Cy"))
