@@ -43,8 +43,11 @@ Scoring:
 - A round has 3 to 20 landmarks, with different names. With fewer, turning would explain away nearly any mistake, and more can't be told apart in a drawing.
 - Landmarks are numbered in alphabetical order, so the order in which the host listed them gives nothing away.
 - While a round is open, its host can still correct a true bearing, the title or the instructions.
+- Once a round is open, its true bearings stay off the host's screen until they ask, since contestants are in the room.
 - A close is refused if it would leave someone unranked whom the host wasn't warned about.
 - If several turns fit equally well, the smallest is used, and clockwise before counterclockwise.
 - After a tie, places are skipped, as in 1, 1, 3.
+- Turns and misses are given as left or right, as someone on the dial would turn, so right is clockwise. In the CSV file, clockwise is positive.
+- The averages for each landmark count only those who are ranked.
 - Someone is called "turned around" if turning removes more than 20° of error per landmark. Their layout is called "mixed up" if more than 20° per landmark is left.
 - A host who loses that role can still run the rounds that they've already made.
