@@ -14,7 +14,7 @@ Anyone can join as a contestant, with a code that's mailed to them, which `stet 
 ## What's proved
 `stet prove` proves these.
 
-- **Scoring** (share/). An error is measured the short way around. The turn that's chosen leaves the least total error of any whole angle, and no smaller turn does as well. The error after turning never exceeds the original. Answers with a landmark missing get no score.
+- **Scoring** (share/). An error is measured the short way around. The turn that's chosen leaves the least total error of any whole angle, and no smaller turn does as well. The error after turning never exceeds the original.
 - **Places** (src/ranking.stet). In each ranking, less error is a better place, and equal errors share one.
 - **Secrets** (src/access.stet). Only two functions can read a saved bearing or answer. Until a round is closed, one gives its true bearings only to its host, and the other gives a person's answers only to that person.
 - **Changes** (src/state.stet), for every mutation. Only a host or an admin makes a round. Only its own host changes it, and only they or an admin delete it. It only moves forward, opening fixes its landmarks, and closing fixes the rest. Only you change your answers, only while the round is open, and never in your own round. Deleting a round deletes its answers.
@@ -25,7 +25,7 @@ These rest on Stet's store and sign-in working as they say.
 `stet test --scripts` runs the tests.
 
 - That no reply gives away a bearing, an answer or a draft in some other way. Tests play a scene with two different secrets, and compare all that outsiders are sent.
-- That an answer is saved as it was typed, and that each score and place goes to the right person.
+- That an answer is saved as it was typed, that only those who finished are ranked, and that each score and place goes to the right person.
 - Which way a turn goes when both are equally good, and verdicts such as "Turned around".
 - Everything on the page, including the drawings, the averages and the CSV file.
 - Screens that are out of date, lost replies, answers that race the close, and crashes. test/full_room.py has 40 people answer 20 landmarks at once on the built server.

@@ -46,6 +46,7 @@ pub fn score(pointings: [Pointing]) -> Score {
   claim result.error == pointings.sum(it => short_way(it.guess, it.truth))
   claim result.turned_error == error_after(pointings, result.turn)
   claim every turn: Turn { result.turned_error <= error_after(pointings, turn) }
+  claim every turn: Turn { fits_as_well(pointings, result.turn, turn) }
 
   // Building a Score panics if the error after turning exceeds the original, so it never does.
   claim never panics

@@ -97,7 +97,8 @@ fn set_up_users(name: Str) -> Customer {
   (user, signed_out, admin) = (joined(name), joined("old-{name}"), signed_in("admin"))
   expect signed_out.post("/_calls/sign_out", "").status() == 204
   (host, _) = invited("host-{name}", :host)
-  (leaver, leaver_id) = invited("left-{name}", :host)
+  (leaver, leaver_id) = invited("left-{name}")
+  admin.send(Server.people.set_role(leaver_id, :host))
   set_up_rounds(name, host, user)
   Customer {
     people: [host, user],

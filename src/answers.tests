@@ -95,7 +95,10 @@ test "a close is refused if it would leave out someone whom the host wasn't warn
 test "answers that race the close are each either counted or refused" {
   play(() => {
     (hal, id) = open_round()
-    people = ["Ann", "Bo", "Cy", "Di"].map(name => player(name, id, [10, 20, 30]))
+
+    // With one contestant, the race is short enough to be run in more orders.
+    names = ["Ann", "Bo", "Cy", "Di"]
+    people = names[..each(1, 4)].map(name => player(name, id, [10, 20, 30]))
     everyone = hal.send(Server.rounds.get(id)).players.map(it => it.id)
     simulate(only: [], () => {
       replies = tasks.map_index(people.size + 1, i => match people.get(i) {
