@@ -97,8 +97,10 @@ fn set_up_users(name: Str) -> Customer {
   (user, signed_out, admin) = (joined(name), joined("old-{name}"), signed_in("admin"))
   expect signed_out.post("/_calls/sign_out", "").status() == 204
   (host, _) = invited("host-{name}", :host)
-  (leaver, leaver_id) = invited("left-{name}")
-  admin.send(Server.people.set_role(leaver_id, :host))
+  (leaver, leaver_id) = invited("left-{name}", :host)
+
+  // The test tries its own requests on the ids that it has seen sent, so this can't be the leaver.
+  admin.send(Server.people.set_role(invited("spare-{name}").1, :host))
   set_up_rounds(name, host, user)
   Customer {
     people: [host, user],
