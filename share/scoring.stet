@@ -63,6 +63,8 @@ fn best_turn(pointings: [Pointing]) -> Turn {
   var best: Turn = 0, least_error = total_error(pointings, 0)
   for turn in -179..=180 {
     invariant least_error == error_after(pointings, best)
+
+    // No turn that has been tried so far beats `best`.
     invariant every tried in -179..turn { fits_as_well(pointings, best, tried) }
 
     error = total_error(pointings, turn)
