@@ -87,7 +87,7 @@ test "until the close, nobody else can tell what an answer is, not even the host
 }
 
 test "no request breaks a rule or panics" (seed: request_search.Seed) with scenarios {
-  set_time_limit(20m)
+  set_time_limit(5m)
   request_search.run(play, seed, set_up_users)
 }
 

@@ -61,3 +61,16 @@ test "an admin can disable another, even the first, but not themselves" with sce
     expect ann.send(Server.people.set_disabled(ann_id, true)) fails e and e.kind is :forbidden
   })
 }
+
+test "an admin withdraws an invitation, which ends its link" with scenarios, test_tabs {
+  play(() => {
+    (admin, since) = (signed_in("admin"), checkpoint())
+    admin.send(Server.people.invite("ann", "ann@example.com", :host))
+    (code, office) = (mailed_code("ann", since), admin.open_tab("/people"))
+    expect office.texts(css("tbody tr"))[1] == "ann ann@example.com host invited"
+    office.click("Change ann@example.com")
+    office.click("Withdraw the invitation")
+    expect office.count(css("tbody tr")) == 1
+    expect anonymous().send(Server.reset.set_password(code, "a-password")) fails _
+  })
+}
