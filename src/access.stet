@@ -19,6 +19,9 @@ fn may_see(user: User, round: Round) -> Bool {
 
 // Every round that the user may see, with its id.
 pub fn rounds(db: State, user: User) -> List<(Text, Round)> {
+  claim result
+    == db.rounds.entries().filter(((_, it)) => it.stage != :draft or it.host_id == user.id)
+
   db.rounds.all().to_list().filter(((_, round)) => may_see(user, round))
 }
 
@@ -26,12 +29,15 @@ pub fn rounds(db: State, user: User) -> List<(Text, Round)> {
 pub fn round(db: State, user: User, id: Str) -> Round {
   claim succeeds
     == (db.rounds.row(id) is some(saved) and (saved.stage != :draft or saved.host_id == user.id))
+  claim if succeeds { identical(db.rounds.row(id), some(result)) }
 
   if db.rounds.get(id) is some(found) and may_see(user, found) { return found }
   fail calls.not_found("There's no such round. It may have been deleted.")
 }
 
 pub fn own_round(db: State, user: User, id: Str) -> Round {
+  claim succeeds == (db.rounds.row(id)?.host_id == user.id)
+
   found = round(db, user, id)
   if not is_host_of(user, found) { fail calls.forbidden("Only this round's host can do that.") }
   found
@@ -74,12 +80,22 @@ pub fn permit_hosting(tx: Tx) {
 
 // How many landmarks each person has answered, by their id. That's no secret.
 pub fn progress(db: State, user: User, id: Str) -> Map<Text, Int> {
-  _ = round(db, user, id)
-  var answered = Map<Text, Int>()
-  for (_, person_id, _) in db.guesses.all().under(id).keys() {
-    answered.get_or_insert(person_id, 0) += 1
+  claim if succeeds {
+    every person_id: Text { result.has(person_id) == db.has_played(id, person_id) }
   }
 
+  _ = round(db, user, id)
+  keys = db.guesses.keys_in(:under(id))
+  prove every key in keys { db.has_played(id, key.1) }
+  count_by_person(keys)
+}
+
+fn count_by_person(keys: [(Text, Text, Int)]) -> Map<Text, Int> {
+  claim every person_id: Text { result.has(person_id) == keys.any(it => it.1 == person_id) }
+  claim every person_id, count in result { count == keys.count(it => it.1 == person_id) }
+
+  var answered = Map<Text, Int>()
+  for (_, person_id, _) in keys { answered.get_or_insert(person_id, 0) += 1 }
   answered
 }
 
@@ -90,6 +106,7 @@ pub fn progress(db: State, user: User, id: Str) -> Map<Text, Int> {
 pub fn true_bearings(db: State, user: User, id: Str) -> List<Bearing> {
   claim succeeds
     == (db.rounds.row(id) is some(saved) and (saved.stage == :closed or saved.host_id == user.id))
+  claim if succeeds { result == db.saved_bearings(id) }
 
   found = round(db, user, id)
   if found.stage is not :closed and not is_host_of(user, found) {
@@ -104,8 +121,14 @@ pub fn true_bearings(db: State, user: User, id: Str) -> List<Bearing> {
 
 // One person's answers, in the order of the round's landmarks.
 pub fn guesses(db: State, user: User, id: Str, person_id: Str) -> List<Bearing?> {
-  claim if succeeds { person_id == user.id or db.rounds.row(id)?.stage == :closed }
-  claim if db.rounds.row(id)?.stage == :closed { succeeds }
+  claim succeeds
+    == (db.rounds.row(id) is some(saved) and match saved.stage {
+      :draft => person_id == user.id and saved.host_id == user.id
+      :open => person_id == user.id
+      :closed => true
+    })
+
+  claim if succeeds { result == db.saved_answers(id, person_id) }
 
   found = round(db, user, id)
   if found.stage is not :closed and person_id != user.id {

@@ -56,6 +56,30 @@ pub type State {
 
 pub State is store.Tables
 
+// These say what's saved, for claims to compare with. They can't be run, so they give nothing away.
+
+// A round's true bearings, in the order of its landmarks.
+pub spec fn State.saved_bearings(self, id: Str) -> [Bearing] {
+  round = @rounds.row(id) else return []
+  round.landmarks.map(it => it.bearing.read(private_rows.read_as(it.bearing.owner)) else never)
+}
+
+// One person's answer for the landmark at `position`.
+pub spec fn State.saved_answer(self, id: Str, person_id: Str, position: Int) -> Bearing? {
+  saved = try @guesses.row((id, person_id, position))
+  saved.read(private_rows.read_as(person_id))
+}
+
+// One person's answers, in the order of the round's landmarks.
+pub spec fn State.saved_answers(self, id: Str, person_id: Str) -> [Bearing?] {
+  round = @rounds.row(id) else return []
+  range_list(0, round.landmarks.size).map(position => @saved_answer(id, person_id, position))
+}
+
+pub spec fn State.has_played(self, id: Str, person_id: Str) -> Bool {
+  any position: Int { @guesses.row((id, person_id, position)) is not none }
+}
+
 pub const database = saved_state.Database<State>.new()
 
 // Users sign in with an email address that they've shown is theirs. Their session is in a cookie.
