@@ -23,8 +23,27 @@ pub fn total_error(pointings: [Pointing], turn: Turn) -> Int {
   pointings.sum(it => Int(error_between(turned(it.guess, turn), it.truth)))
 }
 
-// Puts each guess with its landmark's true bearing. Skipping a hard landmark would lower a total,
-// so there's nothing to score unless each one has a guess.
+// Scores one person's answers against a round's true bearings. Skipping a hard landmark would lower
+// a total, so there's nothing to score unless each one has a guess.
+pub fn score_answers(guesses: [Bearing?], truths: [Bearing]) -> Score? {
+  require guesses.size == truths.size <= most_landmarks
+  claim is_score_for(result, guesses, truths)
+
+  score(try paired(guesses, truths))
+}
+
+// All that the rules say about a score, which leaves only one that fits.
+pub spec fn is_score_for(score: Score?, guesses: [Bearing?], truths: [Bearing]) -> Bool {
+  given = score else return any guess in guesses { guess is none }
+  pointings =
+    range_list(0, truths.size).map(i => Pointing { guess: guesses[i] else 0, truth: truths[i] })
+  (every guess in guesses { guess is not none })
+    and given.error == error_after(pointings, 0)
+    and given.turned_error == error_after(pointings, given.turn)
+    and every turn: Turn { fits_as_well(pointings, given.turn, turn) }
+}
+
+// Puts each guess with its landmark's true bearing.
 pub fn paired(guesses: [Bearing?], truths: [Bearing]) -> List<Pointing>? {
   require guesses.size == truths.size
   claim (result is none) == (any guess in guesses { guess is none })
@@ -81,7 +100,8 @@ fn is_gentler(turn: Turn, other: Turn) -> Bool { (turn.abs(), -turn) < (other.ab
 
 spec fn fits_as_well(pointings: [Pointing], turn: Int, other: Int) -> Bool {
   (error, other_error) = (error_after(pointings, turn), error_after(pointings, other))
-  error < other_error or (error == other_error and turn.abs() <= other.abs())
+  if error != other_error { return error < other_error }
+  if turn.abs() != other.abs() { turn.abs() < other.abs() } else { turn >= other }
 }
 
 pub type Verdict = well_oriented | turned_around | layout_mixed_up | turned_and_mixed_up

@@ -21,6 +21,9 @@ fn may_see(user: User, round: Round) -> Bool {
 pub fn rounds(db: State, user: User) -> List<(Text, Round)> {
   claim result
     == db.rounds.entries().filter(((_, it)) => it.stage != :draft or it.host_id == user.id)
+  claim every (id, it) in result {
+    identical(db.rounds.row(id), some(it)) and (it.stage != :draft or it.host_id == user.id)
+  }
 
   db.rounds.all().to_list().filter(((_, round)) => may_see(user, round))
 }

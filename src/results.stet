@@ -19,28 +19,50 @@ pub data Entry {
 // The entries are in alphabetical order.
 pub data Results { truths: List<Bearing>, entries: List<Entry> }
 
+// What a round's results have to be, given what's saved.
+pub spec fn Results.are_right(self, db: State, user: User, id: Str) -> Bool {
+  @truths == db.saved_bearings(id)
+    // Everyone who gave an answer is listed once, and nobody else is.
+    and (every person_id: Text {
+      @entries.any(it => it.id == person_id) == db.has_played(id, person_id)
+    })
+    and @entries.all_distinct(it => it.id)
+    and (every entry in @entries {
+      entry.name == (db.names.row(entry.id) else "")
+        and entry.is_me == (entry.id == user.id)
+        and entry.guesses == db.saved_answers(id, entry.id)
+        and scoring.is_score_for(entry.standing?.score, entry.guesses, @truths)
+    })
+    and ranking.are_placed_fairly(@entries.map(it => it.standing))
+}
+
 pub fn of(db: State, user: User, id: Str) -> Results {
+  claim if db.rounds.row(id)?.stage == :closed { succeeds }
+  claim if succeeds { result.are_right(db, user, id) }
+
   truths = access.true_bearings(db, user, id)
-  var entries = rounds.players(db, user, id).map(player => Entry {
+  entries = rounds.players(db, user, id).map(player => Entry {
     id: player.id,
     name: player.name,
     is_me: player.id == user.id,
     guesses: access.guesses(db, user, id, player.id),
   })
 
-  var finishers = List<Size>(), scores = List<Score>()
-  for index, entry in entries {
-    pointings = scoring.paired(entry.guesses, truths) else continue
-    scores.push(scoring.score(pointings))
-    finishers.push(index)
-  }
+  Results { truths, entries: with_standings(entries, truths) }
+}
 
-  for i, standing in ranking.rank(scores) { entries[finishers[i]].standing = standing }
-  Results { truths, entries }
+fn with_standings(entries: [Entry], truths: [Bearing]) -> List<Entry> {
+  standings = ranking.rank(entries.map(it => scoring.score_answers(it.guesses, truths)))
+  List.filled_by(entries.size, i => Entry { ..entries[i], standing: standings[i] })
 }
 
 // Returns none unless the user answered every landmark.
 pub fn own_score(db: State, user: User, id: Str) -> Score? {
+  claim if db.rounds.row(id)?.stage == :closed { succeeds }
+  claim if succeeds {
+    scoring.is_score_for(result, db.saved_answers(id, user.id), db.saved_bearings(id))
+  }
+
   truths = access.true_bearings(db, user, id)
-  scoring.score(try scoring.paired(access.guesses(db, user, id, user.id), truths))
+  scoring.score_answers(access.guesses(db, user, id, user.id), truths)
 }

@@ -37,18 +37,34 @@ pub fn Heading.new(db: State, user: User, id: Str, round: Round) -> Heading {
 // There's only a `my_score` once the round is closed.
 pub data ListedRound { heading: Heading, player_count: Int, my_answer_count: Int, my_score: Score? }
 
+spec fn ListedRound.has_right_score(self, db: State, user: User) -> Bool {
+  opaque
+
+  id = @heading.id
+  if db.rounds.row(id)?.stage != :closed { return @my_score is none }
+  scoring.is_score_for(@my_score, db.saved_answers(id, user.id), db.saved_bearings(id))
+}
+
+fn ListedRound.new(db: State, user: User, id: Str, round: Round) -> ListedRound {
+  claim if identical(db.rounds.row(id), some(round))
+      and (round.stage != :draft or round.host_id == user.id) {
+    succeeds and result.has_right_score(db, user)
+  }
+
+  progress = access.progress(db, user, id)
+  ListedRound {
+    heading: Heading(db, user, id, round),
+    player_count: progress.size,
+    my_answer_count: progress.get(user.id) else 0,
+    my_score: if round.stage is :closed { results.own_score(db, user, id) } else { none },
+  }
+}
+
 // The round that changed its stage most recently comes first.
 export query list(user: User, db: State) -> List<ListedRound> {
-  listed = access.rounds(db, user).map(((id, round)) => {
-    progress = access.progress(db, user, id)
-    ListedRound {
-      heading: Heading(db, user, id, round),
-      player_count: progress.size,
-      my_answer_count: progress.get(user.id) else 0,
-      my_score: if round.stage is :closed { results.own_score(db, user, id) } else { none },
-    }
-  })
+  claim succeeds and every it in result { it.has_right_score(db, user) }
 
+  listed = access.rounds(db, user).map(((id, round)) => ListedRound(db, user, id, round))
   listed.sorted_by(it => it.heading.since).reversed()
 }
 
@@ -57,6 +73,17 @@ pub data Player { key id: Text, name: Text, answered: Int, has_finished: Bool }
 
 // In alphabetical order.
 pub fn players(db: State, user: User, id: Str) -> List<Player> {
+  claim if succeeds {
+    every person_id: Text {
+      result.any(it => it.id == person_id) == db.has_played(id, person_id)
+    }
+  }
+
+  claim if succeeds { result.all_distinct(it => it.id) }
+  claim if succeeds {
+    every player in result { player.name == (db.names.row(player.id) else "") }
+  }
+
   landmark_count = access.round(db, user, id).landmarks.size
   everyone = access.progress(db, user, id).map((person_id, answered) => Player {
     id: person_id,
@@ -78,6 +105,15 @@ pub data RoundView {
 }
 
 export query get(user: User, db: State, id: Text) -> RoundView {
+  claim succeeds
+    == (db.rounds.row(id) is some(saved) and (saved.stage != :draft or saved.host_id == user.id))
+  claim if succeeds {
+    result.my_guesses == db.saved_answers(id, user.id)
+      and db.rounds.row(id)?.landmark_names() == result.heading.landmarks
+      and (result.results is not none) == (db.rounds.row(id)?.stage == :closed)
+      and if result.results is some(shown) { shown.are_right(db, user, id) }
+  }
+
   round = access.round(db, user, id)
   RoundView {
     heading: Heading(db, user, id, round),
