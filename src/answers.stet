@@ -16,6 +16,21 @@ export mutation save(
   position: Int,
   change: Edit<Bearing?>,
 ) -> Bearing? {
+  spec may_answer = (old db).rounds.row(id) is some(saved)
+    and saved.stage == :open
+    and saved.host_id != user.id
+    and 0 <= position < saved.landmarks.size
+  claim succeeds
+    == (may_answer and change.over((old db).saved_answer(id, user.id, position)) returns some(_))
+
+  // What's saved is what was typed, and no other answer changes.
+  claim if succeeds {
+    change.over((old db).saved_answer(id, user.id, position)) == result
+      and db.saved_answer(id, user.id, position) == result
+      and db.guesses.differs_only_at(old db.guesses, (id, user.id, position))
+      and identical(db.rounds, old db.rounds)
+  }
+
   round = access.round_to_answer(db, user, id)
   if not (0 <= position < round.landmarks.size) {
     fail calls.not_found("This round has no such landmark.")
@@ -30,7 +45,22 @@ export mutation save(
 
 // Takes back all of the user's answers, so that they aren't in the results.
 export mutation withdraw(user: User, edit db: State, id: Text, seen: Seen<List<Bearing?>>) {
+  claim if succeeds {
+    every key: (Text, Text, Int) {
+      identical(
+        db.guesses.row(key),
+        if key.0 == id and key.1 == user.id { none } else { (old db).guesses.row(key) },
+      )
+    }
+  }
+
   _ = access.round_to_answer(db, user, id)
   seen.check_unchanged(access.guesses(db, user, id, user.id))
   _ = db.guesses.remove_range(:under((id, user.id)))
+}
+
+// `save`'s claims go by `over`, so this says what that gives.
+pub proof fn edit_gives_what_was_typed(was: Bearing?, typed: Bearing?, saved: Bearing?) {
+  claim (Edit.of(was, typed).over(saved) returns _) == (was == saved)
+  claim if Edit.of(was, typed).over(saved) returns given { given == typed }
 }

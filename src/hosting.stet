@@ -3,10 +3,21 @@ import calls { Seen }
 import server/backend { Tx, User }
 import ./access
 import ./rounds { Heading }
-import ./state { Round, State }
+import ./state { Round, Stage, State }
+
+// Whether that round has reached `stage` with the bearings that it had, and no other round or any
+// answer has changed.
+spec fn only_moved(was: State, now: State, id: Str, stage: Stage) -> Bool {
+  (some(old_round), some(round)) = (was.rounds.row(id), now.rounds.row(id)) else return false
+  identical(round, Round { ..old_round, stage, since: round.since })
+    and now.rounds.differs_only_at(was.rounds, id)
+    and identical(now.guesses, was.guesses)
+}
 
 // Opening fixes the landmarks for good, so it's refused if they aren't those that the host saw.
 export mutation open(user: User, edit db: State, edit tx: Tx, seen: Seen<Heading>) {
+  claim if succeeds { only_moved(old db, db, seen.value.id, :open) }
+
   id = seen.value.id
   round = access.own_round(db, user, id)
   if round.stage is not :draft { fail calls.invalid("This round has already been opened.") }
@@ -17,6 +28,8 @@ export mutation open(user: User, edit db: State, edit tx: Tx, seen: Seen<Heading
 // Whoever hasn't finished won't be ranked. `leaving_out` has the ids of those whom the host has
 // been warned about.
 export mutation close(user: User, edit db: State, edit tx: Tx, id: Text, leaving_out: List<Text>) {
+  claim if succeeds { only_moved(old db, db, id, :closed) }
+
   round = access.own_round(db, user, id)
   if round.stage is :draft { fail calls.invalid("This round hasn't been opened yet.") }
   if round.stage is :closed { fail calls.invalid("This round has already been closed.") }
@@ -32,6 +45,10 @@ export mutation close(user: User, edit db: State, edit tx: Tx, id: Text, leaving
 }
 
 export mutation delete(user: User, edit db: State, seen: Seen<Heading>) {
+  claim if succeeds {
+    db.rounds.row(seen.value.id) is none and db.rounds.differs_only_at(old db.rounds, seen.value.id)
+  }
+
   id = seen.value.id
   round = access.round_to_delete(db, user, id)
   seen.check_unchanged(Heading(db, user, id, round))

@@ -16,10 +16,30 @@ pub type LandmarkName = state.LandmarkName
 pub data PlannedLandmark { key form_key: Int, name: LandmarkName, bearing: Bearing }
 pub data Plan { title: Title, instructions: Instructions, landmarks: List<PlannedLandmark> }
 
-export query get(user: User, db: State, id: Text) -> Plan { saved_plan(db, user, id) }
+// Whether that round has just this plan's landmarks, each with its own bearing.
+spec fn Plan.is_saved_as(self, db: State, id: Str) -> Bool {
+  round = db.rounds.row(id) else return false
+  round.title == @title
+    and round.instructions == @instructions
+    and is_permutation(
+      round.landmarks.map(it => (it.name, it.saved_bearing())),
+      @landmarks.map(it => (it.name, it.bearing)),
+    )
+}
+
+export query get(user: User, db: State, id: Text) -> Plan {
+  claim succeeds == (db.rounds.row(id)?.host_id == user.id)
+  claim if succeeds { result.is_saved_as(db, id) }
+
+  saved_plan(db, user, id)
+}
 
 // Saves a draft, and returns its id.
 export mutation create(user: User, edit db: State, edit tx: Tx, plan: Plan) -> Text {
+  claim if succeeds {
+    plan.is_saved_as(db, result) and db.rounds.differs_only_at(old db.rounds, result)
+  }
+
   access.permit_hosting(tx)
   round = Round {
     host_id: tx.user_id,
@@ -36,6 +56,14 @@ export mutation create(user: User, edit db: State, edit tx: Tx, plan: Plan) -> T
 }
 
 export mutation update(user: User, edit db: State, id: Text, change: Edit<Plan>) -> Plan {
+  claim if succeeds {
+    change.over(saved_plan(old db, user, id)) returns typed and typed.is_saved_as(db, id)
+  }
+
+  claim if succeeds {
+    db.rounds.differs_only_at(old db.rounds, id) and identical(db.guesses, old db.guesses)
+  }
+
   round = access.own_round(db, user, id)
   if round.stage is :closed {
     fail calls.invalid("This round is closed, so it can't be edited.")
@@ -55,11 +83,10 @@ export mutation update(user: User, edit db: State, id: Text, change: Edit<Plan>)
 fn saved_plan(db: State, user: User, id: Str) -> Plan {
   round = access.own_round(db, user, id)
   bearings = access.true_bearings(db, user, id)
-  var landmarks = List<PlannedLandmark>()
-  for position, landmark in round.landmarks {
-    Landmark { form_key, name, .. } = landmark
-    landmarks.push(PlannedLandmark { form_key, name, bearing: bearings[position] })
-  }
+  landmarks = List.filled_by(round.landmarks.size, position => {
+    Landmark { form_key, name, .. } = round.landmarks[position]
+    PlannedLandmark { form_key, name, bearing: bearings[position] }
+  })
 
   Plan { title: round.title, instructions: round.instructions, landmarks }
 }
@@ -68,6 +95,12 @@ fn saved_plan(db: State, user: User, id: Str) -> Plan {
 // saved in alphabetical order instead.
 fn landmarks_to_save(host: User, plan: Plan) -> List<Landmark> {
   claim if succeeds { fewest_landmarks <= result.size <= most_landmarks }
+  claim if succeeds {
+    is_permutation(
+      result.map(it => (it.name, it.saved_bearing())),
+      plan.landmarks.map(it => (it.name, it.bearing)),
+    )
+  }
 
   if not (fewest_landmarks <= plan.landmarks.size <= most_landmarks) {
     fail calls.invalid("A round needs {fewest_landmarks} to {most_landmarks} landmarks.")

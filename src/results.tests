@@ -1,9 +1,12 @@
+import calls { Edit }
 import csv
 import test_tabs { BrowserTab, css }
 import server/scenarios { becomes_true, kill, start, wait }
 import ./account { joined, signed_in }
-import ./campus { close_round, open_round, played_round, player, spokes_drawn }
+import ./campus { campus_plan, close_round, open_round, played_round, player, spokes_drawn }
 import ./main { play }
+import ./answers
+import ./plans
 import ./rounds
 
 with scenarios
@@ -29,6 +32,19 @@ test "those who finished are ranked twice, and a restart changes nothing" {
     ]
 
     expect results.entries[0].guesses == [some(351), some(100), none, none]
+  })
+}
+
+test "a corrected bearing and a changed answer are the ones that are scored" {
+  play(() => {
+    (hal, id) = open_round()
+    (ann, _) = (player("Ann", id, [350, 100, 250, 50]), player("Bo", id, [350, 100, 200, 20]))
+    plan = hal.send(Server.plans.get(id))
+    _ = hal.send(Server.plans.update(id, Edit.of(plan, campus_plan(tower: 50))))
+    _ = ann.send(Server.answers.save(id, 2, Edit<Bearing?>.of(250, 205)))
+    close_round(hal, id)
+    expect ann.send(Server.rounds.get(id)).results?.entries.map(summary)
+      == some(["Ann #1 5, turned 0 #1 5", "Bo #2 30, turned 0 #2 30"])
   })
 }
 

@@ -58,10 +58,14 @@ pub State is store.Tables
 
 // These say what's saved, for claims to compare with. They can't be run, so they give nothing away.
 
+pub spec fn Landmark.saved_bearing(self) -> Bearing {
+  @bearing.read(private_rows.read_as(@bearing.owner)) else never
+}
+
 // A round's true bearings, in the order of its landmarks.
 pub spec fn State.saved_bearings(self, id: Str) -> [Bearing] {
   round = @rounds.row(id) else return []
-  round.landmarks.map(it => it.bearing.read(private_rows.read_as(it.bearing.owner)) else never)
+  round.landmarks.map(it => it.saved_bearing())
 }
 
 // One person's answer for the landmark at `position`.
@@ -165,6 +169,14 @@ pub State is saved_state.Stored {
     kept_landmarks =
       checks.keeps_rule("an answer is for one of its round's landmarks", are_for_landmarks)
     proved require kept_landmarks
+
+    // One that belonged to anyone else would count toward finishing, and then be scored as missing.
+    are_their_own = guesses.all_changes(before.guesses, ((_, person_id, _), _, guess) => {
+      guess is none or guess?.owner == person_id
+    })
+
+    kept_owners = checks.keeps_rule("an answer belongs to the person who gave it", are_their_own)
+    proved require kept_owners
 
     none_left_behind = rounds.all_changes(before.rounds, (id, _, round) => {
       round is not none or guesses.count_under(id) == 0

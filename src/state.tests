@@ -101,6 +101,13 @@ test "an answer is for one of its round's landmarks" {
   )
 }
 
+test "an answer belongs to the person who gave it" {
+  owner = each("ann", "hal")
+  guess = Private<Bearing>(owner, 20)
+  expect is_allowed("ann", :contestant, db => db.guesses.put(("open", "ann", 1), guess))
+    == (owner == "ann")
+}
+
 test "a deleted round leaves no answers behind" {
   expect not is_allowed("hal", :host, db => db.rounds.remove("closed"))
   expect is_allowed("hal", :host, db => {
