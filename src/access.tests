@@ -9,7 +9,7 @@ import ./campus {
 }
 import ./main { play }
 import ./people { invited }
-import ./plans
+import ./plans { Plan, PlannedLandmark }
 import ./hosting
 
 // This fails if a user can see or change what's another's, or use what's only for admins. It finds
@@ -84,6 +84,40 @@ test "until the close, nobody else can tell what an answer is, not even the host
       () => ann.post_call(first_answer(id, 3, 220)),
     )
   })
+}
+
+test "nobody else can tell what order a host listed the landmarks in, even after the close"
+    with scenarios {
+  set_time_limit(5m)
+  is_closed = each(false, true)
+  two_worlds.run(play, worlds => {
+    ((hal, _), ann) = (invited("hal", :host), joined("ann"))
+    id = worlds
+      .secretly_either(
+        owner: hal,
+        outsiders: [copy ann, signed_in("admin"), anonymous()],
+        () => hal.post_call(Server.plans.create(listed_in_order([0, 1, 2, 3]))),
+        () => hal.post_call(Server.plans.create(listed_in_order([2, 3, 1, 0]))),
+      )
+      .text_at("")
+
+    hal.send(Server.hosting.open(seen_by(hal, id)))
+    answer(ann, id, [10])
+    withdraw(ann, id)
+    answer(ann, id, [10, 20, 30, 40])
+    if is_closed { close_round(hal, id) }
+  })
+}
+
+// The form numbers its first rows from 0, as this does.
+fn listed_in_order(order: [Int]) -> Plan {
+  plan = campus_plan()
+  landmarks = List.filled_by(order.size, row => PlannedLandmark {
+    ..plan.landmarks[order[row]],
+    form_key: row,
+  })
+
+  Plan { ..plan, landmarks }
 }
 
 test "no request breaks a rule or panics" (seed: request_search.Seed) with scenarios {

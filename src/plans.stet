@@ -1,4 +1,6 @@
 // What a host writes down for a round: its title, its landmarks and their true bearings.
+part proofs/landmark_order
+
 import calls { Edit }
 import text_search
 import unicode
@@ -83,9 +85,11 @@ export mutation update(user: User, edit db: State, id: Text, change: Edit<Plan>)
 fn saved_plan(db: State, user: User, id: Str) -> Plan {
   round = access.own_round(db, user, id)
   bearings = access.true_bearings(db, user, id)
-  landmarks = List.filled_by(round.landmarks.size, position => {
-    Landmark { form_key, name, .. } = round.landmarks[position]
-    PlannedLandmark { form_key, name, bearing: bearings[position] }
+  form_keys = round.form_keys(user) else panic("it's their own round")
+  landmarks = List.filled_by(round.landmarks.size, position => PlannedLandmark {
+    form_key: form_keys[position],
+    name: round.landmarks[position].name,
+    bearing: bearings[position],
   })
 
   Plan { title: round.title, instructions: round.instructions, landmarks }
@@ -102,17 +106,30 @@ fn landmarks_to_save(host: User, plan: Plan) -> List<Landmark> {
     )
   }
 
+  claim if succeeds {
+    is_permutation(result.map(it => it.name), plan.landmarks.map(it => it.name))
+  }
+
+  claim if succeeds { is_alphabetical(result.map(it => it.name)) }
+
   if not (fewest_landmarks <= plan.landmarks.size <= most_landmarks) {
     fail calls.invalid("A round needs {fewest_landmarks} to {most_landmarks} landmarks.")
   }
 
   check_all_differ(plan.landmarks)
-  in_order = plan.landmarks.sorted_by(it => (text_search.fold(it.name.trim()), copy it.name))
-  in_order.map(it => Landmark {
-    form_key: it.form_key,
-    name: it.name,
-    bearing: Private(host.id, it.bearing),
-  })
+  in_order = plan.landmarks.sorted_by(it => sort_key(it.name))
+  saved = in_order.map(it => Landmark(it.form_key, it.name, Private(host.id, it.bearing)))
+  proof permutation_map(in_order, plan.landmarks, it => (it.name, it.bearing))
+  proof permutation_map(in_order, plan.landmarks, it => it.name)
+  prove saved.map(it => (it.name, it.saved_bearing())) == in_order.map(it => (it.name, it.bearing))
+  prove saved.map(it => it.name) == in_order.map(it => it.name)
+  saved
+}
+
+fn sort_key(name: Str) -> (Text, Text) { (text_search.fold(name.trim()), name) }
+
+spec fn is_alphabetical(names: [LandmarkName]) -> Bool {
+  names.sorted((a, b) => sort_key(a) < sort_key(b))
 }
 
 fn check_all_differ(landmarks: [PlannedLandmark]) {

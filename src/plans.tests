@@ -20,6 +20,9 @@ test "landmarks are saved in alphabetical order, each with its own bearing" {
     edited = hal.send(Server.plans.update(id, Edit.of(saved, changed)))
     expect edited.landmarks.map(it => "{it.name} {it.bearing}")
       == ["Bridge 350", "école 200", "Library 100", "Tower 20"]
+
+    // A form tells its rows apart by their keys, so each has to stay with its landmark.
+    expect edited.landmarks.map(it => it.form_key) == [48, 92, 15, 71]
   })
 }
 

@@ -1,5 +1,6 @@
 // What the server saves, and the rules that it follows. Rows are held in memory, and each change is
 // synced to a log on disk before the reply is sent.
+import server/backend { User }
 import server/members
 import server/private_rows { Private }
 import server/saved_state
@@ -23,9 +24,15 @@ pub type LandmarkName = Text
 
 pub type Stage = draft | open | closed
 
-// The true bearing is private to the round's host. `form_key` only tells the rows of the host's
-// form apart. Everything else knows a landmark by its position in the round.
-pub data Landmark { form_key: Int, name: LandmarkName, bearing: Private<Bearing> }
+// The true bearing is private to the round's host. So is `form_key`, which tells the rows of their
+// form apart, since it shows the order that they listed them in. Everything else knows a landmark
+// by its position in the round.
+pub type Landmark { form_key: Int, pub name: LandmarkName, pub bearing: Private<Bearing> }
+pub Landmark is store.Row
+
+pub fn Landmark.new(form_key: Int, name: LandmarkName, bearing: Private<Bearing>) -> Landmark {
+  Landmark { form_key, name, bearing }
+}
 
 // `since` is when the round reached its stage.
 pub data Round {
@@ -42,6 +49,13 @@ pub fn Round.landmark_names(self) -> List<Text> {
   claim result.size == @landmarks.size and every i, name in result { name == @landmarks[i].name }
 
   @landmarks.map(it => Text(it.name))
+}
+
+// This is the only way that another module can read a `form_key`.
+pub fn Round.form_keys(self, user: User) -> List<Int>? {
+  claim (result is not none) == (@host_id == user.id)
+
+  if @host_id == user.id { @landmarks.map(it => it.form_key) } else { none }
 }
 
 pub type State {
