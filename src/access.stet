@@ -17,15 +17,16 @@ fn may_see(user: User, round: Round) -> Bool {
   round.stage is :open | :closed or is_host_of(user, round)
 }
 
-// Every round that the user may see, with its id.
-pub fn rounds(db: State, user: User) -> List<(Text, Round)> {
-  claim result
-    == db.rounds.entries().filter(((_, it)) => it.stage != :draft or it.host_id == user.id)
-  claim every (id, it) in result {
-    identical(db.rounds.row(id), some(it)) and (it.stage != :draft or it.host_id == user.id)
+// The id of every round that the user may see.
+pub fn round_ids(db: State, user: User) -> List<Text> {
+  claim every id: Text {
+    result.has(id)
+      == (db.rounds.row(id) is some(saved) and (saved.stage != :draft or saved.host_id == user.id))
   }
 
-  db.rounds.all().to_list().filter(((_, round)) => may_see(user, round))
+  claim result.strictly_sorted((a, b) => a < b)
+
+  db.rounds.keys_in(:all).filter(id => db.rounds.get(id) is some(it) and may_see(user, it))
 }
 
 // Someone else's draft gets the same answer as a round that doesn't exist.
@@ -85,6 +86,12 @@ pub fn permit_hosting(tx: Tx) {
 pub fn progress(db: State, user: User, id: Str) -> Map<Text, Int> {
   claim if succeeds {
     every person_id: Text { result.has(person_id) == db.has_played(id, person_id) }
+  }
+
+  // So it depends on which answers there are, and not on what they say.
+  claim if succeeds {
+    db.guesses.keys_in(:under(id)) returns _
+      and identical(result, count_by_person(db.guesses.keys_in(:under(id))))
   }
 
   _ = round(db, user, id)

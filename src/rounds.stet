@@ -45,12 +45,11 @@ spec fn ListedRound.has_right_score(self, db: State, user: User) -> Bool {
   scoring.is_score_for(@my_score, db.saved_answers(id, user.id), db.saved_bearings(id))
 }
 
-fn ListedRound.new(db: State, user: User, id: Str, round: Round) -> ListedRound {
-  claim if identical(db.rounds.row(id), some(round))
-      and (round.stage != :draft or round.host_id == user.id) {
-    succeeds and result.has_right_score(db, user)
-  }
+pub fn ListedRound.new(db: State, user: User, id: Str) -> ListedRound {
+  claim succeeds == (access.round(db, user, id) returns _)
+  claim if succeeds { result.has_right_score(db, user) }
 
+  round = access.round(db, user, id)
   progress = access.progress(db, user, id)
   ListedRound {
     heading: Heading(db, user, id, round),
@@ -64,7 +63,10 @@ fn ListedRound.new(db: State, user: User, id: Str, round: Round) -> ListedRound 
 export query list(user: User, db: State) -> List<ListedRound> {
   claim succeeds and every it in result { it.has_right_score(db, user) }
 
-  listed = access.rounds(db, user).map(((id, round)) => ListedRound(db, user, id, round))
+  latest_first(access.round_ids(db, user).map(id => ListedRound(db, user, id)))
+}
+
+fn latest_first(listed: [ListedRound]) -> List<ListedRound> {
   listed.sorted_by(it => it.heading.since).reversed()
 }
 
@@ -85,15 +87,16 @@ pub fn players(db: State, user: User, id: Str) -> List<Player> {
   }
 
   landmark_count = access.round(db, user, id).landmarks.size
-  everyone = access.progress(db, user, id).map((person_id, answered) => Player {
+  counts = access.progress(db, user, id).map((person_id, answered) => (copy person_id, answered))
+  by_name(counts.map(((person_id, answered)) => Player {
     id: person_id,
     name: account.name_of(db, person_id),
     answered,
     has_finished: answered == landmark_count,
-  })
-
-  everyone.sorted_by(player => text_search.fold(player.name))
+  }))
 }
+
+fn by_name(players: [Player]) -> List<Player> { players.sorted_by(it => text_search.fold(it.name)) }
 
 // All that a round's screen shows. It only has `results` once it's closed.
 pub data RoundView {
