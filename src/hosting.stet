@@ -2,7 +2,7 @@
 import calls { Seen }
 import server/backend { Tx, User }
 import ./access
-import ./rounds { Heading }
+import ./rounds { Heading, Player }
 import ./state { Round, Stage, State }
 
 // Whether that round has reached `stage` with the bearings that it had, and no other round or any
@@ -33,15 +33,16 @@ export mutation close(user: User, edit db: State, edit tx: Tx, id: Text, leaving
   round = access.own_round(db, user, id)
   if round.stage is :draft { fail calls.invalid("This round hasn't been opened yet.") }
   if round.stage is :closed { fail calls.invalid("This round has already been closed.") }
-  unwarned = rounds.players(db, user, id)
-    .first_where(it => not it.has_finished and not leaving_out.has(it.id))
-  if unwarned is some(player) {
+  check_warned_about(rounds.players(db, user, id), leaving_out)
+  db.rounds.put(id, Round { ..round, stage: :closed, since: tx.now })
+}
+
+fn check_warned_about(players: [Player], leaving_out: [Text]) {
+  if players.first_where(it => not it.has_finished and not leaving_out.has(it.id)) is some(player) {
     fail calls.invalid(
       "{player.name} has started since you looked, and hasn't finished. The round is still open."
     )
   }
-
-  db.rounds.put(id, Round { ..round, stage: :closed, since: tx.now })
 }
 
 export mutation delete(user: User, edit db: State, seen: Seen<Heading>) {

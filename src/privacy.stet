@@ -3,9 +3,13 @@
 // whole replies, including refusals. Add one for each new export.
 part proofs/alike
 
-import server/backend { User }
+import calls { Edit, Seen }
+import server/backend { Tx, User }
+import ../share/angles { Bearing }
+import ./answers
+import ./hosting
 import ./plans { Plan }
-import ./rounds { ListedRound, RoundView }
+import ./rounds { Heading, ListedRound, RoundView }
 import ./state { Round, State }
 
 // ## What's secret
@@ -84,4 +88,181 @@ pub fn plan_keeps_secrets(a: State, b: State, user: User, id: Text) -> ProofOnly
   first = outcome(() => plans.get(user, a, id))
   second = outcome(() => plans.get(user, b, id))
   proof_only(identical(first, second))
+}
+
+// ## Mutations
+// The two states still look alike afterward, so no run of requests tells them apart either.
+
+pub fn answering_keeps_secrets(
+  edit a: State,
+  edit b: State,
+  user: User,
+  id: Text,
+  position: Int,
+  change: Edit<Bearing?>,
+) -> ProofOnly<Bool> fails nothing {
+  proved require look_alike(a, b, user.id)
+  claim result
+
+  proof same_guesses(a, b, user, id, user.id)
+  first = outcome(() => answers.save(user, edit a, id, position, change))
+  second = outcome(() => answers.save(user, edit b, id, position, change))
+  proof_only(identical(first, second) and look_alike(a, b, user.id))
+}
+
+pub fn withdrawing_keeps_secrets(
+  edit a: State,
+  edit b: State,
+  user: User,
+  id: Text,
+  seen: Seen<List<Bearing?>>,
+) -> ProofOnly<Bool> fails nothing {
+  proved require look_alike(a, b, user.id)
+  claim result
+
+  proof same_guesses(a, b, user, id, user.id)
+  first = outcome(() => answers.withdraw(user, edit a, id, seen))
+  second = outcome(() => answers.withdraw(user, edit b, id, seen))
+  proof_only(identical(first, second) and look_alike(a, b, user.id))
+}
+
+pub fn creating_keeps_secrets(
+  edit a: State,
+  edit b: State,
+  edit tx_a: Tx,
+  edit tx_b: Tx,
+  user: User,
+  plan: Plan,
+) -> ProofOnly<Bool> fails nothing {
+  proved require look_alike(a, b, user.id), identical(tx_a, tx_b)
+  claim result
+
+  first = outcome(() => plans.create(user, edit a, edit tx_a, plan))
+  second = outcome(() => plans.create(user, edit b, edit tx_b, plan))
+  proof_only(identical(first, second) and look_alike(a, b, user.id))
+}
+
+pub fn updating_keeps_secrets(
+  edit a: State,
+  edit b: State,
+  user: User,
+  id: Text,
+  change: Edit<Plan>,
+) -> ProofOnly<Bool> fails nothing {
+  proved require look_alike(a, b, user.id)
+  claim result
+
+  first = outcome(() => plans.update(user, edit a, id, change))
+  second = outcome(() => plans.update(user, edit b, id, change))
+  proof_only(identical(first, second) and look_alike(a, b, user.id))
+}
+
+pub fn opening_keeps_secrets(
+  edit a: State,
+  edit b: State,
+  edit tx_a: Tx,
+  edit tx_b: Tx,
+  user: User,
+  seen: Seen<Heading>,
+) -> ProofOnly<Bool> fails nothing {
+  proved require look_alike(a, b, user.id), identical(tx_a, tx_b)
+  claim result
+
+  first = outcome(() => hosting.open(user, edit a, edit tx_a, seen))
+  second = outcome(() => hosting.open(user, edit b, edit tx_b, seen))
+  proof_only(identical(first, second) and look_alike(a, b, user.id))
+}
+
+pub fn deleting_keeps_secrets(
+  edit a: State,
+  edit b: State,
+  user: User,
+  seen: Seen<Heading>,
+) -> ProofOnly<Bool> fails nothing {
+  proved require look_alike(a, b, user.id)
+  claim result
+
+  first = outcome(() => hosting.delete(user, edit a, seen))
+  second = outcome(() => hosting.delete(user, edit b, seen))
+  proof_only(identical(first, second) and look_alike(a, b, user.id))
+}
+
+// A close that goes through is meant to show that round's answers, and shows nothing else.
+pub fn closing_keeps_secrets(
+  edit a: State,
+  edit b: State,
+  edit tx_a: Tx,
+  edit tx_b: Tx,
+  user: User,
+  id: Text,
+  leaving_out: List<Text>,
+) -> ProofOnly<Bool> fails nothing {
+  proved require look_alike(a, b, user.id), identical(tx_a, tx_b)
+  claim result
+
+  spec answers_differ = any key: (Text, Text, Int) {
+    key.0 == id and not identical(a.guesses.row(key), b.guesses.row(key))
+  }
+
+  proof same_players(a, b, user, id)
+  first = outcome(() => hosting.close(user, edit a, edit tx_a, id, leaving_out))
+  second = outcome(() => hosting.close(user, edit b, edit tx_b, id, leaving_out))
+  prove identical(first, second)
+  prove if first is :refused(_) { identical(a, old a) and identical(b, old b) }
+  proof_only(
+    identical(first, second)
+      and ((first is :replied(_) and answers_differ) or look_alike(a, b, user.id))
+  )
+}
+
+// ## Making a secret
+// Whatever someone saves, it makes no difference that another user may know of. So no mutation
+// copies a secret to where the proofs above wouldn't vary it.
+
+pub fn answer_is_secret(
+  edit a: State,
+  edit b: State,
+  other_id: Text,
+  contestant: User,
+  id: Text,
+  position: Int,
+  changes: (Edit<Bearing?>, Edit<Bearing?>),
+) -> ProofOnly<Bool> {
+  proved require look_alike(a, b, other_id), other_id != contestant.id
+  claim if succeeds { result }
+
+  _ = answers.save(contestant, edit a, id, position, changes.0)
+  _ = answers.save(contestant, edit b, id, position, changes.1)
+  proof_only(look_alike(a, b, other_id))
+}
+
+pub fn draft_is_secret(
+  edit db: State,
+  edit tx: Tx,
+  other_id: Text,
+  host: User,
+  plan: Plan,
+) -> ProofOnly<Bool> {
+  proved require other_id != tx.user_id
+  claim if succeeds { result }
+
+  _ = plans.create(host, edit db, edit tx, plan)
+  proof_only(look_alike(old db, db, other_id))
+}
+
+// Only a new title or new instructions can show, and only once the round is open.
+pub fn edit_is_secret(
+  edit db: State,
+  other_id: Text,
+  host: User,
+  id: Text,
+  change: Edit<Plan>,
+) -> ProofOnly<Bool> {
+  proved require other_id != host.id
+  claim if succeeds { result }
+
+  was = db.rounds.get(id) else return proof_only(true)
+  plan = plans.update(host, edit db, id, change)
+  is_reworded = plan.title != was.title or plan.instructions != was.instructions
+  proof_only((was.stage == :open and is_reworded) or look_alike(old db, db, other_id))
 }

@@ -75,6 +75,7 @@ pub data Player { key id: Text, name: Text, answered: Int, has_finished: Bool }
 
 // In alphabetical order.
 pub fn players(db: State, user: User, id: Str) -> List<Player> {
+  claim succeeds == (access.round(db, user, id) returns _)
   claim if succeeds {
     every person_id: Text {
       result.any(it => it.id == person_id) == db.has_played(id, person_id)
