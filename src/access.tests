@@ -1,11 +1,13 @@
 import calls { Edit, Seen }
 import server/access_test { Customer }
 import server/request_search
-import server/scenarios { TestClient, anonymous }
+import server/scenarios { Reply, TestClient, anonymous }
 import server/two_worlds
+import ../share/angles { Bearing }
 import ./account { joined, signed_in }
 import ./campus {
-  answer, campus_plan, close_round, first_answer, open_round, player, seen_by, withdraw,
+  answer, campus_plan, close_round, first_answer, open_another, open_round, player, with_bearings,
+  seen_by, withdraw,
 }
 import ./main { play }
 import ./people { invited }
@@ -84,6 +86,68 @@ test "until the close, nobody else can tell what an answer is, not even the host
       () => ann.post_call(first_answer(id, 3, 220)),
     )
   })
+}
+
+// The two tests above change one value in the only round. These change every value, from a perfect
+// score to a poor one, beside other rounds whose secrets an outsider does know.
+
+// Returns Hal, Ida and the id of Hal's open round. Ann and Ida have finished it, and his closed
+// one. Ida hosts an open round too, which Hal has played.
+fn busy_lab() -> (TestClient, TestClient, Text) {
+  ((hal, past_id), (ida, _), ann) = (open_round(), invited("ida", :host), joined("ann"))
+  (id, idas_id) = (open_another(hal, "Town"), open_another(ida, "Harbor"))
+  for round_id in [copy past_id, copy id] {
+    answer(ann, round_id, [350, 100, 200, 20])
+    answer(ida, round_id, [340, 110, 190, 30])
+  }
+
+  close_round(hal, past_id)
+  answer(hal, idas_id, [1, 2, 3, 4])
+  (hal, ida, id)
+}
+
+test "a round's bearings stay hidden from those who know other rounds'" with scenarios {
+  set_time_limit(5m)
+  two_worlds.run(play, worlds => {
+    (hal, ida, id) = busy_lab()
+    (ann, plan) = (signed_in("ann"), hal.send(Server.plans.get(id)))
+    _ = worlds.secretly_either(
+      owner: hal,
+      outsiders: [copy ann, ida, signed_in("admin")],
+      () => hal.post_call(Server.plans.update(id, Edit.of(plan, plan))),
+      () => hal.post_call(Server.plans.update(id, Edit.of(plan, with_bearings(plan, [
+        170, 0, 359, 95,
+      ])))),
+    )
+
+    withdraw(ann, id)
+    answer(ann, id, [350, 100, 200, 20])
+  })
+}
+
+test "closing one round shows none of the answers in another" with scenarios {
+  set_time_limit(5m)
+  two_worlds.run(play, except: ["POST /_calls/hosting/close"], scene: worlds => {
+    (hal, ida, id) = busy_lab()
+    (bo, other_id) = (joined("bo"), open_another(hal, "Park"))
+    answer(bo, other_id, [5, 6, 7, 8])
+    _ = worlds.secretly_either(
+      owner: bo,
+      outsiders: [copy hal, copy ida, signed_in("admin")],
+      () => answer_all(bo, id, [350, 100, 200, 20]),
+      () => answer_all(bo, id, [170, 0, 359, 95]),
+    )
+
+    close_round(hal, other_id)
+    withdraw(ida, id)
+    answer(ida, id, [350, 100, 200, 20])
+  })
+}
+
+// Returns the last reply.
+fn answer_all(person: TestClient, id: Str, guesses: [Bearing; 4]) -> Reply {
+  answer(person, id, guesses[..3])
+  person.post_call(first_answer(id, 3, guesses[3]))
 }
 
 test "nobody else can tell what order a host listed the landmarks in, even after the close"

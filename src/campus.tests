@@ -37,6 +37,19 @@ pub fn open_round() -> (TestClient, Text) {
   (hal, id)
 }
 
+// Opens a round with the same landmarks and bearings, and returns its id.
+pub fn open_another(host: TestClient, title: Title) -> Text {
+  id = host.send(Server.plans.create(campus_plan(title)))
+  host.send(Server.hosting.open(seen_by(host, id)))
+  id
+}
+
+pub fn with_bearings(plan: Plan, bearings: [Bearing]) -> Plan {
+  var changed = copy plan
+  for position, bearing in bearings { changed.landmarks[position].bearing = bearing }
+  changed
+}
+
 // Closes it, whoever hasn't finished.
 pub fn close_round(host: TestClient, id: Str) {
   everyone = host.send(Server.rounds.get(id)).players.map(it => it.id)
