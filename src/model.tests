@@ -1,0 +1,193 @@
+// Plays generated steps on the real server and on a plain model of NOTES.md. After each one, all
+// that each person is shown has to agree. The model shares no code with the server.
+import calls { Edit, Seen }
+import server/scenarios { TestClient, kill, start }
+import ../share/angles { Bearing }
+import ./account { joined }
+import ./answers
+import ./campus { open_another, seen_by, with_bearings }
+import ./hosting
+import ./main { play }
+import ./people { invited }
+import ./plans
+import ./results { Entry }
+import ./rounds { RoundView }
+
+// Hal hosts the first round and Ida the second, and each can play in the other's.
+const names: List<Text> = ["Hal", "Ida", "Ann", "Bo"]
+type Who = Int where 0 <= it <= 3
+type Which = Int where 0 <= it <= 1
+type Position = Int where 0 <= it <= 3
+
+type Step =
+  | answer(Who, Which, Position, Bearing)
+  | finish(Who, Which, [Bearing; 4])
+  | copy_neighbor(Who, Which)  // which makes ties
+  | withdraw(Who, Which)
+  | correct(Who, Which, [Bearing; 4])
+  | close(Who, Which, warned_about: [Bool; 4])
+  | crash
+
+type Steps = List<Step> where it.size <= 16
+
+data ModelRound { truths: List<Bearing>, sheets: List<List<Bearing?>>, is_closed: Bool = false }
+
+type Lab { people: List<TestClient>, ids: List<Text>, model: List<ModelRound> }
+
+fn blank_sheet() -> List<Bearing?> { List.filled(4, none) }
+fn answered(sheet: [Bearing?]) -> Int { sheet.count(it => it is not none) }
+
+fn Lab.new() -> Lab {
+  people: List<TestClient> = [
+    invited("Hal", :host).0,
+    invited("Ida", :host).0,
+    joined("Ann"),
+    joined("Bo"),
+  ]
+  ids: List<Text> = [open_another(people[0], "Campus"), open_another(people[1], "Town")]
+  round = ModelRound { truths: [350, 100, 200, 20], sheets: List.filled(4, blank_sheet()) }
+  Lab { people, ids, model: List.filled(2, round) }
+}
+
+// ## The steps
+// Each expects the server to accept just what the model does.
+
+fn Lab.take(edit self, step: Step) {
+  match step {
+    :answer(who, which, position, guess) => @answer(who, which, position, guess)
+    :finish(who, which, guesses) => for position, guess in guesses {
+      @answer(who, which, position, guess)
+    }
+    :copy_neighbor(who, which) => for position, guess in copy @model[which].sheets[(who + 1) % 4] {
+      if guess is some(bearing) { @answer(who, which, position, bearing) }
+    }
+    :withdraw(who, which) => @withdraw(who, which)
+    :correct(who, which, truths) => @correct(who, which, truths)
+    :close(who, which, warned_about) => @close(who, which, warned_about)
+    :crash => {
+      kill()
+      start([])
+    }
+  }
+}
+
+fn Lab.may_play(self, who: Int, which: Int) -> Bool { who != which and not @model[which].is_closed }
+fn Lab.may_run(self, who: Int, which: Int) -> Bool { who == which and not @model[which].is_closed }
+
+fn Lab.answer(edit self, who: Int, which: Int, position: Int, guess: Bearing) {
+  change = Edit<Bearing?>.of(@model[which].sheets[who][position], guess)
+  reply = @people[who].post_call(Server.answers.save(@ids[which], position, change))
+  expect reply.status() == if @may_play(who, which) { 200 } else { 403 }
+  if @may_play(who, which) { @model[which].sheets[who][position] = guess }
+}
+
+fn Lab.withdraw(edit self, who: Int, which: Int) {
+  seen = Seen.of(@model[which].sheets[who])
+  reply = @people[who].post_call(Server.answers.withdraw(@ids[which], seen))
+  expect reply.status() == if @may_play(who, which) { 200 } else { 403 }
+  if @may_play(who, which) { @model[which].sheets[who] = blank_sheet() }
+}
+
+fn Lab.correct(edit self, who: Int, which: Int, truths: [Bearing]) {
+  plan = @people[which].send(Server.plans.get(@ids[which]))
+  change = Edit.of(plan, with_bearings(plan, truths))
+  reply = @people[who].post_call(Server.plans.update(@ids[which], change))
+  expect reply.status() == if who != which { 403 } else if @may_run(who, which) { 200 } else { 400 }
+  if @may_run(who, which) { @model[which].truths = truths }
+}
+
+fn Lab.close(edit self, who: Int, which: Int, warned_about: [Bool]) {
+  sheets = @model[which].sheets
+  is_surprise = any i in 0..4 { 0 < answered(sheets[i]) < 4 and not warned_about[i] }
+  is_accepted = @may_run(who, which) and not is_surprise
+  players = @people[who].send(Server.rounds.get(@ids[which])).players
+  leaving_out = players.filter(it => warned_about[names.find(it.name) else never]).map(it => it.id)
+  reply = @people[who].post_call(Server.hosting.close(@ids[which], leaving_out))
+  expect reply.status() == if who != which { 403 } else if is_accepted { 200 } else { 400 }
+  if is_accepted { @model[which].is_closed = true }
+}
+
+// ## Scoring
+
+fn ModelRound.error(self, who: Int, turn: Int) -> Int {
+  var total = 0
+  for position, guess in @sheets[who] {
+    apart = ((guess else never) + turn + 720 - @truths[position]) % 360
+    total += min(apart, 360 - apart)
+  }
+
+  total
+}
+
+// Gives the error, the best turn and the error after it. Turns are tried as 0, 1, -1, 2, -2 and so
+// on.
+fn ModelRound.score(self, who: Int) -> (Int, Int, Int)? {
+  if answered(@sheets[who]) < 4 { return none }
+  var best = 0
+  for size in 1..=180 {
+    for turn in [size, -size] {
+      if @error(who, turn) < @error(who, best) { best = turn }
+    }
+  }
+
+  (@error(who, 0), best, @error(who, best))
+}
+
+// ## What people are shown
+
+// Ann, Bo, Hal and Ida.
+const alphabetical: List<Int> = [2, 3, 0, 1]
+
+fn Lab.check_all(self) {
+  for which, round in @model {
+    scores = List.filled_by(4, who => if round.is_closed { round.score(who) } else { none })
+    for who, person in @people {
+      check_screen(person.send(Server.rounds.get(@ids[which])), round, scores, who)
+      listed = person.send(Server.rounds.list()).first_where(it => it.heading.id == @ids[which])
+        else panic("an open or closed round is listed")
+      expect listed.player_count == round.sheets.count(it => answered(it) > 0)
+      expect listed.my_answer_count == answered(round.sheets[who])
+      expect listed.my_score.map(it => (it.error, Int(it.turn), it.turned_error)) == scores[who]
+    }
+  }
+}
+
+fn check_screen(shown: RoundView, round: ModelRound, scores: [(Int, Int, Int)?], viewer: Int) {
+  players = alphabetical.filter(who => answered(round.sheets[who]) > 0)
+  expect shown.my_guesses == round.sheets[viewer]
+  expect shown.players.map(it => (it.name, it.answered, it.has_finished)) == players.map(
+    who => (names[who], answered(round.sheets[who]), answered(round.sheets[who]) == 4)
+  )
+
+  expect (shown.results is not none) == round.is_closed
+  results = shown.results else return
+  expect results.truths == round.truths
+  expect results.entries.map(it => (it.name, it.is_me, it.guesses))
+    == players.map(who => (names[who], who == viewer, round.sheets[who]))
+  for index, who in players { check_standing(results.entries[index], scores, who) }
+}
+
+fn check_standing(entry: Entry, scores: [(Int, Int, Int)?], who: Int) {
+  expect entry.standing.map(it => (it.score.error, Int(it.score.turn), it.score.turned_error))
+    == scores[who]
+
+  (error, _, turned_error) = scores[who] else return
+  ranked = scores.filter_map(it => it)
+  expect ranked.map(it => it.0).sorted().find(error).map(it => it + 1) == entry.standing?.place
+  expect ranked.map(it => it.2).sorted().find(turned_error).map(it => it + 1)
+    == entry.standing?.turned_place
+}
+
+test "the server agrees with a plain model of two rounds" (steps: Steps) with scenarios {
+  set_time_limit(5m)
+  play(() => {
+    var lab = Lab()
+
+    // Both rounds end up closed, so that every run compares their results.
+    ending: List<Step> = [:close(0, 0, [true; 4]), :close(1, 1, [true; 4])]
+    for step in steps + ending {
+      lab.take(step)
+      lab.check_all()
+    }
+  })
+}
