@@ -135,7 +135,7 @@ test "closing one round shows none of the answers in another" with scenarios {
       owner: bo,
       outsiders: [copy hal, copy ida, signed_in("admin")],
       () => answer_all(bo, id, [350, 100, 200, 20]),
-      () => answer_all(bo, id, [170, 0, 359, 95]),
+      () => answer_all(bo, id, [170, 0, 95, 359]),
     )
 
     close_round(hal, other_id)

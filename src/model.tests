@@ -178,8 +178,7 @@ fn check_standing(entry: Entry, scores: [(Int, Int, Int)?], who: Int) {
     == entry.standing?.turned_place
 }
 
-test "the server agrees with a plain model of two rounds" (steps: Steps) with scenarios {
-  set_time_limit(5m)
+fn compare(steps: [Step]) {
   play(() => {
     var lab = Lab()
 
@@ -190,4 +189,37 @@ test "the server agrees with a plain model of two rounds" (steps: Steps) with sc
       lab.check_all()
     }
   })
+}
+
+test "the server agrees with a plain model of two rounds" (
+  anns: [Bearing; 4],
+  bos: [Bearing; 4],
+  steps: Steps,
+) with scenarios {
+  set_time_limit(5m)
+  beginning: List<Step> = [:finish(2, 0, anns), :finish(3, 0, bos)]
+  compare(beginning + steps)
+}
+
+test "the server agrees with a plain model through every kind of step" with scenarios {
+  compare([
+    :finish(3, 0, [359, 0, 180, 1]),
+    :copy_neighbor(2, 0),
+    :finish(1, 0, [80, 190, 290, 110]),
+    :finish(0, 0, [350, 100, 200, 20]),
+    :finish(0, 1, [0, 0, 0, 0]),
+    :answer(2, 1, 0, 10),
+    :answer(2, 1, 1, 20),
+    :answer(2, 1, 3, 30),
+    :answer(3, 1, 2, 40),
+    :withdraw(3, 1),
+    :close(1, 1, [false; 4]),
+    :correct(1, 1, [120, 120, 240, 240]),
+    :correct(0, 1, [1, 2, 3, 4]),
+    :crash,
+    :close(0, 0, [false; 4]),
+    :answer(3, 0, 0, 350),
+    :withdraw(2, 0),
+    :correct(0, 0, [1, 2, 3, 4]),
+  ])
 }
