@@ -4,6 +4,7 @@ import calls
 import server/backend { Tx, User }
 import server/private_rows
 import ../share/angles { Bearing }
+import ./proofs/finishing
 import ./roles { Role }
 import ./state { Round, State }
 
@@ -88,15 +89,30 @@ pub fn progress(db: State, user: User, id: Str) -> Map<Text, Int> {
     every person_id: Text { result.has(person_id) == db.has_played(id, person_id) }
   }
 
+  claim if succeeds and db.has_sound_answers(id) {
+    every person_id, count in result {
+      (db.rounds.row(id)?.landmarks.size == count) == db.has_finished(id, person_id)
+    }
+  }
+
   // So it depends on which answers there are, and not on what they say.
   claim if succeeds {
     db.guesses.keys_in(:under(id)) returns _
       and identical(result, count_by_person(db.guesses.keys_in(:under(id))))
   }
 
-  _ = round(db, user, id)
+  found = round(db, user, id)
   keys = db.guesses.keys_in(:under(id))
   prove every key in keys { db.has_played(id, key.1) }
+  prove every person_id: Text {
+    if db.has_sound_answers(id) {
+      (keys.count(it => it.1 == person_id) == found.landmarks.size)
+        == db.has_finished(id, person_id)
+    }
+  } by {
+    finishing.count_tells(db, id, keys, person_id, found.landmarks.size)
+  }
+
   count_by_person(keys)
 }
 

@@ -30,6 +30,21 @@ export mutation open(user: User, edit db: State, edit tx: Tx, seen: Seen<Heading
 export mutation close(user: User, edit db: State, edit tx: Tx, id: Text, leaving_out: List<Text>) {
   claim if succeeds { only_moved(old db, db, id, :closed) }
 
+  // Nobody is left unranked without the host's knowing, and nothing else stops a close.
+  spec is_warned = every person_id: Text {
+    if (old db).has_played(id, person_id) {
+      (old db).has_finished(id, person_id) or leaving_out.has(person_id)
+    }
+  }
+
+  claim if (old db).has_sound_answers(id) {
+    succeeds
+      == ((old db).rounds.row(id) is some(saved)
+        and saved.host_id == user.id
+        and saved.stage == :open
+        and is_warned)
+  }
+
   round = access.own_round(db, user, id)
   if round.stage is :draft { fail calls.invalid("This round hasn't been opened yet.") }
   if round.stage is :closed { fail calls.invalid("This round has already been closed.") }

@@ -87,17 +87,41 @@ pub fn players(db: State, user: User, id: Str) -> List<Player> {
     every player in result { player.name == (db.names.row(player.id) else "") }
   }
 
+  claim if succeeds and db.has_sound_answers(id) {
+    every player in result { player.has_finished == db.has_finished(id, player.id) }
+  }
+
   landmark_count = access.round(db, user, id).landmarks.size
   counts = access.progress(db, user, id).map((person_id, answered) => (copy person_id, answered))
-  by_name(counts.map(((person_id, answered)) => Player {
+  prove every person_id: Text {
+    counts.any(it => it.0 == person_id) == db.has_played(id, person_id)
+  }
+
+  prove counts.all_distinct(it => it.0)
+  prove if db.has_sound_answers(id) {
+    every it in counts { (it.1 == landmark_count) == db.has_finished(id, it.0) }
+  }
+
+  everyone = counts.map(((person_id, answered)) => Player {
     id: person_id,
     name: account.name_of(db, person_id),
     answered,
     has_finished: answered == landmark_count,
-  }))
+  })
+
+  prove every person_id: Text {
+    everyone.any(it => it.id == person_id) == db.has_played(id, person_id)
+  }
+
+  prove everyone.all_distinct(it => it.id)
+  by_name(everyone)
 }
 
-fn by_name(players: [Player]) -> List<Player> { players.sorted_by(it => text_search.fold(it.name)) }
+fn by_name(players: [Player]) -> List<Player> {
+  claim is_permutation(result, players)
+
+  players.sorted_by(it => text_search.fold(it.name))
+}
 
 // All that a round's screen shows. It only has `results` once it's closed.
 pub data RoundView {

@@ -95,7 +95,29 @@ pub spec fn State.saved_answers(self, id: Str, person_id: Str) -> [Bearing?] {
 }
 
 pub spec fn State.has_played(self, id: Str, person_id: Str) -> Bool {
+  opaque
+
   any position: Int { @guesses.row((id, person_id, position)) is not none }
+}
+
+pub spec fn State.has_finished(self, id: Str, person_id: Str) -> Bool {
+  opaque
+
+  round = @rounds.row(id) else return false
+  every position in 0..round.landmarks.size { @saved_answer(id, person_id, position) is not none }
+}
+
+// Whether each of a round's answers is for one of its landmarks, and belongs to whoever gave it.
+// `invariants`, below, asks that of every answer that's saved.
+pub spec fn State.has_sound_answers(self, id: Str) -> Bool {
+  opaque
+
+  round = @rounds.row(id) else return false
+  every key: (Text, Text, Int) {
+    if key.0 == id and @guesses.row(key) is some(saved) {
+      0 <= key.2 < round.landmarks.size and saved.owner == key.1
+    }
+  }
 }
 
 pub const database = saved_state.Database<State>.new()
