@@ -144,10 +144,11 @@ pub State is saved_state.Stored {
     State { names, rounds, guesses } = after
 
     only_own_name = names.all_changes(before.names, (member_id, _, _) => member_id == tx.user_id)
-    tx.guard_rule(
+    kept_names = tx.keeps_rule(
       "only an admin can set someone else's name",
       only_own_name or tx.role >= Role.admin.rank(),
     )
+    proved require kept_names
 
     hosts_are_in_charge = rounds.all_changes(before.rounds, (_, old_round, new_round) => {
       match (old_round, new_round) {
