@@ -89,7 +89,7 @@ pub fn progress(db: State, user: User, id: Str) -> Map<Text, Int> {
     every person_id: Text { result.has(person_id) == db.has_played(id, person_id) }
   }
 
-  claim if succeeds and db.has_sound_answers(id) {
+  claim if succeeds and db.is_valid() {
     every person_id, count in result {
       (db.rounds.row(id)?.landmarks.size == count) == db.has_finished(id, person_id)
     }
@@ -105,7 +105,7 @@ pub fn progress(db: State, user: User, id: Str) -> Map<Text, Int> {
   keys = db.guesses.keys_in(:under(id))
   prove every key in keys { db.has_played(id, key.1) }
   prove every person_id: Text {
-    if db.has_sound_answers(id) {
+    if db.is_valid() {
       (keys.count(it => it.1 == person_id) == found.landmarks.size)
         == db.has_finished(id, person_id)
     }

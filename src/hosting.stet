@@ -37,7 +37,7 @@ export mutation close(user: User, edit db: State, edit tx: Tx, id: Text, leaving
     }
   }
 
-  claim if (old db).has_sound_answers(id) {
+  claim if (old db).is_valid() {
     succeeds
       == ((old db).rounds.row(id) is some(saved)
         and saved.host_id == user.id

@@ -87,7 +87,7 @@ pub fn players(db: State, user: User, id: Str) -> List<Player> {
     every player in result { player.name == (db.names.row(player.id) else "") }
   }
 
-  claim if succeeds and db.has_sound_answers(id) {
+  claim if succeeds and db.is_valid() {
     every player in result { player.has_finished == db.has_finished(id, player.id) }
   }
 
@@ -98,7 +98,7 @@ pub fn players(db: State, user: User, id: Str) -> List<Player> {
   }
 
   prove counts.all_distinct(it => it.0)
-  prove if db.has_sound_answers(id) {
+  prove if db.is_valid() {
     every it in counts { (it.1 == landmark_count) == db.has_finished(id, it.0) }
   }
 

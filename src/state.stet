@@ -107,18 +107,22 @@ pub spec fn State.has_finished(self, id: Str, person_id: Str) -> Bool {
   every position in 0..round.landmarks.size { @saved_answer(id, person_id, position) is not none }
 }
 
-// Whether each of a round's answers is for one of its landmarks, and belongs to whoever gave it.
-// `invariants`, below, asks that of every answer that's saved.
-pub spec fn State.has_sound_answers(self, id: Str) -> Bool {
+// Whether each answer is for one of the landmarks of a round that has been opened, and belongs to
+// whoever gave it. `invariants`, below, proves that this is always so.
+pub spec fn State.is_valid(self) -> Bool {
   opaque
 
-  round = @rounds.row(id) else return false
   every key: (Text, Text, Int) {
-    if key.0 == id and @guesses.row(key) is some(saved) {
-      0 <= key.2 < round.landmarks.size and saved.owner == key.1
+    if @guesses.row(key) is some(saved) {
+      @rounds.row(key.0) is some(round)
+        and round.stage != :draft
+        and 0 <= key.2 < round.landmarks.size
+        and saved.owner == key.1
     }
   }
 }
+
+pub proof fn new_state_is_valid() { claim State {}.is_valid() }
 
 pub const database = saved_state.Database<State>.new()
 
@@ -200,11 +204,15 @@ pub State is saved_state.Stored {
     // Whether someone has finished is worked out by counting their answers, which relies on this.
     are_for_landmarks = guesses.all_changes(before.guesses, ((round_id, _, position), _, guess) => {
       guess is none
-        or (rounds.get(round_id) is some(round) and 0 <= position < round.landmarks.size)
+        or (rounds.get(round_id) is some(round)
+          and round.stage is not :draft
+          and 0 <= position < round.landmarks.size)
     })
 
-    kept_landmarks =
-      checks.keeps_rule("an answer is for one of its round's landmarks", are_for_landmarks)
+    kept_landmarks = checks.keeps_rule(
+      "an answer is for a landmark of a round that has been opened",
+      are_for_landmarks,
+    )
     proved require kept_landmarks
 
     // One that belonged to anyone else would count toward finishing, and then be scored as missing.
@@ -221,5 +229,6 @@ pub State is saved_state.Stored {
 
     kept_tidy = checks.keeps_rule("a deleted round leaves no answers behind", none_left_behind)
     proved require kept_tidy
+    proved require if before.is_valid() and checks.have_passed() { after.is_valid() }
   }
 }

@@ -9,7 +9,7 @@ pub proof fn count_tells(
   person_id: Text,
   size: Int,
 ) {
-  require db.has_sound_answers(id), db.rounds.row(id)?.landmarks.size == size
+  require db.is_valid(), db.rounds.row(id)?.landmarks.size == size
   require keys.all_distinct(key => key)
   require every key: (Text, Text, Int) {
     keys.has(key) == (key.0 == id and db.guesses.row(key) is not none)
