@@ -250,7 +250,8 @@ pub fn draft_is_secret(
   proof_only(look_alike(old db, db, other_id))
 }
 
-// Only a new title or new instructions can show, and only once the round is open.
+// To anyone else, it's as if only the title and the instructions had been edited. `update` claims
+// that those are what was typed.
 pub fn edit_is_secret(
   edit db: State,
   other_id: Text,
@@ -262,7 +263,10 @@ pub fn edit_is_secret(
   claim if succeeds { result }
 
   was = db.rounds.get(id) else return proof_only(true)
+  var reworded = copy db
   plan = plans.update(host, edit db, id, change)
-  is_reworded = plan.title != was.title or plan.instructions != was.instructions
-  proof_only((was.stage == :open and is_reworded) or look_alike(old db, db, other_id))
+
+  // allow(lost-edit): this copy is only compared.
+  reworded.rounds.put(id, Round { ..was, title: plan.title, instructions: plan.instructions })
+  proof_only(look_alike(reworded, db, other_id))
 }
