@@ -21,7 +21,7 @@ Who may do what:
 Secrets:
 1. Nobody but a round's host sees its true bearings until it's closed.
 2. Nobody sees another person's answers until the round is closed, not even its host or an admin.
-3. Nobody but its host sees a draft.
+3. Nobody but its host sees a draft, or the order in which they listed a round's landmarks.
 
 Fair play:
 

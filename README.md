@@ -14,28 +14,36 @@ Anyone can join as a contestant, with a code that's mailed to them, which `stet 
 ## What's proved
 `stet prove` proves these.
 
-- **Scoring** (share/). An error is measured the short way around. The turn that's chosen leaves the least total error of any whole angle, and no smaller turn does as well. The error after turning never exceeds the original.
-- **Places** (src/ranking.stet). In each ranking, less error is a better place, and equal errors share one.
-- **Secrets** (src/access.stet). Only two functions can read a saved bearing or answer. Until a round is closed, one gives its true bearings only to its host, and the other gives a person's answers only to that person.
-- **Changes** (src/state.stet), for every mutation. Only a host or an admin makes a round. Only its own host changes it, and only they or an admin delete it. It only moves forward, opening fixes its landmarks, and closing fixes the rest. Only you change your answers, only while the round is open, and never in your own round. Deleting a round deletes its answers.
+- **Scoring** (share/). An error is measured the short way around. The turn that's chosen leaves the least total error of any whole angle. If several do, it's the smallest, and clockwise first. The error after turning never exceeds the original.
+- **Results** (src/results.stet, ranking.stet and rounds.stet). A closed round lists everyone who gave an answer, once each, and ranks exactly those who answered every landmark. Each score comes from that person's own saved answers and that round's bearings, in the results and in the list of rounds. In each ranking, less error is a better place, equal errors share one, and the next places are skipped.
+- **What's saved** (src/answers.stet, plans.stet and hosting.stet). An answer is saved as it was sent, and no other answer changes. An angle is accepted exactly when the round is open and has that landmark, you aren't its host, and your screen was up to date. Taking back your answers removes just yours, in that round. A new or corrected bearing is saved with its own landmark, and opening and closing leave it alone, so it's the one that's scored.
+- **Finishing** (src/rounds.stet and hosting.stet). Someone counts as finished exactly when they've answered every landmark. A host's close of their open round is refused exactly when it would leave out someone whom they weren't warned about.
+- **Secrets** (src/privacy.stet). No reply or refusal about rounds, plans or answers depends on someone else's draft, on the order that another host listed their landmarks in, or, until the close, on another host's true bearings or another person's answers. That holds for any number of rounds and people, and closing one round shows nothing of another. Nor does saving an answer or a bearing copy it to where others may see it.
+- **Reading a secret** (src/access.stet). Only two functions can read a saved bearing or answer, and they return just that round's bearings, or that person's answers. Until the close, one gives them only to the host, and the other only to that person.
+- **The landmarks' order** (src/proofs/landmark_order.stet) depends only on their names.
+- **Changes** (src/state.stet), for every mutation. Only a host or an admin makes a round. Only its own host changes it, and only they or an admin delete it. It only moves forward, opening fixes its landmarks, and closing fixes the rest. Only you change your answers, only while the round is open, and never in your own round. Each answer is for one of its round's landmarks, and deleting a round deletes its answers. Only you or an admin set your name. These are also checked at run time, before each change is saved.
 
-These rest on Stet's store and sign-in working as they say.
+### Where the proofs stop
+- They begin with an export's arguments and end with what it returns. They rest on Stet's store, sign-in and transport working as they say, and they say nothing of a call that panics.
+- The proofs of secrets cover the ten exports in answers.stet, hosting.stet, plans.stet and rounds.stet. A new export needs a proof of its own. They don't cover how long a reply takes or when a screen refreshes, and they take the time and a new round's id as given.
+- That a valid request is accepted is proved for reading a round, its plan or the list, for answering and for closing. For making, editing, opening and deleting a round, and for taking back answers, it's only tested.
 
 ## What's only tested
 `stet test --scripts` runs the tests.
 
-- That no reply gives away a bearing, an answer or a draft in some other way. Tests play a scene with two different secrets, and compare all that outsiders are sent.
-- That an answer is saved as it was typed, that only those who finished are ranked, and that each score and place goes to the right person.
-- Which way a turn goes when both are equally good, and verdicts such as "Turned around".
-- Everything on the page, including the drawings, the averages and the CSV file.
-- Screens that are out of date, lost replies, answers that race the close, and crashes. test/full_room.py has 40 people answer 20 landmarks at once on the built server.
+- That the running server, with every export, keeps those secrets and people's email addresses. src/access.tests plays scenes with two different secrets, and compares all that outsiders are sent.
+- The counts of players and answers, and the order of people and of rounds. src/model.tests compares the counts, the people and the results with a plain model, after each of a run of generated steps.
+- That a round's landmarks have different names, and that their order is the alphabet's.
+- Verdicts such as "Turned around".
+- Everything on the page, including that it sends what was typed, the drawings, the averages and the CSV file.
+- Edits and decisions from screens that are out of date, lost replies, answers that race the close, and crashes. test/full_room.py has 40 people answer 20 landmarks at once on the built server.
 - Accounts and roles.
 
 Nothing stops a host from telling someone the bearings, or from playing under a second account.
 
 ## Finding your way around
 - share/ has the angles and the scoring, which both the server and the page use.
-- src/ is the server. Start with state.stet, which has the data and its rules, and access.stet, which says who may see what.
+- src/ is the server. Start with state.stet, which has the data and its rules, and access.stet, which says who may see what. privacy.stet and the folder src/proofs/ have only proofs.
 - site/ is the page. round_screen.stet chooses between the host's desk, the answer sheet and the results, and compass.stet draws the spokes.
 
 The page uses Stet's look, data tables, dialogs, menus, tabs, toasts, tooltips and icons. It leaves out extra/sortable, since landmarks are kept in alphabetical order on purpose, and the combobox, since a room's contestants fit in a plain select.
