@@ -15,7 +15,7 @@ Anyone can join as a contestant, with a code that's mailed to them, which `stet 
 `stet prove` proves these.
 
 - **Scoring** (share/). An error is measured the short way around. The turn that's chosen leaves the least total error of any whole angle. If several do, it's the smallest, and clockwise first. The error after turning never exceeds the original.
-- **Results** (src/results.stet, ranking.stet and rounds.stet). A closed round lists everyone who gave an answer, once each, and ranks exactly those who answered every landmark. Each score comes from that person's own saved answers and that round's bearings, in the results and in the list of rounds. In each ranking, less error is a better place, equal errors share one, and the next places are skipped.
+- **Results** (src/results.stet, ranking.stet and rounds.stet). A closed round lists everyone who gave an answer, once each, and ranks exactly those who answered every landmark. Each score comes from that person's own saved answers and that round's bearings, in the results and in the list of rounds, which has just those that you may see. In each ranking, less error is a better place, equal errors share one, and the next places are skipped.
 - **What's saved** (src/answers.stet, plans.stet and hosting.stet). An answer is saved as it was sent, and no other answer changes. An angle is accepted exactly when the round is open and has that landmark, you aren't its host, and your screen was up to date. Taking back your answers removes just yours, in that round. A new or corrected bearing is saved with its own landmark, and opening and closing leave it alone, so it's the one that's scored.
 - **Finishing** (src/rounds.stet and hosting.stet). Someone counts as finished exactly when they've answered every landmark. A host's close of their open round is refused exactly when it would leave out someone whom they weren't warned about.
 - **Secrets** (src/privacy.stet). No reply or refusal about rounds, plans or answers depends on someone else's draft, on the order that another host listed their landmarks in, or, until the close, on another host's true bearings or another person's answers. That holds for any number of rounds and people, and closing one round shows nothing of another. Nor does saving an answer or a bearing copy it to where others may see it.

@@ -48,10 +48,21 @@ pub fn of(db: State, user: User, id: Str) -> Results {
     guesses: access.guesses(db, user, id, player.id),
   })
 
+  prove every person_id: Text {
+    entries.any(it => it.id == person_id) == db.has_played(id, person_id)
+  }
+
   Results { truths, entries: with_standings(entries, truths) }
 }
 
 fn with_standings(entries: [Entry], truths: [Bearing]) -> List<Entry> {
+  claim result.size == entries.size and every i, entry in result {
+    identical(entry, Entry { ..entries[i], standing: entry.standing })
+      and scoring.is_score_for(entry.standing?.score, entry.guesses, truths)
+  }
+
+  claim ranking.are_placed_fairly(result.map(it => it.standing))
+
   standings = ranking.rank(entries.map(it => scoring.score_answers(it.guesses, truths)))
   List.filled_by(entries.size, i => Entry { ..entries[i], standing: standings[i] })
 }

@@ -47,7 +47,7 @@ spec fn ListedRound.has_right_score(self, db: State, user: User) -> Bool {
 
 pub fn ListedRound.new(db: State, user: User, id: Str) -> ListedRound {
   claim succeeds == (access.round(db, user, id) returns _)
-  claim if succeeds { result.has_right_score(db, user) }
+  claim if succeeds { result.heading.id == id and result.has_right_score(db, user) }
 
   round = access.round(db, user, id)
   progress = access.progress(db, user, id)
@@ -62,11 +62,20 @@ pub fn ListedRound.new(db: State, user: User, id: Str) -> ListedRound {
 // The round that changed its stage most recently comes first.
 export query list(user: User, db: State) -> List<ListedRound> {
   claim succeeds and every it in result { it.has_right_score(db, user) }
+  claim succeeds and every id: Text {
+    result.any(it => it.heading.id == id)
+      == (db.rounds.row(id) is some(saved) and (saved.stage != :draft or saved.host_id == user.id))
+  }
 
-  latest_first(access.round_ids(db, user).map(id => ListedRound(db, user, id)))
+  ids = access.round_ids(db, user)
+  listed = ids.map(id => ListedRound(db, user, id))
+  prove every id: Text { listed.any(it => it.heading.id == id) == ids.has(id) }
+  latest_first(listed)
 }
 
 fn latest_first(listed: [ListedRound]) -> List<ListedRound> {
+  claim is_permutation(result, listed)
+
   listed.sorted_by(it => it.heading.since).reversed()
 }
 
