@@ -123,6 +123,20 @@ test "opening a round takes its bearings off the host's screen until they ask" w
   })
 }
 
+test "a host rewords an open round without its bearings coming on the screen" with test_tabs {
+  play(() => {
+    (hal, id) = open_round()
+    tab = hal.open_tab("/rounds/{id}")
+    tab.click("More")
+    tab.click("Edit")
+    expect not tab.is_visible("Bearing 1") and spokes_drawn(tab, "truth").is_empty()
+    tab.type("Title", "Town")
+    tab.click("Save")
+    saved = hal.send(Server.plans.get(id))
+    expect saved.title == "Town" and saved.landmarks.map(it => it.bearing) == [350, 100, 200, 20]
+  })
+}
+
 test "a host corrects a bearing while the round is open" with test_tabs {
   play(() => {
     (hal, id) = open_round()
