@@ -1,6 +1,7 @@
 import calls { Edit }
-import test_tabs { css }
-import server/scenarios { anonymous, becomes_true }
+import test_tabs { BrowserTab, css }
+import server/scenarios { anonymous, becomes_true, wait }
+import ../share/angles { Bearing }
 import ./account { joined, signed_in }
 import ./campus { campus_plan, drafted_round, open_round, player, seen_by, spokes_drawn }
 import ./main { play }
@@ -134,6 +135,59 @@ test "a host rewords an open round without its bearings coming on the screen" wi
     tab.click("Save")
     saved = hal.send(Server.plans.get(id))
     expect saved.title == "Town" and saved.landmarks.map(it => it.bearing) == [350, 100, 200, 20]
+  })
+}
+
+// Every address that links lead to from the first screen, including those in a menu.
+fn addresses_within_reach(tab: BrowserTab) -> List<Text> {
+  var addresses: List<Text> = ["/"], visited = 0
+  while visited < addresses.size {
+    tab.visit(addresses[visited])
+    visited += 1
+    if tab.is_visible("More") { tab.click("More") }
+    for label in tab.texts(css("a[href]")) {
+      address = tab.attribute(css("a[href]", text: label), "href") else panic("it's a link")
+      if not addresses.has(address) { addresses.push(address) }
+    }
+  }
+
+  addresses
+}
+
+// No other figure on any screen has these digits.
+const telltale_bearings: List<Bearing> = [347, 113, 209, 251]
+
+fn shows_a_bearing(tab: BrowserTab) -> Bool {
+  (_, below_address) = tab.screen().cut('\n')
+  shown = below_address else panic("a screen shows more than its address")
+  telltale_bearings.any(it => shown.contains("{it}")) or tab.count(css(".spoke")) > 0
+}
+
+test "no screen shows an open round's bearings unasked, however its host came to it"
+    with test_tabs {
+  play(() => {
+    (hal, _) = invited("Hal", :host)
+    id = hal.send(Server.plans.create(campus.with_bearings(campus_plan(), telltale_bearings)))
+    left_open = addresses_within_reach(hal.open_tab("/")).map(address => hal.open_tab(address))
+    expect left_open.count(tab => shows_a_bearing(tab)) == 2  // The draft, and its form.
+
+    hal.send(Server.hosting.open(seen_by(hal, id)))
+    wait(15s)
+    for tab in left_open { expect not shows_a_bearing(tab) }
+
+    tab = hal.open_tab("/")
+    for address in addresses_within_reach(tab) {
+      tab.visit(address)
+      expect not shows_a_bearing(tab)
+      if not tab.is_visible("Show the true bearings") { continue }
+
+      // Asking once doesn't count for the next visit.
+      tab.click("Show the true bearings")
+      expect shows_a_bearing(tab)
+      tab.click("Account")
+      tab.back()
+      expect not shows_a_bearing(tab)
+    }
   })
 }
 
