@@ -197,6 +197,7 @@ test "a host corrects a bearing while the round is open" with test_tabs {
     tab = hal.open_tab("/rounds/{id}")
     tab.click("Correct a bearing")
     expect not tab.is_visible("Add a landmark") and tab.is_disabled("Remove landmark 1")
+    tab.click("Show the true bearings")
     tab.type("Bearing 4", "25")
     tab.click("Save")
     tab.click("Show the true bearings")

@@ -50,19 +50,22 @@ pub view HostDesk(round: RoundView) {
       } else {
         <Compass landmarks={[]} label="A compass, with the true bearings hidden"/>
       }
-      if not @is_draft {
-        <figcaption class="stack">
-          <div>
-            <button on.click={@is_peeking = not @is_peeking}>
-              <Icon name={if @is_peeking { icons.eye_off } else { icons.eye }}/>
-              if @is_peeking { "Hide the true bearings" } else { "Show the true bearings" }
-            </button>
-          </div>
-          "Make sure that no contestant can see your screen."
-        </figcaption>
-      }
+      if not @is_draft { <PeekCaption is_peeking={edit @is_peeking}/> }
     </figure>
   </div>
+}
+
+// Goes under a compass that hides an open round's bearings until the host asks for them.
+pub view PeekCaption(edit is_peeking: Bool) {
+  <figcaption class="stack">
+    <div>
+      <button type="button" on.click={@is_peeking = not @is_peeking}>
+        <Icon name={if @is_peeking { icons.eye_off } else { icons.eye }}/>
+        if @is_peeking { "Hide the true bearings" } else { "Show the true bearings" }
+      </button>
+    </div>
+    "Make sure that no contestant can see your screen."
+  </figcaption>
 }
 
 view TrueBearing(id: Text, position: Int) {

@@ -5,8 +5,9 @@ import router
 import ../../share/round_size { fewest_landmarks, most_landmarks }
 import ../../src/account
 import ../../src/plans { Plan, PlannedLandmark }
-import ../../src/rounds
+import ../../src/rounds { Stage }
 import ./compass { Compass, Marker, Spokes }
+import ./host_desk { PeekCaption }
 import ./layout { Field, Shell }
 
 view NewRoundScreen() at "/new-round" in Shell {
@@ -69,7 +70,7 @@ view EditRoundScreen(id: Text) at "/rounds/{id}/edit" in Shell {
       router.push("/rounds/{id}")
     }
   >
-    <PlanFields plan={edit @draft} is_list_fixed={@round.heading.stage is not :draft}/>
+    <PlanFields plan={edit @draft} stage={@round.heading.stage}/>
     <footer>
       <button class="primary">"Save"</button>
       <button type="button" on.click={router.push("/rounds/{id}")}>"Cancel"</button>
@@ -77,7 +78,10 @@ view EditRoundScreen(id: Text) at "/rounds/{id}/edit" in Shell {
   </form>
 }
 
-view PlanFields(edit plan: Draft<Plan>, is_list_fixed: Bool = false) {
+view PlanFields(edit plan: Draft<Plan>, stage: Stage = :draft) {
+  // A host may come here just to reword an open round, with its contestants in the room.
+  var is_peeking = false
+  live shows_bearings = stage is not :open or @is_peeking
   live spokes = List.filled_by(@plan.landmarks.size, i => Spokes {
     number: i + 1,
     truth: @plan.landmarks[i].bearing.value(),
@@ -95,21 +99,31 @@ view PlanFields(edit plan: Draft<Plan>, is_list_fixed: Bool = false) {
           ></textarea>
         </label>
       </div>
-      <LandmarkRows plan={edit @plan} is_list_fixed={is_list_fixed}/>
+      <LandmarkRows plan={edit @plan} is_list_fixed={stage is not :draft} shows_bearings={@shows_bearings}/>
     </div>
     <figure>
-      <Compass landmarks={@spokes} label="The true bearings"/>
-      <figcaption>"Only you can see these bearings until you close the round."</figcaption>
+      if @shows_bearings {
+        <Compass landmarks={@spokes} label="The true bearings"/>
+      } else {
+        <Compass landmarks={[]} label="A compass, with the true bearings hidden"/>
+      }
+      if stage is :open {
+        <PeekCaption is_peeking={edit @is_peeking}/>
+      } else {
+        <figcaption>"Only you can see these bearings until you close the round."</figcaption>
+      }
     </figure>
   </div>
 }
 
-view LandmarkRows(edit plan: Draft<Plan>, is_list_fixed: Bool) {
+view LandmarkRows(edit plan: Draft<Plan>, is_list_fixed: Bool, shows_bearings: Bool) {
   live count = @plan.landmarks.size
 
   <h2>"Landmarks"</h2>
   <p class="muted">
-    if is_list_fixed {
+    if not shows_bearings {
+      "To correct a bearing, first press “Show the true bearings”."
+    } else if is_list_fixed {
       "The landmarks were fixed when the round was opened. A bearing can be corrected until it's closed."
     } else {
       "Give each one's true bearing, clockwise from north. They're put in alphabetical order when you save, so their order is no hint."
@@ -120,6 +134,7 @@ view LandmarkRows(edit plan: Draft<Plan>, is_list_fixed: Bool) {
       landmark={edit @plan.landmarks[i]}
       number={i + 1}
       is_fixed={is_list_fixed}
+      shows_bearing={shows_bearings}
       may_remove={not is_list_fixed and @count > fewest_landmarks}
       on.remove={_ = @plan.landmarks.remove(i)}
     />
@@ -138,6 +153,7 @@ view LandmarkRow(
   edit landmark: Draft<PlannedLandmark>,
   number: Int,
   is_fixed: Bool,
+  shows_bearing: Bool,
   may_remove: Bool,
   on.remove,
 ) {
@@ -151,13 +167,17 @@ view LandmarkRow(
       required
       autofocus={may_remove and @landmark.name.text().is_empty()}
     />
-    <input
-      aria-label="Bearing {number}"
-      placeholder="0–359°"
-      inputmode="numeric"
-      value={edit @landmark.bearing}
-      required
-    />
+    if shows_bearing {
+      <input
+        aria-label="Bearing {number}"
+        placeholder="0–359°"
+        inputmode="numeric"
+        value={edit @landmark.bearing}
+        required
+      />
+    } else {
+      <span class="concealed muted">"Hidden"</span>
+    }
     <button
       type="button"
       class="ghost icon"
