@@ -125,3 +125,15 @@ test "a host's mistake is explained, and what they typed stays" with test_tabs {
     expect tab.has_text(css("form"), "“Tower” is listed twice.") and tab.value("Bearing 1") == "0"
   })
 }
+
+test "a new round with added rows is still in its form after a reload" with test_tabs {
+  play(() => {
+    tab = invited("Hal", :host).0.open_tab("/new-round")
+    tab.type("Title", "Harbor")
+    tab.click("Add a landmark")
+    for number in 1..=4 { type_landmark(tab, number, "Pier {number}", "{number}0") }
+    tab.reload()
+    expect tab.value("Title") == "Harbor"
+    expect spokes_drawn(tab, "truth") == ["1 at 10", "2 at 20", "3 at 30", "4 at 40"]
+  })
+}
