@@ -137,3 +137,72 @@ test "a new round with added rows is still in its form after a reload" with test
     expect spokes_drawn(tab, "truth") == ["1 at 10", "2 at 20", "3 at 30", "4 at 40"]
   })
 }
+
+type FormRow = Int where 1 <= it <= 3
+
+type Typing =
+  | retitle
+  | add_row(Bearing)
+  | remove_row(FormRow)
+  | rename(FormRow)
+  | correct(FormRow, Bearing)
+
+type Typings = List<Typing> where 1 <= it.size <= 6
+type Interruption = reload | link_and_back | link_and_return | closed_tab
+
+fn row_count(tab: BrowserTab) -> Int { tab.count(css(".landmark-row")) }
+
+fn fill_in(tab: BrowserTab, typings: [Typing]) {
+  for i, typing in typings {
+    match typing {
+      :retitle => tab.type("Title", "Title {i}")
+      :add_row(bearing) => {
+        tab.click("Add a landmark")
+        type_landmark(tab, row_count(tab), "Added {i}", "{bearing}")
+      }
+      :remove_row(row) => if row_count(tab) > 3 { tab.click("Remove landmark {row}") }
+      :rename(row) => tab.type("Landmark {row}", "Renamed {i}")
+      :correct(row, bearing) => tab.type("Bearing {row}", "{bearing}")
+    }
+  }
+}
+
+fn in_the_form(tab: BrowserTab) -> (Text, List<(Text, Text)>) {
+  rows = List.filled_by(row_count(tab), i => {
+    (tab.value("Landmark {i + 1}"), tab.value("Bearing {i + 1}"))
+  })
+
+  (tab.value("Title"), rows)
+}
+
+test "whatever a host has typed for a round is there when they come back to it" (
+  is_new: Bool,
+  typings: Typings,
+  interruption: Interruption,
+) with test_tabs {
+  set_time_limit(5m)
+  play(() => {
+    (hal, id) = drafted_round()
+    address: Text = if is_new { "/new-round" } else { "/rounds/{id}/edit" }
+    var tab = hal.open_tab(address)
+    fill_in(tab, typings)
+    typed = in_the_form(tab)
+    match interruption {
+      :reload => tab.reload()
+      :link_and_back => {
+        tab.click("Account")
+        tab.back()
+      }
+      :link_and_return => {
+        tab.click("Account")
+        tab.visit(address)
+      }
+      :closed_tab => {
+        tab.close()
+        tab = hal.open_tab(address)
+      }
+    }
+
+    expect in_the_form(tab) == typed
+  })
+}
