@@ -44,6 +44,7 @@ Scoring:
 - Landmarks are numbered in alphabetical order, so the order in which the host listed them gives nothing away.
 - While a round is open, its host can still correct a true bearing, the title or the instructions.
 - Once a round is open, its true bearings stay off the host's screen until they ask, since contestants are in the room. That goes for the form that edits it too, and they have to ask again at each visit.
+- What a host has typed for a round stays on their device until they save it, cancel or sign out.
 - A close is refused if it would leave someone unranked whom the host wasn't warned about.
 - If several turns fit equally well, the smallest is used, and clockwise before counterclockwise.
 - After a tie, places are skipped, as in 1, 1, 3.

@@ -191,6 +191,28 @@ test "no screen shows an open round's bearings unasked, however its host came to
   })
 }
 
+test "a bearing that was typed and never saved is hidden too, once the round is open"
+    with test_tabs {
+  play(() => {
+    (hal, id) = drafted_round()
+    first = hal.open_tab("/rounds/{id}/edit")
+    first.type("Bearing 1", "{telltale_bearings[0]}")
+
+    // A new name can't be put back once the round is open, so the page quotes all that was typed.
+    is_renamed = each(false, true)
+    if is_renamed { first.type("Landmark 2", "Lake") }
+    first.click("Rounds")
+    hal.send(Server.hosting.open(seen_by(hal, id)))
+    first.visit("/rounds/{id}/edit")
+    expect not shows_a_bearing(first) and not shows_a_bearing(hal.open_tab("/rounds/{id}/edit"))
+    expect first.is_visible("You've changed a bearing here, and haven't saved it yet.")
+      == not is_renamed
+
+    first.click("Show the true bearings")
+    expect first.screen().contains("{telltale_bearings[0]}")
+  })
+}
+
 test "a host corrects a bearing while the round is open" with test_tabs {
   play(() => {
     (hal, id) = open_round()

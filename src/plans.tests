@@ -206,3 +206,24 @@ test "whatever a host has typed for a round is there when they come back to it" 
     expect in_the_form(tab) == typed
   })
 }
+
+test "saving, Cancel and signing out each clear what a host had typed" with test_tabs {
+  play(() => {
+    (hal, id) = drafted_round()
+    (address, save) = if each(true, false) {
+      (Text("/new-round"), "Save as a draft")
+    } else {
+      ("/rounds/{id}/edit", "Save")
+    }
+
+    tab = hal.open_tab(address)
+    tab.type("Title", "Harbor")
+    for number in 1..=3 { type_landmark(tab, number, "Pier {number}", "{number}0") }
+    button = each(save, "Cancel", "Sign out")
+    tab.click(button)
+    if button == "Sign out" { account.sign_in_by_form(tab, "Hal", "a-password") }
+    tab.visit(address)
+    expect not tab.is_visible("Discard")
+    expect (tab.value("Title") == "Harbor") == (button == "Save")
+  })
+}

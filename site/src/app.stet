@@ -10,7 +10,8 @@ import ./reset_screens
 import ./round_screen
 import ./welcome { Welcome }
 
-const config = site.Config {}
+// A lab's computers are shared, and what a host hasn't saved yet has true bearings in it.
+const config = site.Config { erase_unsent_at_sign_out: true }
 
 // This takes a screen's place if there's no such address, or if a query that the screen awaits is
 // refused.

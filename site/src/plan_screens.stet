@@ -1,11 +1,12 @@
 // The form in which a host makes a round, or edits one.
+import drafts
 import editing { Draft }
 import icons { Icon }
 import router
 import ../../share/round_size { fewest_landmarks, most_landmarks }
 import ../../src/account
 import ../../src/plans { Plan, PlannedLandmark }
-import ../../src/rounds { Stage }
+import ../../src/rounds
 import ./compass { Compass, Marker, Spokes }
 import ./host_desk { PeekCaption }
 import ./layout { Field, Shell }
@@ -36,7 +37,8 @@ view NewRoundForm() {
       router.push("/rounds/{id}")
     }
   >
-    <PlanFields plan={edit @draft}/>
+    <drafts.Autosave name="round"/>
+    <PlanFields plan={edit @draft}><PrivateCaption/></PlanFields>
     <footer>
       <button class="primary">"Save as a draft"</button>
       <button
@@ -55,11 +57,18 @@ view NewRoundForm() {
 view EditRoundScreen(id: Text) at "/rounds/{id}/edit" in Shell {
   live plan = await Server.plans.get(id)
   live round = await Server.rounds.get(id)
+  live stage = @round.heading.stage
   var draft = Draft.of(@plan)
+
+  // A host may come here just to reword an open round, with its contestants in the room.
+  var is_peeking = false
+  live shows_bearings = @stage is not :open or @is_peeking
+  live is_corrected =
+    @draft.landmarks.map(it => it.bearing.value()) != @plan.landmarks.map(it => some(it.bearing))
 
   <title>"Edit {@plan.title}"</title>
   <h1>"Edit the round"</h1>
-  if @round.heading.stage is :closed {
+  if @stage is :closed {
     <p class="alert warning">"This round is closed, so it can't be edited."</p>
   }
   <form
@@ -70,18 +79,43 @@ view EditRoundScreen(id: Text) at "/rounds/{id}/edit" in Shell {
       router.push("/rounds/{id}")
     }
   >
-    <PlanFields plan={edit @draft} stage={@round.heading.stage}/>
+    // Its messages can quote a bearing that was typed earlier.
+    <div hidden={not @shows_bearings}><drafts.Autosave name="round"/></div>
+    if @is_corrected and not @shows_bearings {
+      <p class="alert warning">"You've changed a bearing here, and haven't saved it yet."</p>
+    }
+    <PlanFields
+      plan={edit @draft}
+      is_list_fixed={@stage is not :draft}
+      shows_bearings={@shows_bearings}
+    >
+      if @stage is :open { <PeekCaption is_peeking={edit @is_peeking}/> } else { <PrivateCaption/> }
+    </PlanFields>
     <footer>
       <button class="primary">"Save"</button>
-      <button type="button" on.click={router.push("/rounds/{id}")}>"Cancel"</button>
+      <button type="button" 
+        on.click={
+          form.reset()
+          router.push("/rounds/{id}")
+        }
+      >
+        "Cancel"
+      </button>
     </footer>
   </form>
 }
 
-view PlanFields(edit plan: Draft<Plan>, stage: Stage = :draft) {
-  // A host may come here just to reword an open round, with its contestants in the room.
-  var is_peeking = false
-  live shows_bearings = stage is not :open or @is_peeking
+view PrivateCaption() {
+  <figcaption>"Only you can see these bearings until you close the round."</figcaption>
+}
+
+// The children go under the compass.
+view PlanFields(
+  edit plan: Draft<Plan>,
+  children: view(),
+  is_list_fixed: Bool = false,
+  shows_bearings: Bool = true,
+) {
   live spokes = List.filled_by(@plan.landmarks.size, i => Spokes {
     number: i + 1,
     truth: @plan.landmarks[i].bearing.value(),
@@ -99,19 +133,15 @@ view PlanFields(edit plan: Draft<Plan>, stage: Stage = :draft) {
           ></textarea>
         </label>
       </div>
-      <LandmarkRows plan={edit @plan} is_list_fixed={stage is not :draft} shows_bearings={@shows_bearings}/>
+      <LandmarkRows plan={edit @plan} is_list_fixed={is_list_fixed} shows_bearings={shows_bearings}/>
     </div>
     <figure>
-      if @shows_bearings {
+      if shows_bearings {
         <Compass landmarks={@spokes} label="The true bearings"/>
       } else {
         <Compass landmarks={[]} label="A compass, with the true bearings hidden"/>
       }
-      if stage is :open {
-        <PeekCaption is_peeking={edit @is_peeking}/>
-      } else {
-        <figcaption>"Only you can see these bearings until you close the round."</figcaption>
-      }
+      children()
     </figure>
   </div>
 }
