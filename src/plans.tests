@@ -1,7 +1,8 @@
 import test_tabs { BrowserTab, css }
-import server/scenarios
+import server/scenarios { wait }
 import ./account { joined, signed_in }
-import ./campus { campus_plan, drafted_round, spokes_drawn }
+import ./campus { campus_plan, drafted_round, seen_by, spokes_drawn }
+import ./hosting
 import ./main { play }
 import ./people { invited }
 import ./rounds
@@ -225,5 +226,19 @@ test "saving, Cancel and signing out each clear what a host had typed" with test
     tab.visit(address)
     expect not tab.is_visible("Discard")
     expect (tab.value("Title") == "Harbor") == (button == "Save")
+  })
+}
+
+test "a form with an added row can still be saved after the round is opened in another tab"
+    with test_tabs {
+  play(() => {
+    (hal, id) = drafted_round()
+    tab = hal.open_tab("/rounds/{id}/edit")
+    tab.type("Title", "Town")
+    tab.click("Add a landmark")
+    hal.send(Server.hosting.open(seen_by(hal, id)))
+    wait(15s)
+    tab.click("Save")
+    expect hal.send(Server.plans.get(id)).title == "Town"
   })
 }
