@@ -242,3 +242,27 @@ test "a form with an added row can still be saved after the round is opened in a
     expect hal.send(Server.plans.get(id)).title == "Town"
   })
 }
+
+test "whatever was typed before the round was opened, the form then saves what still may change" (
+  typings: Typings,
+) with test_tabs {
+  set_time_limit(5m)
+  play(() => {
+    (hal, id) = drafted_round()
+    tab = hal.open_tab("/rounds/{id}/edit")
+    (_, saved_rows) = in_the_form(tab)
+    fill_in(tab, typings)
+    (title, typed_rows) = in_the_form(tab)
+    hal.send(Server.hosting.open(seen_by(hal, id)))
+    wait(15s)
+    tab.click("Save")
+    expect tab.address() == "/rounds/{id}"
+
+    // A bearing that was typed for a different list of landmarks is dropped with that list.
+    is_same_list = typed_rows.map(it => it.0) == saved_rows.map(it => it.0)
+    plan = hal.send(Server.plans.get(id))
+    expect plan.title == title
+    expect plan.landmarks.map(it => (Text(it.name), "{it.bearing}"))
+      == if is_same_list { typed_rows } else { saved_rows }
+  })
+}
