@@ -43,6 +43,7 @@ Scoring:
 - A round has 3 to 20 landmarks, with different names. With fewer, turning would explain away nearly any mistake, and more can't be told apart in a drawing.
 - Landmarks are numbered in alphabetical order, so the order in which the host listed them gives nothing away.
 - While a round is open, its host can still correct a true bearing, the title or the instructions.
+- If a round is opened while its edit form has a different list of landmarks, the form goes back to the saved list and bearings, and says so.
 - Once a round is open, its true bearings stay off the host's screen until they ask, since contestants are in the room. That goes for the form that edits it too, and they have to ask again at each visit.
 - What a host has typed for a round stays on their device until they save it, cancel or sign out.
 - A close is refused if it would leave someone unranked whom the host wasn't warned about.

@@ -1,5 +1,5 @@
 import test_tabs { BrowserTab, css }
-import server/scenarios { wait }
+import server/scenarios { becomes_true, wait }
 import ./account { joined, signed_in }
 import ./campus { campus_plan, drafted_round, seen_by, spokes_drawn }
 import ./hosting
@@ -237,7 +237,7 @@ test "a form with an added row can still be saved after the round is opened in a
     tab.type("Title", "Town")
     tab.click("Add a landmark")
     hal.send(Server.hosting.open(seen_by(hal, id)))
-    wait(15s)
+    expect becomes_true(15s, () => tab.has_text(css("body"), "landmarks were undone"))
     tab.click("Save")
     expect hal.send(Server.plans.get(id)).title == "Town"
   })

@@ -3,6 +3,7 @@ import drafts
 import editing { Draft }
 import icons { Icon }
 import router
+import widgets/toasts
 import ../../share/round_size { fewest_landmarks, most_landmarks }
 import ../../src/account
 import ../../src/plans { Plan, PlannedLandmark }
@@ -66,6 +67,17 @@ view EditRoundScreen(id: Text) at "/rounds/{id}/edit" in Shell {
   live is_corrected =
     @draft.landmarks.map(it => it.bearing.value()) != @plan.landmarks.map(it => some(it.bearing))
 
+  // If the round is opened in another tab, a change to the list could be neither saved nor undone.
+  task put_back_landmarks {
+    restart on @stage
+
+    names = @draft.landmarks.map(it => Text(it.name.text()))
+    if @stage is :open and names != @round.heading.landmarks {
+      @draft.landmarks.set(@plan.landmarks)
+      toasts.show("This round has been opened, so your changes to its landmarks were undone.")
+    }
+  }
+
   <title>"Edit {@plan.title}"</title>
   <h1>"Edit the round"</h1>
   if @stage is :closed {
@@ -93,7 +105,8 @@ view EditRoundScreen(id: Text) at "/rounds/{id}/edit" in Shell {
     </PlanFields>
     <footer>
       <button class="primary">"Save"</button>
-      <button type="button" 
+      <button
+        type="button"
         on.click={
           form.reset()
           router.push("/rounds/{id}")
@@ -133,7 +146,11 @@ view PlanFields(
           ></textarea>
         </label>
       </div>
-      <LandmarkRows plan={edit @plan} is_list_fixed={is_list_fixed} shows_bearings={shows_bearings}/>
+      <LandmarkRows
+        plan={edit @plan}
+        is_list_fixed={is_list_fixed}
+        shows_bearings={shows_bearings}
+      />
     </div>
     <figure>
       if shows_bearings {
