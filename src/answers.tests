@@ -240,3 +240,15 @@ test "someone whose answer arrives just after the close is told why it didn't co
     expect guesses_of(ann, id)[3] is none
   })
 }
+
+test "someone who takes back their answers on another device is asked again on this one"
+    with test_tabs {
+  play(() => {
+    (_, id) = open_round()
+    ann = player("Ann", id, [10, 20, 30, 40])
+    tab = ann.open_tab("/rounds/{id}")
+    campus.withdraw(ann, id)
+    expect becomes_true(15s, () => tab.is_visible("1 Bridge Not yet"))
+    expect not tab.is_visible("That's every landmark") and landmark_asked(tab) == ["Bridge"]
+  })
+}
