@@ -252,3 +252,49 @@ test "someone who takes back their answers on another device is asked again on t
     expect not tab.is_visible("That's every landmark") and landmark_asked(tab) == ["Bridge"]
   })
 }
+
+type Position = Int where 0 <= it <= 3
+
+type Move =
+  | answer_here(Bearing)
+  | pick(Position)
+  | withdraw_here
+  | finish_elsewhere
+  | withdraw_elsewhere
+
+type Moves = List<Move> where it.size <= 8
+
+fn row_at(position: Int) -> Text { css(".answers li:nth-child({position + 1}) button") }
+
+fn make_move(move: Move, tab: BrowserTab, person: TestClient, id: Str) {
+  match move {
+    :answer_here(angle) => if tab.is_visible("Angle on the dial") { type_answer(tab, "{angle}") }
+    :pick(position) => tab.click(row_at(position))
+    :withdraw_here => if tab.is_visible("Take back all my answers") {
+      tab.click("Take back all my answers")
+      tab.click("Take them back")
+    }
+    :finish_elsewhere => for position, guess in guesses_of(person, id) {
+      if guess is none { _ = person.send(first_answer(id, position, 90)) }
+    }
+    :withdraw_elsewhere => campus.withdraw(person, id)
+  }
+
+  wait(10s)
+}
+
+test "the sheet goes on asking for as long as any landmark has no answer" (moves: Moves)
+    with test_tabs {
+  set_time_limit(5m)
+  play(() => {
+    (_, id) = open_round()
+    ann = player("Ann", id, [10, 20, 30])
+    tab = ann.open_tab("/rounds/{id}")
+    for move in moves {
+      make_move(move, tab, ann, id)
+      if guesses_of(ann, id).any(it => it is none) {
+        expect tab.is_visible("Angle on the dial") and not tab.is_visible("That's every landmark")
+      }
+    }
+  })
+}
