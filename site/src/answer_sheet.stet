@@ -10,14 +10,23 @@ import ./compass { Compass, Marker, Spokes }
 import ./players { PlayerList }
 
 pub view AnswerSheet(round: RoundView) {
+  live first_unanswered = round.my_guesses.find_where(guess => guess is none)
+
   // This is a var and not a formula, so that an answer from another device can't swap the landmark
   // under someone who is typing. It's none once there's nothing left to ask.
-  var asking: Int? = round.my_guesses.find_where(guess => guess is none)
+  var asking: Int? = @first_unanswered
   var typed: Bearing? = none
   live spokes = List.filled_by(round.my_guesses.size, i => Spokes {
     number: i + 1,
     guess: if @asking == i { @typed } else { round.my_guesses[i] },
   })
+
+  // Answers can be taken back on another device, after the last one was given here.
+  task ask_again {
+    restart on @asking, @first_unanswered
+
+    if @asking is none { @asking = @first_unanswered }
+  }
 
   <div class="beside-compass">
     <div class="stack">
