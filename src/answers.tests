@@ -298,3 +298,21 @@ test "the sheet goes on asking for as long as any landmark has no answer" (moves
     }
   })
 }
+
+test "a contestant is asked before an angle that they typed is dropped for another landmark"
+    with test_tabs {
+  play(() => {
+    (_, id) = open_round()
+    tab = player("Ann", id, [10, 20, 30, 40]).open_tab("/rounds/{id}")
+    tab.click("2 Library 20°")
+    tab.type("Angle on the dial", "120")
+    tab.click("3 Station 30°")
+    expect tab.is_visible("This angle hasn't been saved")
+    tab.click("Stay")
+    expect landmark_asked(tab) == ["Library"] and tab.value("Angle on the dial") == "120"
+
+    tab.click("3 Station 30°")
+    tab.click("Go on without it")
+    expect landmark_asked(tab) == ["Station"] and tab.is_focused("Angle on the dial")
+  })
+}
