@@ -316,3 +316,22 @@ test "a contestant is asked before an angle that they typed is dropped for anoth
     expect landmark_asked(tab) == ["Station"] and tab.is_focused("Angle on the dial")
   })
 }
+
+test "no move loses a typed angle unless the contestant agrees to that" (moves: Moves, last: Move)
+    with test_tabs {
+  set_time_limit(5m)
+  play(() => {
+    (_, id) = open_round()
+    ann = player("Ann", id, [10, 20, 30])
+    tab = ann.open_tab("/rounds/{id}")
+    for move in moves { make_move(move, tab, ann, id) }
+    if not tab.is_visible("Angle on the dial") { tab.click(row_at(0)) }
+
+    // No move gives an angle that's written like this.
+    tab.type("Angle on the dial", "007")
+    make_move(last, tab, ann, id)
+    if last is :answer_here(_) { return }  // That types over it.
+    is_in_field = tab.count(css(".question")) == 1 and tab.value(css(".question input")) == "007"
+    expect is_in_field or tab.has_text(css("body"), "You had typed: “007”")
+  })
+}
