@@ -46,6 +46,7 @@ Scoring:
 - If a round is opened while its edit form has a different list of landmarks, the form goes back to the saved list and bearings, and says so.
 - Once a round is open, its true bearings stay off the host's screen until they ask, since contestants are in the room. That goes for the form that edits it too, and they have to ask again at each visit.
 - What a host has typed for a round stays on their device until they save it, cancel or sign out.
+- A contestant who has typed an angle without saving it is asked before they move to another landmark.
 - A close is refused if it would leave someone unranked whom the host wasn't warned about.
 - If several turns fit equally well, the smallest is used, and clockwise before counterclockwise.
 - After a tie, places are skipped, as in 1, 1, 3.

@@ -1,6 +1,7 @@
 // Where a contestant answers an open round, one landmark at a time.
 import calls
 import editing { Draft }
+import form_state
 import icons { Icon }
 import widgets/dialog
 import ../../share/angles { Bearing }
@@ -80,6 +81,7 @@ view Question(round: RoundView, position: Int, edit typed: Bearing?, on.saved: I
   }
 
   <form
+    id="question"
     class="card question"
     edits={edit @draft}
     key={(round.heading.id, position)}
@@ -114,6 +116,22 @@ view AnswerList(round: RoundView, edit asking: Int?) {
   live answered = round.my_guesses.count(guess => guess is not none)
   live decision = calls.deciding_on(round.my_guesses)
 
+  action go_to(position: Int) {
+    skip if running
+
+    if @asking != position and form_state.is_dirty("question") {
+      is_sure = await dialog.confirm(
+        "This angle hasn't been saved",
+        accept: "Go on without it",
+        decline: "Stay",
+      )
+
+      if not is_sure { return }
+    }
+
+    @asking = position
+  }
+
   action withdraw() {
     skip if running
 
@@ -141,7 +159,7 @@ view AnswerList(round: RoundView, edit asking: Int?) {
         <button
           class="plain"
           aria-current={if @asking == position { "step" }}
-          on.click={@asking = position}
+          on.click={go_to(position)}
         >
           <Marker number={position + 1}/>
           <span class="name">{name}</span>
