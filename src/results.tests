@@ -148,6 +148,16 @@ test "each number sits at the end of its spoke, and pointing at its row picks it
   })
 }
 
+test "someone with only a keyboard picks out a landmark's spokes" with test_tabs {
+  play(() => {
+    (_, id) = played_round()
+    tab = signed_in("Ann").open_tab("/rounds/{id}")
+    tab.focus("Try another turn")
+    for _ in 0..2 { tab.press("tab") }
+    expect tab.texts(css(".truth:not(.faded) text, .guess:not(.faded) text")) == ["2", "2"]
+  })
+}
+
 test "one person's turn isn't carried over to the next" with test_tabs {
   play(() => {
     (_, id) = played_round()
