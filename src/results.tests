@@ -158,6 +158,31 @@ test "someone with only a keyboard picks out a landmark's spokes" with test_tabs
   })
 }
 
+// The spokes that have faded, and the tooltip that has appeared.
+fn brought_out(tab: BrowserTab) -> List<Text> {
+  wait(1s)
+  tab.texts(css(".faded, [role=tooltip]"))
+}
+
+test "whatever pointing at a row of the results shows, the Tab key shows too" with test_tabs {
+  play(() => {
+    (_, id) = played_round()
+    (part, in_row) = each(("rankings", "[data-tip]"), ("spokes", "td:last-child"))
+    tab = signed_in("Ann").open_tab("/rounds/{id}?tab={part}")
+    by_keyboard = List.filled_by(40, _ => {
+      tab.press("tab")
+      brought_out(tab)
+    })
+
+    tab.reload()
+    for row in 1..=4 {
+      tab.hover(css("tbody tr:nth-child({row}) {in_row}"))
+      by_mouse = brought_out(tab)
+      expect not by_mouse.is_empty() and by_keyboard.has(by_mouse)
+    }
+  })
+}
+
 test "one person's turn isn't carried over to the next" with test_tabs {
   play(() => {
     (_, id) = played_round()
