@@ -153,7 +153,7 @@ test "someone with only a keyboard picks out a landmark's spokes" with test_tabs
     (_, id) = played_round()
     tab = signed_in("Ann").open_tab("/rounds/{id}")
     tab.focus("Try another turn")
-    for _ in 0..2 { tab.press("tab") }
+    for _ in 0..3 { tab.press("tab") }  // To the table, and then to its second row.
     expect tab.texts(css(".truth:not(.faded) text, .guess:not(.faded) text")) == ["2", "2"]
   })
 }

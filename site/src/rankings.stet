@@ -163,7 +163,7 @@ view CauseBar(score: Score, scale: Int) {
   live from_turn = score.error - score.turned_error
   live description = "{score.turned_error}° from the layout, {@from_turn}° from being turned around"
 
-  <div class="bar" role="img" aria-label={@description} data-tip={@description}>
+  <div class="bar" role="img" tabindex="0" aria-label={@description} data-tip={@description}>
     <i class="layout" style.width="{100 * score.turned_error / scale}%"></i>
     <i class="turn" style.width="{100 * @from_turn / scale}%"></i>
   </div>

@@ -125,7 +125,7 @@ fn miss_rows(entry: Entry, landmarks: [Text], truths: [Bearing]) -> List<MissRow
   })
 }
 
-// Pointing at a row picks out its spokes.
+// Pointing at a row, or tabbing to it, picks out its spokes.
 view MissTable(rows: List<MissRow>, edit highlighted: Int?) {
   live columns = [
     data_table.column("name", "Landmark", sortable: false, cell_class: "wrap"),
@@ -144,6 +144,9 @@ view MissTable(rows: List<MissRow>, edit highlighted: Int?) {
         index={index}
         row={row}
         cell={MissCell}
+        tabindex="0"
+        on.focus={@highlighted = row.record.number}
+        on.blur={@highlighted = none}
         on.pointerenter={@highlighted = row.record.number}
         on.pointerleave={@highlighted = none}
       />
