@@ -15,3 +15,22 @@ test "labels move only if they would overlap, even across north" {
   expect spread_apart([1, 180, 359], 8.0) == [4.0, 180.0, 356.0]
   expect spread_apart([90, 90, 90], 8.0) == [82.0, 90.0, 98.0]
 }
+
+// The smallest angle between any two labels.
+fn least_gap(angles: [F64]) -> F64 {
+  var least = 360.0
+  for i, angle in angles {
+    for other in angles[..i] {
+      apart = (angle - other).abs()
+      least = min(least, min(apart, 360.0 - apart))
+    }
+  }
+
+  least
+}
+
+test "two crowds of labels don't overlap in the widest gap between bearings" {
+  between: List<Bearing> = [36, 72, 108, 144, 180, 216, 252, 288]
+  bearings = List<Bearing>.filled(6, 0) + between + List<Bearing>.filled(6, 324)
+  expect least_gap(spread_apart(bearings, 8.0)) >= 8.0
+}
