@@ -34,3 +34,23 @@ test "two crowds of labels don't overlap in the widest gap between bearings" {
   bearings = List<Bearing>.filled(6, 0) + between + List<Bearing>.filled(6, 324)
   expect least_gap(spread_apart(bearings, 8.0)) >= 8.0
 }
+
+// Landmarks stand all around the room, and the rest crowd around two neighbors among them.
+test "no two labels overlap, wherever the landmarks crowd" (
+  first: Bearing,
+  is_with_first: [Bool; 10],
+  offsets: [u8; 10],
+) {
+  around = List.filled_by(10, i => first + 36 * i)
+  crowds = List.filled_by(10, i => around[if is_with_first[i] { 0 } else { 1 }] + offsets[i] % 3)
+  bearings = (around + crowds).map(it => Bearing(it % 360))
+  expect least_gap(spread_apart(bearings, 8.0)) >= 8.0
+}
+
+test "no two labels overlap, and none is far from its spoke" (bearings: [Bearing; 20]) {
+  angles = spread_apart(bearings, 8.0)
+  expect least_gap(angles) >= 8.0
+
+  // At worst, all 20 have the same bearing, and the ends are 9.5 gaps from it.
+  for i, angle in angles { expect least_gap([angle, F64(bearings[i])]) <= 76.0 }
+}
