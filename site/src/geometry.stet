@@ -23,25 +23,26 @@ pub fn arc_path(from: Bearing, to: Bearing, radius: F64) -> Text {
 // Returns an angle for each bearing's label. Labels that would overlap are eased apart, until
 // they're `gap` degrees from each other, and keep their order around the rim.
 pub fn spread_apart(bearings: [Bearing], gap: F64) -> List<F64> {
-  start = start_after_widest_gap(bearings)
-  unrolled = bearings.map(bearing => F64(start + (bearing - start).floor_mod(360)))
-  order = List.filled_by(bearings.size, i => i).sorted_by(i => unrolled[i])
+  count = bearings.size
+  order = List.filled_by(count, i => i).sorted_by(i => bearings[i])
 
-  // Pushing them all one way would work too, but the average keeps each near its own spoke.
-  var forward = copy unrolled, backward = copy unrolled
-  for i in 1..order.size {
-    forward[order[i]] = max(forward[order[i]], forward[order[i - 1]] + gap)
+  // Each label follows the one before it. The last is followed by the first, a full turn later.
+  neighbors = List.filled_by(count, i => {
+    (order[i], order[(i + 1) % count], if i + 1 == count { gap - 360.0 } else { gap })
+  })
+
+  // Pushing them all one way would work too, but the average keeps each near its own spoke. The
+  // second lap carries on a push that has crossed north.
+  var forward = bearings.map(it => F64(it)), backward = copy forward
+  for _ in 0..2 {
+    for (before, after, least) in neighbors {
+      forward[after] = max(forward[after], forward[before] + least)
+    }
+
+    for (before, after, least) in reverse neighbors {
+      backward[before] = min(backward[before], backward[after] - least)
+    }
   }
 
-  for i in reverse 1..order.size {
-    backward[order[i - 1]] = min(backward[order[i - 1]], backward[order[i]] - gap)
-  }
-
-  List.filled_by(bearings.size, i => ((forward[i] + backward[i]) / 2.0).floor_mod(360.0))
-}
-
-// The circle is cut open here, where labels are least likely to meet across the cut.
-fn start_after_widest_gap(bearings: [Bearing]) -> Int {
-  start = bearings.min_by(start => bearings.map(it => (it - start).floor_mod(360)).max() else 0)
-  start else 0
+  List.filled_by(count, i => ((forward[i] + backward[i]) / 2.0).floor_mod(360.0))
 }
