@@ -19,13 +19,13 @@ Anyone can join as a contestant, with a code that's mailed to them, which `stet 
 - **What's saved** (src/answers.stet, plans.stet and hosting.stet). An answer is saved as it was sent, and no other answer changes. An angle is accepted exactly when the round is open and has that landmark, you aren't its host, and your screen was up to date. Taking back your answers removes just yours, in that round. A new or corrected bearing is saved with its own landmark, and opening and closing leave it alone, so it's the one that's scored.
 - **Finishing** (src/rounds.stet and hosting.stet). Someone counts as finished exactly when they've answered every landmark. A host's close of their open round is refused exactly when it would leave out someone whom they weren't warned about.
 - **Secrets** (src/privacy.stet). No reply or refusal about rounds, plans or answers depends on someone else's draft, on the order that another host listed their landmarks in, or, until the close, on another host's true bearings or another person's answers. That holds for any number of rounds and people, and closing one round shows nothing of another. Nor does saving an answer or a bearing copy it to where others may see it.
-- **Reading a secret** (src/access.stet). Only two functions can read a saved bearing or answer, and they return just that round's bearings, or that person's answers. Until the close, one gives them only to the host, and the other only to that person.
+- **Reading a secret** (src/access.stet). Only two functions can read a saved bearing or answer, and they return just that round's bearings, or that person's answers. Until the close, one gives them only to the host, and the other only to that person. Nor can other code try all 360 values against one, since only the three exports that save them can make one to compare with.
 - **The landmarks' order** (src/proofs/landmark_order.stet) depends only on their names.
 - **Changes** (src/state.stet), for every mutation. Only a host or an admin makes a round. Only its own host changes it, and only they or an admin delete it. It only moves forward, opening fixes its landmarks, and closing fixes the rest. Only you change your answers, only while the round is open, and never in your own round. Each answer is for one of its round's landmarks, and deleting a round deletes its answers. Only you or an admin set your name. These are also checked at run time, before each change is saved.
 
 ### Where the proofs stop
 - They begin with an export's arguments and end with what it returns. They rest on Stet's store, sign-in and transport working as they say, and they say nothing of a call that panics.
-- The proofs of secrets cover the ten exports in answers.stet, hosting.stet, plans.stet and rounds.stet. A new export needs a proof of its own. They don't cover how long a reply takes or when a screen refreshes, and they take the time and a new round's id as given.
+- The proofs of secrets cover the ten exports in answers.stet, hosting.stet, plans.stet and rounds.stet. A new export needs a proof of its own, and can't get a round from access.stet until it's listed in src/main.stet. One that went straight to the tables could still show a draft, or compare two saved angles with each other, and only the tests would notice. The proofs don't cover how long a reply takes or when a screen refreshes, and they take the time and a new round's id as given.
 - That a valid request is accepted is proved for reading a round, its plan or the list, for answering and for closing. For making, editing, opening and deleting a round, and for taking back answers, it's only tested.
 
 ## What's only tested

@@ -13,13 +13,29 @@ import server/http
 import server/private_rows
 import server/saved_state
 import ./access
+import ./answers
+import ./hosting
 import ./people
+import ./plans
 import ./privacy
+import ./rounds
 import ./routes
 import ./state { database }
 
 // Only these can look at a saved bearing or answer, and each claims whom it does that for.
 claim never uses private_rows.read_as except [access.true_bearings, access.guesses]
+claim never uses private_rows.Private.read_for_index
+
+// Any code can compare two private rows, and an angle has only 360 values to try. So only these,
+// which save one, can make a row to compare with.
+claim never uses private_rows.Private.new except [answers.save, plans.create, plans.update]
+
+// access.stet gives out a round, its bearings and its answers only by way of `round`. Before you
+// list another export here, prove in privacy.stet that it keeps the secrets.
+claim never uses access.round except [
+  answers.save, answers.withdraw, hosting.open, hosting.close, hosting.delete,
+  plans.get, plans.create, plans.update, rounds.get, rounds.list,
+]
 
 fn main() {
   system.private_file_modes()  // so that this machine's other users can't read what it saves

@@ -216,8 +216,8 @@ pub fn closing_keeps_secrets(
 }
 
 // ## Making a secret
-// Whatever someone saves, it makes no difference that another user may know of. So no mutation
-// copies a secret to where the proofs above wouldn't vary it.
+// Whichever answer or bearing someone saves, it makes no difference that another user may know of.
+// So saving one doesn't copy it to where the proofs above wouldn't vary it.
 
 pub fn answer_is_secret(
   edit a: State,
