@@ -17,6 +17,7 @@ Anyone can join as a contestant, with a code that's mailed to them, which `stet 
 - **Scoring** (share/). An error is measured the short way around. The turn that's chosen leaves the least total error of any whole angle. If several do, it's the smallest, and clockwise first. The error after turning never exceeds the original.
 - **Results** (src/results.stet, ranking.stet and rounds.stet). A closed round lists everyone who gave an answer, once each, and ranks exactly those who answered every landmark. Each score comes from that person's own saved answers and that round's bearings, in the results and in the list of rounds, which has just those that you may see. In each ranking, less error is a better place, equal errors share one, and the next places are skipped.
 - **What's saved** (src/answers.stet, plans.stet and hosting.stet). An answer is saved as it was sent, and no other answer changes. An angle is accepted exactly when the round is open and has that landmark, you aren't its host, and your screen was up to date. Taking back your answers removes just yours, in that round. A new or corrected bearing is saved with its own landmark, and opening and closing leave it alone, so it's the one that's scored.
+- **What's accepted** (the same three files). A round is made, and a draft edited, exactly when the caller may do that and it has 3 to 20 landmarks with different names. Opening, deleting and taking back answers go through exactly when the caller may do that. All but making a round also need the screen to have been up to date. Deleting a round leaves every other round's answers alone.
 - **Finishing** (src/rounds.stet and hosting.stet). Someone counts as finished exactly when they've answered every landmark. A host's close of their open round is refused exactly when it would leave out someone whom they weren't warned about.
 - **Secrets** (src/privacy.stet). No reply or refusal about rounds, plans or answers depends on someone else's draft, on the order that another host listed their landmarks in, or, until the close, on another host's true bearings or another person's answers. That holds for any number of rounds and people, and closing one round shows nothing of another. Nor does saving an answer or a bearing copy it to where others may see it.
 - **Reading a secret** (src/access.stet). Only two functions can read a saved bearing or answer, and they return just that round's bearings, or that person's answers. Until the close, one gives them only to the host, and the other only to that person. Nor can other code try all 360 values against one, since only the three exports that save them can make one to compare with.
@@ -26,17 +27,17 @@ Anyone can join as a contestant, with a code that's mailed to them, which `stet 
 ### Where the proofs stop
 - They begin with an export's arguments and end with what it returns. They rest on Stet's store, sign-in and transport working as they say, and they say nothing of a call that panics.
 - The proofs of secrets cover the ten exports in answers.stet, hosting.stet, plans.stet and rounds.stet. A new export needs a proof of its own, and can't get a round from access.stet until it's listed in src/main.stet. One that went straight to the tables could still show a draft, or compare two saved angles with each other, and only the tests would notice. The proofs don't cover how long a reply takes or when a screen refreshes, and they take the time and a new round's id as given.
-- That a valid request is accepted is proved for reading a round, its plan or the list, for answering and for closing. For making, editing, opening and deleting a round, and for taking back answers, it's only tested.
+- That a valid edit of an open round is accepted is only tested.
 
 ## What's only tested
 `stet test --scripts` runs the tests.
 
 - That the running server, with every export, keeps those secrets and people's email addresses. src/access.tests plays scenes with two different secrets, and compares all that outsiders are sent.
 - The counts of players and answers, and the order of people and of rounds. src/model.tests compares the counts, the people and the results with a plain model, after each of a run of generated steps.
-- That a round's landmarks have different names, and that their order is the alphabet's.
+- Which spellings count as the same name for a landmark, and that the landmarks' order is the alphabet's.
 - Verdicts such as "Turned around".
 - Everything on the page, including that it sends what was typed, the drawings, the averages and the CSV file.
-- Edits and decisions from screens that are out of date, lost replies, answers that race the close, and crashes. test/full_room.py has 40 people answer 20 landmarks at once on the built server.
+- Lost replies, answers that race the close, and crashes. test/full_room.py has 40 people answer 20 landmarks at once on the built server.
 - Accounts and roles.
 
 Nothing stops a host from telling someone the bearings, or from playing under a second account.

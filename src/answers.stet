@@ -45,6 +45,12 @@ export mutation save(
 
 // Takes back all of the user's answers, so that they aren't in the results.
 export mutation withdraw(user: User, edit db: State, id: Text, seen: Seen<List<Bearing?>>) {
+  claim succeeds
+    == ((old db).rounds.row(id) is some(saved)
+      and saved.stage == :open
+      and saved.host_id != user.id
+      and seen.value == (old db).saved_answers(id, user.id))
+
   claim if succeeds {
     every key: (Text, Text, Int) {
       identical(

@@ -2,6 +2,7 @@
 import calls { Seen }
 import server/backend { Tx, User }
 import ./access
+import ./roles { Role }
 import ./rounds { Heading, Player }
 import ./state { Round, Stage, State }
 
@@ -14,9 +15,19 @@ spec fn only_moved(was: State, now: State, id: Str, stage: Stage) -> Bool {
     and identical(now.guesses, was.guesses)
 }
 
+// Whether the round is still as the user saw it, in all that its heading shows.
+spec fn is_as_seen(db: State, user: User, seen: Heading) -> Bool {
+  db.rounds.row(seen.id) is some(saved) and seen == Heading(db, user, seen.id, saved)
+}
+
 // Opening fixes the landmarks for good, so it's refused if they aren't those that the host saw.
 export mutation open(user: User, edit db: State, edit tx: Tx, seen: Seen<Heading>) {
   claim if succeeds { only_moved(old db, db, seen.value.id, :open) }
+  claim succeeds
+    == ((old db).rounds.row(seen.value.id) is some(saved)
+      and saved.host_id == user.id
+      and saved.stage == :draft
+      and is_as_seen(old db, user, seen.value))
 
   id = seen.value.id
   round = access.own_round(db, user, id)
@@ -64,6 +75,16 @@ export mutation delete(user: User, edit db: State, seen: Seen<Heading>) {
   claim if succeeds {
     db.rounds.row(seen.value.id) is none and db.rounds.differs_only_at(old db.rounds, seen.value.id)
   }
+
+  // No other round loses an answer.
+  claim every key: (Text, Text, Int) {
+    key.0 == seen.value.id or identical(db.guesses.row(key), (old db).guesses.row(key))
+  }
+
+  claim succeeds
+    == ((old db).rounds.row(seen.value.id) is some(saved)
+      and (saved.host_id == user.id or (user.role >= Role.admin.rank() and saved.stage != :draft))
+      and is_as_seen(old db, user, seen.value))
 
   id = seen.value.id
   round = access.round_to_delete(db, user, id)

@@ -9,6 +9,7 @@ import server/private_rows { Private }
 import ../share/angles { Bearing }
 import ../share/round_size { fewest_landmarks, most_landmarks }
 import ./access
+import ./roles { Role }
 import ./state { Landmark, Round, State }
 
 pub type Title = state.Title
@@ -29,15 +30,26 @@ spec fn Plan.is_saved_as(self, db: State, id: Str) -> Bool {
     )
 }
 
+// Whether a round may have this plan's landmarks.
+spec fn Plan.is_valid(self) -> Bool {
+  3 <= @landmarks.size <= 20 and @landmarks.all_distinct(it => unicode.name_key(it.name))
+}
+
 export query get(user: User, db: State, id: Text) -> Plan {
   claim succeeds == (db.rounds.row(id)?.host_id == user.id)
   claim if succeeds { result.is_saved_as(db, id) }
+
+  // The host's desk puts each bearing beside the round's landmark at the same position.
+  claim if succeeds {
+    result.landmarks.map(it => it.bearing) == db.saved_bearings(id)
+  }
 
   saved_plan(db, user, id)
 }
 
 // Saves a draft, and returns its id.
 export mutation create(user: User, edit db: State, edit tx: Tx, plan: Plan) -> Text {
+  claim succeeds == ((old tx).role >= Role.host.rank() and plan.is_valid())
   claim if succeeds {
     plan.is_saved_as(db, result) and db.rounds.differs_only_at(old db.rounds, result)
   }
@@ -58,6 +70,14 @@ export mutation create(user: User, edit db: State, edit tx: Tx, plan: Plan) -> T
 }
 
 export mutation update(user: User, edit db: State, id: Text, change: Edit<Plan>) -> Plan {
+  // A draft takes just the valid edits from its host's up-to-date form.
+  claim if (old db).rounds.row(id) is some(saved) and saved.stage == :draft {
+    succeeds
+      == (saved.host_id == user.id
+        and change.over(saved_plan(old db, user, id)) returns typed
+        and typed.is_valid())
+  }
+
   claim if succeeds {
     change.over(saved_plan(old db, user, id)) returns typed and typed.is_saved_as(db, id)
   }
@@ -98,6 +118,7 @@ fn saved_plan(db: State, user: User, id: Str) -> Plan {
 // A host is likely to list landmarks going around the room, so their order would be a hint. They're
 // saved in alphabetical order instead.
 fn landmarks_to_save(host: User, plan: Plan) -> List<Landmark> {
+  claim succeeds == plan.is_valid()
   claim if succeeds { fewest_landmarks <= result.size <= most_landmarks }
   claim if succeeds {
     is_permutation(
@@ -133,8 +154,15 @@ spec fn is_alphabetical(names: [LandmarkName]) -> Bool {
 }
 
 fn check_all_differ(landmarks: [PlannedLandmark]) {
+  claim succeeds == landmarks.all_distinct(it => unicode.name_key(it.name))
+
   var names = Set<Text>()
-  for landmark in landmarks {
+  for at, landmark in landmarks {
+    invariant landmarks[..at].all_distinct(it => unicode.name_key(it.name))
+    invariant every key: Text {
+      names.has(key) == any i in 0..at { unicode.name_key(landmarks[i].name) == key }
+    }
+
     name = unicode.name_key(landmark.name)
     if names.has(name) { fail calls.invalid("“{landmark.name}” is listed twice.") }
     names.add(name)

@@ -22,6 +22,10 @@ pub data Heading {
 }
 
 pub fn Heading.new(db: State, user: User, id: Str, round: Round) -> Heading {
+  // The claims about opening and deleting go by this, and the page goes by `is_mine`.
+  claim result.id == id and result.is_mine == (round.host_id == user.id)
+  claim result.stage == round.stage and result.landmarks == round.landmark_names()
+
   Heading {
     id,
     title: round.title,
@@ -149,6 +153,8 @@ export query get(user: User, db: State, id: Text) -> RoundView {
       and db.rounds.row(id)?.landmark_names() == result.heading.landmarks
       and (result.results is not none) == (db.rounds.row(id)?.stage == :closed)
       and if result.results is some(shown) { shown.are_right(db, user, id) }
+      and players(db, user, id) returns everyone
+      and identical(result.players, everyone)
   }
 
   round = access.round(db, user, id)
