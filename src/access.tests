@@ -199,6 +199,8 @@ fn set_up_users(name: Str) -> Customer {
 
   // The test tries its own requests on the ids that it has seen sent, so this can't be the leaver.
   admin.send(Server.people.set_role(invited("spare-{name}").1, :host))
+  guest_id = admin.send(Server.people.invite("Guest", "guest-{name}@example.com", :contestant))
+  admin.send(Server.people.withdraw(guest_id))
   set_up_rounds(name, host, user)
   Customer {
     people: [host, user],

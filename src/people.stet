@@ -50,10 +50,17 @@ export query list(staff: Staff) -> List<Person> {
   })
 }
 
-// Adds a member, and mails them a link. Until they've used it, inviting them again sends a new one.
+// Adds a member, mails them a link, and returns their id. Until they've used the link, inviting
+// them again sends a new one.
+//
 // Checking the mail settings needs a port, which a transaction can't use. So this returns `After`,
 // and Invitation's `save` is the transaction.
-export mutation invite(_: Staff, name: UserName, email: Text, role: Role) -> After<Invitation, ()> {
+export mutation invite(
+  _: Staff,
+  name: UserName,
+  email: Text,
+  role: Role,
+) -> After<Invitation, Text> {
   account_mail.check_can_send()
   After(Invitation { name, email, role })
 }
@@ -61,10 +68,11 @@ export mutation invite(_: Staff, name: UserName, email: Text, role: Role) -> Aft
 data Invitation { name: UserName, email: Text, role: Role }
 
 Invitation is backend.Change {
-  fn save(self, staff: Staff, edit db: State, edit tx: Tx) {
+  fn save(self, staff: Staff, edit db: State, edit tx: Tx) -> Text {
     member = password_reset.invite(edit tx, @email, members.as_staff(staff), database)
     members.set_role(edit tx, member.id, @role.rank(), members.as_staff(staff), database)
     db.names.put(member.id, @name)
+    copy member.id
   }
 }
 

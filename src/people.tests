@@ -9,9 +9,9 @@ import ./roles { Role }
 // Returns someone whom the admin has invited, and their account's id.
 pub fn invited(name: Str, role: Role = :contestant) -> (TestClient, Text) {
   (admin, since) = (signed_in("admin"), checkpoint())
-  admin.send(Server.people.invite(name, "{name.lower_ascii()}@example.com", role))
+  id = admin.send(Server.people.invite(name, "{name.lower_ascii()}@example.com", role))
   anonymous().send(Server.reset.set_password(mailed_code(name, since), "a-password"))
-  (signed_in(name), id_of(admin, name.lower_ascii()))
+  (signed_in(name), id)
 }
 
 fn id_of(staff: TestClient, name: Str) -> Text {
@@ -65,7 +65,7 @@ test "an admin can disable another, even the first, but not themselves" with sce
 test "an admin withdraws an invitation, which ends its link" with scenarios, test_tabs {
   play(() => {
     (admin, since) = (signed_in("admin"), checkpoint())
-    admin.send(Server.people.invite("ann", "ann@example.com", :host))
+    _ = admin.send(Server.people.invite("ann", "ann@example.com", :host))
     (code, office) = (mailed_code("ann", since), admin.open_tab("/people"))
     expect office.texts(css("tbody tr"))[1] == "ann ann@example.com host invited"
     office.click("Change ann@example.com")

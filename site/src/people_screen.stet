@@ -72,7 +72,7 @@ view InviteForm() {
   <form
     class="card"
     on.submit={
-      await Server.people.invite(form)
+      _ = await Server.people.invite(form)
       form.reset()
       toasts.show("The invitation is on its way.", kind: :success)
     }
