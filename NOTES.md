@@ -4,9 +4,13 @@
 The brief doesn't settle these. Each says what the app does today.
 
 - **What does a skipped landmark cost?** Someone who hasn't answered every landmark at the close isn't ranked, since skipping the hard ones would otherwise lower their total. They still see their spokes.
-- **Who is "everyone" after the close?** Anyone who is signed in, whether or not they played. So a later round with the same room and landmarks can be looked up.
+- **Who is "everyone" after the close?** Anyone who is signed in, whether or not they played. So a later round with the same room and landmarks can be looked up. And since anyone with an email address can join, any stranger can read the contestants' names and answers. It could be just that round's contestants and host, or joining could be by invitation.
 - **Are answers hidden from the host too?** Yes. Until the close, the host sees only how many landmarks each person has answered.
 - **Where is the dial's zero?** The app takes it that 0 is north and that angles grow clockwise, as on a compass.
+- **Should a host choose who plays?** Today anyone who is signed in can, from anywhere, and nobody can remove an entry. So someone with a map, or the host under a second account, can come first. Someone who keeps taking back their answers and starting again can also get a close refused, until an admin disables them. A host could admit contestants instead, or strike out an entry.
+- **What becomes of a round whose host has been disabled?** Nobody can close it, so its contestants never get their results. An admin can only delete it, and could be allowed to close it too.
+- **How much may a host do after losing that role?** They can still run the rounds that they've made, which includes rewriting an old draft and opening it to everyone. Admins can't see those drafts. They could be limited to closing the rounds that are already open.
+- **Should a name be unique, or fixed at the close?** Neither is today. Anyone can take the winner's name, even after the close, and that round's results and CSV file then show it twice.
 
 ## Rules that must always hold
 Who may do what:
@@ -53,4 +57,3 @@ Scoring:
 - Turns and misses are given as left or right, as someone on the dial would turn, so right is clockwise. In the CSV file, clockwise is positive.
 - The averages for each landmark count only those who are ranked.
 - Someone is called "turned around" if turning removes more than 20° of error per landmark. Their layout is called "mixed up" if more than 20° per landmark is left.
-- A host who loses that role can still run the rounds that they've already made.

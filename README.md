@@ -36,7 +36,7 @@ Anyone can join as a contestant, with a code that's mailed to them, which `stet 
 - The counts of players and answers, and the order of people and of rounds. src/model.tests compares the counts, the people and the results with a plain model, after each of a run of generated steps.
 - Which spellings count as the same name for a landmark, and that the landmarks' order is the alphabet's.
 - Verdicts such as "Turned around".
-- Everything on the page, including that it sends what was typed, the drawings, the averages and the CSV file.
+- Everything on the page, including that it sends what was typed, the drawings, the averages and the CSV file. So is that an open round's bearings stay off its host's screen until they ask, and that unsaved typing isn't lost without a word.
 - Lost replies, answers that race the close, and crashes. test/full_room.py has 40 people answer 20 landmarks at once on the built server.
 - Accounts and roles.
 
