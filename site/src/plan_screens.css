@@ -11,4 +11,8 @@ form { max-width: none }
 .concealed { text-align: center }
 
 /* A field's message goes under the whole row, since the bearing's column is too narrow for one. */
-.landmark-row > :global(:not(input, button, .marker, .concealed)) { grid-column: 2 / -1; order: 1; margin: 0 }
+.landmark-row > :global(:not(input, button, .marker, .concealed)) {
+  grid-column: 2 / -1;
+  order: 1;
+  margin: 0;
+}
