@@ -1,9 +1,10 @@
 // The round that the scenes play, and helpers that take it through its stages.
 import calls { Edit, ExportCall, Seen }
+import csv
 import test_tabs { BrowserTab, css }
 import server/scenarios { TestClient }
 import ../share/angles { Bearing }
-import ./account { joined }
+import ./account { UserName, joined }
 import ./answers
 import ./hosting
 import ./people { invited }
@@ -94,6 +95,39 @@ pub fn played_round() -> (TestClient, Text) {
   _ = player("Cy", id, [350, 200, 100, 20])
   close_round(hal, id)
   (hal, id)
+}
+
+// An open round that's small enough to score by eye, with Gate at 0, Library at 90 and Tower at 180.
+// Ann's error is 30, and 0 after turning. Bo's is 40 either way.
+pub data Room { id: Text, hal: TestClient, hal_id: Text, ann: TestClient, bo: TestClient }
+
+pub fn Room.new() -> Room {
+  (hal, hal_id) = invited("Hal", :host)
+  landmarks: List<PlannedLandmark> = [
+    PlannedLandmark { form_key: 0, name: "Gate", bearing: 0 },
+    PlannedLandmark { form_key: 1, name: "Library", bearing: 90 },
+    PlannedLandmark { form_key: 2, name: "Tower", bearing: 180 },
+  ]
+
+  id = hal.send(Server.plans.create(Plan { ..campus_plan(), landmarks }))
+  hal.send(Server.hosting.open(seen_by(hal, id)))
+  (ann, bo) = (player("Ann", id, [10, 100, 190]), player("Bo", id, [0, 120, 170]))
+  Room { id, hal, hal_id, ann, bo }
+}
+
+pub fn rename(person: TestClient, name: UserName) {
+  _ = person.send(Server.account.rename(Edit.of(person.send(Server.account.my_name()), name)))
+}
+
+pub fn table_rows(tab: BrowserTab, label: Str) -> List<Text> {
+  tab.texts(css("table[aria-label='{label}'] tbody tr"))
+}
+
+// Downloads the CSV file, and returns its rows with a bar between the cells.
+pub fn spreadsheet_rows(tab: BrowserTab) -> List<Text> {
+  tab.click("Download as CSV")
+  file = copy tab.downloads().last() else panic("nothing was downloaded")
+  csv.rows(file.text(), ',').map(row => row.join("|"))
 }
 
 pub fn seen_by(person: TestClient, id: Str) -> Seen<Heading> {

@@ -3,7 +3,7 @@ import csv
 import test_tabs { BrowserTab, css }
 import server/scenarios { becomes_true, kill, start, wait }
 import ./account { joined, signed_in }
-import ./campus { campus_plan, close_round, open_round, played_round, player, spokes_drawn }
+import ./campus { campus_plan, close_round, open_round, played_round, player, spokes_drawn, table_rows }
 import ./main { play }
 import ./answers
 import ./plans
@@ -59,10 +59,6 @@ test "there are no results until the close, even for the host" {
 }
 
 // ## Through the page
-
-fn table_rows(tab: BrowserTab, label: Str) -> List<Text> {
-  tab.texts(css("table[aria-label='{label}'] tbody tr"))
-}
 
 test "both rankings show each person's place and error, and what caused it" with test_tabs {
   play(() => {
