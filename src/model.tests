@@ -3,7 +3,7 @@
 import calls { Edit, Seen }
 import server/scenarios { TestClient, kill, start }
 import ../share/angles { Bearing }
-import ./account { joined }
+import ./account { UserName }
 import ./answers
 import ./campus { open_another, seen_by, with_bearings }
 import ./hosting
@@ -14,8 +14,9 @@ import ./results { Entry }
 import ./rounds { RoundView }
 
 // Hal hosts the first round and Ida the second, and each can play in the other's.
-const names: List<Text> = ["Hal", "Ida", "Ann", "Bo"]
+const first_names: List<UserName> = ["Hal", "Ida", "Ann", "Bo"]
 type Who = Int where 0 <= it <= 3
+const everyone: List<Who> = [0, 1, 2, 3]
 type Which = Int where 0 <= it <= 1
 type Position = Int where 0 <= it <= 3
 
@@ -26,27 +27,35 @@ type Step =
   | withdraw(Who, Which)
   | correct(Who, Which, [Bearing; 4])
   | close(Who, Which, warned_about: [Bool; 4])
+  | rename(Who, like: Who)  // to the name that someone began with
   | crash
 
 type Steps = List<Step> where it.size <= 16
 
-data ModelRound { truths: List<Bearing>, sheets: List<List<Bearing?>>, is_closed: Bool = false }
+data ModelRound {
+  truths: List<Bearing>,
+  sheets: List<List<Bearing?>>,
+  names: List<UserName> = first_names,
+  is_closed: Bool = false,
+}
 
-type Lab { people: List<TestClient>, ids: List<Text>, model: List<ModelRound> }
+type Lab {
+  people: List<TestClient>,
+  person_ids: List<Text>,
+  ids: List<Text>,
+  model: List<ModelRound>,
+}
 
 fn blank_sheet() -> List<Bearing?> { List.filled(4, none) }
 fn answered(sheet: [Bearing?]) -> Int { sheet.count(it => it is not none) }
 
 fn Lab.new() -> Lab {
-  people: List<TestClient> = [
-    invited("Hal", :host).0,
-    invited("Ida", :host).0,
-    joined("Ann"),
-    joined("Bo"),
-  ]
+  accounts =
+    everyone.map(who => invited(first_names[who], if who < 2 { :host } else { :contestant }))
+  (people, person_ids) = (accounts.map(it => it.0), accounts.map(it => it.1))
   ids: List<Text> = [open_another(people[0], "Campus"), open_another(people[1], "Town")]
   round = ModelRound { truths: [350, 100, 200, 20], sheets: List.filled(4, blank_sheet()) }
-  Lab { people, ids, model: List.filled(2, round) }
+  Lab { people, person_ids, ids, model: List.filled(2, round) }
 }
 
 // ## The steps
@@ -64,6 +73,7 @@ fn Lab.take(edit self, step: Step) {
     :withdraw(who, which) => @withdraw(who, which)
     :correct(who, which, truths) => @correct(who, which, truths)
     :close(who, which, warned_about) => @close(who, which, warned_about)
+    :rename(who, like) => @rename(who, first_names[like])
     :crash => {
       kill()
       start([])
@@ -100,11 +110,17 @@ fn Lab.close(edit self, who: Int, which: Int, warned_about: [Bool]) {
   sheets = @model[which].sheets
   is_surprise = any i in 0..4 { 0 < answered(sheets[i]) < 4 and not warned_about[i] }
   is_accepted = @may_run(who, which) and not is_surprise
-  players = @people[who].send(Server.rounds.get(@ids[which])).players
-  leaving_out = players.filter(it => warned_about[names.find(it.name) else never]).map(it => it.id)
+  leaving_out = everyone.filter(it => warned_about[it]).map(it => copy @person_ids[it])
   reply = @people[who].post_call(Server.hosting.close(@ids[which], leaving_out))
   expect reply.status() == if who != which { 403 } else if is_accepted { 200 } else { 400 }
   if is_accepted { @model[which].is_closed = true }
+}
+
+fn Lab.rename(edit self, who: Int, name: UserName) {
+  campus.rename(@people[who], name)
+  for edit round in @model {
+    if not round.is_closed { round.names[who] = name }
+  }
 }
 
 // ## Scoring
@@ -135,16 +151,15 @@ fn ModelRound.score(self, who: Int) -> (Int, Int, Int)? {
 
 // ## What people are shown
 
-// Ann, Bo, Hal and Ida.
-const alphabetical: List<Int> = [2, 3, 0, 1]
-
 fn Lab.check_all(self) {
   for which, round in @model {
     scores = List.filled_by(4, who => if round.is_closed { round.score(who) } else { none })
     for who, person in @people {
-      check_screen(person.send(Server.rounds.get(@ids[which])), round, scores, who)
+      shown = person.send(Server.rounds.get(@ids[which]))
+      check_screen(shown, round, scores, who)
       listed = person.send(Server.rounds.list()).first_where(it => it.heading.id == @ids[which])
         else panic("an open or closed round is listed")
+      expect listed.heading == shown.heading and shown.heading.host_name == round.names[which]
       expect listed.player_count == round.sheets.count(it => answered(it) > 0)
       expect listed.my_answer_count == answered(round.sheets[who])
       expect listed.my_score.map(it => (it.error, Int(it.turn), it.turned_error)) == scores[who]
@@ -153,7 +168,8 @@ fn Lab.check_all(self) {
 }
 
 fn check_screen(shown: RoundView, round: ModelRound, scores: [(Int, Int, Int)?], viewer: Int) {
-  players = alphabetical.filter(who => answered(round.sheets[who]) > 0)
+  names = round.names.map(it => Text(it))
+  players = everyone.filter(who => answered(round.sheets[who]) > 0).sorted_by(who => names[who][..])
   expect shown.my_guesses == round.sheets[viewer]
   expect shown.players.map(it => (it.name, it.answered, it.has_finished)) == players.map(
     who => (names[who], answered(round.sheets[who]), answered(round.sheets[who]) == 4)
@@ -182,8 +198,14 @@ fn compare(steps: [Step]) {
   play(() => {
     var lab = Lab()
 
-    // Both rounds end up closed, so that every run compares their results.
-    ending: List<Step> = [:close(0, 0, [true; 4]), :close(1, 1, [true; 4])]
+    // Both rounds end up closed, so that every run compares their results, and then tries to change
+    // them.
+    ending: List<Step> = [
+      :close(0, 0, [true; 4]),
+      :close(1, 1, [true; 4]),
+      :rename(0, 3),
+      :rename(3, 2),
+    ]
     for step in steps + ending {
       lab.take(step)
       lab.check_all()
@@ -216,8 +238,10 @@ test "the server agrees with a plain model through every kind of step" with scen
     :close(1, 1, [false; 4]),
     :correct(1, 1, [120, 120, 240, 240]),
     :correct(0, 1, [1, 2, 3, 4]),
+    :rename(1, 2),
     :crash,
     :close(0, 0, [false; 4]),
+    :rename(2, 0),
     :answer(3, 0, 0, 350),
     :withdraw(2, 0),
     :correct(0, 0, [1, 2, 3, 4]),
