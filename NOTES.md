@@ -10,7 +10,6 @@ The brief doesn't settle these. Each says what the app does today.
 - **Should a host choose who plays?** Today anyone who is signed in can, from anywhere, and nobody can remove an entry. So someone with a map, or the host under a second account, can come first. Someone who keeps taking back their answers and starting again can also get a close refused, until an admin disables them. A host could admit contestants instead, or strike out an entry.
 - **What becomes of a round whose host has been disabled?** Nobody can close it, so its contestants never get their results. An admin can only delete it, and could be allowed to close it too.
 - **How much may a host do after losing that role?** They can still run the rounds that they've made, which includes rewriting an old draft and opening it to everyone. Admins can't see those drafts. They could be limited to closing the rounds that are already open.
-- **Should a name be unique, or fixed at the close?** Neither is today. Anyone can take the winner's name, even after the close, and that round's results and CSV file then show it twice.
 
 ## Rules that must always hold
 Who may do what:
@@ -31,7 +30,7 @@ Fair play:
 
 4. Only a host makes a round, and only its own host edits, opens or closes it. Only that host or an admin deletes it.
 5. A round goes from draft to open to closed, and never back.
-6. Once a round is open, its landmarks stay the same. Once it's closed, nothing in it changes, though it can be deleted whole.
+6. Once a round is open, its landmarks stay the same. Once it's closed, nothing in it changes, though it can be deleted whole. That includes its scores, its places, and its host's and contestants' names, which stay as they were at the close.
 7. Only you can give, change or take back your answers, and only while the round is open. Otherwise they go only when the round is deleted.
 8. A host doesn't compete in their own round.
 
@@ -43,6 +42,8 @@ Scoring:
 12. In each ranking, less error is a better place, and equal errors share a place.
 
 ## Other rules that a user would notice
+- Two people may have the same name.
+- A round that was closed before names were kept has the names that people had at the upgrade.
 - A bearing is a whole number from 0 to 359.
 - A round has 3 to 20 landmarks, with different names. With fewer, turning would explain away nearly any mistake, and more can't be told apart in a drawing.
 - Landmarks are numbered in alphabetical order, so the order in which the host listed them gives nothing away.

@@ -97,8 +97,8 @@ pub fn played_round() -> (TestClient, Text) {
   (hal, id)
 }
 
-// An open round that's small enough to score by eye, with Gate at 0, Library at 90 and Tower at 180.
-// Ann's error is 30, and 0 after turning. Bo's is 40 either way.
+// An open round that's small enough to score by eye, with Gate at 0, Library at 90 and Tower
+// at 180. Ann's error is 30, and 0 after turning. Bo's is 40 either way.
 pub data Room { id: Text, hal: TestClient, hal_id: Text, ann: TestClient, bo: TestClient }
 
 pub fn Room.new() -> Room {

@@ -3,6 +3,7 @@ import calls { Seen }
 import server/backend { Tx, User }
 import ./access
 import ./roles { Role }
+import ./round_names
 import ./rounds { Heading, Player }
 import ./state { Round, Stage, State }
 
@@ -61,6 +62,7 @@ export mutation close(user: User, edit db: State, edit tx: Tx, id: Text, leaving
   if round.stage is :closed { fail calls.invalid("This round has already been closed.") }
   check_warned_about(rounds.players(db, user, id), leaving_out)
   db.rounds.put(id, Round { ..round, stage: :closed, since: tx.now })
+  round_names.keep(edit db, id, round)
 }
 
 fn check_warned_about(players: [Player], leaving_out: [Text]) {
@@ -91,4 +93,5 @@ export mutation delete(user: User, edit db: State, seen: Seen<Heading>) {
   seen.check_unchanged(Heading(db, user, id, round))
   db.rounds.remove(id)
   _ = db.guesses.remove_range(:under(id))
+  _ = db.kept_names.remove_range(:under(id))
 }

@@ -18,6 +18,7 @@ import ./hosting
 import ./people
 import ./plans
 import ./privacy
+import ./round_names
 import ./rounds
 import ./routes
 import ./state { database }
@@ -46,6 +47,7 @@ fn main() {
   with saved_state.Store = database.open(state.store_options) {
     // After a deploy, a returning visitor then downloads only what has changed in the scripts.
     earlier_pages.remember(edit page, database.upload_folder().path)
+    round_names.keep_for_earlier_rounds()
     people.add_first_admin()
 
     // Up to four cores serve requests. They share what's provided above, and each has its own

@@ -28,7 +28,7 @@ pub spec fn Results.are_right(self, db: State, user: User, id: Str) -> Bool {
     })
     and @entries.all_distinct(it => it.id)
     and (every entry in @entries {
-      entry.name == (db.names.row(entry.id) else "")
+      entry.name == db.name_in(id, entry.id)
         and entry.is_me == (entry.id == user.id)
         and entry.guesses == db.saved_answers(id, entry.id)
         and scoring.is_score_for(entry.standing?.score, entry.guesses, @truths)

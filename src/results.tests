@@ -3,7 +3,9 @@ import csv
 import test_tabs { BrowserTab, css }
 import server/scenarios { becomes_true, kill, start, wait }
 import ./account { joined, signed_in }
-import ./campus { campus_plan, close_round, open_round, played_round, player, spokes_drawn, table_rows }
+import ./campus {
+  campus_plan, close_round, open_round, played_round, player, spokes_drawn, table_rows,
+}
 import ./main { play }
 import ./answers
 import ./plans

@@ -4,8 +4,8 @@ import server/backend { User }
 import ../share/angles { Bearing }
 import ../share/scoring { Score }
 import ./access
-import ./account
 import ./results { Results }
+import ./round_names
 import ./state { Round, State }
 
 pub type Stage = state.Stage
@@ -25,12 +25,15 @@ pub fn Heading.new(db: State, user: User, id: Str, round: Round) -> Heading {
   // The claims about opening and deleting go by this, and the page goes by `is_mine`.
   claim result.id == id and result.is_mine == (round.host_id == user.id)
   claim result.stage == round.stage and result.landmarks == round.landmark_names()
+  claim if identical(db.rounds.row(id), some(round)) {
+    result.host_name == db.name_in(id, round.host_id)
+  }
 
   Heading {
     id,
     title: round.title,
     instructions: round.instructions,
-    host_name: account.name_of(db, round.host_id),
+    host_name: round_names.of(db, id, round, round.host_id),
     is_mine: access.is_host_of(user, round),
     stage: round.stage,
     since: round.since,
@@ -97,14 +100,15 @@ pub fn players(db: State, user: User, id: Str) -> List<Player> {
 
   claim if succeeds { result.all_distinct(it => it.id) }
   claim if succeeds {
-    every player in result { player.name == (db.names.row(player.id) else "") }
+    every player in result { player.name == db.name_in(id, player.id) }
   }
 
   claim if succeeds and db.is_valid() {
     every player in result { player.has_finished == db.has_finished(id, player.id) }
   }
 
-  landmark_count = access.round(db, user, id).landmarks.size
+  round = access.round(db, user, id)
+  landmark_count = round.landmarks.size
   counts = access.progress(db, user, id).map((person_id, answered) => (copy person_id, answered))
   prove every person_id: Text {
     counts.any(it => it.0 == person_id) == db.has_played(id, person_id)
@@ -117,7 +121,7 @@ pub fn players(db: State, user: User, id: Str) -> List<Player> {
 
   everyone = counts.map(((person_id, answered)) => Player {
     id: person_id,
-    name: account.name_of(db, person_id),
+    name: round_names.of(db, id, round, person_id),
     answered,
     has_finished: answered == landmark_count,
   })

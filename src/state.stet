@@ -66,6 +66,9 @@ pub type State {
   // By round, person and the landmark's position. Each is private to that person, but its key
   // isn't, so anyone can tell how far they've got.
   pub guesses: store.Table<(Text, Text, Int), Private<Bearing>> = store.Table(),
+
+  // By round and person. What a closed round's host and contestants were called at the close.
+  pub kept_names: store.Table<(Text, Text), Text> = store.Table(),
 }
 
 pub State is store.Tables
@@ -107,19 +110,29 @@ pub spec fn State.has_finished(self, id: Str, person_id: Str) -> Bool {
   every position in 0..round.landmarks.size { @saved_answer(id, person_id, position) is not none }
 }
 
+// What someone is called in that round.
+pub spec fn State.name_in(self, id: Str, person_id: Str) -> Text {
+  if @rounds.row(id)?.stage == :closed { return @kept_names.row((id, person_id)) else "" }
+  @names.row(person_id) else ""
+}
+
 // Whether each answer is for one of the landmarks of a round that has been opened, and belongs to
-// whoever gave it. `invariants`, below, proves that this is always so.
+// whoever gave it, and only closed rounds have kept names. `invariants`, below, proves that this is
+// always so.
 pub spec fn State.is_valid(self) -> Bool {
   opaque
 
-  every key: (Text, Text, Int) {
+  (every key: (Text, Text, Int) {
     if @guesses.row(key) is some(saved) {
       @rounds.row(key.0) is some(round)
         and round.stage != :draft
         and 0 <= key.2 < round.landmarks.size
         and saved.owner == key.1
     }
-  }
+  })
+    and every key: (Text, Text) {
+      @kept_names.row(key) is none or @rounds.row(key.0)?.stage == :closed
+    }
 }
 
 pub proof fn new_state_is_valid() { claim State {}.is_valid() }
@@ -145,14 +158,14 @@ pub State is saved_state.Stored {
   // nothing is saved.
   fn rules(before: State, after: State, edit tx: saved_state.Tx) {
     // A new table won't compile until it's listed here.
-    State { names, rounds, guesses } = after
+    State { names, rounds, guesses, kept_names } = after
 
     only_own_name = names.all_changes(before.names, (member_id, _, _) => member_id == tx.user_id)
-    kept_names = tx.keeps_rule(
+    kept_own_names = tx.keeps_rule(
       "only an admin can set someone else's name",
       only_own_name or tx.role >= Role.admin.rank(),
     )
-    proved require kept_names
+    proved require kept_own_names
 
     hosts_are_in_charge = rounds.all_changes(before.rounds, (_, old_round, new_round) => {
       match (old_round, new_round) {
@@ -195,11 +208,33 @@ pub State is saved_state.Stored {
       answers_are_fair,
     )
     proved require kept_answers
+
+    close_keeps_names = rounds.all_changes(before.rounds, (id, _, new_round) => {
+      round = new_round else return true
+      round.stage is not :closed
+        or (kept_names.has((id, round.host_id))
+          and guesses.keys_in(:under(id)).all(key => kept_names.has((id, key.1))))
+    })
+
+    kept_at_close =
+      tx.keeps_rule("closing a round keeps its host's and contestants' names", close_keeps_names)
+    proved require kept_at_close
+
+    names_stay = kept_names.all_changes(before.kept_names, ((round_id, person_id), was, now) => {
+      if not rounds.has(round_id) { return now is none }
+      was is none and now == some(Text(names.get(person_id) else ""))
+    })
+
+    kept_for_good = tx.keeps_rule(
+      "a kept name is what that person was called, and stays for as long as its round does",
+      names_stay,
+    )
+    proved require kept_for_good
   }
 
   // These are also tested on the rows that a release starts with.
   fn invariants(before: State, after: State, edit checks: saved_state.Checks) {
-    State { rounds, guesses, .. } = after
+    State { rounds, guesses, kept_names, .. } = after
 
     // Whether someone has finished is worked out by counting their answers, which relies on this.
     are_for_landmarks = guesses.all_changes(before.guesses, ((round_id, _, position), _, guess) => {
@@ -223,11 +258,19 @@ pub State is saved_state.Stored {
     kept_owners = checks.keeps_rule("an answer belongs to the person who gave it", are_their_own)
     proved require kept_owners
 
-    none_left_behind = rounds.all_changes(before.rounds, (id, _, round) => {
-      round is not none or guesses.count_under(id) == 0
+    are_for_closed_rounds = kept_names.all_changes(before.kept_names, ((round_id, _), _, name) => {
+      name is none or rounds.get(round_id)?.stage == :closed
     })
 
-    kept_tidy = checks.keeps_rule("a deleted round leaves no answers behind", none_left_behind)
+    kept_closed = checks.keeps_rule("only a closed round keeps names", are_for_closed_rounds)
+    proved require kept_closed
+
+    none_left_behind = rounds.all_changes(before.rounds, (id, _, round) => {
+      round is not none or (guesses.count_under(id) == 0 and kept_names.count_under(id) == 0)
+    })
+
+    kept_tidy =
+      checks.keeps_rule("a deleted round leaves no answers or names behind", none_left_behind)
     proved require kept_tidy
     proved require if before.is_valid() and checks.have_passed() { after.is_valid() }
   }

@@ -1,5 +1,6 @@
 // These tests break each rule in `State.rules` on purpose. The mutations never do, so nothing else
 // would notice if a rule were weakened or removed.
+import ./round_names
 
 fn round_by(host_id: Str, stage: Stage) -> Round {
   names: [LandmarkName] = ["Bridge", "Library", "Tower"]
@@ -9,12 +10,24 @@ fn round_by(host_id: Str, stage: Stage) -> Round {
 }
 
 // Hal hosts one round at each stage, whose id is that stage's name. Ann has answered the first
-// landmark of the open one and of the closed one.
+// landmark of the open one and of the closed one. Both have changed their names since the close.
 fn sample_state() -> State {
   var db = State {}
   for stage in Stage.all { db.rounds.insert(stage.name, round_by("hal", stage)) }
   for round_id in ["open", "closed"] { put_guess(edit db, round_id, "ann", 0, 10) }
+  for person_id in ["hal", "ann"] {
+    db.names.put(person_id, "New name")
+    db.kept_names.put(("closed", person_id), "Old name")
+  }
+
   db
+}
+
+// Moves Hal's round to `stage`, and keeps the names if that closes it.
+fn move_to(edit db: State, id: Str, stage: Stage) {
+  round = round_by("hal", stage)
+  db.rounds.put(id, round)
+  if stage is :closed { round_names.keep(edit db, id, round) }
 }
 
 fn put_guess(edit db: State, round_id: Str, person_id: Str, position: Int, guess: Bearing) {
@@ -62,9 +75,8 @@ test "only its host or an admin deletes a round" {
 test "a round starts as a draft, and moves forward one stage at a time" {
   (from, to) = (each(Stage.all), each(Stage.all))
   is_next = (from, to) is (:draft, :open) | (:open, :closed)
-  expect is_allowed("hal", :host, db => db.rounds.put(from.name, round_by("hal", to)))
-    == (from == to or is_next)
-  expect is_allowed("hal", :host, db => db.rounds.put("new", round_by("hal", to))) == (to == :draft)
+  expect is_allowed("hal", :host, db => move_to(edit db, from.name, to)) == (from == to or is_next)
+  expect is_allowed("hal", :host, db => move_to(edit db, "new", to)) == (to == :draft)
 }
 
 test "opening a round fixes its landmarks, and closing it fixes their bearings" {
@@ -108,10 +120,31 @@ test "an answer belongs to the person who gave it" {
     == (owner == "ann")
 }
 
-test "a deleted round leaves no answers behind" {
-  expect not is_allowed("hal", :host, db => db.rounds.remove("closed"))
-  expect is_allowed("hal", :host, db => {
-    db.rounds.remove("closed")
-    db.guesses.remove(("closed", "ann", 0))
+test "closing a round keeps its host's and contestants' names" {
+  expect not is_allowed("hal", :host, db => {
+    move_to(edit db, "open", :closed)
+    db.kept_names.remove(("open", each("hal", "ann")))
   })
+}
+
+test "a kept name is what that person was called at the close, and nobody changes it" {
+  user_id = each("hal", "ann")
+  expect not is_allowed(user_id, :admin, db => db.kept_names.put(("closed", "ann"), "New name"))
+  expect not is_allowed(user_id, :admin, db => db.kept_names.remove(("closed", "ann")))
+  expect not is_allowed(user_id, :admin, db => db.kept_names.put(("open", "ann"), "New name"))
+  expect not is_allowed("hal", :host, db => {
+    move_to(edit db, "open", :closed)
+    db.kept_names.put(("open", "ann"), "Bo")
+  })
+}
+
+test "a deleted round leaves no answers or names behind" {
+  (removes_answers, removes_names) = (each(false, true), each(false, true))
+  is_tidy = is_allowed("hal", :host, db => {
+    db.rounds.remove("closed")
+    if removes_answers { db.guesses.remove(("closed", "ann", 0)) }
+    if removes_names { _ = db.kept_names.remove_range(:under("closed")) }
+  })
+
+  expect is_tidy == (removes_answers and removes_names)
 }

@@ -1,0 +1,35 @@
+// What people are called in a round. That follows their account until the close, and is then kept.
+import server/rules
+import ./account
+import ./state { database, Round, State }
+
+pub fn of(db: State, id: Str, round: Round, person_id: Str) -> Text {
+  claim if identical(db.rounds.row(id), some(round)) { result == db.name_in(id, person_id) }
+
+  if round.stage is not :closed { return account.name_of(db, person_id) }
+  db.kept_names.get((id, person_id)) else panic("a closed round has its people's names")
+}
+
+// Saves what that round's host and contestants are called today, unless it has their names already.
+pub fn keep(edit db: State, id: Str, round: Round) {
+  keep_one(edit db, id, round.host_id)
+  for (_, person_id, _) in db.guesses.keys_in(:under(id)) { keep_one(edit db, id, person_id) }
+}
+
+fn keep_one(edit db: State, id: Str, person_id: Str) {
+  if not db.kept_names.has((id, person_id)) {
+    db.kept_names.put((id, person_id), account.name_of(db, person_id))
+  }
+}
+
+// Earlier releases kept no names, so the rounds that they closed get theirs as the server starts,
+// before anyone can be renamed. Each is a change of its own, since a change's size is limited.
+pub fn keep_for_earlier_rounds() {
+  saved = database.state()
+  for id in saved.rounds.keys_in(:all) {
+    if saved.rounds.get(id)?.stage != :closed or saved.kept_names.count_under(id) > 0 { continue }
+    database.change(rules.no_caller(), (db, _) => {
+      if db.rounds.get(id) is some(round) and round.stage is :closed { keep(edit db, id, round) }
+    })
+  }
+}
