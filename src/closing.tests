@@ -1,7 +1,10 @@
 import test_tabs { css }
-import server/scenarios { wait }
-import ./campus { Room, player, table_rows, withdraw }
+import server/scenarios { TestClient, wait }
+import ./account { joined }
+import ./campus { Room, first_answer, player, rename, table_rows, withdraw }
+import ./answers
 import ./main { play }
+import ./rounds
 
 with scenarios, test_tabs
 
@@ -23,5 +26,48 @@ test "a host whose close is refused can close anyway" {
     expect table_rows(tab, "As pointed") == ["1 Ann 30°", "2 Bo 40°"]
     expect tab.is_visible("Not ranked, because they didn't finish: Cy.")
     expect not tab.screen().contains("Zed")
+  })
+}
+
+// All that a contestant can do.
+type Deed = answer_one | finish | withdraw | rename
+type Who = Int where 0 <= it <= 2
+type Deeds = List<(Who, Deed)> where it.size <= 4
+
+fn act_out(deeds: [(Who, Deed)], people: [TestClient], id: Str) {
+  for (who, deed) in deeds {
+    person = people[who]
+    guesses = person.send(Server.rounds.get(id)).my_guesses
+    unanswered = [0, 1, 2].filter(position => guesses[position] is none)
+    match deed {
+      :answer_one => if unanswered.first() is some(position) {
+        _ = person.send(first_answer(id, position, 0))
+      }
+      :finish => for position in unanswered { _ = person.send(first_answer(id, position, 0)) }
+      :withdraw => withdraw(person, id)
+      :rename => rename(person, "Hal")
+    }
+  }
+
+  wait(2s)
+}
+
+test "whatever contestants do before each press, a host closes the round in three at most" (
+  deeds: [Deeds; 3],
+  newcomers_start: Bool,
+) {
+  set_time_limit(5m)
+  play(() => {
+    Room { id, hal, ann, .. } = Room()
+    people: List<TestClient> = [ann, joined("Cy"), joined("Zed")]
+    tab = hal.open_tab("/rounds/{id}")
+    for press, button in ["Close and show results", "Close it", "Close anyway"] {
+      if tab.is_visible("Closed") { break }
+      if newcomers_start { _ = player("New{press}", id, [0]) }
+      act_out(deeds[press], people, id)
+      if tab.is_visible(button) { tab.click(button) }
+    }
+
+    expect hal.send(Server.rounds.get(id)).heading.stage is :closed
   })
 }
