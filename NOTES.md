@@ -7,7 +7,7 @@ The brief doesn't settle these. Each says what the app does today.
 - **Who is "everyone" after the close?** Anyone who is signed in, whether or not they played. So a later round with the same room and landmarks can be looked up. And since anyone with an email address can join, any stranger can read the contestants' names and answers. It could be just that round's contestants and host, or joining could be by invitation.
 - **Are answers hidden from the host too?** Yes. Until the close, the host sees only how many landmarks each person has answered.
 - **Where is the dial's zero?** The app takes it that 0 is north and that angles grow clockwise, as on a compass.
-- **Should a host choose who plays?** Today anyone who is signed in can, from anywhere, and nobody can remove an entry. So someone with a map, or the host under a second account, can come first. Someone who keeps taking back their answers and starting again can also get a close refused, until an admin disables them. A host could admit contestants instead, or strike out an entry.
+- **Should a host choose who plays?** Today anyone who is signed in can, from anywhere, and nobody can remove an entry. So someone with a map, or the host under a second account, can come first. A host could admit contestants instead, or strike out an entry.
 - **What becomes of a round whose host has been disabled?** Nobody can close it, so its contestants never get their results. An admin can only delete it, and could be allowed to close it too.
 - **How much may a host do after losing that role?** They can still run the rounds that they've made, which includes rewriting an old draft and opening it to everyone. Admins can't see those drafts. They could be limited to closing the rounds that are already open.
 
@@ -33,13 +33,14 @@ Fair play:
 6. Once a round is open, its landmarks stay the same. Once it's closed, nothing in it changes, though it can be deleted whole. That includes its scores, its places, and its host's and contestants' names, which stay as they were at the close.
 7. Only you can give, change or take back your answers, and only while the round is open. Otherwise they go only when the round is deleted.
 8. A host doesn't compete in their own round.
+9. Nothing that a contestant does can stop "Close anyway".
 
 Scoring:
 
-9. An error is measured the short way around, so 359 and 1 are two degrees apart.
-10. All of a person's answers are turned together, by the whole angle that leaves the least total error.
-11. The error after turning never exceeds the original.
-12. In each ranking, less error is a better place, and equal errors share a place.
+10. An error is measured the short way around, so 359 and 1 are two degrees apart.
+11. All of a person's answers are turned together, by the whole angle that leaves the least total error.
+12. The error after turning never exceeds the original.
+13. In each ranking, less error is a better place, and equal errors share a place.
 
 ## Other rules that a user would notice
 - Two people may have the same name.
@@ -52,7 +53,7 @@ Scoring:
 - Once a round is open, its true bearings stay off the host's screen until they ask, since contestants are in the room. That goes for the form that edits it too, and they have to ask again at each visit.
 - What a host has typed for a round stays on their device until they save it, cancel or sign out.
 - A contestant who has typed an angle without saving it is asked before they move to another landmark.
-- A close is refused if it would leave someone unranked whom the host wasn't warned about.
+- A close is refused if it would leave someone unranked whom the host wasn't warned about. The refusal offers "Close anyway", which says that whoever hasn't finished won't be ranked.
 - If several turns fit equally well, the smallest is used, and clockwise before counterclockwise.
 - After a tie, places are skipped, as in 1, 1, 3.
 - Turns and misses are given as left or right, as someone on the dial would turn, so right is clockwise. In the CSV file, clockwise is positive.

@@ -74,9 +74,12 @@ test "nothing that anyone else reads or does depends on an open round's true bea
   })
 }
 
+// These are meant to show the answers.
+const closes: [Str] = ["POST /_calls/hosting/close", "POST /_calls/hosting/close_anyway"]
+
 test "until the close, nobody else can tell what an answer is, not even the host" with scenarios {
   set_time_limit(5m)
-  two_worlds.run(play, except: ["POST /_calls/hosting/close"], scene: worlds => {
+  two_worlds.run(play, except: closes, scene: worlds => {
     (hal, id) = open_round()
     (ann, bo) = (player("ann", id, [10, 20, 30]), player("bo", id, [10, 20, 30, 40]))
     _ = worlds.secretly_either(
@@ -127,7 +130,7 @@ test "a round's bearings stay hidden from those who know other rounds'" with sce
 
 test "closing one round shows none of the answers in another" with scenarios {
   set_time_limit(5m)
-  two_worlds.run(play, except: ["POST /_calls/hosting/close"], scene: worlds => {
+  two_worlds.run(play, except: closes, scene: worlds => {
     (hal, ida, id) = busy_lab()
     (bo, other_id) = (joined("bo"), open_another(hal, "Park"))
     answer(bo, other_id, [5, 6, 7, 8])
@@ -228,4 +231,5 @@ fn set_up_rounds(name: Str, host: TestClient, contestant: TestClient) {
   withdraw(contestant, open_id)
   answer(contestant, open_id, [50])
   close_round(host, closed_id)
+  host.send(Server.hosting.close_anyway(open_another(host, "Cut-short round of {name}")))
 }

@@ -2,7 +2,6 @@ import test_tabs { css }
 import server/scenarios { TestClient, wait }
 import ./account { joined }
 import ./campus { Room, first_answer, player, rename, table_rows, withdraw }
-import ./answers
 import ./main { play }
 import ./rounds
 

@@ -57,11 +57,34 @@ export mutation close(user: User, edit db: State, edit tx: Tx, id: Text, leaving
         and is_warned)
   }
 
+  round = open_round_to_close(db, user, id)
+  check_warned_about(rounds.players(db, user, id), leaving_out)
+  save_as_closed(edit db, id, round, tx.now)
+}
+
+// For when `close` is refused, which a contestant could bring about every time.
+export mutation close_anyway(user: User, edit db: State, edit tx: Tx, id: Text) {
+  claim if succeeds { only_moved(old db, db, id, :closed) }
+
+  // Nothing that a contestant can change has a say in this.
+  claim succeeds
+    == ((old db).rounds.row(id) is some(saved)
+      and saved.host_id == user.id
+      and saved.stage == :open)
+
+  round = open_round_to_close(db, user, id)
+  save_as_closed(edit db, id, round, tx.now)
+}
+
+fn open_round_to_close(db: State, user: User, id: Str) -> Round {
   round = access.own_round(db, user, id)
   if round.stage is :draft { fail calls.invalid("This round hasn't been opened yet.") }
   if round.stage is :closed { fail calls.invalid("This round has already been closed.") }
-  check_warned_about(rounds.players(db, user, id), leaving_out)
-  db.rounds.put(id, Round { ..round, stage: :closed, since: tx.now })
+  round
+}
+
+fn save_as_closed(edit db: State, id: Str, round: Round, now: Moment) {
+  db.rounds.put(id, Round { ..round, stage: :closed, since: now })
   round_names.keep(edit db, id, round)
 }
 
@@ -69,7 +92,7 @@ fn check_warned_about(players: [Player], leaving_out: [Text]) {
   if players.first_where(it => not it.has_finished and not leaving_out.has(it.id)) is some(player) {
     fail calls.invalid(
       "{player.name} has started since you looked, and hasn't finished. The round is still open."
-    )
+    ).with_code("not_warned")
   }
 }
 

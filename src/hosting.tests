@@ -13,15 +13,14 @@ with scenarios
 test "a round is opened once, and then closed once" {
   play(() => {
     (hal, id) = drafted_round()
-    expect hal.send(Server.hosting.close(id, [])) fails e
-      and e.message == "This round hasn't been opened yet."
+    closing = each(Server.hosting.close(id, []), Server.hosting.close_anyway(id))
+    expect hal.send(closing) fails e and e.message == "This round hasn't been opened yet."
     hal.send(Server.hosting.open(seen_by(hal, id)))
     expect joined("Ann").send(Server.rounds.get(id)).heading.landmarks
       == ["Bridge", "Library", "Station", "Tower"]
 
-    hal.send(Server.hosting.close(id, []))
-    expect hal.send(Server.hosting.close(id, [])) fails e
-      and e.message == "This round has already been closed."
+    hal.send(closing)
+    expect hal.send(closing) fails e and e.message == "This round has already been closed."
     expect hal.send(Server.hosting.open(seen_by(hal, id))) fails e
       and e.message == "This round has already been opened."
   })
@@ -66,8 +65,9 @@ test "nobody else can read an open round's plan, edit it or close it" {
     for other in [joined("Ann"), invited("Ida", :host).0, signed_in("admin")] {
       expect other.send(Server.plans.get(id)) fails e and e.kind is :forbidden
       expect other.send(Server.plans.update(id, change)) fails e and e.kind is :forbidden
-      expect other.send(Server.hosting.close(id, [])) fails e
-        and e.message == "Only this round's host can do that."
+      for closing in [Server.hosting.close(id, []), Server.hosting.close_anyway(id)] {
+        expect other.send(closing) fails e and e.message == "Only this round's host can do that."
+      }
     }
 
     expect anonymous().send(Server.rounds.get(id)) fails e and e.kind is :signed_out
@@ -245,6 +245,7 @@ test "a host watches people's progress, and is warned about who hasn't finished"
     expect becomes_true(15s, () => tab.has_text(css("main"), "1 of 4 finished"))
     tab.click("Close it")
     expect tab.has_text(css("body"), "Di has started since you looked")
+    tab.click("Leave it open")
     tab.click("Close and show results")
     tab.click("Close it")
     expect tab.is_visible("Closed")

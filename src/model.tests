@@ -27,6 +27,7 @@ type Step =
   | withdraw(Who, Which)
   | correct(Who, Which, [Bearing; 4])
   | close(Who, Which, warned_about: [Bool; 4])
+  | close_anyway(Who, Which)
   | rename(Who, like: Who)  // to the name that someone began with
   | crash
 
@@ -73,6 +74,7 @@ fn Lab.take(edit self, step: Step) {
     :withdraw(who, which) => @withdraw(who, which)
     :correct(who, which, truths) => @correct(who, which, truths)
     :close(who, which, warned_about) => @close(who, which, warned_about)
+    :close_anyway(who, which) => @close_anyway(who, which)
     :rename(who, like) => @rename(who, first_names[like])
     :crash => {
       kill()
@@ -114,6 +116,12 @@ fn Lab.close(edit self, who: Int, which: Int, warned_about: [Bool]) {
   reply = @people[who].post_call(Server.hosting.close(@ids[which], leaving_out))
   expect reply.status() == if who != which { 403 } else if is_accepted { 200 } else { 400 }
   if is_accepted { @model[which].is_closed = true }
+}
+
+fn Lab.close_anyway(edit self, who: Int, which: Int) {
+  reply = @people[who].post_call(Server.hosting.close_anyway(@ids[which]))
+  expect reply.status() == if who != which { 403 } else if @may_run(who, which) { 200 } else { 400 }
+  if @may_run(who, which) { @model[which].is_closed = true }
 }
 
 fn Lab.rename(edit self, who: Int, name: UserName) {
@@ -245,5 +253,7 @@ test "the server agrees with a plain model through every kind of step" with scen
     :answer(3, 0, 0, 350),
     :withdraw(2, 0),
     :correct(0, 0, [1, 2, 3, 4]),
+    :close_anyway(0, 1),
+    :close_anyway(1, 1),
   ])
 }

@@ -195,7 +195,7 @@ pub fn closing_keeps_secrets(
   edit tx_b: Tx,
   user: User,
   id: Text,
-  leaving_out: List<Text>,
+  leaving_out: List<Text>?,
 ) -> ProofOnly<Bool> fails nothing {
   proved require look_alike(a, b, user.id), identical(tx_a, tx_b)
   claim result
@@ -205,14 +205,21 @@ pub fn closing_keeps_secrets(
   }
 
   proof same_players(a, b, user, id)
-  first = outcome(() => hosting.close(user, edit a, edit tx_a, id, leaving_out))
-  second = outcome(() => hosting.close(user, edit b, edit tx_b, id, leaving_out))
+  first = outcome(() => close_either_way(user, edit a, edit tx_a, id, leaving_out))
+  second = outcome(() => close_either_way(user, edit b, edit tx_b, id, leaving_out))
   prove identical(first, second)
   prove if first is :refused(_) { identical(a, old a) and identical(b, old b) }
   proof_only(
     identical(first, second)
       and ((first is :replied(_) and answers_differ) or look_alike(a, b, user.id))
   )
+}
+
+fn close_either_way(user: User, edit db: State, edit tx: Tx, id: Text, leaving_out: List<Text>?) {
+  match leaving_out {
+    some(warned_about) => hosting.close(user, edit db, edit tx, id, warned_about)
+    none => hosting.close_anyway(user, edit db, edit tx, id)
+  }
 }
 
 // ## Making a secret

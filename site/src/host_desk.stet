@@ -119,12 +119,27 @@ view CloseButton(id: Str, players: List<Player>) {
         detail: close_warning(unfinished),
         accept: "Close it",
       ) {
-        await Server.hosting.close(id, unfinished.map(player => player.id))
+        await close(id, unfinished.map(player => player.id))
       }
     }
   >
     "Close and show results"
   </button>
+}
+
+fn close(id: Text, leaving_out: List<Text>) {
+  await Server.hosting.close(id, leaving_out) catch refusal {
+    if refusal.code != "not_warned" { fail refusal }
+    detail = "{refusal.message} Whoever hasn't finished won't be ranked."
+    if await dialog.confirm(
+      "Close this round anyway?",
+      detail: detail,
+      accept: "Close anyway",
+      decline: "Leave it open",
+    ) {
+      await Server.hosting.close_anyway(id)
+    }
+  }
 }
 
 fn close_warning(unfinished: [Player]) -> Text {
