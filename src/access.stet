@@ -12,31 +12,54 @@ import ./state { Round, State }
 
 pub fn is_host_of(user: User, round: Round) -> Bool { round.host_id == user.id }
 
-fn may_see(user: User, round: Round) -> Bool {
-  claim result == (round.stage != :draft or round.host_id == user.id)
+fn is_admin(user: User) -> Bool { user.role >= Role.admin.rank() }
 
-  round.stage is :open | :closed or is_host_of(user, round)
+// Who may see a round, for claims to compare with.
+pub spec fn is_shown_to(db: State, user: User, id: Str) -> Bool {
+  saved = db.rounds.row(id) else return false
+  saved.host_id == user.id or match saved.stage {
+    :draft => false
+    :open => true
+    :closed => user.role >= Role.admin.rank() or db.has_played(id, user.id)
+  }
+}
+
+fn may_see(db: State, user: User, id: Str, round: Round) -> Bool {
+  claim if identical(db.rounds.row(id), some(round)) { result == is_shown_to(db, user, id) }
+
+  is_host_of(user, round) or match round.stage {
+    :draft => false
+    :open => true
+    :closed => is_admin(user) or has_answered(db, id, user.id)
+  }
+}
+
+fn has_answered(db: State, id: Str, person_id: Str) -> Bool {
+  claim result == db.has_played(id, person_id)
+
+  db.guesses.count_under((id, person_id)) > 0
 }
 
 // The id of every round that the user may see.
 pub fn round_ids(db: State, user: User) -> List<Text> {
-  claim every id: Text {
-    result.has(id)
-      == (db.rounds.row(id) is some(saved) and (saved.stage != :draft or saved.host_id == user.id))
-  }
-
+  claim every id: Text { result.has(id) == is_shown_to(db, user, id) }
   claim result.strictly_sorted((a, b) => a < b)
 
-  db.rounds.keys_in(:all).filter(id => db.rounds.get(id) is some(it) and may_see(user, it))
+  db.rounds.keys_in(:all).filter(id => db.rounds.get(id) is some(it) and may_see(db, user, id, it))
 }
 
 // Someone else's draft gets the same answer as a round that doesn't exist.
 pub fn round(db: State, user: User, id: Str) -> Round {
-  claim succeeds
-    == (db.rounds.row(id) is some(saved) and (saved.stage != :draft or saved.host_id == user.id))
+  claim succeeds == is_shown_to(db, user, id)
   claim if succeeds { identical(db.rounds.row(id), some(result)) }
 
-  if db.rounds.get(id) is some(found) and may_see(user, found) { return found }
+  if db.rounds.get(id) is some(found) {
+    if may_see(db, user, id, found) { return found }
+    if found.stage is :closed {
+      fail calls.forbidden("This round is closed, and its results are for those who played.")
+    }
+  }
+
   fail calls.not_found("There's no such round. It may have been deleted.")
 }
 
@@ -66,9 +89,7 @@ pub fn round_to_answer(db: State, user: User, id: Str) -> Round {
 }
 
 // An admin may too, since a round whose host has left could otherwise stay open for good.
-pub fn may_delete(user: User, round: Round) -> Bool {
-  is_host_of(user, round) or user.role >= Role.admin.rank()
-}
+pub fn may_delete(user: User, round: Round) -> Bool { is_host_of(user, round) or is_admin(user) }
 
 pub fn round_to_delete(db: State, user: User, id: Str) -> Round {
   found = round(db, user, id)
@@ -83,7 +104,8 @@ pub fn permit_hosting(tx: Tx) {
   if tx.role < Role.host.rank() { fail calls.forbidden("Only a host can make a round.") }
 }
 
-// How many landmarks each person has answered, by their id. That's no secret.
+// How many landmarks each person has answered, by their id. That's no secret from anyone who may
+// see the round.
 pub fn progress(db: State, user: User, id: Str) -> Map<Text, Int> {
   claim if succeeds {
     every person_id: Text { result.has(person_id) == db.has_played(id, person_id) }
@@ -131,7 +153,9 @@ fn count_by_person(keys: [(Text, Text, Int)]) -> Map<Text, Int> {
 // In the order of the round's landmarks.
 pub fn true_bearings(db: State, user: User, id: Str) -> List<Bearing> {
   claim succeeds
-    == (db.rounds.row(id) is some(saved) and (saved.stage == :closed or saved.host_id == user.id))
+    == (is_shown_to(db, user, id)
+      and db.rounds.row(id) is some(saved)
+      and (saved.stage == :closed or saved.host_id == user.id))
   claim if succeeds { result == db.saved_bearings(id) }
 
   found = round(db, user, id)
@@ -148,11 +172,7 @@ pub fn true_bearings(db: State, user: User, id: Str) -> List<Bearing> {
 // One person's answers, in the order of the round's landmarks.
 pub fn guesses(db: State, user: User, id: Str, person_id: Str) -> List<Bearing?> {
   claim succeeds
-    == (db.rounds.row(id) is some(saved) and match saved.stage {
-      :draft => person_id == user.id and saved.host_id == user.id
-      :open => person_id == user.id
-      :closed => true
-    })
+    == (is_shown_to(db, user, id) and (person_id == user.id or db.rounds.row(id)?.stage == :closed))
 
   claim if succeeds { result == db.saved_answers(id, person_id) }
 

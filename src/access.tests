@@ -21,7 +21,7 @@ test "each route keeps users apart" with scenarios {
   access_test.run(play, set_up_users, [
     :shared("/_calls/account/join"),
     :shared("/_calls/reset/*"),
-    :shared("/_calls/rounds/*"),               // Everyone sees a round once it's open.
+    :shared("/_calls/rounds/*"),               // Everyone sees a round while it's open.
     :shared_input("/_calls/answers/*", "id"),  // Anyone may play in it.
   ])
 }
@@ -151,6 +151,36 @@ test "closing one round shows none of the answers in another" with scenarios {
 fn answer_all(person: TestClient, id: Str, guesses: [Bearing; 4]) -> Reply {
   answer(person, id, guesses[..3])
   person.post_call(first_answer(id, 3, guesses[3]))
+}
+
+test "those who didn't play can't tell a closed round's bearings, contestants or answers"
+    with scenarios {
+  set_time_limit(5m)
+  two_worlds.run(play, worlds => {
+    ((hal, id), (ida, _)) = (open_round(), invited("ida", :host))
+    (ann, bo, dee) = (joined("ann"), joined("bo"), player("dee", id, [10]))
+    withdraw(dee, id)
+    _ = worlds.secretly_either(
+      owner: hal,
+      outsiders: [dee, ida, joined("eve"), anonymous()],
+      () => play_out(hal, id, [350, 100, 200, 20], ann, [350, 100, 200, 20]),
+      () => play_out(hal, id, [170, 0, 359, 95], bo, [5]),
+    )
+  })
+}
+
+// Sets the bearings, has one person answer, and returns the reply to the close.
+fn play_out(
+  host: TestClient,
+  id: Str,
+  truths: [Bearing],
+  person: TestClient,
+  guesses: [Bearing],
+) -> Reply {
+  plan = host.send(Server.plans.get(id))
+  _ = host.send(Server.plans.update(id, Edit.of(plan, with_bearings(plan, truths))))
+  answer(person, id, guesses)
+  host.post_call(Server.hosting.close_anyway(id))
 }
 
 test "nobody else can tell what order a host listed the landmarks in, even after the close"

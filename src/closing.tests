@@ -1,8 +1,12 @@
 import test_tabs { css }
-import server/scenarios { TestClient, wait }
-import ./account { joined }
-import ./campus { Room, first_answer, player, rename, table_rows, withdraw }
+import server/scenarios { TestClient, becomes_true, wait }
+import ./account { joined, signed_in }
+import ./campus {
+  Room, close_round, first_answer, player, rename, spreadsheet_rows, table_rows, withdraw,
+}
 import ./main { play }
+import ./people { invited }
+import ./plans
 import ./rounds
 
 with scenarios, test_tabs
@@ -68,5 +72,46 @@ test "whatever contestants do before each press, a host closes the round in thre
     }
 
     expect hal.send(Server.rounds.get(id)).heading.stage is :closed
+  })
+}
+
+const for_those_who_played = "This round is closed, and its results are for those who played."
+
+test "a closed round is for its host, admins and those who had an answer in it" {
+  play(() => {
+    Room { id, hal, .. } = Room()
+    (cy, dee) = (player("Cy", id, [0]), player("Dee", id, [0]))
+    withdraw(dee, id)
+    close_round(hal, id)
+    for insider in [cy, hal, signed_in("admin")] {
+      tab = insider.open_tab("/")
+      tab.click("Campus")
+      tab.click("Rankings")
+      expect table_rows(tab, "As pointed") == ["1 Ann 30°", "2 Bo 40°"]
+      expect spreadsheet_rows(tab).size == 1 + 3 + 3 + 1
+    }
+
+    for outsider in [dee, joined("Eve"), invited("Ida", :host).0] {
+      expect outsider.send(Server.rounds.list()).is_empty()
+      expect outsider.send(Server.plans.get(id)) fails e and e.message == for_those_who_played
+      tab = outsider.open_tab("/rounds/{id}")
+      expect tab.texts(css(".shell > main")) == ["{for_those_who_played} Back to the rounds"]
+      expect not ["Campus", "Gate", "Ann"].any(word => tab.received_text().contains("\"{word}\""))
+    }
+  })
+}
+
+test "an answer sheet with no answers says at the close that the results are for those who played" {
+  play(() => {
+    Room { id, hal, .. } = Room()
+    tab = joined("Eve").open_tab("/rounds/{id}")
+    expect tab.is_visible("Angle on the dial")
+    host_tab = hal.open_tab("/rounds/{id}")
+    host_tab.click("Close and show results")
+    expect host_tab.has_text(css("dialog"), "Those who played will see the true bearings")
+    host_tab.click("Close it")
+    expect becomes_true(15s, () => tab.is_visible(for_those_who_played))
+    expect tab.texts(css(".shell > main")) == ["{for_those_who_played} Back to the rounds"]
+    expect not tab.screen().contains("Campus")
   })
 }

@@ -159,14 +159,25 @@ fn ModelRound.score(self, who: Int) -> (Int, Int, Int)? {
 
 // ## What people are shown
 
+fn Lab.may_see(self, who: Int, which: Int) -> Bool {
+  round = @model[which]
+  not round.is_closed or who == which or answered(round.sheets[who]) > 0
+}
+
 fn Lab.check_all(self) {
   for which, round in @model {
     scores = List.filled_by(4, who => if round.is_closed { round.score(who) } else { none })
     for who, person in @people {
+      found = copy person.send(Server.rounds.list()).first_where(it => it.heading.id == @ids[which])
+      if not @may_see(who, which) {
+        expect found is none
+        expect person.send(Server.rounds.get(@ids[which])) fails e and e.kind is :forbidden
+        continue
+      }
+
       shown = person.send(Server.rounds.get(@ids[which]))
       check_screen(shown, round, scores, who)
-      listed = person.send(Server.rounds.list()).first_where(it => it.heading.id == @ids[which])
-        else panic("an open or closed round is listed")
+      listed = found else panic("a round that they may see is listed")
       expect listed.heading == shown.heading and shown.heading.host_name == round.names[which]
       expect listed.player_count == round.sheets.count(it => answered(it) > 0)
       expect listed.my_answer_count == answered(round.sheets[who])

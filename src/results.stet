@@ -37,7 +37,7 @@ pub spec fn Results.are_right(self, db: State, user: User, id: Str) -> Bool {
 }
 
 pub fn of(db: State, user: User, id: Str) -> Results {
-  claim if db.rounds.row(id)?.stage == :closed { succeeds }
+  claim if db.rounds.row(id)?.stage == :closed and access.is_shown_to(db, user, id) { succeeds }
   claim if succeeds { result.are_right(db, user, id) }
 
   truths = access.true_bearings(db, user, id)
@@ -69,7 +69,7 @@ fn with_standings(entries: [Entry], truths: [Bearing]) -> List<Entry> {
 
 // Returns none unless the user answered every landmark.
 pub fn own_score(db: State, user: User, id: Str) -> Score? {
-  claim if db.rounds.row(id)?.stage == :closed { succeeds }
+  claim if db.rounds.row(id)?.stage == :closed and access.is_shown_to(db, user, id) { succeeds }
   claim if succeeds {
     scoring.is_score_for(result, db.saved_answers(id, user.id), db.saved_bearings(id))
   }

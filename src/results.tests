@@ -23,7 +23,7 @@ test "those who finished are ranked twice, and a restart changes nothing" {
     (_, id) = played_round()
     kill()
     start([])
-    results = joined("Onlooker").send(Server.rounds.get(id)).results else panic("it's closed")
+    results = signed_in("Abe").send(Server.rounds.get(id)).results else panic("it's closed")
     expect results.truths == [350, 100, 200, 20]
     expect results.entries.map(summary) == [
       "Abe isn't ranked",

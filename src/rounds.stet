@@ -1,4 +1,4 @@
-// What anyone who is signed in can read about the rounds.
+// What people can read about the rounds that they may see.
 import text_search
 import server/backend { User }
 import ../share/angles { Bearing }
@@ -70,8 +70,7 @@ pub fn ListedRound.new(db: State, user: User, id: Str) -> ListedRound {
 export query list(user: User, db: State) -> List<ListedRound> {
   claim succeeds and every it in result { it.has_right_score(db, user) }
   claim succeeds and every id: Text {
-    result.any(it => it.heading.id == id)
-      == (db.rounds.row(id) is some(saved) and (saved.stage != :draft or saved.host_id == user.id))
+    result.any(it => it.heading.id == id) == access.is_shown_to(db, user, id)
   }
 
   ids = access.round_ids(db, user)
@@ -150,8 +149,7 @@ pub data RoundView {
 }
 
 export query get(user: User, db: State, id: Text) -> RoundView {
-  claim succeeds
-    == (db.rounds.row(id) is some(saved) and (saved.stage != :draft or saved.host_id == user.id))
+  claim succeeds == access.is_shown_to(db, user, id)
   claim if succeeds {
     result.my_guesses == db.saved_answers(id, user.id)
       and db.rounds.row(id)?.landmark_names() == result.heading.landmarks

@@ -63,11 +63,13 @@ test "past rounds are listed newest first, with how you did in each" with test_t
     wait(48h)
     id = hal.send(Server.plans.create(campus_plan("Town")))
     hal.send(Server.hosting.open(seen_by(hal, id)))
+    bo = signed_in("Bo")
+    answer(bo, id, [10])
     campus.close_round(hal, id)
 
-    tab = signed_in("Bo").open_tab("/")
+    tab = bo.open_tab("/")
     expect tab.texts(css("tbody tr"))
-      == ["Town Hal Mar 3, 2027 0 – – –", "Campus Hal Mar 1, 2027 5 91° 1° Turned around"]
+      == ["Town Hal Mar 3, 2027 1 – – –", "Campus Hal Mar 1, 2027 5 91° 1° Turned around"]
 
     expect hal.open_tab("/").texts(css("tbody tr"))[1] == "Campus Hal Mar 1, 2027 5"
     tab.click("Campus")

@@ -42,6 +42,7 @@ def play(folder):
         rename(signed_in("bo"), "ann")
         rename(signed_in("host"), "Hank")
         assert names_by_stage(ann) == expected, names_by_stage(ann)
+        assert list(names_by_stage(signed_in("dee"))) == ["open"]
 
     # A later start doesn't take the names again.
     with running_server(folder):

@@ -135,7 +135,8 @@ view AnswerList(round: RoundView, edit asking: Int?) {
   action withdraw() {
     skip if running
 
-    detail = "You won't be in the results, unless you answer again before the close."
+    detail =
+      "You won't be in the results, or get to see them, unless you answer again before the close."
     if await dialog.confirm(
       "Take back all your answers?",
       detail: detail,

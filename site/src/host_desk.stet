@@ -143,7 +143,7 @@ fn close(id: Text, leaving_out: List<Text>) {
 }
 
 fn close_warning(unfinished: [Player]) -> Text {
-  warning = "Everyone will see the true bearings and each other's answers, and nothing can be changed afterward."
+  warning = "Those who played will see the true bearings and each other's answers, and nothing can be changed afterward."
   if unfinished.is_empty() { return warning }
   verb = if unfinished.size == 1 { "hasn't" } else { "haven't" }
   "{locale.list(unfinished.map(player => player.name))} {verb} finished, and won't be ranked. {warning}"

@@ -1,4 +1,4 @@
-// What everyone sees of a closed round.
+// What a closed round shows to those who played, its host and admins.
 import widgets/tabs
 import ../../src/results { Results }
 import ./landmark_results { LandmarkResults }
