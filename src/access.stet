@@ -12,6 +12,8 @@ import ./state { Round, State }
 
 pub fn is_host_of(user: User, round: Round) -> Bool { round.host_id == user.id }
 
+pub fn is_struck_out(user: User, round: Round) -> Bool { round.struck_out.has(user.id) }
+
 fn is_admin(user: User) -> Bool { user.role >= Role.admin.rank() }
 
 // Who may see a round, for claims to compare with.
@@ -20,7 +22,7 @@ pub spec fn is_shown_to(db: State, user: User, id: Str) -> Bool {
   saved.host_id == user.id or match saved.stage {
     :draft => false
     :open => true
-    :closed => user.role >= Role.admin.rank() or db.has_played(id, user.id)
+    :closed => user.role >= Role.admin.rank() or db.is_contestant(id, user.id)
   }
 }
 
@@ -30,11 +32,11 @@ fn may_see(db: State, user: User, id: Str, round: Round) -> Bool {
   is_host_of(user, round) or match round.stage {
     :draft => false
     :open => true
-    :closed => is_admin(user) or has_answered(db, id, user.id)
+    :closed => is_admin(user) or (has_answered(db, id, user.id) and not is_struck_out(user, round))
   }
 }
 
-fn has_answered(db: State, id: Str, person_id: Str) -> Bool {
+pub fn has_answered(db: State, id: Str, person_id: Str) -> Bool {
   claim result == db.has_played(id, person_id)
 
   db.guesses.count_under((id, person_id)) > 0
@@ -74,7 +76,10 @@ pub fn own_round(db: State, user: User, id: Str) -> Round {
 pub fn round_to_answer(db: State, user: User, id: Str) -> Round {
   // The rules would all hold if every answer were refused, so this says exactly when one is let in.
   claim succeeds
-    == (db.rounds.row(id) is some(saved) and saved.stage == :open and saved.host_id != user.id)
+    == (db.rounds.row(id) is some(saved)
+      and saved.stage == :open
+      and saved.host_id != user.id
+      and not saved.struck_out.has(user.id))
 
   found = round(db, user, id)
   if is_host_of(user, found) {
@@ -83,6 +88,12 @@ pub fn round_to_answer(db: State, user: User, id: Str) -> Round {
 
   if found.stage is not :open {
     fail calls.forbidden("The host has closed this round, so answers can't be changed any more.")
+  }
+
+  if is_struck_out(user, found) {
+    fail calls.forbidden(
+      "The host has struck you out of this round, so your answers can't be changed."
+    )
   }
 
   found
@@ -104,11 +115,21 @@ pub fn permit_hosting(tx: Tx) {
   if tx.role < Role.host.rank() { fail calls.forbidden("Only a host can make a round.") }
 }
 
-// How many landmarks each person has answered, by their id. That's no secret from anyone who may
-// see the round.
+// The ids of those who are struck out. Only the host is told, and only until the close.
+pub fn struck_out(user: User, round: Round) -> List<Text> {
+  claim every person_id: Text {
+    result.has(person_id)
+      == (round.host_id == user.id and round.stage == :open and round.struck_out.has(person_id))
+  }
+
+  if is_host_of(user, round) and round.stage is :open { round.struck_out.keys() } else { [] }
+}
+
+// How many landmarks each contestant has answered, by their id. That's no secret from anyone who
+// may see the round.
 pub fn progress(db: State, user: User, id: Str) -> Map<Text, Int> {
   claim if succeeds {
-    every person_id: Text { result.has(person_id) == db.has_played(id, person_id) }
+    every person_id: Text { result.has(person_id) == db.is_contestant(id, person_id) }
   }
 
   claim if succeeds and db.is_valid() {
@@ -117,22 +138,25 @@ pub fn progress(db: State, user: User, id: Str) -> Map<Text, Int> {
     }
   }
 
-  // So it depends on which answers there are, and not on what they say.
+  // So it depends on which answers count, and not on what they say.
   claim if succeeds {
-    db.guesses.keys_in(:under(id)) returns _
-      and identical(result, count_by_person(db.guesses.keys_in(:under(id))))
+    db.rounds.row(id) is some(saved)
+      and db.counted_keys(id, saved) returns _
+      and identical(result, count_by_person(db.counted_keys(id, saved)))
   }
 
   found = round(db, user, id)
-  keys = db.guesses.keys_in(:under(id))
+  keys = db.counted_keys(id, found)
   prove every key in keys { db.has_played(id, key.1) }
   prove every person_id: Text {
-    if db.is_valid() {
+    if db.is_valid() and not found.struck_out.has(person_id) {
       (keys.count(it => it.1 == person_id) == found.landmarks.size)
         == db.has_finished(id, person_id)
     }
   } by {
-    finishing.count_tells(db, id, keys, person_id, found.landmarks.size)
+    if db.is_valid() and not found.struck_out.has(person_id) {
+      finishing.count_tells(db, id, keys, person_id, found.landmarks.size)
+    }
   }
 
   count_by_person(keys)
@@ -172,13 +196,19 @@ pub fn true_bearings(db: State, user: User, id: Str) -> List<Bearing> {
 // One person's answers, in the order of the round's landmarks.
 pub fn guesses(db: State, user: User, id: Str, person_id: Str) -> List<Bearing?> {
   claim succeeds
-    == (is_shown_to(db, user, id) and (person_id == user.id or db.rounds.row(id)?.stage == :closed))
+    == (is_shown_to(db, user, id)
+      and (person_id == user.id
+        or (db.rounds.row(id)?.stage == :closed and not db.is_struck_out(id, person_id))))
 
   claim if succeeds { result == db.saved_answers(id, person_id) }
 
   found = round(db, user, id)
   if found.stage is not :closed and person_id != user.id {
     fail calls.forbidden("Other people's answers are hidden until the round is closed.")
+  }
+
+  if found.struck_out.has(person_id) and person_id != user.id {
+    fail calls.forbidden("Those answers aren't in the results.")
   }
 
   List.filled_by(found.landmarks.size, position => {

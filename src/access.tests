@@ -7,7 +7,7 @@ import ../share/angles { Bearing }
 import ./account { joined, signed_in }
 import ./campus {
   answer, campus_plan, close_round, first_answer, open_another, open_round, player, with_bearings,
-  seen_by, withdraw,
+  seen_by, strike_out, withdraw,
 }
 import ./main { play }
 import ./people { invited }
@@ -39,7 +39,9 @@ test "only an admin can tell what a contestant's email address is" with scenario
       () => admin.post_call(Server.people.invite("Ann", "amy@example.com", :contestant)),
     )
 
-    _ = bo.send(Server.plans.create(campus_plan()))
+    id = open_another(bo, "Campus")
+    answer(admin, id, [10])
+    _ = strike_out(bo, id, "Admin")
   })
 }
 
@@ -88,6 +90,8 @@ test "until the close, nobody else can tell what an answer is, not even the host
       () => ann.post_call(first_answer(id, 3, 40)),
       () => ann.post_call(first_answer(id, 3, 220)),
     )
+
+    hal.send(Server.hosting.set_struck_out(id, strike_out(hal, id, "ann"), false))
   })
 }
 
@@ -166,6 +170,30 @@ test "those who didn't play can't tell a closed round's bearings, contestants or
       () => play_out(hal, id, [350, 100, 200, 20], ann, [350, 100, 200, 20]),
       () => play_out(hal, id, [170, 0, 359, 95], bo, [5]),
     )
+  })
+}
+
+test "nobody else can tell what someone who was struck out answered, even after the close"
+    with scenarios {
+  set_time_limit(5m)
+  two_worlds.run(play, worlds => {
+    // An admin can still read their own.
+    // Zed is an admin, so that he can still read his own answers.
+    ((hal, id), (zed, _)) = (open_round(), invited("zed", :admin))
+    (ann, admin) = (player("ann", id, [10, 20, 30]), signed_in("admin"))
+    admin.send(
+      Server.people.withdraw(admin.send(Server.people.invite("Cy", "cy@example.com", :host)))
+    )
+    _ = worlds.secretly_either(
+      owner: zed,
+      outsiders: [copy hal, ann, admin],
+      () => answer_all(zed, id, [350, 100, 200, 20]),
+      () => answer_all(zed, id, [170, 0, 95, 359]),
+    )
+
+    _ = strike_out(hal, id, "zed")
+    expect hal.send(Server.hosting.close(id, [])) fails e and e.code == "not_warned"
+    hal.send(Server.hosting.close_anyway(id))
   })
 }
 
@@ -258,6 +286,8 @@ fn set_up_rounds(name: Str, host: TestClient, contestant: TestClient) {
     answer(contestant, id, [10, 20, 30, 40])
   }
 
+  person_id = strike_out(host, open_id, name)
+  host.send(Server.hosting.set_struck_out(open_id, person_id, false))
   withdraw(contestant, open_id)
   answer(contestant, open_id, [50])
   close_round(host, closed_id)

@@ -19,6 +19,7 @@ export mutation save(
   spec may_answer = (old db).rounds.row(id) is some(saved)
     and saved.stage == :open
     and saved.host_id != user.id
+    and not saved.struck_out.has(user.id)
     and 0 <= position < saved.landmarks.size
   claim succeeds
     == (may_answer and change.over((old db).saved_answer(id, user.id, position)) returns some(_))
@@ -49,6 +50,7 @@ export mutation withdraw(user: User, edit db: State, id: Text, seen: Seen<List<B
     == ((old db).rounds.row(id) is some(saved)
       and saved.stage == :open
       and saved.host_id != user.id
+      and not saved.struck_out.has(user.id)
       and seen.value == (old db).saved_answers(id, user.id))
 
   claim if succeeds {

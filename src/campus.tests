@@ -115,6 +115,19 @@ pub fn Room.new() -> Room {
   Room { id, hal, hal_id, ann, bo }
 }
 
+// Has the host strike out the one contestant who has that name, and returns their id.
+pub fn strike_out(host: TestClient, id: Str, name: Str) -> Text {
+  person_id = contestant_id(host, id, name)
+  host.send(Server.hosting.set_struck_out(id, person_id, true))
+  person_id
+}
+
+pub fn contestant_id(viewer: TestClient, id: Str, name: Str) -> Text {
+  [found] = viewer.send(Server.rounds.get(id)).players.filter(it => it.name == name)
+    else panic("just one contestant has that name")
+  copy found.id
+}
+
 pub fn rename(person: TestClient, name: UserName) {
   _ = person.send(Server.account.rename(Edit.of(person.send(Server.account.my_name()), name)))
 }

@@ -1,4 +1,4 @@
-// Taking a round from draft to open to closed, and deleting one.
+// Taking a round from draft to open to closed, striking people out of it, and deleting it.
 import calls { Seen }
 import server/backend { Tx, User }
 import ./access
@@ -37,6 +37,54 @@ export mutation open(user: User, edit db: State, edit tx: Tx, seen: Seen<Heading
   db.rounds.put(id, Round { ..round, stage: :open, since: tx.now })
 }
 
+// Strikes someone out of an open round, or puts them back.
+export mutation set_struck_out(
+  user: User,
+  edit db: State,
+  id: Text,
+  person_id: Text,
+  is_struck_out: Bool,
+) {
+  claim succeeds
+    == ((old db).rounds.row(id) is some(saved)
+      and saved.host_id == user.id
+      and saved.stage == :open
+      and (old db).has_played(id, person_id))
+
+  claim if succeeds {
+    every other_id: Text {
+      db.is_struck_out(id, other_id)
+        == if other_id == person_id { is_struck_out } else { (old db).is_struck_out(id, other_id) }
+    }
+  }
+
+  // Nothing else changes, so their answers are there if they're put back.
+  claim if succeeds {
+    (old db).rounds.row(id) is some(was)
+      and db.rounds.row(id) is some(now)
+      and identical(now, Round { ..was, struck_out: now.struck_out })
+      and db.rounds.differs_only_at(old db.rounds, id)
+      and identical(db.guesses, old db.guesses)
+  }
+
+  var round = access.own_round(db, user, id)
+  if round.stage is not :open {
+    fail calls.invalid("People can only be struck out or put back while the round is open.")
+  }
+
+  if not access.has_answered(db, id, person_id) {
+    fail calls.invalid("That person has no answers in this round. They may have taken them back.")
+  }
+
+  if is_struck_out {
+    round.struck_out.add(person_id)
+  } else {
+    round.struck_out.swap_remove(person_id)
+  }
+
+  db.rounds.put(id, round)
+}
+
 // Whoever hasn't finished won't be ranked. `leaving_out` has the ids of those whom the host has
 // been warned about.
 export mutation close(user: User, edit db: State, edit tx: Tx, id: Text, leaving_out: List<Text>) {
@@ -44,7 +92,7 @@ export mutation close(user: User, edit db: State, edit tx: Tx, id: Text, leaving
 
   // Nobody is left unranked without the host's knowing, and nothing else stops a close.
   spec is_warned = every person_id: Text {
-    if (old db).has_played(id, person_id) {
+    if (old db).is_contestant(id, person_id) {
       (old db).has_finished(id, person_id) or leaving_out.has(person_id)
     }
   }

@@ -34,8 +34,18 @@ claim never uses private_rows.Private.new except [answers.save, plans.create, pl
 // access.stet gives out a round, its bearings and its answers only by way of `round`. Before you
 // list another export here, prove in privacy.stet that it keeps the secrets.
 claim never uses access.round except [
-  answers.save, answers.withdraw, hosting.open, hosting.close, hosting.close_anyway, hosting.delete,
-  plans.get, plans.create, plans.update, rounds.get, rounds.list,
+  answers.save,
+  answers.withdraw,
+  hosting.open,
+  hosting.set_struck_out,
+  hosting.close,
+  hosting.close_anyway,
+  hosting.delete,
+  plans.get,
+  plans.create,
+  plans.update,
+  rounds.get,
+  rounds.list,
 ]
 
 fn main() {

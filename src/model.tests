@@ -28,6 +28,7 @@ type Step =
   | correct(Who, Which, [Bearing; 4])
   | close(Who, Which, warned_about: [Bool; 4])
   | close_anyway(Who, Which)
+  | strike(Who, Which, target: Who, is_out: Bool)
   | rename(Who, like: Who)  // to the name that someone began with
   | crash
 
@@ -37,6 +38,7 @@ data ModelRound {
   truths: List<Bearing>,
   sheets: List<List<Bearing?>>,
   names: List<UserName> = first_names,
+  struck: [Bool; 4] = [false; 4],
   is_closed: Bool = false,
 }
 
@@ -49,6 +51,12 @@ type Lab {
 
 fn blank_sheet() -> List<Bearing?> { List.filled(4, none) }
 fn answered(sheet: [Bearing?]) -> Int { sheet.count(it => it is not none) }
+
+// As if those who are struck out had never played.
+fn ModelRound.counted(self) -> ModelRound {
+  sheets = everyone.map(who => if @struck[who] { blank_sheet() } else { copy @sheets[who] })
+  ModelRound { ..self, sheets }
+}
 
 fn Lab.new() -> Lab {
   accounts =
@@ -75,6 +83,7 @@ fn Lab.take(edit self, step: Step) {
     :correct(who, which, truths) => @correct(who, which, truths)
     :close(who, which, warned_about) => @close(who, which, warned_about)
     :close_anyway(who, which) => @close_anyway(who, which)
+    :strike(who, which, target, is_out) => @strike(who, which, target, is_out)
     :rename(who, like) => @rename(who, first_names[like])
     :crash => {
       kill()
@@ -83,7 +92,10 @@ fn Lab.take(edit self, step: Step) {
   }
 }
 
-fn Lab.may_play(self, who: Int, which: Int) -> Bool { who != which and not @model[which].is_closed }
+fn Lab.may_play(self, who: Int, which: Int) -> Bool {
+  who != which and not @model[which].is_closed and not @model[which].struck[who]
+}
+
 fn Lab.may_run(self, who: Int, which: Int) -> Bool { who == which and not @model[which].is_closed }
 
 fn Lab.answer(edit self, who: Int, which: Int, position: Int, guess: Bearing) {
@@ -109,7 +121,7 @@ fn Lab.correct(edit self, who: Int, which: Int, truths: [Bearing]) {
 }
 
 fn Lab.close(edit self, who: Int, which: Int, warned_about: [Bool]) {
-  sheets = @model[which].sheets
+  sheets = @model[which].counted().sheets
   is_surprise = any i in 0..4 { 0 < answered(sheets[i]) < 4 and not warned_about[i] }
   is_accepted = @may_run(who, which) and not is_surprise
   leaving_out = everyone.filter(it => warned_about[it]).map(it => copy @person_ids[it])
@@ -122,6 +134,14 @@ fn Lab.close_anyway(edit self, who: Int, which: Int) {
   reply = @people[who].post_call(Server.hosting.close_anyway(@ids[which]))
   expect reply.status() == if who != which { 403 } else if @may_run(who, which) { 200 } else { 400 }
   if @may_run(who, which) { @model[which].is_closed = true }
+}
+
+fn Lab.strike(edit self, who: Int, which: Int, target: Int, is_out: Bool) {
+  is_accepted = @may_run(who, which) and answered(@model[which].sheets[target]) > 0
+  striking = Server.hosting.set_struck_out(@ids[which], @person_ids[target], is_out)
+  reply = @people[who].post_call(striking)
+  expect reply.status() == if who != which { 403 } else if is_accepted { 200 } else { 400 }
+  if is_accepted { @model[which].struck[target] = is_out }
 }
 
 fn Lab.rename(edit self, who: Int, name: UserName) {
@@ -160,12 +180,13 @@ fn ModelRound.score(self, who: Int) -> (Int, Int, Int)? {
 // ## What people are shown
 
 fn Lab.may_see(self, who: Int, which: Int) -> Bool {
-  round = @model[which]
+  round = @model[which].counted()
   not round.is_closed or who == which or answered(round.sheets[who]) > 0
 }
 
 fn Lab.check_all(self) {
-  for which, round in @model {
+  for which, whole in @model {
+    round = whole.counted()
     scores = List.filled_by(4, who => if round.is_closed { round.score(who) } else { none })
     for who, person in @people {
       found = copy person.send(Server.rounds.list()).first_where(it => it.heading.id == @ids[which])
@@ -176,9 +197,14 @@ fn Lab.check_all(self) {
       }
 
       shown = person.send(Server.rounds.get(@ids[which]))
+      expect shown.my_guesses == whole.sheets[who] and shown.is_struck_out == whole.struck[who]
+      marked = everyone.filter(it => whole.struck[it] and who == which and not whole.is_closed)
+      expect shown.struck_out.map(it => (it.id, it.name)).sorted()
+        == marked.map(it => (copy @person_ids[it], Text(whole.names[it]))).sorted()
       check_screen(shown, round, scores, who)
       listed = found else panic("a round that they may see is listed")
       expect listed.heading == shown.heading and shown.heading.host_name == round.names[which]
+      expect listed.is_struck_out == whole.struck[who]
       expect listed.player_count == round.sheets.count(it => answered(it) > 0)
       expect listed.my_answer_count == answered(round.sheets[who])
       expect listed.my_score.map(it => (it.error, Int(it.turn), it.turned_error)) == scores[who]
@@ -189,7 +215,6 @@ fn Lab.check_all(self) {
 fn check_screen(shown: RoundView, round: ModelRound, scores: [(Int, Int, Int)?], viewer: Int) {
   names = round.names.map(it => Text(it))
   players = everyone.filter(who => answered(round.sheets[who]) > 0).sorted_by(who => names[who][..])
-  expect shown.my_guesses == round.sheets[viewer]
   expect shown.players.map(it => (it.name, it.answered, it.has_finished)) == players.map(
     who => (names[who], answered(round.sheets[who]), answered(round.sheets[who]) == 4)
   )
@@ -258,9 +283,19 @@ test "the server agrees with a plain model through every kind of step" with scen
     :correct(1, 1, [120, 120, 240, 240]),
     :correct(0, 1, [1, 2, 3, 4]),
     :rename(1, 2),
+    :strike(0, 0, 3, true),
+    :answer(3, 0, 0, 5),
+    :withdraw(3, 0),
+    :answer(3, 1, 0, 5),
+    :strike(1, 1, 3, true),
+    :strike(1, 0, 3, false),
+    :strike(0, 0, 0, true),
+    :strike(0, 0, 3, false),
+    :strike(0, 0, 1, true),
     :crash,
     :close(0, 0, [false; 4]),
     :rename(2, 0),
+    :strike(0, 0, 1, false),
     :answer(3, 0, 0, 350),
     :withdraw(2, 0),
     :correct(0, 0, [1, 2, 3, 4]),

@@ -22,9 +22,9 @@ pub data Results { truths: List<Bearing>, entries: List<Entry> }
 // What a round's results have to be, given what's saved.
 pub spec fn Results.are_right(self, db: State, user: User, id: Str) -> Bool {
   @truths == db.saved_bearings(id)
-    // Everyone who gave an answer is listed once, and nobody else is.
+    // Everyone who gave an answer and isn't struck out is listed once, and nobody else is.
     and (every person_id: Text {
-      @entries.any(it => it.id == person_id) == db.has_played(id, person_id)
+      @entries.any(it => it.id == person_id) == db.is_contestant(id, person_id)
     })
     and @entries.all_distinct(it => it.id)
     and (every entry in @entries {
@@ -49,7 +49,7 @@ pub fn of(db: State, user: User, id: Str) -> Results {
   })
 
   prove every person_id: Text {
-    entries.any(it => it.id == person_id) == db.has_played(id, person_id)
+    entries.any(it => it.id == person_id) == db.is_contestant(id, person_id)
   }
 
   Results { truths, entries: with_standings(entries, truths) }

@@ -13,7 +13,7 @@ pub fn of(db: State, id: Str, round: Round, person_id: Str) -> Text {
 // Saves what that round's host and contestants are called today, unless it has their names already.
 pub fn keep(edit db: State, id: Str, round: Round) {
   keep_one(edit db, id, round.host_id)
-  for (_, person_id, _) in db.guesses.keys_in(:under(id)) { keep_one(edit db, id, person_id) }
+  for (_, person_id, _) in db.counted_keys(id, round) { keep_one(edit db, id, person_id) }
 }
 
 fn keep_one(edit db: State, id: Str, person_id: Str) {

@@ -41,14 +41,23 @@ pub fn Heading.new(db: State, user: User, id: Str, round: Round) -> Heading {
   }
 }
 
-// There's only a `my_score` once the round is closed.
-pub data ListedRound { heading: Heading, player_count: Int, my_answer_count: Int, my_score: Score? }
+// There's only a `my_score` once the round is closed, and not if the user is struck out.
+pub data ListedRound {
+  heading: Heading,
+  player_count: Int,
+  my_answer_count: Int,
+  is_struck_out: Bool,
+  my_score: Score?,
+}
 
 spec fn ListedRound.has_right_score(self, db: State, user: User) -> Bool {
   opaque
 
   id = @heading.id
-  if db.rounds.row(id)?.stage != :closed { return @my_score is none }
+  if db.rounds.row(id)?.stage != :closed or db.is_struck_out(id, user.id) {
+    return @my_score is none
+  }
+
   scoring.is_score_for(@my_score, db.saved_answers(id, user.id), db.saved_bearings(id))
 }
 
@@ -58,11 +67,17 @@ pub fn ListedRound.new(db: State, user: User, id: Str) -> ListedRound {
 
   round = access.round(db, user, id)
   progress = access.progress(db, user, id)
+  is_struck_out = access.is_struck_out(user, round)
   ListedRound {
     heading: Heading(db, user, id, round),
     player_count: progress.size,
     my_answer_count: progress.get(user.id) else 0,
-    my_score: if round.stage is :closed { results.own_score(db, user, id) } else { none },
+    is_struck_out,
+    my_score: if round.stage is :closed and not is_struck_out {
+      results.own_score(db, user, id)
+    } else {
+      none
+    },
   }
 }
 
@@ -85,7 +100,7 @@ fn latest_first(listed: [ListedRound]) -> List<ListedRound> {
   listed.sorted_by(it => it.heading.since).reversed()
 }
 
-// Someone who has answered at least one landmark.
+// Someone who has answered at least one landmark, and isn't struck out.
 pub data Player { key id: Text, name: Text, answered: Int, has_finished: Bool }
 
 // In alphabetical order.
@@ -93,7 +108,7 @@ pub fn players(db: State, user: User, id: Str) -> List<Player> {
   claim succeeds == (access.round(db, user, id) returns _)
   claim if succeeds {
     every person_id: Text {
-      result.any(it => it.id == person_id) == db.has_played(id, person_id)
+      result.any(it => it.id == person_id) == db.is_contestant(id, person_id)
     }
   }
 
@@ -110,7 +125,7 @@ pub fn players(db: State, user: User, id: Str) -> List<Player> {
   landmark_count = round.landmarks.size
   counts = access.progress(db, user, id).map((person_id, answered) => (copy person_id, answered))
   prove every person_id: Text {
-    counts.any(it => it.0 == person_id) == db.has_played(id, person_id)
+    counts.any(it => it.0 == person_id) == db.is_contestant(id, person_id)
   }
 
   prove counts.all_distinct(it => it.0)
@@ -126,7 +141,7 @@ pub fn players(db: State, user: User, id: Str) -> List<Player> {
   })
 
   prove every person_id: Text {
-    everyone.any(it => it.id == person_id) == db.has_played(id, person_id)
+    everyone.any(it => it.id == person_id) == db.is_contestant(id, person_id)
   }
 
   prove everyone.all_distinct(it => it.id)
@@ -139,11 +154,16 @@ fn by_name(players: [Player]) -> List<Player> {
   players.sorted_by(it => text_search.fold(it.name))
 }
 
-// All that a round's screen shows. It only has `results` once it's closed.
+pub data StruckOut { key id: Text, name: Text }
+
+// All that a round's screen shows. It only has `results` once it's closed. `is_struck_out` is about
+// the user, and `struck_out` is only for the host of an open round.
 pub data RoundView {
   heading: Heading,
   may_delete: Bool,
   players: List<Player>,
+  struck_out: List<StruckOut>,
+  is_struck_out: Bool,
   my_guesses: List<Bearing?>,
   results: Results?,
 }
@@ -151,7 +171,8 @@ pub data RoundView {
 export query get(user: User, db: State, id: Text) -> RoundView {
   claim succeeds == access.is_shown_to(db, user, id)
   claim if succeeds {
-    result.my_guesses == db.saved_answers(id, user.id)
+    result.is_struck_out == db.is_struck_out(id, user.id)
+      and result.my_guesses == db.saved_answers(id, user.id)
       and db.rounds.row(id)?.landmark_names() == result.heading.landmarks
       and (result.results is not none) == (db.rounds.row(id)?.stage == :closed)
       and if result.results is some(shown) { shown.are_right(db, user, id) }
@@ -164,6 +185,11 @@ export query get(user: User, db: State, id: Text) -> RoundView {
     heading: Heading(db, user, id, round),
     may_delete: access.may_delete(user, round),
     players: players(db, user, id),
+    struck_out: access.struck_out(user, round).map(person_id => StruckOut {
+      id: person_id,
+      name: round_names.of(db, id, round, person_id),
+    }),
+    is_struck_out: access.is_struck_out(user, round),
     my_guesses: access.guesses(db, user, id, user.id),
     results: if round.stage is :closed { results.of(db, user, id) } else { none },
   }

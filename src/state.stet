@@ -34,7 +34,7 @@ pub fn Landmark.new(form_key: Int, name: LandmarkName, bearing: Private<Bearing>
   Landmark { form_key, name, bearing }
 }
 
-// `since` is when the round reached its stage.
+// `since` is when the round reached its stage, and `struck_out` has people's ids.
 pub data Round {
   host_id: Text,
   title: Title,
@@ -42,6 +42,7 @@ pub data Round {
   landmarks: List<Landmark>,
   stage: Stage,
   since: Moment,
+  struck_out: Set<Text> = Set(),
 } where fewest_landmarks <= landmarks.size <= most_landmarks
 
 pub fn Round.landmark_names(self) -> List<Text> {
@@ -64,7 +65,7 @@ pub type State {
   pub rounds: store.Table<Text, Round> = store.Table(),  // by id
 
   // By round, person and the landmark's position. Each is private to that person, but its key
-  // isn't, so anyone can tell how far they've got.
+  // isn't, so others can be told how far they've got.
   pub guesses: store.Table<(Text, Text, Int), Private<Bearing>> = store.Table(),
 
   // By round and person. What a closed round's host and contestants were called at the close.
@@ -72,6 +73,20 @@ pub type State {
 }
 
 pub State is store.Tables
+
+// The keys of that round's answers, apart from those of people who are struck out.
+pub fn State.counted_keys(self, id: Str, round: Round) -> List<(Text, Text, Int)> {
+  claim every key: (Text, Text, Int) {
+    result.has(key)
+      == (key.0 == id and @guesses.row(key) is not none and not round.struck_out.has(key.1))
+  }
+
+  claim result.strictly_sorted((a, b) => a < b)
+
+  var keys = @guesses.keys_in(:under(id))
+  keys.retain(key => not round.struck_out.has(key.1))
+  keys
+}
 
 // These say what's saved, for claims to compare with. They can't be run, so they give nothing away.
 
@@ -101,6 +116,14 @@ pub spec fn State.has_played(self, id: Str, person_id: Str) -> Bool {
   opaque
 
   any position: Int { @guesses.row((id, person_id, position)) is not none }
+}
+
+pub spec fn State.is_struck_out(self, id: Str, person_id: Str) -> Bool {
+  @rounds.row(id) is some(round) and round.struck_out.has(person_id)
+}
+
+pub spec fn State.is_contestant(self, id: Str, person_id: Str) -> Bool {
+  @has_played(id, person_id) and not @is_struck_out(id, person_id)
 }
 
 pub spec fn State.has_finished(self, id: Str, person_id: Str) -> Bool {
@@ -200,11 +223,14 @@ pub State is saved_state.Stored {
 
     answers_are_fair = guesses.all_changes(before.guesses, ((round_id, person_id, _), _, guess) => {
       round = rounds.get(round_id) else return guess is none
-      person_id == tx.user_id and round.stage is :open and round.host_id != person_id
+      person_id == tx.user_id
+        and round.stage is :open
+        and round.host_id != person_id
+        and not round.struck_out.has(person_id)
     })
 
     kept_answers = tx.keeps_rule(
-      "only you change your answers, only while the round is open, and not if you're its host",
+      "only you change your answers, only while the round is open, and not as its host or struck out",
       answers_are_fair,
     )
     proved require kept_answers
@@ -213,7 +239,7 @@ pub State is saved_state.Stored {
       round = new_round else return true
       round.stage is not :closed
         or (kept_names.has((id, round.host_id))
-          and guesses.keys_in(:under(id)).all(key => kept_names.has((id, key.1))))
+          and after.counted_keys(id, round).all(key => kept_names.has((id, key.1))))
     })
 
     kept_at_close =

@@ -100,6 +100,30 @@ test "only you take back your answers, and only while the round is open" {
     == (round_id == "open" and user_id == "ann")
 }
 
+fn strike_out(edit db: State, round_id: Str, person_id: Str) {
+  _ = db.rounds.update(round_id, round => { round.struck_out.add(person_id) })
+}
+
+test "only its host strikes someone out of a round, and not once it's closed" {
+  (round_id, user_id) = (each("open", "closed"), each("hal", "ann", "ida"))
+  expect is_allowed(user_id, :admin, db => strike_out(edit db, round_id, "ann"))
+    == (round_id == "open" and user_id == "hal")
+}
+
+test "someone who is struck out can't give, change or take back an answer" {
+  var before = sample_state()
+  struck_id = each("ann", "bo")
+  strike_out(edit before, "open", struck_id)
+  var after = copy before, tx = saved_state.fake_tx("ann", Moment.epoch())
+  match each(some(0), some(1), none) {
+    some(position) => put_guess(edit after, "open", "ann", position, 20)
+    none => after.guesses.remove(("open", "ann", 0))
+  }
+
+  saved_state.run_rules(before, after, edit tx)
+  expect (tx.broken_rule is none) == (struck_id == "bo")
+}
+
 test "a host doesn't answer in their own round" {
   expect not is_allowed("hal", :host, db => put_guess(edit db, "open", "hal", 0, 90))
 }

@@ -1,7 +1,7 @@
 // Why counting someone's answers tells whether they've finished.
 import ../state { State }
 
-// `keys` are those of all the round's answers.
+// `keys` has all of that person's answers in the round, and may have other people's.
 pub proof fn count_tells(
   db: State,
   id: Text,
@@ -12,7 +12,9 @@ pub proof fn count_tells(
   require db.is_valid(), db.rounds.row(id)?.landmarks.size == size
   require keys.all_distinct(key => key)
   require every key: (Text, Text, Int) {
-    keys.has(key) == (key.0 == id and db.guesses.row(key) is not none)
+    if key.1 == person_id {
+      keys.has(key) == (key.0 == id and db.guesses.row(key) is not none)
+    }
   }
 
   claim (keys.count(it => it.1 == person_id) == size) == db.has_finished(id, person_id)
