@@ -234,7 +234,7 @@ test "a host watches people's progress, and is warned about who hasn't finished"
     expect tab.has_text(css(".empty"), "Nobody has answered yet.")
     _ = (player("Cy", id, [1]), player("Bo", id, [1, 2, 3, 4]), player("Ann", id, [1, 2, 3]))
     expect becomes_true(15s, () => tab.is_visible("1 of 3 finished"))
-    expect tab.texts(css("[aria-label=Contestants] li > :not(.avatar, progress)"))
+    expect tab.texts(css("[aria-label=Contestants] li > :not(.avatar, progress, button)"))
       == ["Ann", "3 of 4", "Bo", "Finished", "Cy", "1 of 4"]
 
     tab.click("Close and show results")

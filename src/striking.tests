@@ -1,10 +1,14 @@
+import calls { Edit, Seen }
 import tasks
+import test_tabs { BrowserTab, css }
 import ./account { signed_in }
+import ./answers
 import ./campus {
-  Room, answer, close_round, contestant_id, first_answer, open_another, player, strike_out,
-  withdraw,
+  spokes_drawn, spreadsheet_rows, table_rows, Room, answer, close_round, contestant_id,
+  first_answer, open_another, player, strike_out, withdraw,
 }
-import server/scenarios { TestClient }
+import server/scenarios { TestClient, becomes_true, wait }
+import ../share/angles { Bearing }
 import ./hosting
 import ./main { play }
 import ./people { invited }
@@ -99,5 +103,75 @@ test "a strike, an answer and a close at the same moment each count or are refus
         (false, false) => ["Ann 1 1", "Bo 2 2", "Zed isn't ranked"]
       }
     })
+  })
+}
+
+// ## Through the page
+
+fn contestants(tab: BrowserTab) -> List<Text> {
+  tab.texts(css("[aria-label=Contestants] li > :not(.avatar, progress)"))
+}
+
+test "someone who is struck out is told so, can't answer, and is nowhere in the results"
+    with test_tabs {
+  play(() => {
+    Room { id, hal, ann, .. } = Room()
+    zed = player("Zed", id, [0, 90, 180])
+    [hals, anns, zeds] = [hal, ann, copy zed].map(it => it.open_tab("/rounds/{id}")) else never
+    hals.click("Strike out Zed")
+    expect contestants(hals) == [
+      "Ann", "Finished", "Strike out", "Bo", "Finished", "Strike out", "Zed", "Struck out",
+      "Put back",
+    ]
+    expect becomes_true(15s, () => zeds.is_visible("You've been struck out of this round"))
+    expect zeds.is_disabled("1 Gate 0°") and not zeds.is_visible("Take back all my answers")
+    expect hals.is_visible("2 of 2 finished") and anns.is_visible("2 of 2 finished")
+    expect contestants(anns) == ["Ann", "Finished", "Bo", "Finished"]
+    expect zed.open_tab("/").texts(css(".cards li"))
+      == ["Open 2 playing Campus 3 landmarks · Hosted by Hal You've been struck out"]
+
+    expect zed.send(Server.answers.save(id, 0, Edit<Bearing?>.of(0, 5))) fails e
+      and e.message.contains("struck you out")
+    seen = Seen.of(zed.send(Server.rounds.get(id)).my_guesses)
+    expect zed.send(Server.answers.withdraw(id, seen)) fails e
+      and e.message.contains("struck you out")
+
+    hals.click("Close and show results")
+    hals.click("Close it")
+    expect table_rows(hals, "As pointed") == ["1 Ann 30°", "2 Bo 40°"]
+    expect table_rows(hals, "After turning")
+      == ["1 Ann 0° 10° left Well oriented", "2 Bo 40° 0° Well oriented"]
+    expect spreadsheet_rows(hals).size == 1 + 3 + 3
+    for part in ["Rankings", "Spokes", "Landmarks"] {
+      hals.click(part)
+      expect not hals.screen().contains("Zed")
+    }
+
+    expect hals.texts(css(".crowds p"))[1] == "At 90°, missed by 20° on average"
+    expect hals.count(css("[aria-label='Guesses for Library'] .vote")) == 2
+    wait(15s)
+    expect zeds.texts(css(".shell > main"))
+      == ["This round is closed, and its results are for those who played. Back to the rounds"]
+  })
+}
+
+test "the warning at the close leaves out someone who is struck out, who goes on if put back"
+    with test_tabs {
+  play(() => {
+    Room { id, hal, .. } = Room()
+    (abes, hals) = (player("Abe", id, [5]).open_tab("/rounds/{id}"), hal.open_tab("/rounds/{id}"))
+    abes.type("Angle on the dial", "95")
+    hals.click("Strike out Abe")
+    expect contestants(hals)[..3] == ["Abe", "Struck out", "Put back"]
+    expect becomes_true(15s, () => not abes.is_visible("Angle on the dial"))
+    expect spokes_drawn(abes, "guess") == ["1 at 5"]
+    hals.click("Close and show results")
+    expect not hals.has_text(css("dialog"), "Abe")
+    hals.click("Cancel")
+
+    wait(1s)
+    hals.click("Put back Abe")
+    expect contestants(hals)[..3] == ["Abe", "1 of 3", "Strike out"]
+    expect becomes_true(15s, () => abes.texts(css("form h2")) == ["Library"])
   })
 }

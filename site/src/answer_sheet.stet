@@ -17,9 +17,10 @@ pub view AnswerSheet(round: RoundView) {
   // under someone who is typing. It's none once there's nothing left to ask.
   var asking: Int? = @first_unanswered
   var typed: Bearing? = none
+  live asked = if round.is_struck_out { none } else { @asking }
   live spokes = List.filled_by(round.my_guesses.size, i => Spokes {
     number: i + 1,
-    guess: if @asking == i { @typed } else { round.my_guesses[i] },
+    guess: if @asked == i { @typed } else { round.my_guesses[i] },
   })
 
   // Answers can be taken back on another device, after the last one was given here.
@@ -31,7 +32,14 @@ pub view AnswerSheet(round: RoundView) {
 
   <div class="beside-compass">
     <div class="stack">
-      if @asking is some(position) {
+      if round.is_struck_out {
+        <div class="card stack" role="status" tabindex="-1" autofocus>
+          <h2>"You've been struck out of this round"</h2>
+          <p>
+            "Your answers are kept, but you can't change them, and you won't be in the results. They count again if {round.heading.host_name} puts you back before the close."
+          </p>
+        </div>
+      } else if @asking is some(position) {
         <Question
           key={position}
           round={round}
@@ -50,12 +58,12 @@ pub view AnswerSheet(round: RoundView) {
       <AnswerList round={round} asking={edit @asking}/>
     </div>
     <figure>
-      <Compass landmarks={@spokes} label="Your answers" highlighted={@asking.map(it => it + 1)}/>
+      <Compass landmarks={@spokes} label="Your answers" highlighted={@asked.map(it => it + 1)}/>
       <figcaption>"Only you can see your answers until the round is closed."</figcaption>
     </figure>
   </div>
   <section class="stack others">
-    <PlayerList players={round.players} landmark_count={round.my_guesses.size}/>
+    <PlayerList round={round}/>
   </section>
 }
 
@@ -150,7 +158,7 @@ view AnswerList(round: RoundView, edit asking: Int?) {
 
   <hgroup>
     <h2>"Your answers"</h2>
-    if @answered < round.my_guesses.size {
+    if @answered < round.my_guesses.size and not round.is_struck_out {
       <p>"{@answered} of {round.my_guesses.size} saved. You need them all to be ranked."</p>
     }
   </hgroup>
@@ -159,7 +167,8 @@ view AnswerList(round: RoundView, edit asking: Int?) {
       <li>
         <button
           class="plain"
-          aria-current={if @asking == position { "step" }}
+          aria-current={if @asking == position and not round.is_struck_out { "step" }}
+          disabled={round.is_struck_out}
           on.click={go_to(position)}
         >
           <Marker number={position + 1}/>
@@ -173,7 +182,7 @@ view AnswerList(round: RoundView, edit asking: Int?) {
       </li>
     }
   </ul>
-  if @answered > 0 {
+  if @answered > 0 and not round.is_struck_out {
     <div><button class="link" on.click={withdraw()}>"Take back all my answers"</button></div>
   }
 }

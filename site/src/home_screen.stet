@@ -65,6 +65,7 @@ fn next_step(round: ListedRound) -> Text {
   landmark_count = round.heading.landmarks.size
   if round.heading.stage is :draft { return "Check it and open it" }
   if round.heading.is_mine { return "Watch people's progress" }
+  if round.is_struck_out { return "You've been struck out" }
   if round.my_answer_count == 0 { return "Start pointing" }
   if round.my_answer_count == landmark_count { return "Finished. Look over your answers" }
   "Go on, with {round.my_answer_count} of {landmark_count} answered"

@@ -25,7 +25,7 @@ pub view HostDesk(round: RoundView) {
           "Only you can see this draft. Check the bearings, and open it when everyone is ready."
         </p>
       } else {
-        <PlayerList players={round.players} landmark_count={@heading.landmarks.size}/>
+        <PlayerList round={round}/>
       }
       <h2>"Landmarks"</h2>
       <ul class="list" aria-label="Landmarks">
