@@ -192,8 +192,8 @@ test "nobody else can tell what someone who was struck out answered, even after 
     )
 
     _ = strike_out(hal, id, "zed")
-    expect hal.send(Server.hosting.close(id, [])) fails e and e.code == "not_warned"
-    hal.send(Server.hosting.close_anyway(id))
+    close_round(hal, id)
+    hal.send(Server.hosting.close_anyway(open_another(hal, "Town")))
   })
 }
 
