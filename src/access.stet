@@ -73,6 +73,29 @@ pub fn own_round(db: State, user: User, id: Str) -> Round {
   found
 }
 
+// Someone who has lost the role of host can still run an open round, but can't edit or open a draft.
+pub fn may_edit(user: User, round: Round) -> Bool {
+  claim result
+    == (round.host_id == user.id
+      and (round.stage == :open or (round.stage == :draft and user.role >= Role.host.rank())))
+
+  is_host_of(user, round) and match round.stage {
+    :draft => user.role >= Role.host.rank()
+    :open => true
+    :closed => false
+  }
+}
+
+// For editing or opening a round.
+pub fn round_to_change(db: State, user: User, id: Str) -> Round {
+  found = own_round(db, user, id)
+  if found.stage is :draft and not may_edit(user, found) {
+    fail calls.forbidden("You're no longer a host, so you can't edit or open a draft.")
+  }
+
+  found
+}
+
 pub fn round_to_answer(db: State, user: User, id: Str) -> Round {
   // The rules would all hold if every answer were refused, so this says exactly when one is let in.
   claim succeeds

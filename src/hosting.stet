@@ -28,10 +28,11 @@ export mutation open(user: User, edit db: State, edit tx: Tx, seen: Seen<Heading
     == ((old db).rounds.row(seen.value.id) is some(saved)
       and saved.host_id == user.id
       and saved.stage == :draft
+      and user.role >= Role.host.rank()
       and is_as_seen(old db, user, seen.value))
 
   id = seen.value.id
-  round = access.own_round(db, user, id)
+  round = access.round_to_change(db, user, id)
   if round.stage is not :draft { fail calls.invalid("This round has already been opened.") }
   seen.check_unchanged(Heading(db, user, id, round))
   db.rounds.put(id, Round { ..round, stage: :open, since: tx.now })

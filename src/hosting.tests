@@ -3,7 +3,9 @@ import test_tabs { BrowserTab, css }
 import server/scenarios { anonymous, becomes_true, wait }
 import ../share/angles { Bearing }
 import ./account { joined, signed_in }
-import ./campus { campus_plan, drafted_round, open_round, player, seen_by, spokes_drawn }
+import ./campus {
+  Room, strike_out, campus_plan, drafted_round, open_round, player, seen_by, spokes_drawn,
+}
 import ./main { play }
 import ./people { invited }
 import ./plans
@@ -100,7 +102,58 @@ test "a host who loses that role can finish their round, but can't make another"
   })
 }
 
+test "a host who loses that role can't edit or open a draft until they have it again" {
+  play(() => {
+    (Room { id, hal, hal_id, ann, .. }, admin) = (Room(), signed_in("admin"))
+    town_id = hal.send(Server.plans.create(campus_plan("Town")))
+    admin.send(Server.people.set_role(hal_id, :contestant))
+    town = hal.send(Server.plans.get(town_id))
+    refusal = "You're no longer a host, so you can't edit or open a draft."
+    expect hal.send(
+      Server.plans.update(town_id, Edit.of(town, campus_plan("Town", tower: 25)))
+    ) fails e and e.message == refusal
+    expect hal.send(Server.hosting.open(seen_by(hal, town_id))) fails e and e.message == refusal
+
+    plan = hal.send(Server.plans.get(id))
+    _ = hal.send(Server.plans.update(id, Edit.of(plan, campus.with_bearings(plan, [0, 100, 180]))))
+    _ = player("Zed", id, [0])
+    _ = strike_out(hal, id, "Zed")
+    hal.send(Server.hosting.close(id, []))
+    results = ann.send(Server.rounds.get(id)).results else panic("it's closed")
+    expect results.entries.map(it => it.standing?.score.error) == [some(20), some(30)]
+
+    admin.send(Server.people.set_role(hal_id, each(Role.host, :admin)))
+    hal.send(Server.hosting.open(seen_by(hal, town_id)))
+  })
+}
+
 // ## Through the page
+
+test "a host who loses that role is only offered to read or delete a draft" with test_tabs {
+  play(() => {
+    Room { id, hal, hal_id, .. } = Room()
+    town_id = hal.send(Server.plans.create(campus_plan("Town")))
+    (tab, form) = (hal.open_tab("/"), hal.open_tab("/rounds/{town_id}/edit"))
+    signed_in("admin").send(Server.people.set_role(hal_id, :contestant))
+    expect becomes_true(15s, () => tab.is_visible("Read it or delete it"))
+    expect becomes_true(15s, () => form.has_text(css("main"), "you can't edit this draft"))
+    expect not form.is_visible("Title") and not form.is_visible("Save")
+
+    tab.visit("/rounds/{id}")
+    expect ["Correct a bearing", "Strike out Bo", "Close and show results"].all(
+      it => tab.is_visible(it)
+    )
+
+    tab.visit("/rounds/{town_id}")
+    expect tab.has_text(css(".alert"), "You're no longer a host, so you can't edit or open it.")
+    expect spokes_drawn(tab, "truth") == campus_spokes
+    tab.click("More")
+    expect not ["Open the round", "Edit the draft", "Edit"].any(it => tab.is_visible(it))
+    tab.click("Delete the round")
+    tab.click("Delete")
+    expect hal.send(Server.rounds.list()).map(it => it.heading.title) == ["Campus"]
+  })
+}
 
 const campus_spokes: List<Text> = ["1 at 350", "2 at 100", "3 at 200", "4 at 20"]
 

@@ -70,10 +70,11 @@ export mutation create(user: User, edit db: State, edit tx: Tx, plan: Plan) -> T
 }
 
 export mutation update(user: User, edit db: State, id: Text, change: Edit<Plan>) -> Plan {
-  // A draft takes just the valid edits from its host's up-to-date form.
+  // A draft takes just the valid edits from its host's up-to-date form, while they're still a host.
   claim if (old db).rounds.row(id) is some(saved) and saved.stage == :draft {
     succeeds
       == (saved.host_id == user.id
+        and user.role >= Role.host.rank()
         and change.over(saved_plan(old db, user, id)) returns typed
         and typed.is_valid())
   }
@@ -86,7 +87,7 @@ export mutation update(user: User, edit db: State, id: Text, change: Edit<Plan>)
     db.rounds.differs_only_at(old db.rounds, id) and identical(db.guesses, old db.guesses)
   }
 
-  round = access.own_round(db, user, id)
+  round = access.round_to_change(db, user, id)
   if round.stage is :closed {
     fail calls.invalid("This round is closed, so it can't be edited.")
   }

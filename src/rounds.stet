@@ -44,6 +44,7 @@ pub fn Heading.new(db: State, user: User, id: Str, round: Round) -> Heading {
 // There's only a `my_score` once the round is closed, and not if the user is struck out.
 pub data ListedRound {
   heading: Heading,
+  may_edit: Bool,
   player_count: Int,
   my_answer_count: Int,
   is_struck_out: Bool,
@@ -70,6 +71,7 @@ pub fn ListedRound.new(db: State, user: User, id: Str) -> ListedRound {
   is_struck_out = access.is_struck_out(user, round)
   ListedRound {
     heading: Heading(db, user, id, round),
+    may_edit: access.may_edit(user, round),
     player_count: progress.size,
     my_answer_count: progress.get(user.id) else 0,
     is_struck_out,
@@ -160,6 +162,7 @@ pub data StruckOut { key id: Text, name: Text }
 // the user, and `struck_out` is only for the host of an open round.
 pub data RoundView {
   heading: Heading,
+  may_edit: Bool,
   may_delete: Bool,
   players: List<Player>,
   struck_out: List<StruckOut>,
@@ -183,6 +186,7 @@ export query get(user: User, db: State, id: Text) -> RoundView {
   round = access.round(db, user, id)
   RoundView {
     heading: Heading(db, user, id, round),
+    may_edit: access.may_edit(user, round),
     may_delete: access.may_delete(user, round),
     players: players(db, user, id),
     struck_out: access.struck_out(user, round).map(person_id => StruckOut {

@@ -205,6 +205,14 @@ pub State is saved_state.Stored {
     )
     proved require kept_hosts
 
+    drafts_need_a_host = rounds.all_changes(before.rounds, (_, old_round, new_round) => {
+      old_round?.stage != :draft or new_round is none or tx.role >= Role.host.rank()
+    })
+
+    kept_drafts =
+      tx.keeps_rule("only someone who is still a host edits or opens a draft", drafts_need_a_host)
+    proved require kept_drafts
+
     moves_forward = rounds.all_changes(before.rounds, (_, old_round, new_round) => {
       now = new_round else return true
       was = old_round else return now.stage is :draft

@@ -66,6 +66,16 @@ test "only its own host changes a round, and they can't hand it over" {
   )
 }
 
+test "someone who is no longer a host can delete a draft and run an open round, and no more" {
+  stage = each(Stage.draft, :open)
+  renamed = Round { ..round_by("hal", stage), title: "Town" }
+  expect is_allowed("hal", :contestant, db => db.rounds.put(stage.name, renamed))
+    == (stage == :open)
+  expect not is_allowed("hal", :contestant, db => move_to(edit db, "draft", :open))
+  expect is_allowed("hal", :contestant, db => move_to(edit db, "open", :closed))
+  expect is_allowed("hal", :contestant, db => db.rounds.remove("draft"))
+}
+
 test "only its host or an admin deletes a round" {
   expect is_allowed("hal", :host, db => db.rounds.remove("draft"))
   expect is_allowed("ida", :admin, db => db.rounds.remove("draft"))

@@ -22,7 +22,12 @@ pub view HostDesk(round: RoundView) {
     <div class="stack">
       if @is_draft {
         <p class="alert">
-          "Only you can see this draft. Check the bearings, and open it when everyone is ready."
+          "Only you can see this draft. "
+          if round.may_edit {
+            "Check the bearings, and open it when everyone is ready."
+          } else {
+            "You're no longer a host, so you can't edit or open it."
+          }
         </p>
       } else {
         <PlayerList round={round}/>
@@ -37,12 +42,14 @@ pub view HostDesk(round: RoundView) {
           </li>
         }
       </ul>
-      <div>
-        <a class="button" href="/rounds/{@heading.id}/edit">
-          <Icon name={icons.pencil}/>
-          if @is_draft { "Edit the draft" } else { "Correct a bearing" }
-        </a>
-      </div>
+      if round.may_edit {
+        <div>
+          <a class="button" href="/rounds/{@heading.id}/edit">
+            <Icon name={icons.pencil}/>
+            if @is_draft { "Edit the draft" } else { "Correct a bearing" }
+          </a>
+        </div>
+      }
     </div>
     <figure>
       if @shows_bearings {
@@ -87,7 +94,7 @@ view TrueCompass(id: Text) {
 
 pub view NextStageButton(round: RoundView) {
   match round.heading.stage {
-    :draft => <OpenButton heading={round.heading}/>
+    :draft => if round.may_edit { <OpenButton heading={round.heading}/> }
     :open => <CloseButton id={round.heading.id} players={round.players}/>
     :closed => {}
   }

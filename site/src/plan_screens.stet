@@ -80,6 +80,10 @@ view EditRoundScreen(id: Text) at "/rounds/{id}/edit" in Shell {
 
   <title>"Edit {@plan.title}"</title>
   <h1>"Edit the round"</h1>
+  if @stage is :draft and not @round.may_edit {
+    <p class="empty">"You're no longer a host, so you can't edit this draft."</p>
+    return
+  }
   if @stage is :closed {
     <p class="alert warning">"This round is closed, so it can't be edited."</p>
   }

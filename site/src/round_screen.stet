@@ -31,7 +31,7 @@ view RoundScreen(
       <p><StageBadge stage={@heading.stage}/>" {byline(@heading)}"</p>
     </hgroup>
     if @round.results is some(results) { <DownloadButton heading={@heading} results={results}/> }
-    if @round.may_delete { <RoundMenu heading={@heading}/> }
+    if @round.may_delete { <RoundMenu heading={@heading} may_edit={@round.may_edit}/> }
     if @heading.is_mine { <NextStageButton round={@round}/> }
   </header>
   if @heading.stage is not :closed and not @heading.instructions.is_blank() {
@@ -76,7 +76,7 @@ view DownloadButton(heading: Heading, results: Results) {
   </button>
 }
 
-view RoundMenu(heading: Heading) {
+view RoundMenu(heading: Heading, may_edit: Bool) {
   live decision = calls.deciding_on(heading)
 
   action copy_link() {
@@ -106,7 +106,7 @@ view RoundMenu(heading: Heading) {
 
   <menus.Menu aria-label="More" class="icon">
     view label() { <Icon name={icons.ellipsis}/> }
-    if heading.is_mine and heading.stage is not :closed {
+    if may_edit {
       <menus.MenuLink href="/rounds/{heading.id}/edit">
         <Icon name={icons.pencil}/>"Edit"
       </menus.MenuLink>
