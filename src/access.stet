@@ -2,6 +2,7 @@
 // test the user themselves.
 import calls
 import server/backend { Tx, User }
+import server/members { Members }
 import server/private_rows
 import ../share/angles { Bearing }
 import ./proofs/finishing
@@ -65,15 +66,18 @@ pub fn round(db: State, user: User, id: Str) -> Round {
   fail calls.not_found("There's no such round. It may have been deleted.")
 }
 
+const not_its_host = "Only this round's host can do that."
+
 pub fn own_round(db: State, user: User, id: Str) -> Round {
   claim succeeds == (db.rounds.row(id)?.host_id == user.id)
 
   found = round(db, user, id)
-  if not is_host_of(user, found) { fail calls.forbidden("Only this round's host can do that.") }
+  if not is_host_of(user, found) { fail calls.forbidden(not_its_host) }
   found
 }
 
-// Someone who has lost the role of host can still run an open round, but can't edit or open a draft.
+// Someone who has lost the role of host can still run an open round, but can't edit or open a
+// draft.
 pub fn may_edit(user: User, round: Round) -> Bool {
   claim result
     == (round.host_id == user.id
@@ -122,7 +126,19 @@ pub fn round_to_answer(db: State, user: User, id: Str) -> Round {
   found
 }
 
-// An admin may too, since a round whose host has left could otherwise stay open for good.
+// An admin may while its host is disabled, so that its contestants get their results.
+fn may_close(accounts: Members, user: User, round: Round) -> Bool {
+  is_host_of(user, round) or (is_admin(user) and accounts.get(round.host_id)?.disabled == true)
+}
+
+pub fn round_to_close(db: State, accounts: Members, user: User, id: Str) -> Round {
+  found = round(db, user, id)
+  if not may_close(accounts, user, found) { fail calls.forbidden(not_its_host) }
+  if found.stage is :draft { fail calls.invalid("This round hasn't been opened yet.") }
+  if found.stage is :closed { fail calls.invalid("This round has already been closed.") }
+  found
+}
+
 pub fn may_delete(user: User, round: Round) -> Bool { is_host_of(user, round) or is_admin(user) }
 
 pub fn round_to_delete(db: State, user: User, id: Str) -> Round {

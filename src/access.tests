@@ -5,9 +5,10 @@ import server/scenarios { Reply, TestClient, anonymous }
 import server/two_worlds
 import ../share/angles { Bearing }
 import ./account { joined, signed_in }
+import ./answers
 import ./campus {
-  answer, campus_plan, close_round, first_answer, open_another, open_round, player, with_bearings,
-  seen_by, strike_out, withdraw,
+  Room, answer, campus_plan, close_round, first_answer, open_another, open_round, player,
+  with_bearings, seen_by, strike_out, withdraw,
 }
 import ./main { play }
 import ./people { invited }
@@ -95,7 +96,30 @@ test "until the close, nobody else can tell what an answer is, not even the host
   })
 }
 
-// The two tests above change one value in the only round. These change every value, from a perfect
+test "disabling a round's host shows an admin none of its bearings or answers" with scenarios {
+  set_time_limit(5m)
+  two_worlds.run(play, except: closes, scene: worlds => {
+    (Room { id, hal, hal_id, bo, .. }, admin) = (Room(), signed_in("admin"))
+    _ = worlds.secretly_either(
+      owner: bo,
+      outsiders: [copy admin],
+      () => move_first_landmark(hal, bo, id, 5),
+      () => move_first_landmark(hal, bo, id, 185),
+    )
+
+    _ = strike_out(hal, id, "Ann")
+    admin.send(Server.people.set_disabled(hal_id, true))
+  })
+}
+
+// Changes its bearing, and a contestant's answer of 0 for it.
+fn move_first_landmark(host: TestClient, person: TestClient, id: Str, angle: Bearing) -> Reply {
+  plan = host.send(Server.plans.get(id))
+  _ = host.send(Server.plans.update(id, Edit.of(plan, with_bearings(plan, [angle]))))
+  person.post_call(Server.answers.save(id, 0, Edit<Bearing?>.of(0, angle)))
+}
+
+// The tests above change a value or two in the only round. These change every value, from a perfect
 // score to a poor one, beside other rounds whose secrets an outsider does know.
 
 // Returns Hal, Ida and the id of Hal's open round. Ann and Ida have finished it, and his closed

@@ -1,9 +1,12 @@
+import calls { Edit }
 import test_tabs { css }
 import server/scenarios { TestClient, becomes_true, wait }
 import ./account { joined, signed_in }
 import ./campus {
-  Room, close_round, first_answer, player, rename, spreadsheet_rows, table_rows, withdraw,
+  Room, campus_plan, close_round, spokes_drawn, first_answer, player, rename, spreadsheet_rows,
+  table_rows, withdraw,
 }
+import ./hosting
 import ./main { play }
 import ./people { invited }
 import ./plans
@@ -113,5 +116,59 @@ test "an answer sheet with no answers says at the close that the results are for
     expect becomes_true(15s, () => tab.is_visible(for_those_who_played))
     expect tab.texts(css(".shell > main")) == ["{for_those_who_played} Back to the rounds"]
     expect not tab.screen().contains("Campus")
+  })
+}
+
+test "an admin closes a round only while its host is disabled, and sees no secret before that" {
+  play(() => {
+    (Room { id, hal, hal_id, ann, bo }, admin) = (Room(), signed_in("admin"))
+    (plan, draft_id) =
+      (hal.send(Server.plans.get(id)), hal.send(Server.plans.create(campus_plan())))
+    closing = each(Server.hosting.close(id, []), Server.hosting.close_anyway(id))
+    expect admin.send(closing) fails e and e.kind is :forbidden
+
+    admin.send(Server.people.set_disabled(hal_id, true))
+    expect admin.send(Server.rounds.get(id)).results is none
+    expect admin.send(Server.plans.get(id)) fails e and e.kind is :forbidden
+    expect admin.send(Server.plans.update(id, Edit.of(plan, plan))) fails e and e.kind is :forbidden
+    striking = Server.hosting.set_struck_out(id, campus.contestant_id(admin, id, "Bo"), true)
+    expect admin.send(striking) fails e and e.kind is :forbidden
+    expect admin.send(Server.hosting.close_anyway(draft_id)) fails e and e.kind is :not_found
+    for other in [copy ann, invited("Ida", :host).0] {
+      expect other.send(closing) fails e and e.kind is :forbidden
+    }
+
+    admin.send(closing)
+    for contestant in [ann, bo] {
+      tab = contestant.open_tab("/rounds/{id}?tab=rankings")
+      expect table_rows(tab, "As pointed").map(row => row.replace(" (you)", ""))
+        == ["1 Ann 30°", "2 Bo 40°"]
+      expect tab.has_text(css("main > header"), "Hosted by Hal")
+    }
+  })
+}
+
+test "an admin is offered the host's close, with its warning and Close anyway" {
+  play(() => {
+    (Room { id, hal_id, ann, .. }, admin) = (Room(), signed_in("admin"))
+    _ = player("Cy", id, [0])
+    (tab, anns) = (admin.open_tab("/rounds/{id}"), ann.open_tab("/rounds/{id}"))
+    wait(5s)
+    expect not tab.is_visible("Close and show results")
+    admin.send(Server.people.set_disabled(hal_id, true))
+    expect becomes_true(15s, () => tab.is_visible("Close and show results"))
+    expect tab.is_visible("Hal's account is disabled, so an admin can close this round.")
+    expect spokes_drawn(tab, "truth").is_empty() and not tab.is_visible("Strike out Cy")
+    wait(5s)
+    expect not anns.is_visible("Close and show results")
+
+    tab.click("Close and show results")
+    expect tab.has_text(css("dialog"), "Cy hasn't finished, and won't be ranked.")
+    _ = player("Zed", id, [0])
+    wait(2s)
+    tab.click("Close it")
+    expect tab.has_text(css("dialog"), "Zed has started since you looked")
+    tab.click("Close anyway")
+    expect tab.is_visible("Not ranked, because they didn't finish: Cy and Zed.")
   })
 }

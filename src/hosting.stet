@@ -1,11 +1,12 @@
 // Taking a round from draft to open to closed, striking people out of it, and deleting it.
 import calls { Seen }
 import server/backend { Tx, User }
+import server/members { Members }
 import ./access
 import ./roles { Role }
 import ./round_names
 import ./rounds { Heading, Player }
-import ./state { Round, Stage, State }
+import ./state { database, Round, Stage, State }
 
 // Whether that round has reached `stage` with the bearings that it had, and no other round or any
 // answer has changed.
@@ -19,6 +20,14 @@ spec fn only_moved(was: State, now: State, id: Str, stage: Stage) -> Bool {
 // Whether the round is still as the user saw it, in all that its heading shows.
 spec fn is_as_seen(db: State, user: User, seen: Heading) -> Bool {
   db.rounds.row(seen.id) is some(saved) and seen == Heading(db, user, seen.id, saved)
+}
+
+// Whether that round is open, and is the user's, or they're an admin and its host is disabled.
+spec fn is_theirs_to_close(db: State, accounts: Members, user: User, id: Str) -> Bool {
+  saved = db.rounds.row(id) else return false
+  saved.stage == :open
+    and (saved.host_id == user.id
+      or (user.role >= Role.admin.rank() and accounts.get(saved.host_id)?.disabled == true))
 }
 
 // Opening fixes the landmarks for good, so it's refused if they aren't those that the host saw.
@@ -86,12 +95,12 @@ export mutation set_struck_out(
   db.rounds.put(id, round)
 }
 
-// Whoever hasn't finished won't be ranked. `leaving_out` has the ids of those whom the host has
+// Whoever hasn't finished won't be ranked. `leaving_out` has the ids of those whom the user has
 // been warned about.
 export mutation close(user: User, edit db: State, edit tx: Tx, id: Text, leaving_out: List<Text>) {
   claim if succeeds { only_moved(old db, db, id, :closed) }
 
-  // Nobody is left unranked without the host's knowing, and nothing else stops a close.
+  // Nobody is left unranked without their knowing, and nothing else stops a close.
   spec is_warned = every person_id: Text {
     if (old db).is_contestant(id, person_id) {
       (old db).has_finished(id, person_id) or leaving_out.has(person_id)
@@ -99,14 +108,10 @@ export mutation close(user: User, edit db: State, edit tx: Tx, id: Text, leaving
   }
 
   claim if (old db).is_valid() {
-    succeeds
-      == ((old db).rounds.row(id) is some(saved)
-        and saved.host_id == user.id
-        and saved.stage == :open
-        and is_warned)
+    succeeds == (is_theirs_to_close(old db, (old tx).members, user, id) and is_warned)
   }
 
-  round = open_round_to_close(db, user, id)
+  round = access.round_to_close(db, tx.members, user, id)
   check_warned_about(rounds.players(db, user, id), leaving_out)
   save_as_closed(edit db, id, round, tx.now)
 }
@@ -116,20 +121,23 @@ export mutation close_anyway(user: User, edit db: State, edit tx: Tx, id: Text) 
   claim if succeeds { only_moved(old db, db, id, :closed) }
 
   // Nothing that a contestant can change has a say in this.
-  claim succeeds
-    == ((old db).rounds.row(id) is some(saved)
-      and saved.host_id == user.id
-      and saved.stage == :open)
+  claim succeeds == is_theirs_to_close(old db, (old tx).members, user, id)
 
-  round = open_round_to_close(db, user, id)
+  round = access.round_to_close(db, tx.members, user, id)
   save_as_closed(edit db, id, round, tx.now)
 }
 
-fn open_round_to_close(db: State, user: User, id: Str) -> Round {
-  round = access.own_round(db, user, id)
-  if round.stage is :draft { fail calls.invalid("This round hasn't been opened yet.") }
-  if round.stage is :closed { fail calls.invalid("This round has already been closed.") }
-  round
+// The page asks this for an admin, who can close someone else's round only while its host is
+// disabled. A query that takes `db` can't read the accounts.
+export query may_close(user: User, id: Text) -> Bool {
+  can_close(database.state(), database.members(), user, id)
+}
+
+pub fn can_close(db: State, accounts: Members, user: User, id: Str) -> Bool {
+  claim result == is_theirs_to_close(db, accounts, user, id)
+
+  _ = access.round_to_close(db, accounts, user, id) catch _ { return false }
+  true
 }
 
 fn save_as_closed(edit db: State, id: Str, round: Round, now: Moment) {

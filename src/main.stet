@@ -40,6 +40,7 @@ claim never uses access.round except [
   hosting.set_struck_out,
   hosting.close,
   hosting.close_anyway,
+  hosting.can_close,
   hosting.delete,
   plans.get,
   plans.create,

@@ -3,7 +3,7 @@
 import calls { Edit, Seen }
 import server/scenarios { TestClient, kill, start }
 import ../share/angles { Bearing }
-import ./account { UserName }
+import ./account { UserName, signed_in }
 import ./answers
 import ./campus { open_another, seen_by, with_bearings }
 import ./hosting
@@ -28,6 +28,7 @@ type Step =
   | correct(Who, Which, [Bearing; 4])
   | close(Who, Which, warned_about: [Bool; 4])
   | close_anyway(Who, Which)
+  | close_as_admin(Which, is_host_disabled: Bool)
   | strike(Who, Which, target: Who, is_out: Bool)
   | rename(Who, like: Who)  // to the name that someone began with
   | crash
@@ -83,6 +84,7 @@ fn Lab.take(edit self, step: Step) {
     :correct(who, which, truths) => @correct(who, which, truths)
     :close(who, which, warned_about) => @close(who, which, warned_about)
     :close_anyway(who, which) => @close_anyway(who, which)
+    :close_as_admin(which, is_host_disabled) => @close_as_admin(which, is_host_disabled)
     :strike(who, which, target, is_out) => @strike(who, which, target, is_out)
     :rename(who, like) => @rename(who, first_names[like])
     :crash => {
@@ -134,6 +136,19 @@ fn Lab.close_anyway(edit self, who: Int, which: Int) {
   reply = @people[who].post_call(Server.hosting.close_anyway(@ids[which]))
   expect reply.status() == if who != which { 403 } else if @may_run(who, which) { 200 } else { 400 }
   if @may_run(who, which) { @model[which].is_closed = true }
+}
+
+// The host is enabled again afterward.
+fn Lab.close_as_admin(edit self, which: Int, is_host_disabled: Bool) {
+  admin = signed_in("admin")
+  admin.send(Server.people.set_disabled(@person_ids[which], is_host_disabled))
+  is_accepted = is_host_disabled and not @model[which].is_closed
+  expect admin.send(Server.hosting.may_close(@ids[which])) == is_accepted
+  reply = admin.post_call(Server.hosting.close_anyway(@ids[which]))
+  expect reply.status() == if not is_host_disabled { 403 } else if is_accepted { 200 } else { 400 }
+  if is_accepted { @model[which].is_closed = true }
+  admin.send(Server.people.set_disabled(@person_ids[which], false))
+  @people[which] = signed_in(first_names[which])
 }
 
 fn Lab.strike(edit self, who: Int, which: Int, target: Int, is_out: Bool) {
@@ -300,6 +315,8 @@ test "the server agrees with a plain model through every kind of step" with scen
     :withdraw(2, 0),
     :correct(0, 0, [1, 2, 3, 4]),
     :close_anyway(0, 1),
+    :close_as_admin(1, false),
+    :close_as_admin(1, true),
     :close_anyway(1, 1),
   ])
 }

@@ -5,6 +5,7 @@ part proofs/alike
 
 import calls { Edit, Seen }
 import server/backend { Tx, User }
+import server/members { Members }
 import ../share/angles { Bearing }
 import ./answers
 import ./hosting
@@ -88,6 +89,20 @@ pub fn plan_keeps_secrets(a: State, b: State, user: User, id: Text) -> ProofOnly
   first = outcome(() => plans.get(user, a, id))
   second = outcome(() => plans.get(user, b, id))
   proof_only(identical(first, second))
+}
+
+// `hosting.may_close` is this function, on the saved state and accounts.
+pub fn offer_to_close_keeps_secrets(
+  a: State,
+  b: State,
+  accounts: Members,
+  user: User,
+  id: Text,
+) -> ProofOnly<Bool> fails nothing {
+  proved require look_alike(a, b, user.id)
+  claim result
+
+  proof_only(hosting.can_close(a, accounts, user, id) == hosting.can_close(b, accounts, user, id))
 }
 
 // ## Mutations

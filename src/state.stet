@@ -193,14 +193,17 @@ pub State is saved_state.Stored {
     hosts_are_in_charge = rounds.all_changes(before.rounds, (_, old_round, new_round) => {
       match (old_round, new_round) {
         (none, some(made)) => made.host_id == tx.user_id and tx.role >= Role.host.rank()
-        (some(was), some(now)) => was.host_id == tx.user_id and now.host_id == was.host_id
+        (some(was), some(now)) if was.host_id == tx.user_id => now.host_id == was.host_id
+        (some(was), some(now)) => tx.role >= Role.admin.rank()
+          and tx.members.get(was.host_id)?.disabled == true
+          and now == Round { ..was, stage: :closed, since: now.since }
         (some(was), none) => was.host_id == tx.user_id or tx.role >= Role.admin.rank()
         (none, none) => true
       }
     })
 
     kept_hosts = tx.keeps_rule(
-      "a host makes a round, only they change it, and only they or an admin delete it",
+      "a host makes and changes a round, and an admin only deletes it or closes it for a disabled host",
       hosts_are_in_charge,
     )
     proved require kept_hosts

@@ -66,6 +66,26 @@ test "only its own host changes a round, and they can't hand it over" {
   )
 }
 
+test "an admin can close a round whose host is disabled, and can't change anything else in it" {
+  (role, is_disabled, is_retitled) = (each(Role.host, :admin), each(false, true), each(false, true))
+  var tx = saved_state.fake_tx("ida", Moment.epoch(), role.rank()), before = State {}
+  hal = members.add_account(edit tx, "hal@example.com", members.no_password(), database)
+  if is_disabled {
+    members.disable(edit tx, hal.id, members.allowed_by_app(), database)
+  }
+
+  before.rounds.insert("open", round_by(hal.id, :open))
+
+  var after = copy before, round = round_by(hal.id, each(Stage.open, :closed))
+  round.since += 1h
+  if is_retitled { round.title = "Town" }
+  after.rounds.put("open", round)
+  if round.stage is :closed { round_names.keep(edit after, "open", round) }
+  saved_state.run_rules(before, after, edit tx)
+  expect (tx.broken_rule is none)
+    == (role == :admin and is_disabled and round.stage == :closed and not is_retitled)
+}
+
 test "someone who is no longer a host can delete a draft and run an open round, and no more" {
   stage = each(Stage.draft, :open)
   renamed = Round { ..round_by("hal", stage), title: "Town" }

@@ -63,7 +63,10 @@ view RoundCard(round: ListedRound) {
 
 fn next_step(round: ListedRound) -> Text {
   landmark_count = round.heading.landmarks.size
-  if round.heading.stage is :draft { return if round.may_edit { "Check it and open it" } else { "Read it or delete it" } }
+  if round.heading.stage is :draft {
+    return if round.may_edit { "Check it and open it" } else { "Read it or delete it" }
+  }
+
   if round.heading.is_mine { return "Watch people's progress" }
   if round.is_struck_out { return "You've been struck out" }
   if round.my_answer_count == 0 { return "Start pointing" }

@@ -100,6 +100,20 @@ pub view NextStageButton(round: RoundView) {
   }
 }
 
+// For an admin, in someone else's open round.
+pub view DisabledHostNotice(round: RoundView) {
+  live may_close = Server.hosting.may_close(round.heading.id)
+
+  if @may_close == true {
+    <div class="alert warning row">
+      <span>
+        "{round.heading.host_name}'s account is disabled, so an admin can close this round."
+      </span>
+      <CloseButton id={round.heading.id} players={round.players}/>
+    </div>
+  }
+}
+
 view OpenButton(heading: Heading) {
   live decision = calls.deciding_on(heading)
 

@@ -6,11 +6,12 @@ import router
 import widgets/dialog
 import widgets/menus
 import widgets/toasts
+import ../../src/account
 import ../../src/hosting
 import ../../src/results { Results }
 import ../../src/rounds { Heading, RoundView, Stage }
 import ./answer_sheet { AnswerSheet }
-import ./host_desk { HostDesk, NextStageButton }
+import ./host_desk { DisabledHostNotice, HostDesk, NextStageButton }
 import ./layout { Shell }
 import ./results_view { ResultsTab, ResultsView }
 import ./spreadsheet
@@ -22,6 +23,7 @@ view RoundScreen(
   edit person: Text = "",
 ) at "/rounds/{id}" in Shell {
   live round = await Server.rounds.get(id)
+  live is_admin = await Server.account.is_admin()
   live heading = @round.heading
 
   <title>{@heading.title}</title>
@@ -31,7 +33,9 @@ view RoundScreen(
       <p><StageBadge stage={@heading.stage}/>" {byline(@heading)}"</p>
     </hgroup>
     if @round.results is some(results) { <DownloadButton heading={@heading} results={results}/> }
-    if @round.may_delete { <RoundMenu heading={@heading} may_edit={@round.may_edit}/> }
+    if @round.may_delete {
+      <RoundMenu heading={@heading} may_edit={@round.may_edit}/>
+    }
     if @heading.is_mine { <NextStageButton round={@round}/> }
   </header>
   if @heading.stage is not :closed and not @heading.instructions.is_blank() {
@@ -47,6 +51,7 @@ view RoundScreen(
   } else if @heading.is_mine {
     <HostDesk round={@round}/>
   } else {
+    if @is_admin { <DisabledHostNotice round={@round}/> }
     <AnswerSheet round={@round}/>
   }
 }
