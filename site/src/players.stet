@@ -55,7 +55,7 @@ view StrikeButton(round_id: Text, row: Row) {
   live label = if @is_playing { "Strike out" } else { "Put back" }
 
   <button
-    class="ghost small"
+    class="small"
     aria-label="{@label} {row.name}"
     on.click={await Server.hosting.set_struck_out(round_id, row.id, @is_playing)}
   >
