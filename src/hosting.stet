@@ -17,6 +17,16 @@ spec fn only_moved(was: State, now: State, id: Str, stage: Stage) -> Bool {
     and identical(now.guesses, was.guesses)
 }
 
+// Whether that round has kept its host's and contestants' names, as it was showing them.
+spec fn has_kept_names(was: State, now: State, id: Str) -> Bool {
+  every person_id: Text {
+    if was.rounds.row(id)?.host_id == person_id or was.is_contestant(id, person_id) {
+      now.kept_names.row((id, person_id)) is some(name)
+        and if was.is_valid() { name == was.name_in(id, person_id) }
+    }
+  }
+}
+
 // Whether the round is still as the user saw it, in all that its heading shows.
 spec fn is_as_seen(db: State, user: User, seen: Heading) -> Bool {
   db.rounds.row(seen.id) is some(saved) and seen == Heading(db, user, seen.id, saved)
@@ -98,7 +108,9 @@ export mutation set_struck_out(
 // Whoever hasn't finished won't be ranked. `leaving_out` has the ids of those whom the user has
 // been warned about.
 export mutation close(user: User, edit db: State, edit tx: Tx, id: Text, leaving_out: List<Text>) {
-  claim if succeeds { only_moved(old db, db, id, :closed) }
+  claim if succeeds {
+    only_moved(old db, db, id, :closed) and has_kept_names(old db, db, id)
+  }
 
   // Nobody is left unranked without their knowing, and nothing else stops a close.
   spec is_warned = every person_id: Text {
@@ -118,7 +130,9 @@ export mutation close(user: User, edit db: State, edit tx: Tx, id: Text, leaving
 
 // For when `close` is refused, which a contestant could bring about every time.
 export mutation close_anyway(user: User, edit db: State, edit tx: Tx, id: Text) {
-  claim if succeeds { only_moved(old db, db, id, :closed) }
+  claim if succeeds {
+    only_moved(old db, db, id, :closed) and has_kept_names(old db, db, id)
+  }
 
   // Nothing that a contestant can change has a say in this.
   claim succeeds == is_theirs_to_close(old db, (old tx).members, user, id)

@@ -6,10 +6,12 @@ part proofs/alike
 import calls { Edit, Seen }
 import server/backend { Tx, User }
 import server/members { Members }
+import server/private_rows { Private }
 import ../share/angles { Bearing }
 import ./answers
 import ./hosting
 import ./plans { Plan }
+import ./roles { Role }
 import ./rounds { Heading, ListedRound, RoundView }
 import ./state { Round, State }
 
@@ -17,25 +19,67 @@ import ./state { Round, State }
 // These are written from NOTES.md, and don't call access.stet, or they would share its mistakes.
 
 // Whether two states differ only in what that user may not know.
-spec fn look_alike(a: State, b: State, user_id: Str) -> Bool {
-  identical(a.names, b.names)
-    and (every id: Text {
-      rounds_look_alike(a.rounds.row(id), b.rounds.row(id), user_id)
-    })
+spec fn look_alike(a: State, b: State, user: User) -> Bool {
+  identical(a.names, b.names) and every id: Text { round_looks_alike(a, b, user, id) }
+}
+
+// The same for one round.
+spec fn round_looks_alike(a: State, b: State, user: User, id: Text) -> Bool {
+  if is_shut_out(a, user, id) or is_shut_out(b, user, id) {
+    return is_shut_out(a, user, id) and is_shut_out(b, user, id)
+  }
+
+  is_closed = a.rounds.row(id)?.stage == :closed
+  rows_look_alike(a.rounds.row(id), b.rounds.row(id), user.id)
+    and (is_closed or identical(a.names, b.names))
+    and has_same_kept_names(a, b, id)
     and every key: (Text, Text, Int) {
-      (id, person_id, _) = key
-      (first, second) = (a.guesses.row(key), b.guesses.row(key))
-      is_secret = person_id != user_id and a.rounds.row(id)?.stage != :closed
-      if is_secret { (first is none) == (second is none) } else { identical(first, second) }
+      (first, second) = (known_answer(a, user.id, key), known_answer(b, user.id, key))
+      is_secret = key.1 != user.id and not is_closed
+      if key.0 == id {
+        if is_secret { (first is none) == (second is none) } else { identical(first, second) }
+      }
     }
 }
 
-// What's left out here may differ: all of someone else's draft, their form keys, and their true
-// bearings until the close.
-spec fn rounds_look_alike(first: Round?, second: Round?, user_id: Str) -> Bool {
+spec fn has_same_kept_names(a: State, b: State, id: Text) -> Bool {
+  every person_id: Text {
+    a.kept_names.row((id, person_id)) == b.kept_names.row((id, person_id))
+  }
+}
+
+// Whether that round is closed, and the user may know no more of it than that.
+spec fn is_shut_out(db: State, user: User, id: Text) -> Bool {
+  round = db.rounds.row(id) else return false
+  round.stage == :closed
+    and round.host_id != user.id
+    and user.role < Role.admin.rank()
+    and (round.struck_out.has(user.id) or not db.has_played(id, user.id))
+}
+
+// Someone who is struck out seems not to have played, except to themselves and, until the close, to
+// the host.
+spec fn known_answer(db: State, user_id: Str, key: (Text, Text, Int)) -> Private<Bearing>? {
+  is_hidden = db.rounds.row(key.0) is some(round)
+    and round.struck_out.has(key.1)
+    and key.1 != user_id
+    and (round.host_id != user_id or round.stage == :closed)
+  if is_hidden { none } else { db.guesses.row(key) }
+}
+
+// What's left out here may differ: all of someone else's draft, their form keys, their true
+// bearings until the close, and who else is struck out.
+spec fn rows_look_alike(first: Round?, second: Round?, user_id: Str) -> Bool {
   if is_unseen(first, user_id) and is_unseen(second, user_id) { return true }
   (some(a), some(b)) = (first, second) else return false
-  if a.host_id == user_id { return identical(a, b) }
+  if a.struck_out.has(user_id) != b.struck_out.has(user_id) { return false }
+  if a.host_id == user_id {
+    return identical(
+      a,
+      if a.stage == :closed { Round { ..b, struck_out: a.struck_out } } else { b },
+    )
+  }
+
   (a.host_id, a.title, a.instructions) == (b.host_id, b.title, b.instructions)
     and (a.stage, a.since) == (b.stage, b.since)
     and a.landmarks.map(it => it.name) == b.landmarks.map(it => it.name)
@@ -58,7 +102,7 @@ fn outcome<T, E>(call: fn() -> T fails E) -> Outcome<T, E> {
 // ## Queries
 
 pub fn round_list_keeps_secrets(a: State, b: State, user: User) -> ProofOnly<Bool> fails nothing {
-  proved require look_alike(a, b, user.id)
+  proved require look_alike(a, b, user)
   claim result
 
   first = outcome(() => rounds.list(user, a))
@@ -70,7 +114,7 @@ pub fn round_list_keeps_secrets(a: State, b: State, user: User) -> ProofOnly<Boo
 
 pub fn round_keeps_secrets(a: State, b: State, user: User, id: Text) -> ProofOnly<Bool>
     fails nothing {
-  proved require look_alike(a, b, user.id)
+  proved require round_looks_alike(a, b, user, id)
   claim result
 
   first = outcome(() => rounds.get(user, a, id))
@@ -83,7 +127,7 @@ pub fn round_keeps_secrets(a: State, b: State, user: User, id: Text) -> ProofOnl
 
 pub fn plan_keeps_secrets(a: State, b: State, user: User, id: Text) -> ProofOnly<Bool>
     fails nothing {
-  proved require look_alike(a, b, user.id)
+  proved require look_alike(a, b, user)
   claim result
 
   first = outcome(() => plans.get(user, a, id))
@@ -99,10 +143,56 @@ pub fn offer_to_close_keeps_secrets(
   user: User,
   id: Text,
 ) -> ProofOnly<Bool> fails nothing {
-  proved require look_alike(a, b, user.id)
+  proved require look_alike(a, b, user)
   claim result
 
-  proof_only(hosting.can_close(a, accounts, user, id) == hosting.can_close(b, accounts, user, id))
+  first = hosting.can_close(a, accounts, user, id)
+  second = hosting.can_close(b, accounts, user, id)
+  proof_only(first == second)
+}
+
+// ## Closed rounds
+// `round_keeps_secrets` asks only that the one round looks alike, so these follow from it.
+
+// `State.rules` lets nothing change these rows, and a closed round's screen depends on no others.
+pub fn closed_round_never_changes(a: State, b: State, user: User, id: Text) -> ProofOnly<Bool>
+    fails nothing {
+  proved require a.rounds.row(id)?.stage == :closed, identical(a.rounds.row(id), b.rounds.row(id))
+  proved require every key: (Text, Text, Int) {
+    key.0 != id or identical(a.guesses.row(key), b.guesses.row(key))
+  }
+
+  proved require has_same_kept_names(a, b, id)
+  claim result
+
+  round_keeps_secrets(a, b, user, id)
+}
+
+// Someone was struck out in `a`, and never played in `b`. Nobody else can tell which it was.
+pub fn strike_leaves_no_trace(
+  a: State,
+  b: State,
+  user: User,
+  id: Text,
+  struck_id: Text,
+) -> ProofOnly<Bool> fails nothing {
+  proved require user.id != struck_id, has_same_kept_names(a, b, id)
+  proved require a.rounds.row(id) is some(first)
+    and b.rounds.row(id) is some(second)
+    and first.stage == :closed
+    and identical(first, Round { ..second, struck_out: first.struck_out })
+  proved require every person_id: Text {
+    a.is_struck_out(id, person_id) == (person_id == struck_id or b.is_struck_out(id, person_id))
+  }
+
+  proved require every key: (Text, Text, Int) {
+    key.0 != id
+      or identical(b.guesses.row(key), if key.1 == struck_id { none } else { a.guesses.row(key) })
+  }
+
+  claim result
+
+  round_keeps_secrets(a, b, user, id)
 }
 
 // ## Mutations
@@ -116,13 +206,13 @@ pub fn answering_keeps_secrets(
   position: Int,
   change: Edit<Bearing?>,
 ) -> ProofOnly<Bool> fails nothing {
-  proved require look_alike(a, b, user.id)
+  proved require look_alike(a, b, user)
   claim result
 
   proof same_guesses(a, b, user, id, user.id)
   first = outcome(() => answers.save(user, edit a, id, position, change))
   second = outcome(() => answers.save(user, edit b, id, position, change))
-  proof_only(identical(first, second) and look_alike(a, b, user.id))
+  proof_only(identical(first, second) and look_alike(a, b, user))
 }
 
 pub fn withdrawing_keeps_secrets(
@@ -132,13 +222,13 @@ pub fn withdrawing_keeps_secrets(
   id: Text,
   seen: Seen<List<Bearing?>>,
 ) -> ProofOnly<Bool> fails nothing {
-  proved require look_alike(a, b, user.id)
+  proved require look_alike(a, b, user)
   claim result
 
   proof same_guesses(a, b, user, id, user.id)
   first = outcome(() => answers.withdraw(user, edit a, id, seen))
   second = outcome(() => answers.withdraw(user, edit b, id, seen))
-  proof_only(identical(first, second) and look_alike(a, b, user.id))
+  proof_only(identical(first, second) and look_alike(a, b, user))
 }
 
 pub fn creating_keeps_secrets(
@@ -149,12 +239,12 @@ pub fn creating_keeps_secrets(
   user: User,
   plan: Plan,
 ) -> ProofOnly<Bool> fails nothing {
-  proved require look_alike(a, b, user.id), identical(tx_a, tx_b)
+  proved require look_alike(a, b, user), identical(tx_a, tx_b)
   claim result
 
   first = outcome(() => plans.create(user, edit a, edit tx_a, plan))
   second = outcome(() => plans.create(user, edit b, edit tx_b, plan))
-  proof_only(identical(first, second) and look_alike(a, b, user.id))
+  proof_only(identical(first, second) and look_alike(a, b, user))
 }
 
 pub fn updating_keeps_secrets(
@@ -164,12 +254,12 @@ pub fn updating_keeps_secrets(
   id: Text,
   change: Edit<Plan>,
 ) -> ProofOnly<Bool> fails nothing {
-  proved require look_alike(a, b, user.id)
+  proved require look_alike(a, b, user)
   claim result
 
   first = outcome(() => plans.update(user, edit a, id, change))
   second = outcome(() => plans.update(user, edit b, id, change))
-  proof_only(identical(first, second) and look_alike(a, b, user.id))
+  proof_only(identical(first, second) and look_alike(a, b, user))
 }
 
 pub fn opening_keeps_secrets(
@@ -180,12 +270,28 @@ pub fn opening_keeps_secrets(
   user: User,
   seen: Seen<Heading>,
 ) -> ProofOnly<Bool> fails nothing {
-  proved require look_alike(a, b, user.id), identical(tx_a, tx_b)
+  proved require look_alike(a, b, user), identical(tx_a, tx_b)
   claim result
 
   first = outcome(() => hosting.open(user, edit a, edit tx_a, seen))
   second = outcome(() => hosting.open(user, edit b, edit tx_b, seen))
-  proof_only(identical(first, second) and look_alike(a, b, user.id))
+  proof_only(identical(first, second) and look_alike(a, b, user))
+}
+
+pub fn striking_keeps_secrets(
+  edit a: State,
+  edit b: State,
+  user: User,
+  id: Text,
+  person_id: Text,
+  is_struck_out: Bool,
+) -> ProofOnly<Bool> fails nothing {
+  proved require look_alike(a, b, user)
+  claim result
+
+  first = outcome(() => hosting.set_struck_out(user, edit a, id, person_id, is_struck_out))
+  second = outcome(() => hosting.set_struck_out(user, edit b, id, person_id, is_struck_out))
+  proof_only(identical(first, second) and look_alike(a, b, user))
 }
 
 pub fn deleting_keeps_secrets(
@@ -194,15 +300,24 @@ pub fn deleting_keeps_secrets(
   user: User,
   seen: Seen<Heading>,
 ) -> ProofOnly<Bool> fails nothing {
-  proved require look_alike(a, b, user.id)
+  proved require look_alike(a, b, user)
   claim result
 
   first = outcome(() => hosting.delete(user, edit a, seen))
   second = outcome(() => hosting.delete(user, edit b, seen))
-  proof_only(identical(first, second) and look_alike(a, b, user.id))
+  prove identical(first, second)
+  prove round_looks_alike(a, b, user, seen.value.id)
+  prove every id: Text {
+    id == seen.value.id
+      or (a.has_played(id, user.id) == (old a).has_played(id, user.id)
+        and b.has_played(id, user.id) == (old b).has_played(id, user.id))
+  }
+
+  proof_only(identical(first, second) and look_alike(a, b, user))
 }
 
-// A close that goes through is meant to show that round's answers, and shows nothing else.
+// A close that goes through is meant to show that round's bearings and answers, and shows nothing
+// else.
 pub fn closing_keeps_secrets(
   edit a: State,
   edit b: State,
@@ -212,11 +327,11 @@ pub fn closing_keeps_secrets(
   id: Text,
   leaving_out: List<Text>?,
 ) -> ProofOnly<Bool> fails nothing {
-  proved require look_alike(a, b, user.id), identical(tx_a, tx_b)
+  proved require look_alike(a, b, user), identical(tx_a, tx_b)
   claim result
 
-  spec answers_differ = any key: (Text, Text, Int) {
-    key.0 == id and not identical(a.guesses.row(key), b.guesses.row(key))
+  spec secrets_differ = a.saved_bearings(id) != b.saved_bearings(id) or any key: (Text, Text, Int) {
+    key.0 == id and not identical(known_answer(a, user.id, key), known_answer(b, user.id, key))
   }
 
   proof same_players(a, b, user, id)
@@ -224,9 +339,12 @@ pub fn closing_keeps_secrets(
   second = outcome(() => close_either_way(user, edit b, edit tx_b, id, leaving_out))
   prove identical(first, second)
   prove if first is :refused(_) { identical(a, old a) and identical(b, old b) }
+  prove every other_id: Text { other_id == id or round_looks_alike(a, b, user, other_id) }
+  prove if first is :replied(_) and not secrets_differ { round_looks_alike(a, b, user, id) }
   proof_only(
     identical(first, second)
-      and ((first is :replied(_) and answers_differ) or look_alike(a, b, user.id))
+      and ((first is :replied(_) and secrets_differ) or look_alike(a, b, user))
+      and every other_id: Text { other_id == id or round_looks_alike(a, b, user, other_id) }
   )
 }
 
@@ -244,44 +362,44 @@ fn close_either_way(user: User, edit db: State, edit tx: Tx, id: Text, leaving_o
 pub fn answer_is_secret(
   edit a: State,
   edit b: State,
-  other_id: Text,
+  other: User,
   contestant: User,
   id: Text,
   position: Int,
   changes: (Edit<Bearing?>, Edit<Bearing?>),
 ) -> ProofOnly<Bool> {
-  proved require look_alike(a, b, other_id), other_id != contestant.id
+  proved require look_alike(a, b, other), other.id != contestant.id
   claim if succeeds { result }
 
   _ = answers.save(contestant, edit a, id, position, changes.0)
   _ = answers.save(contestant, edit b, id, position, changes.1)
-  proof_only(look_alike(a, b, other_id))
+  proof_only(look_alike(a, b, other))
 }
 
 pub fn draft_is_secret(
   edit db: State,
   edit tx: Tx,
-  other_id: Text,
+  other: User,
   host: User,
   plan: Plan,
 ) -> ProofOnly<Bool> {
-  proved require other_id != tx.user_id
+  proved require other.id != tx.user_id
   claim if succeeds { result }
 
   _ = plans.create(host, edit db, edit tx, plan)
-  proof_only(look_alike(old db, db, other_id))
+  proof_only(look_alike(old db, db, other))
 }
 
 // To anyone else, it's as if only the title and the instructions had been edited. `update` claims
 // that those are what was typed.
 pub fn edit_is_secret(
   edit db: State,
-  other_id: Text,
+  other: User,
   host: User,
   id: Text,
   change: Edit<Plan>,
 ) -> ProofOnly<Bool> {
-  proved require other_id != host.id
+  proved require other.id != host.id
   claim if succeeds { result }
 
   was = db.rounds.get(id) else return proof_only(true)
@@ -290,5 +408,5 @@ pub fn edit_is_secret(
 
   // allow(lost-edit): this copy is only compared.
   reworded.rounds.put(id, Round { ..was, title: plan.title, instructions: plan.instructions })
-  proof_only(look_alike(reworded, db, other_id))
+  proof_only(look_alike(reworded, db, other))
 }

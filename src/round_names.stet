@@ -12,13 +12,38 @@ pub fn of(db: State, id: Str, round: Round, person_id: Str) -> Text {
 
 // Saves what that round's host and contestants are called today, unless it has their names already.
 pub fn keep(edit db: State, id: Str, round: Round) {
-  keep_one(edit db, id, round.host_id)
-  for (_, person_id, _) in db.counted_keys(id, round) { keep_one(edit db, id, person_id) }
-}
+  claim identical(db, State { ..old db, kept_names: db.kept_names })
+  claim every key: (Text, Text) {
+    was = (old db).kept_names.row(key)
+    is_in_round = key.0 == id
+      and (key.1 == round.host_id
+        or ((old db).has_played(id, key.1) and not round.struck_out.has(key.1)))
+    db.kept_names.row(key)
+      == if was is none and is_in_round { some(Text(db.names.row(key.1) else "")) } else { was }
+  }
 
-fn keep_one(edit db: State, id: Str, person_id: Str) {
-  if not db.kept_names.has((id, person_id)) {
-    db.kept_names.put((id, person_id), account.name_of(db, person_id))
+  people = [copy round.host_id] + db.counted_keys(id, round).map(key => copy key.1)
+  prove every person_id: Text {
+    people.has(person_id)
+      == (person_id == round.host_id
+        or (db.has_played(id, person_id) and not round.struck_out.has(person_id)))
+  }
+
+  for done, person_id in people {
+    invariant identical(db, State { ..old db, kept_names: db.kept_names })
+    invariant every key: (Text, Text) {
+      was = (old db).kept_names.row(key)
+      db.kept_names.row(key)
+        == if was is none and key.0 == id and people[..done].has(key.1) {
+          some(Text(db.names.row(key.1) else ""))
+        } else {
+          was
+        }
+    }
+
+    if not db.kept_names.has((id, person_id)) {
+      db.kept_names.put((id, person_id), account.name_of(db, person_id))
+    }
   }
 }
 
