@@ -107,6 +107,7 @@ test "disabling a round's host shows an admin none of its bearings or answers" w
       () => move_first_landmark(hal, bo, id, 185),
     )
 
+    invite_and_withdraw(admin, "cy")
     _ = strike_out(hal, id, "Ann")
     admin.send(Server.people.set_disabled(hal_id, true))
   })
@@ -205,9 +206,7 @@ test "nobody else can tell what someone who was struck out answered, even after 
     // Zed is an admin, so that he can still read his own answers.
     ((hal, id), (zed, _)) = (open_round(), invited("zed", :admin))
     (ann, admin) = (player("ann", id, [10, 20, 30]), signed_in("admin"))
-    admin.send(
-      Server.people.withdraw(admin.send(Server.people.invite("Cy", "cy@example.com", :host)))
-    )
+    invite_and_withdraw(admin, "cy")
     _ = worlds.secretly_either(
       owner: zed,
       outsiders: [copy hal, ann, admin],
@@ -284,8 +283,7 @@ fn set_up_users(name: Str) -> Customer {
 
   // The test tries its own requests on the ids that it has seen sent, so this can't be the leaver.
   admin.send(Server.people.set_role(invited("spare-{name}").1, :host))
-  guest_id = admin.send(Server.people.invite("Guest", "guest-{name}@example.com", :contestant))
-  admin.send(Server.people.withdraw(guest_id))
+  invite_and_withdraw(admin, "guest-{name}")
   set_up_rounds(name, host, user)
   Customer {
     people: [host, user],
@@ -294,6 +292,12 @@ fn set_up_users(name: Str) -> Customer {
     refused: [(signed_out, "/_calls/account/my_name")],
     leavers: [(leaver, admin.new_call(Server.people.set_disabled(leaver_id, true)))],
   }
+}
+
+// The generated requests can't work out how to do this.
+fn invite_and_withdraw(admin: TestClient, name: Str) {
+  guest_id = admin.send(Server.people.invite("Guest", "{name}@example.com", :contestant))
+  admin.send(Server.people.withdraw(guest_id))
 }
 
 // Leaves a round at each stage, and sends each call that a host or a contestant can.

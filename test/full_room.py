@@ -1,8 +1,9 @@
 #!/usr/bin/env python3
 """Plays the largest round against the built server.
 
-A room full of people on one address join, and answer 20 landmarks all at once. The server is then
-killed and started again, and its results are compared with ones that are worked out here.
+A room full of people on one address join, and answer 20 landmarks all at once. One more gives the
+true bearings, and is struck out. After the close the server is killed and started again, and its
+results are compared with ones that are worked out here.
 """
 import pathlib
 import random
@@ -49,9 +50,12 @@ def play(folder):
     with running_server(folder) as log:
         host.call("account/sign_in", email="host@example.com", password=PASSWORD)
         round_id = open_round(host, truths)
-        people = join_everyone(answers, log)
+        people = join_everyone([*answers, "zed"], log)
         with ThreadPoolExecutor(CONTESTANTS) as room:
             list(room.map(lambda name: answer(people[name], round_id, answers[name]), answers))
+        answer(people["zed"], round_id, truths)
+        zed_id = host.call("rounds/get", id=round_id)["players"][-1]["id"]
+        host.call("hosting/set_struck_out", id=round_id, person_id=zed_id, is_struck_out=True)
         host.call("hosting/close", id=round_id, leaving_out=[])
 
     with running_server(folder):
