@@ -2,7 +2,9 @@
 
 A sense-of-direction contest for a navigation lab. A host lists landmarks and their true bearings from a windowless room. Contestants point toward each, and type in the angle from the dial on the floor. When the host closes the round, people are ranked by total error, and again after all of a person's answers are turned by the angle that fits best. That separates being turned around from having the layout wrong.
 
-Everyone then sees their guesses as spokes beside the true ones, and can turn them by hand. The results also show which landmarks were hardest, and can be downloaded as CSV. NOTES.md has the rules, and the questions that the brief left open.
+Those who played then see their guesses as spokes beside the true ones, and can turn them by hand. The results also show which landmarks were hardest, and can be downloaded as CSV. Only they, the round's host and admins can read them. NOTES.md has the rules, and the questions that are still open.
+
+The app can't tell who is in the room, or spot a second account. That's left to the host, who can strike out anyone who has answered, and put them back, until the close. Nor does anything stop a host from telling someone the bearings, or from playing under a second account themselves.
 
 ## Starting it
     ADMIN_EMAIL=you@example.com ADMIN_PASSWORD=… stet run --watch
@@ -15,32 +17,33 @@ Anyone can join as a contestant, with a code that's mailed to them, which `stet 
 `stet prove` proves these.
 
 - **Scoring** (share/). An error is measured the short way around. The turn that's chosen leaves the least total error of any whole angle. If several do, it's the smallest, and clockwise first. The error after turning never exceeds the original.
-- **Results** (src/results.stet, ranking.stet and rounds.stet). A closed round lists everyone who gave an answer, once each, and ranks exactly those who answered every landmark. Each score comes from that person's own saved answers and that round's bearings, in the results and in the list of rounds, which has just those that you may see. In each ranking, less error is a better place, equal errors share one, and the next places are skipped.
-- **What's saved** (src/answers.stet, plans.stet and hosting.stet). An answer is saved as it was sent, and no other answer changes. An angle is accepted exactly when the round is open and has that landmark, you aren't its host, and your screen was up to date. Taking back your answers removes just yours, in that round. A new or corrected bearing is saved with its own landmark, and opening and closing leave it alone, so it's the one that's scored.
+- **Results** (src/results.stet, ranking.stet and rounds.stet). A closed round lists everyone who gave an answer and wasn't struck out, once each, and ranks exactly those of them who answered every landmark. Each score comes from that person's own saved answers and that round's bearings, in the results and in the list of rounds, which has just those that you may see. A closed round can be read by exactly its host, admins and the people it lists. In each ranking, less error is a better place, equal errors share one, and the next places are skipped.
+- **A closed round stays as it is** (src/hosting.stet, state.stet and privacy.stet). Closing keeps the names that its host and contestants had. Short of deleting it, nothing can then change those, the round or its answers, and what its screen is sent depends on no other rows.
+- **Striking out** (src/hosting.stet and privacy.stet). It's accepted, as is putting someone back, exactly when the round is your own and open, and that person has an answer in it. It changes no answer, and strikes out or puts back nobody else. After the close, everyone else is sent just what they would be if that person had never played.
+- **What's saved** (src/answers.stet, plans.stet and hosting.stet). An answer is saved as it was sent, and no other answer changes. An angle is accepted exactly when the round is open and has that landmark, you aren't its host or struck out, and your screen was up to date. Taking back your answers removes just yours, in that round. A new or corrected bearing is saved with its own landmark, and opening and closing leave it alone, so it's the one that's scored.
 - **What's accepted** (the same three files). A round is made, and a draft edited, exactly when the caller may do that and it has 3 to 20 landmarks with different names. Opening, deleting and taking back answers go through exactly when the caller may do that. All but making a round also need the screen to have been up to date. Deleting a round leaves every other round's answers alone.
-- **Finishing** (src/rounds.stet and hosting.stet). Someone counts as finished exactly when they've answered every landmark. A host's close of their open round is refused exactly when it would leave out someone whom they weren't warned about.
-- **Secrets** (src/privacy.stet). No reply or refusal about rounds, plans or answers depends on someone else's draft, on the order that another host listed their landmarks in, or, until the close, on another host's true bearings or another person's answers. That holds for any number of rounds and people, and closing one round shows nothing of another. Nor does saving an answer or a bearing copy it to where others may see it.
-- **Reading a secret** (src/access.stet). Only two functions can read a saved bearing or answer, and they return just that round's bearings, or that person's answers. Until the close, one gives them only to the host, and the other only to that person. Nor can other code try all 360 values against one, since only the three exports that save them can make one to compare with.
+- **Finishing** (src/rounds.stet and hosting.stet). Someone counts as finished exactly when they've answered every landmark. An open round can be closed by its host, or by an admin while that host is disabled, and by nobody else. Their close is refused exactly when it would leave unranked someone whom they weren't warned about, and who isn't struck out. Their "Close anyway" is never refused.
+- **Secrets** (src/privacy.stet). No reply or refusal about rounds, plans or answers depends on someone else's draft, on the order that another host listed their landmarks in, or, until the close, on another host's true bearings or another person's answers. None depends on anything about a closed round that you may not read, beyond its being closed, or on the answers of someone else who is struck out, except that the host can tell which landmarks those are for until the close. That holds for any number of rounds and people, and closing one round shows nothing of another. Nor does saving an answer or a bearing copy it to where others may see it.
+- **Reading a secret** (src/access.stet). Only two functions can read a saved bearing or answer, and they return just that round's bearings, or that person's answers. Until the close, one gives them only to the host, and the other only to that person. After it, they give them only to those who may read the round, and a struck-out person's to nobody else. Nor can other code try all 360 values against one, since only the three exports that save them can make one to compare with.
 - **The landmarks' order** (src/proofs/landmark_order.stet) depends only on their names.
-- **Changes** (src/state.stet), for every mutation. Only a host or an admin makes a round. Only its own host changes it, and only they or an admin delete it. It only moves forward, opening fixes its landmarks, and closing fixes the rest. Only you change your answers, only while the round is open, and never in your own round. Each answer is for one of its round's landmarks, and deleting a round deletes its answers. Only you or an admin set your name. These are also checked at run time, before each change is saved.
+- **Changes** (src/state.stet), for every mutation. Only a host or an admin makes a round, or edits or opens a draft. Only its own host changes it, except that an admin can close it while that host is disabled, and only they or an admin delete it. It only moves forward, opening fixes its landmarks, and closing fixes the rest. Only you change your answers, only while the round is open, and never in your own round or one that you're struck out of. Each answer is for one of its round's landmarks, and deleting a round deletes its answers and the names that it kept. Only you or an admin set your name. These are also checked at run time, before each change is saved.
 
 ### Where the proofs stop
 - They begin with an export's arguments and end with what it returns. They rest on Stet's store, sign-in and transport working as they say, and they say nothing of a call that panics.
-- The proofs of secrets cover the ten exports in answers.stet, hosting.stet, plans.stet and rounds.stet. A new export needs a proof of its own, and can't get a round from access.stet until it's listed in src/main.stet. One that went straight to the tables could still show a draft, or compare two saved angles with each other, and only the tests would notice. The proofs don't cover how long a reply takes or when a screen refreshes, and they take the time and a new round's id as given.
+- The proofs of secrets cover the 13 exports in answers.stet, hosting.stet, plans.stet and rounds.stet. For `hosting.may_close`, that's the function which it passes the saved state to. A new export needs a proof of its own, and can't get a round from access.stet until it's listed in src/main.stet. One that went straight to the tables could still show a draft, or compare two saved angles with each other, and only the tests would notice. The proofs don't cover how long a reply takes or when a screen refreshes, and they take the time and a new round's id as given.
 - That a valid edit of an open round is accepted is only tested.
 
 ## What's only tested
 `stet test --scripts` runs the tests.
 
 - That the running server, with every export, keeps those secrets and people's email addresses. src/access.tests plays scenes with two different secrets, and compares all that outsiders are sent.
-- The counts of players and answers, and the order of people and of rounds. src/model.tests compares the counts, the people and the results with a plain model, after each of a run of generated steps.
+- That rounds which were closed before names were kept get theirs at the upgrade. test/upgrade.py starts the built server on such a store.
+- The counts of players and answers, the host's list of who is struck out, and the order of people and of rounds. src/model.tests compares the counts, the people and the results with a plain model, after each of a run of generated steps.
 - Which spellings count as the same name for a landmark, and that the landmarks' order is the alphabet's.
 - Verdicts such as "Turned around".
-- Everything on the page, including that it sends what was typed, the drawings, the averages and the CSV file. So is that an open round's bearings stay off its host's screen until they ask, and that unsaved typing isn't lost without a word.
-- Lost replies, answers that race the close, and crashes. test/full_room.py has 40 people answer 20 landmarks at once on the built server.
+- Everything on the page, including that it sends what was typed, that it offers "Close anyway" and only what someone may do, the drawings, the averages and the CSV file. So is that an open round's bearings stay off its host's screen until they ask, and that unsaved typing isn't lost without a word.
+- Lost replies, answers and strikes that race the close, and crashes. test/full_room.py has 40 people answer 20 landmarks at once on the built server.
 - Accounts and roles.
-
-Nothing stops a host from telling someone the bearings, or from playing under a second account.
 
 ## Finding your way around
 - share/ has the angles and the scoring, which both the server and the page use.
@@ -52,7 +55,7 @@ The page uses Stet's look, data tables, dialogs, menus, tabs, toasts, tooltips a
 ## Putting it online
 Stet's pages are experimental.
 
-For a hosting service, run `stet release --verify --target x86_64-linux-gnu` and then `stet deploy docker`, which adds a Dockerfile and out/backup. Ship everything in out/, and give it these settings. `stet doc DEPLOY BACKUPS` has the rest.
+For a hosting service, run `stet release --verify --target x86_64-linux-gnu` and then `stet deploy docker`, which adds a Dockerfile and out/backup. Ship everything in out/, and give it these settings. `stet doc DEPLOY BACKUPS` has the rest. Take a backup before you upgrade from a release that didn't keep names at the close, since that one won't start on the data afterward.
 - HOST=0.0.0.0 serves other machines, and PORT is 8080 by default. HOSTS lists the names that people call it by, separated by commas, such as notes.example.com or a router's nas.lan or nas.fritz.box. The server refuses any other, apart from an address or a local name such as localhost.
 - STET_BEHIND_PROXY=https says that a proxy in front of it handles TLS. With no proxy, as on a local network, set it to `none`. Passwords and cookies then travel unencrypted.
 - DATA is the folder that it saves in, which has to be on a disk that lasts. After the first start, set DATA_THERE=1, so that it won't start empty if that disk is missing. Back it up with `out/backup --from FOLDER --to NEW_FOLDER`, and never with cp.
