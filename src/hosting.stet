@@ -112,7 +112,7 @@ export mutation close(user: User, edit db: State, edit tx: Tx, id: Text, leaving
     only_moved(old db, db, id, :closed) and has_kept_names(old db, db, id)
   }
 
-  // Nobody is left unranked without their knowing, and nothing else stops a close.
+  // Nobody is left unranked without the user's knowing, and nothing else stops a close.
   spec is_warned = every person_id: Text {
     if (old db).is_contestant(id, person_id) {
       (old db).has_finished(id, person_id) or leaving_out.has(person_id)
