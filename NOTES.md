@@ -1,10 +1,10 @@
 # Notes
 
 ## Open questions
-The brief doesn't settle these. Each says what the app does today.
+The brief and the tickets don't settle these. Each says what the app does today.
 
-- **Should a host be able to strike out someone who has taken their answers back?** Only someone with an answer is on the list, so only they can be struck out. Someone who sends a full set while the host is being asked whether to close is ranked before the host has seen them. The refusal at the close could cover them too.
-- **How does a host tell two people with the same name apart?** Their list shows only names, and how far each has got. So someone who takes another's name could get the wrong one struck out, until that person says so and is put back.
+- **Should earlier contestants see who is playing in a later group?** An open group is an ordinary round, so they see its contestants' names and progress until it closes, as everyone does. That also shows them whom to tell the bearings.
+- **Should "Close anyway" ask again if yet another person finishes?** It's never refused, by rule 12. So someone who sends a full set while that second question is up is ranked before the host has seen them.
 
 ## Rules that must always hold
 Who may do what:
@@ -12,12 +12,12 @@ Who may do what:
 | | May see | May do |
 |-|-|-|
 | A visitor | The sign-in form | Join, or sign in |
-| A contestant | Open rounds, with their landmarks' names and how far each person has got. Their own answers. A closed round that they played | Give, change or take back their own answers in any open round, unless they're struck out of it |
-| A host | The same, and their own rounds at every stage, with the true bearings and, until the close, who is struck out | Make a round, and edit, open, close or delete their own. Strike people out of their own open rounds, and put them back. Play in other hosts' rounds |
-| An admin | The same as a host, every closed round, and everyone's email address | The same as a host. Invite or disable people, give out roles, delete anyone's open or closed round, and close an open one whose host is disabled |
+| A contestant | Open rounds, with their landmarks' names and how far each person has got. Their own answers. A closed round that they played, and their own overall places if they're ranked in it | Give, change or take back their own answers in any open round, unless they're struck out of it or were a contestant in an earlier group |
+| A host | The same, and their own rounds at every stage, with the true bearings and, until the close, who is struck out. The overall results of their own series | Make a round, and edit, open, close, delete or run again their own. Strike people out of their own open rounds, and put them back. Play in other hosts' rounds |
+| An admin | The same as a host, every closed round, all overall results, and everyone's email address | The same as a host, except to answer in a later group. Invite or disable people, give out roles, delete anyone's open or closed round, and close an open one whose host is disabled |
 
 Secrets:
-1. Nobody but a round's host sees its true bearings until it's closed.
+1. Nobody but a round's host sees its true bearings until it's closed. A later group has the same ones as the closed groups before it, so those who may read one of them can't answer in it.
 2. Nobody sees another person's answers until the round is closed, not even its host or an admin.
 3. Nobody but its host sees a draft, or the order in which they listed a round's landmarks.
 4. Nobody but a closed round's host, admins, and whoever had an answer in it at the close and wasn't struck out can learn its true bearings, contestants or answers from it. For anyone else it isn't listed, and its address says only that it's closed and that its results are for those who played.
@@ -26,7 +26,7 @@ Secrets:
 Fair play:
 
 6. Only a host makes a round, and only its own host edits, opens or closes it, except that an admin can close it while that host is disabled. Only that host or an admin deletes it.
-7. Someone who is no longer a host or an admin can't edit or open a draft. They can still read or delete it, and run their open rounds.
+7. Someone who is no longer a host or an admin can't edit or open a draft, or run a round again. They can still read or delete a draft, run their open rounds, and see their overall results.
 8. A round goes from draft to open to closed, and never back.
 9. Once a round is open, its landmarks stay the same. Once it's closed, nothing in it changes, though it can be deleted whole. That includes its scores, its places, and its host's and contestants' names, which stay as they were at the close.
 10. Only you can give, change or take back your answers, and only while the round is open and you aren't struck out of it. Otherwise they go only when the round is deleted.
@@ -43,23 +43,41 @@ Scoring:
 18. In each ranking, less error is a better place, and equal errors share a place.
 19. Someone who hasn't answered every landmark at the close isn't ranked. They still see the results.
 
+Series:
+
+20. Only a closed round's own host runs it again. That makes a draft with its title, instructions, landmarks and true bearings, and no answers or strikes. Rounds that are linked this way are the groups of a series, and in all else each is an ordinary round.
+21. The original is Group 1, and a new group's number is one more than how many have ever closed in the series. A series has at most one draft or open group.
+22. Every group of a series is scored against the same bearings, so a later group's landmarks and bearings can never be edited.
+23. Nobody competes in a group after being a contestant in a closed group of its series, whatever has been deleted. A contestant is whoever had an answer at the close and wasn't struck out, even if they didn't finish.
+24. An admin can't give, change or take back answers in a later group. Those that they gave before becoming one still count.
+25. A series has overall results while it has two or more closed groups. The overall places are exactly those that one round with all of the remaining closed groups' contestants would give.
+26. Only the host and admins see the overall results whole. A ranked contestant sees their own two overall places, and how many are ranked. Nobody else sees anything of them, even that there are any.
+27. Apart from its host and admins, someone learns no more than that from a closed group that they didn't play in.
+
 ## Other rules that a user would notice
 - Anyone may join, and play in an open round. Two people may have the same name.
 - A round that was closed before names were kept has the names that people had at the upgrade.
 - A bearing is a whole number from 0 to 359. The dial's 0 is north, and angles grow clockwise.
 - A round has 3 to 20 landmarks, with different names. With fewer, turning would explain away nearly any mistake, and more can't be told apart in a drawing.
 - Landmarks are numbered in alphabetical order, so the order in which the host listed them gives nothing away.
-- While a round is open, its host can still correct a true bearing, the title or the instructions.
+- While a round is open, its host can still correct the title, the instructions or, unless it's a later group, a true bearing.
 - If a round is opened while its edit form has a different list of landmarks, the form goes back to the saved list and bearings, and says so.
-- Once a round is open, its true bearings stay off the host's screen until they ask, since contestants are in the room. That goes for the form that edits it too, and they have to ask again at each visit.
+- Once a round is open, its true bearings stay off the host's screen until they ask, since contestants are in the room. That goes for the form that edits it too, and they have to ask again at each visit. A later group's stay off even as a draft, and opening it hides them again. The Spokes and Landmarks tabs of a closed group's or the overall results still show them.
 - What a host has typed for a round stays on their device until they save it, cancel or sign out.
 - A contestant who has typed an angle without saving it is asked before they move to another landmark.
-- A close is refused if it would leave someone unranked whom the host wasn't warned about. The refusal offers "Close anyway", which says that whoever hasn't finished won't be ranked.
+- A close is refused if it would leave someone unranked whom the host wasn't warned about, or if someone has finished who wasn't on the list when the question was asked. The refusal names all who finished unseen, and offers "Close anyway", which says that whoever hasn't finished won't be ranked.
 - An admin who closes a round gets the same warning, refusal and "Close anyway" as its host.
 - Someone who is struck out is told so on their answer sheet and on the round's card. Until the close, the host's list marks them. Everyone else's list, every count and the warning at the close leave them out.
+- The host's list shows only names, even if two are the same, since a wrong strike can be undone.
 - An admin who is struck out of a round can still read its results, as an admin, but isn't in them and has no score.
 - If several turns fit equally well, the smallest is used, and clockwise before counterclockwise.
 - After a tie, places are skipped, as in 1, 1, 3.
 - Turns and misses are given as left or right, as someone on the dial would turn, so right is clockwise. In the CSV file, clockwise is positive.
 - The averages for each landmark count only those who are ranked.
 - Someone is called "turned around" if turning removes more than 20° of error per landmark. Their layout is called "mixed up" if more than 20° per landmark is left.
+- From Group 2 on, the number shows with the title, as in "Campus (Group 2)". Any closed group can be run again, and the draft takes that group's title and instructions.
+- Running a round again while its series has a draft or an open group is refused, and says which.
+- Someone who is kept out of a group is told why, on its card and in place of the answer form.
+- A series remembers who its contestants were, but not a deleted group's names or answers. It forgets them when its last group is deleted.
+- The overall results are reached from a closed group that you may read. Each row has the person's group, and their name at its close.
+- The overall CSV file has a round's columns, in which the places are those within the group, and then the group and both overall places. No two contestants share a number in it.
