@@ -82,12 +82,12 @@ test "a close is refused if it would leave out someone whom the host wasn't warn
     ann = player("Ann", id, [10])
     warned_about = hal.send(Server.rounds.get(id)).players.map(it => it.id)
     bo = player("Bo", id, [10, 20, 30])
-    expect hal.send(Server.hosting.close(id, warned_about)) fails e
+    expect hal.send(Server.hosting.close(id, warned_about, warned_about)) fails e
       and e.message
         == "Bo has started since you looked, and hasn't finished. The round is still open."
 
     _ = bo.send(first_answer(id, 3, 40))
-    hal.send(Server.hosting.close(id, warned_about))
+    hal.send(Server.hosting.close(id, campus.listed_for(hal, id), warned_about))
     expect ann.send(Server.rounds.get(id)).heading.stage is :closed
   })
 }
@@ -103,7 +103,7 @@ test "answers that race the close are each either counted or refused" {
     simulate(only: [], () => {
       replies = tasks.map_index(people.size + 1, i => match people.get(i) {
         some(person) => person.post_call(first_answer(id, 3, 40))
-        none => hal.post_call(Server.hosting.close(id, everyone))
+        none => hal.post_call(Server.hosting.close(id, everyone, everyone))
       })
 
       expect replies[people.size].status() == 200

@@ -53,8 +53,13 @@ pub fn with_bearings(plan: Plan, bearings: [Bearing]) -> Plan {
 
 // Closes it, whoever hasn't finished.
 pub fn close_round(host: TestClient, id: Str) {
-  everyone = host.send(Server.rounds.get(id)).players.map(it => it.id)
-  host.send(Server.hosting.close(id, everyone))
+  everyone = listed_for(host, id)
+  host.send(Server.hosting.close(id, everyone, everyone))
+}
+
+// The ids of the contestants on that person's list.
+pub fn listed_for(viewer: TestClient, id: Str) -> List<Text> {
+  viewer.send(Server.rounds.get(id)).players.map(it => it.id)
 }
 
 pub fn first_answer(id: Str, position: Int, guess: Bearing) -> ExportCall<Bearing?> {

@@ -35,6 +35,42 @@ test "a host whose close is refused can close anyway" {
   })
 }
 
+test "a close is refused if someone has finished who wasn't on the list, and names each" {
+  play(() => {
+    Room { id, hal, .. } = Room()
+    tab = hal.open_tab("/rounds/{id}")
+    tab.click("Close and show results")
+    _ = (player("Gus", id, [0, 90, 180]), player("Fay", id, [0, 90, 181]))
+    has_starter = each(false, true)
+    if has_starter { _ = player("Cy", id, [0]) }
+    expect becomes_true(15s, () => tab.has_text(css("main"), "Fay"))
+    tab.click("Close it")
+    for name in ["Fay", "Gus"] {
+      expect tab.has_text(
+        css("dialog"),
+        "{name} has finished, and wasn't on the list when you looked.",
+      )
+    }
+
+    expect tab.has_text(css("dialog"), "Cy has started since you looked") == has_starter
+    expect not tab.has_text(css("dialog"), "Ann")
+    tab.click("Close anyway")
+    expect table_rows(tab, "As pointed") == ["1 Gus 0°", "2 Fay 1°", "3 Ann 30°", "4 Bo 40°"]
+  })
+}
+
+test "someone who was on the list can finish while the question is up" {
+  play(() => {
+    Room { id, hal, .. } = Room()
+    cy = player("Cy", id, [0, 90])
+    tab = hal.open_tab("/rounds/{id}")
+    tab.click("Close and show results")
+    _ = cy.send(first_answer(id, 2, 180))
+    tab.click("Close it")
+    expect table_rows(tab, "As pointed") == ["1 Cy 0°", "2 Ann 30°", "3 Bo 40°"]
+  })
+}
+
 // All that a contestant can do.
 type Deed = answer_one | finish | withdraw | rename
 type Who = Int where 0 <= it <= 2
@@ -124,7 +160,10 @@ test "an admin closes a round only while its host is disabled, and sees no secre
     (Room { id, hal, hal_id, ann, bo }, admin) = (Room(), signed_in("admin"))
     (plan, draft_id) =
       (hal.send(Server.plans.get(id)), hal.send(Server.plans.create(campus_plan())))
-    closing = each(Server.hosting.close(id, []), Server.hosting.close_anyway(id))
+    closing = each(
+      Server.hosting.close(id, campus.listed_for(admin, id), []),
+      Server.hosting.close_anyway(id),
+    )
     expect admin.send(closing) fails e and e.kind is :forbidden
 
     admin.send(Server.people.set_disabled(hal_id, true))

@@ -105,17 +105,28 @@ export mutation set_struck_out(
   db.rounds.put(id, round)
 }
 
-// Whoever hasn't finished won't be ranked. `leaving_out` has the ids of those whom the user has
-// been warned about.
-export mutation close(user: User, edit db: State, edit tx: Tx, id: Text, leaving_out: List<Text>) {
+// Whoever hasn't finished won't be ranked. `listed` has the ids of those who were on the user's
+// list when they were asked, and `leaving_out` of those whom they were warned about.
+export mutation close(
+  user: User,
+  edit db: State,
+  edit tx: Tx,
+  id: Text,
+  listed: List<Text>,
+  leaving_out: List<Text>,
+) {
   claim if succeeds {
     only_moved(old db, db, id, :closed) and has_kept_names(old db, db, id)
   }
 
-  // Nobody is left unranked without the user's knowing, and nothing else stops a close.
+  // Nobody is ranked or left unranked without the user's knowing, and nothing else stops a close.
   spec is_warned = every person_id: Text {
     if (old db).is_contestant(id, person_id) {
-      (old db).has_finished(id, person_id) or leaving_out.has(person_id)
+      if (old db).has_finished(id, person_id) {
+        listed.has(person_id)
+      } else {
+        leaving_out.has(person_id)
+      }
     }
   }
 
@@ -124,7 +135,7 @@ export mutation close(user: User, edit db: State, edit tx: Tx, id: Text, leaving
   }
 
   round = access.round_to_close(db, tx.members, user, id)
-  check_warned_about(rounds.players(db, user, id), leaving_out)
+  check_warned_about(rounds.players(db, user, id), listed, leaving_out)
   save_as_closed(edit db, id, round, tx.now)
 }
 
@@ -159,12 +170,17 @@ fn save_as_closed(edit db: State, id: Str, round: Round, now: Moment) {
   round_names.keep(edit db, id, round)
 }
 
-fn check_warned_about(players: [Player], leaving_out: [Text]) {
-  if players.first_where(it => not it.has_finished and not leaving_out.has(it.id)) is some(player) {
-    fail calls.invalid(
-      "{player.name} has started since you looked, and hasn't finished. The round is still open."
-    ).with_code("not_warned")
+fn check_warned_about(players: [Player], listed: [Text], leaving_out: [Text]) {
+  unseen = players.filter(it => it.has_finished and not listed.has(it.id))
+  unwarned = players.first_where(it => not it.has_finished and not leaving_out.has(it.id))
+  if unseen.is_empty() and unwarned is none { return }
+
+  var news = unseen.map(it => "{it.name} has finished, and wasn't on the list when you looked.")
+  if unwarned is some(player) {
+    news.push("{player.name} has started since you looked, and hasn't finished.")
   }
+
+  fail calls.invalid("{news.join(" ")} The round is still open.").with_code("not_warned")
 }
 
 export mutation delete(user: User, edit db: State, seen: Seen<Heading>) {

@@ -15,7 +15,7 @@ with scenarios
 test "a round is opened once, and then closed once" {
   play(() => {
     (hal, id) = drafted_round()
-    closing = each(Server.hosting.close(id, []), Server.hosting.close_anyway(id))
+    closing = each(Server.hosting.close(id, [], []), Server.hosting.close_anyway(id))
     expect hal.send(closing) fails e and e.message == "This round hasn't been opened yet."
     hal.send(Server.hosting.open(seen_by(hal, id)))
     expect joined("Ann").send(Server.rounds.get(id)).heading.landmarks
@@ -54,7 +54,7 @@ test "a bearing can be corrected until the close, but the landmarks are fixed by
 
     corrected = hal.send(Server.plans.update(id, Edit.of(plan, campus_plan(tower: 25))))
     expect corrected.landmarks[3].bearing == 25
-    hal.send(Server.hosting.close(id, []))
+    hal.send(Server.hosting.close(id, [], []))
     expect hal.send(Server.plans.update(id, Edit.of(corrected, plan))) fails e
       and e.message == "This round is closed, so it can't be edited."
   })
@@ -67,7 +67,7 @@ test "nobody else can read an open round's plan, edit it or close it" {
     for other in [joined("Ann"), invited("Ida", :host).0, signed_in("admin")] {
       expect other.send(Server.plans.get(id)) fails e and e.kind is :forbidden
       expect other.send(Server.plans.update(id, change)) fails e and e.kind is :forbidden
-      for closing in [Server.hosting.close(id, []), Server.hosting.close_anyway(id)] {
+      for closing in [Server.hosting.close(id, [], []), Server.hosting.close_anyway(id)] {
         expect other.send(closing) fails e and e.message == "Only this round's host can do that."
       }
     }
@@ -97,7 +97,7 @@ test "a host who loses that role can finish their round, but can't make another"
     id = hal.send(Server.plans.create(campus_plan()))
     hal.send(Server.hosting.open(seen_by(hal, id)))
     signed_in("admin").send(Server.people.set_role(hal_id, :contestant))
-    hal.send(Server.hosting.close(id, []))
+    hal.send(Server.hosting.close(id, [], []))
     expect hal.send(Server.plans.create(campus_plan())) fails e and e.kind is :forbidden
   })
 }
@@ -118,7 +118,7 @@ test "a host who loses that role can't edit or open a draft until they have it a
     _ = hal.send(Server.plans.update(id, Edit.of(plan, campus.with_bearings(plan, [0, 100, 180]))))
     _ = player("Zed", id, [0])
     _ = strike_out(hal, id, "Zed")
-    hal.send(Server.hosting.close(id, []))
+    hal.send(Server.hosting.close(id, campus.listed_for(hal, id), []))
     results = ann.send(Server.rounds.get(id)).results else panic("it's closed")
     expect results.entries.map(it => it.standing?.score.error) == [some(20), some(30)]
 

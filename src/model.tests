@@ -26,7 +26,7 @@ type Step =
   | copy_neighbor(Who, Which)  // which makes ties
   | withdraw(Who, Which)
   | correct(Who, Which, [Bearing; 4])
-  | close(Who, Which, warned_about: [Bool; 4])
+  | close(Who, Which, listed: [Bool; 4], warned_about: [Bool; 4])
   | close_anyway(Who, Which)
   | close_as_admin(Which, is_host_disabled: Bool)
   | strike(Who, Which, target: Who, is_out: Bool)
@@ -82,7 +82,7 @@ fn Lab.take(edit self, step: Step) {
     }
     :withdraw(who, which) => @withdraw(who, which)
     :correct(who, which, truths) => @correct(who, which, truths)
-    :close(who, which, warned_about) => @close(who, which, warned_about)
+    :close(who, which, listed, warned_about) => @close(who, which, listed, warned_about)
     :close_anyway(who, which) => @close_anyway(who, which)
     :close_as_admin(which, is_host_disabled) => @close_as_admin(which, is_host_disabled)
     :strike(who, which, target, is_out) => @strike(who, which, target, is_out)
@@ -122,12 +122,14 @@ fn Lab.correct(edit self, who: Int, which: Int, truths: [Bearing]) {
   if @may_run(who, which) { @model[which].truths = truths }
 }
 
-fn Lab.close(edit self, who: Int, which: Int, warned_about: [Bool]) {
+fn Lab.close(edit self, who: Int, which: Int, listed: [Bool], warned_about: [Bool]) {
   sheets = @model[which].counted().sheets
   is_surprise = any i in 0..4 { 0 < answered(sheets[i]) < 4 and not warned_about[i] }
-  is_accepted = @may_run(who, which) and not is_surprise
+  is_unseen = any i in 0..4 { answered(sheets[i]) == 4 and not listed[i] }
+  is_accepted = @may_run(who, which) and not is_surprise and not is_unseen
+  listed_ids = everyone.filter(it => listed[it]).map(it => copy @person_ids[it])
   leaving_out = everyone.filter(it => warned_about[it]).map(it => copy @person_ids[it])
-  reply = @people[who].post_call(Server.hosting.close(@ids[which], leaving_out))
+  reply = @people[who].post_call(Server.hosting.close(@ids[which], listed_ids, leaving_out))
   expect reply.status() == if who != which { 403 } else if is_accepted { 200 } else { 400 }
   if is_accepted { @model[which].is_closed = true }
 }
@@ -260,8 +262,8 @@ fn compare(steps: [Step]) {
     // Both rounds end up closed, so that every run compares their results, and then tries to change
     // them.
     ending: List<Step> = [
-      :close(0, 0, [true; 4]),
-      :close(1, 1, [true; 4]),
+      :close(0, 0, [true; 4], [true; 4]),
+      :close(1, 1, [true; 4], [true; 4]),
       :rename(0, 3),
       :rename(3, 2),
     ]
@@ -294,7 +296,7 @@ test "the server agrees with a plain model through every kind of step" with scen
     :answer(2, 1, 3, 30),
     :answer(3, 1, 2, 40),
     :withdraw(3, 1),
-    :close(1, 1, [false; 4]),
+    :close(1, 1, [true; 4], [false; 4]),
     :correct(1, 1, [120, 120, 240, 240]),
     :correct(0, 1, [1, 2, 3, 4]),
     :rename(1, 2),
@@ -308,7 +310,8 @@ test "the server agrees with a plain model through every kind of step" with scen
     :strike(0, 0, 3, false),
     :strike(0, 0, 1, true),
     :crash,
-    :close(0, 0, [false; 4]),
+    :close(0, 0, [true, true, true, false], [true; 4]),
+    :close(0, 0, [false, false, true, true], [false; 4]),
     :rename(2, 0),
     :strike(0, 0, 1, false),
     :answer(3, 0, 0, 350),

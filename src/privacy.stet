@@ -325,7 +325,7 @@ pub fn closing_keeps_secrets(
   edit tx_b: Tx,
   user: User,
   id: Text,
-  leaving_out: List<Text>?,
+  shown: (List<Text>, List<Text>)?,
 ) -> ProofOnly<Bool> fails nothing {
   proved require look_alike(a, b, user), identical(tx_a, tx_b)
   claim result
@@ -335,8 +335,8 @@ pub fn closing_keeps_secrets(
   }
 
   proof same_players(a, b, user, id)
-  first = outcome(() => close_either_way(user, edit a, edit tx_a, id, leaving_out))
-  second = outcome(() => close_either_way(user, edit b, edit tx_b, id, leaving_out))
+  first = outcome(() => close_either_way(user, edit a, edit tx_a, id, shown))
+  second = outcome(() => close_either_way(user, edit b, edit tx_b, id, shown))
   prove identical(first, second)
   prove if first is :refused(_) { identical(a, old a) and identical(b, old b) }
   prove every other_id: Text { other_id == id or round_looks_alike(a, b, user, other_id) }
@@ -348,9 +348,15 @@ pub fn closing_keeps_secrets(
   )
 }
 
-fn close_either_way(user: User, edit db: State, edit tx: Tx, id: Text, leaving_out: List<Text>?) {
-  match leaving_out {
-    some(warned_about) => hosting.close(user, edit db, edit tx, id, warned_about)
+fn close_either_way(
+  user: User,
+  edit db: State,
+  edit tx: Tx,
+  id: Text,
+  shown: (List<Text>, List<Text>)?,
+) {
+  match shown {
+    some((listed, leaving_out)) => hosting.close(user, edit db, edit tx, id, listed, leaving_out)
     none => hosting.close_anyway(user, edit db, edit tx, id)
   }
 }

@@ -63,7 +63,10 @@ test "a strike leaves other rounds alone, and an unfinished entry no longer hold
     (zed, other_id) = (player("Zed", id, [0]), open_another(hal, "Town"))
     _ = strike_out(hal, id, "Zed")
     answer(zed, other_id, [1, 2, 3, 4])
-    for round_id in [copy id, copy other_id] { hal.send(Server.hosting.close(round_id, [])) }
+    for round_id in [copy id, copy other_id] {
+      hal.send(Server.hosting.close(round_id, campus.listed_for(hal, round_id), []))
+    }
+
     expect places(hal, id) == ["Ann 1 1", "Bo 2 2"] and places(zed, other_id) == ["Zed 1 1"]
     expect zed.send(Server.rounds.list()).map(it => it.heading.title) == ["Town"]
   })

@@ -54,9 +54,9 @@ def play(folder):
         with ThreadPoolExecutor(CONTESTANTS) as room:
             list(room.map(lambda name: answer(people[name], round_id, answers[name]), answers))
         answer(people["zed"], round_id, truths)
-        zed_id = host.call("rounds/get", id=round_id)["players"][-1]["id"]
+        *listed, zed_id = [player["id"] for player in host.call("rounds/get", id=round_id)["players"]]
         host.call("hosting/set_struck_out", id=round_id, person_id=zed_id, is_struck_out=True)
-        host.call("hosting/close", id=round_id, leaving_out=[])
+        host.call("hosting/close", id=round_id, listed=listed, leaving_out=[])
 
     with running_server(folder):
         started = time.monotonic()

@@ -95,7 +95,7 @@ view TrueCompass(id: Text) {
 pub view NextStageButton(round: RoundView) {
   match round.heading.stage {
     :draft => if round.may_edit { <OpenButton heading={round.heading}/> }
-    :open => <CloseButton id={round.heading.id} players={round.players}/>
+    :open => <CloseButton round={round}/>
     :closed => {}
   }
 }
@@ -109,7 +109,7 @@ pub view DisabledHostNotice(round: RoundView) {
       <span>
         "{round.heading.host_name}'s account is disabled, so an admin can close this round."
       </span>
-      <CloseButton id={round.heading.id} players={round.players}/>
+      <CloseButton round={round}/>
     </div>
   }
 }
@@ -130,17 +130,18 @@ view OpenButton(heading: Heading) {
   </button>
 }
 
-view CloseButton(id: Str, players: List<Player>) {
+view CloseButton(round: RoundView) {
   <button
     class="primary"
     on.click={
-      unfinished = players.filter(player => not player.has_finished)
+      listed = round.players.map(it => it.id) + round.struck_out.map(it => it.id)
+      unfinished = round.players.filter(player => not player.has_finished)
       if await dialog.confirm(
         "Close this round?",
         detail: close_warning(unfinished),
         accept: "Close it",
       ) {
-        await close(id, unfinished.map(player => player.id))
+        await close(round.heading.id, listed, unfinished.map(player => player.id))
       }
     }
   >
@@ -148,8 +149,8 @@ view CloseButton(id: Str, players: List<Player>) {
   </button>
 }
 
-fn close(id: Text, leaving_out: List<Text>) {
-  await Server.hosting.close(id, leaving_out) catch refusal {
+fn close(id: Text, listed: List<Text>, leaving_out: List<Text>) {
+  await Server.hosting.close(id, listed, leaving_out) catch refusal {
     if refusal.code != "not_warned" { fail refusal }
     detail = "{refusal.message} Whoever hasn't finished won't be ranked."
     if await dialog.confirm(
