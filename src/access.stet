@@ -100,6 +100,20 @@ pub fn round_to_change(db: State, user: User, id: Str) -> Round {
   found
 }
 
+pub fn may_run_again(user: User, round: Round) -> Bool {
+  is_host_of(user, round) and round.stage is :closed and user.role >= Role.host.rank()
+}
+
+pub fn round_to_run_again(db: State, user: User, id: Str) -> Round {
+  found = own_round(db, user, id)
+  if found.stage is not :closed { fail calls.invalid("Only a closed round can be run again.") }
+  if not may_run_again(user, found) {
+    fail calls.forbidden("You're no longer a host, so you can't run a round again.")
+  }
+
+  found
+}
+
 pub fn round_to_answer(db: State, user: User, id: Str) -> Round {
   // The rules would all hold if every answer were refused, so this says exactly when one is let in.
   claim succeeds

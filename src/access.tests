@@ -319,5 +319,6 @@ fn set_up_rounds(name: Str, host: TestClient, contestant: TestClient) {
   withdraw(contestant, open_id)
   answer(contestant, open_id, [50])
   close_round(host, closed_id)
+  close_round(host, campus.open_next_group(host, closed_id))
   host.send(Server.hosting.close_anyway(open_another(host, "Cut-short round of {name}")))
 }

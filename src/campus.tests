@@ -10,6 +10,7 @@ import ./hosting
 import ./people { invited }
 import ./plans { Plan, PlannedLandmark, Title }
 import ./rounds { Heading }
+import ./series
 
 // Alphabetically, the true bearings are Bridge 350, Library 100, Station 200 and Tower 20.
 pub fn campus_plan(title: Title = "Campus", tower: Bearing = 20) -> Plan {
@@ -118,6 +119,28 @@ pub fn Room.new() -> Room {
   hal.send(Server.hosting.open(seen_by(hal, id)))
   (ann, bo) = (player("Ann", id, [10, 100, 190]), player("Bo", id, [0, 120, 170]))
   Room { id, hal, hal_id, ann, bo }
+}
+
+// The room's round once it's closed. Cy answered Gate alone, Zed was struck out, and Dee took her
+// answer back.
+pub fn first_group() -> Room {
+  room = Room()
+  _ = (player("Cy", room.id, [0]), player("Zed", room.id, [0, 90, 180]))
+  _ = strike_out(room.hal, room.id, "Zed")
+  withdraw(player("Dee", room.id, [0]), room.id)
+  close_round(room.hal, room.id)
+  room
+}
+
+// Runs a closed round again, opens the new group, and returns its id.
+pub fn open_next_group(host: TestClient, id: Str) -> Text {
+  next_id = host.send(Server.series.run_again(id))
+  host.send(Server.hosting.open(seen_by(host, next_id)))
+  next_id
+}
+
+pub fn delete_round(person: TestClient, id: Str) {
+  person.send(Server.hosting.delete(seen_by(person, id)))
 }
 
 // Has the host strike out the one contestant who has that name, and returns their id.

@@ -6,6 +6,7 @@ import ./access
 import ./roles { Role }
 import ./round_names
 import ./rounds { Heading, Player }
+import ./series
 import ./state { database, Round, Stage, State }
 
 // Whether that round has reached `stage` with the bearings that it had, and no other round or any
@@ -168,6 +169,7 @@ pub fn can_close(db: State, accounts: Members, user: User, id: Str) -> Bool {
 fn save_as_closed(edit db: State, id: Str, round: Round, now: Moment) {
   db.rounds.put(id, Round { ..round, stage: :closed, since: now })
   round_names.keep(edit db, id, round)
+  if round.rerun is not none { series.remember(edit db, id, round) }
 }
 
 fn check_warned_about(players: [Player], listed: [Text], leaving_out: [Text]) {
@@ -204,4 +206,5 @@ export mutation delete(user: User, edit db: State, seen: Seen<Heading>) {
   db.rounds.remove(id)
   _ = db.guesses.remove_range(:under(id))
   _ = db.kept_names.remove_range(:under(id))
+  series.forget_if_over(edit db, round.series_id(id))
 }

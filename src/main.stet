@@ -21,6 +21,7 @@ import ./privacy
 import ./round_names
 import ./rounds
 import ./routes
+import ./series
 import ./state { database }
 
 // Only these can look at a saved bearing or answer, and each claims whom it does that for.
@@ -47,6 +48,7 @@ claim never uses access.round except [
   plans.update,
   rounds.get,
   rounds.list,
+  series.run_again,
 ]
 
 fn main() {

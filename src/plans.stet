@@ -62,6 +62,7 @@ export mutation create(user: User, edit db: State, edit tx: Tx, plan: Plan) -> T
     landmarks: landmarks_to_save(user, plan),
     stage: :draft,
     since: tx.now,
+    rerun: none,
   }
 
   id = tx.new_id()
@@ -71,12 +72,17 @@ export mutation create(user: User, edit db: State, edit tx: Tx, plan: Plan) -> T
 
 export mutation update(user: User, edit db: State, id: Text, change: Edit<Plan>) -> Plan {
   // A draft takes just the valid edits from its host's up-to-date form, while they're still a host.
+  // For a later group, those are the ones that leave its landmarks alone.
   claim if (old db).rounds.row(id) is some(saved) and saved.stage == :draft {
     succeeds
       == (saved.host_id == user.id
         and user.role >= Role.host.rank()
         and change.over(saved_plan(old db, user, id)) returns typed
-        and typed.is_valid())
+        and if saved.rerun is none {
+          typed.is_valid()
+        } else {
+          typed.landmarks == saved_plan(old db, user, id).landmarks
+        })
   }
 
   claim if succeeds {
@@ -92,8 +98,13 @@ export mutation update(user: User, edit db: State, id: Text, change: Edit<Plan>)
     fail calls.invalid("This round is closed, so it can't be edited.")
   }
 
-  plan = change.over(saved_plan(db, user, id))
-  landmarks = landmarks_to_save(user, plan)
+  was = saved_plan(db, user, id)
+  plan = change.over(was)
+  if round.rerun is not none and plan.landmarks != was.landmarks {
+    fail calls.invalid("Every group has the same landmarks and bearings, so they can't be changed.")
+  }
+
+  landmarks = if round.rerun is none { landmarks_to_save(user, plan) } else { copy round.landmarks }
   edited = Round { ..round, title: plan.title, instructions: plan.instructions, landmarks }
   if round.stage is :open and edited.landmark_names() != round.landmark_names() {
     fail calls.invalid("This round is open, so landmarks can't be added, removed or renamed.")

@@ -13,6 +13,7 @@ pub type Stage = state.Stage
 pub data Heading {
   key id: Text,
   title: Text,
+  group: Int,
   instructions: Text,
   host_name: Text,
   is_mine: Bool,
@@ -32,6 +33,7 @@ pub fn Heading.new(db: State, user: User, id: Str, round: Round) -> Heading {
   Heading {
     id,
     title: round.title,
+    group: round.group(),
     instructions: round.instructions,
     host_name: round_names.of(db, id, round, round.host_id),
     is_mine: access.is_host_of(user, round),
@@ -164,6 +166,7 @@ pub data RoundView {
   heading: Heading,
   may_edit: Bool,
   may_delete: Bool,
+  may_run_again: Bool,
   players: List<Player>,
   struck_out: List<StruckOut>,
   is_struck_out: Bool,
@@ -188,6 +191,7 @@ export query get(user: User, db: State, id: Text) -> RoundView {
     heading: Heading(db, user, id, round),
     may_edit: access.may_edit(user, round),
     may_delete: access.may_delete(user, round),
+    may_run_again: access.may_run_again(user, round),
     players: players(db, user, id),
     struck_out: access.struck_out(user, round).map(person_id => StruckOut {
       id: person_id,

@@ -9,6 +9,7 @@ import ./people
 import ./plans
 import ./reset
 import ./rounds
+import ./series
 import ./state { database }
 
 pub fn config() -> http.Config {
@@ -26,6 +27,7 @@ pub fn add(edit router: backend.Router) {
   plans.add_routes(edit router)
   reset.add_routes(edit router)
   rounds.add_routes(edit router)
+  series.add_routes(edit router)
   backend.add_sign_out(edit router, database)
   router.background(() => account_mail.send_codes(database))
   router.background(() => account_mail.send_links(database))

@@ -34,7 +34,11 @@ pub fn Landmark.new(form_key: Int, name: LandmarkName, bearing: Private<Bearing>
   Landmark { form_key, name, bearing }
 }
 
-// `since` is when the round reached its stage, and `struck_out` has people's ids.
+// A later group's place in its series. A series has the id of its original round.
+pub data Rerun { series_id: Text, group: Int }
+
+// `since` is when the round reached its stage, and `struck_out` has people's ids. An original has
+// no `rerun`, even once it has been run again.
 pub data Round {
   host_id: Text,
   title: Title,
@@ -43,7 +47,24 @@ pub data Round {
   stage: Stage,
   since: Moment,
   struck_out: Set<Text> = Set(),
+  rerun: Rerun? = none,
 } where fewest_landmarks <= landmarks.size <= most_landmarks
+
+// `id` is the round's own.
+pub fn Round.series_id(self, id: Str) -> Text { @rerun?.series_id else Text(id) }
+
+pub fn Round.group(self) -> Int { @rerun?.group else 1 }
+
+// Whether two rounds could be groups of one series.
+fn Round.goes_with(self, other: Round) -> Bool {
+  @host_id == other.host_id and @landmarks == other.landmarks and @group() != other.group()
+}
+
+pub data RoundIndexes { series: store.Index<Text> }
+
+pub RoundIndexes is store.Indexes<Text, Round> {
+  fn add_keys(edit self, id: Text, round: Round) { @series.add(round.series_id(id)) }
+}
 
 pub fn Round.landmark_names(self) -> List<Text> {
   // A rule and the code both call this, so only this claim would notice a mistake in it.
@@ -62,7 +83,7 @@ pub fn Round.form_keys(self, user: User) -> List<Int>? {
 pub type State {
   // By user id. Show these to others, and not email addresses.
   pub names: store.Table<Text, UserName> = store.Table(),
-  pub rounds: store.Table<Text, Round> = store.Table(),  // by id
+  pub rounds: store.Table<Text, Round, store.InMemory, RoundIndexes> = store.Table(),  // by id
 
   // By round, person and the landmark's position. Each is private to that person, but its key
   // isn't, so others can be told how far they've got.
@@ -70,6 +91,9 @@ pub type State {
 
   // By round and person. What a closed round's host and contestants were called at the close.
   pub kept_names: store.Table<(Text, Text), Text> = store.Table(),
+
+  // By series, once it has been run again. How many of its groups have ever closed.
+  pub closed_counts: store.Table<Text, Int> = store.Table(),
 }
 
 pub State is store.Tables
@@ -86,6 +110,14 @@ pub fn State.counted_keys(self, id: Str, round: Round) -> List<(Text, Text, Int)
   var keys = @guesses.keys_in(:under(id))
   keys.retain(key => not round.struck_out.has(key.1))
   keys
+}
+
+// The ids of a series' remaining groups, the oldest first.
+pub fn State.group_ids(self, series_id: Str) -> List<Text> {
+  claim every id: Text { result.has(id) == @is_group_of(id, series_id) }
+  claim result.strictly_sorted((a, b) => a < b)
+
+  @rounds.all_with_key(it => it.series, series_id).keys()
 }
 
 // These say what's saved, for claims to compare with. They can't be run, so they give nothing away.
@@ -110,6 +142,10 @@ pub spec fn State.saved_answer(self, id: Str, person_id: Str, position: Int) -> 
 pub spec fn State.saved_answers(self, id: Str, person_id: Str) -> [Bearing?] {
   round = @rounds.row(id) else return []
   range_list(0, round.landmarks.size).map(position => @saved_answer(id, person_id, position))
+}
+
+pub spec fn State.is_group_of(self, id: Str, series_id: Str) -> Bool {
+  @rounds.row(id) is some(round) and round.series_id(id) == series_id
 }
 
 pub spec fn State.has_played(self, id: Str, person_id: Str) -> Bool {
@@ -181,7 +217,7 @@ pub State is saved_state.Stored {
   // nothing is saved.
   fn rules(before: State, after: State, edit tx: saved_state.Tx) {
     // A new table won't compile until it's listed here.
-    State { names, rounds, guesses, kept_names } = after
+    State { names, rounds, guesses, kept_names, closed_counts } = after
 
     only_own_name = names.all_changes(before.names, (member_id, _, _) => member_id == tx.user_id)
     kept_own_names = tx.keeps_rule(
@@ -232,6 +268,17 @@ pub State is saved_state.Stored {
     )
     proved require kept_stages
 
+    groups_are_fixed = rounds.all_changes(before.rounds, (_, old_round, new_round) => {
+      (some(was), some(now)) = (old_round, new_round) else return true
+      now.rerun == was.rerun and (was.rerun is none or now.landmarks == was.landmarks)
+    })
+
+    kept_groups = tx.keeps_rule(
+      "a round keeps its series and its number, and a later group its landmarks and bearings",
+      groups_are_fixed,
+    )
+    proved require kept_groups
+
     answers_are_fair = guesses.all_changes(before.guesses, ((round_id, person_id, _), _, guess) => {
       round = rounds.get(round_id) else return guess is none
       person_id == tx.user_id
@@ -267,11 +314,19 @@ pub State is saved_state.Stored {
       names_stay,
     )
     proved require kept_for_good
+
+    counts_stay = closed_counts.all_changes(before.closed_counts, (series_id, _, count) => {
+      (count is none) == after.group_ids(series_id).is_empty()
+    })
+
+    kept_counts =
+      tx.keeps_rule("a series is remembered until its last group is deleted", counts_stay)
+    proved require kept_counts
   }
 
   // These are also tested on the rows that a release starts with.
   fn invariants(before: State, after: State, edit checks: saved_state.Checks) {
-    State { rounds, guesses, kept_names, .. } = after
+    State { rounds, guesses, kept_names, closed_counts, .. } = after
 
     // Whether someone has finished is worked out by counting their answers, which relies on this.
     are_for_landmarks = guesses.all_changes(before.guesses, ((round_id, _, position), _, guess) => {
@@ -309,6 +364,27 @@ pub State is saved_state.Stored {
     kept_tidy =
       checks.keeps_rule("a deleted round leaves no answers or names behind", none_left_behind)
     proved require kept_tidy
+
+    are_numbered = rounds.all_changes(before.rounds, (id, _, new_round) => {
+      round = new_round else return true
+      count = closed_counts.get(round.series_id(id)) else return round.rerun is none
+      if round.stage is :closed { return round.group() <= count }
+      round.rerun is not none and round.group() - 1 == count
+    })
+
+    checks.guard_rule("a draft or open group's number follows those that have closed", are_numbered)
+
+    groups_match = rounds.all_changes(before.rounds, (id, _, new_round) => {
+      round = new_round else return true
+      after.group_ids(round.series_id(id)).all(other_id => {
+        other_id == id or (rounds.get(other_id) is some(other) and round.goes_with(other))
+      })
+    })
+
+    checks.guard_rule(
+      "a series' groups have the same host, landmarks and bearings, and different numbers",
+      groups_match,
+    )
     proved require if before.is_valid() and checks.have_passed() { after.is_valid() }
   }
 }

@@ -1,6 +1,7 @@
 // These tests break each rule in `State.rules` on purpose. The mutations never do, so nothing else
 // would notice if a rule were weakened or removed.
 import ./round_names
+import ./series
 
 fn round_by(host_id: Str, stage: Stage) -> Round {
   names: [LandmarkName] = ["Bridge", "Library", "Tower"]
@@ -36,7 +37,10 @@ fn put_guess(edit db: State, round_id: Str, person_id: Str, position: Int, guess
 
 // Returns whether the rules let `user_id` make this edit.
 fn is_allowed(user_id: Str, role: Role, make_edit: fn(edit State)) -> Bool {
-  before = sample_state()
+  is_allowed_on(sample_state(), user_id, role, make_edit)
+}
+
+fn is_allowed_on(before: State, user_id: Str, role: Role, make_edit: fn(edit State)) -> Bool {
   var after = copy before, tx = saved_state.fake_tx(user_id, Moment.epoch(), role.rank())
   make_edit(edit after)
   saved_state.run_rules(before, after, edit tx)
@@ -201,4 +205,56 @@ test "a deleted round leaves no answers or names behind" {
   })
 
   expect is_tidy == (removes_answers and removes_names)
+}
+
+// ## Series
+
+fn group_of(series_id: Str, group: Int, stage: Stage) -> Round {
+  Round { ..round_by("hal", stage), rerun: Rerun { series_id, group } }
+}
+
+// Hal has run his closed round again, as "second".
+fn sample_series(stage: Stage) -> State {
+  var db = sample_state()
+  series.remember(edit db, "closed", round_by("hal", :closed))
+  db.rounds.insert("second", group_of("closed", 2, stage))
+  db
+}
+
+test "a later group keeps its series, number and bearings, even with no other group left" {
+  stage = each(Stage.draft, :open)
+  var before = sample_series(stage), changed = group_of("closed", 2, stage)
+  before.rounds.remove("closed")
+  changed.title = "Town"
+  expect is_allowed_on(before, "hal", :host, db => db.rounds.put("second", changed))
+  match each(0..3) {
+    0 => changed.landmarks[1].bearing = Private<Bearing>("hal", 91)
+    1 => changed.landmarks[1].name = "Lake"
+    else => changed.rerun = none
+  }
+
+  expect not is_allowed_on(before, "hal", :host, db => db.rounds.put("second", changed))
+}
+
+test "a new group has its series' host and bearings, and the next number" {
+  var before = sample_series(:draft)
+  before.rounds.remove("second")
+  (host_id, bearing, group) = (each("hal", "ida"), each(90, 91), each(1..=3))
+  var made = Round { ..group_of("closed", group, :draft), host_id }
+  made.landmarks[1].bearing = Private<Bearing>("hal", bearing)
+  expect is_allowed_on(before, host_id, :host, db => db.rounds.put("new", made))
+    == (host_id == "hal" and bearing == 90 and group == 2)
+}
+
+test "a series has at most one draft or open group" {
+  (before, made) = (sample_series(each(Stage.draft, :open)), group_of("closed", each(2, 3), :draft))
+  expect not is_allowed_on(before, "hal", :host, db => db.rounds.put("new", made))
+  expect not is_allowed("hal", :host, db => db.rounds.put("new", group_of("open", 2, :draft)))
+}
+
+test "a series isn't forgotten while it has a group" {
+  expect not is_allowed_on(sample_series(:draft), "hal", :host, db => {
+    db.rounds.remove("second")
+    db.closed_counts.remove("closed")
+  })
 }

@@ -1,0 +1,82 @@
+// Running a round again, and what a series has to remember although its groups can be deleted.
+import calls
+import server/backend { Tx, User }
+import ./access
+import ./roles { Role }
+import ./state { Rerun, Round, State }
+
+// Saves a draft of the next group, and returns its id.
+export mutation run_again(user: User, edit db: State, edit tx: Tx, id: Text) -> Text {
+  claim succeeds
+    == ((old db).rounds.row(id) is some(source)
+      and source.host_id == user.id
+      and source.stage == :closed
+      and user.role >= Role.host.rank()
+      and every other_id: Text {
+        if (old db).is_group_of(other_id, source.series_id(id)) {
+          (old db).rounds.row(other_id)?.stage == :closed
+        }
+      })
+
+  claim if succeeds {
+    (old db).rounds.row(id) is some(source)
+      and db.rounds.row(result) is some(made)
+      and (made.host_id, made.stage) == (user.id, :draft)
+      and (made.title, made.instructions) == (source.title, source.instructions)
+      and identical(made.landmarks, source.landmarks)
+      and made.struck_out.size == 0
+      and made.series_id(result) == source.series_id(id)
+  }
+
+  claim if succeeds {
+    (old db).rounds.row(result) is none
+      and db.rounds.differs_only_at(old db.rounds, result)
+      and identical(db.guesses, old db.guesses)
+  }
+
+  source = access.round_to_run_again(db, user, id)
+  series_id = source.series_id(id)
+  check_all_closed(db, series_id)
+  if not db.closed_counts.has(series_id) { remember(edit db, id, source) }
+  closed_count = db.closed_counts.get(series_id) else panic("it has been remembered")
+  draft = Round {
+    host_id: source.host_id,
+    title: source.title,
+    instructions: source.instructions,
+    landmarks: source.landmarks,
+    stage: :draft,
+    since: tx.now,
+    struck_out: Set(),
+    rerun: Rerun { series_id, group: closed_count + 1 },
+  }
+
+  draft_id = tx.new_id()
+  db.rounds.insert(draft_id, draft)
+  draft_id
+}
+
+fn check_all_closed(db: State, series_id: Str) {
+  for id in db.group_ids(series_id) {
+    round = db.rounds.get(id) else never
+    match round.stage {
+      :draft => fail calls.invalid(
+        "Group {round.group()} is still a draft. Open and close it, or delete it, before you run this again."
+      )
+      :open => fail calls.invalid(
+        "Group {round.group()} is still open. Close it or delete it before you run this again."
+      )
+      :closed => {}
+    }
+  }
+}
+
+// Records that a group has closed. For a later group that's done at its close. For an original it's
+// done when it's first run again, so that rounds which earlier releases closed need no upgrade.
+pub fn remember(edit db: State, id: Str, round: Round) {
+  db.closed_counts.put(round.series_id(id), round.group())
+}
+
+// Once its last group has been deleted, a series can't be run again.
+pub fn forget_if_over(edit db: State, series_id: Str) {
+  if db.group_ids(series_id).is_empty() { db.closed_counts.remove(series_id) }
+}

@@ -1,0 +1,126 @@
+import calls { Edit }
+import tasks
+import server/scenarios { TestClient }
+import ./account { signed_in }
+import ./campus {
+  Room, close_round, delete_round, first_group, open_next_group, seen_by, with_bearings,
+}
+import ./hosting
+import ./main { play }
+import ./people { invited }
+import ./plans { Plan, PlannedLandmark }
+import ./rounds
+
+with scenarios
+
+fn group_of(viewer: TestClient, id: Str) -> Int { viewer.send(Server.rounds.get(id)).heading.group }
+
+test "only its own host runs a closed round again, and nobody else can tell" {
+  play(() => {
+    (Room { id, hal, ann, .. }, admin) = (first_group(), signed_in("admin"))
+    for other in [copy ann, copy admin, invited("Ida", :host).0] {
+      expect other.send(Server.series.run_again(id)) fails e and e.kind is :forbidden
+    }
+
+    others = [ann, admin]
+    lists = others.map(it => it.send(Server.rounds.list()))
+    screens = others.map(it => it.send(Server.rounds.get(id)))
+    expect hal.send(Server.rounds.get(id)).may_run_again and not screens.any(it => it.may_run_again)
+    draft_id = hal.send(Server.series.run_again(id))
+    draft = hal.send(Server.rounds.get(draft_id))
+    expect draft.heading.stage is :draft and draft.heading.group == 2 and group_of(hal, id) == 1
+    expect hal.send(Server.plans.get(draft_id)) == hal.send(Server.plans.get(id))
+    expect others.map(it => it.send(Server.rounds.list())) == lists
+    expect others.map(it => it.send(Server.rounds.get(id))) == screens
+
+    hal.send(Server.hosting.open(seen_by(hal, draft_id)))
+    opened = hal.send(Server.rounds.get(draft_id))
+    expect opened.players.is_empty() and opened.struck_out.is_empty()
+  })
+}
+
+test "a series has one draft or open group at a time" {
+  play(() => {
+    Room { id, hal, .. } = Room()
+    again = Server.series.run_again(id)
+    expect hal.send(again) fails e and e.message == "Only a closed round can be run again."
+    close_round(hal, id)
+    next_id = hal.send(again)
+    expect hal.send(again) fails e and e.message.starts_with("Group 2 is still a draft.")
+    hal.send(Server.hosting.open(seen_by(hal, next_id)))
+    expect hal.send(again) fails e and e.message.starts_with("Group 2 is still open.")
+    close_round(hal, next_id)
+    expect group_of(hal, hal.send(again)) == 3
+    expect hal.send(Server.series.run_again(next_id)) fails e
+      and e.message.starts_with("Group 3 is still a draft.")
+  })
+}
+
+test "running two of its groups again at the same moment makes one draft" {
+  play(() => {
+    Room { id, hal, .. } = Room()
+    close_round(hal, id)
+    ids = [copy id, open_next_group(hal, id)]
+    close_round(hal, ids[1])
+    simulate(only: [], () => {
+      replies = tasks.map_index(2, i => hal.post_call(Server.series.run_again(ids[i])).status())
+      expect replies.sorted() == [200, 400]
+      expect hal.send(Server.rounds.list()).map(it => it.heading.group).sorted() == [1, 2, 3]
+    })
+  })
+}
+
+test "a group's number counts the groups that have ever closed, and no others" {
+  play(() => {
+    Room { id, hal, .. } = first_group()
+    delete_round(hal, hal.send(Server.series.run_again(id)))
+    delete_round(hal, open_next_group(hal, id))
+    second_id = open_next_group(hal, id)
+    expect group_of(hal, second_id) == 2
+    close_round(hal, second_id)
+    delete_round(signed_in("admin"), second_id)
+    third_id = open_next_group(hal, id)
+    delete_round(hal, id)
+    close_round(hal, third_id)
+    expect group_of(hal, third_id) == 3
+    expect group_of(hal, hal.send(Server.series.run_again(third_id))) == 4
+  })
+}
+
+test "a later group can be reworded, but its landmarks and bearings never change" {
+  play(() => {
+    Room { id, hal, .. } = first_group()
+    next_id = hal.send(Server.series.run_again(id))
+    is_open = each(false, true)
+    if is_open { hal.send(Server.hosting.open(seen_by(hal, next_id))) }
+    if each(false, true) { delete_round(hal, id) }
+    copied = hal.send(Server.plans.get(next_id))
+    plan = Plan { ..copied, title: "Campus, Tuesday", instructions: "Face the door." }
+    expect hal.send(Server.plans.update(next_id, Edit.of(copied, plan))) == plan
+
+    var longer = copy plan, renamed = copy plan
+    longer.landmarks.push(PlannedLandmark { form_key: 3, name: "Well", bearing: 270 })
+    renamed.landmarks[0].name = "Arch"
+    for changed in [with_bearings(plan, [0, 100, 180]), longer, renamed] {
+      expect hal.send(Server.plans.update(next_id, Edit.of(plan, changed))) fails e
+        and e.message
+          == "Every group has the same landmarks and bearings, so they can't be changed."
+    }
+
+    if not is_open { hal.send(Server.hosting.open(seen_by(hal, next_id))) }
+    close_round(hal, next_id)
+    expect hal.send(Server.plans.get(hal.send(Server.series.run_again(next_id)))) == plan
+  })
+}
+
+test "someone who is no longer a host can't run a round again" {
+  play(() => {
+    (Room { id, hal, hal_id, .. }, admin) = (first_group(), signed_in("admin"))
+    admin.send(Server.people.set_role(hal_id, :contestant))
+    expect not hal.send(Server.rounds.get(id)).may_run_again
+    expect hal.send(Server.series.run_again(id)) fails e
+      and e.message == "You're no longer a host, so you can't run a round again."
+    admin.send(Server.people.set_role(hal_id, :admin))
+    expect group_of(hal, hal.send(Server.series.run_again(id))) == 2
+  })
+}
