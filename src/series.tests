@@ -1,9 +1,11 @@
 import calls { Edit }
 import tasks
-import server/scenarios { TestClient }
+import test_tabs { css }
+import server/scenarios { TestClient, wait }
 import ./account { signed_in }
 import ./campus {
-  Room, close_round, delete_round, first_group, open_next_group, seen_by, with_bearings,
+  Room, close_round, delete_round, first_group, open_next_group, seen_by, spokes_drawn,
+  with_bearings,
 }
 import ./hosting
 import ./main { play }
@@ -122,5 +124,62 @@ test "someone who is no longer a host can't run a round again" {
       and e.message == "You're no longer a host, so you can't run a round again."
     admin.send(Server.people.set_role(hal_id, :admin))
     expect group_of(hal, hal.send(Server.series.run_again(id))) == 2
+  })
+}
+
+// ## Through the page
+
+test "a host runs a round again, retitles it, and its number shows with the title" with test_tabs {
+  play(() => {
+    Room { id, hal, ann, .. } = first_group()
+    for other in [copy ann, signed_in("admin")] {
+      expect not other.open_tab("/rounds/{id}").is_visible("Run it again")
+    }
+
+    tab = hal.open_tab("/rounds/{id}")
+    tab.click("Run it again")
+    expect tab.texts(css("h1")) == ["Campus (Group 2)"] and tab.is_visible("Draft")
+    tab.click("Edit the title or instructions")
+    tab.type("Title", "Campus, Tuesday")
+    tab.click("Save")
+    tab.click("Open the round")
+    expect tab.has_text(css("dialog"), "apart from admins and the earlier groups' contestants")
+    tab.click("Open it")
+    expect not tab.is_visible("Run it again") and not tab.is_visible("Correct a bearing")
+    expect ann.open_tab("/").texts(css(".cards h2")) == ["Campus, Tuesday (Group 2)"]
+
+    earlier = hal.open_tab("/rounds/{id}")
+    earlier.click("Run it again")
+    expect earlier.has_text(css("body"), "Group 2 is still open.")
+    expect earlier.texts(css("h1")) == ["Campus"]
+
+    tab.click("Close and show results")
+    tab.click("Close it")
+    tab.click("Download as CSV")
+    expect tab.downloads()[0].name == "Campus, Tuesday (Group 2).csv"
+    tab.click("Rounds")
+    expect tab.texts(css("tbody a")) == ["Campus, Tuesday (Group 2)", "Campus"]
+  })
+}
+
+test "a later group's draft hides its bearings until the host asks, and again when it's opened"
+    with test_tabs {
+  play(() => {
+    Room { id, hal, .. } = first_group()
+    next_id = hal.send(Server.series.run_again(id))
+    (desk, form) = (hal.open_tab("/rounds/{next_id}"), hal.open_tab("/rounds/{next_id}/edit"))
+    expect desk.texts(css("[aria-label=Landmarks] li")) == ["1 Gate", "2 Library", "3 Tower"]
+    expect not form.is_visible("Bearing 2")
+    for tab in [copy desk, copy form] {
+      expect spokes_drawn(tab, "truth").is_empty()
+      tab.click("Show the true bearings")
+      expect spokes_drawn(tab, "truth") == ["1 at 0", "2 at 90", "3 at 180"]
+    }
+
+    expect ["Landmark 2", "Bearing 2"].all(it => form.attribute(it, "readonly") is not none)
+    expect not form.is_visible("Add a landmark")
+    hal.send(Server.hosting.open(seen_by(hal, next_id)))
+    wait(15s)
+    for tab in [desk, form] { expect spokes_drawn(tab, "truth").is_empty() }
   })
 }

@@ -5,6 +5,7 @@ import ../../src/rounds { ListedRound }
 import ./layout { Shell }
 import ./past_rounds { PastRounds }
 import ./round_screen { StageBadge, byline }
+import ./wording { full_title }
 
 view HomeScreen() at "/" in Shell {
   live rounds = await Server.rounds.list()
@@ -54,7 +55,7 @@ view RoundCard(round: ListedRound) {
           <span class="muted end">"{round.player_count} playing"</span>
         }
       </div>
-      <h2>{@heading.title}</h2>
+      <h2>{full_title(@heading)}</h2>
       <p class="muted">{byline(@heading)}</p>
       <p class="next">{next_step(round)}<Icon name={icons.arrow_right}/></p>
     </a>

@@ -8,25 +8,29 @@ import ../../src/plans
 import ../../src/rounds { Heading, Player, RoundView }
 import ./compass { Compass, Marker, Spokes }
 import ./players { PlayerList }
+import ./wording { is_later_group }
 
 pub view HostDesk(round: RoundView) {
   live heading = round.heading
   live is_draft = @heading.stage is :draft
 
   // Contestants are in the same room as this screen, so once the round is open, the bearings aren't
-  // even fetched until the host asks.
+  // even fetched until the host asks. The next group may come in while theirs is still a draft.
   var is_peeking = false
-  live shows_bearings = @is_draft or @is_peeking
+  live hides_bearings = not @is_draft or is_later_group(@heading)
+  live shows_bearings = not @hides_bearings or @is_peeking
 
   <div class="beside-compass">
     <div class="stack">
       if @is_draft {
         <p class="alert">
           "Only you can see this draft. "
-          if round.may_edit {
-            "Check the bearings, and open it when everyone is ready."
-          } else {
+          if not round.may_edit {
             "You're no longer a host, so you can't edit or open it."
+          } else if is_later_group(@heading) {
+            "It has the same landmarks and bearings as the earlier groups. Open it when everyone is ready."
+          } else {
+            "Check the bearings, and open it when everyone is ready."
           }
         </p>
       } else {
@@ -46,7 +50,7 @@ pub view HostDesk(round: RoundView) {
         <div>
           <a class="button" href="/rounds/{@heading.id}/edit">
             <Icon name={icons.pencil}/>
-            if @is_draft { "Edit the draft" } else { "Correct a bearing" }
+            if is_later_group(@heading) { "Edit the title or instructions" } else if @is_draft { "Edit the draft" } else { "Correct a bearing" }
           </a>
         </div>
       }
@@ -57,12 +61,12 @@ pub view HostDesk(round: RoundView) {
       } else {
         <Compass landmarks={[]} label="A compass, with the true bearings hidden"/>
       }
-      if not @is_draft { <PeekCaption is_peeking={edit @is_peeking}/> }
+      if @hides_bearings { <PeekCaption is_peeking={edit @is_peeking}/> }
     </figure>
   </div>
 }
 
-// Goes under a compass that hides an open round's bearings until the host asks for them.
+// Goes under a compass that hides a round's bearings until the host asks for them.
 pub view PeekCaption(edit is_peeking: Bool) {
   <figcaption class="stack">
     <div>
@@ -120,7 +124,12 @@ view OpenButton(heading: Heading) {
   <button
     class="primary"
     on.click={
-      detail = "Everyone who signs in can then play. You can still correct a bearing, but not add, remove or rename a landmark."
+      detail = if is_later_group(heading) {
+        "Everyone who signs in can then play, apart from admins and the earlier groups' contestants."
+      } else {
+        "Everyone who signs in can then play. You can still correct a bearing, but not add, remove or rename a landmark."
+      }
+
       if await dialog.confirm("Open this round?", detail: detail, accept: "Open it") {
         await Server.hosting.open(@decision.seen)
       }

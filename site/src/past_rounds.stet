@@ -4,7 +4,7 @@ import locale
 import extra/data_table
 import ../../share/scoring { Verdict }
 import ../../src/rounds { ListedRound }
-import ./wording { VerdictBadge, degrees_or_dash, mean }
+import ./wording { VerdictBadge, degrees_or_dash, full_title, mean }
 
 // The misses are averages, so that rounds of different sizes can be compared.
 pub data PastRound {
@@ -25,7 +25,7 @@ fn PastRound.new(round: ListedRound) -> PastRound {
   landmark_count = heading.landmarks.size
   PastRound {
     id: heading.id,
-    title: heading.title,
+    title: full_title(heading),
     host: heading.host_name,
     closed: heading.since,
     players: round.player_count,

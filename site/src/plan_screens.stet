@@ -11,6 +11,10 @@ import ../../src/rounds
 import ./compass { Compass, Marker, Spokes }
 import ./host_desk { PeekCaption }
 import ./layout { Field, Shell }
+import ./wording { full_title, is_later_group }
+
+// How much of a round's landmarks can no longer be changed.
+type Fixed = nothing | list | list_and_bearings
 
 view NewRoundScreen() at "/new-round" in Shell {
   live is_host = await Server.account.is_host()
@@ -63,9 +67,17 @@ view EditRoundScreen(id: Text) at "/rounds/{id}/edit" in Shell {
 
   // A host may come here just to reword an open round, with its contestants in the room.
   var is_peeking = false
-  live shows_bearings = @stage is not :open or @is_peeking
+  live hides_bearings = @stage is :open or is_later_group(@round.heading)
+  live shows_bearings = not @hides_bearings or @is_peeking
+  live fixed: Fixed = if is_later_group(@round.heading) { :list_and_bearings } else if @stage is :draft { :nothing } else { :list }
   live is_corrected =
     @draft.landmarks.map(it => it.bearing.value()) != @plan.landmarks.map(it => some(it.bearing))
+
+  task hide_again {
+    restart on @stage
+
+    @is_peeking = false
+  }
 
   // If the round is opened in another tab, a change to the list could be neither saved nor undone.
   task put_back_landmarks {
@@ -78,7 +90,7 @@ view EditRoundScreen(id: Text) at "/rounds/{id}/edit" in Shell {
     }
   }
 
-  <title>"Edit {@plan.title}"</title>
+  <title>"Edit {full_title(@round.heading)}"</title>
   <h1>"Edit the round"</h1>
   if @stage is :draft and not @round.may_edit {
     <p class="empty">"You're no longer a host, so you can't edit this draft."</p>
@@ -102,10 +114,10 @@ view EditRoundScreen(id: Text) at "/rounds/{id}/edit" in Shell {
     }
     <PlanFields
       plan={edit @draft}
-      is_list_fixed={@stage is not :draft}
+      fixed={@fixed}
       shows_bearings={@shows_bearings}
     >
-      if @stage is :open { <PeekCaption is_peeking={edit @is_peeking}/> } else { <PrivateCaption/> }
+      if @hides_bearings { <PeekCaption is_peeking={edit @is_peeking}/> } else { <PrivateCaption/> }
     </PlanFields>
     <footer>
       <button class="primary">"Save"</button>
@@ -130,7 +142,7 @@ view PrivateCaption() {
 view PlanFields(
   edit plan: Draft<Plan>,
   children: view(),
-  is_list_fixed: Bool = false,
+  fixed: Fixed = :nothing,
   shows_bearings: Bool = true,
 ) {
   live spokes = List.filled_by(@plan.landmarks.size, i => Spokes {
@@ -152,7 +164,7 @@ view PlanFields(
       </div>
       <LandmarkRows
         plan={edit @plan}
-        is_list_fixed={is_list_fixed}
+        fixed={fixed}
         shows_bearings={shows_bearings}
       />
     </div>
@@ -167,14 +179,16 @@ view PlanFields(
   </div>
 }
 
-view LandmarkRows(edit plan: Draft<Plan>, is_list_fixed: Bool, shows_bearings: Bool) {
+view LandmarkRows(edit plan: Draft<Plan>, fixed: Fixed, shows_bearings: Bool) {
   live count = @plan.landmarks.size
 
   <h2>"Landmarks"</h2>
   <p class="muted">
-    if not shows_bearings {
+    if fixed is :list_and_bearings {
+      "Every group has the same landmarks and bearings, so they can't be changed."
+    } else if not shows_bearings {
       "To correct a bearing, first press “Show the true bearings”."
-    } else if is_list_fixed {
+    } else if fixed is :list {
       "The landmarks were fixed when the round was opened. A bearing can be corrected until it's closed."
     } else {
       "Give each one's true bearing, clockwise from north. They're put in alphabetical order when you save, so their order is no hint."
@@ -184,13 +198,13 @@ view LandmarkRows(edit plan: Draft<Plan>, is_list_fixed: Bool, shows_bearings: B
     <LandmarkRow
       landmark={edit @plan.landmarks[i]}
       number={i + 1}
-      is_fixed={is_list_fixed}
+      fixed={fixed}
       shows_bearing={shows_bearings}
-      may_remove={not is_list_fixed and @count > fewest_landmarks}
+      may_remove={fixed is :nothing and @count > fewest_landmarks}
       on.remove={_ = @plan.landmarks.remove(i)}
     />
   }
-  if not is_list_fixed and @count < most_landmarks {
+  if fixed is :nothing and @count < most_landmarks {
     <div>
       <button type="button" on.click={@plan.landmarks.add().form_key.set(Random.below(1 << 50))}>
         <Icon name={icons.plus}/>
@@ -203,7 +217,7 @@ view LandmarkRows(edit plan: Draft<Plan>, is_list_fixed: Bool, shows_bearings: B
 view LandmarkRow(
   edit landmark: Draft<PlannedLandmark>,
   number: Int,
-  is_fixed: Bool,
+  fixed: Fixed,
   shows_bearing: Bool,
   may_remove: Bool,
   on.remove,
@@ -214,7 +228,7 @@ view LandmarkRow(
       aria-label="Landmark {number}"
       placeholder="Name"
       value={edit @landmark.name}
-      readonly={is_fixed}
+      readonly={fixed is not :nothing}
       required
       autofocus={may_remove and @landmark.name.text().is_empty()}
     />
@@ -224,6 +238,7 @@ view LandmarkRow(
         placeholder="0–359°"
         inputmode="numeric"
         value={edit @landmark.bearing}
+        readonly={fixed is :list_and_bearings}
         required
       />
     } else {

@@ -10,11 +10,13 @@ import ../../src/account
 import ../../src/hosting
 import ../../src/results { Results }
 import ../../src/rounds { Heading, RoundView, Stage }
+import ../../src/series
 import ./answer_sheet { AnswerSheet }
 import ./host_desk { DisabledHostNotice, HostDesk, NextStageButton }
 import ./layout { Shell }
 import ./results_view { ResultsTab, ResultsView }
 import ./spreadsheet
+import ./wording { full_title }
 
 // The address keeps which part of the results is showing, and whose spokes.
 view RoundScreen(
@@ -26,13 +28,14 @@ view RoundScreen(
   live is_admin = await Server.account.is_admin()
   live heading = @round.heading
 
-  <title>{@heading.title}</title>
+  <title>{full_title(@heading)}</title>
   <header>
     <hgroup>
-      <h1>{@heading.title}</h1>
+      <h1>{full_title(@heading)}</h1>
       <p><StageBadge stage={@heading.stage}/>" {byline(@heading)}"</p>
     </hgroup>
     if @round.results is some(results) { <DownloadButton heading={@heading} results={results}/> }
+    if @round.may_run_again { <RunAgainButton id={id}/> }
     if @round.may_delete {
       <RoundMenu heading={@heading} may_edit={@round.may_edit}/>
     }
@@ -49,7 +52,8 @@ view RoundScreen(
       person={edit @person}
     />
   } else if @heading.is_mine {
-    <HostDesk round={@round}/>
+    // Asking for a draft's bearings doesn't count once it's open.
+    <HostDesk key={@heading.stage.name} round={@round}/>
   } else {
     if @is_admin { <DisabledHostNotice round={@round}/> }
     <AnswerSheet round={@round}/>
@@ -73,11 +77,23 @@ view DownloadButton(heading: Heading, results: Results) {
   <button
     on.click={
       text = spreadsheet.answers_csv(results, heading.landmarks)
-      Files.download(File([text], "{heading.title}.csv"))
+      Files.download(File([text], "{full_title(heading)}.csv"))
     }
   >
     <Icon name={icons.download}/>
     "Download as CSV"
+  </button>
+}
+
+view RunAgainButton(id: Text) {
+  <button
+    on.click={
+      draft_id = await Server.series.run_again(id)
+      router.push("/rounds/{draft_id}")
+    }
+  >
+    <Icon name={icons.repeat}/>
+    "Run it again"
   </button>
 }
 
@@ -98,7 +114,7 @@ view RoundMenu(heading: Heading, may_edit: Bool) {
     skip if running
 
     is_sure = await dialog.confirm(
-      "Delete “{heading.title}”?",
+      "Delete “{full_title(heading)}”?",
       detail: "Its landmarks and everyone's answers will be gone for good.",
       accept: "Delete",
       is_destructive: true,

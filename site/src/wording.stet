@@ -1,6 +1,13 @@
-// How angles, places and verdicts are put into words.
+// How titles, angles, places and verdicts are put into words.
 import ../../share/angles { Turn }
 import ../../share/scoring { Verdict }
+import ../../src/rounds { Heading }
+
+pub fn is_later_group(heading: Heading) -> Bool { heading.group > 1 }
+
+pub fn full_title(heading: Heading) -> Text {
+  if is_later_group(heading) { "{heading.title} (Group {heading.group})" } else { heading.title }
+}
 
 pub fn ordinal(place: Int) -> Text {
   suffix = match (place % 100, place % 10) {
