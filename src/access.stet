@@ -114,13 +114,30 @@ pub fn round_to_run_again(db: State, user: User, id: Str) -> Round {
   found
 }
 
+// Why someone can't answer in a later group. Either way, they could have seen its true bearings.
+pub type KeptOut = played_before | admin
+
+pub spec fn is_kept_out(db: State, user: User, id: Str) -> Bool {
+  db.has_played_before(id, user.id)
+    or (db.rounds.row(id)?.rerun is not none and user.role >= Role.admin.rank())
+}
+
+// This is none for the round's host, and once it's closed.
+pub fn kept_out(db: State, user: User, round: Round) -> KeptOut? {
+  rerun = try round.rerun
+  if round.stage is not :open or is_host_of(user, round) { return none }
+  if db.past_contestants.has((rerun.series_id, user.id)) { return :played_before }
+  if is_admin(user) { :admin } else { none }
+}
+
 pub fn round_to_answer(db: State, user: User, id: Str) -> Round {
   // The rules would all hold if every answer were refused, so this says exactly when one is let in.
   claim succeeds
     == (db.rounds.row(id) is some(saved)
       and saved.stage == :open
       and saved.host_id != user.id
-      and not saved.struck_out.has(user.id))
+      and not saved.struck_out.has(user.id)
+      and not is_kept_out(db, user, id))
 
   found = round(db, user, id)
   if is_host_of(user, found) {
@@ -137,7 +154,14 @@ pub fn round_to_answer(db: State, user: User, id: Str) -> Round {
     )
   }
 
-  found
+  match kept_out(db, user, found) {
+    some(:played_before) =>
+      fail calls.forbidden("You played in an earlier group, so you can't answer in this one.")
+    some(:admin) => fail calls.forbidden(
+      "Admins can read earlier groups' results, so they can't answer in this one."
+    )
+    none => found
+  }
 }
 
 // An admin may while its host is disabled, so that its contestants get their results.

@@ -20,6 +20,7 @@ export mutation save(
     and saved.stage == :open
     and saved.host_id != user.id
     and not saved.struck_out.has(user.id)
+    and not access.is_kept_out(old db, user, id)
     and 0 <= position < saved.landmarks.size
   claim succeeds
     == (may_answer and change.over((old db).saved_answer(id, user.id, position)) returns some(_))
@@ -51,6 +52,7 @@ export mutation withdraw(user: User, edit db: State, id: Text, seen: Seen<List<B
       and saved.stage == :open
       and saved.host_id != user.id
       and not saved.struck_out.has(user.id)
+      and not access.is_kept_out(old db, user, id)
       and seen.value == (old db).saved_answers(id, user.id))
 
   claim if succeeds {

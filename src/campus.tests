@@ -4,7 +4,7 @@ import csv
 import test_tabs { BrowserTab, css }
 import server/scenarios { TestClient }
 import ../share/angles { Bearing }
-import ./account { UserName, joined }
+import ./account { UserName, joined, signed_in }
 import ./answers
 import ./hosting
 import ./people { invited }
@@ -137,6 +137,16 @@ pub fn open_next_group(host: TestClient, id: Str) -> Text {
   next_id = host.send(Server.series.run_again(id))
   host.send(Server.hosting.open(seen_by(host, next_id)))
   next_id
+}
+
+// Opens the group after `first_group`, and returns its id once these have answered. Dee's error is
+// 30, and 0 after turning. Eve's is 275 and 5, and Zed's 25 and 20.
+pub fn second_group_plays(room: Room) -> Text {
+  id = open_next_group(room.hal, room.id)
+  answer(signed_in("Dee"), id, [350, 80, 170])
+  _ = player("Eve", id, [90, 180, 275])
+  answer(signed_in("Zed"), id, [0, 95, 200])
+  id
 }
 
 pub fn delete_round(person: TestClient, id: Str) {

@@ -9,6 +9,7 @@ import ./round_names
 import ./state { Round, State }
 
 pub type Stage = state.Stage
+pub type KeptOut = access.KeptOut
 
 pub data Heading {
   key id: Text,
@@ -50,6 +51,7 @@ pub data ListedRound {
   player_count: Int,
   my_answer_count: Int,
   is_struck_out: Bool,
+  kept_out: KeptOut?,
   my_score: Score?,
 }
 
@@ -77,6 +79,7 @@ pub fn ListedRound.new(db: State, user: User, id: Str) -> ListedRound {
     player_count: progress.size,
     my_answer_count: progress.get(user.id) else 0,
     is_struck_out,
+    kept_out: access.kept_out(db, user, round),
     my_score: if round.stage is :closed and not is_struck_out {
       results.own_score(db, user, id)
     } else {
@@ -160,8 +163,8 @@ fn by_name(players: [Player]) -> List<Player> {
 
 pub data StruckOut { key id: Text, name: Text }
 
-// All that a round's screen shows. It only has `results` once it's closed. `is_struck_out` is about
-// the user, and `struck_out` is only for the host of an open round.
+// All that a round's screen shows. It only has `results` once it's closed. `is_struck_out` and
+// `kept_out` are about the user, and `struck_out` is only for the host of an open round.
 pub data RoundView {
   heading: Heading,
   may_edit: Bool,
@@ -170,6 +173,7 @@ pub data RoundView {
   players: List<Player>,
   struck_out: List<StruckOut>,
   is_struck_out: Bool,
+  kept_out: KeptOut?,
   my_guesses: List<Bearing?>,
   results: Results?,
 }
@@ -198,6 +202,7 @@ export query get(user: User, db: State, id: Text) -> RoundView {
       name: round_names.of(db, id, round, person_id),
     }),
     is_struck_out: access.is_struck_out(user, round),
+    kept_out: access.kept_out(db, user, round),
     my_guesses: access.guesses(db, user, id, user.id),
     results: if round.stage is :closed { results.of(db, user, id) } else { none },
   }

@@ -70,13 +70,22 @@ fn check_all_closed(db: State, series_id: Str) {
   }
 }
 
-// Records that a group has closed. For a later group that's done at its close. For an original it's
-// done when it's first run again, so that rounds which earlier releases closed need no upgrade.
+// Records that a group has closed, and who its contestants were. For a later group that's done at
+// its close. For an original it's done when it's first run again, so that rounds which earlier
+// releases closed need no upgrade.
 pub fn remember(edit db: State, id: Str, round: Round) {
-  db.closed_counts.put(round.series_id(id), round.group())
+  series_id = round.series_id(id)
+  db.closed_counts.put(series_id, round.group())
+  for (_, person_id, _) in db.counted_keys(id, round) {
+    if not db.past_contestants.has((series_id, person_id)) {
+      db.past_contestants.put((series_id, person_id), id)
+    }
+  }
 }
 
 // Once its last group has been deleted, a series can't be run again.
 pub fn forget_if_over(edit db: State, series_id: Str) {
-  if db.group_ids(series_id).is_empty() { db.closed_counts.remove(series_id) }
+  if not db.group_ids(series_id).is_empty() { return }
+  db.closed_counts.remove(series_id)
+  _ = db.past_contestants.remove_range(:under(series_id))
 }

@@ -1,11 +1,13 @@
-import calls { Edit }
+import calls { Edit, Seen }
 import tasks
 import test_tabs { css }
-import server/scenarios { TestClient, wait }
-import ./account { signed_in }
+import server/scenarios { TestClient, kill, start, wait }
+import ../share/angles { Bearing }
+import ./account { joined, signed_in }
+import ./answers
 import ./campus {
-  Room, close_round, delete_round, first_group, open_next_group, seen_by, spokes_drawn,
-  with_bearings,
+  Room, answer, close_round, contestant_id, first_answer, player, second_group_plays, delete_round,
+  first_group, open_next_group, seen_by, spokes_drawn, with_bearings,
 }
 import ./hosting
 import ./main { play }
@@ -127,7 +129,126 @@ test "someone who is no longer a host can't run a round again" {
   })
 }
 
+// ## Who may play
+
+const played_before = "You played in an earlier group, so you can't answer in this one."
+const not_for_admins = "Admins can read earlier groups' results, so they can't answer in this one."
+
+test "earlier contestants and admins can't answer in a later group, and others can" {
+  play(() => {
+    room = first_group()
+    id = second_group_plays(room)
+    for (name, why) in [("Ann", played_before), ("Cy", played_before), ("admin", not_for_admins)] {
+      expect signed_in(name).send(first_answer(id, 0, 0)) fails e and e.message == why
+    }
+
+    answer(invited("Ida", :host).0, id, [0])
+    eve = signed_in("Eve")
+    expect eve.send(Server.rounds.get(room.id)) fails e and e.kind is :forbidden
+    for round_id in [copy room.id, copy id] {
+      expect eve.send(Server.plans.get(round_id)) fails e and e.kind is :forbidden
+    }
+
+    expect eve.send(Server.rounds.get(id)).results is none
+  })
+}
+
+test "a deleted group's contestants are still kept out, after a restart too" {
+  play(() => {
+    room = first_group()
+    (hal, second_id) = (room.hal, second_group_plays(room))
+    close_round(hal, second_id)
+    delete_round(hal, room.id)
+    third_id = open_next_group(hal, second_id)
+    if each(false, true) { delete_round(hal, second_id) }
+    kill()
+    start([])
+    expect group_of(hal, third_id) == 3
+    for name in ["Ann", "Cy", "Dee", "Zed"] {
+      expect signed_in(name).send(first_answer(third_id, 0, 0)) fails e
+        and e.message == played_before
+    }
+
+    _ = player("Fay", third_id, [0, 90, 181])
+  })
+}
+
+test "a round that's typed in with the same title and bearings is no part of the series" {
+  play(() => {
+    Room { id, hal, ann, .. } = first_group()
+    _ = open_next_group(hal, id)
+    twin_id = hal.send(Server.plans.create(hal.send(Server.plans.get(id))))
+    hal.send(Server.hosting.open(seen_by(hal, twin_id)))
+    expect group_of(ann, twin_id) == 1
+    for person in [ann, signed_in("admin")] { answer(person, twin_id, [0, 90, 180]) }
+  })
+}
+
+test "whoever's answer beats the close is kept out of the next group, and nobody else" {
+  play(() => {
+    Room { id, hal, .. } = first_group()
+    (second_id, gus) = (open_next_group(hal, id), joined("Gus"))
+    simulate(only: [], () => {
+      [has_answered, is_closed] = tasks.map_index(2, i => {
+        reply = if i == 0 {
+          gus.post_call(first_answer(second_id, 0, 0))
+        } else {
+          hal.post_call(Server.hosting.close_anyway(second_id))
+        }
+
+        reply.status() == 200
+      }) else never
+
+      expect is_closed
+      third_id = open_next_group(hal, id)
+      expect gus.post_call(first_answer(third_id, 0, 0)).status()
+        == if has_answered { 403 } else { 200 }
+    })
+  })
+}
+
 // ## Through the page
+
+test "someone who is kept out is told why, on the card and in place of the form" with test_tabs {
+  play(() => {
+    _ = second_group_plays(first_group())
+    for (name, on_card, on_sheet) in [
+      ("Ann", "since you played in an earlier group", "You played in an earlier group"),
+      ("Cy", "since you played in an earlier group", "You played in an earlier group"),
+      ("admin", "since admins can read earlier groups' results", "Admins can read earlier groups'"),
+    ] {
+      tab = signed_in(name).open_tab("/")
+      expect tab.texts(css(".cards .next")) == ["You can't answer, {on_card}"]
+      tab.click(css(".cards a"))
+      expect tab.has_text(css(".card[role=status]"), on_sheet)
+      expect not tab.is_visible("Angle on the dial") and tab.is_disabled("1 Gate Not yet")
+      expect not tab.screen().contains("still count")
+    }
+  })
+}
+
+test "a group that's deleted while open keeps nobody out, and a new admin's answers are frozen"
+    with test_tabs {
+  play(() => {
+    (room, admin) = (first_group(), signed_in("admin"))
+    (hal, dee) = (room.hal, signed_in("Dee"))
+    delete_round(hal, second_group_plays(room))
+    id = open_next_group(hal, room.id)
+    expect group_of(hal, id) == 2
+    answer(dee, id, [350, 80, 170])
+    admin.send(Server.people.set_role(contestant_id(hal, id, "Dee"), :admin))
+    expect dee.send(Server.answers.save(id, 0, Edit<Bearing?>.of(350, 0))) fails e
+      and e.message == not_for_admins
+    seen = Seen.of(dee.send(Server.rounds.get(id)).my_guesses)
+    expect dee.send(Server.answers.withdraw(id, seen)) fails e and e.message == not_for_admins
+
+    tab = dee.open_tab("/rounds/{id}")
+    expect tab.has_text(css(".card[role=status]"), "The answers that you gave before still count")
+    expect tab.is_disabled("1 Gate 350°") and not tab.is_visible("Take back all my answers")
+    close_round(hal, id)
+    expect campus.table_rows(hal.open_tab("/rounds/{id}"), "As pointed") == ["1 Dee 30°"]
+  })
+}
 
 test "a host runs a round again, retitles it, and its number shows with the title" with test_tabs {
   play(() => {

@@ -94,6 +94,10 @@ pub type State {
 
   // By series, once it has been run again. How many of its groups have ever closed.
   pub closed_counts: store.Table<Text, Int> = store.Table(),
+
+  // By series and person. The id of the closed group that they were a contestant in, which may have
+  // been deleted since.
+  pub past_contestants: store.Table<(Text, Text), Text> = store.Table(),
 }
 
 pub State is store.Tables
@@ -162,6 +166,12 @@ pub spec fn State.is_contestant(self, id: Str, person_id: Str) -> Bool {
   @has_played(id, person_id) and not @is_struck_out(id, person_id)
 }
 
+// Whether that round is a later group, and that person was a contestant in one that has closed.
+pub spec fn State.has_played_before(self, id: Str, person_id: Str) -> Bool {
+  @rounds.row(id)?.rerun is some(rerun)
+    and @past_contestants.row((rerun.series_id, person_id)) is not none
+}
+
 pub spec fn State.has_finished(self, id: Str, person_id: Str) -> Bool {
   opaque
 
@@ -217,7 +227,7 @@ pub State is saved_state.Stored {
   // nothing is saved.
   fn rules(before: State, after: State, edit tx: saved_state.Tx) {
     // A new table won't compile until it's listed here.
-    State { names, rounds, guesses, kept_names, closed_counts } = after
+    State { names, rounds, guesses, kept_names, closed_counts, past_contestants } = after
 
     only_own_name = names.all_changes(before.names, (member_id, _, _) => member_id == tx.user_id)
     kept_own_names = tx.keeps_rule(
@@ -293,6 +303,17 @@ pub State is saved_state.Stored {
     )
     proved require kept_answers
 
+    only_newcomers = guesses.all_changes(before.guesses, ((round_id, person_id, _), _, _) => {
+      rerun = rounds.get(round_id)?.rerun else return true
+      tx.role < Role.admin.rank() and not past_contestants.has((rerun.series_id, person_id))
+    })
+
+    kept_newcomers = tx.keeps_rule(
+      "neither an admin nor an earlier group's contestant changes an answer in a later group",
+      only_newcomers,
+    )
+    proved require kept_newcomers
+
     close_keeps_names = rounds.all_changes(before.rounds, (id, _, new_round) => {
       round = new_round else return true
       round.stage is not :closed
@@ -322,11 +343,28 @@ pub State is saved_state.Stored {
     kept_counts =
       tx.keeps_rule("a series is remembered until its last group is deleted", counts_stay)
     proved require kept_counts
+
+    contestants_stay = past_contestants.all_changes(before.past_contestants, (key, was, now) => {
+      (series_id, person_id) = key
+      if not closed_counts.has(series_id) { return now is none }
+      (none, some(id)) = (was, now) else return false
+      rounds.get(id) is some(round)
+        and round.stage is :closed
+        and round.series_id(id) == series_id
+        and guesses.count_under((id, person_id)) > 0
+        and not round.struck_out.has(person_id)
+    })
+
+    kept_contestants = tx.keeps_rule(
+      "a series remembers only its closed groups' contestants, and for as long as it lasts",
+      contestants_stay,
+    )
+    proved require kept_contestants
   }
 
   // These are also tested on the rows that a release starts with.
   fn invariants(before: State, after: State, edit checks: saved_state.Checks) {
-    State { rounds, guesses, kept_names, closed_counts, .. } = after
+    State { rounds, guesses, kept_names, closed_counts, past_contestants, .. } = after
 
     // Whether someone has finished is worked out by counting their answers, which relies on this.
     are_for_landmarks = guesses.all_changes(before.guesses, ((round_id, _, position), _, guess) => {
@@ -384,6 +422,21 @@ pub State is saved_state.Stored {
     checks.guard_rule(
       "a series' groups have the same host, landmarks and bearings, and different numbers",
       groups_match,
+    )
+
+    play_once = rounds.all_changes(before.rounds, (id, _, new_round) => {
+      round = new_round else return true
+      series_id = round.series_id(id)
+      not closed_counts.has(series_id) or guesses.keys_in(:under(id)).all(key => {
+        played_in = past_contestants.get((series_id, key.1))
+        if round.stage is not :closed { return played_in is none }
+        round.struck_out.has(key.1) or played_in == some(copy id)
+      })
+    })
+
+    checks.guard_rule(
+      "a closed group's contestants are remembered, and have no answers in an open one",
+      play_once,
     )
     proved require if before.is_valid() and checks.have_passed() { after.is_valid() }
   }

@@ -255,6 +255,42 @@ test "a series has at most one draft or open group" {
 test "a series isn't forgotten while it has a group" {
   expect not is_allowed_on(sample_series(:draft), "hal", :host, db => {
     db.rounds.remove("second")
-    db.closed_counts.remove("closed")
+    if each(false, true) { db.closed_counts.remove("closed") }
+    db.past_contestants.remove(("closed", "ann"))
   })
+}
+
+test "a series remembers its closed groups' contestants, and nobody else" {
+  var before = sample_series(:open)
+  put_guess(edit before, "second", "bo", 0, 10)
+  (remembered_id, closed) = (each("bo", "cy"), group_of("closed", 2, :closed))
+  is_accepted = is_allowed_on(before, "hal", :host, db => {
+    db.rounds.put("second", closed)
+    round_names.keep(edit db, "second", closed)
+    db.closed_counts.put("closed", 2)
+    db.past_contestants.put(("closed", remembered_id), "second")
+  })
+
+  expect is_accepted == (remembered_id == "bo")
+  expect not is_allowed_on(before, "hal", :host, db => {
+    db.past_contestants.put(("closed", "bo"), each("closed", "second"))
+  })
+
+  expect not is_allowed_on(before, "hal", :host, db => {
+    db.rounds.put("second", closed)
+    round_names.keep(edit db, "second", closed)
+    db.closed_counts.put("closed", 2)
+  })
+}
+
+test "neither an admin nor an earlier contestant changes an answer in a later group" {
+  (user_id, role) = (each("ann", "bo"), each(Role.all))
+  var before = sample_series(:open)
+  put_guess(edit before, "second", user_id, 0, 10)
+  is_accepted = is_allowed_on(before, user_id, role, db => match each(some(0), some(1), none) {
+    some(position) => put_guess(edit db, "second", user_id, position, 20)
+    none => db.guesses.remove(("second", user_id, 0))
+  })
+
+  expect is_accepted == (user_id == "bo" and role != :admin)
 }

@@ -6,18 +6,19 @@ import icons { Icon }
 import widgets/dialog
 import ../../share/angles { Bearing }
 import ../../src/answers
-import ../../src/rounds { RoundView }
+import ../../src/rounds { KeptOut, RoundView }
 import ./compass { Compass, Marker, Spokes }
 import ./players { PlayerList }
 
 pub view AnswerSheet(round: RoundView) {
   live first_unanswered = round.my_guesses.find_where(guess => guess is none)
+  live has_answers = round.my_guesses.any(guess => guess is not none)
 
   // This is a var and not a formula, so that an answer from another device can't swap the landmark
   // under someone who is typing. It's none once there's nothing left to ask.
   var asking: Int? = @first_unanswered
   var typed: Bearing? = none
-  live asked = if round.is_struck_out { none } else { @asking }
+  live asked = if may_answer(round) { @asking } else { none }
   live spokes = List.filled_by(round.my_guesses.size, i => Spokes {
     number: i + 1,
     guess: if @asked == i { @typed } else { round.my_guesses[i] },
@@ -39,6 +40,8 @@ pub view AnswerSheet(round: RoundView) {
             "Your answers are kept, but you can't change them, and you won't be in the results. They count again if {round.heading.host_name} puts you back before the close."
           </p>
         </div>
+      } else if round.kept_out is some(reason) {
+        <KeptOutNotice reason={reason} has_answers={@has_answers}/>
       } else if @asking is some(position) {
         <Question
           key={position}
@@ -65,6 +68,23 @@ pub view AnswerSheet(round: RoundView) {
   <section class="stack others">
     <PlayerList round={round}/>
   </section>
+}
+
+fn may_answer(round: RoundView) -> Bool { not round.is_struck_out and round.kept_out is none }
+
+view KeptOutNotice(reason: KeptOut, has_answers: Bool) {
+  <div class="card stack" role="status" tabindex="-1" autofocus>
+    <h2>"You can't answer in this group"</h2>
+    <p>
+      match reason {
+        :played_before => "You played in an earlier group, which had the same true bearings."
+        :admin => "Admins can read earlier groups' results, which have the same true bearings."
+      }
+      if has_answers {
+        " The answers that you gave before still count, but you can't change them or take them back."
+      }
+    </p>
+  </div>
 }
 
 // Goes on from `answered`, and then back to any that were skipped.
@@ -158,7 +178,7 @@ view AnswerList(round: RoundView, edit asking: Int?) {
 
   <hgroup>
     <h2>"Your answers"</h2>
-    if @answered < round.my_guesses.size and not round.is_struck_out {
+    if @answered < round.my_guesses.size and may_answer(round) {
       <p>"{@answered} of {round.my_guesses.size} saved. You need them all to be ranked."</p>
     }
   </hgroup>
@@ -167,8 +187,8 @@ view AnswerList(round: RoundView, edit asking: Int?) {
       <li>
         <button
           class="plain"
-          aria-current={if @asking == position and not round.is_struck_out { "step" }}
-          disabled={round.is_struck_out}
+          aria-current={if @asking == position and may_answer(round) { "step" }}
+          disabled={not may_answer(round)}
           on.click={go_to(position)}
         >
           <Marker number={position + 1}/>
@@ -182,7 +202,7 @@ view AnswerList(round: RoundView, edit asking: Int?) {
       </li>
     }
   </ul>
-  if @answered > 0 and not round.is_struck_out {
+  if @answered > 0 and may_answer(round) {
     <div><button class="link" on.click={withdraw()}>"Take back all my answers"</button></div>
   }
 }

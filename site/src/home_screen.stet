@@ -70,6 +70,14 @@ fn next_step(round: ListedRound) -> Text {
 
   if round.heading.is_mine { return "Watch people's progress" }
   if round.is_struck_out { return "You've been struck out" }
+  if round.kept_out == :played_before {
+    return "You can't answer, since you played in an earlier group"
+  }
+
+  if round.kept_out == :admin {
+    return "You can't answer, since admins can read earlier groups' results"
+  }
+
   if round.my_answer_count == 0 { return "Start pointing" }
   if round.my_answer_count == landmark_count { return "Finished. Look over your answers" }
   "Go on, with {round.my_answer_count} of {landmark_count} answered"

@@ -50,7 +50,13 @@ pub view HostDesk(round: RoundView) {
         <div>
           <a class="button" href="/rounds/{@heading.id}/edit">
             <Icon name={icons.pencil}/>
-            if is_later_group(@heading) { "Edit the title or instructions" } else if @is_draft { "Edit the draft" } else { "Correct a bearing" }
+            if is_later_group(@heading) {
+              "Edit the title or instructions"
+            } else if @is_draft {
+              "Edit the draft"
+            } else {
+              "Correct a bearing"
+            }
           </a>
         </div>
       }

@@ -69,7 +69,14 @@ view EditRoundScreen(id: Text) at "/rounds/{id}/edit" in Shell {
   var is_peeking = false
   live hides_bearings = @stage is :open or is_later_group(@round.heading)
   live shows_bearings = not @hides_bearings or @is_peeking
-  live fixed: Fixed = if is_later_group(@round.heading) { :list_and_bearings } else if @stage is :draft { :nothing } else { :list }
+  live fixed: Fixed = if is_later_group(@round.heading) {
+    :list_and_bearings
+  } else if @stage is :draft {
+    :nothing
+  } else {
+    :list
+  }
+
   live is_corrected =
     @draft.landmarks.map(it => it.bearing.value()) != @plan.landmarks.map(it => some(it.bearing))
 
@@ -112,11 +119,7 @@ view EditRoundScreen(id: Text) at "/rounds/{id}/edit" in Shell {
     if @is_corrected and not @shows_bearings {
       <p class="alert warning">"You've changed a bearing here, and haven't saved it yet."</p>
     }
-    <PlanFields
-      plan={edit @draft}
-      fixed={@fixed}
-      shows_bearings={@shows_bearings}
-    >
+    <PlanFields plan={edit @draft} fixed={@fixed} shows_bearings={@shows_bearings}>
       if @hides_bearings { <PeekCaption is_peeking={edit @is_peeking}/> } else { <PrivateCaption/> }
     </PlanFields>
     <footer>
@@ -162,11 +165,7 @@ view PlanFields(
           ></textarea>
         </label>
       </div>
-      <LandmarkRows
-        plan={edit @plan}
-        fixed={fixed}
-        shows_bearings={shows_bearings}
-      />
+      <LandmarkRows plan={edit @plan} fixed={fixed} shows_bearings={shows_bearings}/>
     </div>
     <figure>
       if shows_bearings {
