@@ -248,8 +248,21 @@ fn count_by_person(keys: [(Text, Text, Int)]) -> Map<Text, Int> {
   answered
 }
 
+// How much of a series' overall results someone may see, by way of one of its groups.
+pub type OverallShare = nothing | own_places | everyone
+
+pub fn overall_share(db: State, user: User, id: Str) -> OverallShare {
+  found = round(db, user, id)
+  if found.stage is not :closed or db.closed_group_ids(found.series_id(id)).size < 2 {
+    return :nothing
+  }
+
+  if is_host_of(user, found) or is_admin(user) { return :everyone }
+  if progress(db, user, id).get(user.id) == found.landmarks.size { :own_places } else { :nothing }
+}
+
 // ## Secrets
-// main.stet claims that no other code can look inside a private row.
+// main.stet claims that no other code can look inside a private row, apart from `overall.get`.
 
 // In the order of the round's landmarks.
 pub fn true_bearings(db: State, user: User, id: Str) -> List<Bearing> {

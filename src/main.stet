@@ -15,6 +15,7 @@ import server/saved_state
 import ./access
 import ./answers
 import ./hosting
+import ./overall
 import ./people
 import ./plans
 import ./privacy
@@ -24,8 +25,9 @@ import ./routes
 import ./series
 import ./state { database }
 
-// Only these can look at a saved bearing or answer, and each claims whom it does that for.
-claim never uses private_rows.read_as except [access.true_bearings, access.guesses]
+// Only these can look at a saved bearing or answer, and each claims whom it does that for. A
+// contestant's overall places depend on answers that they may not read, so `overall.get` is one.
+claim never uses private_rows.read_as except [access.true_bearings, access.guesses, overall.get]
 claim never uses private_rows.Private.read_for_index
 
 // Any code can compare two private rows, and an angle has only 360 values to try. So only these,
@@ -43,6 +45,8 @@ claim never uses access.round except [
   hosting.close_anyway,
   hosting.can_close,
   hosting.delete,
+  overall.get,
+  overall.is_offered,
   plans.get,
   plans.create,
   plans.update,

@@ -55,7 +55,7 @@ pub fn of(db: State, user: User, id: Str) -> Results {
   Results { truths, entries: with_standings(entries, truths) }
 }
 
-fn with_standings(entries: [Entry], truths: [Bearing]) -> List<Entry> {
+pub fn with_standings(entries: [Entry], truths: [Bearing]) -> List<Entry> {
   claim result.size == entries.size and every i, entry in result {
     identical(entry, Entry { ..entries[i], standing: entry.standing })
       and scoring.is_score_for(entry.standing?.score, entry.guesses, truths)

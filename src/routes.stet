@@ -5,6 +5,7 @@ import ./account
 import ./account_mail
 import ./answers
 import ./hosting
+import ./overall
 import ./people
 import ./plans
 import ./reset
@@ -23,6 +24,7 @@ pub fn add(edit router: backend.Router) {
   account.add_routes(edit router)
   answers.add_routes(edit router)
   hosting.add_routes(edit router)
+  overall.add_routes(edit router)
   people.add_routes(edit router)
   plans.add_routes(edit router)
   reset.add_routes(edit router)

@@ -124,6 +124,13 @@ pub fn State.group_ids(self, series_id: Str) -> List<Text> {
   @rounds.all_with_key(it => it.series, series_id).keys()
 }
 
+pub fn State.closed_group_ids(self, series_id: Str) -> List<Text> {
+  claim every id: Text { result.has(id) == @is_closed_group_of(id, series_id) }
+  claim result.strictly_sorted((a, b) => a < b)
+
+  @group_ids(series_id).filter(id => @rounds.get(id)?.stage == :closed)
+}
+
 // These say what's saved, for claims to compare with. They can't be run, so they give nothing away.
 
 pub spec fn Landmark.saved_bearing(self) -> Bearing {
@@ -150,6 +157,10 @@ pub spec fn State.saved_answers(self, id: Str, person_id: Str) -> [Bearing?] {
 
 pub spec fn State.is_group_of(self, id: Str, series_id: Str) -> Bool {
   @rounds.row(id) is some(round) and round.series_id(id) == series_id
+}
+
+pub spec fn State.is_closed_group_of(self, id: Str, series_id: Str) -> Bool {
+  @is_group_of(id, series_id) and @rounds.row(id)?.stage == :closed
 }
 
 pub spec fn State.has_played(self, id: Str, person_id: Str) -> Bool {
