@@ -16,6 +16,7 @@
 .beside-compass .stack > :is(h2, hgroup):not(:first-child) { margin-top: 1rem }
 tr:has(.me) { --row-background: var(--selected) }
 .list > li { align-items: center }
+.compact td .badge { white-space: normal }
 figcaption { color: var(--muted-foreground); font-size: 0.875rem; text-align: center }
 
 @media (width >= 56rem) {

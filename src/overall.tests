@@ -1,9 +1,9 @@
 import test_tabs { css }
-import server/scenarios { TestClient, becomes_true }
+import server/scenarios { TestClient, becomes_true, wait }
 import ./account { signed_in }
 import ./campus {
   Room, answer, close_round, delete_round, first_group, open_next_group, player, rename,
-  second_group_plays, seen_by,
+  second_group_plays, seen_by, spreadsheet_rows, table_rows,
 }
 import ./hosting
 import ./main { play }
@@ -146,5 +146,96 @@ test "someone who finishes unseen and is struck out isn't ranked overall, and ma
     tab.click("Close it")
     expect overall_places(room.hal, second_id) == both_groups
     answer(gus, open_next_group(room.hal, second_id), [0])
+  })
+}
+
+// ## Through the page
+
+test "the host and admins read both overall rankings, the landmarks and the CSV file"
+    with test_tabs {
+  play(() => {
+    (Room { id, hal, ann, .. }, second_id) = two_closed_groups()
+    rename(ann, "Anna")
+    tab = if each(false, true) {
+      hal.open_tab("/rounds/{id}")
+    } else {
+      signed_in("admin").open_tab("/rounds/{second_id}")
+    }
+
+    tab.click("Overall results")
+    expect table_rows(tab, "As pointed")
+      == ["1 Zed 2 25°", "2 Ann 1 30°", "2 Dee 2 30°", "4 Bo 1 40°", "5 Eve 2 275°"]
+    expect table_rows(tab, "After turning") == [
+      "1 Ann 1 0° 10° left Well oriented",
+      "1 Dee 2 0° 10° right Well oriented",
+      "3 Eve 2 5° 90° left Turned around",
+      "4 Zed 2 20° 5° left Well oriented",
+      "5 Bo 1 40° 0° Well oriented",
+    ]
+
+    expect tab.is_visible("Not ranked, because they didn't finish: Cy (Group 1).")
+    tab.click("Landmarks")
+    expect tab.texts(css(".crowds p")) == [
+      "At 0°, missed by 22° on average",
+      "At 90°, missed by 29° on average",
+      "At 180°, missed by 29° on average",
+    ]
+
+    expect tab.count(css("[aria-label='Guesses for Gate'] .vote")) == 5
+    rows = spreadsheet_rows(tab)
+    expect tab.downloads()[0].name == "Campus (all groups).csv" and rows.size == 1 + 16
+    expect rows[0].ends_with(
+      "|Place|Place after turning|Group|Overall place|Overall place after turning"
+    )
+    expect rows.filter(it => it.contains("|Gate|")) == [
+      "1|Ann|Gate|0|10|10|-10|0|1|1|1|2|1",
+      "2|Bo|Gate|0|0|0|0|0|2|2|1|4|5",
+      "3|Cy|Gate|0|0|0|||||1||",
+      "4|Dee|Gate|0|350|10|10|0|2|1|2|2|1",
+      "5|Eve|Gate|0|90|90|-90|0|3|2|2|5|3",
+      "6|Zed|Gate|0|0|0|-5|5|1|3|2|1|4",
+    ]
+
+    expect rows[16] == "6|Zed|Tower|180|200|20|-5|15|1|3|2|1|4"
+    tab.click("Rankings")
+    tab.click(css("table[aria-label='As pointed'] a", text: "Eve"))
+    expect tab.texts(css("h1, .diagnosis h2")) == ["Campus (Group 2)", "Turned around"]
+  })
+}
+
+test "a ranked contestant reads their two places, and is sent nobody from another group"
+    with test_tabs {
+  play(() => {
+    (Room { id, bo, .. }, second_id) = two_closed_groups()
+    tab = bo.open_tab("/rounds/{id}")
+    tab.click("Overall results")
+    expect tab.texts(css(".stats > div")) == ["As pointed 4th of 5", "After turning 5th of 5"]
+    expect not tab.is_visible("Download as CSV")
+    expect not ["Dee", "Eve", "Zed", second_id[..]].any(
+      it => tab.received_text().contains("\"{it}\"")
+    )
+
+    zeds = signed_in("Zed").open_tab("/rounds/{second_id}/overall")
+    expect zeds.texts(css(".stats > div")) == ["As pointed 1st of 5", "After turning 4th of 5"]
+    cys = signed_in("Cy").open_tab("/rounds/{id}")
+    wait(5s)
+    expect not cys.is_visible("Overall results")
+    cys.visit("/rounds/{id}/overall")
+    expect cys.has_text(css(".empty"), "There are no overall results for you here.")
+  })
+}
+
+test "the link comes with the second close, and the results go when a group is deleted"
+    with test_tabs {
+  play(() => {
+    room = first_group()
+    (second_id, tab) = (second_group_plays(room), room.hal.open_tab("/rounds/{room.id}"))
+    wait(5s)
+    expect not tab.is_visible("Overall results")
+    close_round(room.hal, second_id)
+    expect becomes_true(15s, () => tab.is_visible("Overall results"))
+    tab.click("Overall results")
+    delete_round(room.hal, second_id)
+    expect becomes_true(15s, () => tab.has_text(css("main"), "There are no overall results"))
   })
 }

@@ -4,6 +4,7 @@ import site
 import ./layout { Layout }
 import ./account_screen
 import ./home_screen
+import ./overall_screen
 import ./people_screen
 import ./plan_screens
 import ./reset_screens

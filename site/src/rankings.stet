@@ -1,4 +1,4 @@
-// The two rankings of a closed round, side by side.
+// The two rankings of a closed round or of a whole series, side by side.
 import fields
 import locale
 import extra/data_table
@@ -7,19 +7,35 @@ import ../../src/ranking { Standing }
 import ../../src/results { Entry, Results }
 import ./wording { VerdictBadge, sideways }
 
+// The group that someone in an overall ranking played in.
+pub data Group { round_id: Text, number: Int }
+pub Group is fields.Fields
+
 // `place` and `error` are those of the ranking that the row is in.
-pub data RankRow { id: Text, name: Text, is_me: Bool, place: Int, error: Int, score: Score }
+pub data RankRow {
+  id: Text,
+  name: Text,
+  is_me: Bool,
+  group: Group?,
+  place: Int,
+  error: Int,
+  score: Score,
+}
+
 pub RankRow is fields.Fields
 
 type Ranking = as_pointed | after_turning
 
-fn rows_of(results: Results, ranking: Ranking) -> List<RankRow> {
+fn has_groups(rows: [RankRow]) -> Bool { rows.any(row => row.group is not none) }
+
+fn rows_of(results: Results, groups: Map<Text, Group>, ranking: Ranking) -> List<RankRow> {
   rows = results.entries.filter_map(entry => {
     Standing { score, place, turned_place } = try entry.standing
     row = RankRow {
       id: entry.id,
       name: entry.name,
       is_me: entry.is_me,
+      group: groups.get(entry.id),
       place,
       error: score.error,
       score,
@@ -34,10 +50,13 @@ fn rows_of(results: Results, ranking: Ranking) -> List<RankRow> {
   rows.sorted_by(row => row.place)
 }
 
-pub view Rankings(results: Results) {
-  live as_pointed = rows_of(results, :as_pointed)
-  live after_turning = rows_of(results, :after_turning)
-  live unranked = results.entries.filter(entry => entry.standing is none).map(entry => entry.name)
+// `groups` is by person, and is only for an overall ranking.
+pub view Rankings(results: Results, groups: Map<Text, Group> = Map()) {
+  live as_pointed = rows_of(results, groups, :as_pointed)
+  live after_turning = rows_of(results, groups, :after_turning)
+  live unranked = results.entries.filter(entry => entry.standing is none).map(entry => {
+    groups.get(entry.id).map(it => "{entry.name} (Group {it.number})") else entry.name
+  })
 
   <dl class="stats winners">
     <Winners rows={@as_pointed} label="Best as pointed"/>
@@ -73,6 +92,13 @@ view AsPointed(rows: List<RankRow>) {
   live columns = [
     data_table.column("place", "Place", sortable: false),
     data_table.column("name", "Name", sortable: false, cell_class: "wrap"),
+    data_table.column(
+      "group",
+      "Group",
+      hidden: not has_groups(rows),
+      numeric: true,
+      has_data: false,
+    ),
     data_table.column("error", "Error", sortable: false),
     data_table.column("cause", "Where it comes from", has_data: false),
   ]
@@ -111,6 +137,13 @@ view AfterTurning(rows: List<RankRow>, landmark_count: Size) {
   live columns = [
     data_table.column("place", "Place", sortable: false),
     data_table.column("name", "Name", sortable: false, cell_class: "wrap"),
+    data_table.column(
+      "group",
+      "Group",
+      hidden: not has_groups(rows),
+      numeric: true,
+      has_data: false,
+    ),
     data_table.column("error", "Error", sortable: false),
     data_table.column("turn", "Best turn", has_data: false),
     data_table.column("verdict", "Verdict", has_data: false),
@@ -148,9 +181,14 @@ view SharedCell(row: RankRow, field: Str) {
   match field {
     "place" => <span class="place" class.first={row.place == 1}>"{row.place}"</span>
     "error" => <strong>"{row.error}°"</strong>
-    else => <a href="?tab=spokes&person={row.id}" class.me={row.is_me}>
-      {name_of(row.name, row.is_me)}
-    </a>
+    "group" => if row.group is some(group) { "{group.number}" }
+    else => if row.group is some(group) {
+      <a href="/rounds/{group.round_id}?tab=spokes&person={row.id}" class.me={row.is_me}>
+        {name_of(row.name, row.is_me)}
+      </a>
+    } else {
+      <a href="?tab=spokes&person={row.id}" class.me={row.is_me}>{name_of(row.name, row.is_me)}</a>
+    }
   }
 }
 

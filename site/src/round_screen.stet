@@ -1,5 +1,5 @@
 // A round's screen. What it shows depends on the round's stage, and on whether you're its host.
-import browser { File, window }
+import browser { window }
 import calls
 import icons { Icon }
 import router
@@ -8,7 +8,7 @@ import widgets/menus
 import widgets/toasts
 import ../../src/account
 import ../../src/hosting
-import ../../src/results { Results }
+import ../../src/overall
 import ../../src/rounds { Heading, RoundView, Stage }
 import ../../src/series
 import ./answer_sheet { AnswerSheet }
@@ -16,6 +16,7 @@ import ./host_desk { DisabledHostNotice, HostDesk, NextStageButton }
 import ./layout { Shell }
 import ./results_view { ResultsTab, ResultsView }
 import ./spreadsheet
+import ./spreadsheet { DownloadButton }
 import ./wording { full_title }
 
 // The address keeps which part of the results is showing, and whose spokes.
@@ -34,7 +35,15 @@ view RoundScreen(
       <h1>{full_title(@heading)}</h1>
       <p><StageBadge stage={@heading.stage}/>" {byline(@heading)}"</p>
     </hgroup>
-    if @round.results is some(results) { <DownloadButton heading={@heading} results={results}/> }
+    if @round.results is some(results) {
+      <OverallLink id={id}/>
+      <DownloadButton
+        on.click={spreadsheet.download(
+          full_title(@heading),
+          spreadsheet.answers_csv(results, @heading.landmarks),
+        )}
+      />
+    }
     if @round.may_run_again { <RunAgainButton id={id}/> }
     if @round.may_delete {
       <RoundMenu heading={@heading} may_edit={@round.may_edit}/>
@@ -73,16 +82,12 @@ pub view StageBadge(stage: Stage) {
   }
 }
 
-view DownloadButton(heading: Heading, results: Results) {
-  <button
-    on.click={
-      text = spreadsheet.answers_csv(results, heading.landmarks)
-      Files.download(File([text], "{full_title(heading)}.csv"))
-    }
-  >
-    <Icon name={icons.download}/>
-    "Download as CSV"
-  </button>
+view OverallLink(id: Text) {
+  live is_offered = Server.overall.is_offered(id)
+
+  if @is_offered == true {
+    <a class="button" href="/rounds/{id}/overall"><Icon name={icons.trophy}/>"Overall results"</a>
+  }
 }
 
 view RunAgainButton(id: Text) {
