@@ -6,6 +6,7 @@ import os
 import re
 import subprocess
 import time
+import urllib.error
 import urllib.request
 import uuid
 
@@ -71,6 +72,14 @@ def open_round(host, truths):
     ]
     plan = {"title": "Everything", "instructions": "", "landmarks": landmarks}
     round_id = host.call("plans/create", plan=plan)
+    return opened(host, round_id)
+
+
+def open_next_group(host, round_id):
+    return opened(host, host.call("series/run_again", id=round_id))
+
+
+def opened(host, round_id):
     host.call("hosting/open", seen=host.call("rounds/get", id=round_id)["heading"])
     return round_id
 
@@ -79,3 +88,11 @@ def answer(person, round_id, guesses):
     for position, guess in enumerate(guesses):
         change = {"was": None, "now": guess}
         person.call("answers/save", id=round_id, position=position, change=change)
+
+
+def refusal_to_answer(person, round_id):
+    try:
+        answer(person, round_id, [0])
+    except urllib.error.HTTPError as refusal:
+        return refusal.read().decode()
+    raise AssertionError("the answer was accepted")
