@@ -7,13 +7,14 @@ import ../share/angles { Bearing }
 import ./account { joined, signed_in }
 import ./answers
 import ./campus {
-  Room, answer, campus_plan, close_round, first_answer, open_another, open_round, player,
-  with_bearings, seen_by, strike_out, withdraw,
+  Room, answer, campus_plan, close_round, first_answer, first_group, open_another, open_next_group,
+  open_round, player, with_bearings, seen_by, strike_out, withdraw,
 }
 import ./main { play }
 import ./people { invited }
 import ./plans { Plan, PlannedLandmark }
 import ./hosting
+import ./series
 
 // This fails if a user can see or change what's another's, or use what's only for admins. It finds
 // each export by itself. What the app is meant to share is listed here.
@@ -43,6 +44,7 @@ test "only an admin can tell what a contestant's email address is" with scenario
     id = open_another(bo, "Campus")
     answer(admin, id, [10])
     _ = strike_out(bo, id, "Admin")
+    run_one_again(bo)
   })
 }
 
@@ -77,6 +79,13 @@ test "nothing that anyone else reads or does depends on an open round's true bea
   })
 }
 
+// The generated requests can't get a round that far.
+fn run_one_again(host: TestClient) {
+  id = open_another(host, "Harbor")
+  host.send(Server.hosting.close_anyway(id))
+  _ = host.send(Server.series.run_again(id))
+}
+
 // These are meant to show the answers.
 const closes: [Str] = ["POST /_calls/hosting/close", "POST /_calls/hosting/close_anyway"]
 
@@ -93,6 +102,7 @@ test "until the close, nobody else can tell what an answer is, not even the host
     )
 
     hal.send(Server.hosting.set_struck_out(id, strike_out(hal, id, "ann"), false))
+    run_one_again(hal)
   })
 }
 
@@ -268,6 +278,71 @@ fn listed_in_order(order: [Int]) -> Plan {
   Plan { ..plan, landmarks }
 }
 
+test "nobody else can tell that a round has been run again, while that's a draft" with scenarios {
+  set_time_limit(5m)
+  two_worlds.run(play, worlds => {
+    Room { id, hal, ann, .. } = first_group()
+    _ = worlds.secretly(
+      owner: hal,
+      outsiders: [ann, invited("ida", :host).0, signed_in("admin")],
+      () => hal.post_call(Server.series.run_again(id)),
+    )
+  })
+}
+
+// Ann's error is 30, and 0 after turning, and Bo's is 40 either way. In both worlds the second
+// group has one person between them. Cy isn't ranked, so to him it makes no difference how that one
+// does.
+test "a contestant learns no more from another group than their own overall places" with scenarios {
+  set_time_limit(5m)
+  keeps_places = each(true, false)
+  two_worlds.run(play, worlds => {
+    Room { id, hal, ann, bo, .. } = first_group()
+    (dee, zed, second_id) = (signed_in("Dee"), signed_in("Zed"), open_next_group(hal, id))
+    unranked = [signed_in("Cy"), invited("ida", :host).0]
+    _ = worlds.secretly_either(
+      owner: hal,
+      outsiders: if keeps_places { [ann, bo] + unranked } else { unranked },
+      () => play_out(hal, second_id, [0, 90, 180], dee, [0, 90, 215]),
+      () => play_out(
+        hal,
+        second_id,
+        [0, 90, 180],
+        zed,
+        if keeps_places { [5, 60, 177] } else { [0] },
+      ),
+    )
+  })
+}
+
+test "the overall results show nothing of an open group's answers, or of struck-out ones"
+    with scenarios {
+  set_time_limit(5m)
+  is_struck_out = each(false, true)
+  two_worlds.run(play, except: closes, scene: worlds => {
+    (hal, id) = open_round()
+    ann = player("ann", id, [10, 20, 30, 40])
+    close_round(hal, id)
+    close_round(hal, open_next_group(hal, id))
+    ((zed, zed_id), third_id) = (invited("zed"), open_next_group(hal, id))
+    _ = worlds.secretly_either(
+      owner: zed,
+      outsiders: [copy hal, ann, signed_in("admin")],
+      () => answer_all(zed, third_id, [350, 100, 200, 20]),
+      () => answer_all(zed, third_id, [170, 0, 95, 359]),
+    )
+
+    invite_and_withdraw(signed_in("admin"), "cy")
+    hal.send(Server.hosting.set_struck_out(third_id, zed_id, is_struck_out))
+    if is_struck_out {
+      close_round(hal, third_id)
+
+      // As an admin, he can still read his own answers.
+      signed_in("admin").send(Server.people.set_role(zed_id, :admin))
+    }
+  })
+}
+
 test "no request breaks a rule or panics" (seed: request_search.Seed) with scenarios {
   set_time_limit(5m)
   request_search.run(play, seed, set_up_users)
@@ -319,6 +394,6 @@ fn set_up_rounds(name: Str, host: TestClient, contestant: TestClient) {
   withdraw(contestant, open_id)
   answer(contestant, open_id, [50])
   close_round(host, closed_id)
-  close_round(host, campus.open_next_group(host, closed_id))
+  close_round(host, open_next_group(host, closed_id))
   host.send(Server.hosting.close_anyway(open_another(host, "Cut-short round of {name}")))
 }
