@@ -6,6 +6,7 @@ import server/private_rows { Private }
 import ../share/angles { Bearing }
 import ./access
 import ./state { State }
+import ./valid_series
 
 // Gives or changes the answer for the landmark at `position`. The Edit begins from none if it
 // had no answer.
@@ -32,6 +33,8 @@ export mutation save(
       and db.guesses.differs_only_at(old db.guesses, (id, user.id, position))
       and identical(db.rounds, old db.rounds)
   }
+
+  claim if succeeds { valid_series.is_kept(old db, db) }
 
   round = access.round_to_answer(db, user, id)
   if not (0 <= position < round.landmarks.size) {
@@ -63,6 +66,8 @@ export mutation withdraw(user: User, edit db: State, id: Text, seen: Seen<List<B
       )
     }
   }
+
+  claim if succeeds { valid_series.is_kept(old db, db) }
 
   _ = access.round_to_answer(db, user, id)
   seen.check_unchanged(access.guesses(db, user, id, user.id))

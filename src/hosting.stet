@@ -8,6 +8,7 @@ import ./round_names
 import ./rounds { Heading, Player }
 import ./series
 import ./state { database, Round, Stage, State }
+import ./valid_series
 
 // Whether that round has reached `stage` with the bearings that it had, and no other round or any
 // answer has changed.
@@ -28,6 +29,31 @@ spec fn has_kept_names(was: State, now: State, id: Str) -> Bool {
   }
 }
 
+// Whether that round's series has come to remember its contestants, if it's a later group, and no
+// other change has been made to who is remembered.
+spec fn has_remembered(was: State, now: State, id: Str) -> Bool {
+  every key: (Text, Text) {
+    is_new = was.rounds.row(id)?.rerun?.series_id == key.0 and was.is_contestant(id, key.1)
+    (now.past_contestants.row(key) is not none)
+      == (is_new or was.past_contestants.row(key) is not none)
+  }
+}
+
+// All that a close changes.
+pub spec fn has_closed(was: State, now: State, id: Str) -> Bool {
+  only_moved(was, now, id, :closed)
+    and has_kept_names(was, now, id)
+    and has_remembered(was, now, id)
+    and identical(now.names, was.names)
+    and every key: (Text, Text) {
+      is_new = key.0 == id
+        and was.kept_names.row(key) is none
+        and (was.rounds.row(id)?.host_id == key.1 or was.is_contestant(id, key.1))
+      now.kept_names.row(key)
+        == if is_new { some(Text(was.names.row(key.1) else "")) } else { was.kept_names.row(key) }
+    }
+}
+
 // Whether the round is still as the user saw it, in all that its heading shows.
 spec fn is_as_seen(db: State, user: User, seen: Heading) -> Bool {
   db.rounds.row(seen.id) is some(saved) and seen == Heading(db, user, seen.id, saved)
@@ -44,6 +70,7 @@ spec fn is_theirs_to_close(db: State, accounts: Members, user: User, id: Str) ->
 // Opening fixes the landmarks for good, so it's refused if they aren't those that the host saw.
 export mutation open(user: User, edit db: State, edit tx: Tx, seen: Seen<Heading>) {
   claim if succeeds { only_moved(old db, db, seen.value.id, :open) }
+  claim if succeeds { valid_series.is_kept(old db, db) }
   claim succeeds
     == ((old db).rounds.row(seen.value.id) is some(saved)
       and saved.host_id == user.id
@@ -88,6 +115,8 @@ export mutation set_struck_out(
       and identical(db.guesses, old db.guesses)
   }
 
+  claim if succeeds { valid_series.is_kept(old db, db) }
+
   var round = access.own_round(db, user, id)
   if round.stage is not :open {
     fail calls.invalid("People can only be struck out or put back while the round is open.")
@@ -116,9 +145,7 @@ export mutation close(
   listed: List<Text>,
   leaving_out: List<Text>,
 ) {
-  claim if succeeds {
-    only_moved(old db, db, id, :closed) and has_kept_names(old db, db, id)
-  }
+  claim if succeeds { has_closed(old db, db, id) }
 
   // Nobody is ranked or left unranked without the user's knowing, and nothing else stops a close.
   spec is_warned = every person_id: Text {
@@ -135,6 +162,8 @@ export mutation close(
     succeeds == (is_theirs_to_close(old db, (old tx).members, user, id) and is_warned)
   }
 
+  claim if succeeds { valid_series.is_kept(old db, db) }
+
   round = access.round_to_close(db, tx.members, user, id)
   check_warned_about(rounds.players(db, user, id), listed, leaving_out)
   save_as_closed(edit db, id, round, tx.now)
@@ -142,12 +171,12 @@ export mutation close(
 
 // For when `close` is refused, which a contestant could bring about every time.
 export mutation close_anyway(user: User, edit db: State, edit tx: Tx, id: Text) {
-  claim if succeeds {
-    only_moved(old db, db, id, :closed) and has_kept_names(old db, db, id)
-  }
+  claim if succeeds { has_closed(old db, db, id) }
 
   // Nothing that a contestant can change has a say in this.
   claim succeeds == is_theirs_to_close(old db, (old tx).members, user, id)
+
+  claim if succeeds { valid_series.is_kept(old db, db) }
 
   round = access.round_to_close(db, tx.members, user, id)
   save_as_closed(edit db, id, round, tx.now)
@@ -199,6 +228,8 @@ export mutation delete(user: User, edit db: State, seen: Seen<Heading>) {
     == ((old db).rounds.row(seen.value.id) is some(saved)
       and (saved.host_id == user.id or (user.role >= Role.admin.rank() and saved.stage != :draft))
       and is_as_seen(old db, user, seen.value))
+
+  claim if succeeds { valid_series.is_kept(old db, db) }
 
   id = seen.value.id
   round = access.round_to_delete(db, user, id)

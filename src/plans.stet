@@ -11,6 +11,7 @@ import ../share/round_size { fewest_landmarks, most_landmarks }
 import ./access
 import ./roles { Role }
 import ./state { Landmark, Round, State }
+import ./valid_series
 
 pub type Title = state.Title
 pub type Instructions = state.Instructions
@@ -54,6 +55,8 @@ export mutation create(user: User, edit db: State, edit tx: Tx, plan: Plan) -> T
     plan.is_saved_as(db, result) and db.rounds.differs_only_at(old db.rounds, result)
   }
 
+  claim if succeeds { valid_series.is_kept(old db, db) }
+
   access.permit_hosting(tx)
   round = Round {
     host_id: tx.user_id,
@@ -66,6 +69,7 @@ export mutation create(user: User, edit db: State, edit tx: Tx, plan: Plan) -> T
   }
 
   id = tx.new_id()
+  if db.closed_counts.has(id) { panic("a deleted round's id is never used again") }
   db.rounds.insert(id, round)
   id
 }
@@ -92,6 +96,8 @@ export mutation update(user: User, edit db: State, id: Text, change: Edit<Plan>)
   claim if succeeds {
     db.rounds.differs_only_at(old db.rounds, id) and identical(db.guesses, old db.guesses)
   }
+
+  claim if succeeds { valid_series.is_kept(old db, db) }
 
   round = access.round_to_change(db, user, id)
   if round.stage is :closed {

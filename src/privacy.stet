@@ -33,6 +33,7 @@ spec fn round_looks_alike(a: State, b: State, user: User, id: Text) -> Bool {
   rows_look_alike(a.rounds.row(id), b.rounds.row(id), user.id)
     and (is_closed or identical(a.names, b.names))
     and has_same_kept_names(a, b, id)
+    and series_looks_alike(a, b, user, id)
     and every key: (Text, Text, Int) {
       (first, second) = (known_answer(a, user.id, key), known_answer(b, user.id, key))
       is_secret = key.1 != user.id and not is_closed
@@ -40,6 +41,15 @@ spec fn round_looks_alike(a: State, b: State, user: User, id: Text) -> Bool {
         if is_secret { (first is none) == (second is none) } else { identical(first, second) }
       }
     }
+}
+
+// All that anyone may know of what a series remembers is whether it keeps them out of its open
+// group.
+spec fn series_looks_alike(a: State, b: State, user: User, id: Text) -> Bool {
+  round = a.rounds.row(id) else return true
+  round.stage != :open
+    or round.host_id == user.id
+    or a.has_played_before(id, user.id) == b.has_played_before(id, user.id)
 }
 
 spec fn has_same_kept_names(a: State, b: State, id: Text) -> Bool {
@@ -81,7 +91,7 @@ spec fn rows_look_alike(first: Round?, second: Round?, user_id: Str) -> Bool {
   }
 
   (a.host_id, a.title, a.instructions) == (b.host_id, b.title, b.instructions)
-    and (a.stage, a.since) == (b.stage, b.since)
+    and (a.stage, a.since, a.rerun) == (b.stage, b.since, b.rerun)
     and a.landmarks.map(it => it.name) == b.landmarks.map(it => it.name)
     and if a.stage == :closed {
       a.landmarks.map(it => it.saved_bearing()) == b.landmarks.map(it => it.saved_bearing())
@@ -307,6 +317,7 @@ pub fn deleting_keeps_secrets(
   second = outcome(() => hosting.delete(user, edit b, seen))
   prove identical(first, second)
   prove round_looks_alike(a, b, user, seen.value.id)
+  prove every id: Text { series_looks_alike(a, b, user, id) }
   prove every id: Text {
     id == seen.value.id
       or (a.has_played(id, user.id) == (old a).has_played(id, user.id)
@@ -330,22 +341,29 @@ pub fn closing_keeps_secrets(
   proved require look_alike(a, b, user), identical(tx_a, tx_b)
   claim result
 
-  spec secrets_differ = a.saved_bearings(id) != b.saved_bearings(id) or any key: (Text, Text, Int) {
-    key.0 == id and not identical(known_answer(a, user.id, key), known_answer(b, user.id, key))
-  }
-
+  spec secrets_differ = has_other_secrets(a, b, user, id)
   proof same_players(a, b, user, id)
   first = outcome(() => close_either_way(user, edit a, edit tx_a, id, shown))
   second = outcome(() => close_either_way(user, edit b, edit tx_b, id, shown))
   prove identical(first, second)
   prove if first is :refused(_) { identical(a, old a) and identical(b, old b) }
-  prove every other_id: Text { other_id == id or round_looks_alike(a, b, user, other_id) }
-  prove if first is :replied(_) and not secrets_differ { round_looks_alike(a, b, user, id) }
+  prove if first is :replied(_) { are_closed_alike(old a, old b, a, b, id) }
+  proof closed_round_is_alike(old a, old b, a, b, user, id)
+  prove every other_id: Text { other_id == id or round_looks_alike(a, b, user, other_id) } by {
+    other_round_is_alike(old a, old b, a, b, user, id, other_id)
+  }
+
   proof_only(
     identical(first, second)
       and ((first is :replied(_) and secrets_differ) or look_alike(a, b, user))
       and every other_id: Text { other_id == id or round_looks_alike(a, b, user, other_id) }
   )
+}
+
+spec fn has_other_secrets(a: State, b: State, user: User, id: Text) -> Bool {
+  a.saved_bearings(id) != b.saved_bearings(id) or any key: (Text, Text, Int) {
+    key.0 == id and not identical(known_answer(a, user.id, key), known_answer(b, user.id, key))
+  }
 }
 
 fn close_either_way(

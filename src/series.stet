@@ -4,6 +4,7 @@ import server/backend { Tx, User }
 import ./access
 import ./roles { Role }
 import ./state { Rerun, Round, State }
+import ./valid_series
 
 // Saves a draft of the next group, and returns its id.
 export mutation run_again(user: User, edit db: State, edit tx: Tx, id: Text) -> Text {
@@ -34,6 +35,8 @@ export mutation run_again(user: User, edit db: State, edit tx: Tx, id: Text) -> 
       and identical(db.guesses, old db.guesses)
   }
 
+  claim if succeeds { valid_series.is_kept(old db, db) }
+
   source = access.round_to_run_again(db, user, id)
   series_id = source.series_id(id)
   check_all_closed(db, series_id)
@@ -56,6 +59,10 @@ export mutation run_again(user: User, edit db: State, edit tx: Tx, id: Text) -> 
 }
 
 fn check_all_closed(db: State, series_id: Str) {
+  claim succeeds == every id: Text {
+    db.is_group_of(id, series_id) == db.is_closed_group_of(id, series_id)
+  }
+
   for id in db.group_ids(series_id) {
     round = db.rounds.get(id) else never
     match round.stage {
@@ -74,17 +81,63 @@ fn check_all_closed(db: State, series_id: Str) {
 // its close. For an original it's done when it's first run again, so that rounds which earlier
 // releases closed need no upgrade.
 pub fn remember(edit db: State, id: Str, round: Round) {
+  claim identical(db, State {
+    ..old db,
+    closed_counts: db.closed_counts,
+    past_contestants: db.past_contestants,
+  })
+
+  claim db.closed_counts.row(round.series_id(id)) == round.group()
+    and db.closed_counts.differs_only_at(old db.closed_counts, round.series_id(id))
+  claim every key: (Text, Text) {
+    was = (old db).past_contestants.row(key)
+    is_contestant = key.0 == round.series_id(id)
+      and (old db).has_played(id, key.1)
+      and not round.struck_out.has(key.1)
+    db.past_contestants.row(key) == if was is none and is_contestant { some(Text(id)) } else { was }
+  }
+
   series_id = round.series_id(id)
-  db.closed_counts.put(series_id, round.group())
-  for (_, person_id, _) in db.counted_keys(id, round) {
+  people = db.counted_keys(id, round).map(key => copy key.1)
+  prove every person_id: Text {
+    people.has(person_id) == (db.has_played(id, person_id) and not round.struck_out.has(person_id))
+  }
+
+  for done, person_id in people {
+    invariant identical(db, State { ..old db, past_contestants: db.past_contestants })
+    invariant every key: (Text, Text) {
+      was = (old db).past_contestants.row(key)
+      db.past_contestants.row(key)
+        == if was is none and key.0 == series_id and people[..done].has(key.1) {
+          some(Text(id))
+        } else {
+          was
+        }
+    }
+
     if not db.past_contestants.has((series_id, person_id)) {
       db.past_contestants.put((series_id, person_id), id)
     }
   }
+
+  db.closed_counts.put(series_id, round.group())
 }
 
 // Once its last group has been deleted, a series can't be run again.
 pub fn forget_if_over(edit db: State, series_id: Str) {
+  claim identical(db, State {
+    ..old db,
+    closed_counts: db.closed_counts,
+    past_contestants: db.past_contestants,
+  })
+
+  // A series that has a group left forgets nobody.
+  claim every id: Text, key: (Text, Text) {
+    if db.is_group_of(id, key.0) {
+      db.past_contestants.row(key) == (old db).past_contestants.row(key)
+    }
+  }
+
   if not db.group_ids(series_id).is_empty() { return }
   db.closed_counts.remove(series_id)
   _ = db.past_contestants.remove_range(:under(series_id))

@@ -8,6 +8,7 @@ import server/store
 import ../share/angles { Bearing }
 import ../share/round_size { fewest_landmarks, most_landmarks }
 import ./roles { Role }
+import ./valid_series
 
 // A form shows the message that follows each `where`.
 pub type UserName = Text
@@ -54,11 +55,6 @@ pub data Round {
 pub fn Round.series_id(self, id: Str) -> Text { @rerun?.series_id else Text(id) }
 
 pub fn Round.group(self) -> Int { @rerun?.group else 1 }
-
-// Whether two rounds could be groups of one series.
-fn Round.goes_with(self, other: Round) -> Bool {
-  @host_id == other.host_id and @landmarks == other.landmarks and @group() != other.group()
-}
 
 pub data RoundIndexes { series: store.Index<Text> }
 
@@ -215,7 +211,20 @@ pub spec fn State.is_valid(self) -> Bool {
     }
 }
 
-pub proof fn new_state_is_valid() { claim State {}.is_valid() }
+// Whether every round fits its series, and only a series that has been run again has past
+// contestants. `rules` and `invariants` prove that this is always so too.
+pub spec fn State.has_valid_series(self) -> Bool {
+  opaque
+
+  (every id: Text { valid_series.is_numbered(self, id) })
+    and (every id: Text, other_id: Text { valid_series.go_together(self, id, other_id) })
+    and (every key: (Text, Text, Int) { valid_series.is_remembered(self, key) })
+    and every key: (Text, Text) {
+      @past_contestants.row(key) is none or @closed_counts.row(key.0) is not none
+    }
+}
+
+pub proof fn new_state_is_valid() { claim State {}.is_valid() and State {}.has_valid_series() }
 
 pub const database = saved_state.Database<State>.new()
 
@@ -371,6 +380,11 @@ pub State is saved_state.Stored {
       contestants_stay,
     )
     proved require kept_contestants
+
+    // So the guards about series in `invariants` never stop a change.
+    if not tx.skips_proof {
+      proved require if before.is_valid() and before.has_valid_series() { after.has_valid_series() }
+    }
   }
 
   // These are also tested on the rows that a release starts with.
@@ -413,42 +427,42 @@ pub State is saved_state.Stored {
     kept_tidy =
       checks.keeps_rule("a deleted round leaves no answers or names behind", none_left_behind)
     proved require kept_tidy
+    proved require if before.is_valid() and checks.have_passed() { after.is_valid() }
 
-    are_numbered = rounds.all_changes(before.rounds, (id, _, new_round) => {
-      round = new_round else return true
-      count = closed_counts.get(round.series_id(id)) else return round.rerun is none
-      if round.stage is :closed { return round.group() <= count }
-      round.rerun is not none and round.group() - 1 == count
-    })
-
+    are_numbered =
+      rounds.all_changes(before.rounds, (id, _, _) => valid_series.has_right_number(after, id))
     checks.guard_rule("a draft or open group's number follows those that have closed", are_numbered)
 
-    groups_match = rounds.all_changes(before.rounds, (id, _, new_round) => {
-      round = new_round else return true
-      after.group_ids(round.series_id(id)).all(other_id => {
-        other_id == id or (rounds.get(other_id) is some(other) and round.goes_with(other))
-      })
-    })
-
+    groups_match =
+      rounds.all_changes(before.rounds, (id, _, _) => valid_series.matches_other_groups(after, id))
     checks.guard_rule(
       "a series' groups have the same host, landmarks and bearings, and different numbers",
       groups_match,
     )
 
-    play_once = rounds.all_changes(before.rounds, (id, _, new_round) => {
-      round = new_round else return true
-      series_id = round.series_id(id)
-      not closed_counts.has(series_id) or guesses.keys_in(:under(id)).all(key => {
-        played_in = past_contestants.get((series_id, key.1))
-        if round.stage is not :closed { return played_in is none }
-        round.struck_out.has(key.1) or played_in == some(copy id)
-      })
-    })
-
+    play_once =
+      rounds.all_changes(before.rounds, (id, _, _) => valid_series.has_right_players(after, id))
     checks.guard_rule(
       "a closed group's contestants are remembered, and have no answers in an open one",
       play_once,
     )
-    proved require if before.is_valid() and checks.have_passed() { after.is_valid() }
+
+    are_for_series = past_contestants.all_changes(before.past_contestants, (key, _, played_in) => {
+      played_in is none or closed_counts.has(key.0)
+    })
+
+    kept_series = checks.keeps_rule("only a series has past contestants", are_for_series)
+    proved require kept_series
+
+    // The proof can't follow the guards above to every row, so a start walks the rounds once more.
+    start_valid = before.rounds.size() > 0 or valid_series.every_round_fits(after)
+    checks.guard_rule("every stored round fits its series", start_valid)
+    proved require if after.has_valid_series() {
+      are_numbered and groups_match and play_once and start_valid
+    }
+
+    proved require if before.is_valid() and before.has_valid_series() and checks.have_passed() {
+      after.has_valid_series()
+    }
   }
 }

@@ -89,3 +89,59 @@ proof fn same_listing(a: State, b: State, user: User, id: Text) {
   same_bearings(a, b, user, id)
   same_guesses(a, b, user, id, user.id)
 }
+
+// ## Closing
+// `a` has become `a_now`, and `b` has become `b_now`.
+
+spec fn are_closed_alike(a: State, b: State, a_now: State, b_now: State, id: Text) -> Bool {
+  a.rounds.row(id)?.stage == :open
+    and hosting.has_closed(a, a_now, id)
+    and hosting.has_closed(b, b_now, id)
+    and a_now.rounds.row(id)?.since == b_now.rounds.row(id)?.since
+}
+
+proof fn closed_round_is_alike(
+  a: State,
+  b: State,
+  a_now: State,
+  b_now: State,
+  user: User,
+  id: Text,
+) {
+  require round_looks_alike(a, b, user, id)
+  claim if are_closed_alike(a, b, a_now, b_now, id) and not has_other_secrets(a, b, user, id) {
+    round_looks_alike(a_now, b_now, user, id)
+  }
+
+  if are_closed_alike(a, b, a_now, b_now, id) and not has_other_secrets(a, b, user, id) {
+    prove every person_id: Text {
+      a.is_contestant(id, person_id) == b.is_contestant(id, person_id)
+    }
+
+    prove has_same_kept_names(a_now, b_now, id)
+    prove is_shut_out(a_now, user, id) == is_shut_out(b_now, user, id)
+    prove rows_look_alike(a_now.rounds.row(id), b_now.rounds.row(id), user.id)
+  }
+}
+
+proof fn other_round_is_alike(
+  a: State,
+  b: State,
+  a_now: State,
+  b_now: State,
+  user: User,
+  id: Text,
+  other_id: Text,
+) {
+  require round_looks_alike(a, b, user, id), round_looks_alike(a, b, user, other_id)
+  claim if are_closed_alike(a, b, a_now, b_now, id) and other_id != id {
+    round_looks_alike(a_now, b_now, user, other_id)
+  }
+
+  if are_closed_alike(a, b, a_now, b_now, id) and other_id != id {
+    prove a.is_contestant(id, user.id) == b.is_contestant(id, user.id)
+    prove series_looks_alike(a_now, b_now, user, other_id)
+    prove is_shut_out(a_now, user, other_id) == is_shut_out(a, user, other_id)
+    prove is_shut_out(b_now, user, other_id) == is_shut_out(b, user, other_id)
+  }
+}
