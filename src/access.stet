@@ -252,8 +252,23 @@ fn count_by_person(keys: [(Text, Text, Int)]) -> Map<Text, Int> {
 pub type OverallShare = nothing | own_places | everyone
 
 pub fn overall_share(db: State, user: User, id: Str) -> OverallShare {
+  claim succeeds == is_shown_to(db, user, id)
+  claim if succeeds {
+    (result == :everyone)
+      == (db.has_overall_results(id)
+        and (db.rounds.row(id)?.host_id == user.id or user.role >= Role.admin.rank()))
+  }
+
+  claim if succeeds and db.is_valid() and result != :everyone {
+    (result == :own_places)
+      == (db.has_overall_results(id)
+        and db.is_contestant(id, user.id)
+        and db.has_finished(id, user.id))
+  }
+
   found = round(db, user, id)
-  if found.stage is not :closed or db.closed_group_ids(found.series_id(id)).size < 2 {
+  if found.stage is not :closed { return :nothing }
+  if not db.closed_group_ids(found.series_id(id)).any(other_id => other_id != id) {
     return :nothing
   }
 

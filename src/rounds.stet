@@ -182,6 +182,10 @@ export query get(user: User, db: State, id: Text) -> RoundView {
   claim succeeds == access.is_shown_to(db, user, id)
   claim if succeeds {
     result.is_struck_out == db.is_struck_out(id, user.id)
+      and (result.kept_out is not none)
+        == (db.rounds.row(id)?.stage == :open
+          and db.rounds.row(id)?.host_id != user.id
+          and access.is_kept_out(db, user, id))
       and result.my_guesses == db.saved_answers(id, user.id)
       and db.rounds.row(id)?.landmark_names() == result.heading.landmarks
       and (result.results is not none) == (db.rounds.row(id)?.stage == :closed)

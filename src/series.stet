@@ -27,6 +27,7 @@ export mutation run_again(user: User, edit db: State, edit tx: Tx, id: Text) -> 
       and identical(made.landmarks, source.landmarks)
       and made.struck_out.size == 0
       and made.series_id(result) == source.series_id(id)
+      and made.group() == 1 + ((old db).closed_counts.row(source.series_id(id)) else source.group())
   }
 
   claim if succeeds {

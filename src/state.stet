@@ -159,6 +159,14 @@ pub spec fn State.is_closed_group_of(self, id: Str, series_id: Str) -> Bool {
   @is_group_of(id, series_id) and @rounds.row(id)?.stage == :closed
 }
 
+// Whether that round is closed, and so is another group of its series.
+pub spec fn State.has_overall_results(self, id: Str) -> Bool {
+  round = @rounds.row(id) else return false
+  round.stage == :closed and any other_id: Text {
+    other_id != id and @is_closed_group_of(other_id, round.series_id(id))
+  }
+}
+
 pub spec fn State.has_played(self, id: Str, person_id: Str) -> Bool {
   opaque
 
