@@ -1,5 +1,6 @@
 // A series' overall results, which rank the contestants of all its closed groups together.
 part proofs/joined_groups
+part proofs/same_pool
 
 import server/backend { User }
 import server/private_rows
@@ -9,7 +10,7 @@ import ./access
 import ./ranking { Standing }
 import ./results { Entry }
 import ./round_names
-import ./state { State }
+import ./state { Round, State }
 
 // `entry` is as it is in the results of that person's own group, and `standing` is among everyone.
 pub data OverallEntry { round_id: Text, group: Int, entry: Entry, standing: Standing? = none }
@@ -141,17 +142,29 @@ fn group_entries(db: State, user: User, id: Str, truths: [Bearing]) -> List<Over
   }
 
   round = db.rounds.get(id) else panic("it's one of the series' groups")
-  people = Set.of(db.counted_keys(id, round).map(key => copy key.1)).keys()
-  entries = people.map(person_id => Entry {
+  people = people_in(db.counted_keys(id, round))
+  entries = people.map(person_id => unranked_entry(db, user, id, round, person_id, truths.size))
+  results.with_standings(entries, truths)
+    .map(entry => OverallEntry { round_id: id, group: round.group(), entry })
+}
+
+fn people_in(keys: [(Text, Text, Int)]) -> List<Text> { Set.of(keys.map(key => copy key.1)).keys() }
+
+fn unranked_entry(
+  db: State,
+  user: User,
+  id: Str,
+  round: Round,
+  person_id: Str,
+  landmark_count: Size,
+) -> Entry {
+  Entry {
     id: person_id,
     name: round_names.of(db, id, round, person_id),
     is_me: person_id == user.id,
-    guesses: List.filled_by(truths.size, position => {
+    guesses: List.filled_by(landmark_count, position => {
       saved = try db.guesses.get((id, person_id, position))
       saved.read(private_rows.read_as(person_id))
     }),
-  })
-
-  results.with_standings(entries, truths)
-    .map(entry => OverallEntry { round_id: id, group: round.group(), entry })
+  }
 }

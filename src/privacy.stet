@@ -10,9 +10,11 @@ import server/private_rows { Private }
 import ../share/angles { Bearing }
 import ./answers
 import ./hosting
+import ./overall
 import ./plans { Plan }
 import ./roles { Role }
 import ./rounds { Heading, ListedRound, RoundView }
+import ./series
 import ./state { Round, State }
 
 // ## What's secret
@@ -20,8 +22,21 @@ import ./state { Round, State }
 
 // Whether two states differ only in what that user may not know.
 spec fn look_alike(a: State, b: State, user: User) -> Bool {
-  identical(a.names, b.names) and every id: Text { round_looks_alike(a, b, user, id) }
+  identical(a.names, b.names)
+    and (every id: Text { round_looks_alike(a, b, user, id) })
+    and every id: Text { has_same_closed_count(a, b, user, id) }
 }
+
+// A host may know how many of their own series' groups have ever closed.
+spec fn has_same_closed_count(a: State, b: State, user: User, id: Text) -> Bool {
+  round = a.rounds.row(id) else return true
+  series_id = round.series_id(id)
+  round.host_id != user.id
+    or (a.closed_counts.row(series_id) else 1) == (b.closed_counts.row(series_id) else 1)
+}
+
+// state.stet proves that every saved state is like this.
+spec fn is_sound(db: State) -> Bool { db.is_valid() and db.has_valid_series() }
 
 // The same for one round.
 spec fn round_looks_alike(a: State, b: State, user: User, id: Text) -> Bool {
@@ -161,6 +176,36 @@ pub fn offer_to_close_keeps_secrets(
   proof_only(first == second)
 }
 
+// A ranked contestant's replies may differ, since their places depend on groups that they can't
+// read. But they're sent only those places, and `overall.get` claims just what those are.
+pub fn overall_results_keep_secrets(a: State, b: State, user: User, id: Text) -> ProofOnly<Bool>
+    fails nothing {
+  proved require look_alike(a, b, user), is_sound(a), is_sound(b)
+  claim result
+
+  first = (outcome(() => overall.is_offered(user, a, id)), outcome(() => overall.get(user, a, id)))
+  second = (outcome(() => overall.is_offered(user, b, id)), outcome(() => overall.get(user, b, id)))
+  proof same_access(a, b, user, id)
+  proof same_overall(a, b, user, id)
+  proof_only(
+    if is_only_ranked(a, user, id) {
+      first is (:replied(false), :replied(none)) | (:replied(true), :replied(some(:own(_))))
+    } else {
+      identical(first, second)
+    }
+  )
+}
+
+// Whether the user is ranked in that closed round, and is neither its host nor an admin.
+spec fn is_only_ranked(db: State, user: User, id: Text) -> Bool {
+  round = db.rounds.row(id) else return false
+  round.stage == :closed
+    and round.host_id != user.id
+    and user.role < Role.admin.rank()
+    and db.is_contestant(id, user.id)
+    and db.has_finished(id, user.id)
+}
+
 // ## Closed rounds
 // `round_keeps_secrets` asks only that the one round looks alike, so these follow from it.
 
@@ -257,6 +302,32 @@ pub fn creating_keeps_secrets(
   proof_only(identical(first, second) and look_alike(a, b, user))
 }
 
+pub fn running_again_keeps_secrets(
+  edit a: State,
+  edit b: State,
+  edit tx_a: Tx,
+  edit tx_b: Tx,
+  user: User,
+  id: Text,
+) -> ProofOnly<Bool> fails nothing {
+  proved require look_alike(a, b, user), identical(tx_a, tx_b), is_sound(a), is_sound(b)
+  claim result
+
+  prove round_looks_alike(a, b, user, id) and has_same_closed_count(a, b, user, id)
+  proof same_current_group(a, b, user, id)
+  proof same_host(a, id)
+  first = outcome(() => series.run_again(user, edit a, edit tx_a, id))
+  second = outcome(() => series.run_again(user, edit b, edit tx_b, id))
+  prove identical(first, second)
+  prove if first is :refused(_) { identical(a, old a) and identical(b, old b) }
+  prove if first is :replied(made_id) { are_run_again_alike(old a, old b, a, b, user, made_id) }
+  prove if first is :replied(_) { look_alike(a, b, user) } by {
+    if first is :replied(made_id) { next_group_is_alike(old a, old b, a, b, user, made_id) }
+  }
+
+  proof_only(identical(first, second) and look_alike(a, b, user))
+}
+
 pub fn updating_keeps_secrets(
   edit a: State,
   edit b: State,
@@ -324,6 +395,8 @@ pub fn deleting_keeps_secrets(
         and b.has_played(id, user.id) == (old b).has_played(id, user.id))
   }
 
+  prove every id: Text { round_looks_alike(a, b, user, id) }
+  prove every id: Text { has_same_closed_count(a, b, user, id) }
   proof_only(identical(first, second) and look_alike(a, b, user))
 }
 
@@ -411,6 +484,21 @@ pub fn draft_is_secret(
   claim if succeeds { result }
 
   _ = plans.create(host, edit db, edit tx, plan)
+  proof_only(look_alike(old db, db, other))
+}
+
+pub fn next_group_is_secret(
+  edit db: State,
+  edit tx: Tx,
+  other: User,
+  host: User,
+  id: Text,
+) -> ProofOnly<Bool> {
+  proved require other.id != host.id, is_sound(db)
+  claim if succeeds { result }
+
+  proof same_host(db, id)
+  _ = series.run_again(host, edit db, edit tx, id)
   proof_only(look_alike(old db, db, other))
 }
 

@@ -6,6 +6,21 @@ import ./roles { Role }
 import ./state { Rerun, Round, State }
 import ./valid_series
 
+// Whether that round is new, and nothing else has changed but what its series remembers.
+pub spec fn has_only_added(was: State, now: State, id: Str) -> Bool {
+  series_id = now.rounds.row(id)?.series_id(id) else return false
+  was.rounds.row(id) is none
+    and now.rounds.differs_only_at(was.rounds, id)
+    and identical(
+      (now.names, now.guesses, now.kept_names),
+      (was.names, was.guesses, was.kept_names),
+    )
+    and now.closed_counts.differs_only_at(was.closed_counts, series_id)
+    and every key: (Text, Text) {
+      key.0 == series_id or now.past_contestants.row(key) == was.past_contestants.row(key)
+    }
+}
+
 // Saves a draft of the next group, and returns its id.
 export mutation run_again(user: User, edit db: State, edit tx: Tx, id: Text) -> Text {
   claim succeeds
@@ -30,12 +45,15 @@ export mutation run_again(user: User, edit db: State, edit tx: Tx, id: Text) -> 
       and made.group() == 1 + ((old db).closed_counts.row(source.series_id(id)) else source.group())
   }
 
+  // Anyone whom the series has come to remember was a contestant in the round that's run again.
   claim if succeeds {
-    (old db).rounds.row(result) is none
-      and db.rounds.differs_only_at(old db.rounds, result)
-      and identical(db.guesses, old db.guesses)
+    every key: (Text, Text) {
+      (was, now) = ((old db).past_contestants.row(key), db.past_contestants.row(key))
+      now == was or (was is none and now == id and db.is_contestant(id, key.1))
+    }
   }
 
+  claim if succeeds { has_only_added(old db, db, result) }
   claim if succeeds { valid_series.is_kept(old db, db) }
 
   source = access.round_to_run_again(db, user, id)
@@ -59,23 +77,27 @@ export mutation run_again(user: User, edit db: State, edit tx: Tx, id: Text) -> 
   draft_id
 }
 
-fn check_all_closed(db: State, series_id: Str) {
-  claim succeeds == every id: Text {
-    db.is_group_of(id, series_id) == db.is_closed_group_of(id, series_id)
-  }
-
-  for id in db.group_ids(series_id) {
-    round = db.rounds.get(id) else never
-    match round.stage {
-      :draft => fail calls.invalid(
-        "Group {round.group()} is still a draft. Open and close it, or delete it, before you run this again."
-      )
-      :open => fail calls.invalid(
-        "Group {round.group()} is still open. Close it or delete it before you run this again."
-      )
-      :closed => {}
+// The id of a series' draft or open group.
+pub fn current_group_id(db: State, series_id: Str) -> Text? {
+  claim match result {
+    some(id) => db.is_group_of(id, series_id) and not db.is_closed_group_of(id, series_id)
+    none => every id: Text {
+      db.is_group_of(id, series_id) == db.is_closed_group_of(id, series_id)
     }
   }
+
+  copy db.group_ids(series_id).first_where(id => db.rounds.get(id)?.stage != :closed)
+}
+
+fn check_all_closed(db: State, series_id: Str) {
+  current = db.rounds.get(current_group_id(db, series_id) else return) else never
+  fail calls.invalid(
+    if current.stage is :draft {
+      "Group {current.group()} is still a draft. Open and close it, or delete it, before you run this again."
+    } else {
+      "Group {current.group()} is still open. Close it or delete it before you run this again."
+    }
+  )
 }
 
 // Records that a group has closed, and who its contestants were. For a later group that's done at

@@ -4,6 +4,7 @@ part of privacy
 
 import ../access
 import ../results
+import ../valid_series
 
 proof fn same_access(a: State, b: State, user: User, id: Text) {
   require round_looks_alike(a, b, user, id)
@@ -88,6 +89,120 @@ proof fn same_listing(a: State, b: State, user: User, id: Text) {
   same_progress(a, b, user, id)
   same_bearings(a, b, user, id)
   same_guesses(a, b, user, id, user.id)
+}
+
+// ## Series
+
+proof fn same_host(db: State, id: Text) {
+  require db.has_valid_series()
+  claim if db.rounds.row(id) is some(round) {
+    every other_id: Text {
+      if db.is_group_of(other_id, round.series_id(id)) {
+        db.rounds.row(other_id)?.host_id == round.host_id
+      }
+    }
+  }
+
+  prove every other_id: Text { valid_series.go_together(db, id, other_id) }
+}
+
+// A host sees every group of their own series.
+proof fn same_current_group(a: State, b: State, user: User, id: Text) {
+  require look_alike(a, b, user), is_sound(a), is_sound(b)
+  claim if a.rounds.row(id) is some(round)
+      and round.host_id == user.id
+      and series.current_group_id(a, round.series_id(id)) returns x
+      and series.current_group_id(b, round.series_id(id)) returns y {
+    x == y
+      and if x is some(current_id) {
+        identical(a.rounds.row(current_id), b.rounds.row(current_id))
+      }
+  }
+
+  same_host(a, id)
+  same_host(b, id)
+  if a.rounds.row(id) is some(round)
+      and round.host_id == user.id
+      and series.current_group_id(a, round.series_id(id)) returns x
+      and series.current_group_id(b, round.series_id(id)) returns y {
+    prove round_looks_alike(a, b, user, id)
+    if x is some(first) { prove round_looks_alike(a, b, user, first) }
+    if y is some(second) { prove round_looks_alike(a, b, user, second) }
+    if x is some(first) and y is some(second) {
+      valid_series.groups_agree(a, first, second, round.series_id(id))
+    }
+  }
+}
+
+// `a` has become `a_now`, and `b` has become `b_now`, each with the same new draft in a series
+// that's the user's.
+spec fn are_run_again_alike(
+  a: State,
+  b: State,
+  a_now: State,
+  b_now: State,
+  user: User,
+  id: Text,
+) -> Bool {
+  made = a_now.rounds.row(id) else return false
+  series_id = made.series_id(id)
+  series.has_only_added(a, a_now, id)
+    and series.has_only_added(b, b_now, id)
+    and identical(b_now.rounds.row(id), some(made))
+    and (made.host_id, made.stage) == (user.id, :draft)
+    and a_now.closed_counts.row(series_id) == b_now.closed_counts.row(series_id)
+    and every other_id: Text {
+      if a.is_group_of(other_id, series_id) { a.rounds.row(other_id)?.host_id == user.id }
+    }
+}
+
+proof fn next_group_is_alike(a: State, b: State, a_now: State, b_now: State, user: User, id: Text) {
+  require look_alike(a, b, user), are_run_again_alike(a, b, a_now, b_now, user, id)
+  claim look_alike(a_now, b_now, user)
+
+  prove every other_id: Text { round_looks_alike(a_now, b_now, user, other_id) } by {
+    prove round_looks_alike(a, b, user, other_id)
+    prove series_looks_alike(a_now, b_now, user, other_id)
+    prove a_now.has_played(other_id, user.id) == a.has_played(other_id, user.id)
+    prove b_now.has_played(other_id, user.id) == b.has_played(other_id, user.id)
+  }
+
+  prove every other_id: Text { has_same_closed_count(a_now, b_now, user, other_id) } by {
+    prove has_same_closed_count(a, b, user, other_id)
+  }
+}
+
+proof fn same_overall(a: State, b: State, user: User, id: Text) {
+  require look_alike(a, b, user), is_sound(a), is_sound(b)
+  claim if not is_only_ranked(a, user, id)
+      and access.overall_share(a, user, id) returns x
+      and access.overall_share(b, user, id) returns y {
+    x == y and x != :own_places
+  }
+
+  claim if not is_only_ranked(a, user, id)
+      and overall.get(user, a, id) returns x
+      and overall.get(user, b, id) returns y {
+    identical(x, y)
+  }
+
+  prove round_looks_alike(a, b, user, id)
+
+  same_host(a, id)
+  same_host(b, id)
+  same_bearings(a, b, user, id)
+  if a.rounds.row(id) is some(round) and round.stage == :closed {
+    series_id = round.series_id(id)
+    if round.host_id == user.id or user.role >= Role.admin.rank() {
+      prove every group_id: Text { overall.counts_alike(a, b, series_id, group_id) } by {
+        prove round_looks_alike(a, b, user, group_id)
+      }
+
+      overall.same_pool(a, b, user, id, series_id)
+    } else {
+      prove is_only_ranked(a, user, id) == is_only_ranked(b, user, id)
+    }
+  }
 }
 
 // ## Closing
