@@ -44,6 +44,7 @@ pub spec fn has_closed(was: State, now: State, id: Str) -> Bool {
   only_moved(was, now, id, :closed)
     and has_kept_names(was, now, id)
     and has_remembered(was, now, id)
+    and series.remembers_only_contestants(was, now, id)
     and identical(now.names, was.names)
     and every key: (Text, Text) {
       is_new = key.0 == id
@@ -196,9 +197,20 @@ pub fn can_close(db: State, accounts: Members, user: User, id: Str) -> Bool {
 }
 
 fn save_as_closed(edit db: State, id: Str, round: Round, now: Moment) {
+  proved require identical(db.rounds.row(id), some(round)), round.stage == :open
+  claim has_closed(old db, db, id) and db.rounds.row(id)?.since == now
+  claim valid_series.is_kept(old db, db)
+
   db.rounds.put(id, Round { ..round, stage: :closed, since: now })
   round_names.keep(edit db, id, round)
   if round.rerun is not none { series.remember(edit db, id, round) }
+  prove every person_id: Text {
+    db.has_played(id, person_id) == (old db).has_played(id, person_id)
+  }
+
+  prove every person_id: Text {
+    db.has_played(id, person_id) == (db.guesses.count_in(:under((id, person_id))) > 0)
+  }
 }
 
 fn check_warned_about(players: [Player], listed: [Text], leaving_out: [Text]) {

@@ -21,6 +21,20 @@ pub spec fn has_only_added(was: State, now: State, id: Str) -> Bool {
     }
 }
 
+// Whether all that has changed in `past_contestants` is that contestants of that round were added.
+pub spec fn remembers_only_contestants(was: State, now: State, id: Text) -> Bool {
+  every key: (Text, Text) {
+    if now.past_contestants.row(key) != was.past_contestants.row(key) {
+      was.past_contestants.row(key) is none
+        and now.past_contestants.row(key) == id
+        and now.is_closed_group_of(id, key.0)
+        and now.closed_counts.row(key.0) is not none
+        and now.guesses.count_in(:under((id, key.1))) > 0
+        and not now.is_struck_out(id, key.1)
+    }
+  }
+}
+
 // Saves a draft of the next group, and returns its id.
 export mutation run_again(user: User, edit db: State, edit tx: Tx, id: Text) -> Text {
   claim succeeds
@@ -45,14 +59,7 @@ export mutation run_again(user: User, edit db: State, edit tx: Tx, id: Text) -> 
       and made.group() == 1 + ((old db).closed_counts.row(source.series_id(id)) else source.group())
   }
 
-  // Anyone whom the series has come to remember was a contestant in the round that's run again.
-  claim if succeeds {
-    every key: (Text, Text) {
-      (was, now) = ((old db).past_contestants.row(key), db.past_contestants.row(key))
-      now == was or (was is none and now == id and db.is_contestant(id, key.1))
-    }
-  }
-
+  claim if succeeds { remembers_only_contestants(old db, db, id) }
   claim if succeeds { has_only_added(old db, db, result) }
   claim if succeeds { valid_series.is_kept(old db, db) }
 
