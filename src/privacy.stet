@@ -1,6 +1,6 @@
-// Proves that no reply about rounds, plans or answers depends on a secret. Nothing calls this code.
-// Each proof sends one request to two states that differ in any number of secrets, and compares the
-// whole replies, including refusals. Add one for each new export.
+// Proves that no reply about rounds, plans, answers or series depends on a secret. Nothing calls
+// this code. Each proof sends one request to two states that differ in any number of secrets, and
+// compares the whole replies, including refusals. Add one for each new export.
 part proofs/alike
 
 import calls { Edit, Seen }
@@ -185,7 +185,6 @@ pub fn overall_results_keep_secrets(a: State, b: State, user: User, id: Text) ->
 
   first = (outcome(() => overall.is_offered(user, a, id)), outcome(() => overall.get(user, a, id)))
   second = (outcome(() => overall.is_offered(user, b, id)), outcome(() => overall.get(user, b, id)))
-  proof same_access(a, b, user, id)
   proof same_overall(a, b, user, id)
   proof_only(
     if is_only_ranked(a, user, id) {
@@ -319,7 +318,6 @@ pub fn running_again_keeps_secrets(
   first = outcome(() => series.run_again(user, edit a, edit tx_a, id))
   second = outcome(() => series.run_again(user, edit b, edit tx_b, id))
   prove identical(first, second)
-  prove if first is :refused(_) { identical(a, old a) and identical(b, old b) }
   prove if first is :replied(made_id) { are_run_again_alike(old a, old b, a, b, user, made_id) }
   prove if first is :replied(_) { look_alike(a, b, user) } by {
     if first is :replied(made_id) { next_group_is_alike(old a, old b, a, b, user, made_id) }

@@ -129,12 +129,8 @@ pub fn remember(edit db: State, id: Str, round: Round) {
 
   series_id = round.series_id(id)
   people = db.counted_keys(id, round).map(key => copy key.1)
-  prove every person_id: Text {
-    people.has(person_id) == (db.has_played(id, person_id) and not round.struck_out.has(person_id))
-  }
 
   for done, person_id in people {
-    invariant identical(db, State { ..old db, past_contestants: db.past_contestants })
     invariant every key: (Text, Text) {
       was = (old db).past_contestants.row(key)
       db.past_contestants.row(key)

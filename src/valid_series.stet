@@ -48,10 +48,7 @@ pub fn matches_other_groups(db: State, id: Str) -> Bool {
     is_match = round.host_id == other.host_id
       and round.landmarks == other.landmarks
       and round.group() != other.group()
-    if other_id != id and not is_match {
-      prove not go_together(db, id, other_id)
-      return false
-    }
+    if other_id != id and not is_match { return false }
   }
 
   true
@@ -83,10 +80,7 @@ pub fn has_right_players(db: State, id: Str) -> Bool {
       :draft | :open => played_in is none
     }
 
-    if not is_right {
-      prove key.0 == id and not is_remembered(db, key)
-      return false
-    }
+    if not is_right { return false }
   }
 
   true
@@ -99,11 +93,8 @@ pub fn every_round_fits(db: State) -> Bool {
     if not (has_right_number(db, id)
         and matches_other_groups(db, id)
         and has_right_players(db, id)) {
-      prove not fits(db, id)
       return false
     }
-
-    prove fits(db, id)
   }
 
   true
@@ -127,8 +118,6 @@ pub proof fn nobody_plays_twice(
   require db.has_valid_series(), id != other_id
   require db.is_closed_group_of(id, series_id), db.is_group_of(other_id, series_id)
   claim not (db.is_contestant(id, person_id) and db.is_contestant(other_id, person_id))
-
-  prove is_numbered(db, id) and is_numbered(db, other_id) and go_together(db, id, other_id)
 }
 
 // Every group of a series has the same host and bearings, and at most one isn't closed.
@@ -140,5 +129,6 @@ pub proof fn groups_agree(db: State, id: Text, other_id: Text, series_id: Text) 
     or db.is_closed_group_of(id, series_id)
     or db.is_closed_group_of(other_id, series_id)
 
+  // Two that weren't closed would both have the next number, and no two share one.
   prove is_numbered(db, id) and is_numbered(db, other_id) and go_together(db, id, other_id)
 }

@@ -102,8 +102,6 @@ proof fn same_host(db: State, id: Text) {
       }
     }
   }
-
-  prove every other_id: Text { valid_series.go_together(db, id, other_id) }
 }
 
 // A host sees every group of their own series.
@@ -120,13 +118,10 @@ proof fn same_current_group(a: State, b: State, user: User, id: Text) {
   }
 
   same_host(a, id)
-  same_host(b, id)
   if a.rounds.row(id) is some(round)
       and round.host_id == user.id
       and series.current_group_id(a, round.series_id(id)) returns x
       and series.current_group_id(b, round.series_id(id)) returns y {
-    prove round_looks_alike(a, b, user, id)
-    if x is some(first) { prove round_looks_alike(a, b, user, first) }
     if y is some(second) { prove round_looks_alike(a, b, user, second) }
     if x is some(first) and y is some(second) {
       valid_series.groups_agree(a, first, second, round.series_id(id))
@@ -162,13 +157,6 @@ proof fn next_group_is_alike(a: State, b: State, a_now: State, b_now: State, use
 
   prove every other_id: Text { round_looks_alike(a_now, b_now, user, other_id) } by {
     prove round_looks_alike(a, b, user, other_id)
-    prove series_looks_alike(a_now, b_now, user, other_id)
-    prove a_now.has_played(other_id, user.id) == a.has_played(other_id, user.id)
-    prove b_now.has_played(other_id, user.id) == b.has_played(other_id, user.id)
-  }
-
-  prove every other_id: Text { has_same_closed_count(a_now, b_now, user, other_id) } by {
-    prove has_same_closed_count(a, b, user, other_id)
   }
 }
 
@@ -188,12 +176,12 @@ proof fn same_overall(a: State, b: State, user: User, id: Text) {
 
   prove round_looks_alike(a, b, user, id)
 
-  same_host(a, id)
-  same_host(b, id)
-  same_bearings(a, b, user, id)
   if a.rounds.row(id) is some(round) and round.stage == :closed {
     series_id = round.series_id(id)
     if round.host_id == user.id or user.role >= Role.admin.rank() {
+      // They may read every closed group, so each looks alike.
+      same_host(a, id)
+      same_host(b, id)
       prove every group_id: Text { overall.counts_alike(a, b, series_id, group_id) } by {
         prove round_looks_alike(a, b, user, group_id)
       }

@@ -35,14 +35,12 @@ proof fn joined_groups(db: State, user: User, id: Text, ids: [Text], truths: [Be
     valid_series.groups_agree(db, id, last, series_id)
     before = earlier.flat_map(it => group_entries(db, user, it, truths))
     added = group_entries(db, user, last, truths)
-    prove identical(ids.flat_map(it => group_entries(db, user, it, truths)), before + added)
     prove are_entries_of(db, user, earlier, before)
     prove every it in before { not db.is_contestant(last, it.entry.id) } by {
       prove earlier.has(it.round_id) and db.is_contestant(it.round_id, it.entry.id)
       valid_series.nobody_plays_twice(db, it.round_id, last, series_id, it.entry.id)
     }
 
-    prove every it in added { db.is_contestant(last, it.entry.id) }
     prove (before + added).all_distinct(it => it.entry.id)
     prove are_entries_of(db, user, ids, before + added)
   }

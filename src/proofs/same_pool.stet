@@ -34,9 +34,7 @@ pub proof fn same_pool(a: State, b: State, user: User, id: Text, series_id: Text
       and access.true_bearings(a, user, id) returns truths
       and a.closed_group_ids(series_id) returns x
       and b.closed_group_ids(series_id) returns y {
-    prove every group_id: Text { x.has(group_id) == y.has(group_id) } by {
-      prove counts_alike(a, b, series_id, group_id)
-    }
+    prove every group_id: Text { x.has(group_id) == y.has(group_id) }
 
     same_members_sorted(x, y, (group_id, other) => group_id < other)
     prove every group_id in x { has_same_entries(a, b, user, group_id, truths) } by {
@@ -73,9 +71,7 @@ proof fn same_entries(
       and b.rounds.row(id) is some(second)
       and a.counted_keys(id, first) returns x
       and b.counted_keys(id, second) returns y {
-    prove every key: (Text, Text, Int) { x.has(key) == y.has(key) }
     same_members_sorted(x, y, (key, other) => key < other)
-    prove identical(x, y)
     prove every person_id: Text {
       if not first.struck_out.has(person_id)
           and not second.struck_out.has(person_id)
