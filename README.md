@@ -4,7 +4,9 @@ A sense-of-direction contest for a navigation lab. A host lists landmarks and th
 
 Those who played then see their guesses as spokes beside the true ones, and can turn them by hand. The results also show which landmarks were hardest, and can be downloaded as CSV. Only they, the round's host and admins can read them. NOTES.md has the rules, and the questions that are still open.
 
-The app can't tell who is in the room, or spot a second account. That's left to the host, who can strike out anyone who has answered, and put them back, until the close. Nor does anything stop a host from telling someone the bearings, or from playing under a second account themselves.
+A host can run a closed round again for the next group, with the same landmarks and bearings. Earlier groups' contestants and admins can't answer in it. Once two groups have closed, the host and admins see everyone ranked together, and each ranked contestant sees just their own overall places.
+
+The app can't tell who is in the room, or spot a second account. That's left to the host, who can strike out anyone who has answered, and put them back, until the close. Nor does anything stop a host from telling someone the bearings, or from playing under a second account themselves. The app can't stop earlier contestants from telling a later group, either. And it doesn't remember who was once an admin, so someone who read a group's results as one can play in a later group after losing that role.
 
 ## Starting it
     ADMIN_EMAIL=you@example.com ADMIN_PASSWORD=… stet run --watch
@@ -20,42 +22,46 @@ Anyone can join as a contestant, with a code that's mailed to them, which `stet 
 - **Results** (src/results.stet, ranking.stet and rounds.stet). A closed round lists everyone who gave an answer and wasn't struck out, once each, and ranks exactly those of them who answered every landmark. Each score comes from that person's own saved answers and that round's bearings, in the results and in the list of rounds, which has just those that you may see. A closed round can be read by exactly its host, admins and the people it lists. In each ranking, less error is a better place, equal errors share one, and the next places are skipped.
 - **A closed round stays as it is** (src/hosting.stet, state.stet and privacy.stet). Closing keeps the names that its host and contestants had. Short of deleting it, nothing can then change those, the round or its answers, and what its screen is sent depends on no other rows.
 - **Striking out** (src/hosting.stet and privacy.stet). It's accepted, as is putting someone back, exactly when the round is your own and open, and that person has an answer in it. It changes no answer, and strikes out or puts back nobody else. After the close, everyone else is sent just what they would be if that person had never played.
-- **What's saved** (src/answers.stet, plans.stet and hosting.stet). An answer is saved as it was sent, and no other answer changes. An angle is accepted exactly when the round is open and has that landmark, you aren't its host or struck out, and your screen was up to date. Taking back your answers removes just yours, in that round. A new or corrected bearing is saved with its own landmark, and opening and closing leave it alone, so it's the one that's scored.
-- **What's accepted** (the same three files). A round is made, and a draft edited, exactly when the caller may do that and it has 3 to 20 landmarks with different names. Opening, deleting and taking back answers go through exactly when the caller may do that. All but making a round also need the screen to have been up to date. Deleting a round leaves every other round's answers alone.
-- **Finishing** (src/rounds.stet and hosting.stet). Someone counts as finished exactly when they've answered every landmark. An open round can be closed by its host, or by an admin while that host is disabled, and by nobody else. Their close is refused exactly when it would leave unranked someone whom they weren't warned about, and who isn't struck out. Their "Close anyway" is never refused.
-- **Secrets** (src/privacy.stet). No reply or refusal about rounds, plans or answers depends on someone else's draft, on the order that another host listed their landmarks in, or, until the close, on another host's true bearings or another person's answers. None depends on anything about a closed round that you may not read, beyond its being closed, or on the answers of someone else who is struck out, except that the host can tell which landmarks those are for until the close. That holds for any number of rounds and people, and closing one round shows nothing of another. Nor does saving an answer or a bearing copy it to where others may see it.
-- **Reading a secret** (src/access.stet). Only two functions can read a saved bearing or answer, and they return just that round's bearings, or that person's answers. Until the close, one gives them only to the host, and the other only to that person. After it, they give them only to those who may read the round, and a struck-out person's to nobody else. Nor can other code try all 360 values against one, since only the three exports that save them can make one to compare with.
+- **What's saved** (src/answers.stet, plans.stet and hosting.stet). An answer is saved as it was sent, and no other answer changes. An angle is accepted exactly when the round is open and has that landmark, you aren't its host, struck out or kept out of a later group, and your screen was up to date. Taking back your answers removes just yours, in that round. A new or corrected bearing is saved with its own landmark, and opening and closing leave it alone, so it's the one that's scored.
+- **What's accepted** (the same three files). A round is made, and a draft edited, exactly when the caller may do that and it has 3 to 20 landmarks with different names, or for a later group's draft, the ones that it had. Opening, deleting and taking back answers go through exactly when the caller may do that. All but making a round also need the screen to have been up to date. Deleting a round leaves every other round's answers alone.
+- **Finishing** (src/rounds.stet and hosting.stet). Someone counts as finished exactly when they've answered every landmark. An open round can be closed by its host, or by an admin while that host is disabled, and by nobody else. Their close is refused exactly when it would leave unranked someone whom they weren't warned about, or rank someone who wasn't on the list that their page sent. Those who are struck out don't count. Their "Close anyway" is never refused.
+- **Running a round again** (src/series.stet, valid_series.stet and state.stet). It's accepted exactly when the round is your own and closed, you're still a host or an admin, and its series has no draft or open group. That makes a draft with the same title, instructions, landmarks and bearings and no strikes, and changes no other round or any answer. A series' groups always have the same host and bearings and different numbers, and at most one isn't closed. A later group's landmarks and bearings never change.
+- **Nobody plays twice** (the same files, and src/answers.stet). A series that has been run again remembers each closed group's contestants, and nobody else, until its last group is deleted. None of them ever has an answer in its open group, and nobody is a contestant in two groups. Just they and admins are kept out of a later group, and can't give, change or take back an answer in it.
+- **Overall results** (src/overall.stet and access.stet). They list the contestants of the series' remaining closed groups, once each, with their group and their name at its close. Each is scored from their own saved answers against the same bearings, and placed by the same rule as in one round. While two or more groups are closed, the host and admins are sent all of that, a ranked contestant only their own two places and how many are ranked, and anyone else nothing.
+- **Secrets** (src/privacy.stet). No reply or refusal about rounds, plans, answers or series depends on someone else's draft, on the order that another host listed their landmarks in, or, until the close, on another host's true bearings or another person's answers. None depends on anything about a closed round that you may not read, beyond its being closed, or on the answers of someone else who is struck out, except that the host can tell which landmarks those are for until the close. A series makes three exceptions: a later group has its number and the earlier groups' landmarks and bearings, you're told if you played before, and a ranked contestant gets their overall places. That holds for any number of rounds and people, and closing one round shows nothing of another. Nor does saving an answer or a bearing copy it to where others may see it.
+- **Reading a secret** (src/access.stet). Only three functions can read a saved bearing or answer. One is the query for the overall results, above. The other two return just that round's bearings, or that person's answers. Until the close, one gives them only to the host, and the other only to that person. After it, they give them only to those who may read the round, and a struck-out person's to nobody else. Nor can other code try all 360 values against one, since only the three exports that save them can make one to compare with.
 - **The landmarks' order** (src/proofs/landmark_order.stet) depends only on their names.
-- **Changes** (src/state.stet), for every mutation. Only a host or an admin makes a round, or edits or opens a draft. Only its own host changes it, except that an admin can close it while that host is disabled, and only they or an admin delete it. It only moves forward, opening fixes its landmarks, and closing fixes the rest. Only you change your answers, only while the round is open, and never in your own round or one that you're struck out of. Each answer is for one of its round's landmarks, and deleting a round deletes its answers and the names that it kept. Only you or an admin set your name. These are also checked at run time, before each change is saved.
+- **Changes** (src/state.stet), for every mutation. Only a host or an admin makes a round, or edits or opens a draft. Only its own host changes it, except that an admin can close it while that host is disabled, and only they or an admin delete it. It only moves forward, opening fixes its landmarks, and closing fixes the rest. Only you change your answers, only while the round is open, and never in your own round or one that you're struck out or kept out of. Each answer is for one of its round's landmarks, and deleting a round deletes its answers and the names that it kept. Only you or an admin set your name. These are also checked at run time, before each change is saved.
 
 ### Where the proofs stop
 - They begin with an export's arguments and end with what it returns. They rest on Stet's store, sign-in and transport working as they say, and they say nothing of a call that panics.
-- The proofs of secrets cover the 13 exports in answers.stet, hosting.stet, plans.stet and rounds.stet. For `hosting.may_close`, that's the function which it passes the saved state to. A new export needs a proof of its own, and can't get a round from access.stet until it's listed in src/main.stet. One that went straight to the tables could still show a draft, or compare two saved angles with each other, and only the tests would notice. The proofs don't cover how long a reply takes or when a screen refreshes, and they take the time and a new round's id as given.
+- The proofs of secrets cover the 16 exports in answers.stet, hosting.stet, overall.stet, plans.stet, rounds.stet and series.stet. For `hosting.may_close`, that's the function which it passes the saved state to. A new export needs a proof of its own, and can't get a round from access.stet until it's listed in src/main.stet. One that went straight to the tables could still show a draft, or compare two saved angles with each other, and only the tests would notice. The proofs don't cover how long a reply takes or when a screen refreshes, and they take the time and a new round's id as given. That a new round's id isn't that of a deleted original is checked on every call.
 - That a valid edit of an open round is accepted is only tested.
 
 ## What's only tested
 `stet test --scripts` runs the tests.
 
 - That the running server, with every export, keeps those secrets and people's email addresses. src/access.tests plays scenes with two different secrets, and compares all that outsiders are sent.
-- That rounds which were closed before names were kept get theirs at the upgrade. test/upgrade.py starts the built server on such a store.
+- That rounds which were closed before names were kept get theirs at the upgrade, and can be run again. test/upgrade.py starts the built server on such a store.
 - The counts of players and answers, the host's list of who is struck out, and the order of people and of rounds. src/model.tests compares the counts, the people and the results with a plain model, after each of a run of generated steps.
+- That a group's number is one more than how many have ever closed, which reason someone is given for being kept out, and the places within a group that the overall CSV file has. src/series_model.tests compares the numbers, who may play and the overall places with a plain model of a series.
 - Which spellings count as the same name for a landmark, and that the landmarks' order is the alphabet's.
 - Verdicts such as "Turned around".
-- Everything on the page, including that it sends what was typed, that it offers "Close anyway" and only what someone may do, the drawings, the averages and the CSV file. So is that an open round's bearings stay off its host's screen until they ask, and that unsaved typing isn't lost without a word.
-- Lost replies, answers and strikes that race the close, and crashes. test/full_room.py has 40 people answer 20 landmarks at once on the built server.
+- Everything on the page, including that it sends what was typed and who was listed at the close, that it offers "Close anyway" and only what someone may do, the drawings, the averages and the CSV files. So is that an open round's or a later group's bearings stay off its host's screen until they ask, and that unsaved typing isn't lost without a word.
+- Lost replies, answers and strikes that race the close, and crashes. test/full_room.py has 40 people answer 20 landmarks at once on the built server, in each of three groups.
 - Accounts and roles.
 
 ## Finding your way around
 - share/ has the angles and the scoring, which both the server and the page use.
-- src/ is the server. Start with state.stet, which has the data and its rules, and access.stet, which says who may see what. privacy.stet and the folder src/proofs/ have only proofs.
-- site/ is the page. round_screen.stet chooses between the host's desk, the answer sheet and the results, and compass.stet draws the spokes.
+- src/ is the server. Start with state.stet, which has the data and its rules, and access.stet, which says who may see what. series.stet runs a round again, and overall.stet ranks its groups together. privacy.stet and the folder src/proofs/ have only proofs.
+- site/ is the page. round_screen.stet chooses between the host's desk, the answer sheet and the results. overall_screen.stet has the overall results, and compass.stet draws the spokes.
 
 The page uses Stet's look, data tables, dialogs, menus, tabs, toasts, tooltips and icons. It leaves out extra/sortable, since landmarks are kept in alphabetical order on purpose, and the combobox, since a room's contestants fit in a plain select.
 
 ## Putting it online
 Stet's pages are experimental.
 
-For a hosting service, run `stet release --verify --target x86_64-linux-gnu` and then `stet deploy docker`, which adds a Dockerfile and out/backup. Ship everything in out/, and give it these settings. `stet doc DEPLOY BACKUPS` has the rest. Take a backup before you upgrade from a release that didn't keep names at the close, since that one won't start on the data afterward.
+For a hosting service, run `stet release --verify --target x86_64-linux-gnu` and then `stet deploy docker`, which adds a Dockerfile and out/backup. Ship everything in out/, and give it these settings. `stet doc DEPLOY BACKUPS` has the rest. Take a backup before you upgrade from a release that couldn't run a round again, since that one won't start on the data afterward.
 - HOST=0.0.0.0 serves other machines, and PORT is 8080 by default. HOSTS lists the names that people call it by, separated by commas, such as notes.example.com or a router's nas.lan or nas.fritz.box. The server refuses any other, apart from an address or a local name such as localhost.
 - STET_BEHIND_PROXY=https says that a proxy in front of it handles TLS. With no proxy, as on a local network, set it to `none`. Passwords and cookies then travel unencrypted.
 - DATA is the folder that it saves in, which has to be on a disk that lasts. After the first start, set DATA_THERE=1, so that it won't start empty if that disk is missing. Back it up with `out/backup --from FOLDER --to NEW_FOLDER`, and never with cp.
