@@ -20,7 +20,7 @@ Anyone can join as a contestant, with a code that's mailed to them, which `stet 
 
 - **Scoring** (share/). An error is measured the short way around. The turn that's chosen leaves the least total error of any whole angle. If several do, it's the smallest, and clockwise first. The error after turning never exceeds the original.
 - **Results** (src/results.stet, ranking.stet and rounds.stet). A closed round lists everyone who gave an answer and wasn't struck out, once each, and ranks exactly those of them who answered every landmark. Each score comes from that person's own saved answers and that round's bearings, in the results and in the list of rounds, which has just those that you may see. A closed round can be read by exactly its host, admins and the people it lists. In each ranking, less error is a better place, equal errors share one, and the next places are skipped.
-- **A closed round stays as it is** (src/hosting.stet, state.stet and privacy.stet). Closing keeps the names that its host and contestants had. Short of deleting it, nothing can then change those, the round or its answers, and what its screen is sent depends on no other rows.
+- **A closed round stays as it is** (src/hosting.stet, state.stet and privacy.stet). Closing keeps the names that its host and contestants had. Short of deleting it, nothing can then change those, the round or its answers, and what its screen is sent depends on no other rows, apart from its link to the overall results.
 - **Striking out** (src/hosting.stet and privacy.stet). It's accepted, as is putting someone back, exactly when the round is your own and open, and that person has an answer in it. It changes no answer, and strikes out or puts back nobody else. After the close, everyone else is sent just what they would be if that person had never played.
 - **What's saved** (src/answers.stet, plans.stet and hosting.stet). An answer is saved as it was sent, and no other answer changes. An angle is accepted exactly when the round is open and has that landmark, you aren't its host, struck out or kept out of a later group, and your screen was up to date. Taking back your answers removes just yours, in that round. A new or corrected bearing is saved with its own landmark, and opening and closing leave it alone, so it's the one that's scored.
 - **What's accepted** (the same three files). A round is made, and a draft edited, exactly when the caller may do that and it has 3 to 20 landmarks with different names, or for a later group's draft, the ones that it had. Opening, deleting and taking back answers go through exactly when the caller may do that. All but making a round also need the screen to have been up to date. Deleting a round leaves every other round's answers alone.
