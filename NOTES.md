@@ -3,8 +3,7 @@
 ## Open questions
 The brief and the tickets don't settle these. Each says what the app does today.
 
-- **Should earlier contestants see who is playing in a later group?** An open group is an ordinary round, so they see its contestants' names and progress until it closes, as everyone does. That also shows them whom to tell the bearings.
-- **Should "Close anyway" ask again if yet another person finishes?** It's never refused, by rule 12. So someone who sends a full set while that second question is up is ranked before the host has seen them.
+- **Should another host's open round be copied without its bearings?** The ticket offers a copy of every round that a host or an admin can see, but that would show them an open round's true bearings, and they may be playing in it. Rule 1 wins, so it can't be copied at all until it's closed.
 
 ## Rules that must always hold
 Who may do what:
@@ -13,11 +12,11 @@ Who may do what:
 |-|-|-|
 | A visitor | The sign-in form | Join, or sign in |
 | A contestant | Open rounds, with their landmarks' names and how far each person has got. Their own answers. A closed round that they played, and their own overall places if they're ranked in it | Give, change or take back their own answers in any open round, unless they're struck out of it or were a contestant in an earlier group |
-| A host | The same, and their own rounds at every stage, with the true bearings and, until the close, who is struck out. The overall results of their own series | Make a round, and edit, open, close, delete or run again their own. Strike people out of their own open rounds, and put them back. Play in other hosts' rounds |
+| A host | The same, and their own rounds at every stage, with the true bearings and, until the close, who is struck out. The overall results of their own series | Make a round, and edit, open, close, delete or run again their own. Copy their own, or a closed one that they may see. Strike people out of their own open rounds, and put them back. Play in other hosts' rounds |
 | An admin | The same as a host, every closed round, all overall results, and everyone's email address | The same as a host, except to answer in a later group. Invite or disable people, give out roles, delete anyone's open or closed round, and close an open one whose host is disabled |
 
 Secrets:
-1. Nobody but a round's host sees its true bearings until it's closed. A later group has the same ones as the closed groups before it, so those who may read one of them can't answer in it.
+1. Nobody but a round's host sees its true bearings until it's closed. A later group has the same ones as the closed groups before it, so those who may read one of them can't answer in it. A copy keeps nobody out, whatever they know of its original.
 2. Nobody sees another person's answers until the round is closed, not even its host or an admin.
 3. Nobody but its host sees a draft, or the order in which they listed a round's landmarks.
 4. Nobody but a closed round's host, admins, and whoever had an answer in it at the close and wasn't struck out can learn its true bearings, contestants or answers from it. For anyone else it isn't listed, and its address says only that it's closed and that its results are for those who played.
@@ -26,7 +25,7 @@ Secrets:
 Fair play:
 
 6. Only a host makes a round, and only its own host edits, opens or closes it, except that an admin can close it while that host is disabled. Only that host or an admin deletes it.
-7. Someone who is no longer a host or an admin can't edit or open a draft, or run a round again. They can still read or delete a draft, run their open rounds, and see their overall results.
+7. Someone who is no longer a host or an admin can't edit or open a draft, or copy a round or run it again. They can still read or delete a draft, run their open rounds, and see their overall results.
 8. A round goes from draft to open to closed, and never back.
 9. Once a round is open, its landmarks stay the same. Once it's closed, nothing in it changes, though it can be deleted whole. That includes its scores, its places, and its host's and contestants' names, which stay as they were at the close.
 10. Only you can give, change or take back your answers, and only while the round is open and you aren't struck out of it. Otherwise they go only when the round is deleted.
@@ -54,6 +53,13 @@ Series:
 26. Only the host and admins see the overall results whole. A ranked contestant sees their own two overall places, and how many are ranked. Nobody else sees anything of them, even that there are any.
 27. Apart from its host and admins, someone learns no more than that from a closed group that they didn't play in.
 
+Copies:
+
+28. Only a host or an admin copies a round, and only one whose true bearings they may see. That's their own at any stage, or a closed one that they may read.
+29. A copy that's saved without edits has the same landmarks as its original, each with the same true bearing.
+30. Nothing is made until a copy is saved. It's then an ordinary draft, hosted by whoever copied it, with no answers or strikes, and is no part of the original's series.
+31. Nothing done to a copy changes its original or the original's series, and nothing done to the original changes a saved copy.
+
 ## Other rules that a user would notice
 - Anyone may join, and play in an open round. Two people may have the same name.
 - A round that was closed before names were kept has the names that people had at the upgrade.
@@ -63,9 +69,11 @@ Series:
 - While a round is open, its host can still correct the title, the instructions or, unless it's a later group, a true bearing.
 - If a round is opened while its edit form has a different list of landmarks, the form goes back to the saved list and bearings, and says so.
 - Once a round is open, its true bearings stay off the host's screen until they ask, since contestants are in the room. That goes for the form that edits it too, and they have to ask again at each visit. A later group's stay off even as a draft, and opening it hides them again. The Spokes and Landmarks tabs of a closed group's or the overall results still show them.
-- What a host has typed for a round stays on their device until they save it, cancel or sign out.
+- What a host has typed for a round stays on their device until they save it, cancel or sign out. "New round" and each round's copy keep theirs apart, so none replaces another's.
+- "Copy to a new round" opens the form for a new round with the original's title, without a group number, and its instructions, landmarks and bearings. All of it can be edited, even in a later group's copy. The landmarks are in alphabetical order.
+- The copy of an open round, or of a later group's draft, keeps the bearings off the screen until the host asks, both in the form and on the draft's screen that saving leads to. At later visits it's like any draft, and shows them. A closed round's copy shows them at once, as its results do.
 - A contestant who has typed an angle without saving it is asked before they move to another landmark.
-- A close is refused if it would leave someone unranked whom the host wasn't warned about, or if someone has finished who wasn't on the list when the question was asked. The refusal names all who finished unseen, and offers "Close anyway", which says that whoever hasn't finished won't be ranked.
+- A close is refused if it would leave someone unranked whom the host wasn't warned about, or if someone has finished who wasn't on the list when the question was asked. The refusal names all who finished unseen, and offers "Close anyway", which says that whoever hasn't finished won't be ranked. That doesn't ask again, even if yet another person finishes.
 - An admin who closes a round gets the same warning, refusal and "Close anyway" as its host.
 - Someone who is struck out is told so on their answer sheet and on the round's card. Until the close, the host's list marks them. Everyone else's list, every count and the warning at the close leave them out.
 - The host's list shows only names, even if two are the same, since a wrong strike can be undone.
@@ -77,7 +85,8 @@ Series:
 - Someone is called "turned around" if turning removes more than 20° of error per landmark. Their layout is called "mixed up" if more than 20° per landmark is left.
 - From Group 2 on, the number shows with the title, as in "Campus (Group 2)". Any closed group can be run again, and the draft takes that group's title and instructions.
 - Running a round again while its series has a draft or an open group is refused, and says which.
-- Someone who is kept out of a group is told why, on its card and in place of the answer form.
+- Someone who is kept out of a group is told why, on its card and in place of the answer form. They see "Your answers" and the compass only if they have answers in it.
+- Everyone sees who is playing in an open group, even those who are kept out of it.
 - A series remembers who its contestants were, but not a deleted group's names or answers. It forgets them when its last group is deleted.
 - The overall results are reached from a closed group that you may read. Each row has the person's group, and their name at its close.
 - The overall CSV file has a round's columns, in which the places are those within the group, and then the group and both overall places. No two contestants share a number in it.
