@@ -221,9 +221,27 @@ test "someone who is kept out is told why, on the card and in place of the form"
       expect tab.texts(css(".cards .next")) == ["You can't answer, {on_card}"]
       tab.click(css(".cards a"))
       expect tab.has_text(css(".card[role=status]"), on_sheet)
-      expect not tab.is_visible("Angle on the dial") and tab.is_disabled("1 Gate Not yet")
-      expect not tab.screen().contains("still count")
+      for words in ["Angle on the dial", "still count", "Your answers", "Not yet"] {
+        expect not tab.screen().contains(words)
+      }
+
+      expect tab.count(css("figure")) == 0 and tab.has_text(css(".others"), "Dee")
     }
+  })
+}
+
+test "someone who is kept out after giving one answer still sees it" with test_tabs {
+  play(() => {
+    Room { id, hal, .. } = first_group()
+    (next_id, dee) = (open_next_group(hal, id), signed_in("Dee"))
+    tab = dee.open_tab("/rounds/{next_id}")
+    expect tab.is_visible("1 Gate Not yet") and tab.count(css("figure")) == 1
+    answer(dee, next_id, [350])
+    signed_in("admin").send(Server.people.set_role(contestant_id(hal, next_id, "Dee"), :admin))
+    tab.reload()
+    expect tab.has_text(css(".card[role=status]"), "Admins can read earlier groups' results")
+    expect tab.texts(css(".answers li")) == ["1 Gate 350°", "2 Library Not yet", "3 Tower Not yet"]
+    expect spokes_drawn(tab, "guess") == ["1 at 350"]
   })
 }
 

@@ -13,6 +13,7 @@ import ./players { PlayerList }
 pub view AnswerSheet(round: RoundView) {
   live first_unanswered = round.my_guesses.find_where(guess => guess is none)
   live has_answers = round.my_guesses.any(guess => guess is not none)
+  live shows_answers = round.kept_out is none or @has_answers
 
   // This is a var and not a formula, so that an answer from another device can't swap the landmark
   // under someone who is typing. It's none once there's nothing left to ask.
@@ -58,12 +59,14 @@ pub view AnswerSheet(round: RoundView) {
           </p>
         </div>
       }
-      <AnswerList round={round} asking={edit @asking}/>
+      if @shows_answers { <AnswerList round={round} asking={edit @asking}/> }
     </div>
-    <figure>
-      <Compass landmarks={@spokes} label="Your answers" highlighted={@asked.map(it => it + 1)}/>
-      <figcaption>"Only you can see your answers until the round is closed."</figcaption>
-    </figure>
+    if @shows_answers {
+      <figure>
+        <Compass landmarks={@spokes} label="Your answers" highlighted={@asked.map(it => it + 1)}/>
+        <figcaption>"Only you can see your answers until the round is closed."</figcaption>
+      </figure>
+    }
   </div>
   <section class="stack others">
     <PlayerList round={round}/>
