@@ -114,6 +114,21 @@ pub fn round_to_run_again(db: State, user: User, id: Str) -> Round {
   found
 }
 
+// For a round that the user may see. A copy has the true bearings, so another host's has to be
+// closed.
+pub fn may_copy(user: User, round: Round) -> Bool {
+  user.role >= Role.host.rank() and (is_host_of(user, round) or round.stage is :closed)
+}
+
+pub fn round_to_copy(db: State, user: User, id: Str) -> Round {
+  found = round(db, user, id)
+  if may_copy(user, found) { return found }
+  if user.role < Role.host.rank() { fail calls.forbidden("Only a host can copy a round.") }
+  fail calls.forbidden(
+    "This round's true bearings are hidden, so it can't be copied until it's closed."
+  )
+}
+
 // Why someone can't answer in a later group. Either way, they could have seen its true bearings.
 pub type KeptOut = played_before | admin
 

@@ -249,11 +249,11 @@ test "nobody else can tell what order a host listed the landmarks in, even after
   set_time_limit(5m)
   is_closed = each(false, true)
   two_worlds.run(play, worlds => {
-    ((hal, _), ann) = (invited("hal", :host), joined("ann"))
+    ((hal, _), ann, admin) = (invited("hal", :host), joined("ann"), signed_in("admin"))
     id = worlds
       .secretly_either(
         owner: hal,
-        outsiders: [copy ann, signed_in("admin"), anonymous()],
+        outsiders: [copy ann, copy admin, anonymous()],
         () => hal.post_call(Server.plans.create(listed_in_order([0, 1, 2, 3]))),
         () => hal.post_call(Server.plans.create(listed_in_order([2, 3, 1, 0]))),
       )
@@ -263,7 +263,11 @@ test "nobody else can tell what order a host listed the landmarks in, even after
     answer(ann, id, [10])
     withdraw(ann, id)
     answer(ann, id, [10, 20, 30, 40])
-    if is_closed { close_round(hal, id) }
+    if is_closed {
+      close_round(hal, id)
+      copy_id = admin.send(Server.plans.create(admin.send(Server.plans.copy_of(id))))
+      _ = admin.send(Server.plans.get(copy_id))
+    }
   })
 }
 

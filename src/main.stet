@@ -48,6 +48,7 @@ claim never uses access.round except [
   overall.get,
   overall.is_offered,
   plans.get,
+  plans.copy_of,
   plans.create,
   plans.update,
   rounds.get,

@@ -48,6 +48,15 @@ export query get(user: User, db: State, id: Text) -> Plan {
   saved_plan(db, user, id)
 }
 
+// What the form for a copy of that round starts with. `create` saves it, like any other plan.
+export query copy_of(user: User, db: State, id: Text) -> Plan {
+  round = access.round_to_copy(db, user, id)
+
+  // The original's keys would show the order in which its host listed the landmarks.
+  positions = List.filled_by(round.landmarks.size, position => position)
+  plan_of(round, access.true_bearings(db, user, id), positions)
+}
+
 // Saves a draft, and returns its id.
 export mutation create(user: User, edit db: State, edit tx: Tx, plan: Plan) -> Text {
   claim succeeds == ((old tx).role >= Role.host.rank() and plan.is_valid())
@@ -124,6 +133,10 @@ fn saved_plan(db: State, user: User, id: Str) -> Plan {
   round = access.own_round(db, user, id)
   bearings = access.true_bearings(db, user, id)
   form_keys = round.form_keys(user) else panic("it's their own round")
+  plan_of(round, bearings, form_keys)
+}
+
+fn plan_of(round: Round, bearings: [Bearing], form_keys: [Int]) -> Plan {
   landmarks = List.filled_by(round.landmarks.size, position => PlannedLandmark {
     form_key: form_keys[position],
     name: round.landmarks[position].name,

@@ -170,6 +170,7 @@ pub data RoundView {
   may_edit: Bool,
   may_delete: Bool,
   may_run_again: Bool,
+  may_copy: Bool,
   players: List<Player>,
   struck_out: List<StruckOut>,
   is_struck_out: Bool,
@@ -200,6 +201,7 @@ export query get(user: User, db: State, id: Text) -> RoundView {
     may_edit: access.may_edit(user, round),
     may_delete: access.may_delete(user, round),
     may_run_again: access.may_run_again(user, round),
+    may_copy: access.may_copy(user, round),
     players: players(db, user, id),
     struck_out: access.struck_out(user, round).map(person_id => StruckOut {
       id: person_id,

@@ -1,0 +1,162 @@
+// Copying a round as the start of a new one.
+import calls { Edit }
+import server/scenarios { TestClient, kill, start }
+import ./account { joined, signed_in }
+import ./campus {
+  Room, answer, campus_plan, close_round, contestant_id, delete_round, open_next_group, player,
+  seen_by, strike_out, with_bearings,
+}
+import ./hosting
+import ./main { play }
+import ./overall
+import ./people { invited }
+import ./plans { Plan, PlannedLandmark }
+import ./rounds
+import ./series
+
+with scenarios
+
+const campus_landmarks: List<Text> = ["Gate 0", "Library 90", "Tower 180"]
+
+// The room's round once it's closed, and Ida, who is another host and played in it.
+fn closed_campus() -> (Room, TestClient) {
+  (room, (ida, _)) = (Room(), invited("Ida", :host))
+  answer(ida, room.id, [0, 90, 185])
+  close_round(room.hal, room.id)
+  (room, ida)
+}
+
+// Saves a copy without edits, and returns its id.
+fn save_copy(host: TestClient, id: Str) -> Text {
+  host.send(Server.plans.create(host.send(Server.plans.copy_of(id))))
+}
+
+fn saved_landmarks(host: TestClient, id: Str) -> List<Text> {
+  host.send(Server.plans.get(id)).landmarks.map(it => "{it.name} {it.bearing}")
+}
+
+fn listed_ids(viewer: TestClient) -> List<Text> {
+  viewer.send(Server.rounds.list()).map(it => copy it.heading.id)
+}
+
+test "another host who played and an admin who didn't each get a draft of their own" {
+  play(() => {
+    (Room { id, hal, .. }, ida) = closed_campus()
+    for (copier, name) in [(ida, "Ida"), (signed_in("admin"), "Admin")] {
+      copy_id = save_copy(copier, id)
+      heading = copier.send(Server.rounds.get(copy_id)).heading
+      expect heading.stage is :draft and heading.is_mine and heading.host_name == name
+      expect saved_landmarks(copier, copy_id) == campus_landmarks
+    }
+
+    expect listed_ids(hal) == [id]
+  })
+}
+
+// Returns why that person can't copy the round, or none if they can. Its screen has to agree.
+fn refusal_to_copy(person: TestClient, id: Str) -> Text? {
+  is_offered = person.send(Server.rounds.get(id)).may_copy catch _ { false }
+  plan = person.send(Server.plans.copy_of(id)) catch refusal {
+    expect not is_offered
+    return copy refusal.message
+  }
+
+  expect is_offered and plan.landmarks.map(it => "{it.name} {it.bearing}") == campus_landmarks
+  none
+}
+
+test "a round is copied by just the hosts and admins who may see its true bearings" {
+  play(() => {
+    (Room { id, hal, hal_id, ann, .. }, admin) = (Room(), signed_in("admin"))
+    [ida, jo, kim] = ["Ida", "Jo", "Kim"].map(name => invited(name, :host).0) else never
+    for host in [copy ida, copy jo] { answer(host, id, [0]) }
+    _ = strike_out(hal, id, "Jo")
+    draft_id = save_copy(hal, id)
+    for other in [copy ida, copy jo, copy kim, copy admin] {
+      expect refusal_to_copy(other, draft_id) == "There's no such round. It may have been deleted."
+      expect refusal_to_copy(other, id)
+        == "This round's true bearings are hidden, so it can't be copied until it's closed."
+    }
+
+    expect refusal_to_copy(hal, draft_id) is none and refusal_to_copy(hal, id) is none
+    close_round(hal, id)
+    for host in [copy hal, ida, copy admin] { expect refusal_to_copy(host, id) is none }
+    for host in [jo, kim] {
+      expect refusal_to_copy(host, id)
+        == "This round is closed, and its results are for those who played."
+    }
+
+    expect refusal_to_copy(ann, id) == "Only a host can copy a round."
+    admin.send(Server.people.set_role(hal_id, :contestant))
+    for own_id in [id, draft_id] {
+      expect refusal_to_copy(hal, own_id) == "Only a host can copy a round."
+    }
+  })
+}
+
+test "a copy has none of its original's answers or strikes" {
+  play(() => {
+    Room { id, hal, bo, .. } = Room()
+    _ = strike_out(hal, id, "Bo")
+    copy_id = save_copy(hal, id)
+    hal.send(Server.hosting.open(seen_by(hal, copy_id)))
+    shown = hal.send(Server.rounds.get(copy_id))
+    expect shown.players.is_empty() and shown.struck_out.is_empty()
+    answer(bo, copy_id, [0, 90, 180])
+  })
+}
+
+test "a saved copy outlasts its original's edits, its deletion and a restart" {
+  play(() => {
+    (hal, _) = invited("Hal", :host)
+    landmarks: List<PlannedLandmark> = [
+      PlannedLandmark { form_key: 0, name: "Pond", bearing: 359 },
+      PlannedLandmark { form_key: 1, name: "Oak", bearing: 1 },
+      PlannedLandmark { form_key: 2, name: "Kiosk", bearing: 200 },
+    ]
+
+    id = hal.send(Server.plans.create(Plan { ..campus_plan("Park"), landmarks }))
+    retitled = Plan { ..hal.send(Server.plans.copy_of(id)), title: "Park, north" }
+    copy_id = hal.send(Server.plans.create(retitled))
+    park = hal.send(Server.plans.get(id))
+    _ = hal.send(Server.plans.update(id, Edit.of(park, with_bearings(park, [200, 1, 5]))))
+    delete_round(hal, id)
+    kill()
+    start([])
+    expect hal.send(Server.rounds.list()).map(it => copy it.heading.title) == ["Park, north"]
+    expect saved_landmarks(hal, copy_id) == ["Kiosk 200", "Oak 1", "Pond 359"]
+  })
+}
+
+test "whatever is done to a copy, its original and that one's series stay as they were" {
+  play(() => {
+    (Room { id, hal, ann, .. }, _) = closed_campus()
+    second_id = open_next_group(hal, id)
+    dee = player("Dee", second_id, [350, 80, 170])
+    close_round(hal, second_id)
+    before = series_as_shown(hal, [id, second_id])
+
+    copy_id = save_copy(hal, each(id, second_id))
+    plan = hal.send(Server.plans.get(copy_id))
+    _ = hal.send(Server.plans.update(copy_id, Edit.of(plan, with_bearings(plan, [5, 6, 7]))))
+    hal.send(Server.hosting.open(seen_by(hal, copy_id)))
+    eve = joined("Eve")
+    for person in [ann, dee, copy eve] { answer(person, copy_id, [1, 2, 3]) }
+    _ = strike_out(hal, copy_id, "Ann")
+    close_round(hal, copy_id)
+    rerun_id = open_next_group(hal, copy_id)
+    expect hal.send(Server.rounds.get(rerun_id)).heading.group == 2
+    close_round(hal, rerun_id)
+    expect series_as_shown(hal, [id, second_id]) == before
+
+    third_id = open_next_group(hal, id)
+    answer(eve, third_id, [0, 90, 180])
+    for round_id in [copy_id, rerun_id] { delete_round(hal, round_id) }
+    expect series_as_shown(hal, [id, second_id]) == before
+    expect signed_in("Dee").send(Server.rounds.get(third_id)).kept_out == :played_before
+  })
+}
+
+fn series_as_shown(host: TestClient, ids: [Text]) -> List<(rounds.RoundView, overall.Overall?)> {
+  ids.map(id => (host.send(Server.rounds.get(id)), host.send(Server.overall.get(id))))
+}
