@@ -1,10 +1,11 @@
 // Copying a round as the start of a new one.
 import calls { Edit }
-import server/scenarios { TestClient, kill, start }
+import test_tabs { BrowserTab, css }
+import server/scenarios { TestClient, kill, start, wait }
 import ./account { joined, signed_in }
 import ./campus {
-  Room, answer, campus_plan, close_round, contestant_id, delete_round, open_next_group, player,
-  seen_by, strike_out, with_bearings,
+  Room, answer, campus_plan, close_round, delete_round, open_next_group, player, seen_by,
+  strike_out, with_bearings,
 }
 import ./hosting
 import ./main { play }
@@ -159,4 +160,184 @@ test "whatever is done to a copy, its original and that one's series stay as the
 
 fn series_as_shown(host: TestClient, ids: [Text]) -> List<(rounds.RoundView, overall.Overall?)> {
   ids.map(id => (host.send(Server.rounds.get(id)), host.send(Server.overall.get(id))))
+}
+
+// ## Through the page
+
+fn begin_copy(host: TestClient, id: Str) -> BrowserTab {
+  tab = host.open_tab("/rounds/{id}")
+  tab.click("Copy to a new round")
+  tab
+}
+
+fn landmarks_in_form(tab: BrowserTab) -> List<Text> {
+  List.filled_by(tab.count(css(".landmark-row")), i => {
+    "{tab.value("Landmark {i + 1}")} {tab.value("Bearing {i + 1}")}"
+  })
+}
+
+// Returns the new draft's id.
+fn save_form(tab: BrowserTab) -> Text {
+  tab.click("Save as a draft")
+  expect tab.is_visible("Draft")
+  tab.address().cut('?').0.replace("/rounds/", "")
+}
+
+fn open_by_page(tab: BrowserTab) {
+  tab.click("Open the round")
+  tab.click("Open it")
+}
+
+// That person's error, as pointed and after turning.
+fn own_errors(person: TestClient, id: Str) -> (Int, Int)? {
+  listed = try copy person.send(Server.rounds.list()).first_where(it => it.heading.id == id)
+  listed.my_score.map(it => (it.error, it.turned_error))
+}
+
+test "a copy's form is filled in, and makes nothing until it's saved" with test_tabs {
+  play(() => {
+    (Room { id, hal, .. }, _) = closed_campus()
+    rounds_before = hal.send(Server.rounds.list())
+    tab = begin_copy(hal, id)
+    expect tab.value("Title") == "Campus" and landmarks_in_form(tab) == campus_landmarks
+    expect tab.value("Instructions for contestants") == "Stand on the dial in room B12."
+    if each(false, true) { tab.type("Bearing 1", "5") }
+    tab.click("Cancel")
+    expect hal.send(Server.rounds.list()) == rounds_before
+
+    tab.click("New round")
+    expect tab.value("Title") == "" and tab.value("Instructions for contestants") == ""
+    expect landmarks_in_form(tab) == [" ", " ", " "]
+
+    tab.click("Rounds")
+    tab.click("Campus")
+    tab.click("Copy to a new round")
+    copy_id = save_form(tab)
+    expect tab.texts(css("h1")) == ["Campus"] and tab.is_visible("Stand on the dial in room B12.")
+    expect tab.texts(css("[aria-label=Landmarks] li"))
+      == ["1 Gate 0°", "2 Library 90°", "3 Tower 180°"]
+    expect listed_ids(hal) == [copy copy_id, id]
+    expect hal.send(Server.rounds.get(copy_id)).players.is_empty()
+  })
+}
+
+test "an edited copy is scored against its own bearings, and its original as before"
+    with test_tabs {
+  play(() => {
+    (Room { id, hal, ann, .. }, _) = closed_campus()
+    tab = begin_copy(hal, id)
+    tab.type("Bearing 2", "100")
+    tab.click("Add a landmark")
+    tab.type("Landmark 4", "Bridge")
+    tab.type("Bearing 4", "350")
+    copy_id = save_form(tab)
+    open_by_page(tab)
+    answer(ann, copy_id, [0, 10, 110, 190])
+    close_round(hal, copy_id)
+    expect own_errors(ann, copy_id) == (40, 0) and own_errors(ann, id) == (30, 0)
+    expect saved_landmarks(hal, id) == campus_landmarks
+    for round_id in [id, copy_id] { expect hal.send(Server.overall.get(round_id)) is none }
+  })
+}
+
+test "the copy is offered to hosts and admins, and to nobody else" with test_tabs {
+  play(() => {
+    ((Room { id, hal, hal_id, ann, .. }, ida), admin) = (closed_campus(), signed_in("admin"))
+    for copier in [ida, copy admin] {
+      tab = begin_copy(copier, id)
+      expect saved_landmarks(copier, save_form(tab)) == campus_landmarks
+      expect tab.has_text(css("hgroup"), "Hosted by you")
+    }
+
+    admin.send(Server.people.set_role(hal_id, :contestant))
+    for contestant in [ann, hal] {
+      tab = contestant.open_tab("/rounds/{id}")
+      expect tab.is_visible("Download as CSV") and not tab.is_visible("Copy to a new round")
+      tab.visit("/rounds/{id}/copy")
+      expect tab.is_visible("Only a host can copy a round.") and not tab.is_visible("Title")
+    }
+  })
+}
+
+test "another host's open round isn't offered, and its copy's address has no form" with test_tabs {
+  play(() => {
+    id = Room().id
+    for other in [invited("Ida", :host).0, signed_in("admin")] {
+      tab = other.open_tab("/rounds/{id}")
+      expect tab.is_visible("Angle on the dial") and not tab.is_visible("Copy to a new round")
+      tab.visit("/rounds/{id}/copy")
+      expect tab.has_text(css("main"), "it can't be copied until it's closed.")
+      expect not tab.is_visible("Title")
+    }
+  })
+}
+
+test "a later group's copy can be edited, has no number and keeps nobody out" with test_tabs {
+  play(() => {
+    (Room { id, hal, ann, .. }, _) = closed_campus()
+    second_id = open_next_group(hal, id)
+    dee = player("Dee", second_id, [350, 80, 170])
+    close_round(hal, second_id)
+    tab = begin_copy(hal, second_id)
+    expect tab.value("Title") == "Campus"
+    tab.type("Landmark 3", "gate")
+    tab.click("Save as a draft")
+    expect tab.has_text(css("form"), "“gate” is listed twice.")
+    tab.type("Landmark 3", "Spire")
+    copy_id = save_form(tab)
+    open_by_page(tab)
+    expect tab.texts(css("h1")) == ["Campus"]
+    for person in [ann, dee, signed_in("admin")] { answer(person, copy_id, [0, 90, 180]) }
+
+    third_id = hal.send(Server.series.run_again(id))
+    expect hal.send(Server.rounds.get(third_id)).heading.group == 3
+    expect saved_landmarks(hal, third_id) == campus_landmarks
+  })
+}
+
+test "a copy leaves alone what was typed for a new round, or for another copy" with test_tabs {
+  play(() => {
+    (Room { id, hal, .. }, _) = closed_campus()
+    town_id = hal.send(Server.plans.create(campus_plan("Town")))
+    (address, button) = each((Text("/new-round"), "New round"), ("/rounds/{town_id}/copy", ""))
+    tab = hal.open_tab(address)
+    tab.type("Title", "Harbor")
+    tab.click("Rounds")
+    tab.click("Campus")
+    tab.click("Copy to a new round")
+    expect tab.value("Title") == "Campus"
+    tab.type("Title", "Campus, north")
+    tab.click(each("Save as a draft", "Cancel", "Rounds"))
+    tab.click("Rounds")
+    if button.is_empty() { tab.visit(address) } else { tab.click(button) }
+    expect tab.value("Title") == "Harbor"
+  })
+}
+
+test "a copy that hasn't been edited follows a correction to its original" with test_tabs {
+  play(() => {
+    (hal, id) = campus.drafted_round()
+    (tab, plan) = (begin_copy(hal, id), hal.send(Server.plans.get(id)))
+    _ = hal.send(Server.plans.update(id, Edit.of(plan, campus_plan(tower: 25))))
+    wait(15s)
+    expect saved_landmarks(hal, save_form(tab))
+      == ["Bridge 350", "Library 100", "Station 200", "Tower 25"]
+  })
+}
+
+test "what's typed for a copy can still be saved after its original is deleted" with test_tabs {
+  play(() => {
+    (Room { id, hal, .. }, ida) = closed_campus()
+    tab = begin_copy(ida, id)
+    tab.type("Bearing 2", "100")
+    delete_round(hal, id)
+    wait(15s)
+    expect tab.has_text(css("main"), "It may have been deleted.")
+    if each(false, true) {
+      tab.reload()
+      tab.click("Continue here")
+    }
+
+    expect saved_landmarks(ida, save_form(tab)) == ["Gate 0", "Library 100", "Tower 180"]
+  })
 }

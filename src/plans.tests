@@ -149,6 +149,7 @@ type Typing =
   | correct(FormRow, Bearing)
 
 type Typings = List<Typing> where 1 <= it.size <= 6
+type Form = new | edited | copied
 type Interruption = reload | link_and_back | link_and_return | closed_tab
 
 fn row_count(tab: BrowserTab) -> Int { tab.count(css(".landmark-row")) }
@@ -177,14 +178,19 @@ fn in_the_form(tab: BrowserTab) -> (Text, List<(Text, Text)>) {
 }
 
 test "whatever a host has typed for a round is there when they come back to it" (
-  is_new: Bool,
+  form: Form,
   typings: Typings,
   interruption: Interruption,
 ) with test_tabs {
   set_time_limit(5m)
   play(() => {
     (hal, id) = drafted_round()
-    address: Text = if is_new { "/new-round" } else { "/rounds/{id}/edit" }
+    address: Text = match form {
+      :new => "/new-round"
+      :edited => "/rounds/{id}/edit"
+      :copied => "/rounds/{id}/copy"
+    }
+
     var tab = hal.open_tab(address)
     fill_in(tab, typings)
     typed = in_the_form(tab)
@@ -211,11 +217,11 @@ test "whatever a host has typed for a round is there when they come back to it" 
 test "saving, Cancel and signing out each clear what a host had typed" with test_tabs {
   play(() => {
     (hal, id) = drafted_round()
-    (address, save) = if each(true, false) {
-      (Text("/new-round"), "Save as a draft")
-    } else {
-      ("/rounds/{id}/edit", "Save")
-    }
+    (address, save) = each(
+      (Text("/new-round"), "Save as a draft"),
+      ("/rounds/{id}/edit", "Save"),
+      ("/rounds/{id}/copy", "Save as a draft"),
+    )
 
     tab = hal.open_tab(address)
     tab.type("Title", "Harbor")

@@ -1,4 +1,5 @@
-// The form in which a host makes a round, or edits one.
+// The form in which a host makes a round, copies one or edits one.
+import calls
 import drafts
 import editing { Draft }
 import icons { Icon }
@@ -28,9 +29,27 @@ view NewRoundScreen() at "/new-round" in Shell {
   }
 }
 
-view NewRoundForm() {
+// Unsaved typing is kept by its screen's address, so a copy replaces no other new round's.
+view CopyRoundScreen(id: Text) at "/rounds/{id}/copy" in Shell {
+  // This isn't awaited, or deleting the original would take the form away with what's typed in it.
+  live latest = Server.plans.copy_of(id)
+  live original = calls.keep_previous(@latest)
+
+  <title>"New round"</title>
+  <h1>"New round"</h1>
+  if @latest.failure is some(refusal) { <p class="alert warning">{refusal.message}</p> }
+  if @original.value is not none or (@latest.failure is not none and drafts.exists("round")) {
+    <NewRoundForm original={@original.value}/>
+  }
+}
+
+view NewRoundForm(original: Plan? = none) {
   var draft = Draft<Plan>.blank().preset((edit plan) => {
-    for row in 0..fewest_landmarks { plan.landmarks.add().form_key.set(row) }
+    if original is some(copied) {
+      plan.set(copied)
+    } else {
+      for row in 0..fewest_landmarks { plan.landmarks.add().form_key.set(row) }
+    }
   })
 
   <form

@@ -44,6 +44,11 @@ view RoundScreen(
         )}
       />
     }
+    if @round.may_copy {
+      <a class="button" href="/rounds/{id}/copy">
+        <Icon name={icons.copy_plus}/>"Copy to a new round"
+      </a>
+    }
     if @round.may_run_again { <RunAgainButton id={id}/> }
     if @round.may_delete {
       <RoundMenu heading={@heading} may_edit={@round.may_edit}/>
