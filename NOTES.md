@@ -71,7 +71,8 @@ Copies:
 - Once a round is open, its true bearings stay off the host's screen until they ask, since contestants are in the room. That goes for the form that edits it too, and they have to ask again at each visit. A later group's stay off even as a draft, and opening it hides them again. The Spokes and Landmarks tabs of a closed group's or the overall results still show them.
 - What a host has typed for a round stays on their device until they save it, cancel or sign out. "New round" and each round's copy keep theirs apart, so none replaces another's.
 - "Copy to a new round" opens the form for a new round with the original's title, without a group number, and its instructions, landmarks and bearings. All of it can be edited, even in a later group's copy. The landmarks are in alphabetical order.
-- The copy of an open round, or of a later group's draft, keeps the bearings off the screen until the host asks, both in the form and on the draft's screen that saving leads to. At later visits it's like any draft, and shows them. A closed round's copy shows them at once, as its results do.
+- While the original or another group of its series is open, or is your own later group's draft, a copy keeps the bearings off the screen until you ask. That goes for the form, and for the draft's screen that saving leads to. At later visits it's like any draft, and shows them.
+- A copy's form follows changes to the original until you type in it. If the original is deleted, the form says so and can still be saved.
 - A contestant who has typed an angle without saving it is asked before they move to another landmark.
 - A close is refused if it would leave someone unranked whom the host wasn't warned about, or if someone has finished who wasn't on the list when the question was asked. The refusal names all who finished unseen, and offers "Close anyway", which says that whoever hasn't finished won't be ranked. That doesn't ask again, even if yet another person finishes.
 - An admin who closes a round gets the same warning, refusal and "Close anyway" as its host.

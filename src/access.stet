@@ -7,7 +7,7 @@ import server/private_rows
 import ../share/angles { Bearing }
 import ./proofs/finishing
 import ./roles { Role }
-import ./state { Round, State }
+import ./state { Round, Stage, State }
 
 // ## Rounds
 
@@ -127,6 +127,21 @@ pub fn round_to_copy(db: State, user: User, id: Str) -> Round {
   fail calls.forbidden(
     "This round's true bearings are hidden, so it can't be copied until it's closed."
   )
+}
+
+// The stage of the series' round whose contestants may be in the room, if the user may know of one.
+// That's an open round, or their own later group's draft.
+pub fn stage_in_play(db: State, user: User, series_id: Str) -> Stage? {
+  ids = db.group_ids(series_id)
+  if ids.any(id => db.rounds.get(id)?.stage == :open) { return :open }
+  has_next_group = ids.any(id => {
+    db.rounds.get(id) is some(it)
+      and it.stage is :draft
+      and it.rerun is not none
+      and is_host_of(user, it)
+  })
+
+  if has_next_group { :draft } else { none }
 }
 
 // Why someone can't answer in a later group. Either way, they could have seen its true bearings.

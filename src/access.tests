@@ -265,7 +265,7 @@ test "nobody else can tell what order a host listed the landmarks in, even after
     answer(ann, id, [10, 20, 30, 40])
     if is_closed {
       close_round(hal, id)
-      copy_id = admin.send(Server.plans.create(admin.send(Server.plans.copy_of(id))))
+      copy_id = admin.send(Server.plans.create(admin.send(Server.plans.copy_of(id)).plan))
       _ = admin.send(Server.plans.get(copy_id))
     }
   })

@@ -5,7 +5,7 @@ import server/scenarios { TestClient, kill, start, wait }
 import ./account { joined, signed_in }
 import ./campus {
   Room, answer, campus_plan, close_round, delete_round, open_next_group, player, seen_by,
-  strike_out, with_bearings,
+  spokes_drawn, strike_out, with_bearings,
 }
 import ./hosting
 import ./main { play }
@@ -29,7 +29,7 @@ fn closed_campus() -> (Room, TestClient) {
 
 // Saves a copy without edits, and returns its id.
 fn save_copy(host: TestClient, id: Str) -> Text {
-  host.send(Server.plans.create(host.send(Server.plans.copy_of(id))))
+  host.send(Server.plans.create(host.send(Server.plans.copy_of(id)).plan))
 }
 
 fn saved_landmarks(host: TestClient, id: Str) -> List<Text> {
@@ -57,7 +57,7 @@ test "another host who played and an admin who didn't each get a draft of their 
 // Returns why that person can't copy the round, or none if they can. Its screen has to agree.
 fn refusal_to_copy(person: TestClient, id: Str) -> Text? {
   is_offered = person.send(Server.rounds.get(id)).may_copy catch _ { false }
-  plan = person.send(Server.plans.copy_of(id)) catch refusal {
+  plan = person.send(Server.plans.copy_of(id)).plan catch refusal {
     expect not is_offered
     return copy refusal.message
   }
@@ -117,7 +117,7 @@ test "a saved copy outlasts its original's edits, its deletion and a restart" {
     ]
 
     id = hal.send(Server.plans.create(Plan { ..campus_plan("Park"), landmarks }))
-    retitled = Plan { ..hal.send(Server.plans.copy_of(id)), title: "Park, north" }
+    retitled = Plan { ..hal.send(Server.plans.copy_of(id)).plan, title: "Park, north" }
     copy_id = hal.send(Server.plans.create(retitled))
     park = hal.send(Server.plans.get(id))
     _ = hal.send(Server.plans.update(id, Edit.of(park, with_bearings(park, [200, 1, 5]))))
@@ -335,9 +335,80 @@ test "what's typed for a copy can still be saved after its original is deleted" 
     expect tab.has_text(css("main"), "It may have been deleted.")
     if each(false, true) {
       tab.reload()
+      tab.click("Show the true bearings")
       tab.click("Continue here")
     }
 
     expect saved_landmarks(ida, save_form(tab)) == ["Gate 0", "Library 100", "Tower 180"]
+  })
+}
+
+fn shows_a_bearing(tab: BrowserTab) -> Bool {
+  not spokes_drawn(tab, "truth").is_empty() or tab.screen().contains("180")
+}
+
+type InPlay = open_round | next_groups_draft | earlier_group
+
+test "a copy hides bearings that are being played for, until the host asks" with test_tabs {
+  play(() => {
+    Room { id, hal, .. } = Room()
+    copied = each(InPlay.all)
+    if copied is not :open_round { close_round(hal, id) }
+    if copied is :earlier_group { _ = open_next_group(hal, id) }
+    tab = begin_copy(
+      hal,
+      if copied is :next_groups_draft { hal.send(Server.series.run_again(id)) } else { id },
+    )
+    expect tab.value("Landmark 3") == "Tower" and not shows_a_bearing(tab)
+    expect tab.is_disabled("Add a landmark")
+    if each(false, true) {
+      tab.click("Show the true bearings")
+      expect landmarks_in_form(tab) == campus_landmarks
+    }
+
+    copy_id = save_form(tab)
+    expect saved_landmarks(hal, copy_id) == campus_landmarks and not shows_a_bearing(tab)
+    tab.click("Show the true bearings")
+    expect spokes_drawn(tab, "truth") == ["1 at 0", "2 at 90", "3 at 180"]
+  })
+}
+
+test "a copy's form hides its bearings when the original is opened, and at each visit"
+    with test_tabs {
+  play(() => {
+    (Room { id, hal, .. }, _) = closed_campus()
+    is_next_group = each(false, true)
+    draft_id = if is_next_group {
+      hal.send(Server.series.run_again(id))
+    } else {
+      save_copy(hal, id)
+    }
+
+    tab = begin_copy(hal, draft_id)
+    if is_next_group { tab.click("Show the true bearings") }
+    expect shows_a_bearing(tab)
+    hal.send(Server.hosting.open(seen_by(hal, draft_id)))
+    wait(15s)
+    warning = "A bearing here isn't the same as the original's."
+    expect not shows_a_bearing(tab) and not tab.is_visible(warning)
+
+    tab.click("Show the true bearings")
+    tab.type("Bearing 1", "180")
+    tab.reload()
+    expect not shows_a_bearing(tab) and tab.is_visible(warning)
+    expect saved_landmarks(hal, save_form(tab)) == ["Gate 180", "Library 90", "Tower 180"]
+  })
+}
+
+test "another host's copy hides the bearings once the next group is open, and no sooner"
+    with test_tabs {
+  play(() => {
+    (Room { id, hal, .. }, ida) = closed_campus()
+    next_id = hal.send(Server.series.run_again(id))
+    tab = begin_copy(ida, id)
+    expect shows_a_bearing(tab) and not shows_a_bearing(begin_copy(hal, id))
+    hal.send(Server.hosting.open(seen_by(hal, next_id)))
+    wait(15s)
+    expect not shows_a_bearing(tab)
   })
 }

@@ -10,7 +10,7 @@ import ../share/angles { Bearing }
 import ../share/round_size { fewest_landmarks, most_landmarks }
 import ./access
 import ./roles { Role }
-import ./state { Landmark, Round, State }
+import ./state { Landmark, Round, Stage, State }
 import ./valid_series
 
 pub type Title = state.Title
@@ -48,13 +48,17 @@ export query get(user: User, db: State, id: Text) -> Plan {
   saved_plan(db, user, id)
 }
 
-// What the form for a copy of that round starts with. `create` saves it, like any other plan.
-export query copy_of(user: User, db: State, id: Text) -> Plan {
+// A round that's being copied. The form starts with `plan`, which `create` saves like any other.
+// `stage_in_play` is there while its bearings are being played for, in this round or another group.
+pub data Original { plan: Plan, stage_in_play: Stage? }
+
+export query copy_of(user: User, db: State, id: Text) -> Original {
   round = access.round_to_copy(db, user, id)
 
   // The original's keys would show the order in which its host listed the landmarks.
   positions = List.filled_by(round.landmarks.size, position => position)
-  plan_of(round, access.true_bearings(db, user, id), positions)
+  plan = plan_of(round, access.true_bearings(db, user, id), positions)
+  Original { plan, stage_in_play: access.stage_in_play(db, user, round.series_id(id)) }
 }
 
 // Saves a draft, and returns its id.

@@ -10,14 +10,14 @@ import ./compass { Compass, Marker, Spokes }
 import ./players { PlayerList }
 import ./wording { is_later_group }
 
-pub view HostDesk(round: RoundView) {
+pub view HostDesk(round: RoundView, is_discreet: Bool) {
   live heading = round.heading
   live is_draft = @heading.stage is :draft
 
   // Contestants are in the same room as this screen, so once the round is open, the bearings aren't
   // even fetched until the host asks. The next group may come in while theirs is still a draft.
   var is_peeking = false
-  live hides_bearings = not @is_draft or is_later_group(@heading)
+  live hides_bearings = is_discreet or not @is_draft or is_later_group(@heading)
   live shows_bearings = not @hides_bearings or @is_peeking
 
   <div class="beside-compass">

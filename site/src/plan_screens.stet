@@ -7,7 +7,7 @@ import router
 import widgets/toasts
 import ../../share/round_size { fewest_landmarks, most_landmarks }
 import ../../src/account
-import ../../src/plans { Plan, PlannedLandmark }
+import ../../src/plans { Original, Plan, PlannedLandmark }
 import ../../src/rounds
 import ./compass { Compass, Marker, Spokes }
 import ./host_desk { PeekCaption }
@@ -39,18 +39,36 @@ view CopyRoundScreen(id: Text) at "/rounds/{id}/copy" in Shell {
   <h1>"New round"</h1>
   if @latest.failure is some(refusal) { <p class="alert warning">{refusal.message}</p> }
   if @original.value is not none or (@latest.failure is not none and drafts.exists("round")) {
-    <NewRoundForm original={@original.value}/>
+    // Typing can outlast its original, and nothing then says that it's safe to show.
+    hides_bearings = @original.value.map(it => it.stage_in_play is not none) else true
+    <NewRoundForm original={@original.value} hides_bearings={hides_bearings}/>
   }
 }
 
-view NewRoundForm(original: Plan? = none) {
+view NewRoundForm(original: Original? = none, hides_bearings: Bool = false) {
   var draft = Draft<Plan>.blank().preset((edit plan) => {
     if original is some(copied) {
-      plan.set(copied)
+      plan.set(copied.plan)
     } else {
       for row in 0..fewest_landmarks { plan.landmarks.add().form_key.set(row) }
     }
   })
+
+  var is_peeking = false
+  live shows_bearings = not hides_bearings or @is_peeking
+  live stage = original?.stage_in_play
+
+  // A copied row's key is its position in the original.
+  live is_corrected = original is some(copied) and @draft.landmarks.any(row => {
+    position = row.form_key.value() else return false
+    copied.plan.landmarks.get(position) is some(was) and row.bearing.value() != was.bearing
+  })
+
+  task hide_again {
+    restart on @stage
+
+    @is_peeking = false
+  }
 
   <form
     edits={edit @draft}
@@ -58,11 +76,21 @@ view NewRoundForm(original: Plan? = none) {
     on.submit={
       id = await Server.plans.create(form)
       form.reset()
-      router.push("/rounds/{id}")
+      if hides_bearings {
+        router.push("/rounds/{id}?discreet=true")
+      } else {
+        router.push("/rounds/{id}")
+      }
     }
   >
-    <drafts.Autosave name="round"/>
-    <PlanFields plan={edit @draft}><PrivateCaption/></PlanFields>
+    // Its messages can quote a bearing that was typed earlier.
+    <div hidden={not @shows_bearings}><drafts.Autosave name="round"/></div>
+    if @is_corrected and not @shows_bearings {
+      <p class="alert warning">"A bearing here isn't the same as the original's."</p>
+    }
+    <PlanFields plan={edit @draft} shows_bearings={@shows_bearings}>
+      if hides_bearings { <PeekCaption is_peeking={edit @is_peeking}/> } else { <PrivateCaption/> }
+    </PlanFields>
     <footer>
       <button class="primary">"Save as a draft"</button>
       <button
@@ -204,6 +232,8 @@ view LandmarkRows(edit plan: Draft<Plan>, fixed: Fixed, shows_bearings: Bool) {
   <p class="muted">
     if fixed is :list_and_bearings {
       "Every group has the same landmarks and bearings, so they can't be changed."
+    } else if not shows_bearings and fixed is :nothing {
+      "To add a landmark or correct a bearing, first press “Show the true bearings”."
     } else if not shows_bearings {
       "To correct a bearing, first press “Show the true bearings”."
     } else if fixed is :list {
@@ -224,7 +254,11 @@ view LandmarkRows(edit plan: Draft<Plan>, fixed: Fixed, shows_bearings: Bool) {
   }
   if fixed is :nothing and @count < most_landmarks {
     <div>
-      <button type="button" on.click={@plan.landmarks.add().form_key.set(Random.below(1 << 50))}>
+      <button
+        type="button"
+        disabled={not shows_bearings}
+        on.click={@plan.landmarks.add().form_key.set(Random.below(1 << 50))}
+      >
         <Icon name={icons.plus}/>
         "Add a landmark"
       </button>

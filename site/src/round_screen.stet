@@ -19,11 +19,13 @@ import ./spreadsheet
 import ./spreadsheet { DownloadButton }
 import ./wording { full_title }
 
-// The address keeps which part of the results is showing, and whose spokes.
+// The address keeps which part of the results is showing, and whose spokes. `discreet` keeps a
+// draft's bearings off the screen, for a copy of ones that are being played for.
 view RoundScreen(
   id: Text,
   edit tab: ResultsTab? = none,
   edit person: Text = "",
+  discreet: Bool = false,
 ) at "/rounds/{id}" in Shell {
   live round = await Server.rounds.get(id)
   live is_admin = await Server.account.is_admin()
@@ -67,7 +69,7 @@ view RoundScreen(
     />
   } else if @heading.is_mine {
     // Asking for a draft's bearings doesn't count once it's open.
-    <HostDesk key={@heading.stage.name} round={@round}/>
+    <HostDesk key={@heading.stage.name} round={@round} is_discreet={discreet}/>
   } else {
     if @is_admin { <DisabledHostNotice round={@round}/> }
     <AnswerSheet round={@round}/>
