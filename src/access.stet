@@ -132,6 +132,18 @@ pub fn round_to_copy(db: State, user: User, id: Str) -> Round {
 // The stage of the series' round whose contestants may be in the room, if the user may know of one.
 // That's an open round, or their own later group's draft.
 pub fn stage_in_play(db: State, user: User, series_id: Str) -> Stage? {
+  spec has_open = any id: Text {
+    db.is_group_of(id, series_id) and db.rounds.row(id)?.stage == :open
+  }
+
+  spec has_own_draft = any id: Text {
+    db.rounds.row(id) is some(saved)
+      and saved.rerun?.series_id == series_id
+      and (saved.stage, saved.host_id) == (:draft, user.id)
+  }
+
+  claim result == if has_open { some(:open) } else if has_own_draft { some(:draft) } else { none }
+
   ids = db.group_ids(series_id)
   if ids.any(id => db.rounds.get(id)?.stage == :open) { return :open }
   has_next_group = ids.any(id => {

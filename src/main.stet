@@ -19,6 +19,7 @@ import ./overall
 import ./people
 import ./plans
 import ./privacy
+import ./proofs/copies
 import ./round_names
 import ./rounds
 import ./routes

@@ -53,6 +53,13 @@ export query get(user: User, db: State, id: Text) -> Plan {
 pub data Original { plan: Plan, stage_in_play: Stage? }
 
 export query copy_of(user: User, db: State, id: Text) -> Original {
+  claim succeeds
+    == (user.role >= Role.host.rank()
+      and access.is_shown_to(db, user, id)
+      and (db.rounds.row(id)?.host_id == user.id or db.rounds.row(id)?.stage == :closed))
+
+  claim if succeeds { result.plan.is_saved_as(db, id) }
+
   round = access.round_to_copy(db, user, id)
 
   // The original's keys would show the order in which its host listed the landmarks.

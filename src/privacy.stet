@@ -160,6 +160,16 @@ pub fn plan_keeps_secrets(a: State, b: State, user: User, id: Text) -> ProofOnly
   proof_only(identical(first, second))
 }
 
+pub fn copy_keeps_secrets(a: State, b: State, user: User, id: Text) -> ProofOnly<Bool>
+    fails nothing {
+  proved require look_alike(a, b, user)
+  claim result
+
+  first = outcome(() => plans.copy_of(user, a, id))
+  second = outcome(() => plans.copy_of(user, b, id))
+  proof_only(identical(first, second))
+}
+
 // `hosting.may_close` is this function, on the saved state and accounts.
 pub fn offer_to_close_keeps_secrets(
   a: State,
