@@ -1,7 +1,9 @@
 // Copying a round as the start of a new one.
 import calls { Edit }
 import test_tabs { BrowserTab, css }
+import unicode
 import server/scenarios { TestClient, kill, start, wait }
+import ../share/angles { Bearing }
 import ./account { joined, signed_in }
 import ./campus {
   Room, answer, campus_plan, close_round, delete_round, open_next_group, player, seen_by,
@@ -11,7 +13,7 @@ import ./hosting
 import ./main { play }
 import ./overall
 import ./people { invited }
-import ./plans { Plan, PlannedLandmark }
+import ./plans { Instructions, LandmarkName, Plan, PlannedLandmark, Title }
 import ./rounds
 import ./series
 
@@ -218,6 +220,44 @@ test "a copy's form is filled in, and makes nothing until it's saved" with test_
       == ["1 Gate 0°", "2 Library 90°", "3 Tower 180°"]
     expect listed_ids(hal) == [copy copy_id, id]
     expect hal.send(Server.rounds.get(copy_id)).players.is_empty()
+  })
+}
+
+test "whatever a round's words and bearings are, its copy saves without edits and is the same" (
+  title: Title,
+  instructions: Instructions,
+  name: LandmarkName,
+  bearings: [Bearing; 4],
+) with test_tabs {
+  set_time_limit(5m)
+  play(() => {
+    (hal, _) = invited("Hal", :host)
+    var plan = Plan { ..with_bearings(campus_plan(title), bearings), instructions }
+    plan.landmarks[0].name = name
+
+    // No round lists a name twice, as plans.tests shows.
+    if plan.landmarks[1..].any(it => unicode.name_key(it.name) == unicode.name_key(name)) { return }
+    id = hal.send(Server.plans.create(plan))
+    copy_id = save_form(begin_copy(hal, id))
+    copied = hal.send(Server.plans.get(copy_id))
+    expect (copied.title, copied.instructions) == (title, instructions)
+    expect saved_landmarks(hal, copy_id) == saved_landmarks(hal, id)
+  })
+}
+
+test "the largest round is copied whole, and its copy has the usual limits" with test_tabs {
+  play(() => {
+    (hal, _) = invited("Hal", :host)
+    landmarks = List.filled_by(20, i => PlannedLandmark {
+      form_key: i,
+      name: "{i.zero_pad(2)}{"é".repeat(58)}",
+      bearing: 359 - i,
+    })
+
+    plan = Plan { title: "é".repeat(80), instructions: "é\n".repeat(500), landmarks }
+    tab = begin_copy(hal, hal.send(Server.plans.create(plan)))
+    expect not tab.is_visible("Add a landmark")
+    expect hal.send(Server.plans.get(save_form(tab))) == plan
   })
 }
 

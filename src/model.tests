@@ -207,6 +207,9 @@ fn Lab.check_all(self) {
     scores = List.filled_by(4, who => if round.is_closed { round.score(who) } else { none })
     for who, person in @people {
       found = copy person.send(Server.rounds.list()).first_where(it => it.heading.id == @ids[which])
+      may_copy = who < 2 and @may_see(who, which) and (who == which or round.is_closed)
+      expect bearings_in_copy(person, @ids[which])
+        == if may_copy { some(copy round.truths) } else { none }
       if not @may_see(who, which) {
         expect found is none
         expect person.send(Server.rounds.get(@ids[which])) fails e and e.kind is :forbidden
@@ -215,6 +218,7 @@ fn Lab.check_all(self) {
 
       shown = person.send(Server.rounds.get(@ids[which]))
       expect shown.my_guesses == whole.sheets[who] and shown.is_struck_out == whole.struck[who]
+      expect shown.may_copy == may_copy
       marked = everyone.filter(it => whole.struck[it] and who == which and not whole.is_closed)
       expect shown.struck_out.map(it => (it.id, it.name)).sorted()
         == marked.map(it => (copy @person_ids[it], Text(whole.names[it]))).sorted()
@@ -227,6 +231,15 @@ fn Lab.check_all(self) {
       expect listed.my_score.map(it => (it.error, Int(it.turn), it.turned_error)) == scores[who]
     }
   }
+}
+
+fn bearings_in_copy(person: TestClient, id: Str) -> List<Bearing>? {
+  original = person.send(Server.plans.copy_of(id)) catch refusal {
+    expect refusal.kind is :forbidden
+    return none
+  }
+
+  original.plan.landmarks.map(it => it.bearing)
 }
 
 fn check_screen(shown: RoundView, round: ModelRound, scores: [(Int, Int, Int)?], viewer: Int) {

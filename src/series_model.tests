@@ -5,11 +5,12 @@ import server/scenarios { TestClient, kill, start }
 import ../share/angles { Bearing }
 import ./account { signed_in }
 import ./answers
-import ./campus { delete_round, open_another, seen_by }
+import ./campus { answer, delete_round, open_another, seen_by }
 import ./hosting
 import ./main { play }
 import ./overall { OwnPlaces }
 import ./people { invited }
+import ./plans
 import ./rounds
 import ./series
 
@@ -32,6 +33,7 @@ type Step =
   | run_again(Age)
   | next_group  // Closes the newest, and runs it again.
   | delete(Age)
+  | play_copy(Age)  // which leaves the model as it was
   | crash
 
 type Steps = List<Step> where it.size <= 12
@@ -121,6 +123,7 @@ fn Lab.take(edit self, step: Step) {
       delete_round(@admin, @groups[at].id)
       @groups[at].is_deleted = true
     }
+    :play_copy(age) => @play_copy(@find(age) else never)
     :crash => {
       kill()
       start([])
@@ -161,6 +164,14 @@ fn Lab.run_again(edit self, at: Int) {
   id = @hal.send(again)
   @hal.send(Server.hosting.open(seen_by(@hal, id)))
   @groups.push(Group { id, number: 1 + @groups.count(it => it.is_closed) })
+}
+
+fn Lab.play_copy(self, at: Int) {
+  id = @hal.send(Server.plans.create(@hal.send(Server.plans.copy_of(@groups[at].id)).plan))
+  @hal.send(Server.hosting.open(seen_by(@hal, id)))
+  for person in @people { answer(person, id, [0]) }
+  @hal.send(Server.hosting.close_anyway(id))
+  expect @hal.send(Server.rounds.get(id)).heading.group == 1 and shown_whole(@hal, id) is none
 }
 
 // ## What people are shown
@@ -251,6 +262,7 @@ test "the server agrees with a plain model of a series through every kind of ste
     :withdraw(3),
     :run_again(0),
     :next_group,
+    :play_copy(0),
     :begin(0),
     :begin(3),
     :finish_perfectly(1),
@@ -267,6 +279,7 @@ test "the server agrees with a plain model of a series through every kind of ste
     :finish(3, [80, 190, 290, 110]),
     :begin(2),
     :close,
+    :play_copy(1),
     :delete(2),
     :delete(0),
     :crash,

@@ -4,7 +4,7 @@
 A room full of people on one address join, and answer 20 landmarks all at once. One more gives the
 true bearings, and is struck out. After the close the server is killed and started again, and its
 results are compared with ones that are worked out here. Then more full groups play the same round,
-and so are the overall results.
+and so are the overall results. Last, the round is copied, and the copy is played.
 """
 import pathlib
 import random
@@ -13,7 +13,8 @@ import time
 from concurrent.futures import ThreadPoolExecutor
 
 from support.lab import (
-    PASSWORD, Person, answer, join_everyone, open_next_group, open_round, refusal_to_answer, running_server,
+    PASSWORD, Person, answer, join_everyone, open_next_group, open_round, opened, refusal_to_answer,
+    running_server,
 )
 
 CONTESTANTS = 40
@@ -100,6 +101,13 @@ def play(folder):
         own = timed("One person's places", lambda: people[first_name].call("overall/get", id=round_id))
         places = {key: entries[0]["standing"][key] for key in ["place", "turned_place"]}
         assert own == {"own": places | {"ranked_count": GROUPS * CONTESTANTS}}, own
+
+        original = timed("The plan to copy", lambda: host.call("plans/copy_of", id=group_id))
+        copy_id = opened(host, host.call("plans/create", plan=original["plan"]))
+        assert [it["bearing"] for it in host.call("plans/get", id=copy_id)["landmarks"]] == truths
+        answer(people[first_name], copy_id, truths)
+        host.call("hosting/close_anyway", id=copy_id)
+        assert host.call("overall/get", id=round_id) == overall
 
 
 with tempfile.TemporaryDirectory() as scratch:
