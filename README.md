@@ -6,6 +6,8 @@ Those who played then see their guesses as spokes beside the true ones, and can 
 
 A host can run a closed round again for the next group, with the same landmarks and bearings. Earlier groups' contestants and admins can't answer in it. Once two groups have closed, the host and admins see everyone ranked together, and each ranked contestant sees just their own overall places.
 
+Hosts and admins can also copy a round as the start of a new one, and edit any of it before they save. That's any round of their own, or a closed one that they may read. Another host's open round can't be copied, since its bearings are secret until the close. A copy is an ordinary draft, and no part of the original's series, so those who played the original may play in it, although they've seen its bearings. Its own results show its bearings to whoever played it, even if the original or a later group is still open.
+
 The app can't tell who is in the room, or spot a second account. That's left to the host, who can strike out anyone who has answered, and put them back, until the close. Nor does anything stop a host from telling someone the bearings, or from playing under a second account themselves. The app can't stop earlier contestants from telling a later group, either. And it doesn't remember who was once an admin, so someone who read a group's results as one can play in a later group after losing that role.
 
 ## Starting it
@@ -28,6 +30,7 @@ Anyone can join as a contestant, with a code that's mailed to them, which `stet 
 - **Running a round again** (src/series.stet, valid_series.stet and state.stet). It's accepted exactly when the round is your own and closed, you're still a host or an admin, and its series has no draft or open group. That makes a draft with the same title, instructions, landmarks and bearings and no strikes, and changes no other round or any answer. A series' groups always have the same host and bearings and different numbers, and at most one isn't closed. A later group's landmarks and bearings never change.
 - **Nobody plays twice** (the same files, and src/answers.stet). A series that has been run again remembers each closed group's contestants, and nobody else, until its last group is deleted. None of them ever has an answer in its open group, and nobody is a contestant in two groups. Just they and admins are kept out of a later group, and can't give, change or take back an answer in it.
 - **Overall results** (src/overall.stet and access.stet). They list the contestants of the series' remaining closed groups, once each, with their group and their name at its close. Each is scored from their own saved answers against the same bearings, and placed by the same rule as in one round. While two or more groups are closed, the host and admins are sent all of that, a ranked contestant only their own two places and how many are ranked, and anyone else nothing.
+- **Copying a round** (src/plans.stet and proofs/copies.stet). A round's plan is given out for copying exactly when you're a host or an admin, and the round is your own, or is closed and you may read it. If that plan is saved as it came, the copy has the original's title, instructions and landmarks, each with the same bearing. Edited or not, it's a draft of your own, with no answers or strikes, in no earlier round's series, and saving it changes no other round. Answering, editing, opening, striking out, closing, running again or deleting a round changes nothing outside its own series, so neither a copy nor its original ever changes the other.
 - **Secrets** (src/privacy.stet). No reply or refusal about rounds, plans, answers or series depends on someone else's draft, on the order that another host listed their landmarks in, or, until the close, on another host's true bearings or another person's answers. None depends on anything about a closed round that you may not read, beyond its being closed, or on the answers of someone else who is struck out, except that the host can tell which landmarks those are for until the close. A series makes three exceptions: a later group has its number and the earlier groups' landmarks and bearings, you're told if you played before, and a ranked contestant gets their overall places. That holds for any number of rounds and people, and closing one round shows nothing of another. Nor does saving an answer or a bearing copy it to where others may see it.
 - **Reading a secret** (src/access.stet). Only three functions can read a saved bearing or answer. One is the query for the overall results, above. The other two return just that round's bearings, or that person's answers. Until the close, one gives them only to the host, and the other only to that person. After it, they give them only to those who may read the round, and a struck-out person's to nobody else. Nor can other code try all 360 values against one, since only the three exports that save them can make one to compare with.
 - **The landmarks' order** (src/proofs/landmark_order.stet) depends only on their names.
@@ -35,8 +38,9 @@ Anyone can join as a contestant, with a code that's mailed to them, which `stet 
 
 ### Where the proofs stop
 - They begin with an export's arguments and end with what it returns. They rest on Stet's store, sign-in and transport working as they say, and they say nothing of a call that panics.
-- The proofs of secrets cover the 16 exports in answers.stet, hosting.stet, overall.stet, plans.stet, rounds.stet and series.stet. For `hosting.may_close`, that's the function which it passes the saved state to. A new export needs a proof of its own, and can't get a round from access.stet until it's listed in src/main.stet. One that went straight to the tables could still show a draft, or compare two saved angles with each other, and only the tests would notice. The proofs don't cover how long a reply takes or when a screen refreshes, and they take the time and a new round's id as given. That a new round's id isn't that of a deleted original is checked on every call.
-- That a valid edit of an open round is accepted is only tested.
+- The proofs of secrets cover the 17 exports in answers.stet, hosting.stet, overall.stet, plans.stet, rounds.stet and series.stet. For `hosting.may_close`, that's the function which it passes the saved state to. A new export needs a proof of its own, and can't get a round from access.stet until it's listed in src/main.stet. One that went straight to the tables could still show a draft, or compare two saved angles with each other, and only the tests would notice. The proofs don't cover how long a reply takes or when a screen refreshes, and they take the time and a new round's id as given. That a new round's id isn't that of a deleted original is checked on every call.
+- That a valid edit of an open round is accepted is only tested, and so is that an unedited copy is.
+- The proof that a change stays in its series lists the mutations, so a new one has to be added to it.
 
 ## What's only tested
 `stet test --scripts` runs the tests.
@@ -47,7 +51,7 @@ Anyone can join as a contestant, with a code that's mailed to them, which `stet 
 - That a group's number is one more than how many have ever closed, which reason someone is given for being kept out, and the places within a group that the overall CSV file has. src/series_model.tests compares the numbers, who may play and the overall places with a plain model of a series.
 - Which spellings count as the same name for a landmark, and that the landmarks' order is the alphabet's.
 - Verdicts such as "Turned around".
-- Everything on the page, including that it sends what was typed and who was listed at the close, that it offers "Close anyway" and only what someone may do, the drawings, the averages and the CSV files. So is that an open round's or a later group's bearings stay off its host's screen until they ask, and that unsaved typing isn't lost without a word.
+- Everything on the page, including that it sends what was typed and who was listed at the close, that it offers "Close anyway" and only what someone may do, the drawings, the averages and the CSV files. So is that a copy's form starts with the plan that it was sent, that an open round's or a later group's bearings stay off its host's screen and a copy's form until they ask, and that unsaved typing isn't lost without a word.
 - Lost replies, answers and strikes that race the close, and crashes. test/full_room.py has 40 people answer 20 landmarks at once on the built server, in each of three groups.
 - Accounts and roles.
 
