@@ -222,7 +222,7 @@ test "no screen shows an open round's bearings unasked, however its host came to
     (hal, _) = invited("Hal", :host)
     id = hal.send(Server.plans.create(campus.with_bearings(campus_plan(), telltale_bearings)))
     left_open = addresses_within_reach(hal.open_tab("/")).map(address => hal.open_tab(address))
-    expect left_open.count(tab => shows_a_bearing(tab)) == 2  // The draft, and its form.
+    expect left_open.count(tab => shows_a_bearing(tab)) == 3  // The draft, its form and its copy's.
 
     hal.send(Server.hosting.open(seen_by(hal, id)))
     wait(15s)
