@@ -236,16 +236,6 @@ export mutation delete(user: User, edit db: State, seen: Seen<Heading>) {
     key.0 == seen.value.id or identical(db.guesses.row(key), (old db).guesses.row(key))
   }
 
-  // Nor a name, and no other series forgets anything.
-  claim if succeeds and (old db).rounds.row(seen.value.id) is some(saved) {
-    series_id = saved.series_id(seen.value.id)
-    db.closed_counts.differs_only_at(old db.closed_counts, series_id) and every key: (Text, Text) {
-      (key.0 == seen.value.id or db.kept_names.row(key) == (old db).kept_names.row(key))
-        and (key.0 == series_id
-          or db.past_contestants.row(key) == (old db).past_contestants.row(key))
-    }
-  }
-
   claim succeeds
     == ((old db).rounds.row(seen.value.id) is some(saved)
       and (saved.host_id == user.id or (user.role >= Role.admin.rank() and saved.stage != :draft))

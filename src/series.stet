@@ -157,12 +157,6 @@ pub fn forget_if_over(edit db: State, series_id: Str) {
     past_contestants: db.past_contestants,
   })
 
-  // No other series forgets anything.
-  claim db.closed_counts.differs_only_at(old db.closed_counts, series_id)
-  claim every key: (Text, Text) {
-    key.0 == series_id or db.past_contestants.row(key) == (old db).past_contestants.row(key)
-  }
-
   // A series that has a group left forgets nobody.
   claim every id: Text, key: (Text, Text) {
     if db.is_group_of(id, key.0) {

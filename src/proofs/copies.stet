@@ -110,6 +110,17 @@ pub fn change_stays_in_its_series(
       hosting.close(user, edit db, edit tx, id, listed, leaving_out)
     :close_anyway(id) => hosting.close_anyway(user, edit db, edit tx, id)
     :run_again(id) => _ = series.run_again(user, edit db, edit tx, id)
-    :delete(seen) => hosting.delete(user, edit db, seen)
+    :delete(seen) => {
+      hosting.delete(user, edit db, seen)
+      prove every key: (Text, Text) {
+        key.0 == seen.value.id or db.kept_names.row(key) == (old db).kept_names.row(key)
+      }
+
+      prove db.closed_counts.row(other_series_id) == (old db).closed_counts.row(other_series_id)
+      prove every key: (Text, Text) {
+        key.0 != other_series_id
+          or db.past_contestants.row(key) == (old db).past_contestants.row(key)
+      }
+    }
   }
 }
