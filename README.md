@@ -18,29 +18,42 @@ Open http://127.0.0.1:8081, sign in as that admin, and press "New round". It nee
 Anyone can join as a contestant, with a code that's mailed to them, which `stet run` prints. To have everyone invited instead, edit share/joining.stet. Admins make people hosts on the People screen, and can demote or disable each other.
 
 ## What's proved
-`stet prove` proves these.
+`stet prove` proves these, for the server. A *series* is a round and its reruns, which are its *groups*. A *contestant* is someone who has an answer in a round and isn't struck out.
 
 - **Scoring** (share/). An error is measured the short way around. The turn that's chosen leaves the least total error of any whole angle. If several do, it's the smallest, and clockwise first. The error after turning never exceeds the original.
-- **Results** (src/results.stet, ranking.stet and rounds.stet). A closed round lists everyone who gave an answer and wasn't struck out, once each, and ranks exactly those of them who answered every landmark. Each score comes from that person's own saved answers and that round's bearings, in the results and in the list of rounds, which has just those that you may see. A closed round can be read by exactly its host, admins and the people it lists. In each ranking, less error is a better place, equal errors share one, and the next places are skipped.
-- **A closed round stays as it is** (src/hosting.stet, state.stet and privacy.stet). Closing keeps the names that its host and contestants had. Short of deleting it, nothing can then change those, the round or its answers, and what its screen is sent depends on no other rows, apart from its link to the overall results.
-- **Striking out** (src/hosting.stet and privacy.stet). It's accepted, as is putting someone back, exactly when the round is your own and open, and that person has an answer in it. It changes no answer, and strikes out or puts back nobody else. After the close, everyone else is sent just what they would be if that person had never played.
-- **What's saved** (src/answers.stet, plans.stet and hosting.stet). An answer is saved as it was sent, and no other answer changes. An angle is accepted exactly when the round is open and has that landmark, you aren't its host, struck out or kept out of a later group, and your screen was up to date. Taking back your answers removes just yours, in that round. A new or corrected bearing is saved with its own landmark, and opening and closing leave it alone, so it's the one that's scored.
-- **What's accepted** (the same three files). A round is made, and a draft edited, exactly when the caller may do that and it has 3 to 20 landmarks with different names, or for a later group's draft, the ones that it had. Opening, deleting and taking back answers go through exactly when the caller may do that. All but making a round also need the screen to have been up to date. Deleting a round leaves every other round's answers alone.
-- **Finishing** (src/rounds.stet and hosting.stet). Someone counts as finished exactly when they've answered every landmark. An open round can be closed by its host, or by an admin while that host is disabled, and by nobody else. Their close is refused exactly when it would leave unranked someone whom they weren't warned about, or rank someone who wasn't on the list that their page sent. Those who are struck out don't count. Their "Close anyway" is never refused.
-- **Running a round again** (src/series.stet, valid_series.stet and state.stet). It's accepted exactly when the round is your own and closed, you're still a host or an admin, and its series has no draft or open group. That makes a draft with the same title, instructions, landmarks and bearings and no strikes, and changes no other round or any answer. A series' groups always have the same host and bearings and different numbers, and at most one isn't closed. A later group's landmarks and bearings never change.
-- **Nobody plays twice** (the same files, and src/answers.stet). A series that has been run again remembers each closed group's contestants, and nobody else, until its last group is deleted. None of them ever has an answer in its open group, and nobody is a contestant in two groups. Just they and admins are kept out of a later group, and can't give, change or take back an answer in it.
-- **Overall results** (src/overall.stet and access.stet). They list the contestants of the series' remaining closed groups, once each, with their group and their name at its close. Each is scored from their own saved answers against the same bearings, and placed by the same rule as in one round. While two or more groups are closed, the host and admins are sent all of that, a ranked contestant only their own two places and how many are ranked, and anyone else nothing.
-- **Copying a round** (src/plans.stet and proofs/copies.stet). A round's plan is given out for copying exactly when you're a host or an admin, and the round is your own, or is closed and you may read it. If that plan is saved as it came, the copy has the original's title, instructions and landmarks, each with the same bearing. Edited or not, it's a draft of your own, with no answers or strikes, in no earlier round's series, and saving it changes no other round. Answering, editing, opening, striking out, closing, running again or deleting a round changes nothing outside its own series, so neither a copy nor its original ever changes the other.
-- **Secrets** (src/privacy.stet). No reply or refusal about rounds, plans, answers or series depends on someone else's draft, on the order that another host listed their landmarks in, or, until the close, on another host's true bearings or another person's answers. None depends on anything about a closed round that you may not read, beyond its being closed, or on the answers of someone else who is struck out, except that the host can tell which landmarks those are for until the close. A series makes three exceptions: a later group has its number and the earlier groups' landmarks and bearings, you're told if you played before, and a ranked contestant gets their overall places. That holds for any number of rounds and people, and closing one round shows nothing of another. Nor does saving an answer or a bearing copy it to where others may see it.
-- **Reading a secret** (src/access.stet). Only three functions can read a saved bearing or answer. One is the query for the overall results, above. The other two return just that round's bearings, or that person's answers. Until the close, one gives them only to the host, and the other only to that person. After it, they give them only to those who may read the round, and a struck-out person's to nobody else. Nor can other code try all 360 values against one, since only the three exports that save them can make one to compare with.
-- **The landmarks' order** (src/proofs/landmark_order.stet) depends only on their names.
-- **Changes** (src/state.stet), for every mutation. Only a host or an admin makes a round, or edits or opens a draft. Only its own host changes it, except that an admin can close it while that host is disabled, and only they or an admin delete it. It only moves forward, opening fixes its landmarks, and closing fixes the rest. Only you change your answers, only while the round is open, and never in your own round or one that you're struck out or kept out of. Each answer is for one of its round's landmarks, and deleting a round deletes its answers and the names that it kept. Only you or an admin set your name. These are also checked at run time, before each change is saved.
+- **Results** (src/results.stet, ranking.stet and rounds.stet). A closed round lists each contestant once, and ranks exactly those who answered every landmark. Each score comes from that person's saved answers and that round's bearings, both in the results and in the list of rounds. In each ranking, less error is a better place, equal errors share one, and the next places are skipped.
+- **Who sees a round** (src/access.stet and rounds.stet). A draft is for its host alone, an open round is for everyone who is signed in, and a closed one is for its host, its contestants and admins. Your list has just the rounds that you may see.
+- **A closed round stays as it is** (src/hosting.stet, state.stet and privacy.stet). Its bearings, answers and results never change, and its host and contestants keep the names that they had at the close. It can be deleted, and its link to the overall results can come and go.
+- **Striking out** (src/hosting.stet and privacy.stet). You can strike someone out, or put them back, exactly when the round is your own and open, and they have an answer in it. That changes no answer, and nobody else's strike. After the close, everyone else gets the results that they would have if that person had never played.
+- **Answering** (src/answers.stet). An angle is accepted exactly when the round is open and has that landmark, you aren't its host, struck out or kept out of a later group, and the answer that it replaces is the one that your screen showed. It's saved as it was sent, and no other answer changes. Taking back your answers follows the same rules, and removes just yours, in that round.
+- **Making and editing a round** (src/plans.stet and hosting.stet). A host or an admin can make a round, or edit their own draft, exactly when it has 3 to 20 landmarks with different names. A later group's draft has to keep the ones that it had. An edit is refused if the round was edited elsewhere in the meantime. Each bearing is saved with its own landmark, and opening and closing leave it alone, so it's the one that's scored.
+- **Opening and deleting** (src/hosting.stet). Each goes through exactly when you may do it, and your screen had the round's current heading, which includes its stage and its landmarks' names. A changed bearing or a new answer that you haven't seen stops neither. Deleting a round leaves every other round's answers alone.
+- **Closing** (src/rounds.stet and hosting.stet). An open round can be closed by its host, or by an admin while that host is disabled, and by nobody else. A contestant has finished exactly when they've answered every landmark. A close is refused exactly when a contestant hasn't finished and you weren't warned about them, or has finished and wasn't on your list. "Close anyway" is never refused to someone who may close the round.
+- **Running a round again** (src/series.stet, valid_series.stet and state.stet). You can do that exactly when the round is your own and closed, you're still a host or an admin, and its series has no draft or open group. It makes a draft with the same title, instructions, landmarks and bearings and no strikes, and changes no other round or any answer. A series' groups always have the same host and bearings and different numbers, and at most one isn't closed. A later group's landmarks and bearings never change.
+- **No account competes twice in a series** (the same files, and src/answers.stet). A closed group's contestants are kept out of every later group, even if their own is deleted. So is anyone while they're an admin, and nobody else is. Someone who is kept out can't give, change or take back an answer.
+- **Overall results** (src/overall.stet and access.stet). They list each contestant of the series' remaining closed groups once, with their group and their name at its close. Everyone is scored and placed as they would be in one round. While two or more groups are closed, the host and admins are sent all of that. A ranked contestant is sent only their own two places and how many are ranked, and anyone else nothing.
+- **Copying a round** (src/plans.stet and proofs/copies.stet). You can start a copy exactly when you're a host or an admin, and the round is your own, or is closed and you may read it. Saved without edits, it has the original's title, instructions and landmarks, each with the same bearing. Edited or not, it's a draft of your own, with no answers or strikes, and is in no earlier round's series. Nothing that's done to a copy or its original changes the other.
+- **Secrets** (src/privacy.stet). No reply or refusal about rounds, plans, answers or series depends on any of these, however many rounds and people there are:
+  - Someone else's draft.
+  - Another host's true bearings, or another person's angles, until that round is closed. Which landmarks a contestant has answered isn't treated as a secret.
+  - Anything about a closed round that you may not read, beyond its being closed. A series makes three exceptions: a later group shows its number and what it took from the earlier ones, you're told if you played before, and a ranked contestant gets their overall places.
+  - The answers of someone else who is struck out, except that until the close the host can tell which landmarks they're for.
+  - The order in which another host listed their landmarks.
+- **Who can read a secret in the code** (src/access.stet and main.stet). Only three functions can read a saved bearing or answer, and each is proved to follow the rules above. Other code can't find one by trying all 360 values either, since only the three exports that save them can make one to compare with.
+- **Every change that's saved** (src/state.stet) follows these rules, which are also checked at run time:
+  - Only a host or an admin makes a round, or edits or opens a draft.
+  - Only its own host changes a round, except that an admin can close it while that host is disabled. Only its host or an admin deletes it, which deletes its answers and the names that it kept.
+  - A round only moves forward. Opening fixes its landmarks, and closing fixes the rest.
+  - Only you change your answers, only while the round is open, and never in your own round or one that you're struck out or kept out of. Each answer is for one of its round's landmarks.
+  - Only you or an admin set your name.
 
 ### Where the proofs stop
-- They begin with an export's arguments and end with what it returns. They rest on Stet's store, sign-in and transport working as they say, and they say nothing of a call that panics.
-- The proofs of secrets cover the 17 exports in answers.stet, hosting.stet, overall.stet, plans.stet, rounds.stet and series.stet. For `hosting.may_close`, that's the function which it passes the saved state to. A new export needs a proof of its own, and can't get a round from access.stet until it's listed in src/main.stet. One that went straight to the tables could still show a draft, or compare two saved angles with each other, and only the tests would notice. The proofs don't cover how long a reply takes or when a screen refreshes, and they take the time and a new round's id as given. That a new round's id isn't that of a deleted original is checked on every call.
-- That a valid edit of an open round is accepted is only tested, and so is that an unedited copy is.
-- The proof that a change stays in its series lists the mutations, so a new one has to be added to it.
+- **Bearings are kept secret one round at a time.** A copy has the same numbers, and closing it shows them to its contestants and admins, even while the original or a later group is open.
+- **The rules go by accounts and their present roles.** They don't stop someone with a second account, or a former admin, from playing with bearings that they've already read.
+- **The page isn't proved.** The proofs begin with a request's arguments and end with its reply. They rest on Stet's store, sign-in and transport working as they say, and they say nothing of a call that panics. They don't cover how long a reply takes or when a screen refreshes, and they take the time and a new round's id as given.
+- **The landmarks' order is only partly proved.** The function that sorts them goes by their names alone (src/proofs/landmark_order.stet). That a round is then saved in that order is only tested, and the secrecy of the order in which they were listed rests on that.
+- That a valid edit of an open round is accepted is only tested, and so is that an unedited copy is. That a new round's id isn't that of a deleted original is checked on every call.
+- **A new export needs proofs of its own.** Those of secrets cover the 17 exports in answers.stet, hosting.stet, overall.stet, plans.stet, rounds.stet and series.stet, or for `hosting.may_close`, the function that it calls. A new one can't get a round from access.stet until it's listed in src/main.stet. One that went straight to the tables could still show a draft, or compare two saved angles, and only the tests would notice. A new mutation also has to be added to the proof that a copy and its original stay apart.
 
 ## What's only tested
 `stet test --scripts` runs the tests.
@@ -51,7 +64,7 @@ Anyone can join as a contestant, with a code that's mailed to them, which `stet 
 - That a group's number is one more than how many have ever closed, which reason someone is given for being kept out, and the places within a group that the overall CSV file has. src/series_model.tests compares the numbers, who may play and the overall places with a plain model of a series.
 - Which spellings count as the same name for a landmark, and that the landmarks' order is the alphabet's.
 - Verdicts such as "Turned around".
-- Everything on the page, including that it sends what was typed and who was listed at the close, that it offers "Close anyway" and only what someone may do, the drawings, the averages and the CSV files. So is that a copy's form starts with the plan that it was sent, that an open round's or a later group's bearings stay off its host's screen and a copy's form until they ask, and that unsaved typing isn't lost without a word.
+- Everything on the page, including that it sends what was typed and who was listed at the close, that it offers "Close anyway" and only what someone may do, the drawings, the averages and the CSV files. So is that a copy's form starts with the plan that it was sent, that an open round's or a later group's bearings stay off its host's screen and a copy's form until they ask, and that unsaved typing isn't lost without a word. REVIEWS.md has a case where each of those last two fails.
 - Lost replies, answers and strikes that race the close, and crashes. test/full_room.py has 40 people answer 20 landmarks at once on the built server, in each of three groups.
 - Accounts and roles.
 
