@@ -29,3 +29,41 @@ README.md or NOTES.md admits the first four, so they aren't counted as bugs. I r
 3. **A former admin can win a later group.** Al read Group 1's bearings as an admin, was made a contestant, entered them in Group 2, and came first overall. Should a series remember who could read it?
 4. **One answer from a spare account gets the bearings for every later group.** An account that answered only Gate in Group 1 read all three at the close. A new account entered them in Group 2, and won with no error. The only defenses are striking out, and turning off open joining. Should someone who didn't finish see the bearings of landmarks that they skipped?
 5. **One long name pushes everyone's figures out of the rankings' view.** At 1280 pixels wide, a 43-character email address as a name left the best turns and verdicts beyond the table's edge. With 100 letters, the errors were too. A closed round keeps its names, so renaming doesn't help. Should such names wrap?
+
+## 2027-01-09, a second review, at 4a1f50d
+I looked where the review above didn't, and found four more bugs, all on the page. The last two are small. I found no mistake in the scoring, and no reply from the server that the rules forbid.
+
+**Tried in Chromium, against the built server:** the answer sheet and the edit form on a slow network and in an outage, and two edits that clash while the bearings are hidden. Also a shared computer after a sign-out or an ended session, joining with a reload halfway, 22 odd names, angles typed in four locales, the past rounds' search and sorting, and a phone's screen. On four series of 36 people with many ties, the overall rankings and their CSV file matched a scorer that I wrote separately, before and after a group was deleted. So did the slider, at all 360 turns.
+
+**Tried on the built server:** inviting members and disabled people, two admins demoting each other at once, and restarts with other values of ADMIN_EMAIL. A second server on the same data and a damaged store were refused, and a store that was cut short started with a warning. With 200 closed rounds of 40 people and 20 landmarks, the list of rounds took 0.06 s.
+
+As above, Hal hosts "Campus", with Gate at 0, Library at 90 and Tower at 180.
+
+### Bugs
+**1. A corrected bearing that fails to save is lost without a word, and the wrong person wins.**
+- **Input.** Campus is open. Ann has answered 0, 100, 180, and Bo 0, 90, 180. Hal presses "Correct a bearing" and "Show the true bearings", and changes Library to 100. The server goes down. He presses Save, and closes the tab two seconds later. Once the server is back, he opens the app in the same browser, goes to Campus and closes it.
+- **Right answer.** He's told that the correction may not have been saved, before he closes the round for good. README.md says that unsaved typing isn't lost without a word. When a contestant closes the tab on an answer that's still being sent, the browser asks first, and their next visit says that it may not have been saved.
+- **What happened.** The browser didn't ask. The list of rounds, the round's screen and the question at the close said nothing, and the bearings are hidden there. Library was scored at 90, so Bo won with 0° and Ann had 10°. Only the edit form mentions the correction, and he has no reason to go back to it. If he waits a few seconds longer before he closes the tab, he's asked to keep the page open, but the next visit is as silent.
+
+**2. An angle that's corrected during a slow save goes to the next landmark.**
+- **Input.** Replies take 0.7 s or more. Ann types 10 for Gate and presses Enter. While the screen still asks for Gate, she double-clicks the 10, or presses Ctrl+A, and types 20.
+- **Right answer.** The 20 stays with Gate, or she's told that it wasn't taken, as she is if she erases the 10 with Backspace. NOTES.md says that someone who has typed an angle without saving it is asked before they move to another landmark.
+- **What happened.** The sheet moved on to Library with 20 in its field, and no notice. Her next Enter saved it, which left Gate at 10 and Library at 20.
+
+**3. One contestant's name can make the warning at the close unreadable.**
+- **Input.** Ann renames herself "Ann" followed by U+202E, an invisible character that reverses text. She and Bob Smith each give one answer, and Hal presses "Close and show results".
+- **Right answer.** He can read that Ann and Bob Smith haven't finished and won't be ranked. That warning is all that protects Bob.
+- **What happened.** All that follows her name was drawn backward: "Anneb t'now dna ,dehsinif t'nevah htimS boB dna…". Her name looks ordinary on his list, and the round can still be closed.
+
+**4. A long title in Japanese stops the overall CSV file from downloading.** Seen on Linux.
+- **Input.** The title is 東 76 times, which is within the limit of 80. Two groups have closed, and Hal presses "Download as CSV" on the overall results.
+- **Right answer.** He gets the file, as he does with 70 of them. A closed round can't be retitled.
+- **What happened.** No file was saved, and the page said nothing. A single round's file failed in the same way with a title of 80 emoji.
+
+### For the owner to decide
+NOTES.md allows the first three, so they aren't counted as bugs. I reproduced each.
+
+1. **One press of Back shows an open group's bearings, after an ordinary session.** Hal closes Group 1, shows the room its Spokes tab, presses "Run it again" and opens Group 2. Back then shows all of the bearings, unasked. Should a closed group's Spokes and Landmarks tabs ask first while a later group is open?
+2. **Someone who misses by 40° on average can be "Well oriented".** For 0, 150, 240, the screen says "Turned 60° left, they miss by 20°. This is a good mental map, and it faces about the right way." Someone who answers 31, 90, 150 has about half that error, and is "Layout mixed up". Should "Well oriented" also limit the total error, or the turn?
+3. **An outsider who copies a contestant's name can't be told from them.** With two finished people called Ann, Hal's list has two identical rows. A wrong strike can only be undone until the close, so it rests on the real Ann noticing in time. Should the host see something that tells them apart?
+4. **On a phone, the host's list breaks names every six letters or so.** At 360 pixels wide, the row of someone who hasn't finished showed "Participant" as "Partici" and "pant". Should the progress bar give way to the name?
