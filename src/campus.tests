@@ -103,11 +103,9 @@ pub fn played_round() -> (TestClient, Text) {
   (hal, id)
 }
 
-// An open round that's small enough to score by eye, with Gate at 0, Library at 90 and Tower
-// at 180. Ann's error is 30, and 0 after turning. Bo's is 40 either way.
-pub data Room { id: Text, hal: TestClient, hal_id: Text, ann: TestClient, bo: TestClient }
-
-pub fn Room.new() -> Room {
+// Returns Hal, his id and that of an open round that's small enough to score by eye, with Gate at 0,
+// Library at 90 and Tower at 180.
+pub fn open_room() -> (TestClient, Text, Text) {
   (hal, hal_id) = invited("Hal", :host)
   landmarks: List<PlannedLandmark> = [
     PlannedLandmark { form_key: 0, name: "Gate", bearing: 0 },
@@ -117,6 +115,14 @@ pub fn Room.new() -> Room {
 
   id = hal.send(Server.plans.create(Plan { ..campus_plan(), landmarks }))
   hal.send(Server.hosting.open(seen_by(hal, id)))
+  (hal, hal_id, id)
+}
+
+// That round once two have answered. Ann's error is 30, and 0 after turning. Bo's is 40 either way.
+pub data Room { id: Text, hal: TestClient, hal_id: Text, ann: TestClient, bo: TestClient }
+
+pub fn Room.new() -> Room {
+  (hal, hal_id, id) = open_room()
   (ann, bo) = (player("Ann", id, [10, 100, 190]), player("Bo", id, [0, 120, 170]))
   Room { id, hal, hal_id, ann, bo }
 }
