@@ -103,8 +103,8 @@ pub fn played_round() -> (TestClient, Text) {
   (hal, id)
 }
 
-// Returns Hal, his id and that of an open round that's small enough to score by eye, with Gate at 0,
-// Library at 90 and Tower at 180.
+// Returns Hal, his id and that of an open round that's small enough to score by eye, with Gate at
+// 0, Library at 90 and Tower at 180.
 pub fn open_room() -> (TestClient, Text, Text) {
   (hal, hal_id) = invited("Hal", :host)
   landmarks: List<PlannedLandmark> = [

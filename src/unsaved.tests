@@ -1,8 +1,11 @@
 // What a host is told about typing that they haven't saved.
+import test_server { NetworkMode }
 import test_tabs { BrowserTab, css }
 import server/scenarios { TestClient, kill, start, wait }
+import ./account
 import ./campus { open_room, player, table_rows }
 import ./main { play }
+import ./plans
 
 with scenarios
 
@@ -81,5 +84,143 @@ test "a correction that's left by Back is mentioned until it's canceled, and doe
 
     expect close_by_page(tab) == ["1 Bo 0°", "2 Ann 10°"]
     expect tab.has_text(css("main"), warning) == not is_canceled
+  })
+}
+
+test "the question after a refused close mentions the correction too" with test_tabs {
+  play(() => {
+    (hal, id) = close_contest()
+    tab = hal.open_tab("/rounds/{id}")
+    correct_library(tab)
+    tab.back()
+    tab.click("Close and show results")
+    _ = player("Cy", id, [0])
+    wait(2s)
+    tab.click("Close it")
+    expect tab.is_visible("Close anyway") and tab.has_text(css("dialog"), warning)
+  })
+}
+
+test "a bearing whose save failed isn't quoted on the next screen until the host asks"
+    with test_tabs {
+  play(() => {
+    (hal, _, id) = open_room()
+    tab = hal.open_tab("/rounds/{id}")
+    correct_library(tab)
+    kill()
+    tab.click("Save")
+    wait(1m)
+    start([])
+    tab.click(each("Hide the true bearings", "Cancel", "Rounds"))
+    wait(15s)
+    expect not shows_library(tab)
+    tab.click("Show what you typed")
+    expect tab.has_text(css("main"), "You had typed: “100”")
+  })
+}
+
+test "a correction that the form isn't using goes at Cancel, or at a save once it has been seen"
+    with test_tabs {
+  play(() => {
+    (hal, _, id) = open_room()
+    first = hal.open_tab("/rounds/{id}")
+    correct_library(first)
+
+    // The next page can't tell whether this arrived, so it only lists what was typed.
+    first.set_network(:lost_request(99), only: "plans/update")
+    first.click("Save")
+    wait(1m)
+    first.close()
+    tab = hal.open_tab("/rounds/{id}")
+    wait(1m)
+    tab.set_network(:ok)
+
+    tab.click("Correct a bearing")
+    (is_seen, button) = (each(false, true), each("Save", "Cancel"))
+    if is_seen {
+      tab.click("Show the true bearings")
+      expect tab.value("Bearing 2") == "90" and tab.has_text(css("form"), "100")
+    }
+
+    tab.click(button)
+    expect is_warned(tab) == (button == "Save" and not is_seen)
+  })
+}
+
+test "a correction that's still being typed in one tab outlasts a save or Cancel in another"
+    with test_tabs {
+  play(() => {
+    (hal, _, id) = open_room()
+    (first, second) = (hal.open_tab("/rounds/{id}"), hal.open_tab("/rounds/{id}/edit"))
+    correct_library(first)
+    second.click("Show the true bearings")
+    second.click(each("Save", "Cancel"))
+    expect is_warned(second) and first.value("Bearing 2") == "100"
+  })
+}
+
+test "only the round that it was typed for warns of a correction, and only in that browser"
+    with test_tabs {
+  play(() => {
+    (hal, _, id) = open_room()
+    town_id = campus.open_another(hal, "Town")
+    correct_library(hal.open_tab("/rounds/{id}"))
+    expect not is_warned(hal.open_tab("/rounds/{town_id}"))
+    expect not is_warned(hal.open_tab("/rounds/{id}", browser: "phone"))
+  })
+}
+
+type Exit = back | link | closed_tab
+
+// What becomes of a correction before the host leaves the form.
+type Fate = never_sent | still_being_sent | failed | reply_is_late
+
+// Returns the tab that the host goes on in.
+fn leave_correction(tab: BrowserTab, fate: Fate, exit: Exit, host: TestClient) -> BrowserTab {
+  if fate is not :never_sent {
+    fault: NetworkMode = if fate is :reply_is_late { :late_reply(5s) } else { :lost_request(99) }
+    tab.set_network(fault, only: "plans/update")
+    tab.click("Save")
+    wait(if fate is :failed { 45s } else { 2s })
+  }
+
+  match exit {
+    :back => tab.back()
+    :link => tab.click("Rounds")
+    :closed_tab => tab.close()
+  }
+
+  next = if exit is :closed_tab { host.open_tab("/") } else { tab }
+  wait(45s)
+  next.set_network(:ok)
+  wait(15s)
+  if next.address() == "/" { next.click(css("a.card")) }
+  next
+}
+
+test "however a host leaves the form, each tab warns exactly while a correction isn't saved"
+    with test_tabs {
+  set_time_limit(5m)
+  play(() => {
+    (hal, _, id) = open_room()
+    (first, other_tab) = (hal.open_tab("/rounds/{id}"), hal.open_tab("/rounds/{id}"))
+    correct_library(first)
+    tab = leave_correction(first, each(Fate.all), each(Exit.all), hal)
+    is_unsaved = hal.send(Server.plans.get(id)).landmarks[1].bearing != 100
+    for shown in [copy tab, copy other_tab] { expect is_warned(shown) == is_unsaved }
+
+    button = each("Save", "Cancel", "Sign out")
+    correct_library(tab)
+
+    // The form won't send the same thing again until it's told what became of it.
+    if button == "Save" and tab.is_visible("It wasn't saved") { tab.click("It wasn't saved") }
+    tab.click(button)
+    if button == "Sign out" {
+      account.sign_in_by_form(tab, "Hal", "a-password")
+      for shown in [copy tab, copy other_tab] { shown.visit("/rounds/{id}") }
+    }
+
+    wait(2s)
+    for shown in [tab, other_tab] { expect not is_warned(shown) }
   })
 }
