@@ -60,6 +60,10 @@ Copies:
 30. Nothing is made until a copy is saved. It's then an ordinary draft, hosted by whoever copied it, with no answers or strikes, and is no part of the original's series.
 31. Nothing done to a copy changes its original or the original's series, and nothing done to the original changes a saved copy.
 
+Typing:
+
+32. A host's corrected bearing is never left out without a word in the browser that has it.
+
 ## Other rules that a user would notice
 - Anyone may join, and play in an open round. Two people may have the same name.
 - A round that was closed before names were kept has the names that people had at the upgrade.
@@ -70,6 +74,9 @@ Copies:
 - If a round is opened while its edit form has a different list of landmarks, the form goes back to the saved list and bearings, and says so.
 - Once a round is open, its true bearings stay off the host's screen until they ask, since contestants are in the room. That goes for the form that edits it too, and they have to ask again at each visit. A later group's stay off even as a draft, and opening it hides them again. The Spokes and Landmarks tabs of a closed group's or the overall results still show them.
 - What a host has typed for a round stays on their device until they save it, cancel or sign out. "New round" and each round's copy keep theirs apart, so none replaces another's.
+- While a browser has anything unsaved from an open round's edit form, the round's screen and the questions at the close say that a correction may be unsaved. The host may still close, and the closed round's screen then goes on saying so.
+- Earlier typing that the edit form isn't using goes at Cancel, and at a save if the bearings were showing, since that's when it's listed. What another tab is still using stays.
+- Once a host has typed in a round's form, a notice that would quote their typing waits for "Show what you typed", since that may be a bearing.
 - "Copy to a new round" opens the form for a new round with the original's title, without a group number, and its instructions, landmarks and bearings. All of it can be edited, even in a later group's copy. The landmarks are in alphabetical order.
 - While the original or another group of its series is open, or is your own later group's draft, a copy keeps the bearings off the screen until you ask. That goes for the form, and for the draft's screen that saving leads to. At later visits it's like any draft, and shows them.
 - A copy's form follows changes to the original until you type in it. If the original is deleted, the form says so and can still be saved.

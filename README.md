@@ -10,6 +10,8 @@ Hosts and admins can also copy a round as the start of a new one, and edit any o
 
 The app can't tell who is in the room, or spot a second account. That's left to the host, who can strike out anyone who has answered, and put them back, until the close. Nor does anything stop a host from telling someone the bearings, or from playing under a second account themselves. The app can't stop earlier contestants from telling a later group, either. And it doesn't remember who was once an admin, so someone who read a group's results as one can play in a later group after losing that role.
 
+If a host has typed a correction and it isn't saved, the round's screen and the question at the close say so. That's only in the browser where it was typed. Another browser can't know, so a round that's closed from there gets no warning, and is scored against what was saved.
+
 ## Starting it
     ADMIN_EMAIL=you@example.com ADMIN_PASSWORD=… stet run --watch
 

@@ -8,6 +8,7 @@ import ../../src/plans
 import ../../src/rounds { Heading, Player, RoundView }
 import ./compass { Compass, Marker, Spokes }
 import ./players { PlayerList }
+import ./unsaved { has_unsaved_correction }
 import ./wording { is_later_group }
 
 pub view HostDesk(round: RoundView, is_discreet: Bool) {
@@ -153,7 +154,7 @@ view CloseButton(round: RoundView) {
       unfinished = round.players.filter(player => not player.has_finished)
       if await dialog.confirm(
         "Close this round?",
-        detail: close_warning(unfinished),
+        detail: with_correction_warning(round.heading.id, close_warning(unfinished)),
         accept: "Close it",
       ) {
         await close(round.heading.id, listed, unfinished.map(player => player.id))
@@ -170,13 +171,18 @@ fn close(id: Text, listed: List<Text>, leaving_out: List<Text>) {
     detail = "{refusal.message} Whoever hasn't finished won't be ranked."
     if await dialog.confirm(
       "Close this round anyway?",
-      detail: detail,
+      detail: with_correction_warning(id, detail),
       accept: "Close anyway",
       decline: "Leave it open",
     ) {
       await Server.hosting.close_anyway(id)
     }
   }
+}
+
+fn with_correction_warning(id: Str, detail: Str) -> Text {
+  if not has_unsaved_correction(id) { return detail }
+  "A correction to this round may be unsaved, and only what's saved will be scored. {detail}"
 }
 
 fn close_warning(unfinished: [Player]) -> Text {

@@ -7,6 +7,7 @@ import widgets/toasts
 import widgets/tooltips
 import ../../src/account
 import ./sign_in { SignInAgain }
+import ./unsaved { DiscreetNotices }
 
 // Goes around every screen.
 pub view Layout(children: view()) {
@@ -57,7 +58,7 @@ pub view Shell(children: view()) in Layout {
         <button class="ghost" on.click={Server.sign_out("/")}>"Sign out"</button>
       </div>
     </header>
-    <main class="flow">children()</main>
+    <main class="flow"><DiscreetNotices/>children()</main>
     <dialog.ConfirmDialog/>
     <toasts.ToastList/>
     <tooltips.Tooltips/>

@@ -12,6 +12,7 @@ import ../../src/rounds
 import ./compass { Compass, Marker, Spokes }
 import ./host_desk { PeekCaption }
 import ./layout { Field, Shell }
+import ./unsaved { unused_typing }
 import ./wording { full_title, is_later_group }
 
 // How much of a round's landmarks can no longer be changed.
@@ -157,7 +158,10 @@ view EditRoundScreen(id: Text) at "/rounds/{id}/edit" in Shell {
     edits={edit @draft}
     key={id}
     on.submit={
+      // Earlier typing is only listed beside the bearings, and isn't dropped unseen.
+      passed_over = if @shows_bearings { unused_typing() } else { [] }
       await Server.plans.update(id, form)
+      unsaved.discard(passed_over)
       router.push("/rounds/{id}")
     }
   >
@@ -174,6 +178,7 @@ view EditRoundScreen(id: Text) at "/rounds/{id}/edit" in Shell {
       <button
         type="button"
         on.click={
+          unsaved.discard(unused_typing())
           form.reset()
           router.push("/rounds/{id}")
         }

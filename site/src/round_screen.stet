@@ -17,6 +17,7 @@ import ./layout { Shell }
 import ./results_view { ResultsTab, ResultsView }
 import ./spreadsheet
 import ./spreadsheet { DownloadButton }
+import ./unsaved { has_unsaved_correction }
 import ./wording { full_title }
 
 // The address keeps which part of the results is showing, and whose spokes. `discreet` keeps a
@@ -57,6 +58,12 @@ view RoundScreen(
     }
     if @heading.is_mine { <NextStageButton round={@round}/> }
   </header>
+  if @heading.stage is not :draft and has_unsaved_correction(id) {
+    <p class="alert warning" role="status">
+      "A correction to this round may be unsaved. "
+      <a href="/rounds/{id}/edit">"Check it in the form"</a>
+    </p>
+  }
   if @heading.stage is not :closed and not @heading.instructions.is_blank() {
     <p class="instructions">{@heading.instructions}</p>
   }
