@@ -335,3 +335,26 @@ test "no move loses a typed angle unless the contestant agrees to that" (moves: 
     expect is_in_field or tab.has_text(css("body"), "You had typed: “007”")
   })
 }
+
+// Ann has typed 10 for Gate and pressed Enter, and the reply will take two seconds.
+fn slow_first_answer() -> (TestClient, Text, BrowserTab) {
+  ((_, _, id), ann) = (campus.open_room(), joined("Ann"))
+  tab = ann.open_tab("/rounds/{id}")
+  tab.set_network(:late_reply(2s))
+  type_answer(tab, "10")
+  (ann, id, tab)
+}
+
+test "an angle that's typed during a slow save is said not to be taken, and isn't the next answer"
+    with test_tabs {
+  play(() => {
+    (ann, id, tab) = slow_first_answer()
+    if each(true, false) { tab.press("ctrl+a") }
+    for key in ["2", "0"] { tab.press(key) }
+    wait(3s)
+    expect landmark_asked(tab) == ["Library"] and tab.value("Angle on the dial") == ""
+    expect tab.has_text(css("#notices"), "it didn't take what you typed: “20”")
+    tab.press("enter")
+    expect guesses_of(ann, id) == [some(10), none, none]
+  })
+}
