@@ -358,3 +358,56 @@ test "an angle that's typed during a slow save is said not to be taken, and isn'
     expect guesses_of(ann, id) == [some(10), none, none]
   })
 }
+
+type Stroke = digit | select_all | backspace | enter | paste | away_and_back
+
+fn pick(tab: BrowserTab, position: Int) {
+  tab.click(row_at(position))
+  if tab.is_visible("Go on without it") { tab.click("Go on without it") }
+}
+
+fn make_stroke(tab: BrowserTab, stroke: Stroke) {
+  match stroke {
+    :digit => tab.press("2")
+    :select_all => tab.press("ctrl+a")
+    :backspace => tab.press("backspace")
+    :enter => tab.press("enter")
+    :paste => tab.paste("Angle on the dial", "2")
+    :away_and_back => for position in [2, 0] { pick(tab, position) }
+  }
+}
+
+// What the contestant does once they've typed.
+type Afterward = waits | presses_enter | picks_another | types_on_past_the_reply
+
+test "whatever is typed while a landmark is being saved stays with it, or is said not to be taken"
+    with test_tabs {
+  set_time_limit(5m)
+  play(() => {
+    (ann, id, tab) = slow_first_answer()
+    for stroke in [each(Stroke.all), each(Stroke.all), :digit] { make_stroke(tab, stroke) }
+    expect landmark_asked(tab) == ["Gate"]
+    afterward = each(Afterward.all)
+    match afterward {
+      :waits => {}
+      :presses_enter => tab.press("enter")
+      :picks_another => pick(tab, 2)
+      :types_on_past_the_reply => {
+        wait(1800ms)
+        tab.press("2")
+        wait(400ms)
+        for key in ["0", "enter"] { tab.press(key) }
+      }
+    }
+
+    wait(5s)
+    expect guesses_of(ann, id)[1..].all(it => it is none)
+    field = tab.value("Angle on the dial")
+    if landmark_asked(tab) != ["Gate"] { expect field == "" }
+
+    // Whoever picks another landmark is asked first, and agrees to go on without it.
+    is_kept = field.contains("2") or "{guesses_of(ann, id)[0] else 0}".contains("2")
+    is_quoted = tab.texts(css("#notices")).any(it => it.contains("typed: “") and it.contains("2"))
+    expect is_kept or is_quoted or afterward is :picks_another
+  })
+}
