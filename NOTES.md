@@ -63,6 +63,7 @@ Copies:
 Typing:
 
 32. A host's corrected bearing is never left out without a word in the browser that has it.
+33. A typed angle never goes to another landmark.
 
 ## Other rules that a user would notice
 - Anyone may join, and play in an open round. Two people may have the same name.
@@ -81,6 +82,7 @@ Typing:
 - While the original or another group of its series is open, or is your own later group's draft, a copy keeps the bearings off the screen until you ask. That goes for the form, and for the draft's screen that saving leads to. At later visits it's like any draft, and shows them.
 - A copy's form follows changes to the original until you type in it. If the original is deleted, the form says so and can still be saved.
 - A contestant who has typed an angle without saving it is asked before they move to another landmark.
+- What's typed while an answer is being saved isn't taken, whether it's a correction or the next angle. The sheet moves on with an empty field, and quotes what it didn't take.
 - A close is refused if it would leave someone unranked whom the host wasn't warned about, or if someone has finished who wasn't on the list when the question was asked. The refusal names all who finished unseen, and offers "Close anyway", which says that whoever hasn't finished won't be ranked. That doesn't ask again, even if yet another person finishes.
 - An admin who closes a round gets the same warning, refusal and "Close anyway" as its host.
 - Someone who is struck out is told so on their answer sheet and on the round's card. Until the close, the host's list marks them. Everyone else's list, every count and the warning at the close leave them out.

@@ -32,6 +32,24 @@ pub view AnswerSheet(round: RoundView) {
     if @asking is none { @asking = @first_unanswered }
   }
 
+  // Stet holds the keys that are pressed during a save. When that ends, it enters them in the field
+  // that has the focus, and if none has, it says that they weren't taken. So the next landmark's
+  // field gets the focus only afterward.
+  var is_moving_on = false
+
+  task finish_moving_on {
+    run while @is_moving_on
+
+    await sleep(1ms)
+    @is_moving_on = false
+  }
+
+  fn move_on(answered: Int) {
+    if @asking != answered { return }
+    @asking = next_unanswered(round.my_guesses, answered)
+    @is_moving_on = true
+  }
+
   <div class="beside-compass">
     <div class="stack">
       if round.is_struck_out {
@@ -49,7 +67,8 @@ pub view AnswerSheet(round: RoundView) {
           round={round}
           position={position}
           typed={edit @typed}
-          on.saved={if @asking == value { @asking = next_unanswered(round.my_guesses, value) }}
+          takes_focus={not @is_moving_on}
+          on.saved={move_on(value)}
         />
       } else {
         <div class="card stack" role="status" tabindex="-1" autofocus>
@@ -101,7 +120,13 @@ fn next_unanswered(guesses: [Bearing?], answered: Int) -> Int? {
 }
 
 // `typed` follows the field, so that the compass can draw an answer before it's saved.
-view Question(round: RoundView, position: Int, edit typed: Bearing?, on.saved: Int) {
+view Question(
+  round: RoundView,
+  position: Int,
+  edit typed: Bearing?,
+  takes_focus: Bool,
+  on.saved: Int,
+) {
   live saved = round.my_guesses[position]
   var draft = Draft.of(@saved)
 
@@ -135,7 +160,7 @@ view Question(round: RoundView, position: Int, edit typed: Bearing?, on.saved: I
           autocomplete="off"
           aria-describedby="landmark-asked"
           required
-          autofocus
+          autofocus={takes_focus}
         />
       </label>
     </div>
