@@ -1,5 +1,5 @@
 // Keeping true bearings off the host's screen while a group is in the room.
-import test_tabs { BrowserTab, css }
+import test_tabs { BrowserTab, css, role }
 import server/scenarios { TestClient, wait }
 import ./account { signed_in }
 import ./campus { close_round, open_next_group, open_room, player, spokes_drawn, table_rows }
@@ -104,6 +104,138 @@ test "an open round's saved copy keeps its bearings hidden in its form, and afte
       == ["1 Gate 0°", "2 Library 90°", "3 Tower 180°"]
 
     tab.click("Edit the draft")
+    ask_for_bearings(tab)
+  })
+}
+
+// The second ranking repeats the first one's links.
+const links = "a[href]:not([aria-label='After turning'] a)"
+
+// Every address under `within` that links, menus and tabs lead to from `start`.
+fn addresses_from(tab: BrowserTab, start: Str, within: Str) -> List<Text> {
+  var addresses: List<Text> = [start], visited = 0
+  while visited < addresses.size {
+    tab.visit(addresses[visited])
+    visited += 1
+    if tab.is_visible("More") { tab.click("More") }
+    linked = tab.texts(css(links)).map(label => {
+      target = tab.attribute(css(links, text: label), "href") else panic("it's a link")
+      if target.starts_with("?") { "{tab.address().cut('?').0}{target}" } else { target }
+    })
+
+    tab.press("escape")
+    tabbed = tab.texts(role(:tab)).map(label => {
+      tab.click(role(:tab, label))
+      tab.address()
+    })
+
+    for address in linked + tabbed {
+      is_new = address.starts_with(within) and not addresses.has(address)
+      if is_new and not address.contains("person=") { addresses.push(address) }
+    }
+  }
+
+  addresses
+}
+
+// How the host's tab comes to a screen that it had been at before the group was opened.
+type Return = never_left | from_the_background | by_back_with_no_reply | by_reload
+
+test "no screen of a series shows an open group's bearings unasked, however its host returns to it"
+    with test_tabs {
+  set_time_limit(5m)
+  play(() => {
+    (hal, _, id) = ann_answers()
+    close_round(hal, id)
+    second_id = open_next_group(hal, id)
+    _ = player("Dee", second_id, [350, 80, 170])
+    close_round(hal, second_id)
+    (third_id, opener) = (hal.send(Server.series.run_again(id)), hal.open_tab("/"))
+
+    // A closed group no longer links to its form, but the browser's history does.
+    addresses =
+      addresses_from(opener, "/", "/rounds/") + ["/rounds/{id}/edit", "/rounds/{second_id}/edit"]
+    (way, tabs) = (each(Return.all), addresses.map(address => hal.open_tab(address)))
+
+    // Each closed group's Spokes, Landmarks and overall Landmarks, and the original's form.
+    expect tabs.count(tab => shows_a_bearing(tab)) == 2 * 3 + 1
+    for tab in tabs {
+      if tab.is_visible("Show the true bearings") { tab.click("Show the true bearings") }
+      if way is :from_the_background { tab.hide() }
+      if way is :by_back_with_no_reply { tab.click("Account") }
+    }
+
+    opener.visit("/rounds/{third_id}")
+    for button in ["Open the round", "Open it"] { opener.click(button) }
+    wait(3s)
+    if way is :from_the_background | :by_back_with_no_reply { opener.set_network(:offline) }
+    for tab in tabs {
+      match way {
+        :never_left => {}
+        :from_the_background => tab.show()
+        :by_back_with_no_reply => tab.back()
+        :by_reload => tab.reload()
+      }
+
+      expect not shows_a_bearing(tab)
+    }
+  })
+}
+
+test "Back doesn't show a draft's bearings if it has been opened on another device" with test_tabs {
+  play(() => {
+    (hal, id) = campus.drafted_round()
+    tab = hal.open_tab("/rounds/{id}{each("", "/edit", "/copy")}")
+    expect shows_a_bearing(tab)
+    tab.click("Account")
+    hal.send(Server.hosting.open(campus.seen_by(hal, id)))
+    tab.set_network(:offline)
+    tab.back()
+    expect not shows_a_bearing(tab)
+  })
+}
+
+test "nothing that an open round's saved copy leads to shows its bearings unasked" with test_tabs {
+  play(() => {
+    (hal, _, id) = open_room()
+    tab = hal.open_tab("/rounds/{id}/copy")
+    tab.click("Save as a draft")
+    saved_at = tab.address()
+    addresses = addresses_from(tab, saved_at, saved_at.cut('?').0)
+    expect addresses.size == 3  // The draft, its form and its own copy's.
+    for address in addresses {
+      tab.visit(address)
+      expect not shows_a_bearing(tab)
+      for button in ["Save", "Save as a draft", "Cancel"] {
+        if not tab.is_visible(button) { continue }
+        tab.click(button)
+        expect not shows_a_bearing(tab)
+        tab.visit(address)
+      }
+    }
+  })
+}
+
+test "asking counts for one visit to one tab, while one group is open" with test_tabs {
+  play(() => {
+    (hal, _, id) = ann_answers()
+    close_round(hal, id)
+    second_id = open_next_group(hal, id)
+    tab = hal.open_tab("/rounds/{id}")
+    for name in ["Spokes", "Landmarks", "Rankings", "Spokes"] {
+      tab.click(name)
+      if name != "Rankings" { ask_for_bearings(tab) }
+    }
+
+    tab.click("Hide the true bearings")
+    ask_for_bearings(tab)
+
+    // This tab never sees the time between the two groups.
+    tab.set_network(:offline)
+    close_round(hal, second_id)
+    _ = open_next_group(hal, id)
+    tab.set_network(:ok)
+    wait(45s)
     ask_for_bearings(tab)
   })
 }
