@@ -60,10 +60,14 @@ Copies:
 30. Nothing is made until a copy is saved. It's then an ordinary draft, hosted by whoever copied it, with no answers or strikes, and is no part of the original's series.
 31. Nothing done to a copy changes its original or the original's series, and nothing done to the original changes a saved copy.
 
+The screen in the room:
+
+32. While a group is open, none of its series' screens shows the host a true bearing until they ask.
+
 Typing:
 
-32. A host's corrected bearing is never left out without a word in the browser that has it.
-33. A typed angle never goes to another landmark.
+33. A host's corrected bearing is never left out without a word in the browser that has it.
+34. A typed angle never goes to another landmark.
 
 ## Other rules that a user would notice
 - Anyone may join, and play in an open round. Two people may have the same name.
@@ -73,13 +77,14 @@ Typing:
 - Landmarks are numbered in alphabetical order, so the order in which the host listed them gives nothing away.
 - While a round is open, its host can still correct the title, the instructions or, unless it's a later group, a true bearing.
 - If a round is opened while its edit form has a different list of landmarks, the form goes back to the saved list and bearings, and says so.
-- Once a round is open, its true bearings stay off the host's screen until they ask, since contestants are in the room. That goes for the form that edits it too, and they have to ask again at each visit. A later group's stay off even as a draft, and opening it hides them again. The Spokes and Landmarks tabs of a closed group's or the overall results still show them.
+- Once a round is open, its true bearings stay off the host's screen until they ask, since contestants are in the room. That goes for the form that edits it too, and they have to ask again at each visit. A later group's stay off even as a draft, and opening it hides them again.
+- While a group is open, the earlier groups' edit forms and Spokes and Landmarks tabs, and the overall Landmarks tab, wait for their host to ask too. Each tab asks for itself, and again for the next group. Rankings, downloads and what anyone else sees don't wait. A screen that hasn't yet heard whether a group is open waits as well, unless it's a draft that has just been fetched.
 - What a host has typed for a round stays on their device until they save it, cancel or sign out. "New round" and each round's copy keep theirs apart, so none replaces another's.
 - While a browser has anything unsaved from an open round's edit form, the round's screen and the questions at the close say that a correction may be unsaved. The host may still close, and the closed round's screen then goes on saying so.
 - Earlier typing that the edit form isn't using goes at Cancel, and at a save if the bearings were showing, since that's when it's listed. What another tab is still using stays.
 - Once a host has typed in a round's form, a notice that would quote their typing waits for "Show what you typed", since that may be a bearing.
 - "Copy to a new round" opens the form for a new round with the original's title, without a group number, and its instructions, landmarks and bearings. All of it can be edited, even in a later group's copy. The landmarks are in alphabetical order.
-- While the original or another group of its series is open, or is your own later group's draft, a copy keeps the bearings off the screen until you ask. That goes for the form, and for the draft's screen that saving leads to. At later visits it's like any draft, and shows them.
+- While the original or another group of its series is open, or is your own later group's draft, a copy keeps the bearings off the screen until you ask. That goes for the form, for the draft's screen that saving leads to, and for the forms that it links to and the screens after them. Reached from the list of rounds, it's like any draft, and shows them.
 - A copy's form follows changes to the original until you type in it. If the original is deleted, the form says so and can still be saved.
 - A contestant who has typed an angle without saving it is asked before they move to another landmark.
 - What's typed while an answer is being saved isn't taken, whether it's a correction or the next angle. The sheet moves on with an empty field, and quotes what it didn't take.

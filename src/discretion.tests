@@ -5,6 +5,7 @@ import ./account { signed_in }
 import ./campus { close_round, open_next_group, open_room, player, spokes_drawn, table_rows }
 import ./hosting
 import ./main { play }
+import ./people
 import ./series
 
 with scenarios
@@ -108,6 +109,23 @@ test "an open round's saved copy keeps its bearings hidden in its form, and afte
   })
 }
 
+test "a series' host is told which group is open, even as a contestant, and nobody else is" {
+  play(() => {
+    campus.Room { id, hal, hal_id, ann, .. } = campus.first_group()
+    (next_id, admin) = (hal.send(Server.series.run_again(id)), signed_in("admin"))
+    _ = campus.open_another(hal, "Town")
+    expect hal.send(Server.series.open_group(id)) is none
+    hal.send(Server.hosting.open(campus.seen_by(hal, next_id)))
+    admin.send(Server.people.set_role(hal_id, :contestant))
+    for round_id in [copy id, copy next_id] {
+      expect hal.send(Server.series.open_group(round_id)) == next_id
+      for other in [copy ann, copy admin] {
+        expect other.send(Server.series.open_group(round_id)) is none
+      }
+    }
+  })
+}
+
 // The second ranking repeats the first one's links.
 const links = "a[href]:not([aria-label='After turning'] a)"
 
@@ -207,7 +225,7 @@ test "nothing that an open round's saved copy leads to shows its bearings unaske
       tab.visit(address)
       expect not shows_a_bearing(tab)
       for button in ["Save", "Save as a draft", "Cancel"] {
-        if not tab.is_visible(button) { continue }
+        if not tab.is_visible(role(:button, button)) { continue }
         tab.click(button)
         expect not shows_a_bearing(tab)
         tab.visit(address)

@@ -54,6 +54,7 @@ claim never uses access.round except [
   plans.update,
   rounds.get,
   rounds.list,
+  series.open_group,
   series.run_again,
 ]
 

@@ -170,6 +170,18 @@ pub fn copy_keeps_secrets(a: State, b: State, user: User, id: Text) -> ProofOnly
   proof_only(identical(first, second))
 }
 
+pub fn open_group_keeps_secrets(a: State, b: State, user: User, id: Text) -> ProofOnly<Bool>
+    fails nothing {
+  proved require look_alike(a, b, user), is_sound(a), is_sound(b)
+  claim result
+
+  prove round_looks_alike(a, b, user, id)
+  proof same_current_group(a, b, user, id)
+  first = outcome(() => series.open_group(user, a, id))
+  second = outcome(() => series.open_group(user, b, id))
+  proof_only(identical(first, second))
+}
+
 // `hosting.may_close` is this function, on the saved state and accounts.
 pub fn offer_to_close_keeps_secrets(
   a: State,

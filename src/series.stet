@@ -84,6 +84,25 @@ export mutation run_again(user: User, edit db: State, edit tx: Tx, id: Text) -> 
   draft_id
 }
 
+// The id of the open group in that round's series, which may be the round itself. Its host's
+// screens hide the bearings while there is one, and nobody else is told.
+export query open_group(user: User, db: State, id: Text) -> Text? {
+  claim succeeds == access.is_shown_to(db, user, id)
+  claim if succeeds and db.has_valid_series() and db.rounds.row(id) is some(saved) {
+    every other_id: Text {
+      (result == other_id)
+        == (saved.host_id == user.id
+          and db.is_group_of(other_id, saved.series_id(id))
+          and db.rounds.row(other_id)?.stage == :open)
+    }
+  }
+
+  round = access.round(db, user, id)
+  if not access.is_host_of(user, round) { return none }
+  current_id = try current_group_id(db, round.series_id(id))
+  if db.rounds.get(current_id)?.stage == :open { current_id } else { none }
+}
+
 // The id of a series' draft or open group.
 pub fn current_group_id(db: State, series_id: Str) -> Text? {
   claim match result {

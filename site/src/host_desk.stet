@@ -7,6 +7,7 @@ import ../../src/hosting
 import ../../src/plans
 import ../../src/rounds { Heading, Player, RoundView }
 import ./compass { Compass, Marker, Spokes }
+import ./discretion { PeekCaption, discreet_if }
 import ./players { PlayerList }
 import ./unsaved { has_unsaved_correction }
 import ./wording { is_later_group }
@@ -18,7 +19,9 @@ pub view HostDesk(round: RoundView, is_discreet: Bool) {
   // Contestants are in the same room as this screen, so once the round is open, the bearings aren't
   // even fetched until the host asks. The next group may come in while theirs is still a draft.
   var is_peeking = false
-  live hides_bearings = is_discreet or not @is_draft or is_later_group(@heading)
+  live open_group = discretion.open_group(@heading)
+  live hides_bearings =
+    is_discreet or not @is_draft or is_later_group(@heading) or @open_group.is_possible
   live shows_bearings = not @hides_bearings or @is_peeking
 
   <div class="beside-compass">
@@ -49,7 +52,7 @@ pub view HostDesk(round: RoundView, is_discreet: Bool) {
       </ul>
       if round.may_edit {
         <div>
-          <a class="button" href="/rounds/{@heading.id}/edit">
+          <a class="button" href={discreet_if(is_discreet, "/rounds/{@heading.id}/edit")}>
             <Icon name={icons.pencil}/>
             if is_later_group(@heading) {
               "Edit the title or instructions"
@@ -71,19 +74,6 @@ pub view HostDesk(round: RoundView, is_discreet: Bool) {
       if @hides_bearings { <PeekCaption is_peeking={edit @is_peeking}/> }
     </figure>
   </div>
-}
-
-// Goes under a compass that hides a round's bearings until the host asks for them.
-pub view PeekCaption(edit is_peeking: Bool) {
-  <figcaption class="stack">
-    <div>
-      <button type="button" on.click={@is_peeking = not @is_peeking}>
-        <Icon name={if @is_peeking { icons.eye_off } else { icons.eye }}/>
-        if @is_peeking { "Hide the true bearings" } else { "Show the true bearings" }
-      </button>
-    </div>
-    "Make sure that no contestant can see your screen."
-  </figcaption>
 }
 
 view TrueBearing(id: Text, position: Int) {
@@ -139,6 +129,7 @@ view OpenButton(heading: Heading) {
 
       if await dialog.confirm("Open this round?", detail: detail, accept: "Open it") {
         await Server.hosting.open(@decision.seen)
+        discretion.tell_other_tabs_of_opening(heading.id)
       }
     }
   >

@@ -3,7 +3,8 @@ import text_search
 import widgets/tabs
 import ../../src/overall { OverallResults, OwnPlaces }
 import ../../src/results { Entry, Results }
-import ../../src/rounds
+import ../../src/rounds { Heading }
+import ./discretion { OnRequest }
 import ./landmark_results { LandmarkResults }
 import ./layout { Shell }
 import ./rankings { Group, Rankings }
@@ -33,7 +34,7 @@ view OverallScreen(id: Text, edit tab: ResultsTab = :rankings) at "/rounds/{id}/
     }
   </header>
   match @shown {
-    some(:everyone(all)) => <Everyone all={all} landmarks={@heading.landmarks} tab={edit @tab}/>
+    some(:everyone(all)) => <Everyone all={all} heading={@heading} tab={edit @tab}/>
     some(:own(places)) => <YourPlaces places={places}/>
     none => <p class="empty">
       "There are no overall results for you here. They need two closed groups, and are for the host, admins and those who are ranked."
@@ -57,7 +58,8 @@ view YourPlaces(places: OwnPlaces) {
 // Each person's spokes are in their own group's results, which the rankings link to.
 const overall_tabs: List<ResultsTab> = [:rankings, :landmarks]
 
-view Everyone(all: OverallResults, landmarks: List<Text>, edit tab: ResultsTab) {
+view Everyone(all: OverallResults, heading: Heading, edit tab: ResultsTab) {
+  live open_group = discretion.open_group(heading)
   live results = as_one_round(all)
   live groups =
     Map.of(all.entries, it => (copy it.entry.id, Group { round_id: it.round_id, number: it.group }))
@@ -73,7 +75,9 @@ view Everyone(all: OverallResults, landmarks: List<Text>, edit tab: ResultsTab) 
   </tabs.Tabs>
   <tabs.Panel id="overall" class="stack">
     if @tab is :landmarks {
-      <LandmarkResults results={@results} landmarks={landmarks}/>
+      <OnRequest group={@open_group}>
+        <LandmarkResults results={@results} landmarks={heading.landmarks}/>
+      </OnRequest>
     } else {
       <Rankings results={@results} groups={@groups}/>
     }

@@ -10,7 +10,7 @@ import ../../src/account
 import ../../src/plans { Original, Plan, PlannedLandmark }
 import ../../src/rounds
 import ./compass { Compass, Marker, Spokes }
-import ./host_desk { PeekCaption }
+import ./discretion { PeekCaption, discreet_if }
 import ./layout { Field, Shell }
 import ./unsaved { unused_typing }
 import ./wording { full_title, is_later_group }
@@ -31,7 +31,7 @@ view NewRoundScreen() at "/new-round" in Shell {
 }
 
 // Unsaved typing is kept by its screen's address, so a copy replaces no other new round's.
-view CopyRoundScreen(id: Text) at "/rounds/{id}/copy" in Shell {
+view CopyRoundScreen(id: Text, discreet: Bool = false) at "/rounds/{id}/copy" in Shell {
   // This isn't awaited, or deleting the original would take the form away with what's typed in it.
   live latest = Server.plans.copy_of(id)
   live original = calls.keep_previous(@latest)
@@ -41,8 +41,8 @@ view CopyRoundScreen(id: Text) at "/rounds/{id}/copy" in Shell {
   if @latest.failure is some(refusal) { <p class="alert warning">{refusal.message}</p> }
   if @original.value is not none or (@latest.failure is not none and drafts.exists("round")) {
     // Typing can outlast its original, and nothing then says that it's safe to show.
-    hides_bearings = @original.value.map(it => it.stage_in_play is not none) else true
-    <NewRoundForm original={@original.value} hides_bearings={hides_bearings}/>
+    is_in_play = @original.value.map(it => it.stage_in_play is not none) else true
+    <NewRoundForm original={@original.value} hides_bearings={discreet or is_in_play}/>
   }
 }
 
@@ -77,11 +77,7 @@ view NewRoundForm(original: Original? = none, hides_bearings: Bool = false) {
     on.submit={
       id = await Server.plans.create(form)
       form.reset()
-      if hides_bearings {
-        router.push("/rounds/{id}?discreet=true")
-      } else {
-        router.push("/rounds/{id}")
-      }
+      router.push(discreet_if(hides_bearings, "/rounds/{id}"))
     }
   >
     // Its messages can quote a bearing that was typed earlier.
@@ -107,7 +103,7 @@ view NewRoundForm(original: Original? = none, hides_bearings: Bool = false) {
   </form>
 }
 
-view EditRoundScreen(id: Text) at "/rounds/{id}/edit" in Shell {
+view EditRoundScreen(id: Text, discreet: Bool = false) at "/rounds/{id}/edit" in Shell {
   live plan = await Server.plans.get(id)
   live round = await Server.rounds.get(id)
   live stage = @round.heading.stage
@@ -115,7 +111,9 @@ view EditRoundScreen(id: Text) at "/rounds/{id}/edit" in Shell {
 
   // A host may come here just to reword an open round, with its contestants in the room.
   var is_peeking = false
-  live hides_bearings = @stage is :open or is_later_group(@round.heading)
+  live open_group = discretion.open_group(@round.heading)
+  live hides_bearings =
+    discreet or @stage is :open or is_later_group(@round.heading) or @open_group.is_possible
   live shows_bearings = not @hides_bearings or @is_peeking
   live fixed: Fixed = if is_later_group(@round.heading) {
     :list_and_bearings
@@ -129,7 +127,7 @@ view EditRoundScreen(id: Text) at "/rounds/{id}/edit" in Shell {
     @draft.landmarks.map(it => it.bearing.value()) != @plan.landmarks.map(it => some(it.bearing))
 
   task hide_again {
-    restart on @stage
+    restart on @stage, @open_group.id
 
     @is_peeking = false
   }
@@ -162,7 +160,7 @@ view EditRoundScreen(id: Text) at "/rounds/{id}/edit" in Shell {
       passed_over = if @shows_bearings { unused_typing() } else { [] }
       await Server.plans.update(id, form)
       unsaved.discard(passed_over)
-      router.push("/rounds/{id}")
+      router.push(discreet_if(discreet, "/rounds/{id}"))
     }
   >
     // Its messages can quote a bearing that was typed earlier.
@@ -180,7 +178,7 @@ view EditRoundScreen(id: Text) at "/rounds/{id}/edit" in Shell {
         on.click={
           unsaved.discard(unused_typing())
           form.reset()
-          router.push("/rounds/{id}")
+          router.push(discreet_if(discreet, "/rounds/{id}"))
         }
       >
         "Cancel"

@@ -1,6 +1,8 @@
 // What a closed round shows to those who played, its host and admins.
 import widgets/tabs
 import ../../src/results { Results }
+import ../../src/rounds { Heading }
+import ./discretion { OnRequest }
 import ./landmark_results { LandmarkResults }
 import ./rankings { Rankings }
 import ./spokes_view { SpokesView }
@@ -11,15 +13,11 @@ pub table ResultsTab | label: Str {
   landmarks          | "Landmarks"
 }
 
-pub view ResultsView(
-  results: Results,
-  landmarks: List<Text>,
-  edit tab: ResultsTab?,
-  edit person: Text,
-) {
+pub view ResultsView(results: Results, heading: Heading, edit tab: ResultsTab?, edit person: Text) {
   // Those who played start at their own spokes.
   live first_tab: ResultsTab = if results.entries.any(it => it.is_me) { :spokes } else { :rankings }
   live shown = @tab else @first_tab
+  live open_group = discretion.open_group(heading)
 
   <tabs.Tabs
     id="results"
@@ -32,9 +30,13 @@ pub view ResultsView(
   </tabs.Tabs>
   <tabs.Panel id="results" class="stack">
     match @shown {
-      :spokes => <SpokesView results={results} landmarks={landmarks} person={edit @person}/>
+      :spokes => <OnRequest group={@open_group}>
+        <SpokesView results={results} landmarks={heading.landmarks} person={edit @person}/>
+      </OnRequest>
       :rankings => <Rankings results={results}/>
-      :landmarks => <LandmarkResults results={results} landmarks={landmarks}/>
+      :landmarks => <OnRequest group={@open_group}>
+        <LandmarkResults results={results} landmarks={heading.landmarks}/>
+      </OnRequest>
     }
   </tabs.Panel>
 }

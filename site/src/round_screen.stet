@@ -12,6 +12,7 @@ import ../../src/overall
 import ../../src/rounds { Heading, RoundView, Stage }
 import ../../src/series
 import ./answer_sheet { AnswerSheet }
+import ./discretion { discreet_if }
 import ./host_desk { DisabledHostNotice, HostDesk, NextStageButton }
 import ./layout { Shell }
 import ./results_view { ResultsTab, ResultsView }
@@ -48,32 +49,27 @@ view RoundScreen(
       />
     }
     if @round.may_copy {
-      <a class="button" href="/rounds/{id}/copy">
+      <a class="button" href={discreet_if(discreet, "/rounds/{id}/copy")}>
         <Icon name={icons.copy_plus}/>"Copy to a new round"
       </a>
     }
     if @round.may_run_again { <RunAgainButton id={id}/> }
     if @round.may_delete {
-      <RoundMenu heading={@heading} may_edit={@round.may_edit}/>
+      <RoundMenu heading={@heading} may_edit={@round.may_edit} is_discreet={discreet}/>
     }
     if @heading.is_mine { <NextStageButton round={@round}/> }
   </header>
   if @heading.stage is not :draft and has_unsaved_correction(id) {
     <p class="alert warning" role="status">
       "A correction to this round may be unsaved. "
-      <a href="/rounds/{id}/edit">"Check it in the form"</a>
+      <a href={discreet_if(discreet, "/rounds/{id}/edit")}>"Check it in the form"</a>
     </p>
   }
   if @heading.stage is not :closed and not @heading.instructions.is_blank() {
     <p class="instructions">{@heading.instructions}</p>
   }
   if @round.results is some(results) {
-    <ResultsView
-      results={results}
-      landmarks={@heading.landmarks}
-      tab={edit @tab}
-      person={edit @person}
-    />
+    <ResultsView results={results} heading={@heading} tab={edit @tab} person={edit @person}/>
   } else if @heading.is_mine {
     // Asking for a draft's bearings doesn't count once it's open.
     <HostDesk key={@heading.stage.name} round={@round} is_discreet={discreet}/>
@@ -116,7 +112,7 @@ view RunAgainButton(id: Text) {
   </button>
 }
 
-view RoundMenu(heading: Heading, may_edit: Bool) {
+view RoundMenu(heading: Heading, may_edit: Bool, is_discreet: Bool) {
   live decision = calls.deciding_on(heading)
 
   action copy_link() {
@@ -147,7 +143,7 @@ view RoundMenu(heading: Heading, may_edit: Bool) {
   <menus.Menu aria-label="More" class="icon">
     view label() { <Icon name={icons.ellipsis}/> }
     if may_edit {
-      <menus.MenuLink href="/rounds/{heading.id}/edit">
+      <menus.MenuLink href={discreet_if(is_discreet, "/rounds/{heading.id}/edit")}>
         <Icon name={icons.pencil}/>"Edit"
       </menus.MenuLink>
     }
