@@ -5,7 +5,9 @@ import server/scenarios { TestClient, kill, start, wait }
 import ./account
 import ./campus { open_room, player, table_rows }
 import ./main { play }
-import ./plans
+import ./people
+import ./plans { Plan, PlannedLandmark }
+import ./rounds
 
 with scenarios
 
@@ -222,5 +224,70 @@ test "however a host leaves the form, each tab warns exactly while a correction 
 
     wait(2s)
     for shown in [tab, other_tab] { expect not is_warned(shown) }
+  })
+}
+
+// ## Typing that a form isn't using
+
+fn mentions_earlier_typing(tab: BrowserTab) -> Bool { tab.has_text(css("main"), "earlier typing") }
+
+fn take_up_earlier_typing(tab: BrowserTab) {
+  expect mentions_earlier_typing(tab) and not shows_library(tab)
+  tab.click("Show the true bearings")
+  tab.click("Continue here")
+}
+
+test "a copy says that it isn't using a correction from before its original was reworded"
+    with test_tabs {
+  play(() => {
+    (hal, _, id) = open_room()
+    tab = hal.open_tab("/rounds/{id}")
+    tab.click("Copy to a new round")
+    tab.click("Show the true bearings")
+    tab.type("Bearing 2", "100")
+    tab.back()
+    tab.click("Correct a bearing")
+    tab.type("Instructions for contestants", "Face the door.")
+    tab.click("Save")
+    tab.click("Copy to a new round")
+    take_up_earlier_typing(tab)
+    tab.click("Save as a draft")
+    copy_id = hal.send(Server.rounds.list())[0].heading.id
+    expect hal.send(Server.plans.get(copy_id)).landmarks.map(it => it.bearing) == [0, 100, 180]
+  })
+}
+
+test "a copy says that it isn't using a title from before its original was deleted" with test_tabs {
+  play(() => {
+    (hal, _, id) = open_room()
+    tab = hal.open_tab("/rounds/{id}/copy")
+    tab.type("Title", "Campus, north")
+    campus.delete_round(hal, id)
+    tab.reload()
+    take_up_earlier_typing(tab)
+    expect tab.value("Title") == "Campus, north"
+  })
+}
+
+test "an open round's form says that it isn't using what was typed for the draft" with test_tabs {
+  play(() => {
+    (hal, _) = people.invited("Hal", :host)
+    landmarks: List<PlannedLandmark> = [
+      PlannedLandmark { form_key: 0, name: "Kiosk", bearing: 200 },
+      PlannedLandmark { form_key: 1, name: "Oak", bearing: 1 },
+      PlannedLandmark { form_key: 2, name: "Pond", bearing: 359 },
+      PlannedLandmark { form_key: 3, name: "Well", bearing: 90 },
+    ]
+
+    id = hal.send(Server.plans.create(Plan { ..campus.campus_plan("Park"), landmarks }))
+    tab = hal.open_tab("/rounds/{id}")
+    tab.click("Edit the draft")
+    tab.type("Title", "Garden")
+    tab.type("Bearing 2", "100")
+    tab.click("Remove landmark 4")
+    tab.back()
+    for button in ["Open the round", "Open it", "Correct a bearing"] { tab.click(button) }
+    expect tab.value("Landmark 4") == "Well"
+    expect mentions_earlier_typing(tab) and not shows_library(tab)
   })
 }
