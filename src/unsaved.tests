@@ -1,9 +1,11 @@
 // What a host is told about typing that they haven't saved.
+import calls { Edit }
 import test_server { NetworkMode }
 import test_tabs { BrowserTab, css }
 import server/scenarios { TestClient, kill, start, wait }
 import ./account
 import ./campus { open_room, player, table_rows }
+import ./hosting
 import ./main { play }
 import ./people
 import ./plans { Plan, PlannedLandmark }
@@ -289,5 +291,82 @@ test "an open round's form says that it isn't using what was typed for the draft
     for button in ["Open the round", "Open it", "Correct a bearing"] { tab.click(button) }
     expect tab.value("Landmark 4") == "Well"
     expect mentions_earlier_typing(tab) and not shows_library(tab)
+  })
+}
+
+type Typing = title | bearing | name | added_row | removed_row
+type Meanwhile = nothing | reworded | corrected | shortened | deleted | still_in_first_tab
+
+fn type_into(tab: BrowserTab, typing: Typing) {
+  match typing {
+    :title => tab.type("Title", "Harbor")
+    :bearing => tab.type("Bearing 4", "90")
+    :name => tab.type("Landmark 4", "Turret")
+    :added_row => {
+      tab.click("Add a landmark")
+      tab.type("Landmark 5", "Well")
+      tab.type("Bearing 5", "90")
+    }
+    :removed_row => tab.click("Remove landmark 4")
+  }
+}
+
+fn holds(tab: BrowserTab, typing: Typing) -> Bool {
+  rows = tab.count(css(".landmark-row"))
+  match typing {
+    :title => tab.value("Title") == "Harbor"
+    :bearing => rows >= 4 and tab.value("Bearing 4") == "90"
+    :name => rows >= 4 and tab.value("Landmark 4") == "Turret"
+    :added_row => rows > 0 and tab.value("Landmark {rows}") == "Well"
+    :removed_row => rows == 3 and tab.value("Landmark 3") == "Station"
+  }
+}
+
+test "whatever becomes of a round, its forms have what was typed or say at once that they don't"
+    with test_tabs {
+  set_time_limit(5m)
+  play(() => {
+    (hal, id) = campus.drafted_round()
+    (form, typing, meanwhile) = (each("edit", "copy"), each(Typing.all), each(Meanwhile.all))
+
+    // A deleted round has no edit form to come back to.
+    if form == "edit" and meanwhile is :deleted { return }
+    first = hal.open_tab("/rounds/{id}/{form}")
+    type_into(first, typing)
+    if meanwhile is not :still_in_first_tab { first.click("Rounds") }
+
+    saved = hal.send(Server.plans.get(id))
+    var changed = copy saved
+    if meanwhile is :reworded { changed.instructions = "Face the door." }
+    if meanwhile is :corrected { changed.landmarks[0].bearing = 5 }
+    if meanwhile is :shortened { _ = changed.landmarks.pop() }
+    _ = hal.send(Server.plans.update(id, Edit.of(saved, changed)))
+    hal.send(Server.hosting.open(campus.seen_by(hal, id)))
+    if meanwhile is :deleted { campus.delete_round(hal, id) }
+
+    tab = hal.open_tab("/rounds/{id}/{form}")
+    is_told = mentions_earlier_typing(tab) or tab.has_text(css("body"), "were undone")
+    expect not shows_library(tab)
+    tab.click("Show the true bearings")
+
+    // Removing a landmark that has since been removed anyway may count either way.
+    if typing is :removed_row and meanwhile is :shortened { return }
+    expect is_told != holds(tab, typing)
+  })
+}
+
+test "Cancel clears the earlier typing that a copy's form has mentioned" with test_tabs {
+  play(() => {
+    (hal, _, id) = open_room()
+    tab = hal.open_tab("/rounds/{id}/copy")
+    tab.type("Title", "Campus, north")
+    tab.click("Rounds")
+    saved = hal.send(Server.plans.get(id))
+    _ = hal.send(Server.plans.update(id, Edit.of(saved, Plan { ..saved, title: "Town" })))
+    tab.visit("/rounds/{id}/copy")
+    expect mentions_earlier_typing(tab)
+    tab.click("Cancel")
+    tab.visit("/rounds/{id}/copy")
+    expect not mentions_earlier_typing(tab) and tab.value("Title") == "Town"
   })
 }
