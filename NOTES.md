@@ -81,7 +81,7 @@ Typing:
 - While a group is open, the earlier groups' edit forms and Spokes and Landmarks tabs, and the overall Landmarks tab, wait for their host to ask too. Each tab asks for itself, and again for the next group. Rankings, downloads and what anyone else sees don't wait. A screen that hasn't yet heard whether a group is open waits as well, unless it's a draft that has just been fetched.
 - What a host has typed for a round stays on their device until they save it, cancel or sign out. "New round" and each round's copy keep theirs apart, so none replaces another's.
 - While a browser has anything unsaved from an open round's edit form, the round's screen and the questions at the close say that a correction may be unsaved. The host may still close, and the closed round's screen then goes on saying so.
-- Earlier typing that the edit form isn't using goes at Cancel, and at a save if the bearings were showing, since that's when it's listed. What another tab is still using stays.
+- A form that isn't using earlier typing says so at once. The typing is listed once the bearings are showing, and can be taken up if it still fits. It goes at Cancel, and in the edit form also at a save while it's listed. What another tab is still using stays.
 - Once a host has typed in a round's form, a notice that would quote their typing waits for "Show what you typed", since that may be a bearing.
 - "Copy to a new round" opens the form for a new round with the original's title, without a group number, and its instructions, landmarks and bearings. All of it can be edited, even in a later group's copy. The landmarks are in alphabetical order.
 - While the original or another group of its series is open, or is your own later group's draft, a copy keeps the bearings off the screen until you ask. That goes for the form, for the draft's screen that saving leads to, and for the forms that it links to and the screens after them. Reached from the list of rounds, it's like any draft, and shows them.

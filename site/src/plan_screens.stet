@@ -12,7 +12,7 @@ import ../../src/rounds
 import ./compass { Compass, Marker, Spokes }
 import ./discretion { PeekCaption, discreet_if }
 import ./layout { Field, Shell }
-import ./unsaved { unused_typing }
+import ./unsaved { UnusedTypingNotice, unused_typing }
 import ./wording { full_title, is_later_group }
 
 // How much of a round's landmarks can no longer be changed.
@@ -82,6 +82,7 @@ view NewRoundForm(original: Original? = none, hides_bearings: Bool = false) {
   >
     // Its messages can quote a bearing that was typed earlier.
     <div hidden={not @shows_bearings}><drafts.Autosave name="round"/></div>
+    if not @shows_bearings { <UnusedTypingNotice/> }
     if @is_corrected and not @shows_bearings {
       <p class="alert warning">"A bearing here isn't the same as the original's."</p>
     }
@@ -93,6 +94,7 @@ view NewRoundForm(original: Original? = none, hides_bearings: Bool = false) {
       <button
         type="button"
         on.click={
+          unsaved.discard(unused_typing())
           form.reset()
           router.push("/")
         }
@@ -165,6 +167,7 @@ view EditRoundScreen(id: Text, discreet: Bool = false) at "/rounds/{id}/edit" in
   >
     // Its messages can quote a bearing that was typed earlier.
     <div hidden={not @shows_bearings}><drafts.Autosave name="round"/></div>
+    if not @shows_bearings { <UnusedTypingNotice/> }
     if @is_corrected and not @shows_bearings {
       <p class="alert warning">"You've changed a bearing here, and haven't saved it yet."</p>
     }

@@ -14,6 +14,15 @@ pub fn unused_typing() -> List<Summary> {
   drafts.all.filter(it => it.has_form and (it.can_continue or not it.unshown.is_empty()))
 }
 
+// For a form whose own messages about its typing are hidden along with its bearings.
+pub view UnusedTypingNotice() {
+  if not unused_typing().is_empty() {
+    <p class="alert warning" role="status">
+      "There's earlier typing that this form isn't using. To see it, press “Show the true bearings”."
+    </p>
+  }
+}
+
 // What another tab is using stays with that tab.
 pub fn discard(typing: [Summary]) {
   for draft in typing.filter(it => it.status is not :elsewhere) { drafts.discard(draft) }
