@@ -274,3 +274,38 @@ test "the spreadsheet has a row for each answer" with test_tabs {
     expect rows[9] == "3|Bo|Station|200|294|94|-90|4|3|1"
   })
 }
+
+// Gate is at 0, Library at 90 and Tower at 180. Each row has someone's answers, their error, their
+// row of the second ranking without its place, and their verdict.
+const borderline: List<(List<Bearing>, Int, Text, Text)> = [
+  ([0, 150, 240], 120, "60° 60° left", "Turned around"),
+  ([300, 30, 180], 120, "60° 60° right", "Turned around"),
+  ([0, 120, 210], 60, "30° 30° left", "Well oriented"),
+  ([0, 120, 211], 61, "31° 30° left", "Turned around"),
+  ([0, 110, 225], 65, "45° 20° left", "Well oriented"),
+  ([0, 111, 225], 66, "45° 21° left", "Turned around"),
+  ([0, 150, 241], 121, "61° 60° left", "Layout mixed up"),
+  ([31, 90, 150], 61, "61° 0°", "Layout mixed up"),
+]
+
+test "someone whose turn and average miss are both over 20° is turned around, on every screen"
+    with test_tabs {
+  play(() => {
+    (hal, _, id) = campus.open_room()
+    people = List.filled_by(borderline.size, i => player("P{i}", id, borderline[i].0))
+    close_round(hal, id)
+    close_round(hal, campus.open_next_group(hal, id))
+    (tab, overall) = (hal.open_tab("/rounds/{id}"), hal.open_tab("/rounds/{id}/overall"))
+    (as_pointed, after_turning) = (table_rows(tab, "As pointed"), table_rows(tab, "After turning"))
+    tab.click("Spokes")
+    for i, (_, error, turned, verdict) in borderline {
+      expect as_pointed.any(it => it.ends_with(" P{i} {error}°"))
+      expect after_turning.any(it => it.ends_with(" P{i} {turned} {verdict}"))
+      expect table_rows(overall, "After turning")
+        .any(it => it.ends_with(" P{i} 1 {turned} {verdict}"))
+      tab.type("Whose answers", "P{i}")
+      expect tab.texts(css(".diagnosis h2")) == [copy verdict]
+      expect table_rows(people[i].open_tab("/"), "Past rounds")[0].ends_with(verdict)
+    }
+  })
+}
