@@ -112,6 +112,20 @@ pub const ordinary_miss = 20
 // Being turned around is judged by the error that turning removes, and not by the size of the turn,
 // since scattered answers can have a large best turn that hardly helps.
 pub fn Score.verdict(self, landmark_count: Size) -> Verdict {
+  // Nobody is well oriented whose best turn and average miss are both over 20°.
+  claim if result == :well_oriented { -20 <= @turn <= 20 or @error <= 20 * landmark_count }
+
+  // Short of that, it goes by how much error turning leaves, and how much it removes.
+  spec leaves_much = @turned_error > 20 * landmark_count
+  spec removes_much = @error - @turned_error > 20 * landmark_count
+  claim match result {
+    :well_oriented => not leaves_much and not removes_much
+    :turned_around =>
+      not leaves_much and (removes_much or (@turn.abs() > 20 and @error > 20 * landmark_count))
+    :layout_mixed_up => leaves_much and not removes_much
+    :turned_and_mixed_up => leaves_much and removes_much
+  }
+
   allowance = ordinary_miss * landmark_count
   verdict_for(is_turned: @error - @turned_error > allowance, is_mixed_up: @turned_error > allowance)
 }
