@@ -69,6 +69,10 @@ Typing:
 33. A host's corrected bearing is never left out without a word in the browser that has it.
 34. A typed angle never goes to another landmark.
 
+Verdicts:
+
+35. Nobody whose best turn and average miss both exceed 20° is called "Well oriented".
+
 ## Other rules that a user would notice
 - Anyone may join, and play in an open round. Two people may have the same name.
 - A round that was closed before names were kept has the names that people had at the upgrade.
@@ -97,7 +101,7 @@ Typing:
 - After a tie, places are skipped, as in 1, 1, 3.
 - Turns and misses are given as left or right, as someone on the dial would turn, so right is clockwise. In the CSV file, clockwise is positive.
 - The averages for each landmark count only those who are ranked.
-- Someone is called "turned around" if turning removes more than 20° of error per landmark. Their layout is called "mixed up" if more than 20° per landmark is left.
+- Someone's layout is called "mixed up" if more than 20° of error per landmark is left after turning. They're called "turned around" if turning removes more than 20° per landmark, or if their layout isn't mixed up and both their best turn and their unrounded average miss are over 20°. Closed rounds go by today's rule.
 - From Group 2 on, the number shows with the title, as in "Campus (Group 2)". Any closed group can be run again, and the draft takes that group's title and instructions.
 - Running a round again while its series has a draft or an open group is refused, and says which.
 - Someone who is kept out of a group is told why, on its card and in place of the answer form. They see "Your answers" and the compass only if they have answers in it.

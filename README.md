@@ -23,6 +23,7 @@ Anyone can join as a contestant, with a code that's mailed to them, which `stet 
 `stet prove` proves these, for the server. A *series* is a round and its reruns, which are its *groups*. A *contestant* is someone who has an answer in a round and isn't struck out.
 
 - **Scoring** (share/). An error is measured the short way around. The turn that's chosen leaves the least total error of any whole angle. If several do, it's the smallest, and clockwise first. The error after turning never exceeds the original.
+- **Verdicts** (share/scoring.stet). Nobody whose best turn and average miss are both over 20° is "Well oriented", and each score gets just the verdict that NOTES.md describes.
 - **Results** (src/results.stet, ranking.stet and rounds.stet). A closed round lists each contestant once, and ranks exactly those who answered every landmark. Each score comes from that person's saved answers and that round's bearings, both in the results and in the list of rounds. In each ranking, less error is a better place, equal errors share one, and the next places are skipped.
 - **Who sees a round** (src/access.stet and rounds.stet). A draft is for its host alone, an open round is for everyone who is signed in, and a closed one is for its host, its contestants and admins. Your list has just the rounds that you may see.
 - **A closed round stays as it is** (src/hosting.stet, state.stet and privacy.stet). Its bearings, answers and results never change, and its host and contestants keep the names that they had at the close. It can be deleted, and its link to the overall results can come and go.
@@ -65,7 +66,7 @@ Anyone can join as a contestant, with a code that's mailed to them, which `stet 
 - The counts of players and answers, the host's list of who is struck out, and the order of people and of rounds. src/model.tests compares the counts, the people and the results with a plain model, after each of a run of generated steps.
 - That a group's number is one more than how many have ever closed, which reason someone is given for being kept out, and the places within a group that the overall CSV file has. src/series_model.tests compares the numbers, who may play and the overall places with a plain model of a series.
 - Which spellings count as the same name for a landmark, and that the landmarks' order is the alphabet's.
-- Verdicts such as "Turned around".
+- That each screen shows the verdict for the right score, in the right words.
 - Everything on the page, including that it sends what was typed and who was listed at the close, that it offers "Close anyway" and only what someone may do, the drawings, the averages and the CSV files. So is that a copy's form starts with the plan that it was sent, that an open round's or a later group's bearings stay off its host's screen and a copy's form until they ask, and that unsaved typing isn't lost without a word. REVIEWS.md has a case where each of those last two fails.
 - Lost replies, answers and strikes that race the close, and crashes. test/full_room.py has 40 people answer 20 landmarks at once on the built server, in each of three groups.
 - Accounts and roles.

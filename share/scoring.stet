@@ -109,13 +109,13 @@ pub type Verdict = well_oriented | turned_around | layout_mixed_up | turned_and_
 // People who know a place well still point about this many degrees off.
 pub const ordinary_miss = 20
 
-// Being turned around is judged by the error that turning removes, and not by the size of the turn,
-// since scattered answers can have a large best turn that hardly helps.
+// Scattered answers can have a large best turn that hardly helps. So the size of the turn counts
+// only for someone whose layout is right.
 pub fn Score.verdict(self, landmark_count: Size) -> Verdict {
   // Nobody is well oriented whose best turn and average miss are both over 20°.
   claim if result == :well_oriented { -20 <= @turn <= 20 or @error <= 20 * landmark_count }
 
-  // Short of that, it goes by how much error turning leaves, and how much it removes.
+  // Otherwise it goes by how much error turning leaves, and how much it removes.
   spec leaves_much = @turned_error > 20 * landmark_count
   spec removes_much = @error - @turned_error > 20 * landmark_count
   claim match result {
@@ -127,12 +127,16 @@ pub fn Score.verdict(self, landmark_count: Size) -> Verdict {
   }
 
   allowance = ordinary_miss * landmark_count
-  verdict_for(is_turned: @error - @turned_error > allowance, is_mixed_up: @turned_error > allowance)
+  verdict_for(
+    is_mixed_up: @turned_error > allowance,
+    turning_helps: @error - @turned_error > allowance,
+    faces_away: @turn.abs() > ordinary_miss and @error > allowance,
+  )
 }
 
-table verdict_for(is_turned: Bool, is_mixed_up: Bool) -> Verdict {
-  false | false => :well_oriented
-  true  | false => :turned_around
-  false | true  => :layout_mixed_up
-  true  | true  => :turned_and_mixed_up
+table verdict_for(is_mixed_up: Bool, turning_helps: Bool, faces_away: Bool) -> Verdict {
+  false | false | false => :well_oriented
+  false | _     | _     => :turned_around
+  true  | false | _     => :layout_mixed_up
+  true  | true  | _     => :turned_and_mixed_up
 }
