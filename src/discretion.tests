@@ -257,3 +257,16 @@ test "asking counts for one visit to one tab, while one group is open" with test
     ask_for_bearings(tab)
   })
 }
+
+test "a late answer about the open group doesn't take a bearing's field from a host who asked"
+    with test_tabs {
+  play(() => {
+    (hal, _, id) = open_room()
+    tab = hal.open_tab("/")
+    tab.set_network(:late_reply(2s), only: "series/open_group")
+    tab.visit("/rounds/{id}/edit")
+    ask_for_bearings(tab)
+    wait(5s)
+    expect tab.value("Bearing 2") == "90"
+  })
+}

@@ -9,13 +9,13 @@ import ../../src/series
 pub helper open_group(heading: Heading) {
   // This isn't awaited, since Back would then draw the screen from an earlier visit's answer.
   live answer = Server.series.open_group(heading.id)
-  pub live id: Text? = @answer else none
+  pub live id: Text? = if heading.stage is :open { heading.id } else { @answer else none }
 
   // Until the answer comes, only a draft that has just been fetched is known to be safe to show.
-  pub live is_possible = heading.is_mine and match @answer {
-    some(found) => found is not none
-    none => heading.stage is not :draft or router.arrival is :back_forward
-  }
+  live is_unknown =
+    @answer is none and (heading.stage is :closed or router.arrival is :back_forward)
+
+  pub live is_possible = heading.is_mine and (@id is not none or @is_unknown)
 }
 
 // A tab in the background doesn't follow changes, and would still have the bearings on it when it

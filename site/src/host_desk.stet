@@ -20,8 +20,7 @@ pub view HostDesk(round: RoundView, is_discreet: Bool) {
   // even fetched until the host asks. The next group may come in while theirs is still a draft.
   var is_peeking = false
   live open_group = discretion.open_group(@heading)
-  live hides_bearings =
-    is_discreet or not @is_draft or is_later_group(@heading) or @open_group.is_possible
+  live hides_bearings = is_discreet or is_later_group(@heading) or @open_group.is_possible
   live shows_bearings = not @hides_bearings or @is_peeking
 
   <div class="beside-compass">

@@ -114,8 +114,7 @@ view EditRoundScreen(id: Text, discreet: Bool = false) at "/rounds/{id}/edit" in
   // A host may come here just to reword an open round, with its contestants in the room.
   var is_peeking = false
   live open_group = discretion.open_group(@round.heading)
-  live hides_bearings =
-    discreet or @stage is :open or is_later_group(@round.heading) or @open_group.is_possible
+  live hides_bearings = discreet or is_later_group(@round.heading) or @open_group.is_possible
   live shows_bearings = not @hides_bearings or @is_peeking
   live fixed: Fixed = if is_later_group(@round.heading) {
     :list_and_bearings
@@ -129,7 +128,7 @@ view EditRoundScreen(id: Text, discreet: Bool = false) at "/rounds/{id}/edit" in
     @draft.landmarks.map(it => it.bearing.value()) != @plan.landmarks.map(it => some(it.bearing))
 
   task hide_again {
-    restart on @stage, @open_group.id
+    restart on @open_group.id
 
     @is_peeking = false
   }
