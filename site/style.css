@@ -10,6 +10,9 @@
 
 .narrow-form { max-width: 30rem }
 
+/* The place for notices is a hidden element, so a screen's heading isn't the first child. */
+main > [hidden] + h1 { margin-top: 0 }
+
 /* Two columns, of which one is a compass that stays in view. */
 .beside-compass { display: grid; gap: 2rem 3.5rem; align-items: start }
 .beside-compass > * { min-width: 0 }

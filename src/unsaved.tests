@@ -120,6 +120,8 @@ test "a bearing whose save failed isn't quoted on the next screen until the host
     expect not shows_library(tab)
     tab.click("Show what you typed")
     expect tab.has_text(css("main"), "You had typed: “100”")
+    tab.click("Account")
+    expect not shows_library(tab)
   })
 }
 

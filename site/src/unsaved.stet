@@ -2,6 +2,7 @@
 // it shows a bearing, since contestants may be in the room.
 import drafts { Summary }
 import notices
+import router
 
 // This only knows of what was typed in this browser.
 pub fn has_unsaved_correction(id: Str) -> Bool {
@@ -43,7 +44,7 @@ pub view DiscreetNotices() {
   <notices.Notices status>
     view show(notice) {
       if @may_have_typed_a_bearing and not notice.quote.is_empty() {
-        <HiddenQuote key={notice.text} notice={notice}/>
+        <HiddenQuote key={(notice.text, router.url)} notice={notice}/>
       }
     }
   </notices.Notices>
