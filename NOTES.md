@@ -3,7 +3,7 @@
 ## Open questions
 The brief and the tickets don't settle these. Each says what the app does today.
 
-- **Should another host's open round be copied without its bearings?** The ticket offers a copy of every round that a host or an admin can see, but that would show them an open round's true bearings, and they may be playing in it. Rule 1 wins, so it can't be copied at all until it's closed.
+- **Should a saved copy hide an open original's bearings at every later visit?** It hides them from the save onward, through its form and back. But a copy keeps no link to its original, so reached from the list of rounds it's like any draft, and shows them.
 
 ## Rules that must always hold
 Who may do what:
@@ -55,7 +55,7 @@ Series:
 
 Copies:
 
-28. Only a host or an admin copies a round, and only one whose true bearings they may see. That's their own at any stage, or a closed one that they may read.
+28. Only a host or an admin copies a round, and only one whose true bearings they may see. That's their own at any stage, or a closed one that they may read. Another host's open round can't be copied until it's closed.
 29. A copy that's saved without edits has the same landmarks as its original, each with the same true bearing.
 30. Nothing is made until a copy is saved. It's then an ordinary draft, hosted by whoever copied it, with no answers or strikes, and is no part of the original's series.
 31. Nothing done to a copy changes its original or the original's series, and nothing done to the original changes a saved copy.
@@ -88,7 +88,7 @@ Verdicts:
 - A form that isn't using earlier typing says so at once. The typing is listed once the bearings are showing, and can be taken up if it still fits. It goes at Cancel, and in the edit form also at a save while it's listed. What another tab is still using stays.
 - Once a host has typed in a round's form, a notice that would quote their typing waits for "Show what you typed", since that may be a bearing.
 - "Copy to a new round" opens the form for a new round with the original's title, without a group number, and its instructions, landmarks and bearings. All of it can be edited, even in a later group's copy. The landmarks are in alphabetical order.
-- While the original or another group of its series is open, or is your own later group's draft, a copy keeps the bearings off the screen until you ask. That goes for the form, for the draft's screen that saving leads to, and for the forms that it links to and the screens after them. Reached from the list of rounds, it's like any draft, and shows them.
+- While the original or another group of its series is open, or is your own later group's draft, a copy keeps the bearings off the screen until you ask. That goes for the form, for the draft's screen that saving leads to, and for the forms that it links to and the screens after them.
 - A copy's form follows changes to the original until you type in it. If the original is deleted, the form says so and can still be saved.
 - A contestant who has typed an angle without saving it is asked before they move to another landmark.
 - What's typed while an answer is being saved isn't taken, whether it's a correction or the next angle. The sheet moves on with an empty field, and quotes what it didn't take.

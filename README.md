@@ -10,6 +10,8 @@ Hosts and admins can also copy a round as the start of a new one, and edit any o
 
 The app can't tell who is in the room, or spot a second account. That's left to the host, who can strike out anyone who has answered, and put them back, until the close. Nor does anything stop a host from telling someone the bearings, or from playing under a second account themselves. The app can't stop earlier contestants from telling a later group, either. And it doesn't remember who was once an admin, so someone who read a group's results as one can play in a later group after losing that role.
 
+While a group is open, the screens of its series keep the true bearings from its host until they ask, since contestants may be in the room. That includes the earlier groups' Spokes and Landmarks tabs. A screen that's already showing them hides them when it hears of the opening. So one that's offline, or in a background tab of another browser, has them until it catches up.
+
 If a host has typed a correction and it isn't saved, the round's screen and the question at the close say so. That's only in the browser where it was typed. Another browser can't know, so a round that's closed from there gets no warning, and is scored against what was saved.
 
 ## Starting it
@@ -33,6 +35,7 @@ Anyone can join as a contestant, with a code that's mailed to them, which `stet 
 - **Opening and deleting** (src/hosting.stet). Each goes through exactly when you may do it, and your screen had the round's current heading, which includes its stage and its landmarks' names. A changed bearing or a new answer that you haven't seen stops neither. Deleting a round leaves every other round's answers alone.
 - **Closing** (src/rounds.stet and hosting.stet). An open round can be closed by its host, or by an admin while that host is disabled, and by nobody else. A contestant has finished exactly when they've answered every landmark. A close is refused exactly when a contestant hasn't finished and you weren't warned about them, or has finished and wasn't on your list. "Close anyway" is never refused to someone who may close the round.
 - **Running a round again** (src/series.stet, valid_series.stet and state.stet). You can do that exactly when the round is your own and closed, you're still a host or an admin, and its series has no draft or open group. It makes a draft with the same title, instructions, landmarks and bearings and no strikes, and changes no other round or any answer. A series' groups always have the same host and bearings and different numbers, and at most one isn't closed. A later group's landmarks and bearings never change.
+- **Which group is open** (src/series.stet). A series' host is told exactly which of its groups is open, if any. That their screens then hide the bearings is only tested.
 - **No account competes twice in a series** (the same files, and src/answers.stet). A closed group's contestants are kept out of every later group, even if their own is deleted. So is anyone while they're an admin, and nobody else is. Someone who is kept out can't give, change or take back an answer.
 - **Overall results** (src/overall.stet and access.stet). They list each contestant of the series' remaining closed groups once, with their group and their name at its close. Everyone is scored and placed as they would be in one round. While two or more groups are closed, the host and admins are sent all of that. A ranked contestant is sent only their own two places and how many are ranked, and anyone else nothing.
 - **Copying a round** (src/plans.stet and proofs/copies.stet). You can start a copy exactly when you're a host or an admin, and the round is your own, or is closed and you may read it. Saved without edits, it has the original's title, instructions and landmarks, each with the same bearing. Edited or not, it's a draft of your own, with no answers or strikes, and is in no earlier round's series. Nothing that's done to a copy or its original changes the other.
@@ -56,7 +59,7 @@ Anyone can join as a contestant, with a code that's mailed to them, which `stet 
 - **The page isn't proved.** The proofs begin with a request's arguments and end with its reply. They rest on Stet's store, sign-in and transport working as they say, and they say nothing of a call that panics. They don't cover how long a reply takes or when a screen refreshes, and they take the time and a new round's id as given.
 - **The landmarks' order is only partly proved.** The function that sorts them goes by their names alone (src/proofs/landmark_order.stet). That a round is then saved in that order is only tested, and the secrecy of the order in which they were listed rests on that.
 - That a valid edit of an open round is accepted is only tested, and so is that an unedited copy is. That a new round's id isn't that of a deleted original is checked on every call.
-- **A new export needs proofs of its own.** Those of secrets cover the 17 exports in answers.stet, hosting.stet, overall.stet, plans.stet, rounds.stet and series.stet, or for `hosting.may_close`, the function that it calls. A new one can't get a round from access.stet until it's listed in src/main.stet. One that went straight to the tables could still show a draft, or compare two saved angles, and only the tests would notice. A new mutation also has to be added to the proof that a copy and its original stay apart.
+- **A new export needs proofs of its own.** Those of secrets cover the 18 exports in answers.stet, hosting.stet, overall.stet, plans.stet, rounds.stet and series.stet, or for `hosting.may_close`, the function that it calls. A new one can't get a round from access.stet until it's listed in src/main.stet. One that went straight to the tables could still show a draft, or compare two saved angles, and only the tests would notice. A new mutation also has to be added to the proof that a copy and its original stay apart.
 
 ## What's only tested
 `stet test --scripts` runs the tests.
@@ -67,14 +70,16 @@ Anyone can join as a contestant, with a code that's mailed to them, which `stet 
 - That a group's number is one more than how many have ever closed, which reason someone is given for being kept out, and the places within a group that the overall CSV file has. src/series_model.tests compares the numbers, who may play and the overall places with a plain model of a series.
 - Which spellings count as the same name for a landmark, and that the landmarks' order is the alphabet's.
 - That each screen shows the verdict for the right score, in the right words.
-- Everything on the page, including that it sends what was typed and who was listed at the close, that it offers "Close anyway" and only what someone may do, the drawings, the averages and the CSV files. So is that a copy's form starts with the plan that it was sent, that an open round's or a later group's bearings stay off its host's screen and a copy's form until they ask, and that unsaved typing isn't lost without a word. REVIEWS.md has a case where each of those last two fails.
+- Everything on the page, including that it sends what was typed and who was listed at the close, that it offers "Close anyway" and only what someone may do, the drawings, the averages and the CSV files. So is that a copy's form starts with the plan that it was sent.
+- That an open group's bearings stay off its host's screens and a copy's until they ask. src/discretion.tests follows every link and tab of a series, and comes back to each in four ways.
+- That a host's unsaved typing isn't left out without a word (src/unsaved.tests), and that an angle which is typed during a slow save reaches no other landmark (src/answers.tests).
 - Lost replies, answers and strikes that race the close, and crashes. test/full_room.py has 40 people answer 20 landmarks at once on the built server, in each of three groups.
 - Accounts and roles.
 
 ## Finding your way around
 - share/ has the angles and the scoring, which both the server and the page use.
 - src/ is the server. Start with state.stet, which has the data and its rules, and access.stet, which says who may see what. series.stet runs a round again, and overall.stet ranks its groups together. privacy.stet and the folder src/proofs/ have only proofs.
-- site/ is the page. round_screen.stet chooses between the host's desk, the answer sheet and the results. overall_screen.stet has the overall results, and compass.stet draws the spokes.
+- site/ is the page. round_screen.stet chooses between the host's desk, the answer sheet and the results. overall_screen.stet has the overall results, and compass.stet draws the spokes. discretion.stet keeps bearings off the host's screen, and unsaved.stet tells them of typing that isn't saved.
 
 The page uses Stet's look, data tables, dialogs, menus, tabs, toasts, tooltips and icons. It leaves out extra/sortable, since landmarks are kept in alphabetical order on purpose, and the combobox, since a room's contestants fit in a plain select.
 
