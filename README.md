@@ -2,7 +2,7 @@
 
 A sense-of-direction contest for a navigation lab. A host lists landmarks and their true bearings from a windowless room. Contestants point toward each, and type in the angle from the dial on the floor. When the host closes the round, people are ranked by total error, and again after all of a person's answers are turned by the angle that fits best. That separates being turned around from having the layout wrong.
 
-Those who played then see their guesses as spokes beside the true ones, and can turn them by hand. The results also show which landmarks were hardest, and can be downloaded as CSV. Only they, the round's host and admins can read them. NOTES.md has the rules, and the questions that are still open.
+Those who played then see their guesses as spokes beside the true ones, and can turn them by hand. The results also show which landmarks were hardest, and can be downloaded as CSV. Only they, the round's host and admins can read them. NOTES.md has the rules.
 
 A host can run a closed round again for the next group, with the same landmarks and bearings. Earlier groups' contestants and admins can't answer in it. Once two groups have closed, the host and admins see everyone ranked together, and each ranked contestant sees just their own overall places.
 
@@ -10,7 +10,7 @@ Hosts and admins can also copy a round as the start of a new one, and edit any o
 
 The app can't tell who is in the room, or spot a second account. That's left to the host, who can strike out anyone who has answered, and put them back, until the close. Nor does anything stop a host from telling someone the bearings, or from playing under a second account themselves. The app can't stop earlier contestants from telling a later group, either. And it doesn't remember who was once an admin, so someone who read a group's results as one can play in a later group after losing that role.
 
-While a group is open, the screens of its series keep the true bearings from its host until they ask, since contestants may be in the room. That includes the earlier groups' Spokes and Landmarks tabs. A screen that's already showing them hides them when it hears of the opening. So one that's offline, or in a background tab of another browser, has them until it catches up.
+While a group is open, the screens of its series keep the true bearings from its host until they ask, since contestants may be in the room. That includes the earlier groups' Spokes and Landmarks tabs. A screen that's already showing them hides them when it hears of the opening. So one that's offline, or in a background tab of another browser, has them until it catches up. A saved copy that's reached from the list of rounds shows its bearings like any draft.
 
 If a host has typed a correction and it isn't saved, the round's screen and the question at the close say so. That's only in the browser where it was typed. Another browser can't know, so a round that's closed from there gets no warning, and is scored against what was saved.
 
