@@ -5,11 +5,13 @@ import server/scenarios { Reply, TestClient, anonymous }
 import server/two_worlds
 import ../share/angles { Bearing }
 import ./account { joined, signed_in }
-import ./answers
-import ./campus {
-  Room, answer, campus_plan, close_round, first_answer, first_group, open_another, open_next_group,
-  open_round, player, with_bearings, seen_by, strike_out, withdraw,
+import ./actions {
+  answer, close_round, first_answer, open_next_group, player, seen_by, strike_out, with_bearings,
+  withdraw,
 }
+import ./answers
+import ./campus { Room, first_group }
+import ./city { city_plan, open_city, open_city_as }
 import ./main { play }
 import ./people { invited }
 import ./plans { Plan, PlannedLandmark }
@@ -41,7 +43,7 @@ test "only an admin can tell what a contestant's email address is" with scenario
       () => admin.post_call(Server.people.invite("Ann", "amy@example.com", :contestant)),
     )
 
-    id = open_another(bo, "Campus")
+    id = open_city_as(bo, "City")
     answer(admin, id, [10])
     _ = strike_out(bo, id, "Admin")
     run_one_again(bo)
@@ -55,7 +57,7 @@ test "nobody else can tell that a draft exists" with scenarios {
     _ = worlds.secretly(
       owner: hal,
       outsiders: [ida, joined("ann"), signed_in("admin"), anonymous()],
-      () => hal.post_call(Server.plans.create(campus_plan())),
+      () => hal.post_call(Server.plans.create(city_plan())),
     )
   })
 }
@@ -64,14 +66,14 @@ test "nothing that anyone else reads or does depends on an open round's true bea
     with scenarios {
   set_time_limit(5m)
   two_worlds.run(play, worlds => {
-    (hal, id) = open_round()
+    (hal, id) = open_city()
     (ann, (ida, _)) = (player("ann", id, [10, 20, 30]), invited("ida", :host))
     plan = hal.send(Server.plans.get(id))
     _ = worlds.secretly_either(
       owner: hal,
       outsiders: [copy ann, ida, signed_in("admin"), anonymous()],
-      () => hal.post_call(Server.plans.update(id, Edit.of(plan, campus_plan(tower: 40)))),
-      () => hal.post_call(Server.plans.update(id, Edit.of(plan, campus_plan(tower: 220)))),
+      () => hal.post_call(Server.plans.update(id, Edit.of(plan, city_plan(tower: 40)))),
+      () => hal.post_call(Server.plans.update(id, Edit.of(plan, city_plan(tower: 220)))),
     )
 
     _ = ann.send(first_answer(id, 3, 40))
@@ -81,7 +83,7 @@ test "nothing that anyone else reads or does depends on an open round's true bea
 
 // The generated requests can't get a round that far.
 fn run_one_again(host: TestClient) {
-  id = open_another(host, "Harbor")
+  id = open_city_as(host, "Harbor")
   host.send(Server.hosting.close_anyway(id))
   _ = host.send(Server.series.run_again(id))
 }
@@ -92,7 +94,7 @@ const closes: [Str] = ["POST /_calls/hosting/close", "POST /_calls/hosting/close
 test "until the close, nobody else can tell what an answer is, not even the host" with scenarios {
   set_time_limit(5m)
   two_worlds.run(play, except: closes, scene: worlds => {
-    (hal, id) = open_round()
+    (hal, id) = open_city()
     (ann, bo) = (player("ann", id, [10, 20, 30]), player("bo", id, [10, 20, 30, 40]))
     _ = worlds.secretly_either(
       owner: ann,
@@ -136,8 +138,8 @@ fn move_first_landmark(host: TestClient, person: TestClient, id: Str, angle: Bea
 // Returns Hal, Ida and the id of Hal's open round. Ann and Ida have finished it, and his closed
 // one. Ida hosts an open round too, which Hal has played.
 fn busy_lab() -> (TestClient, TestClient, Text) {
-  ((hal, past_id), (ida, _), ann) = (open_round(), invited("ida", :host), joined("ann"))
-  (id, idas_id) = (open_another(hal, "Town"), open_another(ida, "Harbor"))
+  ((hal, past_id), (ida, _), ann) = (open_city(), invited("ida", :host), joined("ann"))
+  (id, idas_id) = (open_city_as(hal, "Town"), open_city_as(ida, "Harbor"))
   for round_id in [copy past_id, copy id] {
     answer(ann, round_id, [350, 100, 200, 20])
     answer(ida, round_id, [340, 110, 190, 30])
@@ -171,7 +173,7 @@ test "closing one round shows none of the answers in another" with scenarios {
   set_time_limit(5m)
   two_worlds.run(play, except: closes, scene: worlds => {
     (hal, ida, id) = busy_lab()
-    (bo, other_id) = (joined("bo"), open_another(hal, "Park"))
+    (bo, other_id) = (joined("bo"), open_city_as(hal, "Park"))
     answer(bo, other_id, [5, 6, 7, 8])
     _ = worlds.secretly_either(
       owner: bo,
@@ -196,7 +198,7 @@ test "those who didn't play can't tell a closed round's bearings, contestants or
     with scenarios {
   set_time_limit(5m)
   two_worlds.run(play, worlds => {
-    ((hal, id), (ida, _)) = (open_round(), invited("ida", :host))
+    ((hal, id), (ida, _)) = (open_city(), invited("ida", :host))
     (ann, bo, dee) = (joined("ann"), joined("bo"), player("dee", id, [10]))
     withdraw(dee, id)
     _ = worlds.secretly_either(
@@ -214,7 +216,7 @@ test "nobody else can tell what someone who was struck out answered, even after 
   two_worlds.run(play, worlds => {
     // An admin can still read their own.
     // Zed is an admin, so that he can still read his own answers.
-    ((hal, id), (zed, _)) = (open_round(), invited("zed", :admin))
+    ((hal, id), (zed, _)) = (open_city(), invited("zed", :admin))
     (ann, admin) = (player("ann", id, [10, 20, 30]), signed_in("admin"))
     invite_and_withdraw(admin, "cy")
     _ = worlds.secretly_either(
@@ -226,7 +228,7 @@ test "nobody else can tell what someone who was struck out answered, even after 
 
     _ = strike_out(hal, id, "zed")
     close_round(hal, id)
-    hal.send(Server.hosting.close_anyway(open_another(hal, "Town")))
+    hal.send(Server.hosting.close_anyway(open_city_as(hal, "Town")))
   })
 }
 
@@ -273,7 +275,7 @@ test "nobody else can tell what order a host listed the landmarks in, even after
 
 // The form numbers its first rows from 0, as this does.
 fn listed_in_order(order: [Int]) -> Plan {
-  plan = campus_plan()
+  plan = city_plan()
   landmarks = List.filled_by(order.size, row => PlannedLandmark {
     ..plan.landmarks[order[row]],
     form_key: row,
@@ -324,7 +326,7 @@ test "the overall results show nothing of an open group's answers, or of struck-
   set_time_limit(5m)
   is_struck_out = each(false, true)
   two_worlds.run(play, except: closes, scene: worlds => {
-    (hal, id) = open_round()
+    (hal, id) = open_city()
     ann = player("ann", id, [10, 20, 30, 40])
     close_round(hal, id)
     close_round(hal, open_next_group(hal, id))
@@ -382,11 +384,11 @@ fn invite_and_withdraw(admin: TestClient, name: Str) {
 // Leaves a round at each stage, and sends each call that a host or a contestant can.
 fn set_up_rounds(name: Str, host: TestClient, contestant: TestClient) {
   [draft_id, open_id, closed_id, deleted_id] = ["Draft", "Open", "Closed", "Deleted"].map(stage => {
-    host.send(Server.plans.create(campus_plan("{stage} round of {name}")))
+    host.send(Server.plans.create(city_plan("{stage} round of {name}")))
   }) else never
 
   plan = host.send(Server.plans.get(draft_id))
-  _ = host.send(Server.plans.update(draft_id, Edit.of(plan, campus_plan(plan.title, tower: 25))))
+  _ = host.send(Server.plans.update(draft_id, Edit.of(plan, city_plan(plan.title, tower: 25))))
   host.send(Server.hosting.delete(seen_by(host, deleted_id)))
   for id in [copy open_id, copy closed_id] {
     host.send(Server.hosting.open(seen_by(host, id)))
@@ -399,5 +401,5 @@ fn set_up_rounds(name: Str, host: TestClient, contestant: TestClient) {
   answer(contestant, open_id, [50])
   close_round(host, closed_id)
   close_round(host, open_next_group(host, closed_id))
-  host.send(Server.hosting.close_anyway(open_another(host, "Cut-short round of {name}")))
+  host.send(Server.hosting.close_anyway(open_city_as(host, "Cut-short round of {name}")))
 }

@@ -3,9 +3,10 @@ import test_tabs { BrowserTab, open_tab }
 import server/scenarios {
   Checkpoint, Reply, TestClient, anonymous, as_user, becomes_true, checkpoint, last_as_reply,
 }
+import ./actions { player }
+import ./city { open_city }
 import ./main { play }
 import ./people { invited }
-import ./campus
 import ./rounds
 
 // `Server.FILE.NAME(…)` makes the call that the page would. A client's `send` sends it and returns
@@ -85,8 +86,8 @@ test "nobody joins without the code that was mailed to their address" with scena
 
 test "someone changes the name that others see" with scenarios, test_tabs {
   play(() => {
-    (hal, id) = campus.open_round()
-    tab = campus.player("Ann", id, [10]).open_tab("/account")
+    (hal, id) = open_city()
+    tab = player("Ann", id, [10]).open_tab("/account")
     tab.type("Your name in the rankings", " ")
     tab.click("Save name")
     expect tab.is_visible("Enter a name of up to 100 characters.")

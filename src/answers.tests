@@ -2,14 +2,15 @@ import tasks
 import test_tabs { BrowserTab, css }
 import server/scenarios { TestClient, anonymous, becomes_true, kill, start, wait }
 import ./account { joined, signed_in }
-import ./campus {
-  answer, close_round, drafted_round, first_answer, open_round, player, seen_by, spokes_drawn,
-}
+import ./actions { answer, close_round, first_answer, listed_for, player, seen_by, withdraw }
+import ./campus { open_campus }
+import ./city { city_plan, drafted_city, open_city }
 import ./main { play }
 import ./people { invited }
 import ./rounds
 import ./hosting
 import ./plans
+import ./screens { spokes_drawn }
 
 with scenarios
 
@@ -19,7 +20,7 @@ fn guesses_of(person: TestClient, id: Str) -> List<Bearing?> {
 
 test "a contestant gives, changes and takes back their own answers, and nobody else's" {
   play(() => {
-    (hal, id) = open_round()
+    (hal, id) = open_city()
     (ann, bo) = (player("Ann", id, [10, 20]), player("Bo", id, [5, 6, 7, 8]))
     _ = ann.send(Server.answers.save(id, 1, Edit<Bearing?>.of(20, 25)))
     expect ann.send(Server.answers.save(id, 0, Edit<Bearing?>.of(10, none))) fails e
@@ -29,7 +30,7 @@ test "a contestant gives, changes and takes back their own answers, and nobody e
     expect hal.send(Server.rounds.get(id)).players.map(it => "{it.name} {it.answered}")
       == ["Ann 3", "Bo 4"]
 
-    campus.withdraw(ann, id)
+    withdraw(ann, id)
     expect hal.send(Server.rounds.get(id)).players.map(it => it.name) == ["Bo"]
     expect guesses_of(bo, id) == [some(5), some(6), some(7), some(8)]
   })
@@ -37,7 +38,7 @@ test "a contestant gives, changes and takes back their own answers, and nobody e
 
 test "an answer isn't overwritten or withdrawn from a screen that's out of date" {
   play(() => {
-    (_, id) = open_round()
+    (_, id) = open_city()
     ann = player("Ann", id, [10])
     seen = guesses_of(ann, id)
     _ = ann.send(first_answer(id, 1, 20))
@@ -49,7 +50,7 @@ test "an answer isn't overwritten or withdrawn from a screen that's out of date"
 
 test "answers are only taken while a round is open, for its own landmarks" {
   play(() => {
-    ((hal, id), ann) = (drafted_round(), joined("Ann"))
+    ((hal, id), ann) = (drafted_city(), joined("Ann"))
     expect ann.send(first_answer(id, 0, 10)) fails e and e.kind is :not_found
     hal.send(Server.hosting.open(seen_by(hal, id)))
     for position in [-1, 4] {
@@ -69,7 +70,7 @@ test "answers are only taken while a round is open, for its own landmarks" {
 
 test "a host can't compete in their own round, but another host can" {
   play(() => {
-    (hal, id) = open_round()
+    (hal, id) = open_city()
     expect hal.send(first_answer(id, 0, 350)) fails e
       and e.message == "You know the true bearings, so you can't compete in your own round."
     answer(invited("Ida", :host).0, id, [350])
@@ -78,7 +79,7 @@ test "a host can't compete in their own round, but another host can" {
 
 test "a close is refused if it would leave out someone whom the host wasn't warned about" {
   play(() => {
-    (hal, id) = open_round()
+    (hal, id) = open_city()
     ann = player("Ann", id, [10])
     warned_about = hal.send(Server.rounds.get(id)).players.map(it => it.id)
     bo = player("Bo", id, [10, 20, 30])
@@ -87,14 +88,14 @@ test "a close is refused if it would leave out someone whom the host wasn't warn
         == "Bo has started since you looked, and hasn't finished. The round is still open."
 
     _ = bo.send(first_answer(id, 3, 40))
-    hal.send(Server.hosting.close(id, campus.listed_for(hal, id), warned_about))
+    hal.send(Server.hosting.close(id, listed_for(hal, id), warned_about))
     expect ann.send(Server.rounds.get(id)).heading.stage is :closed
   })
 }
 
 test "answers that race the close are each either counted or refused" {
   play(() => {
-    (hal, id) = open_round()
+    (hal, id) = open_city()
 
     // With one contestant, the race is short enough to be run in more orders.
     names = ["Ann", "Bo", "Cy", "Di"]
@@ -116,7 +117,7 @@ test "answers that race the close are each either counted or refused" {
 
 test "an answer survives a crash or a failing disk, and can be sent again" {
   play(() => {
-    (_, id) = open_round()
+    (_, id) = open_city()
     ann = player("Ann", id, [10])
     same_call = ann.with_header("idempotency-key", "second-answer")
     _ = simulate(() => same_call.post_call(first_answer(id, 1, 20)))
@@ -129,8 +130,8 @@ test "an answer survives a crash or a failing disk, and can be sent again" {
 
 test "deleting a round takes its answers with it, and leaves another round's" {
   play(() => {
-    (hal, id) = open_round()
-    other_id = hal.send(Server.plans.create(campus.campus_plan("Town")))
+    (hal, id) = open_city()
+    other_id = hal.send(Server.plans.create(city_plan("Town")))
     hal.send(Server.hosting.open(seen_by(hal, other_id)))
     ann = player("Ann", id, [10, 20])
     answer(ann, other_id, [30])
@@ -151,7 +152,7 @@ fn landmark_asked(tab: BrowserTab) -> List<Text> { tab.texts(css("form h2")) }
 
 test "a contestant goes through the landmarks, skips one, and comes back to it" with test_tabs {
   play(() => {
-    (_, id) = open_round()
+    (_, id) = open_city()
     tab = joined("Ann").open_tab("/rounds/{id}")
     expect tab.is_visible("Stand on the dial in room B12.") and landmark_asked(tab) == ["Bridge"]
     type_answer(tab, "0")
@@ -176,7 +177,7 @@ test "a contestant goes through the landmarks, skips one, and comes back to it" 
 
 test "an angle that isn't on the dial is explained, and isn't saved" with test_tabs {
   play(() => {
-    ((_, id), ann) = (open_round(), joined("Ann"))
+    ((_, id), ann) = (open_city(), joined("Ann"))
     tab = ann.open_tab("/rounds/{id}")
     type_answer(tab, each("360", "-1"))
     expect tab.is_visible("Enter a whole number from 0 to 359. North is 0.")
@@ -187,7 +188,7 @@ test "an angle that isn't on the dial is explained, and isn't saved" with test_t
 
 test "a contestant changes one answer, and then takes them all back" with test_tabs {
   play(() => {
-    (_, id) = open_round()
+    (_, id) = open_city()
     ann = player("Ann", id, [10, 20, 30, 40])
     tab = ann.open_tab("/rounds/{id}")
     tab.click("2 Library 20°")
@@ -203,7 +204,7 @@ test "a contestant changes one answer, and then takes them all back" with test_t
 
 test "an answer is saved for the right landmark, whatever the network does" with test_tabs {
   play(() => {
-    ((_, id), ann) = (open_round(), joined("Ann"))
+    ((_, id), ann) = (open_city(), joined("Ann"))
     tab = ann.open_tab("/rounds/{id}")
     tab.set_network(each(:lost_request(1), :lost_reply(1), :repeat(5s), :late_request(5s)))
     type_answer(tab, "15")
@@ -216,7 +217,7 @@ test "an answer is saved for the right landmark, whatever the network does" with
 test "an answer from another device doesn't move the form on under someone who is typing"
     with test_tabs {
   play(() => {
-    ((_, id), ann) = (open_round(), joined("Ann"))
+    ((_, id), ann) = (open_city(), joined("Ann"))
     tab = ann.open_tab("/rounds/{id}")
     tab.type("Angle on the dial", "15")
     answer(ann, id, [300])
@@ -230,7 +231,7 @@ test "an answer from another device doesn't move the form on under someone who i
 test "someone whose answer arrives just after the close is told why it didn't count"
     with test_tabs {
   play(() => {
-    (hal, id) = open_round()
+    (hal, id) = open_city()
     ann = player("Ann", id, [10, 20, 30])
     tab = ann.open_tab("/rounds/{id}")
     tab.set_network(:late_request(2s))
@@ -244,10 +245,10 @@ test "someone whose answer arrives just after the close is told why it didn't co
 test "someone who takes back their answers on another device is asked again on this one"
     with test_tabs {
   play(() => {
-    (_, id) = open_round()
+    (_, id) = open_city()
     ann = player("Ann", id, [10, 20, 30, 40])
     tab = ann.open_tab("/rounds/{id}")
-    campus.withdraw(ann, id)
+    withdraw(ann, id)
     expect becomes_true(15s, () => tab.is_visible("1 Bridge Not yet"))
     expect not tab.is_visible("That's every landmark") and landmark_asked(tab) == ["Bridge"]
   })
@@ -277,7 +278,7 @@ fn make_move(move: Move, tab: BrowserTab, person: TestClient, id: Str) {
     :finish_elsewhere => for position, guess in guesses_of(person, id) {
       if guess is none { _ = person.send(first_answer(id, position, 90)) }
     }
-    :withdraw_elsewhere => campus.withdraw(person, id)
+    :withdraw_elsewhere => withdraw(person, id)
   }
 
   wait(10s)
@@ -287,7 +288,7 @@ test "the sheet goes on asking for as long as any landmark has no answer" (moves
     with test_tabs {
   set_time_limit(5m)
   play(() => {
-    (_, id) = open_round()
+    (_, id) = open_city()
     ann = player("Ann", id, [10, 20, 30])
     tab = ann.open_tab("/rounds/{id}")
     for move in moves {
@@ -302,7 +303,7 @@ test "the sheet goes on asking for as long as any landmark has no answer" (moves
 test "a contestant is asked before an angle that they typed is dropped for another landmark"
     with test_tabs {
   play(() => {
-    (_, id) = open_round()
+    (_, id) = open_city()
     tab = player("Ann", id, [10, 20, 30, 40]).open_tab("/rounds/{id}")
     tab.click("2 Library 20°")
     tab.type("Angle on the dial", "120")
@@ -321,7 +322,7 @@ test "no move loses a typed angle unless the contestant agrees to that" (moves: 
     with test_tabs {
   set_time_limit(5m)
   play(() => {
-    (_, id) = open_round()
+    (_, id) = open_city()
     ann = player("Ann", id, [10, 20, 30])
     tab = ann.open_tab("/rounds/{id}")
     for move in moves { make_move(move, tab, ann, id) }
@@ -338,7 +339,7 @@ test "no move loses a typed angle unless the contestant agrees to that" (moves: 
 
 // Ann has typed 10 for Gate and pressed Enter, and the reply will take two seconds.
 fn slow_first_answer() -> (TestClient, Text, BrowserTab) {
-  ((_, _, id), ann) = (campus.open_room(), joined("Ann"))
+  ((_, _, id), ann) = (open_campus(), joined("Ann"))
   tab = ann.open_tab("/rounds/{id}")
   tab.set_network(:late_reply(2s))
   type_answer(tab, "10")

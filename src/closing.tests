@@ -2,15 +2,15 @@ import calls { Edit }
 import test_tabs { css }
 import server/scenarios { TestClient, becomes_true, wait }
 import ./account { joined, signed_in }
-import ./campus {
-  Room, campus_plan, close_round, spokes_drawn, first_answer, player, rename, spreadsheet_rows,
-  table_rows, withdraw,
-}
+import ./actions { close_round, contestant_id, first_answer, listed_for, player, rename, withdraw }
+import ./campus { Room }
+import ./city { city_plan }
 import ./hosting
 import ./main { play }
 import ./people { invited }
 import ./plans
 import ./rounds
+import ./screens { spokes_drawn, spreadsheet_rows, table_rows }
 
 with scenarios, test_tabs
 
@@ -158,19 +158,16 @@ test "an answer sheet with no answers says at the close that the results are for
 test "an admin closes a round only while its host is disabled, and sees no secret before that" {
   play(() => {
     (Room { id, hal, hal_id, ann, bo }, admin) = (Room(), signed_in("admin"))
-    (plan, draft_id) =
-      (hal.send(Server.plans.get(id)), hal.send(Server.plans.create(campus_plan())))
-    closing = each(
-      Server.hosting.close(id, campus.listed_for(admin, id), []),
-      Server.hosting.close_anyway(id),
-    )
+    (plan, draft_id) = (hal.send(Server.plans.get(id)), hal.send(Server.plans.create(city_plan())))
+    closing =
+      each(Server.hosting.close(id, listed_for(admin, id), []), Server.hosting.close_anyway(id))
     expect admin.send(closing) fails e and e.kind is :forbidden
 
     admin.send(Server.people.set_disabled(hal_id, true))
     expect admin.send(Server.rounds.get(id)).results is none
     expect admin.send(Server.plans.get(id)) fails e and e.kind is :forbidden
     expect admin.send(Server.plans.update(id, Edit.of(plan, plan))) fails e and e.kind is :forbidden
-    striking = Server.hosting.set_struck_out(id, campus.contestant_id(admin, id, "Bo"), true)
+    striking = Server.hosting.set_struck_out(id, contestant_id(admin, id, "Bo"), true)
     expect admin.send(striking) fails e and e.kind is :forbidden
     expect admin.send(Server.hosting.close_anyway(draft_id)) fails e and e.kind is :not_found
     for other in [copy ann, invited("Ida", :host).0] {

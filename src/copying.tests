@@ -5,23 +5,23 @@ import unicode
 import server/scenarios { TestClient, kill, start, wait }
 import ../share/angles { Bearing }
 import ./account { joined, signed_in }
-import ./campus {
-  Room, answer, campus_plan, close_round, delete_round, open_next_group, player, seen_by,
-  spokes_drawn, strike_out, with_bearings,
+import ./actions {
+  answer, close_round, delete_round, open_next_group, player, seen_by, strike_out, with_bearings,
 }
+import ./campus { Room, campus_landmarks, campus_spokes }
+import ./city { city_plan, drafted_city }
 import ./hosting
 import ./main { play }
 import ./overall
 import ./people { invited }
 import ./plans { Instructions, LandmarkName, Plan, PlannedLandmark, Title }
 import ./rounds
+import ./screens { spokes_drawn }
 import ./series
 
 with scenarios
 
-const campus_landmarks: List<Text> = ["Gate 0", "Library 90", "Tower 180"]
-
-// The room's round once it's closed, and Ida, who is another host and played in it.
+// Campus once it's closed, and Ida, who is another host and played in it.
 fn closed_campus() -> (Room, TestClient) {
   (room, (ida, _)) = (Room(), invited("Ida", :host))
   answer(ida, room.id, [0, 90, 185])
@@ -118,7 +118,7 @@ test "a saved copy outlasts its original's edits, its deletion and a restart" {
       PlannedLandmark { form_key: 2, name: "Kiosk", bearing: 200 },
     ]
 
-    id = hal.send(Server.plans.create(Plan { ..campus_plan("Park"), landmarks }))
+    id = hal.send(Server.plans.create(Plan { ..city_plan("Park"), landmarks }))
     retitled = Plan { ..hal.send(Server.plans.copy_of(id)).plan, title: "Park, north" }
     copy_id = hal.send(Server.plans.create(retitled))
     park = hal.send(Server.plans.get(id))
@@ -232,7 +232,7 @@ test "whatever a round's words and bearings are, its copy saves without edits an
   set_time_limit(5m)
   play(() => {
     (hal, _) = invited("Hal", :host)
-    var plan = Plan { ..with_bearings(campus_plan(title), bearings), instructions }
+    var plan = Plan { ..with_bearings(city_plan(title), bearings), instructions }
     plan.landmarks[0].name = name
 
     // No round lists a name twice, as plans.tests shows.
@@ -338,7 +338,7 @@ test "a later group's copy can be edited, has no number and keeps nobody out" wi
 test "a copy leaves alone what was typed for a new round, or for another copy" with test_tabs {
   play(() => {
     (Room { id, hal, .. }, _) = closed_campus()
-    town_id = hal.send(Server.plans.create(campus_plan("Town")))
+    town_id = hal.send(Server.plans.create(city_plan("Town")))
     (address, button) = each((Text("/new-round"), "New round"), ("/rounds/{town_id}/copy", ""))
     tab = hal.open_tab(address)
     tab.type("Title", "Harbor")
@@ -356,9 +356,9 @@ test "a copy leaves alone what was typed for a new round, or for another copy" w
 
 test "a copy that hasn't been edited follows a correction to its original" with test_tabs {
   play(() => {
-    (hal, id) = campus.drafted_round()
+    (hal, id) = drafted_city()
     (tab, plan) = (begin_copy(hal, id), hal.send(Server.plans.get(id)))
-    _ = hal.send(Server.plans.update(id, Edit.of(plan, campus_plan(tower: 25))))
+    _ = hal.send(Server.plans.update(id, Edit.of(plan, city_plan(tower: 25))))
     wait(15s)
     expect saved_landmarks(hal, save_form(tab))
       == ["Bridge 350", "Library 100", "Station 200", "Tower 25"]
@@ -409,7 +409,7 @@ test "a copy hides bearings that are being played for, until the host asks" with
     copy_id = save_form(tab)
     expect saved_landmarks(hal, copy_id) == campus_landmarks and not shows_a_bearing(tab)
     tab.click("Show the true bearings")
-    expect spokes_drawn(tab, "truth") == ["1 at 0", "2 at 90", "3 at 180"]
+    expect spokes_drawn(tab, "truth") == campus_spokes
   })
 }
 

@@ -2,10 +2,13 @@
 import test_tabs { BrowserTab, css, role }
 import server/scenarios { TestClient, wait }
 import ./account { signed_in }
-import ./campus { close_round, open_next_group, open_room, player, spokes_drawn, table_rows }
+import ./actions { close_round, open_next_group, player, seen_by }
+import ./campus { Room, campus_spokes, first_group, open_campus }
+import ./city { drafted_city, open_city_as }
 import ./hosting
 import ./main { play }
 import ./people
+import ./screens { spokes_drawn, spreadsheet_rows, table_rows }
 import ./series
 
 with scenarios
@@ -26,7 +29,7 @@ fn ask_for_bearings(tab: BrowserTab) {
 
 // Returns Hal, Ann and the id of Campus, which is open.
 fn ann_answers() -> (TestClient, TestClient, Text) {
-  (hal, _, id) = open_room()
+  (hal, _, id) = open_campus()
   (hal, player("Ann", id, [10, 100, 190]), id)
 }
 
@@ -63,12 +66,12 @@ test "a series' tabs wait for its host while a group is open, and only then" wit
     second_id = hal.send(Server.series.run_again(id))
     wait(2s)
     expect shows_a_bearing(left_showing)
-    hal.send(Server.hosting.open(campus.seen_by(hal, second_id)))
+    hal.send(Server.hosting.open(seen_by(hal, second_id)))
     wait(2s)
     ask_for_bearings(left_showing)
-    expect spokes_drawn(ann.open_tab("/rounds/{id}"), "truth") == ["1 at 0", "2 at 90", "3 at 180"]
+    expect spokes_drawn(ann.open_tab("/rounds/{id}"), "truth") == campus_spokes
     expect shows_a_bearing(signed_in("admin").open_tab("/rounds/{id}?tab=landmarks"))
-    expect campus.spreadsheet_rows(hal.open_tab("/rounds/{id}")).size == 1 + 3
+    expect spreadsheet_rows(hal.open_tab("/rounds/{id}")).size == 1 + 3
 
     _ = player("Dee", second_id, [350, 80, 170])
     close_round(hal, second_id)
@@ -93,7 +96,7 @@ test "a series' tabs wait for its host while a group is open, and only then" wit
 test "an open round's saved copy keeps its bearings hidden in its form, and after that"
     with test_tabs {
   play(() => {
-    (hal, _, id) = open_room()
+    (hal, _, id) = open_campus()
     tab = hal.open_tab("/rounds/{id}")
     for button in ["Copy to a new round", "Save as a draft", "Edit the draft"] { tab.click(button) }
     expect not shows_a_bearing(tab)
@@ -111,11 +114,11 @@ test "an open round's saved copy keeps its bearings hidden in its form, and afte
 
 test "a series' host is told which group is open, even as a contestant, and nobody else is" {
   play(() => {
-    campus.Room { id, hal, hal_id, ann, .. } = campus.first_group()
+    Room { id, hal, hal_id, ann, .. } = first_group()
     (next_id, admin) = (hal.send(Server.series.run_again(id)), signed_in("admin"))
-    _ = campus.open_another(hal, "Town")
+    _ = open_city_as(hal, "Town")
     expect hal.send(Server.series.open_group(id)) is none
-    hal.send(Server.hosting.open(campus.seen_by(hal, next_id)))
+    hal.send(Server.hosting.open(seen_by(hal, next_id)))
     admin.send(Server.people.set_role(hal_id, :contestant))
     for round_id in [copy id, copy next_id] {
       expect hal.send(Server.series.open_group(round_id)) == next_id
@@ -202,11 +205,11 @@ test "no screen of a series shows an open group's bearings unasked, however its 
 
 test "Back doesn't show a draft's bearings if it has been opened on another device" with test_tabs {
   play(() => {
-    (hal, id) = campus.drafted_round()
+    (hal, id) = drafted_city()
     tab = hal.open_tab("/rounds/{id}{each("", "/edit", "/copy")}")
     expect shows_a_bearing(tab)
     tab.click("Account")
-    hal.send(Server.hosting.open(campus.seen_by(hal, id)))
+    hal.send(Server.hosting.open(seen_by(hal, id)))
     tab.set_network(:offline)
     tab.back()
     expect not shows_a_bearing(tab)
@@ -215,7 +218,7 @@ test "Back doesn't show a draft's bearings if it has been opened on another devi
 
 test "nothing that an open round's saved copy leads to shows its bearings unasked" with test_tabs {
   play(() => {
-    (hal, _, id) = open_room()
+    (hal, _, id) = open_campus()
     tab = hal.open_tab("/rounds/{id}/copy")
     tab.click("Save as a draft")
     saved_at = tab.address()
@@ -261,7 +264,7 @@ test "asking counts for one visit to one tab, while one group is open" with test
 test "a late answer about the open group doesn't take a bearing's field from a host who asked"
     with test_tabs {
   play(() => {
-    (hal, _, id) = open_room()
+    (hal, _, id) = open_campus()
     tab = hal.open_tab("/")
     tab.set_network(:late_reply(2s), only: "series/open_group")
     tab.visit("/rounds/{id}/edit")

@@ -3,18 +3,19 @@ import test_tabs { BrowserTab, css }
 import server/scenarios { anonymous, becomes_true, wait }
 import ../share/angles { Bearing }
 import ./account { joined, signed_in }
-import ./campus {
-  Room, strike_out, campus_plan, drafted_round, open_round, player, seen_by, spokes_drawn,
-}
+import ./actions { listed_for, player, seen_by, strike_out, with_bearings }
+import ./campus { Room }
+import ./city { city_plan, city_spokes, drafted_city, open_city }
 import ./main { play }
 import ./people { invited }
 import ./plans
+import ./screens { spokes_drawn }
 
 with scenarios
 
 test "a round is opened once, and then closed once" {
   play(() => {
-    (hal, id) = drafted_round()
+    (hal, id) = drafted_city()
     closing = each(Server.hosting.close(id, [], []), Server.hosting.close_anyway(id))
     expect hal.send(closing) fails e and e.message == "This round hasn't been opened yet."
     hal.send(Server.hosting.open(seen_by(hal, id)))
@@ -30,7 +31,7 @@ test "a round is opened once, and then closed once" {
 
 test "a round isn't opened or deleted from a screen that's out of date" {
   play(() => {
-    (hal, id) = drafted_round()
+    (hal, id) = drafted_city()
     (seen, plan) = (seen_by(hal, id), hal.send(Server.plans.get(id)))
     var changed = copy plan
     changed.landmarks[0].name = "Boathouse"
@@ -42,7 +43,7 @@ test "a round isn't opened or deleted from a screen that's out of date" {
 
 test "a bearing can be corrected until the close, but the landmarks are fixed by the opening" {
   play(() => {
-    (hal, id) = open_round()
+    (hal, id) = open_city()
     plan = hal.send(Server.plans.get(id))
     var renamed = copy plan, shortened = copy plan
     renamed.landmarks[0].name = "Boathouse"
@@ -52,7 +53,7 @@ test "a bearing can be corrected until the close, but the landmarks are fixed by
         and e.message.contains("landmarks can't be added, removed or renamed")
     }
 
-    corrected = hal.send(Server.plans.update(id, Edit.of(plan, campus_plan(tower: 25))))
+    corrected = hal.send(Server.plans.update(id, Edit.of(plan, city_plan(tower: 25))))
     expect corrected.landmarks[3].bearing == 25
     hal.send(Server.hosting.close(id, [], []))
     expect hal.send(Server.plans.update(id, Edit.of(corrected, plan))) fails e
@@ -62,8 +63,8 @@ test "a bearing can be corrected until the close, but the landmarks are fixed by
 
 test "nobody else can read an open round's plan, edit it or close it" {
   play(() => {
-    (hal, id) = open_round()
-    change = Edit.of(hal.send(Server.plans.get(id)), campus_plan(tower: 25))
+    (hal, id) = open_city()
+    change = Edit.of(hal.send(Server.plans.get(id)), city_plan(tower: 25))
     for other in [joined("Ann"), invited("Ida", :host).0, signed_in("admin")] {
       expect other.send(Server.plans.get(id)) fails e and e.kind is :forbidden
       expect other.send(Server.plans.update(id, change)) fails e and e.kind is :forbidden
@@ -78,7 +79,7 @@ test "nobody else can read an open round's plan, edit it or close it" {
 
 test "only its host or an admin is offered Delete, and can use it" {
   play(() => {
-    (hal, id) = open_round()
+    (hal, id) = open_city()
     for other in [joined("Ann"), invited("Ida", :host).0] {
       expect not other.send(Server.rounds.get(id)).may_delete
       expect other.send(Server.hosting.delete(seen_by(other, id))) fails e and e.kind is :forbidden
@@ -94,31 +95,31 @@ test "only its host or an admin is offered Delete, and can use it" {
 test "a host who loses that role can finish their round, but can't make another" {
   play(() => {
     (hal, hal_id) = invited("Hal", :host)
-    id = hal.send(Server.plans.create(campus_plan()))
+    id = hal.send(Server.plans.create(city_plan()))
     hal.send(Server.hosting.open(seen_by(hal, id)))
     signed_in("admin").send(Server.people.set_role(hal_id, :contestant))
     hal.send(Server.hosting.close(id, [], []))
-    expect hal.send(Server.plans.create(campus_plan())) fails e and e.kind is :forbidden
+    expect hal.send(Server.plans.create(city_plan())) fails e and e.kind is :forbidden
   })
 }
 
 test "a host who loses that role can't edit or open a draft until they have it again" {
   play(() => {
     (Room { id, hal, hal_id, ann, .. }, admin) = (Room(), signed_in("admin"))
-    town_id = hal.send(Server.plans.create(campus_plan("Town")))
+    town_id = hal.send(Server.plans.create(city_plan("Town")))
     admin.send(Server.people.set_role(hal_id, :contestant))
     town = hal.send(Server.plans.get(town_id))
     refusal = "You're no longer a host, so you can't edit or open a draft."
     expect hal.send(
-      Server.plans.update(town_id, Edit.of(town, campus_plan("Town", tower: 25)))
+      Server.plans.update(town_id, Edit.of(town, city_plan("Town", tower: 25)))
     ) fails e and e.message == refusal
     expect hal.send(Server.hosting.open(seen_by(hal, town_id))) fails e and e.message == refusal
 
     plan = hal.send(Server.plans.get(id))
-    _ = hal.send(Server.plans.update(id, Edit.of(plan, campus.with_bearings(plan, [0, 100, 180]))))
+    _ = hal.send(Server.plans.update(id, Edit.of(plan, with_bearings(plan, [0, 100, 180]))))
     _ = player("Zed", id, [0])
     _ = strike_out(hal, id, "Zed")
-    hal.send(Server.hosting.close(id, campus.listed_for(hal, id), []))
+    hal.send(Server.hosting.close(id, listed_for(hal, id), []))
     results = ann.send(Server.rounds.get(id)).results else panic("it's closed")
     expect results.entries.map(it => it.standing?.score.error) == [some(20), some(30)]
 
@@ -132,7 +133,7 @@ test "a host who loses that role can't edit or open a draft until they have it a
 test "a host who loses that role is only offered to read or delete a draft" with test_tabs {
   play(() => {
     Room { id, hal, hal_id, .. } = Room()
-    town_id = hal.send(Server.plans.create(campus_plan("Town")))
+    town_id = hal.send(Server.plans.create(city_plan("Town")))
     (tab, form) = (hal.open_tab("/"), hal.open_tab("/rounds/{town_id}/edit"))
     signed_in("admin").send(Server.people.set_role(hal_id, :contestant))
     expect becomes_true(15s, () => tab.is_visible("Read it or delete it"))
@@ -146,7 +147,7 @@ test "a host who loses that role is only offered to read or delete a draft" with
 
     tab.visit("/rounds/{town_id}")
     expect tab.has_text(css(".alert"), "You're no longer a host, so you can't edit or open it.")
-    expect spokes_drawn(tab, "truth") == campus_spokes
+    expect spokes_drawn(tab, "truth") == city_spokes
     tab.click("More")
     expect not ["Open the round", "Edit the draft", "Edit"].any(it => tab.is_visible(it))
     tab.click("Delete the round")
@@ -155,23 +156,21 @@ test "a host who loses that role is only offered to read or delete a draft" with
   })
 }
 
-const campus_spokes: List<Text> = ["1 at 350", "2 at 100", "3 at 200", "4 at 20"]
-
 test "opening a round takes its bearings off the host's screen until they ask" with test_tabs {
   play(() => {
-    (hal, id) = drafted_round()
+    (hal, id) = drafted_city()
     tab = hal.open_tab("/rounds/{id}")
     landmarks = css("[aria-label=Landmarks] li")
     expect tab.texts(landmarks)
       == ["1 Bridge 350°", "2 Library 100°", "3 Station 200°", "4 Tower 20°"]
-    expect spokes_drawn(tab, "truth") == campus_spokes
+    expect spokes_drawn(tab, "truth") == city_spokes
 
     tab.click("Open the round")
     tab.click("Open it")
     expect tab.texts(landmarks) == ["1 Bridge", "2 Library", "3 Station", "4 Tower"]
     expect spokes_drawn(tab, "truth").is_empty()
     tab.click("Show the true bearings")
-    expect spokes_drawn(tab, "truth") == campus_spokes
+    expect spokes_drawn(tab, "truth") == city_spokes
     tab.click("Hide the true bearings")
     expect spokes_drawn(tab, "truth").is_empty()
   })
@@ -179,7 +178,7 @@ test "opening a round takes its bearings off the host's screen until they ask" w
 
 test "a host rewords an open round without its bearings coming on the screen" with test_tabs {
   play(() => {
-    (hal, id) = open_round()
+    (hal, id) = open_city()
     tab = hal.open_tab("/rounds/{id}")
     tab.click("More")
     tab.click("Edit")
@@ -220,7 +219,7 @@ test "no screen shows an open round's bearings unasked, however its host came to
     with test_tabs {
   play(() => {
     (hal, _) = invited("Hal", :host)
-    id = hal.send(Server.plans.create(campus.with_bearings(campus_plan(), telltale_bearings)))
+    id = hal.send(Server.plans.create(with_bearings(city_plan(), telltale_bearings)))
     left_open = addresses_within_reach(hal.open_tab("/")).map(address => hal.open_tab(address))
     expect left_open.count(tab => shows_a_bearing(tab)) == 3  // The draft, its form and its copy's.
 
@@ -247,7 +246,7 @@ test "no screen shows an open round's bearings unasked, however its host came to
 test "a bearing that was typed and never saved is hidden too, once the round is open"
     with test_tabs {
   play(() => {
-    (hal, id) = drafted_round()
+    (hal, id) = drafted_city()
     first = hal.open_tab("/rounds/{id}/edit")
     first.type("Bearing 1", "{telltale_bearings[0]}")
 
@@ -268,7 +267,7 @@ test "a bearing that was typed and never saved is hidden too, once the round is 
 
 test "a host corrects a bearing while the round is open" with test_tabs {
   play(() => {
-    (hal, id) = open_round()
+    (hal, id) = open_city()
     tab = hal.open_tab("/rounds/{id}")
     tab.click("Correct a bearing")
     expect not tab.is_visible("Add a landmark") and tab.is_disabled("Remove landmark 1")
@@ -282,7 +281,7 @@ test "a host corrects a bearing while the round is open" with test_tabs {
 
 test "a host watches people's progress, and is warned about who hasn't finished" with test_tabs {
   play(() => {
-    (hal, id) = open_round()
+    (hal, id) = open_city()
     tab = hal.open_tab("/rounds/{id}")
     expect tab.has_text(css(".empty"), "Nobody has answered yet.")
     _ = (player("Cy", id, [1]), player("Bo", id, [1, 2, 3, 4]), player("Ann", id, [1, 2, 3]))
@@ -307,7 +306,7 @@ test "a host watches people's progress, and is warned about who hasn't finished"
 
 test "a host copies a round's link, and deletes it" with test_tabs {
   play(() => {
-    (hal, id) = open_round()
+    (hal, id) = open_city()
     tab = hal.open_tab("/rounds/{id}")
     tab.click("More")
     tab.click("Copy the link")

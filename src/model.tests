@@ -4,8 +4,9 @@ import calls { Edit, Seen }
 import server/scenarios { TestClient, kill, start }
 import ../share/angles { Bearing }
 import ./account { UserName, signed_in }
+import ./actions { answer, rename, with_bearings, withdraw }
 import ./answers
-import ./campus { open_another, seen_by, with_bearings }
+import ./city { open_city_as }
 import ./hosting
 import ./main { play }
 import ./people { invited }
@@ -63,7 +64,7 @@ fn Lab.new() -> Lab {
   accounts =
     everyone.map(who => invited(first_names[who], if who < 2 { :host } else { :contestant }))
   (people, person_ids) = (accounts.map(it => it.0), accounts.map(it => it.1))
-  ids: List<Text> = [open_another(people[0], "Campus"), open_another(people[1], "Town")]
+  ids: List<Text> = [open_city_as(people[0], "City"), open_city_as(people[1], "Town")]
   round = ModelRound { truths: [350, 100, 200, 20], sheets: List.filled(4, blank_sheet()) }
   Lab { people, person_ids, ids, model: List.filled(2, round) }
 }
@@ -162,7 +163,7 @@ fn Lab.strike(edit self, who: Int, which: Int, target: Int, is_out: Bool) {
 }
 
 fn Lab.rename(edit self, who: Int, name: UserName) {
-  campus.rename(@people[who], name)
+  rename(@people[who], name)
   for edit round in @model {
     if not round.is_closed { round.names[who] = name }
   }

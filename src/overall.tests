@@ -1,15 +1,14 @@
 import test_tabs { css }
 import server/scenarios { TestClient, becomes_true, wait }
 import ./account { signed_in }
-import ./campus {
-  Room, answer, close_round, delete_round, first_group, open_next_group, player, rename,
-  second_group_plays, seen_by, spreadsheet_rows, table_rows,
-}
+import ./actions { answer, close_round, delete_round, open_next_group, player, rename, seen_by }
+import ./campus { Room, first_group, second_group_plays }
 import ./hosting
 import ./main { play }
 import ./people { invited }
 import ./plans
 import ./rounds
+import ./screens { spreadsheet_rows, table_rows }
 import ./series
 
 with scenarios

@@ -1,17 +1,19 @@
 import test_tabs { BrowserTab, css }
 import server/scenarios { becomes_true, wait }
 import ./account { joined, signed_in }
-import ./campus { campus_plan, drafted_round, seen_by, spokes_drawn }
+import ./actions { seen_by }
+import ./city { city_plan, drafted_city }
 import ./hosting
 import ./main { play }
 import ./people { invited }
 import ./rounds
+import ./screens { spokes_drawn }
 
 with scenarios
 
 test "landmarks are saved in alphabetical order, each with its own bearing" {
   play(() => {
-    (hal, id) = drafted_round()
+    (hal, id) = drafted_city()
     saved = hal.send(Server.plans.get(id))
     expect saved.landmarks.map(it => "{it.name} {it.bearing}")
       == ["Bridge 350", "Library 100", "Station 200", "Tower 20"]
@@ -30,7 +32,7 @@ test "landmarks are saved in alphabetical order, each with its own bearing" {
 fn plan_with(count: Int) -> Plan {
   landmarks =
     List.filled_by(count, i => PlannedLandmark { form_key: i, name: "Gate {i}", bearing: i })
-  Plan { ..campus_plan(), landmarks }
+  Plan { ..city_plan(), landmarks }
 }
 
 test "a round has 3 to 20 landmarks, with different names" {
@@ -42,7 +44,7 @@ test "a round has 3 to 20 landmarks, with different names" {
         and e.message == "A round needs 3 to 20 landmarks."
     }
 
-    var repeated = campus_plan()
+    var repeated = city_plan()
     repeated.landmarks[3].name = " TOWER"
     expect hal.send(Server.plans.create(repeated)) fails e and e.message.contains("listed twice")
   })
@@ -50,15 +52,15 @@ test "a round has 3 to 20 landmarks, with different names" {
 
 test "a contestant can't make a round" {
   play(() => {
-    expect joined("Ann").send(Server.plans.create(campus_plan())) fails e
+    expect joined("Ann").send(Server.plans.create(city_plan())) fails e
       and e.message == "Only a host can make a round."
   })
 }
 
 test "nobody else can find, read or edit a draft, not even an admin" {
   play(() => {
-    (hal, id) = drafted_round()
-    change = Edit.of(hal.send(Server.plans.get(id)), campus_plan("Mine now"))
+    (hal, id) = drafted_city()
+    change = Edit.of(hal.send(Server.plans.get(id)), city_plan("Mine now"))
     for other in [joined("Ann"), invited("Ida", :host).0, signed_in("admin")] {
       expect other.send(Server.rounds.list()).is_empty()
       expect other.send(Server.plans.get(id)) fails e and e.kind is :not_found
@@ -69,10 +71,10 @@ test "nobody else can find, read or edit a draft, not even an admin" {
 
 test "an edit from a form that's out of date doesn't undo a newer one" {
   play(() => {
-    (hal, id) = drafted_round()
+    (hal, id) = drafted_city()
     shown = hal.send(Server.plans.get(id))
-    _ = hal.send(Server.plans.update(id, Edit.of(shown, campus_plan(tower: 25))))
-    expect hal.send(Server.plans.update(id, Edit.of(shown, campus_plan("Town")))) fails e
+    _ = hal.send(Server.plans.update(id, Edit.of(shown, city_plan(tower: 25))))
+    expect hal.send(Server.plans.update(id, Edit.of(shown, city_plan("Town")))) fails e
       and e.code == "changed_elsewhere"
     expect hal.send(Server.plans.get(id)).landmarks[3].bearing == 25
   })
@@ -116,7 +118,7 @@ test "a contestant who finds the form's address is told that it's for hosts" wit
 
 test "a host's mistake is explained, and what they typed stays" with test_tabs {
   play(() => {
-    (hal, id) = drafted_round()
+    (hal, id) = drafted_city()
     tab = hal.open_tab("/rounds/{id}/edit")
     type_landmark(tab, 1, "Tower", "360")
     tab.click("Save")
@@ -184,7 +186,7 @@ test "whatever a host has typed for a round is there when they come back to it" 
 ) with test_tabs {
   set_time_limit(5m)
   play(() => {
-    (hal, id) = drafted_round()
+    (hal, id) = drafted_city()
     address: Text = match form {
       :new => "/new-round"
       :edited => "/rounds/{id}/edit"
@@ -216,7 +218,7 @@ test "whatever a host has typed for a round is there when they come back to it" 
 
 test "saving, Cancel and signing out each clear what a host had typed" with test_tabs {
   play(() => {
-    (hal, id) = drafted_round()
+    (hal, id) = drafted_city()
     (address, save) = each(
       (Text("/new-round"), "Save as a draft"),
       ("/rounds/{id}/edit", "Save"),
@@ -238,7 +240,7 @@ test "saving, Cancel and signing out each clear what a host had typed" with test
 test "a form with an added row can still be saved after the round is opened in another tab"
     with test_tabs {
   play(() => {
-    (hal, id) = drafted_round()
+    (hal, id) = drafted_city()
     tab = hal.open_tab("/rounds/{id}/edit")
     tab.type("Title", "Town")
     tab.click("Add a landmark")
@@ -254,7 +256,7 @@ test "whatever was typed before the round was opened, the form then saves what s
 ) with test_tabs {
   set_time_limit(5m)
   play(() => {
-    (hal, id) = drafted_round()
+    (hal, id) = drafted_city()
     tab = hal.open_tab("/rounds/{id}/edit")
     (_, saved_rows) = in_the_form(tab)
     fill_in(tab, typings)

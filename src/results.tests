@@ -3,13 +3,14 @@ import csv
 import test_tabs { BrowserTab, css }
 import server/scenarios { becomes_true, kill, start, wait }
 import ./account { joined, signed_in }
-import ./campus {
-  campus_plan, close_round, open_round, played_round, player, spokes_drawn, table_rows,
-}
+import ./actions { close_round, open_next_group, player }
+import ./campus { open_campus }
+import ./city { city_plan, city_spokes, open_city, played_city }
 import ./main { play }
 import ./answers
 import ./plans
 import ./rounds
+import ./screens { spokes_drawn, table_rows }
 
 with scenarios
 
@@ -20,7 +21,7 @@ fn summary(entry: Entry) -> Text {
 
 test "those who finished are ranked twice, and a restart changes nothing" {
   play(() => {
-    (_, id) = played_round()
+    (_, id) = played_city()
     kill()
     start([])
     results = signed_in("Abe").send(Server.rounds.get(id)).results else panic("it's closed")
@@ -39,10 +40,10 @@ test "those who finished are ranked twice, and a restart changes nothing" {
 
 test "a corrected bearing and a changed answer are the ones that are scored" {
   play(() => {
-    (hal, id) = open_round()
+    (hal, id) = open_city()
     (ann, _) = (player("Ann", id, [350, 100, 250, 50]), player("Bo", id, [350, 100, 200, 20]))
     plan = hal.send(Server.plans.get(id))
-    _ = hal.send(Server.plans.update(id, Edit.of(plan, campus_plan(tower: 50))))
+    _ = hal.send(Server.plans.update(id, Edit.of(plan, city_plan(tower: 50))))
     _ = ann.send(Server.answers.save(id, 2, Edit<Bearing?>.of(250, 205)))
     close_round(hal, id)
     expect ann.send(Server.rounds.get(id)).results?.entries.map(summary)
@@ -52,7 +53,7 @@ test "a corrected bearing and a changed answer are the ones that are scored" {
 
 test "there are no results until the close, even for the host" {
   play(() => {
-    (hal, id) = open_round()
+    (hal, id) = open_city()
     ann = player("Ann", id, [10, 20, 30, 40])
     for person in [copy hal, copy ann] { expect person.send(Server.rounds.get(id)).results is none }
     close_round(hal, id)
@@ -64,7 +65,7 @@ test "there are no results until the close, even for the host" {
 
 test "both rankings show each person's place and error, and what caused it" with test_tabs {
   play(() => {
-    (_, id) = played_round()
+    (_, id) = played_city()
     tab = signed_in("Bo").open_tab("/rounds/{id}")
     tab.click("Rankings")
     expect tab.texts(css(".winners > div"))
@@ -95,7 +96,7 @@ test "both rankings show each person's place and error, and what caused it" with
 
 test "results appear by themselves at the close, and a shared win names both" with test_tabs {
   play(() => {
-    (hal, id) = open_round()
+    (hal, id) = open_city()
     _ = player("Bo", id, [350, 100, 200, 20])
     tab = player("Ann", id, [350, 100, 200, 20]).open_tab("/rounds/{id}")
     close_round(hal, id)
@@ -107,10 +108,9 @@ test "results appear by themselves at the close, and a shared win names both" wi
 
 test "a contestant sees their spokes beside the true ones, and turns them" with test_tabs {
   play(() => {
-    (_, id) = played_round()
+    (_, id) = played_city()
     tab = signed_in("Bo").open_tab("/rounds/{id}")
-    true_spokes: List<Text> = ["1 at 350", "2 at 100", "3 at 200", "4 at 20"]
-    expect spokes_drawn(tab, "truth") == true_spokes
+    expect spokes_drawn(tab, "truth") == city_spokes
     expect spokes_drawn(tab, "guess") == ["1 at 80", "2 at 190", "3 at 294", "4 at 110"]
     expect tab.texts(css("output")) == ["Not turned: 364° of error"]
 
@@ -121,7 +121,7 @@ test "a contestant sees their spokes beside the true ones, and turns them" with 
     tab.click("Best turn")
     wait(1s)
     expect spokes_drawn(tab, "guess") == ["1 at 350", "2 at 100", "3 at 204", "4 at 20"]
-    expect spokes_drawn(tab, "truth") == true_spokes
+    expect spokes_drawn(tab, "truth") == city_spokes
     expect tab.texts(css("output")) == ["Turned 90° left: 4° of error"]
     tab.type("Try another turn", "10")
     expect tab.texts(css("output")) == ["Turned 10° right: 404° of error"]
@@ -135,7 +135,7 @@ fn center_of(tab: BrowserTab, selector: Str) -> Text {
 test "each number sits at the end of its spoke, and pointing at its row picks it out"
     with test_tabs {
   play(() => {
-    (_, id) = played_round()
+    (_, id) = played_city()
     tab = signed_in("Ann").open_tab("/rounds/{id}")
 
     // The Library is at 100°, where labels are 182 from the center. Ann pointed due east.
@@ -148,7 +148,7 @@ test "each number sits at the end of its spoke, and pointing at its row picks it
 
 test "someone with only a keyboard picks out a landmark's spokes" with test_tabs {
   play(() => {
-    (_, id) = played_round()
+    (_, id) = played_city()
     tab = signed_in("Ann").open_tab("/rounds/{id}")
     tab.focus("Try another turn")
     for _ in 0..3 { tab.press("tab") }  // To the table, and then to its second row.
@@ -164,7 +164,7 @@ fn brought_out(tab: BrowserTab) -> List<Text> {
 
 test "whatever pointing at a row of the results shows, the Tab key shows too" with test_tabs {
   play(() => {
-    (_, id) = played_round()
+    (_, id) = played_city()
     (part, in_row) = each(("rankings", "[data-tip]"), ("spokes", "td:last-child"))
     tab = signed_in("Ann").open_tab("/rounds/{id}?tab={part}")
     by_keyboard = List.filled_by(40, _ => {
@@ -183,7 +183,7 @@ test "whatever pointing at a row of the results shows, the Tab key shows too" wi
 
 test "one person's turn isn't carried over to the next" with test_tabs {
   play(() => {
-    (_, id) = played_round()
+    (_, id) = played_city()
     tab = signed_in("Bo").open_tab("/rounds/{id}")
     tab.click("Best turn")
     wait(1s)
@@ -194,7 +194,7 @@ test "one person's turn isn't carried over to the next" with test_tabs {
 
 test "each person's verdict and misses are spelled out" with test_tabs {
   play(() => {
-    (hal, id) = played_round()
+    (hal, id) = played_city()
     tab = hal.open_tab("/rounds/{id}")
     tab.click("Spokes")
     expect tab.has_text(css(".diagnosis"), "missed by 11° on average. No turn improves on that.")
@@ -216,7 +216,7 @@ test "each person's verdict and misses are spelled out" with test_tabs {
 
 test "someone who didn't finish still sees the spokes that they gave" with test_tabs {
   play(() => {
-    (_, id) = played_round()
+    (_, id) = played_city()
     tab = signed_in("Abe").open_tab("/rounds/{id}")
     expect tab.is_visible("Not ranked") and not tab.is_visible("Best turn")
     expect spokes_drawn(tab, "guess") == ["1 at 351", "2 at 100"]
@@ -227,7 +227,7 @@ test "someone who didn't finish still sees the spokes that they gave" with test_
 
 test "a round that nobody played says so" with test_tabs {
   play(() => {
-    (hal, id) = open_round()
+    (hal, id) = open_city()
     close_round(hal, id)
     tab = hal.open_tab("/rounds/{id}")
     expect tab.has_text(css("main"), "Nobody answered every landmark.")
@@ -240,7 +240,7 @@ test "a round that nobody played says so" with test_tabs {
 
 test "each landmark shows how far off the ranked contestants were" with test_tabs {
   play(() => {
-    (hal, id) = played_round()
+    (hal, id) = played_city()
     tab = hal.open_tab("/rounds/{id}?tab=landmarks")
     expect tab.texts(css(".crowds :is(p, .badge)")) == [
       "At 350°, missed by 43° on average",
@@ -264,12 +264,12 @@ test "each landmark shows how far off the ranked contestants were" with test_tab
 
 test "the spreadsheet has a row for each answer" with test_tabs {
   play(() => {
-    (hal, id) = played_round()
+    (hal, id) = played_city()
     tab = hal.open_tab("/rounds/{id}")
     tab.click("Download as CSV")
     file = copy tab.downloads()[0]
     rows = csv.rows(file.text(), ',').map(row => row.join("|"))
-    expect file.name == "Campus.csv" and rows.size == 1 + 2 + 4 * 4
+    expect file.name == "City.csv" and rows.size == 1 + 2 + 4 * 4
     expect rows[1] == "1|Abe|Bridge|350|351|1||||"
     expect rows[9] == "3|Bo|Station|200|294|94|-90|4|3|1"
   })
@@ -291,10 +291,10 @@ const borderline: List<(List<Bearing>, Int, Text, Text)> = [
 test "someone whose turn and average miss are both over 20° is turned around, on every screen"
     with test_tabs {
   play(() => {
-    (hal, _, id) = campus.open_room()
+    (hal, _, id) = open_campus()
     people = List.filled_by(borderline.size, i => player("P{i}", id, borderline[i].0))
     close_round(hal, id)
-    close_round(hal, campus.open_next_group(hal, id))
+    close_round(hal, open_next_group(hal, id))
     (tab, overall) = (hal.open_tab("/rounds/{id}"), hal.open_tab("/rounds/{id}/overall"))
     (as_pointed, after_turning) = (table_rows(tab, "As pointed"), table_rows(tab, "After turning"))
     tab.click("Spokes")

@@ -1,8 +1,11 @@
 import test_tabs { css }
 import server/scenarios { kill, start }
-import ./campus { Room, answer, close_round, open_another, rename, spreadsheet_rows, table_rows }
+import ./actions { answer, close_round, rename }
+import ./campus { Room }
+import ./city { open_city_as }
 import ./main { play }
 import ./rounds
+import ./screens { spreadsheet_rows, table_rows }
 
 test "a closed round keeps the names that people had at the close" with scenarios, test_tabs {
   play(() => {
@@ -23,7 +26,7 @@ test "a closed round keeps the names that people had at the close" with scenario
     tab.click("Rounds")
     expect tab.texts(css("tbody tr")) == ["Campus Hal Mar 1, 2027 2 10° 0° Well oriented"]
 
-    next_id = open_another(hal, "Town")
+    next_id = open_city_as(hal, "Town")
     answer(bo, next_id, [10])
     close_round(hal, next_id)
     next = bo.send(Server.rounds.get(next_id))

@@ -1,7 +1,8 @@
 import test_tabs { css, open_tab }
 import server/scenarios { anonymous, becomes_true, wait }
 import ./account { join_by_form, joined, signed_in }
-import ./campus { answer, campus_plan, drafted_round, played_round, player, seen_by }
+import ./actions { answer, close_round, player, seen_by }
+import ./city { city_plan, drafted_city, played_city }
 import ./main { play }
 import ./hosting
 import ./plans
@@ -37,17 +38,17 @@ test "a visitor can't list the rounds" {
 
 test "a round appears when it's opened, and its card says what to do next" with test_tabs {
   play(() => {
-    ((hal, id), ann) = (drafted_round(), joined("Ann"))
+    ((hal, id), ann) = (drafted_city(), joined("Ann"))
     (hals, anns) = (hal.open_tab("/"), ann.open_tab("/"))
     expect hals.texts(css(".cards li"))
-      == ["Draft Campus 4 landmarks · Hosted by you Check it and open it"]
+      == ["Draft City 4 landmarks · Hosted by you Check it and open it"]
     expect anns.count(css(".cards li")) == 0
 
     hal.send(Server.hosting.open(seen_by(hal, id)))
     _ = player("Bo", id, [1, 2, 3, 4])
     expect becomes_true(15s, () => anns.is_visible("1 playing"))
     expect anns.texts(css(".cards li"))
-      == ["Open 1 playing Campus 4 landmarks · Hosted by Hal Start pointing"]
+      == ["Open 1 playing City 4 landmarks · Hosted by Hal Start pointing"]
 
     answer(ann, id, [1, 2, 3])
     expect becomes_true(15s, () => anns.is_visible("Go on, with 3 of 4 answered"))
@@ -59,20 +60,20 @@ test "a round appears when it's opened, and its card says what to do next" with 
 
 test "past rounds are listed newest first, with how you did in each" with test_tabs {
   play(() => {
-    (hal, _) = played_round()
+    (hal, _) = played_city()
     wait(48h)
-    id = hal.send(Server.plans.create(campus_plan("Town")))
+    id = hal.send(Server.plans.create(city_plan("Town")))
     hal.send(Server.hosting.open(seen_by(hal, id)))
     bo = signed_in("Bo")
     answer(bo, id, [10])
-    campus.close_round(hal, id)
+    close_round(hal, id)
 
     tab = bo.open_tab("/")
     expect tab.texts(css("tbody tr"))
-      == ["Town Hal Mar 3, 2027 1 – – –", "Campus Hal Mar 1, 2027 5 91° 1° Turned around"]
+      == ["Town Hal Mar 3, 2027 1 – – –", "City Hal Mar 1, 2027 5 91° 1° Turned around"]
 
-    expect hal.open_tab("/").texts(css("tbody tr"))[1] == "Campus Hal Mar 1, 2027 5"
-    tab.click("Campus")
+    expect hal.open_tab("/").texts(css("tbody tr"))[1] == "City Hal Mar 1, 2027 5"
+    tab.click("City")
     expect tab.is_visible("Turned around") and tab.is_visible("Best turn")
   })
 }

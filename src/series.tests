@@ -4,16 +4,18 @@ import test_tabs { css }
 import server/scenarios { TestClient, kill, start, wait }
 import ../share/angles { Bearing }
 import ./account { joined, signed_in }
-import ./answers
-import ./campus {
-  Room, answer, close_round, contestant_id, first_answer, player, second_group_plays, delete_round,
-  first_group, open_next_group, seen_by, spokes_drawn, with_bearings,
+import ./actions {
+  answer, close_round, contestant_id, delete_round, first_answer, open_next_group, player, seen_by,
+  with_bearings,
 }
+import ./answers
+import ./campus { Room, campus_spokes, first_group, second_group_plays }
 import ./hosting
 import ./main { play }
 import ./people { invited }
 import ./plans { Plan, PlannedLandmark }
 import ./rounds
+import ./screens { spokes_drawn, table_rows }
 
 with scenarios
 
@@ -264,7 +266,7 @@ test "a group that's deleted while open keeps nobody out, and a new admin's answ
     expect tab.has_text(css(".card[role=status]"), "The answers that you gave before still count")
     expect tab.is_disabled("1 Gate 350°") and not tab.is_visible("Take back all my answers")
     close_round(hal, id)
-    expect campus.table_rows(hal.open_tab("/rounds/{id}"), "As pointed") == ["1 Dee 30°"]
+    expect table_rows(hal.open_tab("/rounds/{id}"), "As pointed") == ["1 Dee 30°"]
   })
 }
 
@@ -312,7 +314,7 @@ test "a later group's draft hides its bearings until the host asks, and again wh
     for tab in [copy desk, copy form] {
       expect spokes_drawn(tab, "truth").is_empty()
       tab.click("Show the true bearings")
-      expect spokes_drawn(tab, "truth") == ["1 at 0", "2 at 90", "3 at 180"]
+      expect spokes_drawn(tab, "truth") == campus_spokes
     }
 
     expect ["Landmark 2", "Bearing 2"].all(it => form.attribute(it, "readonly") is not none)

@@ -4,8 +4,9 @@ import calls { Edit, Seen }
 import server/scenarios { TestClient, kill, start }
 import ../share/angles { Bearing }
 import ./account { signed_in }
+import ./actions { answer, delete_round, seen_by }
 import ./answers
-import ./campus { answer, delete_round, open_another, seen_by }
+import ./city { open_city_as }
 import ./hosting
 import ./main { play }
 import ./overall { OwnPlaces }
@@ -73,7 +74,7 @@ type Lab {
 fn Lab.new() -> Lab {
   (hal, accounts) = (invited("Hal", :host).0, names.map(name => invited(name)))
   Lab {
-    groups: [Group { id: open_another(hal, "Campus"), number: 1 }],
+    groups: [Group { id: open_city_as(hal, "City"), number: 1 }],
     hal,
     admin: signed_in("admin"),
     people: accounts.map(it => it.0),

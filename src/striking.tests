@@ -1,19 +1,21 @@
 import calls { Edit, Seen }
 import tasks
 import test_tabs { BrowserTab, css }
-import ./account { signed_in }
-import ./answers
-import ./campus {
-  spokes_drawn, spreadsheet_rows, table_rows, Room, answer, close_round, contestant_id,
-  first_answer, open_another, player, strike_out, withdraw,
-}
 import server/scenarios { TestClient, becomes_true, wait }
+import ./account { signed_in }
+import ./actions {
+  answer, close_round, contestant_id, first_answer, listed_for, player, strike_out, withdraw,
+}
+import ./answers
 import ../share/angles { Bearing }
+import ./campus { Room }
+import ./city { open_city_as }
 import ./hosting
 import ./main { play }
 import ./people { invited }
 import ./results { Results }
 import ./rounds
+import ./screens { spokes_drawn, spreadsheet_rows, table_rows }
 
 with scenarios
 
@@ -60,11 +62,11 @@ test "someone who has taken back their answers can't be struck out" {
 test "a strike leaves other rounds alone, and an unfinished entry no longer holds up the close" {
   play(() => {
     Room { id, hal, .. } = Room()
-    (zed, other_id) = (player("Zed", id, [0]), open_another(hal, "Town"))
+    (zed, other_id) = (player("Zed", id, [0]), open_city_as(hal, "Town"))
     _ = strike_out(hal, id, "Zed")
     answer(zed, other_id, [1, 2, 3, 4])
     for round_id in [copy id, copy other_id] {
-      hal.send(Server.hosting.close(round_id, campus.listed_for(hal, round_id), []))
+      hal.send(Server.hosting.close(round_id, listed_for(hal, round_id), []))
     }
 
     expect places(hal, id) == ["Ann 1 1", "Bo 2 2"] and places(zed, other_id) == ["Zed 1 1"]

@@ -4,18 +4,21 @@ import test_server { NetworkMode }
 import test_tabs { BrowserTab, css }
 import server/scenarios { TestClient, kill, start, wait }
 import ./account
-import ./campus { open_room, player, table_rows }
+import ./actions { delete_round, player, seen_by }
+import ./campus { open_campus }
+import ./city { city_plan, drafted_city, open_city_as }
 import ./hosting
 import ./main { play }
 import ./people
 import ./plans { Plan, PlannedLandmark }
 import ./rounds
+import ./screens { table_rows }
 
 with scenarios
 
 // Ann wins if Library is at 100, and Bo if it's at 90.
-fn close_contest() -> (TestClient, Text) {
-  (hal, _, id) = open_room()
+fn tight_contest() -> (TestClient, Text) {
+  (hal, _, id) = open_campus()
   _ = (player("Ann", id, [0, 100, 180]), player("Bo", id, [0, 90, 180]))
   (hal, id)
 }
@@ -53,7 +56,7 @@ fn close_by_page(tab: BrowserTab) -> List<Text> {
 test "a correction that an outage stopped is mentioned until it's saved, and then counts"
     with test_tabs {
   play(() => {
-    (hal, id) = close_contest()
+    (hal, id) = tight_contest()
     first = hal.open_tab("/rounds/{id}")
     correct_library(first)
     kill()
@@ -74,7 +77,7 @@ test "a correction that an outage stopped is mentioned until it's saved, and the
 test "a correction that's left by Back is mentioned until it's canceled, and doesn't stop the close"
     with test_tabs {
   play(() => {
-    (hal, id) = close_contest()
+    (hal, id) = tight_contest()
     tab = hal.open_tab("/rounds/{id}")
     correct_library(tab)
     tab.back()
@@ -93,7 +96,7 @@ test "a correction that's left by Back is mentioned until it's canceled, and doe
 
 test "the question after a refused close mentions the correction too" with test_tabs {
   play(() => {
-    (hal, id) = close_contest()
+    (hal, id) = tight_contest()
     tab = hal.open_tab("/rounds/{id}")
     correct_library(tab)
     tab.back()
@@ -108,7 +111,7 @@ test "the question after a refused close mentions the correction too" with test_
 test "a bearing whose save failed isn't quoted on the next screen until the host asks"
     with test_tabs {
   play(() => {
-    (hal, _, id) = open_room()
+    (hal, _, id) = open_campus()
     tab = hal.open_tab("/rounds/{id}")
     correct_library(tab)
     kill()
@@ -128,7 +131,7 @@ test "a bearing whose save failed isn't quoted on the next screen until the host
 test "a correction that the form isn't using goes at Cancel, or at a save once it has been seen"
     with test_tabs {
   play(() => {
-    (hal, _, id) = open_room()
+    (hal, _, id) = open_campus()
     first = hal.open_tab("/rounds/{id}")
     correct_library(first)
 
@@ -156,7 +159,7 @@ test "a correction that the form isn't using goes at Cancel, or at a save once i
 test "a correction that's still being typed in one tab outlasts a save or Cancel in another"
     with test_tabs {
   play(() => {
-    (hal, _, id) = open_room()
+    (hal, _, id) = open_campus()
     (first, second) = (hal.open_tab("/rounds/{id}"), hal.open_tab("/rounds/{id}/edit"))
     correct_library(first)
     second.click("Show the true bearings")
@@ -168,8 +171,8 @@ test "a correction that's still being typed in one tab outlasts a save or Cancel
 test "only the round that it was typed for warns of a correction, and only in that browser"
     with test_tabs {
   play(() => {
-    (hal, _, id) = open_room()
-    town_id = campus.open_another(hal, "Town")
+    (hal, _, id) = open_campus()
+    town_id = open_city_as(hal, "Town")
     correct_library(hal.open_tab("/rounds/{id}"))
     expect not is_warned(hal.open_tab("/rounds/{town_id}"))
     expect not is_warned(hal.open_tab("/rounds/{id}", browser: "phone"))
@@ -208,7 +211,7 @@ test "however a host leaves the form, each tab warns exactly while a correction 
     with test_tabs {
   set_time_limit(5m)
   play(() => {
-    (hal, _, id) = open_room()
+    (hal, _, id) = open_campus()
     (first, other_tab) = (hal.open_tab("/rounds/{id}"), hal.open_tab("/rounds/{id}"))
     correct_library(first)
     tab = leave_correction(first, each(Fate.all), each(Exit.all), hal)
@@ -244,7 +247,7 @@ fn take_up_earlier_typing(tab: BrowserTab) {
 test "a copy says that it isn't using a correction from before its original was reworded"
     with test_tabs {
   play(() => {
-    (hal, _, id) = open_room()
+    (hal, _, id) = open_campus()
     tab = hal.open_tab("/rounds/{id}")
     tab.click("Copy to a new round")
     tab.click("Show the true bearings")
@@ -263,10 +266,10 @@ test "a copy says that it isn't using a correction from before its original was 
 
 test "a copy says that it isn't using a title from before its original was deleted" with test_tabs {
   play(() => {
-    (hal, _, id) = open_room()
+    (hal, _, id) = open_campus()
     tab = hal.open_tab("/rounds/{id}/copy")
     tab.type("Title", "Campus, north")
-    campus.delete_round(hal, id)
+    delete_round(hal, id)
     tab.reload()
     take_up_earlier_typing(tab)
     expect tab.value("Title") == "Campus, north"
@@ -283,7 +286,7 @@ test "an open round's form says that it isn't using what was typed for the draft
       PlannedLandmark { form_key: 3, name: "Well", bearing: 90 },
     ]
 
-    id = hal.send(Server.plans.create(Plan { ..campus.campus_plan("Park"), landmarks }))
+    id = hal.send(Server.plans.create(Plan { ..city_plan("Park"), landmarks }))
     tab = hal.open_tab("/rounds/{id}")
     tab.click("Edit the draft")
     tab.type("Title", "Garden")
@@ -328,7 +331,7 @@ test "whatever becomes of a round, its forms have what was typed or say at once 
     with test_tabs {
   set_time_limit(5m)
   play(() => {
-    (hal, id) = campus.drafted_round()
+    (hal, id) = drafted_city()
     (form, typing, meanwhile) = (each("edit", "copy"), each(Typing.all), each(Meanwhile.all))
 
     // A deleted round has no edit form to come back to.
@@ -343,8 +346,8 @@ test "whatever becomes of a round, its forms have what was typed or say at once 
     if meanwhile is :corrected { changed.landmarks[0].bearing = 5 }
     if meanwhile is :shortened { _ = changed.landmarks.pop() }
     _ = hal.send(Server.plans.update(id, Edit.of(saved, changed)))
-    hal.send(Server.hosting.open(campus.seen_by(hal, id)))
-    if meanwhile is :deleted { campus.delete_round(hal, id) }
+    hal.send(Server.hosting.open(seen_by(hal, id)))
+    if meanwhile is :deleted { delete_round(hal, id) }
 
     tab = hal.open_tab("/rounds/{id}/{form}")
     is_told = mentions_earlier_typing(tab) or tab.has_text(css("body"), "were undone")
@@ -359,7 +362,7 @@ test "whatever becomes of a round, its forms have what was typed or say at once 
 
 test "Cancel clears the earlier typing that a copy's form has mentioned" with test_tabs {
   play(() => {
-    (hal, _, id) = open_room()
+    (hal, _, id) = open_campus()
     tab = hal.open_tab("/rounds/{id}/copy")
     tab.type("Title", "Campus, north")
     tab.click("Rounds")
