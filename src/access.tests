@@ -5,10 +5,7 @@ import server/scenarios { Reply, TestClient, anonymous }
 import server/two_worlds
 import ../share/angles { Bearing }
 import ./account { joined, signed_in }
-import ./actions {
-  answer, close_round, first_answer, open_next_group, player, seen_by, strike_out, with_bearings,
-  withdraw,
-}
+import ./actions { answer, close_round, first_answer, open_next_group, open_round, player, seen_by, strike_out, with_bearings, withdraw }
 import ./answers
 import ./campus { Room, first_group }
 import ./city { city_plan, open_city, open_city_as }
@@ -261,7 +258,7 @@ test "nobody else can tell what order a host listed the landmarks in, even after
       )
       .text_at("")
 
-    hal.send(Server.hosting.open(seen_by(hal, id)))
+    open_round(hal, id)
     answer(ann, id, [10])
     withdraw(ann, id)
     answer(ann, id, [10, 20, 30, 40])
@@ -391,7 +388,7 @@ fn set_up_rounds(name: Str, host: TestClient, contestant: TestClient) {
   _ = host.send(Server.plans.update(draft_id, Edit.of(plan, city_plan(plan.title, tower: 25))))
   host.send(Server.hosting.delete(seen_by(host, deleted_id)))
   for id in [copy open_id, copy closed_id] {
-    host.send(Server.hosting.open(seen_by(host, id)))
+    open_round(host, id)
     answer(contestant, id, [10, 20, 30, 40])
   }
 

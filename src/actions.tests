@@ -17,6 +17,8 @@ pub fn with_bearings(plan: Plan, bearings: [Bearing]) -> Plan {
   changed
 }
 
+pub fn open_round(host: TestClient, id: Str) { host.send(Server.hosting.open(seen_by(host, id))) }
+
 // Closes it, whoever hasn't finished.
 pub fn close_round(host: TestClient, id: Str) {
   everyone = listed_for(host, id)
@@ -26,7 +28,7 @@ pub fn close_round(host: TestClient, id: Str) {
 // Runs a closed round again, opens the new group, and returns its id.
 pub fn open_next_group(host: TestClient, id: Str) -> Text {
   next_id = host.send(Server.series.run_again(id))
-  host.send(Server.hosting.open(seen_by(host, next_id)))
+  open_round(host, next_id)
   next_id
 }
 

@@ -2,7 +2,7 @@ import tasks
 import test_tabs { BrowserTab, css }
 import server/scenarios { TestClient, anonymous, becomes_true, kill, start, wait }
 import ./account { joined, signed_in }
-import ./actions { answer, close_round, first_answer, listed_for, player, seen_by, withdraw }
+import ./actions { answer, close_round, first_answer, listed_for, open_round, player, seen_by, withdraw }
 import ./campus { open_campus }
 import ./city { city_plan, drafted_city, open_city }
 import ./main { play }
@@ -52,7 +52,7 @@ test "answers are only taken while a round is open, for its own landmarks" {
   play(() => {
     ((hal, id), ann) = (drafted_city(), joined("Ann"))
     expect ann.send(first_answer(id, 0, 10)) fails e and e.kind is :not_found
-    hal.send(Server.hosting.open(seen_by(hal, id)))
+    open_round(hal, id)
     for position in [-1, 4] {
       expect ann.send(first_answer(id, position, 10)) fails e
         and e.message == "This round has no such landmark."
@@ -132,7 +132,7 @@ test "deleting a round takes its answers with it, and leaves another round's" {
   play(() => {
     (hal, id) = open_city()
     other_id = hal.send(Server.plans.create(city_plan("Town")))
-    hal.send(Server.hosting.open(seen_by(hal, other_id)))
+    open_round(hal, other_id)
     ann = player("Ann", id, [10, 20])
     answer(ann, other_id, [30])
     signed_in("admin").send(Server.hosting.delete(seen_by(ann, id)))

@@ -1,7 +1,7 @@
 // Campus, the smaller of the two rounds that the scenes play, which can be scored by eye.
 import server/scenarios { TestClient }
 import ./account { signed_in }
-import ./actions { answer, close_round, open_next_group, player, seen_by, strike_out, withdraw }
+import ./actions { answer, close_round, open_next_group, open_round, player, strike_out, withdraw }
 import ./hosting
 import ./people { invited }
 import ./plans { Plan, PlannedLandmark }
@@ -20,7 +20,7 @@ pub fn open_campus() -> (TestClient, Text, Text) {
 
   plan = Plan { title: "Campus", instructions: "Stand on the dial in room B12.", landmarks }
   id = hal.send(Server.plans.create(plan))
-  hal.send(Server.hosting.open(seen_by(hal, id)))
+  open_round(hal, id)
   (hal, hal_id, id)
 }
 

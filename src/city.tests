@@ -2,7 +2,7 @@
 // order, and one is just short of north.
 import server/scenarios { TestClient }
 import ../share/angles { Bearing }
-import ./actions { close_round, player, seen_by }
+import ./actions { close_round, open_round, player }
 import ./hosting
 import ./people { invited }
 import ./plans { Plan, PlannedLandmark, Title }
@@ -32,14 +32,14 @@ pub fn drafted_city() -> (TestClient, Text) {
 
 pub fn open_city() -> (TestClient, Text) {
   (hal, id) = drafted_city()
-  hal.send(Server.hosting.open(seen_by(hal, id)))
+  open_round(hal, id)
   (hal, id)
 }
 
 // Opens a round with City's landmarks and bearings, and returns its id.
 pub fn open_city_as(host: TestClient, title: Title) -> Text {
   id = host.send(Server.plans.create(city_plan(title)))
-  host.send(Server.hosting.open(seen_by(host, id)))
+  open_round(host, id)
   id
 }
 

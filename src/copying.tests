@@ -6,7 +6,7 @@ import server/scenarios { TestClient, kill, start, wait }
 import ../share/angles { Bearing }
 import ./account { joined, signed_in }
 import ./actions {
-  answer, close_round, delete_round, open_next_group, player, seen_by, strike_out, with_bearings,
+  answer, close_round, delete_round, open_next_group, open_round, player, strike_out, with_bearings,
 }
 import ./campus { Room, campus_landmarks, campus_spokes }
 import ./city { city_plan, drafted_city }
@@ -16,7 +16,7 @@ import ./overall
 import ./people { invited }
 import ./plans { Instructions, LandmarkName, Plan, PlannedLandmark, Title }
 import ./rounds
-import ./screens { spokes_drawn }
+import ./screens { shows_a_bearing, spokes_drawn }
 import ./series
 
 with scenarios
@@ -102,7 +102,7 @@ test "a copy has none of its original's answers or strikes" {
     Room { id, hal, bo, .. } = Room()
     _ = strike_out(hal, id, "Bo")
     copy_id = save_copy(hal, id)
-    hal.send(Server.hosting.open(seen_by(hal, copy_id)))
+    open_round(hal, copy_id)
     shown = hal.send(Server.rounds.get(copy_id))
     expect shown.players.is_empty() and shown.struck_out.is_empty()
     answer(bo, copy_id, [0, 90, 180])
@@ -142,7 +142,7 @@ test "whatever is done to a copy, its original and that one's series stay as the
     copy_id = save_copy(hal, each(id, second_id))
     plan = hal.send(Server.plans.get(copy_id))
     _ = hal.send(Server.plans.update(copy_id, Edit.of(plan, with_bearings(plan, [5, 6, 7]))))
-    hal.send(Server.hosting.open(seen_by(hal, copy_id)))
+    open_round(hal, copy_id)
     eve = joined("Eve")
     for person in [ann, dee, copy eve] { answer(person, copy_id, [1, 2, 3]) }
     _ = strike_out(hal, copy_id, "Ann")
@@ -383,10 +383,6 @@ test "what's typed for a copy can still be saved after its original is deleted" 
   })
 }
 
-fn shows_a_bearing(tab: BrowserTab) -> Bool {
-  not spokes_drawn(tab, "truth").is_empty() or tab.screen().contains("180")
-}
-
 type InPlay = open_round | next_groups_draft | earlier_group
 
 test "a copy hides bearings that are being played for, until the host asks" with test_tabs {
@@ -427,7 +423,7 @@ test "a copy's form hides its bearings when the original is opened, and at each 
     tab = begin_copy(hal, draft_id)
     if is_next_group { tab.click("Show the true bearings") }
     expect shows_a_bearing(tab)
-    hal.send(Server.hosting.open(seen_by(hal, draft_id)))
+    open_round(hal, draft_id)
     wait(15s)
     warning = "A bearing here isn't the same as the original's."
     expect not shows_a_bearing(tab) and not tab.is_visible(warning)
@@ -447,7 +443,7 @@ test "another host's copy hides the bearings once the next group is open, and no
     next_id = hal.send(Server.series.run_again(id))
     tab = begin_copy(ida, id)
     expect shows_a_bearing(tab) and not shows_a_bearing(begin_copy(hal, id))
-    hal.send(Server.hosting.open(seen_by(hal, next_id)))
+    open_round(hal, next_id)
     wait(15s)
     expect not shows_a_bearing(tab)
   })

@@ -2,23 +2,16 @@
 import test_tabs { BrowserTab, css, role }
 import server/scenarios { TestClient, wait }
 import ./account { signed_in }
-import ./actions { close_round, open_next_group, player, seen_by }
+import ./actions { close_round, open_next_group, open_round, player }
 import ./campus { Room, campus_spokes, first_group, open_campus }
 import ./city { drafted_city, open_city_as }
 import ./hosting
 import ./main { play }
 import ./people
-import ./screens { spokes_drawn, spreadsheet_rows, table_rows }
+import ./screens { addresses_from, shows_a_bearing, spokes_drawn, spreadsheet_rows, table_rows }
 import ./series
 
 with scenarios
-
-// The compass's own labels have no 90 or 180.
-fn shows_a_bearing(tab: BrowserTab) -> Bool {
-  (_, below_address) = tab.screen().cut('\n')
-  shown = below_address else panic("a screen shows more than its address")
-  shown.contains("90") or shown.contains("180") or tab.count(css(".spoke")) > 0
-}
 
 // Checks that the screen waits to be asked, and asks.
 fn ask_for_bearings(tab: BrowserTab) {
@@ -66,7 +59,7 @@ test "a series' tabs wait for its host while a group is open, and only then" wit
     second_id = hal.send(Server.series.run_again(id))
     wait(2s)
     expect shows_a_bearing(left_showing)
-    hal.send(Server.hosting.open(seen_by(hal, second_id)))
+    open_round(hal, second_id)
     wait(2s)
     ask_for_bearings(left_showing)
     expect spokes_drawn(ann.open_tab("/rounds/{id}"), "truth") == campus_spokes
@@ -118,7 +111,7 @@ test "a series' host is told which group is open, even as a contestant, and nobo
     (next_id, admin) = (hal.send(Server.series.run_again(id)), signed_in("admin"))
     _ = open_city_as(hal, "Town")
     expect hal.send(Server.series.open_group(id)) is none
-    hal.send(Server.hosting.open(seen_by(hal, next_id)))
+    open_round(hal, next_id)
     admin.send(Server.people.set_role(hal_id, :contestant))
     for round_id in [copy id, copy next_id] {
       expect hal.send(Server.series.open_group(round_id)) == next_id
@@ -127,36 +120,6 @@ test "a series' host is told which group is open, even as a contestant, and nobo
       }
     }
   })
-}
-
-// The second ranking repeats the first one's links.
-const links = "a[href]:not([aria-label='After turning'] a)"
-
-// Every address under `within` that links, menus and tabs lead to from `start`.
-fn addresses_from(tab: BrowserTab, start: Str, within: Str) -> List<Text> {
-  var addresses: List<Text> = [start], visited = 0
-  while visited < addresses.size {
-    tab.visit(addresses[visited])
-    visited += 1
-    if tab.is_visible("More") { tab.click("More") }
-    linked = tab.texts(css(links)).map(label => {
-      target = tab.attribute(css(links, text: label), "href") else panic("it's a link")
-      if target.starts_with("?") { "{tab.address().cut('?').0}{target}" } else { target }
-    })
-
-    tab.press("escape")
-    tabbed = tab.texts(role(:tab)).map(label => {
-      tab.click(role(:tab, label))
-      tab.address()
-    })
-
-    for address in linked + tabbed {
-      is_new = address.starts_with(within) and not addresses.has(address)
-      if is_new and not address.contains("person=") { addresses.push(address) }
-    }
-  }
-
-  addresses
 }
 
 // How the host's tab comes to a screen that it had been at before the group was opened.
@@ -174,8 +137,8 @@ test "no screen of a series shows an open group's bearings unasked, however its 
     (third_id, opener) = (hal.send(Server.series.run_again(id)), hal.open_tab("/"))
 
     // A closed group no longer links to its form, but the browser's history does.
-    addresses =
-      addresses_from(opener, "/", "/rounds/") + ["/rounds/{id}/edit", "/rounds/{second_id}/edit"]
+    addresses = addresses_from(opener, "/", within: "/rounds/")
+      + ["/rounds/{id}/edit", "/rounds/{second_id}/edit"]
     (way, tabs) = (each(Return.all), addresses.map(address => hal.open_tab(address)))
 
     // Each closed group's Spokes, Landmarks and overall Landmarks, and the original's form.
@@ -209,7 +172,7 @@ test "Back doesn't show a draft's bearings if it has been opened on another devi
     tab = hal.open_tab("/rounds/{id}{each("", "/edit", "/copy")}")
     expect shows_a_bearing(tab)
     tab.click("Account")
-    hal.send(Server.hosting.open(seen_by(hal, id)))
+    open_round(hal, id)
     tab.set_network(:offline)
     tab.back()
     expect not shows_a_bearing(tab)
@@ -222,7 +185,7 @@ test "nothing that an open round's saved copy leads to shows its bearings unaske
     tab = hal.open_tab("/rounds/{id}/copy")
     tab.click("Save as a draft")
     saved_at = tab.address()
-    addresses = addresses_from(tab, saved_at, saved_at.cut('?').0)
+    addresses = addresses_from(tab, saved_at, within: saved_at.cut('?').0)
     expect addresses.size == 3  // The draft, its form and its own copy's.
     for address in addresses {
       tab.visit(address)

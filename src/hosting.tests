@@ -3,13 +3,13 @@ import test_tabs { BrowserTab, css }
 import server/scenarios { anonymous, becomes_true, wait }
 import ../share/angles { Bearing }
 import ./account { joined, signed_in }
-import ./actions { listed_for, player, seen_by, strike_out, with_bearings }
+import ./actions { listed_for, open_round, player, seen_by, strike_out, with_bearings }
 import ./campus { Room }
 import ./city { city_plan, city_spokes, drafted_city, open_city }
 import ./main { play }
 import ./people { invited }
 import ./plans
-import ./screens { spokes_drawn }
+import ./screens { addresses_from, shows_a_bearing, spokes_drawn, telltale_bearings }
 
 with scenarios
 
@@ -18,14 +18,13 @@ test "a round is opened once, and then closed once" {
     (hal, id) = drafted_city()
     closing = each(Server.hosting.close(id, [], []), Server.hosting.close_anyway(id))
     expect hal.send(closing) fails e and e.message == "This round hasn't been opened yet."
-    hal.send(Server.hosting.open(seen_by(hal, id)))
+    open_round(hal, id)
     expect joined("Ann").send(Server.rounds.get(id)).heading.landmarks
       == ["Bridge", "Library", "Station", "Tower"]
 
     hal.send(closing)
     expect hal.send(closing) fails e and e.message == "This round has already been closed."
-    expect hal.send(Server.hosting.open(seen_by(hal, id))) fails e
-      and e.message == "This round has already been opened."
+    expect open_round(hal, id) fails e and e.message == "This round has already been opened."
   })
 }
 
@@ -96,7 +95,7 @@ test "a host who loses that role can finish their round, but can't make another"
   play(() => {
     (hal, hal_id) = invited("Hal", :host)
     id = hal.send(Server.plans.create(city_plan()))
-    hal.send(Server.hosting.open(seen_by(hal, id)))
+    open_round(hal, id)
     signed_in("admin").send(Server.people.set_role(hal_id, :contestant))
     hal.send(Server.hosting.close(id, [], []))
     expect hal.send(Server.plans.create(city_plan())) fails e and e.kind is :forbidden
@@ -113,7 +112,7 @@ test "a host who loses that role can't edit or open a draft until they have it a
     expect hal.send(
       Server.plans.update(town_id, Edit.of(town, city_plan("Town", tower: 25)))
     ) fails e and e.message == refusal
-    expect hal.send(Server.hosting.open(seen_by(hal, town_id))) fails e and e.message == refusal
+    expect open_round(hal, town_id) fails e and e.message == refusal
 
     plan = hal.send(Server.plans.get(id))
     _ = hal.send(Server.plans.update(id, Edit.of(plan, with_bearings(plan, [0, 100, 180]))))
@@ -124,7 +123,7 @@ test "a host who loses that role can't edit or open a draft until they have it a
     expect results.entries.map(it => it.standing?.score.error) == [some(20), some(30)]
 
     admin.send(Server.people.set_role(hal_id, each(Role.host, :admin)))
-    hal.send(Server.hosting.open(seen_by(hal, town_id)))
+    open_round(hal, town_id)
   })
 }
 
@@ -190,45 +189,20 @@ test "a host rewords an open round without its bearings coming on the screen" wi
   })
 }
 
-// Every address that links lead to from the first screen, including those in a menu.
-fn addresses_within_reach(tab: BrowserTab) -> List<Text> {
-  var addresses: List<Text> = ["/"], visited = 0
-  while visited < addresses.size {
-    tab.visit(addresses[visited])
-    visited += 1
-    if tab.is_visible("More") { tab.click("More") }
-    for label in tab.texts(css("a[href]")) {
-      address = tab.attribute(css("a[href]", text: label), "href") else panic("it's a link")
-      if not addresses.has(address) { addresses.push(address) }
-    }
-  }
-
-  addresses
-}
-
-// No other figure on any screen has these digits.
-const telltale_bearings: List<Bearing> = [347, 113, 209, 251]
-
-fn shows_a_bearing(tab: BrowserTab) -> Bool {
-  (_, below_address) = tab.screen().cut('\n')
-  shown = below_address else panic("a screen shows more than its address")
-  telltale_bearings.any(it => shown.contains("{it}")) or tab.count(css(".spoke")) > 0
-}
-
 test "no screen shows an open round's bearings unasked, however its host came to it"
     with test_tabs {
   play(() => {
     (hal, _) = invited("Hal", :host)
     id = hal.send(Server.plans.create(with_bearings(city_plan(), telltale_bearings)))
-    left_open = addresses_within_reach(hal.open_tab("/")).map(address => hal.open_tab(address))
+    left_open = addresses_from(hal.open_tab("/"), "/").map(address => hal.open_tab(address))
     expect left_open.count(tab => shows_a_bearing(tab)) == 3  // The draft, its form and its copy's.
 
-    hal.send(Server.hosting.open(seen_by(hal, id)))
+    open_round(hal, id)
     wait(15s)
     for tab in left_open { expect not shows_a_bearing(tab) }
 
     tab = hal.open_tab("/")
-    for address in addresses_within_reach(tab) {
+    for address in addresses_from(tab, "/") {
       tab.visit(address)
       expect not shows_a_bearing(tab)
       if not tab.is_visible("Show the true bearings") { continue }
@@ -254,7 +228,7 @@ test "a bearing that was typed and never saved is hidden too, once the round is 
     is_renamed = each(false, true)
     if is_renamed { first.type("Landmark 2", "Lake") }
     first.click("Rounds")
-    hal.send(Server.hosting.open(seen_by(hal, id)))
+    open_round(hal, id)
     first.visit("/rounds/{id}/edit")
     expect not shows_a_bearing(first) and not shows_a_bearing(hal.open_tab("/rounds/{id}/edit"))
     expect first.is_visible("You've changed a bearing here, and haven't saved it yet.")

@@ -1,7 +1,7 @@
 import test_tabs { css }
 import server/scenarios { TestClient, becomes_true, wait }
 import ./account { signed_in }
-import ./actions { answer, close_round, delete_round, open_next_group, player, rename, seen_by }
+import ./actions { answer, close_round, delete_round, open_next_group, open_round, player, rename }
 import ./campus { Room, first_group, second_group_plays }
 import ./hosting
 import ./main { play }
@@ -90,12 +90,12 @@ test "drafts, open groups and rounds outside the series count for nothing" {
     close_round(hal, second_id)
 
     twin_id = hal.send(Server.plans.create(hal.send(Server.plans.get(id))))
-    hal.send(Server.hosting.open(seen_by(hal, twin_id)))
+    open_round(hal, twin_id)
     answer(room.ann, twin_id, [0, 90, 180])
     close_round(hal, twin_id)
     third_id = hal.send(Server.series.run_again(id))
     expect overall_places(hal, id) == both_groups and gets_nothing(hal, third_id)
-    hal.send(Server.hosting.open(seen_by(hal, third_id)))
+    open_round(hal, third_id)
     fay = player("Fay", third_id, [0, 90, 181])
     expect overall_places(hal, id) == both_groups
     expect gets_nothing(fay, third_id)

@@ -1,7 +1,7 @@
 import test_tabs { BrowserTab, css }
 import server/scenarios { becomes_true, wait }
 import ./account { joined, signed_in }
-import ./actions { seen_by }
+import ./actions { open_round }
 import ./city { city_plan, drafted_city }
 import ./hosting
 import ./main { play }
@@ -244,7 +244,7 @@ test "a form with an added row can still be saved after the round is opened in a
     tab = hal.open_tab("/rounds/{id}/edit")
     tab.type("Title", "Town")
     tab.click("Add a landmark")
-    hal.send(Server.hosting.open(seen_by(hal, id)))
+    open_round(hal, id)
     expect becomes_true(15s, () => tab.has_text(css("body"), "landmarks were undone"))
     tab.click("Save")
     expect hal.send(Server.plans.get(id)).title == "Town"
@@ -261,7 +261,7 @@ test "whatever was typed before the round was opened, the form then saves what s
     (_, saved_rows) = in_the_form(tab)
     fill_in(tab, typings)
     (title, typed_rows) = in_the_form(tab)
-    hal.send(Server.hosting.open(seen_by(hal, id)))
+    open_round(hal, id)
     wait(15s)
     tab.click("Save")
     expect tab.address() == "/rounds/{id}"

@@ -1,7 +1,7 @@
 import test_tabs { css, open_tab }
 import server/scenarios { anonymous, becomes_true, wait }
 import ./account { join_by_form, joined, signed_in }
-import ./actions { answer, close_round, player, seen_by }
+import ./actions { answer, close_round, open_round, player }
 import ./city { city_plan, drafted_city, played_city }
 import ./main { play }
 import ./hosting
@@ -44,7 +44,7 @@ test "a round appears when it's opened, and its card says what to do next" with 
       == ["Draft City 4 landmarks · Hosted by you Check it and open it"]
     expect anns.count(css(".cards li")) == 0
 
-    hal.send(Server.hosting.open(seen_by(hal, id)))
+    open_round(hal, id)
     _ = player("Bo", id, [1, 2, 3, 4])
     expect becomes_true(15s, () => anns.is_visible("1 playing"))
     expect anns.texts(css(".cards li"))
@@ -63,7 +63,7 @@ test "past rounds are listed newest first, with how you did in each" with test_t
     (hal, _) = played_city()
     wait(48h)
     id = hal.send(Server.plans.create(city_plan("Town")))
-    hal.send(Server.hosting.open(seen_by(hal, id)))
+    open_round(hal, id)
     bo = signed_in("Bo")
     answer(bo, id, [10])
     close_round(hal, id)

@@ -1,6 +1,7 @@
 // Reading what a tab shows in a scene.
 import csv
-import test_tabs { BrowserTab, css }
+import test_tabs { BrowserTab, css, role }
+import ../share/angles { Bearing }
 
 pub fn table_rows(tab: BrowserTab, label: Str) -> List<Text> {
   tab.texts(css("table[aria-label='{label}'] tbody tr"))
@@ -20,4 +21,48 @@ pub fn spokes_drawn(tab: BrowserTab, kind: Str) -> List<Text> {
     rotation = tab.attribute(spoke, "transform") else ""
     "{number} at {rotation.replace("rotate(", "").replace(")", "")}"
   })
+}
+
+// For a round all of whose bearings `shows_a_bearing` can find in a screen's text.
+pub const telltale_bearings: List<Bearing> = [347, 113, 209, 251]
+
+// Those, Campus's Library and Tower, and the 100 that the scenes correct Library to. No other figure
+// on a host's screens has these digits, not even the compass's labels.
+const sought_bearings: List<Bearing> = telltale_bearings + [90, 180, 100]
+
+// Whether it shows one as a figure, or draws any spoke.
+pub fn shows_a_bearing(tab: BrowserTab) -> Bool {
+  (_, below_address) = tab.screen().cut('\n')
+  shown = below_address else panic("a screen shows more than its address")
+  sought_bearings.any(it => shown.contains("{it}")) or tab.count(css(".spoke")) > 0
+}
+
+// The second ranking repeats the first one's links.
+const links = "a[href]:not([aria-label='After turning'] a)"
+
+// Every address under `within` that links, menus and tabs lead to from `start`.
+pub fn addresses_from(tab: BrowserTab, start: Str, within: Str = "/") -> List<Text> {
+  var addresses: List<Text> = [start], visited = 0
+  while visited < addresses.size {
+    tab.visit(addresses[visited])
+    visited += 1
+    if tab.is_visible("More") { tab.click("More") }
+    linked = tab.texts(css(links)).map(label => {
+      target = tab.attribute(css(links, text: label), "href") else panic("it's a link")
+      if target.starts_with("?") { "{tab.address().cut('?').0}{target}" } else { target }
+    })
+
+    tab.press("escape")
+    tabbed = tab.texts(role(:tab)).map(label => {
+      tab.click(role(:tab, label))
+      tab.address()
+    })
+
+    for address in linked + tabbed {
+      is_new = address.starts_with(within) and not addresses.has(address)
+      if is_new and not address.contains("person=") { addresses.push(address) }
+    }
+  }
+
+  addresses
 }

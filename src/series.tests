@@ -5,8 +5,8 @@ import server/scenarios { TestClient, kill, start, wait }
 import ../share/angles { Bearing }
 import ./account { joined, signed_in }
 import ./actions {
-  answer, close_round, contestant_id, delete_round, first_answer, open_next_group, player, seen_by,
-  with_bearings,
+  answer, close_round, contestant_id, delete_round, first_answer, open_next_group, open_round,
+  player, with_bearings,
 }
 import ./answers
 import ./campus { Room, campus_spokes, first_group, second_group_plays }
@@ -39,7 +39,7 @@ test "only its own host runs a closed round again, and nobody else can tell" {
     expect others.map(it => it.send(Server.rounds.list())) == lists
     expect others.map(it => it.send(Server.rounds.get(id))) == screens
 
-    hal.send(Server.hosting.open(seen_by(hal, draft_id)))
+    open_round(hal, draft_id)
     opened = hal.send(Server.rounds.get(draft_id))
     expect opened.players.is_empty() and opened.struck_out.is_empty()
   })
@@ -53,7 +53,7 @@ test "a series has one draft or open group at a time" {
     close_round(hal, id)
     next_id = hal.send(again)
     expect hal.send(again) fails e and e.message.starts_with("Group 2 is still a draft.")
-    hal.send(Server.hosting.open(seen_by(hal, next_id)))
+    open_round(hal, next_id)
     expect hal.send(again) fails e and e.message.starts_with("Group 2 is still open.")
     close_round(hal, next_id)
     expect group_of(hal, hal.send(again)) == 3
@@ -98,7 +98,7 @@ test "a later group can be reworded, but its landmarks and bearings never change
     Room { id, hal, .. } = first_group()
     next_id = hal.send(Server.series.run_again(id))
     is_open = each(false, true)
-    if is_open { hal.send(Server.hosting.open(seen_by(hal, next_id))) }
+    if is_open { open_round(hal, next_id) }
     if each(false, true) { delete_round(hal, id) }
     copied = hal.send(Server.plans.get(next_id))
     plan = Plan { ..copied, title: "Campus, Tuesday", instructions: "Face the door." }
@@ -113,7 +113,7 @@ test "a later group can be reworded, but its landmarks and bearings never change
           == "Every group has the same landmarks and bearings, so they can't be changed."
     }
 
-    if not is_open { hal.send(Server.hosting.open(seen_by(hal, next_id))) }
+    if not is_open { open_round(hal, next_id) }
     close_round(hal, next_id)
     expect hal.send(Server.plans.get(hal.send(Server.series.run_again(next_id)))) == plan
   })
@@ -180,7 +180,7 @@ test "a round that's typed in with the same title and bearings is no part of the
     Room { id, hal, ann, .. } = first_group()
     _ = open_next_group(hal, id)
     twin_id = hal.send(Server.plans.create(hal.send(Server.plans.get(id))))
-    hal.send(Server.hosting.open(seen_by(hal, twin_id)))
+    open_round(hal, twin_id)
     expect group_of(ann, twin_id) == 1
     for person in [ann, signed_in("admin")] { answer(person, twin_id, [0, 90, 180]) }
   })
@@ -319,7 +319,7 @@ test "a later group's draft hides its bearings until the host asks, and again wh
 
     expect ["Landmark 2", "Bearing 2"].all(it => form.attribute(it, "readonly") is not none)
     expect not form.is_visible("Add a landmark")
-    hal.send(Server.hosting.open(seen_by(hal, next_id)))
+    open_round(hal, next_id)
     wait(15s)
     for tab in [desk, form] { expect spokes_drawn(tab, "truth").is_empty() }
   })

@@ -4,7 +4,7 @@ import calls { Edit, Seen }
 import server/scenarios { TestClient, kill, start }
 import ../share/angles { Bearing }
 import ./account { signed_in }
-import ./actions { answer, delete_round, seen_by }
+import ./actions { answer, delete_round, open_round }
 import ./answers
 import ./city { open_city_as }
 import ./hosting
@@ -163,13 +163,13 @@ fn Lab.run_again(edit self, at: Int) {
   }
 
   id = @hal.send(again)
-  @hal.send(Server.hosting.open(seen_by(@hal, id)))
+  open_round(@hal, id)
   @groups.push(Group { id, number: 1 + @groups.count(it => it.is_closed) })
 }
 
 fn Lab.play_copy(self, at: Int) {
   id = @hal.send(Server.plans.create(@hal.send(Server.plans.copy_of(@groups[at].id)).plan))
-  @hal.send(Server.hosting.open(seen_by(@hal, id)))
+  open_round(@hal, id)
   for person in @people { answer(person, id, [0]) }
   @hal.send(Server.hosting.close_anyway(id))
   expect @hal.send(Server.rounds.get(id)).heading.group == 1 and shown_whole(@hal, id) is none

@@ -4,7 +4,7 @@ import test_server { NetworkMode }
 import test_tabs { BrowserTab, css }
 import server/scenarios { TestClient, kill, start, wait }
 import ./account
-import ./actions { delete_round, player, seen_by }
+import ./actions { delete_round, open_round, player }
 import ./campus { open_campus }
 import ./city { city_plan, drafted_city, open_city_as }
 import ./hosting
@@ -12,7 +12,7 @@ import ./main { play }
 import ./people
 import ./plans { Plan, PlannedLandmark }
 import ./rounds
-import ./screens { table_rows }
+import ./screens { shows_a_bearing, table_rows }
 
 with scenarios
 
@@ -29,12 +29,6 @@ fn correct_library(tab: BrowserTab) {
   tab.type("Bearing 2", "100")
 }
 
-fn shows_library(tab: BrowserTab) -> Bool {
-  (_, below_address) = tab.screen().cut('\n')
-  shown = below_address else panic("a screen shows more than its address")
-  shown.contains("90") or shown.contains("100") or tab.count(css(".spoke")) > 0
-}
-
 const warning = "may be unsaved"
 
 // Whether an open round's screen warns of a correction. The question at the close has to agree, and
@@ -42,7 +36,7 @@ const warning = "may be unsaved"
 fn is_warned(tab: BrowserTab) -> Bool {
   on_screen = tab.has_text(css("main"), warning)
   tab.click("Close and show results")
-  expect tab.has_text(css("dialog"), warning) == on_screen and not shows_library(tab)
+  expect tab.has_text(css("dialog"), warning) == on_screen and not shows_a_bearing(tab)
   tab.click(css("dialog button", text: "Cancel"))
   on_screen
 }
@@ -120,11 +114,11 @@ test "a bearing whose save failed isn't quoted on the next screen until the host
     start([])
     tab.click(each("Hide the true bearings", "Cancel", "Rounds"))
     wait(15s)
-    expect not shows_library(tab)
+    expect not shows_a_bearing(tab)
     tab.click("Show what you typed")
     expect tab.has_text(css("main"), "You had typed: “100”")
     tab.click("Account")
-    expect not shows_library(tab)
+    expect not shows_a_bearing(tab)
   })
 }
 
@@ -239,7 +233,7 @@ test "however a host leaves the form, each tab warns exactly while a correction 
 fn mentions_earlier_typing(tab: BrowserTab) -> Bool { tab.has_text(css("main"), "earlier typing") }
 
 fn take_up_earlier_typing(tab: BrowserTab) {
-  expect mentions_earlier_typing(tab) and not shows_library(tab)
+  expect mentions_earlier_typing(tab) and not shows_a_bearing(tab)
   tab.click("Show the true bearings")
   tab.click("Continue here")
 }
@@ -295,7 +289,7 @@ test "an open round's form says that it isn't using what was typed for the draft
     tab.back()
     for button in ["Open the round", "Open it", "Correct a bearing"] { tab.click(button) }
     expect tab.value("Landmark 4") == "Well"
-    expect mentions_earlier_typing(tab) and not shows_library(tab)
+    expect mentions_earlier_typing(tab) and not shows_a_bearing(tab)
   })
 }
 
@@ -346,12 +340,12 @@ test "whatever becomes of a round, its forms have what was typed or say at once 
     if meanwhile is :corrected { changed.landmarks[0].bearing = 5 }
     if meanwhile is :shortened { _ = changed.landmarks.pop() }
     _ = hal.send(Server.plans.update(id, Edit.of(saved, changed)))
-    hal.send(Server.hosting.open(seen_by(hal, id)))
+    open_round(hal, id)
     if meanwhile is :deleted { delete_round(hal, id) }
 
     tab = hal.open_tab("/rounds/{id}/{form}")
     is_told = mentions_earlier_typing(tab) or tab.has_text(css("body"), "were undone")
-    expect not shows_library(tab)
+    expect not shows_a_bearing(tab)
     tab.click("Show the true bearings")
 
     // Removing a landmark that has since been removed anyway may count either way.
