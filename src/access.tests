@@ -5,7 +5,10 @@ import server/scenarios { Reply, TestClient, anonymous }
 import server/two_worlds
 import ../share/angles { Bearing }
 import ./account { joined, signed_in }
-import ./actions { answer, close_round, first_answer, open_next_group, open_round, player, seen_by, strike_out, with_bearings, withdraw }
+import ./actions {
+  answer, close_round, first_answer, open_next_group, open_round, player, seen_by, strike_out,
+  with_bearings, withdraw,
+}
 import ./answers
 import ./campus { Room, first_group }
 import ./city { city_plan, open_city, open_city_as }

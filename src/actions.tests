@@ -43,6 +43,11 @@ pub fn strike_out(host: TestClient, id: Str, name: Str) -> Text {
   person_id
 }
 
+// Saves a copy without edits, and returns its id.
+pub fn save_copy(host: TestClient, id: Str) -> Text {
+  host.send(Server.plans.create(host.send(Server.plans.copy_of(id)).plan))
+}
+
 // ## Contestants
 
 pub fn first_answer(id: Str, position: Int, guess: Bearing) -> ExportCall<Bearing?> {
@@ -85,4 +90,8 @@ pub fn contestant_id(viewer: TestClient, id: Str, name: Str) -> Text {
   [found] = viewer.send(Server.rounds.get(id)).players.filter(it => it.name == name)
     else panic("just one contestant has that name")
   copy found.id
+}
+
+pub fn saved_landmarks(host: TestClient, id: Str) -> List<Text> {
+  host.send(Server.plans.get(id)).landmarks.map(it => "{it.name} {it.bearing}")
 }

@@ -2,7 +2,9 @@ import tasks
 import test_tabs { BrowserTab, css }
 import server/scenarios { TestClient, anonymous, becomes_true, kill, start, wait }
 import ./account { joined, signed_in }
-import ./actions { answer, close_round, first_answer, listed_for, open_round, player, seen_by, withdraw }
+import ./actions {
+  answer, close_round, first_answer, listed_for, open_round, player, seen_by, withdraw,
+}
 import ./campus { open_campus }
 import ./city { city_plan, drafted_city, open_city }
 import ./main { play }

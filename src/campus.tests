@@ -2,7 +2,6 @@
 import server/scenarios { TestClient }
 import ./account { signed_in }
 import ./actions { answer, close_round, open_next_group, open_round, player, strike_out, withdraw }
-import ./hosting
 import ./people { invited }
 import ./plans { Plan, PlannedLandmark }
 
@@ -31,6 +30,14 @@ pub fn Room.new() -> Room {
   (hal, hal_id, id) = open_campus()
   (ann, bo) = (player("Ann", id, [10, 100, 190]), player("Bo", id, [0, 120, 170]))
   Room { id, hal, hal_id, ann, bo }
+}
+
+// Campus once it's closed, and Ida, who is another host and played in it.
+pub fn closed_campus() -> (Room, TestClient) {
+  (room, (ida, _)) = (Room(), invited("Ida", :host))
+  answer(ida, room.id, [0, 90, 185])
+  close_round(room.hal, room.id)
+  (room, ida)
 }
 
 // Campus once it's closed. Cy answered Gate alone, Zed was struck out, and Dee took her

@@ -3,7 +3,6 @@
 import server/scenarios { TestClient }
 import ../share/angles { Bearing }
 import ./actions { close_round, open_round, player }
-import ./hosting
 import ./people { invited }
 import ./plans { Plan, PlannedLandmark, Title }
 

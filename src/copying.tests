@@ -6,37 +6,20 @@ import server/scenarios { TestClient, kill, start, wait }
 import ../share/angles { Bearing }
 import ./account { joined, signed_in }
 import ./actions {
-  answer, close_round, delete_round, open_next_group, open_round, player, strike_out, with_bearings,
+  answer, close_round, delete_round, open_next_group, open_round, player, save_copy,
+  saved_landmarks, strike_out, with_bearings,
 }
-import ./campus { Room, campus_landmarks, campus_spokes }
+import ./campus { Room, campus_landmarks, closed_campus }
 import ./city { city_plan, drafted_city }
-import ./hosting
 import ./main { play }
 import ./overall
 import ./people { invited }
 import ./plans { Instructions, LandmarkName, Plan, PlannedLandmark, Title }
 import ./rounds
-import ./screens { shows_a_bearing, spokes_drawn }
+import ./screens { begin_copy, landmarks_in_form, save_form }
 import ./series
 
 with scenarios
-
-// Campus once it's closed, and Ida, who is another host and played in it.
-fn closed_campus() -> (Room, TestClient) {
-  (room, (ida, _)) = (Room(), invited("Ida", :host))
-  answer(ida, room.id, [0, 90, 185])
-  close_round(room.hal, room.id)
-  (room, ida)
-}
-
-// Saves a copy without edits, and returns its id.
-fn save_copy(host: TestClient, id: Str) -> Text {
-  host.send(Server.plans.create(host.send(Server.plans.copy_of(id)).plan))
-}
-
-fn saved_landmarks(host: TestClient, id: Str) -> List<Text> {
-  host.send(Server.plans.get(id)).landmarks.map(it => "{it.name} {it.bearing}")
-}
 
 fn listed_ids(viewer: TestClient) -> List<Text> {
   viewer.send(Server.rounds.list()).map(it => copy it.heading.id)
@@ -165,25 +148,6 @@ fn series_as_shown(host: TestClient, ids: [Text]) -> List<(rounds.RoundView, ove
 }
 
 // ## Through the page
-
-fn begin_copy(host: TestClient, id: Str) -> BrowserTab {
-  tab = host.open_tab("/rounds/{id}")
-  tab.click("Copy to a new round")
-  tab
-}
-
-fn landmarks_in_form(tab: BrowserTab) -> List<Text> {
-  List.filled_by(tab.count(css(".landmark-row")), i => {
-    "{tab.value("Landmark {i + 1}")} {tab.value("Bearing {i + 1}")}"
-  })
-}
-
-// Returns the new draft's id.
-fn save_form(tab: BrowserTab) -> Text {
-  tab.click("Save as a draft")
-  expect tab.is_visible("Draft")
-  tab.address().cut('?').0.replace("/rounds/", "")
-}
 
 fn open_by_page(tab: BrowserTab) {
   tab.click("Open the round")
@@ -380,71 +344,5 @@ test "what's typed for a copy can still be saved after its original is deleted" 
     }
 
     expect saved_landmarks(ida, save_form(tab)) == ["Gate 0", "Library 100", "Tower 180"]
-  })
-}
-
-type InPlay = open_round | next_groups_draft | earlier_group
-
-test "a copy hides bearings that are being played for, until the host asks" with test_tabs {
-  play(() => {
-    Room { id, hal, .. } = Room()
-    copied = each(InPlay.all)
-    if copied is not :open_round { close_round(hal, id) }
-    if copied is :earlier_group { _ = open_next_group(hal, id) }
-    tab = begin_copy(
-      hal,
-      if copied is :next_groups_draft { hal.send(Server.series.run_again(id)) } else { id },
-    )
-    expect tab.value("Landmark 3") == "Tower" and not shows_a_bearing(tab)
-    expect tab.is_disabled("Add a landmark")
-    if each(false, true) {
-      tab.click("Show the true bearings")
-      expect landmarks_in_form(tab) == campus_landmarks
-    }
-
-    copy_id = save_form(tab)
-    expect saved_landmarks(hal, copy_id) == campus_landmarks and not shows_a_bearing(tab)
-    tab.click("Show the true bearings")
-    expect spokes_drawn(tab, "truth") == campus_spokes
-  })
-}
-
-test "a copy's form hides its bearings when the original is opened, and at each visit"
-    with test_tabs {
-  play(() => {
-    (Room { id, hal, .. }, _) = closed_campus()
-    is_next_group = each(false, true)
-    draft_id = if is_next_group {
-      hal.send(Server.series.run_again(id))
-    } else {
-      save_copy(hal, id)
-    }
-
-    tab = begin_copy(hal, draft_id)
-    if is_next_group { tab.click("Show the true bearings") }
-    expect shows_a_bearing(tab)
-    open_round(hal, draft_id)
-    wait(15s)
-    warning = "A bearing here isn't the same as the original's."
-    expect not shows_a_bearing(tab) and not tab.is_visible(warning)
-
-    tab.click("Show the true bearings")
-    tab.type("Bearing 1", "180")
-    tab.reload()
-    expect not shows_a_bearing(tab) and tab.is_visible(warning)
-    expect saved_landmarks(hal, save_form(tab)) == ["Gate 180", "Library 90", "Tower 180"]
-  })
-}
-
-test "another host's copy hides the bearings once the next group is open, and no sooner"
-    with test_tabs {
-  play(() => {
-    (Room { id, hal, .. }, ida) = closed_campus()
-    next_id = hal.send(Server.series.run_again(id))
-    tab = begin_copy(ida, id)
-    expect shows_a_bearing(tab) and not shows_a_bearing(begin_copy(hal, id))
-    open_round(hal, next_id)
-    wait(15s)
-    expect not shows_a_bearing(tab)
   })
 }

@@ -1,7 +1,6 @@
 import calls { Edit }
 import test_tabs { BrowserTab, css }
 import server/scenarios { anonymous, becomes_true, wait }
-import ../share/angles { Bearing }
 import ./account { joined, signed_in }
 import ./actions { listed_for, open_round, player, seen_by, strike_out, with_bearings }
 import ./campus { Room }
@@ -9,7 +8,7 @@ import ./city { city_plan, city_spokes, drafted_city, open_city }
 import ./main { play }
 import ./people { invited }
 import ./plans
-import ./screens { addresses_from, shows_a_bearing, spokes_drawn, telltale_bearings }
+import ./screens { spokes_drawn }
 
 with scenarios
 
@@ -152,90 +151,6 @@ test "a host who loses that role is only offered to read or delete a draft" with
     tab.click("Delete the round")
     tab.click("Delete")
     expect hal.send(Server.rounds.list()).map(it => it.heading.title) == ["Campus"]
-  })
-}
-
-test "opening a round takes its bearings off the host's screen until they ask" with test_tabs {
-  play(() => {
-    (hal, id) = drafted_city()
-    tab = hal.open_tab("/rounds/{id}")
-    landmarks = css("[aria-label=Landmarks] li")
-    expect tab.texts(landmarks)
-      == ["1 Bridge 350°", "2 Library 100°", "3 Station 200°", "4 Tower 20°"]
-    expect spokes_drawn(tab, "truth") == city_spokes
-
-    tab.click("Open the round")
-    tab.click("Open it")
-    expect tab.texts(landmarks) == ["1 Bridge", "2 Library", "3 Station", "4 Tower"]
-    expect spokes_drawn(tab, "truth").is_empty()
-    tab.click("Show the true bearings")
-    expect spokes_drawn(tab, "truth") == city_spokes
-    tab.click("Hide the true bearings")
-    expect spokes_drawn(tab, "truth").is_empty()
-  })
-}
-
-test "a host rewords an open round without its bearings coming on the screen" with test_tabs {
-  play(() => {
-    (hal, id) = open_city()
-    tab = hal.open_tab("/rounds/{id}")
-    tab.click("More")
-    tab.click("Edit")
-    expect not tab.is_visible("Bearing 1") and spokes_drawn(tab, "truth").is_empty()
-    tab.type("Title", "Town")
-    tab.click("Save")
-    saved = hal.send(Server.plans.get(id))
-    expect saved.title == "Town" and saved.landmarks.map(it => it.bearing) == [350, 100, 200, 20]
-  })
-}
-
-test "no screen shows an open round's bearings unasked, however its host came to it"
-    with test_tabs {
-  play(() => {
-    (hal, _) = invited("Hal", :host)
-    id = hal.send(Server.plans.create(with_bearings(city_plan(), telltale_bearings)))
-    left_open = addresses_from(hal.open_tab("/"), "/").map(address => hal.open_tab(address))
-    expect left_open.count(tab => shows_a_bearing(tab)) == 3  // The draft, its form and its copy's.
-
-    open_round(hal, id)
-    wait(15s)
-    for tab in left_open { expect not shows_a_bearing(tab) }
-
-    tab = hal.open_tab("/")
-    for address in addresses_from(tab, "/") {
-      tab.visit(address)
-      expect not shows_a_bearing(tab)
-      if not tab.is_visible("Show the true bearings") { continue }
-
-      // Asking once doesn't count for the next visit.
-      tab.click("Show the true bearings")
-      expect shows_a_bearing(tab)
-      tab.click("Account")
-      tab.back()
-      expect not shows_a_bearing(tab)
-    }
-  })
-}
-
-test "a bearing that was typed and never saved is hidden too, once the round is open"
-    with test_tabs {
-  play(() => {
-    (hal, id) = drafted_city()
-    first = hal.open_tab("/rounds/{id}/edit")
-    first.type("Bearing 1", "{telltale_bearings[0]}")
-
-    // A new name can't be put back once the round is open, so the page quotes all that was typed.
-    is_renamed = each(false, true)
-    if is_renamed { first.type("Landmark 2", "Lake") }
-    first.click("Rounds")
-    open_round(hal, id)
-    first.visit("/rounds/{id}/edit")
-    expect not shows_a_bearing(first) and not shows_a_bearing(hal.open_tab("/rounds/{id}/edit"))
-    expect first.is_visible("You've changed a bearing here, and haven't saved it yet.")
-      == not is_renamed
-
-    first.click("Show the true bearings")
-    expect first.screen().contains("{telltale_bearings[0]}")
   })
 }
 

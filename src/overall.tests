@@ -3,7 +3,6 @@ import server/scenarios { TestClient, becomes_true, wait }
 import ./account { signed_in }
 import ./actions { answer, close_round, delete_round, open_next_group, open_round, player, rename }
 import ./campus { Room, first_group, second_group_plays }
-import ./hosting
 import ./main { play }
 import ./people { invited }
 import ./plans

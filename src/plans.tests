@@ -3,7 +3,6 @@ import server/scenarios { becomes_true, wait }
 import ./account { joined, signed_in }
 import ./actions { open_round }
 import ./city { city_plan, drafted_city }
-import ./hosting
 import ./main { play }
 import ./people { invited }
 import ./rounds

@@ -4,7 +4,6 @@ import ./account { join_by_form, joined, signed_in }
 import ./actions { answer, close_round, open_round, player }
 import ./city { city_plan, drafted_city, played_city }
 import ./main { play }
-import ./hosting
 import ./plans
 
 with scenarios

@@ -1,7 +1,10 @@
-// Reading what a tab shows in a scene.
+// Reading and using a tab in a scene.
 import csv
 import test_tabs { BrowserTab, css, role }
+import server/scenarios { TestClient }
 import ../share/angles { Bearing }
+
+// ## Results
 
 pub fn table_rows(tab: BrowserTab, label: Str) -> List<Text> {
   tab.texts(css("table[aria-label='{label}'] tbody tr"))
@@ -13,6 +16,8 @@ pub fn spreadsheet_rows(tab: BrowserTab) -> List<Text> {
   file = copy tab.downloads().last() else panic("nothing was downloaded")
   csv.rows(file.text(), ',').map(row => row.join("|"))
 }
+
+// ## Bearings
 
 // Reads a compass's spokes of one kind, "truth" or "guess", each as in "2 at 100".
 pub fn spokes_drawn(tab: BrowserTab, kind: Str) -> List<Text> {
@@ -26,8 +31,8 @@ pub fn spokes_drawn(tab: BrowserTab, kind: Str) -> List<Text> {
 // For a round all of whose bearings `shows_a_bearing` can find in a screen's text.
 pub const telltale_bearings: List<Bearing> = [347, 113, 209, 251]
 
-// Those, Campus's Library and Tower, and the 100 that the scenes correct Library to. No other figure
-// on a host's screens has these digits, not even the compass's labels.
+// Those, Campus's Library and Tower, and the 100 that the scenes correct Library to. No other
+// figure on a host's screens has these digits, not even the compass's labels.
 const sought_bearings: List<Bearing> = telltale_bearings + [90, 180, 100]
 
 // Whether it shows one as a figure, or draws any spoke.
@@ -36,6 +41,8 @@ pub fn shows_a_bearing(tab: BrowserTab) -> Bool {
   shown = below_address else panic("a screen shows more than its address")
   sought_bearings.any(it => shown.contains("{it}")) or tab.count(css(".spoke")) > 0
 }
+
+// ## Links
 
 // The second ranking repeats the first one's links.
 const links = "a[href]:not([aria-label='After turning'] a)"
@@ -65,4 +72,32 @@ pub fn addresses_from(tab: BrowserTab, start: Str, within: Str = "/") -> List<Te
   }
 
   addresses
+}
+
+// ## A round's form
+
+pub fn begin_copy(host: TestClient, id: Str) -> BrowserTab {
+  tab = host.open_tab("/rounds/{id}")
+  tab.click("Copy to a new round")
+  tab
+}
+
+pub fn landmarks_in_form(tab: BrowserTab) -> List<Text> {
+  List.filled_by(tab.count(css(".landmark-row")), i => {
+    "{tab.value("Landmark {i + 1}")} {tab.value("Bearing {i + 1}")}"
+  })
+}
+
+// Returns the new draft's id.
+pub fn save_form(tab: BrowserTab) -> Text {
+  tab.click("Save as a draft")
+  expect tab.is_visible("Draft")
+  tab.address().cut('?').0.replace("/rounds/", "")
+}
+
+// Starts from Campus's screen, while it's open.
+pub fn correct_library(tab: BrowserTab) {
+  tab.click("Correct a bearing")
+  tab.click("Show the true bearings")
+  tab.type("Bearing 2", "100")
 }

@@ -9,7 +9,7 @@ import ./actions {
   player, with_bearings,
 }
 import ./answers
-import ./campus { Room, campus_spokes, first_group, second_group_plays }
+import ./campus { Room, first_group, second_group_plays }
 import ./hosting
 import ./main { play }
 import ./people { invited }
@@ -300,27 +300,5 @@ test "a host runs a round again, retitles it, and its number shows with the titl
     expect tab.downloads()[0].name == "Campus, Tuesday (Group 2).csv"
     tab.click("Rounds")
     expect tab.texts(css("tbody a")) == ["Campus, Tuesday (Group 2)", "Campus"]
-  })
-}
-
-test "a later group's draft hides its bearings until the host asks, and again when it's opened"
-    with test_tabs {
-  play(() => {
-    Room { id, hal, .. } = first_group()
-    next_id = hal.send(Server.series.run_again(id))
-    (desk, form) = (hal.open_tab("/rounds/{next_id}"), hal.open_tab("/rounds/{next_id}/edit"))
-    expect desk.texts(css("[aria-label=Landmarks] li")) == ["1 Gate", "2 Library", "3 Tower"]
-    expect not form.is_visible("Bearing 2")
-    for tab in [copy desk, copy form] {
-      expect spokes_drawn(tab, "truth").is_empty()
-      tab.click("Show the true bearings")
-      expect spokes_drawn(tab, "truth") == campus_spokes
-    }
-
-    expect ["Landmark 2", "Bearing 2"].all(it => form.attribute(it, "readonly") is not none)
-    expect not form.is_visible("Add a landmark")
-    open_round(hal, next_id)
-    wait(15s)
-    for tab in [desk, form] { expect spokes_drawn(tab, "truth").is_empty() }
   })
 }

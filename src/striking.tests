@@ -3,7 +3,9 @@ import tasks
 import test_tabs { BrowserTab, css }
 import server/scenarios { TestClient, becomes_true, wait }
 import ./account { signed_in }
-import ./actions { answer, close_round, contestant_id, first_answer, listed_for, player, strike_out, withdraw }
+import ./actions {
+  answer, close_round, contestant_id, first_answer, listed_for, player, strike_out, withdraw,
+}
 import ./answers
 import ../share/angles { Bearing }
 import ./campus { Room }

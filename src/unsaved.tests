@@ -7,12 +7,11 @@ import ./account
 import ./actions { delete_round, open_round, player }
 import ./campus { open_campus }
 import ./city { city_plan, drafted_city, open_city_as }
-import ./hosting
 import ./main { play }
 import ./people
 import ./plans { Plan, PlannedLandmark }
 import ./rounds
-import ./screens { shows_a_bearing, table_rows }
+import ./screens { correct_library, shows_a_bearing, table_rows }
 
 with scenarios
 
@@ -21,12 +20,6 @@ fn tight_contest() -> (TestClient, Text) {
   (hal, _, id) = open_campus()
   _ = (player("Ann", id, [0, 100, 180]), player("Bo", id, [0, 90, 180]))
   (hal, id)
-}
-
-fn correct_library(tab: BrowserTab) {
-  tab.click("Correct a bearing")
-  tab.click("Show the true bearings")
-  tab.type("Bearing 2", "100")
 }
 
 const warning = "may be unsaved"
@@ -99,26 +92,6 @@ test "the question after a refused close mentions the correction too" with test_
     wait(2s)
     tab.click("Close it")
     expect tab.is_visible("Close anyway") and tab.has_text(css("dialog"), warning)
-  })
-}
-
-test "a bearing whose save failed isn't quoted on the next screen until the host asks"
-    with test_tabs {
-  play(() => {
-    (hal, _, id) = open_campus()
-    tab = hal.open_tab("/rounds/{id}")
-    correct_library(tab)
-    kill()
-    tab.click("Save")
-    wait(1m)
-    start([])
-    tab.click(each("Hide the true bearings", "Cancel", "Rounds"))
-    wait(15s)
-    expect not shows_a_bearing(tab)
-    tab.click("Show what you typed")
-    expect tab.has_text(css("main"), "You had typed: “100”")
-    tab.click("Account")
-    expect not shows_a_bearing(tab)
   })
 }
 
