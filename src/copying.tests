@@ -299,25 +299,6 @@ test "a later group's copy can be edited, has no number and keeps nobody out" wi
   })
 }
 
-test "a copy leaves alone what was typed for a new round, or for another copy" with test_tabs {
-  play(() => {
-    (Room { id, hal, .. }, _) = closed_campus()
-    town_id = hal.send(Server.plans.create(city_plan("Town")))
-    (address, button) = each((Text("/new-round"), "New round"), ("/rounds/{town_id}/copy", ""))
-    tab = hal.open_tab(address)
-    tab.type("Title", "Harbor")
-    tab.click("Rounds")
-    tab.click("Campus")
-    tab.click("Copy to a new round")
-    expect tab.value("Title") == "Campus"
-    tab.type("Title", "Campus, north")
-    tab.click(each("Save as a draft", "Cancel", "Rounds"))
-    tab.click("Rounds")
-    if button.is_empty() { tab.visit(address) } else { tab.click(button) }
-    expect tab.value("Title") == "Harbor"
-  })
-}
-
 test "a copy that hasn't been edited follows a correction to its original" with test_tabs {
   play(() => {
     (hal, id) = drafted_city()
@@ -326,23 +307,5 @@ test "a copy that hasn't been edited follows a correction to its original" with 
     wait(15s)
     expect saved_landmarks(hal, save_form(tab))
       == ["Bridge 350", "Library 100", "Station 200", "Tower 25"]
-  })
-}
-
-test "what's typed for a copy can still be saved after its original is deleted" with test_tabs {
-  play(() => {
-    (Room { id, hal, .. }, ida) = closed_campus()
-    tab = begin_copy(ida, id)
-    tab.type("Bearing 2", "100")
-    delete_round(hal, id)
-    wait(15s)
-    expect tab.has_text(css("main"), "It may have been deleted.")
-    if each(false, true) {
-      tab.reload()
-      tab.click("Show the true bearings")
-      tab.click("Continue here")
-    }
-
-    expect saved_landmarks(ida, save_form(tab)) == ["Gate 0", "Library 100", "Tower 180"]
   })
 }

@@ -1,6 +1,6 @@
 import calls { Edit }
-import test_tabs { BrowserTab, css }
-import server/scenarios { anonymous, becomes_true, wait }
+import test_tabs { css }
+import server/scenarios { anonymous, becomes_true }
 import ./account { joined, signed_in }
 import ./actions { listed_for, open_round, player, seen_by, strike_out, with_bearings }
 import ./campus { Room }

@@ -2,7 +2,7 @@ import calls { Edit }
 import csv
 import test_tabs { BrowserTab, css }
 import server/scenarios { becomes_true, kill, start, wait }
-import ./account { joined, signed_in }
+import ./account { signed_in }
 import ./actions { close_round, open_next_group, player }
 import ./campus { open_campus }
 import ./city { city_plan, city_spokes, open_city, played_city }

@@ -82,6 +82,11 @@ pub fn begin_copy(host: TestClient, id: Str) -> BrowserTab {
   tab
 }
 
+pub fn type_landmark(tab: BrowserTab, number: Int, name: Str, bearing: Str) {
+  tab.type("Landmark {number}", name)
+  tab.type("Bearing {number}", bearing)
+}
+
 pub fn landmarks_in_form(tab: BrowserTab) -> List<Text> {
   List.filled_by(tab.count(css(".landmark-row")), i => {
     "{tab.value("Landmark {i + 1}")} {tab.value("Bearing {i + 1}")}"

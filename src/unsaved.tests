@@ -1,19 +1,209 @@
-// What a host is told about typing that they haven't saved.
+// What becomes of typing that a host hasn't saved, and what they're told about it.
 import calls { Edit }
 import test_server { NetworkMode }
 import test_tabs { BrowserTab, css }
-import server/scenarios { TestClient, kill, start, wait }
+import server/scenarios { TestClient, becomes_true, kill, start, wait }
+import ../share/angles { Bearing }
 import ./account
-import ./actions { delete_round, open_round, player }
-import ./campus { open_campus }
+import ./actions { delete_round, open_round, player, saved_landmarks }
+import ./campus { Room, closed_campus, open_campus }
 import ./city { city_plan, drafted_city, open_city_as }
 import ./main { play }
-import ./people
+import ./people { invited }
 import ./plans { Plan, PlannedLandmark }
 import ./rounds
-import ./screens { correct_library, shows_a_bearing, table_rows }
+import ./screens {
+  begin_copy, correct_library, save_form, shows_a_bearing, spokes_drawn, table_rows, type_landmark,
+}
 
 with scenarios
+
+// ## Typing that a form keeps
+
+test "a new round with added rows is still in its form after a reload" with test_tabs {
+  play(() => {
+    tab = invited("Hal", :host).0.open_tab("/new-round")
+    tab.type("Title", "Harbor")
+    tab.click("Add a landmark")
+    for number in 1..=4 { type_landmark(tab, number, "Pier {number}", "{number}0") }
+    tab.reload()
+    expect tab.value("Title") == "Harbor"
+    expect spokes_drawn(tab, "truth") == ["1 at 10", "2 at 20", "3 at 30", "4 at 40"]
+  })
+}
+
+type FormRow = Int where 1 <= it <= 3
+
+type FormStep =
+  | retitle
+  | add_row(Bearing)
+  | remove_row(FormRow)
+  | rename(FormRow)
+  | correct(FormRow, Bearing)
+
+type FormSteps = List<FormStep> where 1 <= it.size <= 6
+type Form = new | edited | copied
+type Interruption = reload | link_and_back | link_and_return | closed_tab
+
+fn row_count(tab: BrowserTab) -> Int { tab.count(css(".landmark-row")) }
+
+fn fill_in(tab: BrowserTab, steps: [FormStep]) {
+  for i, step in steps {
+    match step {
+      :retitle => tab.type("Title", "Title {i}")
+      :add_row(bearing) => {
+        tab.click("Add a landmark")
+        type_landmark(tab, row_count(tab), "Added {i}", "{bearing}")
+      }
+      :remove_row(row) => if row_count(tab) > 3 { tab.click("Remove landmark {row}") }
+      :rename(row) => tab.type("Landmark {row}", "Renamed {i}")
+      :correct(row, bearing) => tab.type("Bearing {row}", "{bearing}")
+    }
+  }
+}
+
+fn in_the_form(tab: BrowserTab) -> (Text, List<(Text, Text)>) {
+  rows = List.filled_by(row_count(tab), i => {
+    (tab.value("Landmark {i + 1}"), tab.value("Bearing {i + 1}"))
+  })
+
+  (tab.value("Title"), rows)
+}
+
+test "whatever a host has typed for a round is there when they come back to it" (
+  form: Form,
+  steps: FormSteps,
+  interruption: Interruption,
+) with test_tabs {
+  set_time_limit(5m)
+  play(() => {
+    (hal, id) = drafted_city()
+    address: Text = match form {
+      :new => "/new-round"
+      :edited => "/rounds/{id}/edit"
+      :copied => "/rounds/{id}/copy"
+    }
+
+    var tab = hal.open_tab(address)
+    fill_in(tab, steps)
+    typed = in_the_form(tab)
+    match interruption {
+      :reload => tab.reload()
+      :link_and_back => {
+        tab.click("Account")
+        tab.back()
+      }
+      :link_and_return => {
+        tab.click("Account")
+        tab.visit(address)
+      }
+      :closed_tab => {
+        tab.close()
+        tab = hal.open_tab(address)
+      }
+    }
+
+    expect in_the_form(tab) == typed
+  })
+}
+
+test "saving, Cancel and signing out each clear what a host had typed" with test_tabs {
+  play(() => {
+    (hal, id) = drafted_city()
+    (address, save) = each(
+      (Text("/new-round"), "Save as a draft"),
+      ("/rounds/{id}/edit", "Save"),
+      ("/rounds/{id}/copy", "Save as a draft"),
+    )
+
+    tab = hal.open_tab(address)
+    tab.type("Title", "Harbor")
+    for number in 1..=3 { type_landmark(tab, number, "Pier {number}", "{number}0") }
+    button = each(save, "Cancel", "Sign out")
+    tab.click(button)
+    if button == "Sign out" { account.sign_in_by_form(tab, "Hal", "a-password") }
+    tab.visit(address)
+    expect not tab.is_visible("Discard")
+    expect (tab.value("Title") == "Harbor") == (button == "Save")
+  })
+}
+
+test "a copy leaves alone what was typed for a new round, or for another copy" with test_tabs {
+  play(() => {
+    (Room { id, hal, .. }, _) = closed_campus()
+    town_id = hal.send(Server.plans.create(city_plan("Town")))
+    (address, button) = each((Text("/new-round"), "New round"), ("/rounds/{town_id}/copy", ""))
+    tab = hal.open_tab(address)
+    tab.type("Title", "Harbor")
+    tab.click("Rounds")
+    tab.click("Campus")
+    tab.click("Copy to a new round")
+    expect tab.value("Title") == "Campus"
+    tab.type("Title", "Campus, north")
+    tab.click(each("Save as a draft", "Cancel", "Rounds"))
+    tab.click("Rounds")
+    if button.is_empty() { tab.visit(address) } else { tab.click(button) }
+    expect tab.value("Title") == "Harbor"
+  })
+}
+
+test "what's typed for a copy can still be saved after its original is deleted" with test_tabs {
+  play(() => {
+    (Room { id, hal, .. }, ida) = closed_campus()
+    tab = begin_copy(ida, id)
+    tab.type("Bearing 2", "100")
+    delete_round(hal, id)
+    wait(15s)
+    expect tab.has_text(css("main"), "It may have been deleted.")
+    if each(false, true) {
+      tab.reload()
+      tab.click("Show the true bearings")
+      tab.click("Continue here")
+    }
+
+    expect saved_landmarks(ida, save_form(tab)) == ["Gate 0", "Library 100", "Tower 180"]
+  })
+}
+
+test "a form with an added row can still be saved after the round is opened in another tab"
+    with test_tabs {
+  play(() => {
+    (hal, id) = drafted_city()
+    tab = hal.open_tab("/rounds/{id}/edit")
+    tab.type("Title", "Town")
+    tab.click("Add a landmark")
+    open_round(hal, id)
+    expect becomes_true(15s, () => tab.has_text(css("body"), "landmarks were undone"))
+    tab.click("Save")
+    expect hal.send(Server.plans.get(id)).title == "Town"
+  })
+}
+
+test "whatever was typed before the round was opened, the form then saves what still may change" (
+  steps: FormSteps,
+) with test_tabs {
+  set_time_limit(5m)
+  play(() => {
+    (hal, id) = drafted_city()
+    tab = hal.open_tab("/rounds/{id}/edit")
+    (_, saved_rows) = in_the_form(tab)
+    fill_in(tab, steps)
+    (title, typed_rows) = in_the_form(tab)
+    open_round(hal, id)
+    wait(15s)
+    tab.click("Save")
+    expect tab.address() == "/rounds/{id}"
+
+    // A bearing that was typed for a different list of landmarks is dropped with that list.
+    is_same_list = typed_rows.map(it => it.0) == saved_rows.map(it => it.0)
+    plan = hal.send(Server.plans.get(id))
+    expect plan.title == title
+    expect plan.landmarks.map(it => (Text(it.name), "{it.bearing}"))
+      == if is_same_list { typed_rows } else { saved_rows }
+  })
+}
+
+// ## A correction that isn't saved
 
 // Ann wins if Library is at 100, and Bo if it's at 90.
 fn tight_contest() -> (TestClient, Text) {
@@ -245,7 +435,7 @@ test "a copy says that it isn't using a title from before its original was delet
 
 test "an open round's form says that it isn't using what was typed for the draft" with test_tabs {
   play(() => {
-    (hal, _) = people.invited("Hal", :host)
+    (hal, _) = invited("Hal", :host)
     landmarks: List<PlannedLandmark> = [
       PlannedLandmark { form_key: 0, name: "Kiosk", bearing: 200 },
       PlannedLandmark { form_key: 1, name: "Oak", bearing: 1 },
