@@ -1,6 +1,6 @@
 // Keeping true bearings off the host's screen while a group is in the room.
 import test_tabs { BrowserTab, css, role }
-import server/scenarios { TestClient, kill, start, wait }
+import server/scenarios { TestClient, becomes_true, kill, start, wait }
 import ./account { signed_in }
 import ./actions {
   close_round, open_next_group, open_round, player, save_copy, saved_landmarks, with_bearings,
@@ -154,6 +154,28 @@ test "a bearing whose save failed isn't quoted on the next screen until the host
     expect tab.has_text(css("main"), "You had typed: “100”")
     tab.click("Account")
     expect not shows_a_bearing(tab)
+  })
+}
+
+test "each tab asks for itself, and goes on showing the bearings through a strike and a save"
+    with test_tabs {
+  play(() => {
+    (hal, _, id) = open_campus()
+    desk = hal.open_tab("/rounds/{id}")
+    ask_for_bearings(desk)
+    form = hal.open_tab("/rounds/{id}/edit")
+    ask_for_bearings(form)
+    _ = player("Cy", id, [0])
+    expect becomes_true(15s, () => desk.is_visible("Strike out Cy"))
+    desk.click("Strike out Cy")
+    wait(15s)
+    for tab in [copy desk, copy form] { expect spokes_drawn(tab, "truth") == campus_spokes }
+
+    form.type("Bearing 2", "100")
+    form.click("Save")
+    wait(15s)
+    expect spokes_drawn(desk, "truth") == ["1 at 0", "2 at 100", "3 at 180"]
+    expect form.address() == "/rounds/{id}" and not shows_a_bearing(form)
   })
 }
 
@@ -437,5 +459,23 @@ test "nothing that an open round's saved copy leads to shows its bearings unaske
         tab.visit(address)
       }
     }
+  })
+}
+
+test "a saved copy hides the bearings through a reload, but not when it's reached from the list"
+    with test_tabs {
+  play(() => {
+    (hal, _, id) = open_campus()
+    tab = begin_copy(hal, id)
+    tab.type("Title", "Town")
+    _ = save_form(tab)
+    expect not shows_a_bearing(tab)
+    tab.reload()
+    expect tab.is_visible("Show the true bearings") and not shows_a_bearing(tab)
+
+    tab.click("Rounds")
+    tab.click(css("a.card", showing: "Town"))
+    expect spokes_drawn(tab, "truth") == campus_spokes
+    expect not tab.is_visible("Hide the true bearings")
   })
 }

@@ -3,14 +3,14 @@ import csv
 import test_tabs { BrowserTab, css }
 import server/scenarios { becomes_true, kill, start, wait }
 import ./account { signed_in }
-import ./actions { close_round, open_next_group, player }
+import ./actions { close_round, open_next_group, player, rename }
 import ./campus { open_campus }
 import ./city { city_plan, city_spokes, open_city, played_city }
 import ./main { play }
 import ./answers
 import ./plans
 import ./rounds
-import ./screens { spokes_drawn, table_rows }
+import ./screens { spokes_drawn, spreadsheet_rows, table_rows }
 
 with scenarios
 
@@ -91,6 +91,35 @@ test "both rankings show each person's place and error, and what caused it" with
 
     tab.click(css("table[aria-label='As pointed'] a", text: "Cy"))
     expect tab.texts(css(".diagnosis h2")) == ["Layout mixed up"]
+  })
+}
+
+// Returns the host's tab, once P01, P02 and so on have each missed Gate by their own number.
+fn rankings_of(count: Int) -> BrowserTab {
+  (hal, _, id) = open_campus()
+  for number in 1..=count { _ = player("P{number.zero_pad(2)}", id, [number, 90, 180]) }
+  close_round(hal, id)
+  hal.open_tab("/rounds/{id}")
+}
+
+test "each ranking shows 25 rows, and turns its own pages" with test_tabs {
+  play(() => {
+    tab = rankings_of(26)
+    first_page = table_rows(tab, "After turning")
+    expect table_rows(tab, "As pointed").size == 25 and first_page.size == 25
+    tab.click(css("[aria-label='Pages of the first ranking'] [aria-label='Next page']"))
+    expect table_rows(tab, "As pointed") == ["26 P26 26°"]
+    expect table_rows(tab, "After turning") == first_page
+  })
+}
+
+test "the rankings have buttons for paging only above ten rows" with test_tabs {
+  play(() => {
+    count = each(10, 11)
+    tab = rankings_of(count)
+    for which in ["first", "second"] {
+      expect tab.count(css("[aria-label='Pages of the {which} ranking']")) == count - 10
+    }
   })
 }
 
@@ -262,6 +291,27 @@ test "each landmark shows how far off the ranked contestants were" with test_tab
   })
 }
 
+test "landmarks that tie are all the hardest, or all the easiest" with test_tabs {
+  play(() => {
+    (hal, _, id) = open_campus()
+    _ = player("Ann", id, [10, 100, 180])
+    close_round(hal, id)
+    tab = hal.open_tab("/rounds/{id}?tab=landmarks")
+    expect tab.texts(css(".crowds :is(p, .badge)")) == [
+      "At 0°, missed by 10° on average", "Hardest",
+      "At 90°, missed by 10° on average", "Hardest",
+      "At 180°, missed by 0° on average", "Easiest",
+    ]
+
+    tab.click("After turning")
+    expect tab.texts(css(".crowds :is(p, .badge)")) == [
+      "At 0°, missed by 0° on average", "Easiest",
+      "At 90°, missed by 0° on average", "Easiest",
+      "At 180°, missed by 10° on average", "Hardest",
+    ]
+  })
+}
+
 test "the spreadsheet has a row for each answer" with test_tabs {
   play(() => {
     (hal, id) = played_city()
@@ -272,6 +322,23 @@ test "the spreadsheet has a row for each answer" with test_tabs {
     expect file.name == "City.csv" and rows.size == 1 + 2 + 4 * 4
     expect rows[1] == "1|Abe|Bridge|350|351|1||||"
     expect rows[9] == "3|Bo|Station|200|294|94|-90|4|3|1"
+  })
+}
+
+test "a name stays one cell of the spreadsheet, and is never a formula" with test_tabs {
+  play(() => {
+    (hal, _, id) = open_campus()
+    rename(player("Ann", id, [10, 100, 190]), "=1+1")
+    rename(player("Bo", id, [0]), "Lee, \"Bo\"")
+    close_round(hal, id)
+    rows = spreadsheet_rows(hal.open_tab("/rounds/{id}"))
+    expect rows[0].contains("Contestant|Name|Landmark|")
+      and rows[1..] == [
+        "1|'=1+1|Gate|0|10|10|-10|0|1|1",
+        "1|'=1+1|Library|90|100|10|-10|0|1|1",
+        "1|'=1+1|Tower|180|190|10|-10|0|1|1",
+        "2|Lee, \"Bo\"|Gate|0|0|0||||",
+      ]
   })
 }
 

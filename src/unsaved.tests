@@ -6,7 +6,7 @@ import server/scenarios { TestClient, becomes_true, kill, start, wait }
 import ../share/angles { Bearing }
 import ./account
 import ./actions { delete_round, open_round, player, saved_landmarks }
-import ./campus { Room, closed_campus, open_campus }
+import ./campus { Room, campus_landmarks, closed_campus, open_campus }
 import ./city { city_plan, drafted_city, open_city_as }
 import ./main { play }
 import ./people { invited }
@@ -271,6 +271,27 @@ test "a correction that's left by Back is mentioned until it's canceled, and doe
   })
 }
 
+test "a closed round's form still has the correction, refuses to save it, and drops it at Cancel"
+    with test_tabs {
+  play(() => {
+    (hal, _, id) = open_campus()
+    tab = hal.open_tab("/rounds/{id}")
+    correct_library(tab)
+    tab.back()
+    _ = close_by_page(tab)
+    tab.click("Check it in the form")
+    closed = "This round is closed, so it can't be edited."
+    expect tab.value("Bearing 2") == "100" and tab.is_visible(closed)
+    expect not tab.has_text(css("form"), closed)
+
+    tab.click("Save")
+    expect tab.has_text(css("form"), closed) and tab.address() == "/rounds/{id}/edit"
+    tab.click("Cancel")
+    expect tab.address() == "/rounds/{id}" and not tab.has_text(css("main"), warning)
+    expect saved_landmarks(hal, id) == campus_landmarks
+  })
+}
+
 test "the question after a refused close mentions the correction too" with test_tabs {
   play(() => {
     (hal, id) = tight_contest()
@@ -401,23 +422,45 @@ fn take_up_earlier_typing(tab: BrowserTab) {
   tab.click("Continue here")
 }
 
+// Corrects Library in a copy and leaves that, rewords the original, and comes back to the copy.
+fn copy_again_after_rewording(host: TestClient, id: Str) -> BrowserTab {
+  tab = begin_copy(host, id)
+  tab.click("Show the true bearings")
+  tab.type("Bearing 2", "100")
+  tab.back()
+  tab.click("Correct a bearing")
+  tab.type("Instructions for contestants", "Face the door.")
+  tab.click("Save")
+  tab.click("Copy to a new round")
+  tab
+}
+
 test "a copy says that it isn't using a correction from before its original was reworded"
     with test_tabs {
   play(() => {
     (hal, _, id) = open_campus()
-    tab = hal.open_tab("/rounds/{id}")
-    tab.click("Copy to a new round")
-    tab.click("Show the true bearings")
-    tab.type("Bearing 2", "100")
-    tab.back()
-    tab.click("Correct a bearing")
-    tab.type("Instructions for contestants", "Face the door.")
-    tab.click("Save")
-    tab.click("Copy to a new round")
+    tab = copy_again_after_rewording(hal, id)
     take_up_earlier_typing(tab)
     tab.click("Save as a draft")
     copy_id = hal.send(Server.rounds.list())[0].heading.id
     expect hal.send(Server.plans.get(copy_id)).landmarks.map(it => it.bearing) == [0, 100, 180]
+  })
+}
+
+test "earlier typing outlasts a copy that's saved without it, until it's discarded" with test_tabs {
+  play(() => {
+    (hal, _, id) = open_campus()
+    tab = copy_again_after_rewording(hal, id)
+    tab.click("Show the true bearings")
+    expect saved_landmarks(hal, save_form(tab)) == campus_landmarks
+
+    tab.visit("/rounds/{id}")
+    tab.click("Copy to a new round")
+    expect mentions_earlier_typing(tab)
+    tab.click("Show the true bearings")
+    tab.click("Discard")
+    tab.reload()
+    expect tab.is_visible("Show the true bearings") and not mentions_earlier_typing(tab)
   })
 }
 
