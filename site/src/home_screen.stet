@@ -2,10 +2,9 @@
 import icons { Icon }
 import ../../src/account
 import ../../src/rounds { ListedRound }
+import ./headings { StageBadge, byline, full_title }
 import ./layout { Shell }
 import ./past_rounds { PastRounds }
-import ./round_screen { StageBadge, byline }
-import ./wording { full_title }
 
 view HomeScreen() at "/" in Shell {
   live rounds = await Server.rounds.list()

@@ -8,9 +8,9 @@ import ../../src/plans
 import ../../src/rounds { Heading, Player, RoundView }
 import ./compass { Compass, Marker, Spokes }
 import ./discretion { PeekCaption, discreet_if }
+import ./headings { is_later_group }
 import ./players { PlayerList }
 import ./unsaved { has_unsaved_correction }
-import ./wording { is_later_group }
 
 pub view HostDesk(round: RoundView, is_discreet: Bool) {
   live heading = round.heading

@@ -1,8 +1,8 @@
 // Where everyone pointed for each landmark, which shows which ones were hard to place.
 import ../../share/angles { Bearing, error_between, turned }
 import ../../src/results { Results }
+import ./averages { mean }
 import ./compass { CrowdDial, Marker }
-import ./wording { mean }
 
 pub view LandmarkResults(results: Results, landmarks: List<Text>) {
   var is_turned = false

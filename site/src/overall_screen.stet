@@ -5,13 +5,14 @@ import ../../src/overall { OverallResults, OwnPlaces }
 import ../../src/results { Entry, Results }
 import ../../src/rounds { Heading }
 import ./discretion { OnRequest }
+import ./headings { full_title }
 import ./landmark_results { LandmarkResults }
 import ./layout { Shell }
 import ./rankings { Group, Rankings }
 import ./results_view { ResultsTab }
 import ./spreadsheet
 import ./spreadsheet { DownloadButton }
-import ./wording { full_title, ordinal }
+import ./wording { ordinal }
 
 view OverallScreen(id: Text, edit tab: ResultsTab = :rankings) at "/rounds/{id}/overall" in Shell {
   live round = await Server.rounds.get(id)

@@ -4,7 +4,9 @@ import locale
 import extra/data_table
 import ../../share/scoring { Verdict }
 import ../../src/rounds { ListedRound }
-import ./wording { VerdictBadge, degrees_or_dash, full_title, mean }
+import ./averages { mean }
+import ./headings { full_title }
+import ./wording { VerdictBadge, degrees_or_dash }
 
 // The misses are averages, so that rounds of different sizes can be compared.
 pub data PastRound {

@@ -11,9 +11,9 @@ import ../../src/plans { Original, Plan, PlannedLandmark }
 import ../../src/rounds
 import ./compass { Compass, Marker, Spokes }
 import ./discretion { PeekCaption, discreet_if }
+import ./headings { full_title, is_later_group }
 import ./layout { Field, Shell }
 import ./unsaved { UnusedTypingNotice, unused_typing }
-import ./wording { full_title, is_later_group }
 
 // How much of a round's landmarks can no longer be changed.
 type Fixed = nothing | list | list_and_bearings

@@ -4,8 +4,8 @@ import locale
 import extra/data_table
 import ../../share/scoring { Score }
 import ../../src/ranking { Standing }
-import ../../src/results { Entry, Results }
-import ./wording { VerdictBadge, sideways }
+import ../../src/results { Results }
+import ./wording { VerdictBadge, name_with_you, sideways }
 
 // The group that someone in an overall ranking played in.
 pub data Group { round_id: Text, number: Int }
@@ -184,16 +184,14 @@ view SharedCell(row: RankRow, field: Str) {
     "group" => if row.group is some(group) { "{group.number}" }
     else => if row.group is some(group) {
       <a href="/rounds/{group.round_id}?tab=spokes&person={row.id}" class.me={row.is_me}>
-        {name_of(row.name, row.is_me)}
+        {name_with_you(row.name, row.is_me)}
       </a>
     } else {
-      <a href="?tab=spokes&person={row.id}" class.me={row.is_me}>{name_of(row.name, row.is_me)}</a>
+      <a href="?tab=spokes&person={row.id}" class.me={row.is_me}>
+        {name_with_you(row.name, row.is_me)}
+      </a>
     }
   }
-}
-
-pub fn name_of(name: Str, is_me: Bool) -> Text {
-  if is_me { "{name} (you)" } else { name }
 }
 
 // The bar for an error of `scale` fills its cell.

@@ -7,5 +7,3 @@ h1, .instructions { overflow-wrap: anywhere }
   border-inline-start: 3px solid var(--border);
   white-space: pre-line;
 }
-
-.badge { margin-inline-end: 0.35rem }

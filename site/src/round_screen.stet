@@ -9,17 +9,17 @@ import widgets/toasts
 import ../../src/account
 import ../../src/hosting
 import ../../src/overall
-import ../../src/rounds { Heading, RoundView, Stage }
+import ../../src/rounds { Heading }
 import ../../src/series
 import ./answer_sheet { AnswerSheet }
 import ./discretion { discreet_if }
+import ./headings { StageBadge, byline, full_title }
 import ./host_desk { DisabledHostNotice, HostDesk, NextStageButton }
 import ./layout { Shell }
 import ./results_view { ResultsTab, ResultsView }
 import ./spreadsheet
 import ./spreadsheet { DownloadButton }
 import ./unsaved { has_unsaved_correction }
-import ./wording { full_title }
 
 // The address keeps which part of the results is showing, and whose spokes. `discreet` keeps a
 // draft's bearings off the screen, for a copy of ones that are being played for.
@@ -76,19 +76,6 @@ view RoundScreen(
   } else {
     if @is_admin { <DisabledHostNotice round={@round}/> }
     <AnswerSheet round={@round}/>
-  }
-}
-
-pub fn byline(heading: Heading) -> Text {
-  host = if heading.is_mine { "you" } else { heading.host_name }
-  "{heading.landmarks.size} landmarks · Hosted by {host}"
-}
-
-pub view StageBadge(stage: Stage) {
-  match stage {
-    :draft => <span class="badge warning">"Draft"</span>
-    :open => <span class="badge success">"Open"</span>
-    :closed => <span class="badge">"Closed"</span>
   }
 }
 

@@ -5,10 +5,10 @@ import ../../share/angles { Bearing, Turn, turn_between, turned }
 import ../../share/scoring { Verdict }
 import ../../src/ranking { Standing }
 import ../../src/results { Entry, Results }
+import ./averages { mean }
 import ./compass { Marker }
-import ./rankings { name_of }
 import ./turntable { Turntable }
-import ./wording { degrees_or_dash, mean, ordinal, sideways, verdict_title }
+import ./wording { degrees_or_dash, name_with_you, ordinal, sideways, verdict_title }
 
 // `person` is the id of whoever is shown, or "" to leave that to this view.
 pub view SpokesView(results: Results, landmarks: List<Text>, edit person: Text) {
@@ -28,7 +28,7 @@ view EntryView(results: Results, landmarks: List<Text>, entry: Entry, on.choose:
         "Whose answers"
         <select value={entry.id} on.change={on.choose(value)}>
           for choice in results.entries {
-            <option value={choice.id}>{name_of(choice.name, choice.is_me)}</option>
+            <option value={choice.id}>{name_with_you(choice.name, choice.is_me)}</option>
           }
         </select>
       </label>

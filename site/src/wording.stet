@@ -1,12 +1,9 @@
-// How titles, angles, places and verdicts are put into words.
+// How names, angles, places and verdicts are put into words.
 import ../../share/angles { Turn }
 import ../../share/scoring { Verdict }
-import ../../src/rounds { Heading }
 
-pub fn is_later_group(heading: Heading) -> Bool { heading.group > 1 }
-
-pub fn full_title(heading: Heading) -> Text {
-  if is_later_group(heading) { "{heading.title} (Group {heading.group})" } else { heading.title }
+pub fn name_with_you(name: Str, is_me: Bool) -> Text {
+  if is_me { "{name} (you)" } else { name }
 }
 
 pub fn ordinal(place: Int) -> Text {
@@ -31,13 +28,6 @@ pub fn sideways(turn: Turn) -> Text {
   }
 }
 
-// The mean of some angles that add up to `total`, to the nearest degree.
-pub fn mean(total: Int, count: Int) -> Int {
-  require count > 0
-
-  (2 * total + count) / (2 * count)
-}
-
 pub table verdict_title(verdict: Verdict) -> Str {
   :well_oriented       => "Well oriented"
   :turned_around       => "Turned around"
@@ -60,4 +50,3 @@ expect [1, 2, 3, 4, 11, 12, 13, 21, 112].map(ordinal)
   == ["1st", "2nd", "3rd", "4th", "11th", "12th", "13th", "21st", "112th"]
 
 expect [0, 1, -179, 180].map(turn => sideways(turn)) == ["0°", "1° right", "179° left", "180°"]
-expect mean(41, 4) == 10 and mean(42, 4) == 11
