@@ -26,8 +26,6 @@ pub RankRow is fields.Fields
 
 type Ranking = as_pointed | after_turning
 
-fn has_groups(rows: [RankRow]) -> Bool { rows.any(row => row.group is not none) }
-
 fn rows_of(results: Results, groups: Map<Text, Group>, ranking: Ranking) -> List<RankRow> {
   rows = results.entries.filter_map(entry => {
     Standing { score, place, turned_place } = try entry.standing
@@ -83,49 +81,19 @@ view Winners(rows: List<RankRow>, label: Str) {
   }
 }
 
-// A ranking that fits on the table's smallest page needs no buttons for paging.
-const smallest_page = 10
-
-const nobody_finished = "Nobody answered every landmark."
-
 view AsPointed(rows: List<RankRow>) {
-  live columns = [
-    data_table.column("place", "Place", sortable: false),
-    data_table.column("name", "Name", sortable: false, cell_class: "wrap"),
-    data_table.column(
-      "group",
-      "Group",
-      hidden: not has_groups(rows),
-      numeric: true,
-      has_data: false,
-    ),
-    data_table.column("error", "Error", sortable: false),
-    data_table.column("cause", "Where it comes from", has_data: false),
-  ]
-
-  live table = data_table.table(rows, row => row.id, @columns)
   live worst = max(rows.map(row => row.error).max() else 0, 1)
 
   <div class="stack">
     <hgroup><h2>"As pointed"</h2><p>"Each person's errors, added up."</p></hgroup>
-    <data_table.Table
-      table={@table}
+    <RankTable
+      rows={rows}
       label="As pointed"
-      empty={nobody_finished}
-      cards={false}
-      class="compact"
+      pages_label="Pages of the first ranking"
+      extra_columns={[("cause", "Where it comes from")]}
     >
-      view cell(row, field) {
-        if field == "cause" {
-          <CauseBar score={row.score} scale={@worst}/>
-        } else {
-          <SharedCell row={row} field={field}/>
-        }
-      }
-    </data_table.Table>
-    if rows.size > smallest_page {
-      <data_table.Footer table={@table} label="Pages of the first ranking"/>
-    }
+      view extra_cell(score, _) { <CauseBar score={score} scale={@worst}/> }
+    </RankTable>
     <p class="legend muted">
       <span><i class="layout"></i>"Having the layout wrong"</span>
       <span><i class="turn"></i>"Being turned around"</span>
@@ -134,64 +102,77 @@ view AsPointed(rows: List<RankRow>) {
 }
 
 view AfterTurning(rows: List<RankRow>, landmark_count: Size) {
-  live columns = [
-    data_table.column("place", "Place", sortable: false),
-    data_table.column("name", "Name", sortable: false, cell_class: "wrap"),
-    data_table.column(
-      "group",
-      "Group",
-      hidden: not has_groups(rows),
-      numeric: true,
-      has_data: false,
-    ),
-    data_table.column("error", "Error", sortable: false),
-    data_table.column("turn", "Best turn", has_data: false),
-    data_table.column("verdict", "Verdict", has_data: false),
-  ]
-
-  live table = data_table.table(rows, row => row.id, @columns)
-
   <div class="stack">
     <hgroup>
       <h2>"After turning"</h2>
       <p>"What's left once each person's answers are turned to fit best."</p>
     </hgroup>
-    <data_table.Table
-      table={@table}
+    <RankTable
+      rows={rows}
       label="After turning"
-      empty={nobody_finished}
-      cards={false}
-      class="compact"
+      pages_label="Pages of the second ranking"
+      extra_columns={[("turn", "Best turn"), ("verdict", "Verdict")]}
     >
-      view cell(row, field) {
-        match field {
-          "turn" => "{sideways(row.score.turn)}"
-          "verdict" => <VerdictBadge verdict={row.score.verdict(landmark_count)}/>
-          else => <SharedCell row={row} field={field}/>
+      view extra_cell(score, field) {
+        if field == "turn" {
+          "{sideways(score.turn)}"
+        } else {
+          <VerdictBadge verdict={score.verdict(landmark_count)}/>
         }
       }
-    </data_table.Table>
-    if rows.size > smallest_page {
-      <data_table.Footer table={@table} label="Pages of the second ranking"/>
-    }
+    </RankTable>
   </div>
 }
 
-view SharedCell(row: RankRow, field: Str) {
-  match field {
-    "place" => <span class="place" class.first={row.place == 1}>"{row.place}"</span>
-    "error" => <strong>"{row.error}°"</strong>
-    "group" => if row.group is some(group) { "{group.number}" }
-    else => if row.group is some(group) {
-      <a href="/rounds/{group.round_id}?tab=spokes&person={row.id}" class.me={row.is_me}>
-        {name_with_you(row.name, row.is_me)}
-      </a>
-    } else {
-      <a href="?tab=spokes&person={row.id}" class.me={row.is_me}>
-        {name_with_you(row.name, row.is_me)}
-      </a>
+// A ranking that fits on the table's smallest page needs no buttons for paging.
+const smallest_page = 10
+
+// The columns that both rankings have, and then `extra_columns`, each as its field and its label.
+view RankTable(
+  rows: List<RankRow>,
+  label: Str,
+  pages_label: Str,
+  extra_columns: List<(Text, Text)>,
+  extra_cell: view(Score, Text),
+) {
+  live has_groups = rows.any(row => row.group is not none)
+  live columns = [
+    data_table.column("place", "Place", sortable: false),
+    data_table.column("name", "Name", sortable: false, cell_class: "wrap"),
+    data_table.column("group", "Group", hidden: not @has_groups, numeric: true, has_data: false),
+    data_table.column("error", "Error", sortable: false),
+  ] + extra_columns.map(((field, title)) => data_table.column(field, title, has_data: false))
+
+  live table = data_table.table(rows, row => row.id, @columns)
+
+  <data_table.Table
+    table={@table}
+    label={label}
+    empty="Nobody answered every landmark."
+    cards={false}
+    class="compact"
+  >
+    view cell(row, field) {
+      match field {
+        "place" => <span class="place" class.first={row.place == 1}>"{row.place}"</span>
+        "name" => <SpokesLink row={row}/>
+        "group" => if row.group is some(group) { "{group.number}" }
+        "error" => <strong>"{row.error}°"</strong>
+        else => extra_cell(row.score, field)
+      }
     }
+  </data_table.Table>
+  if rows.size > smallest_page { <data_table.Footer table={@table} label={pages_label}/> }
+}
+
+// In an overall ranking, someone's spokes are in their own group's results.
+view SpokesLink(row: RankRow) {
+  live address: Href = match row.group {
+    some(group) => "/rounds/{group.round_id}?tab=spokes&person={row.id}"
+    none => "?tab=spokes&person={row.id}"
   }
+
+  <a href={@address} class.me={row.is_me}>{name_with_you(row.name, row.is_me)}</a>
 }
 
 // The bar for an error of `scale` fills its cell.
