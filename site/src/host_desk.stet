@@ -15,13 +15,8 @@ import ./unsaved { has_unsaved_correction }
 pub view HostDesk(round: RoundView, is_discreet: Bool) {
   live heading = round.heading
   live is_draft = @heading.stage is :draft
-
-  // Contestants are in the same room as this screen, so once the round is open, the bearings aren't
-  // even fetched until the host asks. The next group may come in while theirs is still a draft.
-  var is_peeking = false
-  live open_group = discretion.open_group(@heading)
-  live hides_bearings = is_discreet or is_later_group(@heading) or @open_group.is_possible
-  live shows_bearings = not @hides_bearings or @is_peeking
+  live hiding = discretion.for_round(@heading, is_discreet)
+  live curtain = discretion.curtain(@hiding.on_desk)
 
   <div class="beside-compass">
     <div class="stack">
@@ -45,7 +40,7 @@ pub view HostDesk(round: RoundView, is_discreet: Bool) {
           <li>
             <Marker number={position + 1}/>
             <div>{name}</div>
-            if @shows_bearings { <TrueBearing id={@heading.id} position={position}/> }
+            if @curtain.shows_bearings { <TrueBearing id={@heading.id} position={position}/> }
           </li>
         }
       </ul>
@@ -65,16 +60,17 @@ pub view HostDesk(round: RoundView, is_discreet: Bool) {
       }
     </div>
     <figure>
-      if @shows_bearings {
+      if @curtain.shows_bearings {
         <TrueCompass id={@heading.id}/>
       } else {
         <Compass landmarks={[]} label="A compass, with the true bearings hidden"/>
       }
-      if @hides_bearings { <PeekCaption is_peeking={edit @is_peeking}/> }
+      if @curtain.is_needed { <PeekCaption curtain={@curtain}/> }
     </figure>
   </div>
 }
 
+// These two fetch the bearings themselves, so that the page doesn't have them while they're hidden.
 view TrueBearing(id: Text, position: Int) {
   live plan = Server.plans.get(id)
 

@@ -60,7 +60,7 @@ view YourPlaces(places: OwnPlaces) {
 const overall_tabs: List<ResultsTab> = [:rankings, :landmarks]
 
 view Everyone(all: OverallResults, heading: Heading, edit tab: ResultsTab) {
-  live open_group = discretion.open_group(heading)
+  live hiding = discretion.for_round(heading)
   live results = as_one_round(all)
   live groups =
     Map.of(all.entries, it => (copy it.entry.id, Group { round_id: it.round_id, number: it.group }))
@@ -76,7 +76,7 @@ view Everyone(all: OverallResults, heading: Heading, edit tab: ResultsTab) {
   </tabs.Tabs>
   <tabs.Panel id="overall" class="stack">
     if @tab is :landmarks {
-      <OnRequest group={@open_group}>
+      <OnRequest hiding={@hiding.in_results}>
         <LandmarkResults results={@results} landmarks={heading.landmarks}/>
       </OnRequest>
     } else {

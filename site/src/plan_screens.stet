@@ -10,7 +10,7 @@ import ../../src/account
 import ../../src/plans { Original, Plan, PlannedLandmark }
 import ../../src/rounds
 import ./compass { Compass, Marker, Spokes }
-import ./discretion { PeekCaption, discreet_if }
+import ./discretion { Hiding, PeekCaption, discreet_if }
 import ./headings { full_title, is_later_group }
 import ./layout { Field, Shell }
 import ./unsaved { UnusedTypingNotice, unused_typing }
@@ -40,13 +40,14 @@ view CopyRoundScreen(id: Text, discreet: Bool = false) at "/rounds/{id}/copy" in
   <h1>"New round"</h1>
   if @latest.failure is some(refusal) { <p class="alert warning">{refusal.message}</p> }
   if @original.value is not none or (@latest.failure is not none and drafts.exists("round")) {
-    // Typing can outlast its original, and nothing then says that it's safe to show.
-    is_in_play = @original.value.map(it => it.stage_in_play is not none) else true
-    <NewRoundForm original={@original.value} hides_bearings={discreet or is_in_play}/>
+    <NewRoundForm
+      original={@original.value}
+      hiding={discretion.for_copy(@original.value, discreet)}
+    />
   }
 }
 
-view NewRoundForm(original: Original? = none, hides_bearings: Bool = false) {
+view NewRoundForm(original: Original? = none, hiding: Hiding = Hiding {}) {
   var draft = Draft<Plan>.blank().preset((edit plan) => {
     if original is some(copied) {
       plan.set(copied.plan)
@@ -55,9 +56,7 @@ view NewRoundForm(original: Original? = none, hides_bearings: Bool = false) {
     }
   })
 
-  var is_peeking = false
-  live shows_bearings = not hides_bearings or @is_peeking
-  live stage = original?.stage_in_play
+  live curtain = discretion.curtain(hiding)
 
   // A copied row's key is its position in the original.
   live is_corrected = original is some(copied) and @draft.landmarks.any(row => {
@@ -65,29 +64,23 @@ view NewRoundForm(original: Original? = none, hides_bearings: Bool = false) {
     copied.plan.landmarks.get(position) is some(was) and row.bearing.value() != was.bearing
   })
 
-  task hide_again {
-    restart on @stage
-
-    @is_peeking = false
-  }
-
   <form
     edits={edit @draft}
     key={1}
     on.submit={
       id = await Server.plans.create(form)
       form.reset()
-      router.push(discreet_if(hides_bearings, "/rounds/{id}"))
+      router.push(discreet_if(hiding.is_on, "/rounds/{id}"))
     }
   >
     // Its messages can quote a bearing that was typed earlier.
-    <div hidden={not @shows_bearings}><drafts.Autosave name="round"/></div>
-    if not @shows_bearings { <UnusedTypingNotice/> }
-    if @is_corrected and not @shows_bearings {
+    <div hidden={not @curtain.shows_bearings}><drafts.Autosave name="round"/></div>
+    if not @curtain.shows_bearings { <UnusedTypingNotice/> }
+    if @is_corrected and not @curtain.shows_bearings {
       <p class="alert warning">"A bearing here isn't the same as the original's."</p>
     }
-    <PlanFields plan={edit @draft} shows_bearings={@shows_bearings}>
-      if hides_bearings { <PeekCaption is_peeking={edit @is_peeking}/> } else { <PrivateCaption/> }
+    <PlanFields plan={edit @draft} shows_bearings={@curtain.shows_bearings}>
+      if @curtain.is_needed { <PeekCaption curtain={@curtain}/> } else { <PrivateCaption/> }
     </PlanFields>
     <footer>
       <button class="primary">"Save as a draft"</button>
@@ -110,12 +103,8 @@ view EditRoundScreen(id: Text, discreet: Bool = false) at "/rounds/{id}/edit" in
   live round = await Server.rounds.get(id)
   live stage = @round.heading.stage
   var draft = Draft.of(@plan)
-
-  // A host may come here just to reword an open round, with its contestants in the room.
-  var is_peeking = false
-  live open_group = discretion.open_group(@round.heading)
-  live hides_bearings = discreet or is_later_group(@round.heading) or @open_group.is_possible
-  live shows_bearings = not @hides_bearings or @is_peeking
+  live hiding = discretion.for_round(@round.heading, discreet)
+  live curtain = discretion.curtain(@hiding.in_edit_form)
   live fixed: Fixed = if is_later_group(@round.heading) {
     :list_and_bearings
   } else if @stage is :draft {
@@ -126,12 +115,6 @@ view EditRoundScreen(id: Text, discreet: Bool = false) at "/rounds/{id}/edit" in
 
   live is_corrected =
     @draft.landmarks.map(it => it.bearing.value()) != @plan.landmarks.map(it => some(it.bearing))
-
-  task hide_again {
-    restart on @open_group.id
-
-    @is_peeking = false
-  }
 
   // If the round is opened in another tab, a change to the list could be neither saved nor undone.
   task put_back_landmarks {
@@ -158,20 +141,20 @@ view EditRoundScreen(id: Text, discreet: Bool = false) at "/rounds/{id}/edit" in
     key={id}
     on.submit={
       // Earlier typing is only listed beside the bearings, and isn't dropped unseen.
-      passed_over = if @shows_bearings { unused_typing() } else { [] }
+      passed_over = if @curtain.shows_bearings { unused_typing() } else { [] }
       await Server.plans.update(id, form)
       unsaved.discard(passed_over)
       router.push(discreet_if(discreet, "/rounds/{id}"))
     }
   >
     // Its messages can quote a bearing that was typed earlier.
-    <div hidden={not @shows_bearings}><drafts.Autosave name="round"/></div>
-    if not @shows_bearings { <UnusedTypingNotice/> }
-    if @is_corrected and not @shows_bearings {
+    <div hidden={not @curtain.shows_bearings}><drafts.Autosave name="round"/></div>
+    if not @curtain.shows_bearings { <UnusedTypingNotice/> }
+    if @is_corrected and not @curtain.shows_bearings {
       <p class="alert warning">"You've changed a bearing here, and haven't saved it yet."</p>
     }
-    <PlanFields plan={edit @draft} fixed={@fixed} shows_bearings={@shows_bearings}>
-      if @hides_bearings { <PeekCaption is_peeking={edit @is_peeking}/> } else { <PrivateCaption/> }
+    <PlanFields plan={edit @draft} fixed={@fixed} shows_bearings={@curtain.shows_bearings}>
+      if @curtain.is_needed { <PeekCaption curtain={@curtain}/> } else { <PrivateCaption/> }
     </PlanFields>
     <footer>
       <button class="primary">"Save"</button>

@@ -17,7 +17,7 @@ pub view ResultsView(results: Results, heading: Heading, edit tab: ResultsTab?, 
   // Those who played start at their own spokes.
   live first_tab: ResultsTab = if results.entries.any(it => it.is_me) { :spokes } else { :rankings }
   live shown = @tab else @first_tab
-  live open_group = discretion.open_group(heading)
+  live hiding = discretion.for_round(heading)
 
   <tabs.Tabs
     id="results"
@@ -30,11 +30,11 @@ pub view ResultsView(results: Results, heading: Heading, edit tab: ResultsTab?, 
   </tabs.Tabs>
   <tabs.Panel id="results" class="stack">
     match @shown {
-      :spokes => <OnRequest group={@open_group}>
+      :spokes => <OnRequest hiding={@hiding.in_results}>
         <SpokesView results={results} landmarks={heading.landmarks} person={edit @person}/>
       </OnRequest>
       :rankings => <Rankings results={results}/>
-      :landmarks => <OnRequest group={@open_group}>
+      :landmarks => <OnRequest hiding={@hiding.in_results}>
         <LandmarkResults results={results} landmarks={heading.landmarks}/>
       </OnRequest>
     }

@@ -21,8 +21,8 @@ import ./spreadsheet
 import ./spreadsheet { DownloadButton }
 import ./unsaved { has_unsaved_correction }
 
-// The address keeps which part of the results is showing, and whose spokes. `discreet` keeps a
-// draft's bearings off the screen, for a copy of ones that are being played for.
+// The address keeps which part of the results is showing, and whose spokes. For `discreet`, see
+// `discreet_if`.
 view RoundScreen(
   id: Text,
   edit tab: ResultsTab? = none,
@@ -71,8 +71,7 @@ view RoundScreen(
   if @round.results is some(results) {
     <ResultsView results={results} heading={@heading} tab={edit @tab} person={edit @person}/>
   } else if @heading.is_mine {
-    // Asking for a draft's bearings doesn't count once it's open.
-    <HostDesk key={@heading.stage.name} round={@round} is_discreet={discreet}/>
+    <HostDesk round={@round} is_discreet={discreet}/>
   } else {
     if @is_admin { <DisabledHostNotice round={@round}/> }
     <AnswerSheet round={@round}/>
