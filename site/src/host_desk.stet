@@ -6,6 +6,7 @@ import widgets/dialog
 import ../../src/hosting
 import ../../src/plans
 import ../../src/rounds { Heading, Player, RoundView }
+import ./addresses
 import ./compass { Compass, Marker, Spokes }
 import ./discretion { PeekCaption, discreet_if }
 import ./headings { is_later_group }
@@ -46,7 +47,7 @@ pub view HostDesk(round: RoundView, is_discreet: Bool) {
       </ul>
       if round.may_edit {
         <div>
-          <a class="button" href={discreet_if(is_discreet, "/rounds/{@heading.id}/edit")}>
+          <a class="button" href={discreet_if(is_discreet, addresses.edit_form(@heading.id))}>
             <Icon name={icons.pencil}/>
             if is_later_group(@heading) {
               "Edit the title or instructions"

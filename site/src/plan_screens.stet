@@ -18,6 +18,16 @@ import ./unsaved { UnusedTypingNotice, unused_typing }
 // How much of a round's landmarks can no longer be changed.
 type Fixed = nothing | list | list_and_bearings
 
+// Unsaved typing is kept on the device, under its screen's address and this name.
+const draft_name = "round"
+
+// A form starts afresh when its key changes. A new round has no id, and its form never has to.
+const only_record = 1
+
+// Two tabs' edits are matched by their rows' keys, so an added row can't have one that any other
+// has had. Among this many, a random one won't, and it's still exact as a number in JavaScript.
+fn new_row_key() -> Int { Random.below(1 << 50) }
+
 view NewRoundScreen() at "/new-round" in Shell {
   live is_host = await Server.account.is_host()
 
@@ -30,7 +40,7 @@ view NewRoundScreen() at "/new-round" in Shell {
   }
 }
 
-// Unsaved typing is kept by its screen's address, so a copy replaces no other new round's.
+// It has an address of its own, so that its unsaved typing replaces no other new round's.
 view CopyRoundScreen(id: Text, discreet: Bool = false) at "/rounds/{id}/copy" in Shell {
   // This isn't awaited, or deleting the original would take the form away with what's typed in it.
   live latest = Server.plans.copy_of(id)
@@ -39,7 +49,7 @@ view CopyRoundScreen(id: Text, discreet: Bool = false) at "/rounds/{id}/copy" in
   <title>"New round"</title>
   <h1>"New round"</h1>
   if @latest.failure is some(refusal) { <p class="alert warning">{refusal.message}</p> }
-  if @original.value is not none or (@latest.failure is not none and drafts.exists("round")) {
+  if @original.value is not none or (@latest.failure is not none and drafts.exists(draft_name)) {
     <NewRoundForm
       original={@original.value}
       hiding={discretion.for_copy(@original.value, discreet)}
@@ -66,38 +76,31 @@ view NewRoundForm(original: Original? = none, hiding: Hiding = Hiding {}) {
 
   <form
     edits={edit @draft}
-    key={1}
+    key={only_record}
     on.submit={
       id = await Server.plans.create(form)
       form.reset()
       router.push(discreet_if(hiding.is_on, "/rounds/{id}"))
     }
   >
-    // Its messages can quote a bearing that was typed earlier.
-    <div hidden={not @curtain.shows_bearings}><drafts.Autosave name="round"/></div>
-    if not @curtain.shows_bearings { <UnusedTypingNotice/> }
-    if @is_corrected and not @curtain.shows_bearings {
-      <p class="alert warning">"A bearing here isn't the same as the original's."</p>
-    }
-    <PlanFields plan={edit @draft} shows_bearings={@curtain.shows_bearings}>
-      if @curtain.is_needed { <PeekCaption curtain={@curtain}/> } else { <PrivateCaption/> }
-    </PlanFields>
+    <div hidden={not @curtain.shows_bearings}><drafts.Autosave name={draft_name}/></div>
+    <NoticesWhileHidden curtain={@curtain} is_corrected={@is_corrected}>
+      "A bearing here isn't the same as the original's."
+    </NoticesWhileHidden>
+    <PlanFields plan={edit @draft} curtain={@curtain} fixed={:nothing}/>
     <footer>
       <button class="primary">"Save as a draft"</button>
-      <button
-        type="button"
+      <CancelButton
         on.click={
-          unsaved.discard(unused_typing())
           form.reset()
           router.push("/")
         }
-      >
-        "Cancel"
-      </button>
+      />
     </footer>
   </form>
 }
 
+// `addresses.edit_form` has to agree with this address.
 view EditRoundScreen(id: Text, discreet: Bool = false) at "/rounds/{id}/edit" in Shell {
   live plan = await Server.plans.get(id)
   live round = await Server.rounds.get(id)
@@ -105,6 +108,7 @@ view EditRoundScreen(id: Text, discreet: Bool = false) at "/rounds/{id}/edit" in
   var draft = Draft.of(@plan)
   live hiding = discretion.for_round(@round.heading, discreet)
   live curtain = discretion.curtain(@hiding.in_edit_form)
+  live way_back = discreet_if(discreet, "/rounds/{id}")
   live fixed: Fixed = if is_later_group(@round.heading) {
     :list_and_bearings
   } else if @stage is :draft {
@@ -144,45 +148,43 @@ view EditRoundScreen(id: Text, discreet: Bool = false) at "/rounds/{id}/edit" in
       passed_over = if @curtain.shows_bearings { unused_typing() } else { [] }
       await Server.plans.update(id, form)
       unsaved.discard(passed_over)
-      router.push(discreet_if(discreet, "/rounds/{id}"))
+      router.push(@way_back)
     }
   >
-    // Its messages can quote a bearing that was typed earlier.
-    <div hidden={not @curtain.shows_bearings}><drafts.Autosave name="round"/></div>
-    if not @curtain.shows_bearings { <UnusedTypingNotice/> }
-    if @is_corrected and not @curtain.shows_bearings {
-      <p class="alert warning">"You've changed a bearing here, and haven't saved it yet."</p>
-    }
-    <PlanFields plan={edit @draft} fixed={@fixed} shows_bearings={@curtain.shows_bearings}>
-      if @curtain.is_needed { <PeekCaption curtain={@curtain}/> } else { <PrivateCaption/> }
-    </PlanFields>
+    <div hidden={not @curtain.shows_bearings}><drafts.Autosave name={draft_name}/></div>
+    <NoticesWhileHidden curtain={@curtain} is_corrected={@is_corrected}>
+      "You've changed a bearing here, and haven't saved it yet."
+    </NoticesWhileHidden>
+    <PlanFields plan={edit @draft} curtain={@curtain} fixed={@fixed}/>
     <footer>
       <button class="primary">"Save"</button>
-      <button
-        type="button"
+      <CancelButton
         on.click={
-          unsaved.discard(unused_typing())
           form.reset()
-          router.push(discreet_if(discreet, "/rounds/{id}"))
+          router.push(@way_back)
         }
-      >
-        "Cancel"
-      </button>
+      />
     </footer>
   </form>
 }
 
-view PrivateCaption() {
-  <figcaption>"Only you can see these bearings until you close the round."</figcaption>
+// ## What both forms have
+
+// `Autosave`'s messages can quote a bearing that was typed earlier, so they're hidden with the
+// bearings, and these stand in for them. Stet wants `Autosave` itself in each form's own markup.
+// The children are what to say if a bearing `is_corrected`.
+view NoticesWhileHidden(curtain: discretion.curtain, is_corrected: Bool, children: view()) {
+  if curtain.shows_bearings { return }
+  <UnusedTypingNotice/>
+  if is_corrected { <p class="alert warning">children()</p> }
 }
 
-// The children go under the compass.
-view PlanFields(
-  edit plan: Draft<Plan>,
-  children: view(),
-  fixed: Fixed = :nothing,
-  shows_bearings: Bool = true,
-) {
+// A form's own `on.click` runs after this one's.
+view CancelButton(...button) {
+  <button type="button" on.click={unsaved.discard(unused_typing())} ...>"Cancel"</button>
+}
+
+view PlanFields(edit plan: Draft<Plan>, curtain: discretion.curtain, fixed: Fixed) {
   live spokes = List.filled_by(@plan.landmarks.size, i => Spokes {
     number: i + 1,
     truth: @plan.landmarks[i].bearing.value(),
@@ -200,15 +202,19 @@ view PlanFields(
           ></textarea>
         </label>
       </div>
-      <LandmarkRows plan={edit @plan} fixed={fixed} shows_bearings={shows_bearings}/>
+      <LandmarkRows plan={edit @plan} fixed={fixed} shows_bearings={curtain.shows_bearings}/>
     </div>
     <figure>
-      if shows_bearings {
+      if curtain.shows_bearings {
         <Compass landmarks={@spokes} label="The true bearings"/>
       } else {
         <Compass landmarks={[]} label="A compass, with the true bearings hidden"/>
       }
-      children()
+      if curtain.is_needed {
+        <PeekCaption curtain={curtain}/>
+      } else {
+        <figcaption>"Only you can see these bearings until you close the round."</figcaption>
+      }
     </figure>
   </div>
 }
@@ -245,7 +251,7 @@ view LandmarkRows(edit plan: Draft<Plan>, fixed: Fixed, shows_bearings: Bool) {
       <button
         type="button"
         disabled={not shows_bearings}
-        on.click={@plan.landmarks.add().form_key.set(Random.below(1 << 50))}
+        on.click={@plan.landmarks.add().form_key.set(new_row_key())}
       >
         <Icon name={icons.plus}/>
         "Add a landmark"

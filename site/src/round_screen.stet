@@ -11,6 +11,7 @@ import ../../src/hosting
 import ../../src/overall
 import ../../src/rounds { Heading }
 import ../../src/series
+import ./addresses
 import ./answer_sheet { AnswerSheet }
 import ./discretion { discreet_if }
 import ./headings { StageBadge, byline, full_title }
@@ -62,7 +63,7 @@ view RoundScreen(
   if @heading.stage is not :draft and has_unsaved_correction(id) {
     <p class="alert warning" role="status">
       "A correction to this round may be unsaved. "
-      <a href={discreet_if(discreet, "/rounds/{id}/edit")}>"Check it in the form"</a>
+      <a href={discreet_if(discreet, addresses.edit_form(id))}>"Check it in the form"</a>
     </p>
   }
   if @heading.stage is not :closed and not @heading.instructions.is_blank() {
@@ -129,7 +130,7 @@ view RoundMenu(heading: Heading, may_edit: Bool, is_discreet: Bool) {
   <menus.Menu aria-label="More" class="icon">
     view label() { <Icon name={icons.ellipsis}/> }
     if may_edit {
-      <menus.MenuLink href={discreet_if(is_discreet, "/rounds/{heading.id}/edit")}>
+      <menus.MenuLink href={discreet_if(is_discreet, addresses.edit_form(heading.id))}>
         <Icon name={icons.pencil}/>"Edit"
       </menus.MenuLink>
     }

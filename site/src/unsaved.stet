@@ -3,10 +3,11 @@
 import drafts { Summary }
 import notices
 import router
+import ./addresses
 
 // This only knows of what was typed in this browser.
 pub fn has_unsaved_correction(id: Str) -> Bool {
-  drafts.all.any(it => it.path == "/rounds/{id}/edit")
+  drafts.all.any(it => it.path == addresses.edit_form(id))
 }
 
 // What was typed for this screen's form, and isn't in it. It may be from another tab, or no longer
