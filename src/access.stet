@@ -9,13 +9,25 @@ import ./proofs/finishing
 import ./roles { Role }
 import ./state { Round, Stage, State }
 
+// ## Roles
+// Claims compare the ranks themselves, so that they don't share a mistake with these.
+
+pub fn is_admin(user: User) -> Bool { user.role >= Role.admin.rank() }
+
+// An admin may too.
+pub fn may_host(user: User) -> Bool { is_hosting_rank(user.role) }
+
+fn is_hosting_rank(rank: Int) -> Bool { rank >= Role.host.rank() }
+
+pub fn permit_hosting(tx: Tx) {
+  if not is_hosting_rank(tx.role) { fail calls.forbidden("Only a host can make a round.") }
+}
+
 // ## Rounds
 
 pub fn is_host_of(user: User, round: Round) -> Bool { round.host_id == user.id }
 
 pub fn is_struck_out(user: User, round: Round) -> Bool { round.struck_out.has(user.id) }
-
-fn is_admin(user: User) -> Bool { user.role >= Role.admin.rank() }
 
 // Who may see a round, for claims to compare with.
 pub spec fn is_shown_to(db: State, user: User, id: Str) -> Bool {
@@ -84,7 +96,7 @@ pub fn may_edit(user: User, round: Round) -> Bool {
       and (round.stage == :open or (round.stage == :draft and user.role >= Role.host.rank())))
 
   is_host_of(user, round) and match round.stage {
-    :draft => user.role >= Role.host.rank()
+    :draft => may_host(user)
     :open => true
     :closed => false
   }
@@ -101,7 +113,7 @@ pub fn round_to_change(db: State, user: User, id: Str) -> Round {
 }
 
 pub fn may_run_again(user: User, round: Round) -> Bool {
-  is_host_of(user, round) and round.stage is :closed and user.role >= Role.host.rank()
+  is_host_of(user, round) and round.stage is :closed and may_host(user)
 }
 
 pub fn round_to_run_again(db: State, user: User, id: Str) -> Round {
@@ -117,13 +129,13 @@ pub fn round_to_run_again(db: State, user: User, id: Str) -> Round {
 // For a round that the user may see. A copy has the true bearings, so another host's has to be
 // closed.
 pub fn may_copy(user: User, round: Round) -> Bool {
-  user.role >= Role.host.rank() and (is_host_of(user, round) or round.stage is :closed)
+  may_host(user) and (is_host_of(user, round) or round.stage is :closed)
 }
 
 pub fn round_to_copy(db: State, user: User, id: Str) -> Round {
   found = round(db, user, id)
   if may_copy(user, found) { return found }
-  if user.role < Role.host.rank() { fail calls.forbidden("Only a host can copy a round.") }
+  if not may_host(user) { fail calls.forbidden("Only a host can copy a round.") }
   fail calls.forbidden(
     "This round's true bearings are hidden, so it can't be copied until it's closed."
   )
@@ -228,10 +240,6 @@ pub fn round_to_delete(db: State, user: User, id: Str) -> Round {
   }
 
   found
-}
-
-pub fn permit_hosting(tx: Tx) {
-  if tx.role < Role.host.rank() { fail calls.forbidden("Only a host can make a round.") }
 }
 
 // The ids of those who are struck out. Only the host is told, and only until the close.
