@@ -45,12 +45,12 @@ fn may_see(db: State, user: User, id: Str, round: Round) -> Bool {
   is_host_of(user, round) or match round.stage {
     :draft => false
     :open => true
-    :closed => is_admin(user) or (has_answered(db, id, user.id) and not is_struck_out(user, round))
+    :closed => is_admin(user) or (has_answers(db, id, user.id) and not is_struck_out(user, round))
   }
 }
 
-pub fn has_answered(db: State, id: Str, person_id: Str) -> Bool {
-  claim result == db.has_played(id, person_id)
+pub fn has_answers(db: State, id: Str, person_id: Str) -> Bool {
+  claim result == db.has_answers(id, person_id)
 
   db.guesses.count_under((id, person_id)) > 0
 }
@@ -274,7 +274,7 @@ pub fn progress(db: State, user: User, id: Str) -> Map<Text, Int> {
 
   found = round(db, user, id)
   keys = db.counted_keys(id, found)
-  prove every key in keys { db.has_played(id, key.1) }
+  prove every key in keys { db.has_answers(id, key.1) }
   prove every person_id: Text {
     if db.is_valid() and not found.struck_out.has(person_id) {
       (keys.count(it => it.1 == person_id) == found.landmarks.size)

@@ -98,7 +98,7 @@ export mutation set_struck_out(
     == ((old db).rounds.row(id) is some(saved)
       and saved.host_id == user.id
       and saved.stage == :open
-      and (old db).has_played(id, person_id))
+      and (old db).has_answers(id, person_id))
 
   claim if succeeds {
     every other_id: Text {
@@ -123,7 +123,7 @@ export mutation set_struck_out(
     fail calls.invalid("People can only be struck out or put back while the round is open.")
   }
 
-  if not access.has_answered(db, id, person_id) {
+  if not access.has_answers(db, id, person_id) {
     fail calls.invalid("That person has no answers in this round. They may have taken them back.")
   }
 
@@ -205,11 +205,11 @@ fn save_as_closed(edit db: State, id: Str, round: Round, now: Moment) {
   round_names.keep(edit db, id, round)
   if round.rerun is not none { series.remember(edit db, id, round) }
   prove every person_id: Text {
-    db.has_played(id, person_id) == (old db).has_played(id, person_id)
+    db.has_answers(id, person_id) == (old db).has_answers(id, person_id)
   }
 
   prove every person_id: Text {
-    db.has_played(id, person_id) == (db.guesses.count_in(:under((id, person_id))) > 0)
+    db.has_answers(id, person_id) == (db.guesses.count_in(:under((id, person_id))) > 0)
   }
 }
 

@@ -142,13 +142,11 @@ fn group_entries(db: State, user: User, id: Str, truths: [Bearing]) -> List<Over
   }
 
   round = db.rounds.get(id) else panic("it's one of the series' groups")
-  people = people_in(db.counted_keys(id, round))
+  people = db.contestant_ids(id, round)
   entries = people.map(person_id => unranked_entry(db, user, id, round, person_id, truths.size))
   results.with_standings(entries, truths)
     .map(entry => OverallEntry { round_id: id, group: round.group(), entry })
 }
-
-fn people_in(keys: [(Text, Text, Int)]) -> List<Text> { Set.of(keys.map(key => copy key.1)).keys() }
 
 fn unranked_entry(
   db: State,

@@ -79,7 +79,7 @@ spec fn is_shut_out(db: State, user: User, id: Text) -> Bool {
   round.stage == :closed
     and round.host_id != user.id
     and user.role < Role.admin.rank()
-    and (round.struck_out.has(user.id) or not db.has_played(id, user.id))
+    and (round.struck_out.has(user.id) or not db.has_answers(id, user.id))
 }
 
 // Someone who is struck out seems not to have played, except to themselves and, until the close, to
@@ -411,8 +411,8 @@ pub fn deleting_keeps_secrets(
   prove every id: Text { series_looks_alike(a, b, user, id) }
   prove every id: Text {
     id == seen.value.id
-      or (a.has_played(id, user.id) == (old a).has_played(id, user.id)
-        and b.has_played(id, user.id) == (old b).has_played(id, user.id))
+      or (a.has_answers(id, user.id) == (old a).has_answers(id, user.id)
+        and b.has_answers(id, user.id) == (old b).has_answers(id, user.id))
   }
 
   prove every id: Text { round_looks_alike(a, b, user, id) }

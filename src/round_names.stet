@@ -17,16 +17,16 @@ pub fn keep(edit db: State, id: Str, round: Round) {
     was = (old db).kept_names.row(key)
     is_in_round = key.0 == id
       and (key.1 == round.host_id
-        or ((old db).has_played(id, key.1) and not round.struck_out.has(key.1)))
+        or ((old db).has_answers(id, key.1) and not round.struck_out.has(key.1)))
     db.kept_names.row(key)
       == if was is none and is_in_round { some(Text(db.names.row(key.1) else "")) } else { was }
   }
 
-  people = [copy round.host_id] + db.counted_keys(id, round).map(key => copy key.1)
+  people = [copy round.host_id] + db.contestant_ids(id, round)
   prove every person_id: Text {
     people.has(person_id)
       == (person_id == round.host_id
-        or (db.has_played(id, person_id) and not round.struck_out.has(person_id)))
+        or (db.has_answers(id, person_id) and not round.struck_out.has(person_id)))
   }
 
   for done, person_id in people {

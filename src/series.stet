@@ -141,13 +141,13 @@ pub fn remember(edit db: State, id: Str, round: Round) {
   claim every key: (Text, Text) {
     was = (old db).past_contestants.row(key)
     is_contestant = key.0 == round.series_id(id)
-      and (old db).has_played(id, key.1)
+      and (old db).has_answers(id, key.1)
       and not round.struck_out.has(key.1)
     db.past_contestants.row(key) == if was is none and is_contestant { some(Text(id)) } else { was }
   }
 
   series_id = round.series_id(id)
-  people = db.counted_keys(id, round).map(key => copy key.1)
+  people = db.contestant_ids(id, round)
 
   for done, person_id in people {
     invariant every key: (Text, Text) {

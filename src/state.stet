@@ -112,6 +112,17 @@ pub fn State.counted_keys(self, id: Str, round: Round) -> List<(Text, Text, Int)
   keys
 }
 
+// The id of each person who has one of those.
+pub fn State.contestant_ids(self, id: Str, round: Round) -> List<Text> {
+  claim every person_id: Text {
+    result.has(person_id) == (@has_answers(id, person_id) and not round.struck_out.has(person_id))
+  }
+
+  claim result.all_distinct(it => it)
+
+  Set.of(@counted_keys(id, round).map(key => copy key.1)).keys()
+}
+
 // The ids of a series' remaining groups, the oldest first.
 pub fn State.group_ids(self, series_id: Str) -> List<Text> {
   claim every id: Text { result.has(id) == @is_group_of(id, series_id) }
@@ -167,7 +178,9 @@ pub spec fn State.has_overall_results(self, id: Str) -> Bool {
   }
 }
 
-pub spec fn State.has_played(self, id: Str, person_id: Str) -> Bool {
+// This includes someone who is struck out. A contestant, a player and someone who has played are
+// all one thing, which leaves them out.
+pub spec fn State.has_answers(self, id: Str, person_id: Str) -> Bool {
   opaque
 
   any position: Int { @guesses.row((id, person_id, position)) is not none }
@@ -178,7 +191,7 @@ pub spec fn State.is_struck_out(self, id: Str, person_id: Str) -> Bool {
 }
 
 pub spec fn State.is_contestant(self, id: Str, person_id: Str) -> Bool {
-  @has_played(id, person_id) and not @is_struck_out(id, person_id)
+  @has_answers(id, person_id) and not @is_struck_out(id, person_id)
 }
 
 // Whether that round is a later group, and that person was a contestant in one that has closed.

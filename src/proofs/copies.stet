@@ -56,7 +56,7 @@ pub fn copy_starts_afresh(edit db: State, edit tx: Tx, user: User, plan: Plan, i
       and (made.host_id, made.stage) == ((old tx).user_id, :draft)
       and made.rerun is none
       and every person_id: Text {
-        not db.has_played(result, person_id) and not db.is_struck_out(result, person_id)
+        not db.has_answers(result, person_id) and not db.is_struck_out(result, person_id)
       }
   }
 

@@ -81,7 +81,7 @@ proof fn same_entries(
       }
     }
 
-    if people_in(x) returns people {
+    if a.contestant_ids(id, first) returns people {
       prove every person_id in people {
         not first.struck_out.has(person_id) and not second.struck_out.has(person_id)
       }
