@@ -19,40 +19,39 @@ spec fn only_moved(was: State, now: State, id: Str, stage: Stage) -> Bool {
     and identical(now.guesses, was.guesses)
 }
 
-// Whether that round has kept its host's and contestants' names, as it was showing them.
+// Whether that round has kept what its host and contestants were called, and no other kept name has
+// changed.
 spec fn has_kept_names(was: State, now: State, id: Str) -> Bool {
-  every person_id: Text {
-    if was.rounds.row(id)?.host_id == person_id or was.is_contestant(id, person_id) {
-      now.kept_names.row((id, person_id)) is some(name)
-        and if was.is_valid() { name == was.name_in(id, person_id) }
-    }
+  every key: (Text, Text) {
+    is_new = key.0 == id
+      and was.kept_names.row(key) is none
+      and (was.rounds.row(id)?.host_id == key.1 or was.is_contestant(id, key.1))
+    now.kept_names.row(key)
+      == if is_new { some(Text(was.names.row(key.1) else "")) } else { was.kept_names.row(key) }
   }
 }
 
-// Whether that round's series has come to remember its contestants, if it's a later group, and no
-// other change has been made to who is remembered.
+// Whether that round's series has counted it and come to remember its contestants, if it's a later
+// group, and no other change has been made to who is remembered.
 spec fn has_remembered(was: State, now: State, id: Str) -> Bool {
-  every key: (Text, Text) {
-    is_new = was.rounds.row(id)?.rerun?.series_id == key.0 and was.is_contestant(id, key.1)
-    (now.past_contestants.row(key) is not none)
-      == (is_new or was.past_contestants.row(key) is not none)
-  }
+  rerun = was.rounds.row(id)?.rerun
+  (if rerun is some(it) { now.closed_counts.row(it.series_id) == it.group })
+    and every key: (Text, Text) {
+      is_new = rerun?.series_id == key.0
+        and was.past_contestants.row(key) is none
+        and was.is_contestant(id, key.1)
+      now.past_contestants.row(key)
+        == if is_new { some(Text(id)) } else { was.past_contestants.row(key) }
+    }
 }
 
 // All that a close changes.
 pub spec fn has_closed(was: State, now: State, id: Str) -> Bool {
-  only_moved(was, now, id, :closed)
+  was.rounds.row(id)?.stage == :open
+    and only_moved(was, now, id, :closed)
     and has_kept_names(was, now, id)
     and has_remembered(was, now, id)
-    and series.remembers_only_contestants(was, now, id)
     and identical(now.names, was.names)
-    and every key: (Text, Text) {
-      is_new = key.0 == id
-        and was.kept_names.row(key) is none
-        and (was.rounds.row(id)?.host_id == key.1 or was.is_contestant(id, key.1))
-      now.kept_names.row(key)
-        == if is_new { some(Text(was.names.row(key.1) else "")) } else { was.kept_names.row(key) }
-    }
 }
 
 // Whether the round is still as the user saw it, in all that its heading shows.

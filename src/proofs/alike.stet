@@ -197,8 +197,7 @@ proof fn same_overall(a: State, b: State, user: User, id: Text) {
 // `a` has become `a_now`, and `b` has become `b_now`.
 
 spec fn are_closed_alike(a: State, b: State, a_now: State, b_now: State, id: Text) -> Bool {
-  a.rounds.row(id)?.stage == :open
-    and hosting.has_closed(a, a_now, id)
+  hosting.has_closed(a, a_now, id)
     and hosting.has_closed(b, b_now, id)
     and a_now.rounds.row(id)?.since == b_now.rounds.row(id)?.since
 }
