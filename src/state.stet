@@ -1,9 +1,11 @@
 // What the server saves, and the rules that it follows. Rows are held in memory, and each change is
 // synced to a log on disk before the reply is sent.
+part state_rules
+
 import server/backend { User }
 import server/members
 import server/private_rows { Private }
-import server/saved_state
+import server/saved_state { Tx }
 import server/store
 import ../share/angles { Bearing }
 import ../share/round_size { fewest_landmarks, most_landmarks }
@@ -265,142 +267,29 @@ pub State is saved_state.Stored {
   staff_role = Role.admin.rank()  // The lowest rank for an export that takes `Staff`.
 
   // This runs after every change, whichever mutation, job or sign-up made it. If a rule is broken,
-  // nothing is saved.
-  fn rules(before: State, after: State, edit tx: saved_state.Tx) {
-    // A new table won't compile until it's listed here.
-    State { names, rounds, guesses, kept_names, closed_counts, past_contestants } = after
+  // nothing is saved. Each is in state_rules.stet.
+  fn rules(before: State, after: State, edit tx: Tx) {
+    // A new table won't compile until it's listed here, as a reminder to give it rules.
+    State {
+      names: _,
+      rounds: _,
+      guesses: _,
+      kept_names: _,
+      closed_counts: _,
+      past_contestants: _,
+    } = after
 
-    only_own_name = names.all_changes(before.names, (member_id, _, _) => member_id == tx.user_id)
-    kept_own_names = tx.keeps_rule(
-      "only an admin can set someone else's name",
-      only_own_name or tx.role >= Role.admin.rank(),
-    )
-    proved require kept_own_names
-
-    hosts_are_in_charge = rounds.all_changes(before.rounds, (_, old_round, new_round) => {
-      match (old_round, new_round) {
-        (none, some(made)) => made.host_id == tx.user_id and tx.role >= Role.host.rank()
-        (some(was), some(now)) if was.host_id == tx.user_id => now.host_id == was.host_id
-        (some(was), some(now)) => tx.role >= Role.admin.rank()
-          and tx.members.get(was.host_id)?.disabled == true
-          and now == Round { ..was, stage: :closed, since: now.since }
-        (some(was), none) => was.host_id == tx.user_id or tx.role >= Role.admin.rank()
-        (none, none) => true
-      }
-    })
-
-    kept_hosts = tx.keeps_rule(
-      "a host makes and changes a round, and an admin only deletes it or closes it for a disabled host",
-      hosts_are_in_charge,
-    )
-    proved require kept_hosts
-
-    drafts_need_a_host = rounds.all_changes(before.rounds, (_, old_round, new_round) => {
-      old_round?.stage != :draft or new_round is none or tx.role >= Role.host.rank()
-    })
-
-    kept_drafts =
-      tx.keeps_rule("only someone who is still a host edits or opens a draft", drafts_need_a_host)
-    proved require kept_drafts
-
-    moves_forward = rounds.all_changes(before.rounds, (_, old_round, new_round) => {
-      now = new_round else return true
-      was = old_round else return now.stage is :draft
-      match was.stage {
-        :draft => now.stage is not :closed
-        :open => now.stage is not :draft and now.landmark_names() == was.landmark_names()
-        :closed => now == was
-      }
-    })
-
-    kept_stages = tx.keeps_rule(
-      "a round only moves forward, opening fixes its landmarks, and closing fixes the rest",
-      moves_forward,
-    )
-    proved require kept_stages
-
-    groups_are_fixed = rounds.all_changes(before.rounds, (_, old_round, new_round) => {
-      (some(was), some(now)) = (old_round, new_round) else return true
-      now.rerun == was.rerun and (was.rerun is none or now.landmarks == was.landmarks)
-    })
-
-    kept_groups = tx.keeps_rule(
-      "a round keeps its series and its number, and a later group its landmarks and bearings",
-      groups_are_fixed,
-    )
-    proved require kept_groups
-
-    answers_are_fair = guesses.all_changes(before.guesses, ((round_id, person_id, _), _, guess) => {
-      round = rounds.get(round_id) else return guess is none
-      person_id == tx.user_id
-        and round.stage is :open
-        and round.host_id != person_id
-        and not round.struck_out.has(person_id)
-    })
-
-    kept_answers = tx.keeps_rule(
-      "only you change your answers, only while the round is open, and not as its host or struck out",
-      answers_are_fair,
-    )
-    proved require kept_answers
-
-    only_newcomers = guesses.all_changes(before.guesses, ((round_id, person_id, _), _, _) => {
-      rerun = rounds.get(round_id)?.rerun else return true
-      tx.role < Role.admin.rank() and not past_contestants.has((rerun.series_id, person_id))
-    })
-
-    kept_newcomers = tx.keeps_rule(
-      "neither an admin nor an earlier group's contestant changes an answer in a later group",
-      only_newcomers,
-    )
-    proved require kept_newcomers
-
-    close_keeps_names = rounds.all_changes(before.rounds, (id, _, new_round) => {
-      round = new_round else return true
-      round.stage is not :closed
-        or (kept_names.has((id, round.host_id))
-          and after.counted_keys(id, round).all(key => kept_names.has((id, key.1))))
-    })
-
-    kept_at_close =
-      tx.keeps_rule("closing a round keeps its host's and contestants' names", close_keeps_names)
-    proved require kept_at_close
-
-    names_stay = kept_names.all_changes(before.kept_names, ((round_id, person_id), was, now) => {
-      if not rounds.has(round_id) { return now is none }
-      was is none and now == some(Text(names.get(person_id) else ""))
-    })
-
-    kept_for_good = tx.keeps_rule(
-      "a kept name is what that person was called, and stays for as long as its round does",
-      names_stay,
-    )
-    proved require kept_for_good
-
-    counts_stay = closed_counts.all_changes(before.closed_counts, (series_id, _, count) => {
-      (count is none) == after.group_ids(series_id).is_empty()
-    })
-
-    kept_counts =
-      tx.keeps_rule("a series is remembered until its last group is deleted", counts_stay)
-    proved require kept_counts
-
-    contestants_stay = past_contestants.all_changes(before.past_contestants, (key, was, now) => {
-      (series_id, person_id) = key
-      if not closed_counts.has(series_id) { return now is none }
-      (none, some(id)) = (was, now) else return false
-      rounds.get(id) is some(round)
-        and round.stage is :closed
-        and round.series_id(id) == series_id
-        and guesses.count_under((id, person_id)) > 0
-        and not round.struck_out.has(person_id)
-    })
-
-    kept_contestants = tx.keeps_rule(
-      "a series remembers only its closed groups' contestants, and for as long as it lasts",
-      contestants_stay,
-    )
-    proved require kept_contestants
+    only_own_name(before, after, edit tx)
+    hosts_are_in_charge(before, after, edit tx)
+    drafts_need_a_host(before, after, edit tx)
+    rounds_move_forward(before, after, edit tx)
+    groups_are_fixed(before, after, edit tx)
+    answers_are_fair(before, after, edit tx)
+    only_newcomers_answer(before, after, edit tx)
+    closing_keeps_names(before, after, edit tx)
+    names_stay(before, after, edit tx)
+    counts_stay(before, after, edit tx)
+    contestants_stay(before, after, edit tx)
 
     // So the guards about series in `invariants` never stop a change.
     if not tx.skips_proof {
