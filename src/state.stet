@@ -1,11 +1,12 @@
 // What the server saves, and the rules that it follows. Rows are held in memory, and each change is
 // synced to a log on disk before the reply is sent.
+part state_invariants
 part state_rules
 
 import server/backend { User }
 import server/members
 import server/private_rows { Private }
-import server/saved_state { Tx }
+import server/saved_state { Checks, Tx }
 import server/store
 import ../share/angles { Bearing }
 import ../share/round_size { fewest_landmarks, most_landmarks }
@@ -297,80 +298,20 @@ pub State is saved_state.Stored {
     }
   }
 
-  // These are also tested on the rows that a release starts with.
-  fn invariants(before: State, after: State, edit checks: saved_state.Checks) {
-    State { rounds, guesses, kept_names, closed_counts, past_contestants, .. } = after
-
-    // Whether someone has finished is worked out by counting their answers, which relies on this.
-    are_for_landmarks = guesses.all_changes(before.guesses, ((round_id, _, position), _, guess) => {
-      guess is none
-        or (rounds.get(round_id) is some(round)
-          and round.stage is not :draft
-          and 0 <= position < round.landmarks.size)
-    })
-
-    kept_landmarks = checks.keeps_rule(
-      "an answer is for a landmark of a round that has been opened",
-      are_for_landmarks,
-    )
-    proved require kept_landmarks
-
-    // One that belonged to anyone else would count toward finishing, and then be scored as missing.
-    are_their_own = guesses.all_changes(before.guesses, ((_, person_id, _), _, guess) => {
-      guess is none or guess?.owner == person_id
-    })
-
-    kept_owners = checks.keeps_rule("an answer belongs to the person who gave it", are_their_own)
-    proved require kept_owners
-
-    are_for_closed_rounds = kept_names.all_changes(before.kept_names, ((round_id, _), _, name) => {
-      name is none or rounds.get(round_id)?.stage == :closed
-    })
-
-    kept_closed = checks.keeps_rule("only a closed round keeps names", are_for_closed_rounds)
-    proved require kept_closed
-
-    none_left_behind = rounds.all_changes(before.rounds, (id, _, round) => {
-      round is not none or (guesses.count_under(id) == 0 and kept_names.count_under(id) == 0)
-    })
-
-    kept_tidy =
-      checks.keeps_rule("a deleted round leaves no answers or names behind", none_left_behind)
-    proved require kept_tidy
+  // These are also tested on the rows that a release starts with. Each is in
+  // state_invariants.stet.
+  fn invariants(before: State, after: State, edit checks: Checks) {
+    answers_are_for_landmarks(before, after, edit checks)
+    answers_are_their_own(before, after, edit checks)
+    names_are_for_closed_rounds(before, after, edit checks)
+    nothing_is_left_behind(before, after, edit checks)
     proved require if before.is_valid() and checks.have_passed() { after.is_valid() }
 
-    are_numbered =
-      rounds.all_changes(before.rounds, (id, _, _) => valid_series.has_right_number(after, id))
-    checks.guard_rule("a draft or open group's number follows those that have closed", are_numbered)
-
-    groups_match =
-      rounds.all_changes(before.rounds, (id, _, _) => valid_series.matches_other_groups(after, id))
-    checks.guard_rule(
-      "a series' groups have the same host, landmarks and bearings, and different numbers",
-      groups_match,
-    )
-
-    play_once =
-      rounds.all_changes(before.rounds, (id, _, _) => valid_series.has_right_players(after, id))
-    checks.guard_rule(
-      "a closed group's contestants are remembered, and have no answers in an open one",
-      play_once,
-    )
-
-    are_for_series = past_contestants.all_changes(before.past_contestants, (key, _, played_in) => {
-      played_in is none or closed_counts.has(key.0)
-    })
-
-    kept_series = checks.keeps_rule("only a series has past contestants", are_for_series)
-    proved require kept_series
-
-    // The proof can't follow the guards above to every row, so a start walks the rounds once more.
-    start_valid = before.rounds.size() > 0 or valid_series.every_round_fits(after)
-    checks.guard_rule("every stored round fits its series", start_valid)
-    proved require if after.has_valid_series() {
-      are_numbered and groups_match and play_once and start_valid
-    }
-
+    groups_are_numbered(before, after, edit checks)
+    groups_match(before, after, edit checks)
+    contestants_play_once(before, after, edit checks)
+    past_contestants_are_for_series(before, after, edit checks)
+    stored_rounds_fit(before, after, edit checks)
     proved require if before.is_valid() and before.has_valid_series() and checks.have_passed() {
       after.has_valid_series()
     }
