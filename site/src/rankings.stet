@@ -61,7 +61,7 @@ pub view Rankings(results: Results, groups: Map<Text, Group> = Map()) {
     <Winners rows={@after_turning} label="Best after turning"/>
   </dl>
   <div class="rankings">
-    <AsPointed rows={@as_pointed}/>
+    <AsPointed rows={@as_pointed} landmark_count={results.truths.size}/>
     <AfterTurning rows={@after_turning} landmark_count={results.truths.size}/>
   </div>
   if not @unranked.is_empty() {
@@ -81,19 +81,16 @@ view Winners(rows: List<RankRow>, label: Str) {
   }
 }
 
-view AsPointed(rows: List<RankRow>) {
-  live worst = max(rows.map(row => row.error).max() else 0, 1)
-
+view AsPointed(rows: List<RankRow>, landmark_count: Size) {
   <div class="stack">
     <hgroup><h2>"As pointed"</h2><p>"Each person's errors, added up."</p></hgroup>
     <RankTable
       rows={rows}
+      landmark_count={landmark_count}
       label="As pointed"
       pages_label="Pages of the first ranking"
       extra_columns={[("cause", "Where it comes from")]}
-    >
-      view extra_cell(score, _) { <CauseBar score={score} scale={@worst}/> }
-    </RankTable>
+    />
     <p class="legend muted">
       <span><i class="layout"></i>"Having the layout wrong"</span>
       <span><i class="turn"></i>"Being turned around"</span>
@@ -109,18 +106,11 @@ view AfterTurning(rows: List<RankRow>, landmark_count: Size) {
     </hgroup>
     <RankTable
       rows={rows}
+      landmark_count={landmark_count}
       label="After turning"
       pages_label="Pages of the second ranking"
       extra_columns={[("turn", "Best turn"), ("verdict", "Verdict")]}
-    >
-      view extra_cell(score, field) {
-        if field == "turn" {
-          "{sideways(score.turn)}"
-        } else {
-          <VerdictBadge verdict={score.verdict(landmark_count)}/>
-        }
-      }
-    </RankTable>
+    />
   </div>
 }
 
@@ -130,11 +120,12 @@ const smallest_page = 10
 // The columns that both rankings have, and then `extra_columns`, each as its field and its label.
 view RankTable(
   rows: List<RankRow>,
+  landmark_count: Size,
   label: Str,
   pages_label: Str,
   extra_columns: List<(Text, Text)>,
-  extra_cell: view(Score, Text),
 ) {
+  live worst = max(rows.map(row => row.error).max() else 0, 1)
   live has_groups = rows.any(row => row.group is not none)
   live columns = [
     data_table.column("place", "Place", sortable: false),
@@ -158,7 +149,9 @@ view RankTable(
         "name" => <SpokesLink row={row}/>
         "group" => if row.group is some(group) { "{group.number}" }
         "error" => <strong>"{row.error}°"</strong>
-        else => extra_cell(row.score, field)
+        "cause" => <CauseBar score={row.score} scale={@worst}/>
+        "turn" => "{sideways(row.score.turn)}"
+        else => <VerdictBadge verdict={row.score.verdict(landmark_count)}/>
       }
     }
   </data_table.Table>
