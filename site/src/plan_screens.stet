@@ -21,7 +21,8 @@ type Fixed = nothing | list | list_and_bearings
 // Unsaved typing is kept on the device, under its screen's address and this name.
 const draft_name = "round"
 
-// A form starts afresh when its key changes. A new round has no id, and its form never has to.
+// A form that edits needs a key, to say which record it has, and a new round has no id yet. Any
+// constant would do, but typing that's already on a device was kept under this one.
 const only_record = 1
 
 // Two tabs' edits are matched by their rows' keys, so an added row can't have one that any other
