@@ -58,16 +58,13 @@ Typing:
 25. A typed angle never goes to another landmark.
 
 ## Other rules that a user would notice
-- Anyone may join, and play in an open round. Two people may have the same name.
 - A round that was closed before names were kept has the names that people had at the upgrade.
-- A bearing is a whole number from 0 to 359. The dial's 0 is north, and angles grow clockwise.
-- A round has 3 to 20 landmarks, with different names. They're numbered in alphabetical order.
-- While a round is open, its host can still correct the title, the instructions or, unless it's a later group, a true bearing. If it's opened while its edit form has a different list of landmarks, the form goes back to the saved list and bearings, and says so.
+- While a round is open, its host can still reword its title and instructions. If it's opened while its edit form has a different list of landmarks, the form goes back to the saved list and bearings, and says so.
 - These screens hide the bearings until the host asks. Each tab asks for itself, at each visit, and again when a group is opened. One that hasn't yet heard whether a group is open waits too, unless it's a draft that has just been fetched.
 
   | Screen | Hides them |
   |-|-|
-  | Your own round's screen and its edit form | While it's open, and always for a later group |
+  | Your own round's screen until the close, and its edit form | While the round is open, and at all times if it's a later group |
   | Your own closed group's edit form, its Spokes and Landmarks tabs, and the overall Landmarks tab | While a group of the series is open |
   | A copy's form, and the screens and forms that saving it leads to | While a group of the original's series is open, or is your own later group's draft, or once the original is gone |
 
@@ -79,8 +76,6 @@ Typing:
 - A contestant who has typed an angle without saving it is asked before they move to another landmark. What they type while an answer is being saved isn't taken: the sheet moves on with an empty field, and quotes it.
 - A close is refused if it would leave someone unranked whom the host wasn't warned about, or if someone has finished who wasn't on the list when the question was asked. The refusal names all who finished unseen, and offers "Close anyway", which says that whoever hasn't finished won't be ranked, and doesn't ask again. It's the same for an admin who closes a round.
 - Someone who is struck out is told so on their answer sheet and on the round's card. Until the close, the host's list marks them. Everyone else's list, every count and the warning at the close leave them out. An admin who is struck out can still read the results, but isn't in them and has no score.
-- If several turns fit equally well, the smallest is used, and clockwise before counterclockwise.
-- After a tie, places are skipped, as in 1, 1, 3.
 - Turns and misses are given as left or right, as someone on the dial would turn, so right is clockwise. In the CSV file, clockwise is positive.
 - The averages for each landmark count only those who are ranked.
 - Someone's layout is called "mixed up" if more than 20° of error per landmark is left after turning. They're called "turned around" if turning removes more than 20° per landmark, or if their layout isn't mixed up and both their best turn and their unrounded average miss are over 20°.
